@@ -1,0 +1,26 @@
+# Notes
+
+## Open questions
+SPEC.md leaves these open. Each has the answer that the program gives today.
+
+- **Is a transfer free if it crosses more zones than the trip that opened its window?** Yes. A short
+  hop can therefore open a window for a long ride, or for the ride back.
+- **Is a trip at the very end of a window inside it?** No. A 90-minute window that opens at 08:00
+  covers 09:29, and not 09:30.
+- **Does a discount lower the caps too?** No. A policy can give a group caps of its own, and then the
+  lower of the group's cap and everyone's applies.
+- **What about the weeks that the month cuts in two?** Each gets the whole weekly cap, since the
+  trips outside the month aren't known. That overstates revenue under a weekly cap a little.
+- **Is the agency's limit an amount or a share?** A percentage of the group's average cost today. So
+  a group that rides free today can't be charged anything.
+- **Which fare is recommended if several would do?** The lowest that brings in at least today's
+  revenue. Riders make the same trips at any price.
+
+## Rules that must always hold
+1. Every rider's total is, to the cent, what a plain replay of their trips gives.
+2. Nobody pays more in a day than their daily cap, or more in a week than their weekly cap.
+3. A transfer is free only within its window.
+4. Nobody pays more for a trip than its fare, and nobody is paid to ride.
+5. A recommended fare never raises any group's average cost beyond the agency's limit.
+6. A recommended fare brings in at least today's revenue.
+7. No trip is dropped or guessed at: a file with a mistake is refused, and the message says where.
