@@ -1,0 +1,174 @@
+// The fare rules, as a plain replay of one rider's trips. This is what every total has to match.
+
+pub const minutes_per_day = 24 * 60
+
+// A month has at most 31 days, and starts at most 6 days after a Monday.
+pub const max_days = 37
+
+// With these two limits, the fare for the longest trip fits in a 32-bit vector lane.
+pub const max_price = 10_000_000
+pub type Zone = u8
+
+// A fare or a cap that a policy states, in cents.
+pub type Price = Int where 0 <= it <= max_price
+
+// What one trip costs, in cents.
+pub type Fare = Int where 0 <= it <= 256 * max_price
+
+// Minutes since the start of the Monday on or before the first of the month.
+pub type Minute = u16 where it < max_days * minutes_per_day
+
+pub data Trip { minute: Minute, from_zone: Zone, to_zone: Zone }
+
+pub fn Trip.day(self) -> Int { Int(@minute) / minutes_per_day }
+pub fn Trip.week(self) -> Int { Int(@minute) / (7 * minutes_per_day) }
+pub fn Trip.zones_crossed(self) -> u8 { max(@from_zone, @to_zone) - min(@from_zone, @to_zone) }
+
+// One rider's trips, in the order that they were made.
+pub type Trips = List<Trip> where every i in 1..it.size { it[i - 1].minute <= it[i].minute }
+
+// The prices and limits for one group of riders, with any discount already taken off.
+pub data Tariff {
+  base_fare: Price,
+  zone_fare: Price = 0,  // for each zone boundary that a trip crosses
+  transfer_minutes: Size = 0,
+  max_transfers: Size? = none,  // in one window
+  daily_cap: Price? = none,
+  weekly_cap: Price? = none,
+}
+
+pub fn Tariff.fare(self, trip: Trip) -> Fare { @base_fare + @zone_fare * trip.zones_crossed() }
+
+// Why a trip cost what it did.
+pub type Reason = full_fare | transfer | daily_cap | weekly_cap
+
+pub data Charge { trip: Trip, paid: Fare, reason: Reason }
+
+// Each trip that isn't a transfer opens a window, even if a cap made that trip free.
+data Window { opened: Minute, transfers: Size = 0 }
+
+fn Window.admits(self, trip: Trip, tariff: Tariff) -> Bool {
+  has_run_out = tariff.max_transfers is some(most) and @transfers >= most
+  Int(trip.minute) - @opened < tariff.transfer_minutes and not has_run_out
+}
+
+// Charges a trip that isn't a transfer, given what the rider has paid so far that day and week.
+fn capped_charge(trip: Trip, tariff: Tariff, paid_today: Size, paid_this_week: Size) -> Charge {
+  var charge = Charge { trip, paid: tariff.fare(trip), reason: :full_fare }
+  if tariff.daily_cap is some(cap) and paid_today + charge.paid > cap {
+    charge = Charge { trip, paid: cap - paid_today, reason: :daily_cap }
+  }
+
+  if tariff.weekly_cap is some(cap) and paid_this_week + charge.paid > cap {
+    charge = Charge { trip, paid: cap - paid_this_week, reason: :weekly_cap }
+  }
+
+  charge
+}
+
+spec fn paid_on_day(charges: [Charge], day: Int) -> Int {
+  charges.sum(charge => if Int(charge.trip.minute) / 1440 == day { Int(charge.paid) } else { 0 })
+}
+
+spec fn paid_in_week(charges: [Charge], week: Int) -> Int {
+  charges.sum(charge => if Int(charge.trip.minute) / 10_080 == week { Int(charge.paid) } else { 0 })
+}
+
+// Whether the charge at `at` follows, by less than `minutes`, a trip that wasn't itself a transfer.
+spec fn is_in_a_window(charges: [Charge], at: Int, minutes: Int) -> Bool {
+  require 0 <= at < charges.size
+
+  any opener in 0..at {
+    charges[opener].reason is not :transfer
+      and 0 <= Int(charges[at].trip.minute) - charges[opener].trip.minute < minutes
+  }
+}
+
+spec fn is_justified(charges: [Charge], at: Int, tariff: Tariff) -> Bool {
+  require 0 <= at < charges.size
+
+  Charge { trip, paid, reason } = charges[at]
+  paid <= tariff.fare(trip) and match reason {
+    :full_fare => paid == tariff.fare(trip)
+    :transfer => paid == 0 and is_in_a_window(charges, at, tariff.transfer_minutes)
+    :daily_cap => tariff.daily_cap is some(cap) and paid_on_day(charges, trip.day()) == cap
+    :weekly_cap => tariff.weekly_cap is some(cap) and paid_in_week(charges, trip.week()) == cap
+  }
+}
+
+// Returns what each trip costs.
+pub fn replay(trips: Trips, tariff: Tariff) -> List<Charge> {
+  claim result.size == trips.size and every i in 0..trips.size { result[i].trip == trips[i] }
+
+  // Nobody pays more than a cap.
+  claim if tariff.daily_cap is some(cap) {
+    every d: Int { paid_on_day(result, d) <= cap }
+  }
+
+  claim if tariff.weekly_cap is some(cap) {
+    every w: Int { paid_in_week(result, w) <= cap }
+  }
+
+  // No trip costs more than its fare, and one costs less only in a window or at a cap.
+  claim every i in 0..result.size { is_justified(result, i, tariff) }
+
+  var charges = List<Charge>()
+  var window: Window? = none
+  var day = 0, week = 0
+  var paid_today: Size = 0, paid_this_week: Size = 0
+  for at, trip in trips {
+    invariant charges.size == at and every i in 0..at { charges[i].trip == trips[i] }
+    invariant if at == 0 {
+      day == 0 and week == 0
+    } else {
+      day == trips[at - 1].day() and week == trips[at - 1].week()
+    }
+
+    invariant paid_today == paid_on_day(charges, day)
+      and paid_this_week == paid_in_week(charges, week)
+    invariant every d: Int {
+      if d > day { paid_on_day(charges, d) == 0 }
+    }
+
+    invariant every w: Int {
+      if w > week { paid_in_week(charges, w) == 0 }
+    }
+
+    invariant if tariff.daily_cap is some(cap) {
+      every d: Int { paid_on_day(charges, d) <= cap }
+    }
+
+    invariant if tariff.weekly_cap is some(cap) {
+      every w: Int { paid_in_week(charges, w) <= cap }
+    }
+
+    invariant if window is some(open) {
+      at > 0 and open.opened <= trips[at - 1].minute and any i in 0..at {
+        charges[i].reason is not :transfer and trips[i].minute == open.opened
+      }
+    }
+
+    invariant every i in 0..at { is_justified(charges, i, tariff) }
+
+    if trip.day() != day { (day, paid_today) = (trip.day(), 0) }
+    if trip.week() != week { (week, paid_this_week) = (trip.week(), 0) }
+
+    if edit window is some(open) and open.admits(trip, tariff) {
+      open.transfers += 1
+      charges.push(Charge { trip, paid: 0, reason: :transfer })
+    } else {
+      charge = capped_charge(trip, tariff, paid_today, paid_this_week)
+      window = Window { opened: trip.minute }
+      paid_today += charge.paid
+      paid_this_week += charge.paid
+      charges.push(charge)
+    }
+  }
+
+  charges
+}
+
+// Returns what the trips cost in all, in cents.
+pub fn total(trips: Trips, tariff: Tariff) -> Int {
+  replay(trips, tariff).sum(charge => charge.paid)
+}

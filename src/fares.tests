@@ -1,0 +1,57 @@
+// Day 0 is a Monday.
+fn at(day: Int, hour: Int, minute: Int = 0) -> Trip {
+  Trip { minute: u16(day * 1440 + hour * 60 + minute), from_zone: 1, to_zone: 1 }
+}
+
+fn payments(trips: Trips, tariff: Tariff) -> List<Int> {
+  replay(trips, tariff).map(charge => Int(charge.paid))
+}
+
+test "a fare grows with the zones crossed, in either direction" {
+  tariff = Tariff { base_fare: 200, zone_fare: 75 }
+  outward = Trip { ..at(0, 9), to_zone: 3 }
+  inward = Trip { ..at(0, 10), from_zone: 4 }
+  expect payments([at(0, 8), outward, inward], tariff) == [200, 350, 425]
+  expect total([], tariff) == 0
+}
+
+test "a window closes on the minute, and a transfer doesn't extend it" {
+  tariff = Tariff { base_fare: 200, transfer_minutes: 90 }
+  expect payments([at(0, 8), at(0, 9, 29), at(0, 9, 30), at(0, 10)], tariff) == [200, 0, 200, 0]
+}
+
+test "the month's first minute isn't inside a window" {
+  expect payments([at(0, 0)], Tariff { base_fare: 200, transfer_minutes: 90 }) == [200]
+}
+
+test "with no window, even a trip in the same minute is charged" {
+  expect payments([at(0, 8), at(0, 8)], Tariff { base_fare: 200 }) == [200, 200]
+}
+
+test "a trip after the last free transfer opens a new window" {
+  tariff = Tariff { base_fare: 200, transfer_minutes: 90, max_transfers: 1 }
+  expect payments([at(0, 8), at(0, 8, 10), at(0, 8, 20), at(0, 9, 40)], tariff) == [200, 0, 200, 0]
+}
+
+test "a window stays open past midnight" {
+  tariff = Tariff { base_fare: 200, transfer_minutes: 90 }
+  expect payments([at(6, 23, 30), at(7, 0, 30)], tariff) == [200, 0]
+}
+
+test "the daily cap takes a part fare, and starts again at midnight" {
+  trips = [at(0, 8), at(0, 12), at(0, 17), at(0, 23, 59), at(1, 0)]
+  expect payments(trips, Tariff { base_fare: 200, daily_cap: 450 }) == [200, 200, 50, 0, 200]
+}
+
+test "the weekly cap counts what was paid, and starts again on Monday" {
+  tariff = Tariff { base_fare: 200, daily_cap: 300, weekly_cap: 550 }
+  trips: Trips = [at(0, 8), at(0, 17), at(1, 8), at(1, 17), at(6, 23, 59), at(7, 0)]
+  expect payments(trips, tariff) == [200, 100, 200, 50, 0, 200]
+  expect replay(trips, tariff).map(charge => charge.reason)
+    == [:full_fare, :daily_cap, :full_fare, :weekly_cap, :weekly_cap, :full_fare]
+}
+
+test "a trip that a cap made free still opens a window" {
+  tariff = Tariff { base_fare: 200, transfer_minutes: 60, daily_cap: 200 }
+  expect payments([at(0, 8), at(0, 23, 50), at(1, 0, 10)], tariff) == [200, 0, 0]
+}
