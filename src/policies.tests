@@ -1,0 +1,50 @@
+const proposal = `
+  {
+    "name": "Proposal", "base_fare": 2.75, "zone_fare": 0.55,
+    "transfer_minutes": 90, "max_transfers": 2, "daily_cap": 7, "weekly_cap": 30,
+    "groups": {
+      "student": { "discount_percent": 50, "daily_cap": 3.50, "weekly_cap": 45 },
+      "child": { "discount_percent": 100 }
+    }
+  }
+  `
+
+test "a group that the policy doesn't name pays the stated prices" {
+  expect parse(proposal).tariff("adult") == Tariff {
+    base_fare: 275,
+    zone_fare: 55,
+    transfer_minutes: 90,
+    max_transfers: 2,
+    daily_cap: 700,
+    weekly_cap: 3000,
+  }
+}
+
+test "a discount rounds down, and the lower of two caps applies" {
+  student = parse(proposal).tariff("student")
+  expect (student.base_fare, student.zone_fare) == (137, 27)
+  expect student.daily_cap == 350 and student.weekly_cap == 3000
+  expect parse(proposal).tariff("child").base_fare == 0
+}
+
+test "a group can have a cap that others don't" {
+  policy = parse(`{"name": "A", "base_fare": 2, "groups": {"senior": {"weekly_cap": 5}}}`)
+  expect policy.tariff("senior") == Tariff { base_fare: 200, weekly_cap: 500 }
+  expect policy.tariff("adult") == Tariff { base_fare: 200 }
+}
+
+test "a mistake in a policy is refused" {
+  fields = each(
+    `"base_fare": 2, "dayly_cap": 5`,
+    `"base_fare": 2.005`,
+    `"base_fare": -1`,
+    `"base_fare": 100000.01`,
+    `"base_fare": 2, "base_fare": 3`,
+    `"base_fare": 2, "transfer_minutes": -1`,
+    `"base_fare": 2, "groups": {"a": {"discount_percent": 101}}`,
+    `"base_fare": 2, "groups": {"a": {"discount": 10}}`,
+    `"zone_fare": 2`,
+  )
+
+  expect parse("\{\"name\": \"A\", {fields}}") fails json.Error { .. }
+}
