@@ -1,0 +1,36 @@
+import ./samples { any_month, any_policy, model_totals }
+
+type RiderCount = Int where 0 <= it <= 40
+
+test "every rider's total matches the plain replay and the model" (riders: RiderCount) {
+  study = Study(any_month(riders))
+  for _ in 0..5 {
+    policy = any_policy()
+    totals = study.rider_totals(policy)
+    expect totals == plain_totals(study.month, policy)
+    expect totals == model_totals(study.month, policy)
+  }
+}
+
+test "a block may be full, or have just one rider" {
+  policy = Policy { name: "Flat", base_fare: 2.50 }
+  trip = Trip { minute: 480, from_zone: 1, to_zone: 1 }
+  count = each(1, 15, 16, 17, 32, 33)
+
+  // The riders who come first have the most trips, so packing reverses their order.
+  riders = List.filled_by(count, n => Rider {
+    name: "r{n}",
+    group: 0,
+    trips: List.filled(count - n, trip),
+  })
+
+  study = Study(Ridership { ..any_month(0), riders })
+  expect study.rider_totals(policy) == List.filled_by(count, n => 250 * (count - n))
+}
+
+test "with no cap, a day of the dearest trips costs more than 32 bits hold" {
+  policy = Policy { name: "Dear", base_fare: 100_000, zone_fare: 100_000 }
+  trips = List.filled(5, Trip { minute: 53_279, from_zone: 255, to_zone: 0 })
+  study = Study(Ridership { ..any_month(0), riders: [Rider { name: "a", group: 0, trips }] })
+  expect study.rider_totals(policy) == [12_800_000_000]
+}

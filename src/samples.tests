@@ -1,0 +1,108 @@
+// Generated months and policies, and a model of the fare rules, for the other tests.
+import sim
+import time
+import ./fares { Trip }
+import ./policies { Amount, GroupTerms, Money, Policy }
+import ./ridership { Rider, Ridership }
+
+// The gaps between trips favor the edges of windows, days and weeks.
+fn any_trips() -> List<Trip> {
+  var trips = List<Trip>(), minute = sim.one_of([0, 480, 1439, 10_079, Sim.below(53_280)])
+  for _ in 0..Sim.below(30) {
+    if minute >= 53_280 { break }
+    trips.push(Trip { minute: u16(minute), from_zone: any_zone(), to_zone: any_zone() })
+    minute += sim.one_of([0, 1, 29, 30, 59, 60, 61, 90, 400, 1440 - minute % 1440, Sim.below(5000)])
+  }
+
+  trips
+}
+
+fn any_zone() -> u8 { sim.one_of([0, 1, 1, 2, 2, 3, 255]) }
+
+pub fn any_month(riders: Size) -> Ridership {
+  Ridership {
+    month: time.YearMonth { year: 2027, month: 8 },  // It starts on a Sunday, and has 31 days.
+    groups: ["adult", "student", "senior"],
+    riders: List.filled_by(riders, n => Rider {
+      name: "r{n}",
+      group: Sim.below(3),
+      trips: any_trips(),
+    }),
+  }
+}
+
+fn any_amount(usual_cents: Int) -> Amount {
+  Money.units(
+    if Sim.below(6) == 0 { sim.one_of([0, 1, 10_000_000]) } else { Sim.below(usual_cents) }
+  )
+}
+
+fn any_cap(usual_cents: Int) -> Amount? {
+  if Sim.below(3) == 0 { none } else { any_amount(usual_cents) }
+}
+
+fn any_terms() -> GroupTerms {
+  GroupTerms {
+    discount_percent: sim.one_of([0, 33, 50, 100]),
+    daily_cap: any_cap(1000),
+    weekly_cap: any_cap(3000),
+  }
+}
+
+pub fn any_policy() -> Policy {
+  Policy {
+    name: "Generated",
+    base_fare: any_amount(400),
+    zone_fare: any_amount(100),
+    transfer_minutes: sim.one_of([0, 1, 30, 60, 90, 1440, 65_536, 1 << 32]),
+    max_transfers: if Sim.below(2) == 0 { none } else { sim.one_of([0, 1, 2, 1 << 32]) },
+    daily_cap: any_cap(1000),
+    weekly_cap: any_cap(3000),
+    groups: Map.of_pairs([("student", any_terms()), ("senior", any_terms())]),
+  }
+}
+
+fn capped(cents: Int, caps: [Amount?]) -> Int {
+  var least = cents
+  for cap in caps {
+    if cap is some(amount) { least = min(least, amount.units) }
+  }
+
+  least
+}
+
+// A rider's total, from the README's words. It shares no code with either replay, and keeps no
+// running totals: it groups the trips into journeys, and then caps whole days and whole weeks.
+pub fn model_total(trips: [Trip], policy: Policy, group: Str) -> Int {
+  var journeys = List<List<Trip>>()
+  for trip in trips {
+    if edit journeys.last() is some(journey)
+        and Int(trip.minute) < Int(journey[0].minute) + policy.transfer_minutes
+        and journey.size <= (policy.max_transfers else trips.size) {
+      journey.push(trip)
+    } else {
+      journeys.push([trip])
+    }
+  }
+
+  terms = policy.groups.get(group) else GroupTerms {}
+  base = policy.base_fare.units * (100 - terms.discount_percent) / 100
+  per_zone = policy.zone_fare.units * (100 - terms.discount_percent) / 100
+  var days = List.filled(42, 0)
+  for journey in journeys {
+    first = journey[0]
+    days[Int(first.minute) / 1440] += base + per_zone * (Int(first.from_zone) - first.to_zone).abs()
+  }
+
+  var total = 0
+  for week in days.chunks(7) {
+    spent = week.sum(day => capped(day, [policy.daily_cap, terms.daily_cap]))
+    total += capped(spent, [policy.weekly_cap, terms.weekly_cap])
+  }
+
+  total
+}
+
+pub fn model_totals(month: Ridership, policy: Policy) -> List<Int> {
+  month.riders.map(rider => model_total(rider.trips, policy, month.groups[rider.group]))
+}
