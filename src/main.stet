@@ -3,17 +3,26 @@ import cli
 import io
 import json
 import system
+import ./lanes { Study }
 import ./policies { Policy }
 import ./report
 import ./ridership { Ridership }
 
 // Replays a month of riders' trips under fare policies, to show who would pay more.
 type Command =
+  // compare revenue by group
+  | compare(trips: cli.File, current: cli.File, proposed: PolicyFiles, Compare)
+  | riders(trips: cli.File, policies: PolicyFiles)                // list each rider's total, as CSV
   | explain(trips: cli.File, rider: Text, policies: PolicyFiles)  // work through one rider's trips
 
 type PolicyFiles = List<cli.File> where it.size > 0
 
+data Compare {
+  examples: Size = 1,  // work through the N riders who lose most, and the N who gain most
+}
+
 Command is cli.Cli
+Compare is cli.Cli { examples as "--examples N" }
 
 // A mistake in what the user gave us.
 data BadInput { message: Text }
@@ -60,6 +69,32 @@ fn read_inputs(trips: cli.File, policy_files: [cli.File]) -> (Ridership, List<Po
   (month, all)
 }
 
+fn compare(trips: cli.File, policy_files: [cli.File], options: Compare) -> u8 {
+  (month, all) = read_inputs(trips, policy_files)
+  study = Study(month)
+  current = all[0]
+  before = study.rider_totals(current)
+  io.write_stdout(report.title(study.month))
+  for proposed in all[1..] {
+    after = study.rider_totals(proposed)
+    io.write_stdout("\n== From {current.name} to {proposed.name} ==\n\n")
+    io.write_stdout(report.comparison(study.month, before, after))
+    io.write_stdout(
+      report.examples(study.month, [copy current, copy proposed], before, after, options.examples)
+    )
+  }
+
+  0
+}
+
+fn list_riders(trips: cli.File, policy_files: [cli.File]) -> u8 {
+  (month, columns) = read_inputs(trips, policy_files)
+  study = Study(month)
+  totals = columns.map(policy => study.rider_totals(policy))
+  io.write_stdout(report.rider_csv(study.month, columns, totals))
+  0
+}
+
 fn explain(trips: cli.File, name: Str, policy_files: [cli.File]) -> u8 {
   (month, columns) = read_inputs(trips, policy_files)
   rider = month.riders.first_where(each => each.name == name)
@@ -71,6 +106,8 @@ fn explain(trips: cli.File, name: Str, policy_files: [cli.File]) -> u8 {
 
 fn run(command: Command) -> u8 {
   match command {
+    :compare(trips, current, proposed, options) => compare(trips, [current] + proposed, options)
+    :riders(trips, policy_files) => list_riders(trips, policy_files)
     :explain(trips, rider, policy_files) => explain(trips, rider, policy_files)
   }
 }

@@ -54,6 +54,59 @@ test "explain works through a rider's trips" with scenarios {
   })
 }
 
+const compared = `
+  2027-03: 8 trips by 3 riders
+
+  == From Today to Capped ==
+
+  Revenue
+  Group       Riders  Before  After  Change  Percent
+  adult            2   14.00  11.00   -3.00  -21.42%
+  student          1    1.00   1.50   +0.50  +50.00%
+  All riders       3   15.00  12.50   -2.50  -16.66%
+
+  Cost to riders
+  Group       Average before  Average after  Pay more  Pay less  Largest rise
+  adult                 7.00           5.50         0         1          0.00
+  student               1.00           1.50         1         0          0.50
+  All riders            5.00           4.17         1         1          0.50
+  `
+
+const bo_worked = `
+  Day             Time   Zones   Today    Capped
+  Mon 2027-03-01  08:00  1 to 3   1.00      1.50
+    Week total                    1.00      1.50
+    Month total                   1.00      1.50
+  `
+
+test "compare shows each group, and the riders who lose and gain most" with scenarios {
+  with_tool(() => {
+    expect run_command("compare trips current proposed --examples 0")
+      == CommandResult { stdout: "{compared}\n" }
+
+    loser = "bo (student) would pay 0.50 more\n{bo_worked}"
+    winner = "ann (adult) would pay 3.00 less\n{ann_worked}"
+    expect run_command("compare trips current proposed")
+      == CommandResult { stdout: "{compared}\n\n{loser}\n\n{winner}\n" }
+  })
+}
+
+test "compare takes several proposals, and gives no example if nothing changes" with scenarios {
+  with_tool(() => {
+    output = run_command("compare trips current current current").stdout
+    expect output.count("== From Today to Today ==") == 2 and not output.contains("would pay")
+    expect run_command("compare trips current").exit_code == 2
+  })
+}
+
+test "riders lists every total" with scenarios {
+  with_tool(() => {
+    rows = "ann,adult,6,12.00,9.00\nbo,student,1,1.00,1.50\ncy,adult,1,2.00,2.00\n"
+    expect run_command("riders trips current proposed")
+      == CommandResult { stdout: "rider,group,trips,Today,Capped\n{rows}" }
+  })
+}
+
 test "a mistake in a file is reported with its place" with scenarios {
   with_tool(() => {
     expect run_command("explain x ann current") == refusal("x: no such file or folder")

@@ -1,10 +1,137 @@
 // Lays results out as text.
+import csv
 import unicode { Align }
 import ./fares { Charge, Reason, Trip }
+import ./impact { Impact }
 import ./policies { Money, Policy }
 import ./ridership { Rider, Ridership }
 
 fn money(cents: Int) -> Text { Money.units(cents).text().with_commas() }
+
+fn signed_money(cents: Int) -> Text {
+  if cents > 0 { "+{money(cents)}" } else { money(cents) }
+}
+
+// To the nearest cent.
+fn average(cents: Int, riders: Size) -> Text {
+  money(cents.mul_div(1, riders, :half_up) else panic("each group has a rider"))
+}
+
+// A rise is rounded up, so that one that's over a limit never looks as if it were within it.
+fn percent_change(before: Int, after: Int) -> Text {
+  if before == 0 {
+    return if after == 0 { "0.00%" } else { "was free" }
+  }
+
+  hundredths =
+    (i128(after - before).abs() * 10_000 + if after > before { before - 1 } else { 0 }) / before
+  sign = if after > before { "+" } else if after < before { "-" } else { "" }
+  "{sign}{hundredths / 100}.{Int(hundredths % 100).zero_pad(2)}%"
+}
+
+expect percent_change(300, 301) == "+0.34%" and percent_change(300, 299) == "-0.33%"
+expect percent_change(200, 210) == "+5.00%" and percent_change(200, 200) == "0.00%"
+expect percent_change(0, 1) == "was free" and percent_change(1, 0) == "-100.00%"
+
+// Lays out a table of numbers, with a label at the start of each row.
+fn number_table(rows: [List<Text>]) -> Text {
+  unicode.format_table(rows, List.filled_by(rows[0].size, at => if at == 0 {
+    Align.left
+  } else {
+    Align.right
+  }))
+}
+
+// A table with a row for each group, and one for all riders.
+fn group_table(
+  month: Ridership,
+  comparison: impact.Comparison,
+  heading: [Text],
+  cells: fn(Impact) -> List<Text>,
+) -> Text {
+  var rows: List<List<Text>> = [labeled("Group", heading)]
+  for at, group in comparison.groups { rows.push(labeled(month.groups[at], cells(group))) }
+  rows.push(labeled("All riders", cells(comparison.everyone)))
+  number_table(rows)
+}
+
+fn labeled(label: Str, cells: [Text]) -> List<Text> {
+  var row: List<Text> = [label]
+  row.extend(cells)
+  row
+}
+
+pub fn title(month: Ridership) -> Text {
+  "{month.month}: {month.trip_count().with_noun("trip")} by {month.riders.size.with_noun("rider")}\n"
+}
+
+// Shows the revenue from each group, and how its riders fare. `before` and `after` have each
+// rider's total.
+pub fn comparison(month: Ridership, before: [Int], after: [Int]) -> Text {
+  compared = impact.compare(month, before, after)
+  revenue = group_table(
+    month,
+    compared,
+    ["Riders", "Before", "After", "Change", "Percent"],
+    group => [
+      group.riders.with_commas(),
+      money(group.before),
+      money(group.after),
+      signed_money(group.after - group.before),
+      percent_change(group.before, group.after),
+    ],
+  )
+
+  heading: List<Text> = ["Average before", "Average after", "Pay more", "Pay less", "Largest rise"]
+  riders = group_table(month, compared, heading, group => [
+    average(group.before, group.riders),
+    average(group.after, group.riders),
+    group.paying_more.with_commas(),
+    group.paying_less.with_commas(),
+    money(group.largest_rise),
+  ])
+
+  "Revenue\n{revenue}\nCost to riders\n{riders}"
+}
+
+// Works through the trips of the `count` riders who'd lose most, and the `count` who'd gain most.
+pub fn examples(
+  month: Ridership,
+  pair: [Policy; 2],
+  before: [Int],
+  after: [Int],
+  count: Size,
+) -> Text {
+  var text = ""
+  for at in impact.largest_rises(before, after, count)
+      + impact.largest_rises(after, before, count) {
+    rider = month.riders[at]
+    change = after[at] - before[at]
+    text.add("\n{rider.name} ({month.groups[rider.group]}) would pay {money(change.abs())} ")
+    text.add(if change > 0 { "more\n" } else { "less\n" })
+    text.add(worked_example(month, rider, pair))
+  }
+
+  text
+}
+
+// Lists each rider's total under each policy as CSV. `totals` has a list for each policy.
+pub fn rider_csv(month: Ridership, columns: [Policy], totals: [List<Int>]) -> Text {
+  var out = csv.Writer.for_people(',', line_ending: :lf)
+  for cell in ["rider", "group", "trips"] { out.write_cell(cell) }
+  for policy in columns { out.write_cell(policy.name) }
+  out.end_row()
+
+  for at, rider in month.riders {
+    out.write_cell(rider.name)
+    out.write_cell(month.groups[rider.group])
+    out.write_cell("{rider.trips.size}")
+    for column in totals { out.write_cell(Money.units(column[at]).text()) }
+    out.end_row()
+  }
+
+  out.take_text()
+}
 
 table weekday_name(days_since_monday: Int) -> Str {
   0    => "Mon"
