@@ -4,14 +4,17 @@ import io
 import json
 import system
 import ./lanes { Study }
-import ./policies { Policy }
+import ./policies { Amount, Policy }
 import ./report
 import ./ridership { Ridership }
+import ./search
 
 // Replays a month of riders' trips under fare policies, to show who would pay more.
 type Command =
   // compare revenue by group
   | compare(trips: cli.File, current: cli.File, proposed: PolicyFiles, Compare)
+  // find a base fare that preserves revenue
+  | search(trips: cli.File, current: cli.File, proposed: cli.File, Search)
   | riders(trips: cli.File, policies: PolicyFiles)                // list each rider's total, as CSV
   | explain(trips: cli.File, rider: Text, policies: PolicyFiles)  // work through one rider's trips
 
@@ -21,7 +24,22 @@ data Compare {
   examples: Size = 1,  // work through the N riders who lose most, and the N who gain most
 }
 
+data Search {
+  from: Amount,              // the lowest base fare to consider
+  to: Amount,                // the highest
+  step: search.Step = 0.05,  // the gap between one fare and the next
+  max_rise: search.Limit,    // how far any group's average cost may rise, in percent
+} where from <= to, "--from is above --to"
+
 Command is cli.Cli
+
+Search is cli.Cli {
+  from as "--from FARE",
+  to as "--to FARE",
+  step as "--step AMOUNT",
+  max_rise as "--max-rise-percent P"
+}
+
 Compare is cli.Cli { examples as "--examples N" }
 
 // A mistake in what the user gave us.
@@ -87,6 +105,24 @@ fn compare(trips: cli.File, policy_files: [cli.File], options: Compare) -> u8 {
   0
 }
 
+// Returns 1 if no fare can be recommended.
+fn find_fare(trips: cli.File, policy_files: [cli.File; 2], options: Search) -> u8 {
+  (month, all) = read_inputs(trips, policy_files)
+  study = Study(month)
+  (current, proposed) = (all[0], all[1])
+  range = search.FareRange { lowest: options.from, highest: options.to, step: options.step }
+  found = search.search(study, current, proposed, range, options.max_rise)
+
+  before = study.rider_totals(current)
+  after = study.rider_totals(search.at_fare(proposed, found.fare))
+  io.write_stdout(
+    "{report.title(study.month)}\n{report.finding(study.month, found, options.max_rise)}"
+  )
+  io.write_stdout("\n== From {current.name} to {proposed.name} at {found.fare} ==\n\n")
+  io.write_stdout(report.comparison(study.month, before, after))
+  if found.verdict is :recommended { 0 } else { 1 }
+}
+
 fn list_riders(trips: cli.File, policy_files: [cli.File]) -> u8 {
   (month, columns) = read_inputs(trips, policy_files)
   study = Study(month)
@@ -107,6 +143,7 @@ fn explain(trips: cli.File, name: Str, policy_files: [cli.File]) -> u8 {
 fn run(command: Command) -> u8 {
   match command {
     :compare(trips, current, proposed, options) => compare(trips, [current] + proposed, options)
+    :search(trips, current, proposed, options) => find_fare(trips, [current, proposed], options)
     :riders(trips, policy_files) => list_riders(trips, policy_files)
     :explain(trips, rider, policy_files) => explain(trips, rider, policy_files)
   }

@@ -99,6 +99,59 @@ test "compare takes several proposals, and gives no example if nothing changes" 
   })
 }
 
+// Ann's first week is capped at 7.00, so at a base fare F the revenue is 7.50 + 2.5 F.
+const recommended = `
+  2027-03: 8 trips by 3 riders
+
+  Recommended base fare: 3.00
+  It's the lowest in the range that preserves revenue, and no group's average cost rises by more than 100.00%.
+
+  == From Today to Capped at 3.00 ==
+
+  Revenue
+  Group       Riders  Before  After  Change   Percent
+  adult            2   14.00  13.00   -1.00    -7.14%
+  student          1    1.00   2.00   +1.00  +100.00%
+  All riders       3   15.00  15.00    0.00     0.00%
+
+  Cost to riders
+  Group       Average before  Average after  Pay more  Pay less  Largest rise
+  adult                 7.00           6.50         1         1          1.00
+  student               1.00           2.00         1         0          1.00
+  All riders            5.00           5.00         2         1          1.00
+  `
+
+test "search recommends a fare, or says why it can't" with scenarios {
+  with_tool(() => {
+    command = "search trips current proposed --from 1"
+    expect run_command("{command} --to 5 --max-rise-percent 100")
+      == CommandResult { stdout: "{recommended}\n" }
+
+    over = run_command("{command} --to 5 --max-rise-percent 99.99")
+    expect over.exit_code == 1 and not over.stdout.contains("Recommended")
+    expect over.stdout.contains(
+      "takes 3.00, which raises the average cost by more than 99.99% for: student\n"
+    )
+
+    short = run_command("{command} --to 2.99 --max-rise-percent 100")
+    expect short.exit_code == 1 and short.stdout.contains("Even 2.95, the highest in the range")
+  })
+}
+
+test "search refuses a range or a limit that makes no sense" with scenarios {
+  with_tool(() => {
+    for options in [
+      "--from 3 --to 2 --max-rise-percent 5",
+      "--from 1 --to 2 --step 0 --max-rise-percent 5",
+      "--from 1 --to 2 --max-rise-percent -1",
+      "--from 1 --to 2",
+    ] {
+      result = run_command("search trips current proposed {options}")
+      expect result.exit_code == 2 and result.stdout == ""
+    }
+  })
+}
+
 test "riders lists every total" with scenarios {
   with_tool(() => {
     rows = "ann,adult,6,12.00,9.00\nbo,student,1,1.00,1.50\ncy,adult,1,2.00,2.00\n"

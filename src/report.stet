@@ -5,6 +5,7 @@ import ./fares { Charge, Reason, Trip }
 import ./impact { Impact }
 import ./policies { Money, Policy }
 import ./ridership { Rider, Ridership }
+import ./search { Finding, Limit }
 
 fn money(cents: Int) -> Text { Money.units(cents).text().with_commas() }
 
@@ -113,6 +114,28 @@ pub fn examples(
   }
 
   text
+}
+
+// Says what a search found. The comparison at that fare goes below it.
+pub fn finding(month: Ridership, found: Finding, limit: Limit) -> Text {
+  fare = money(found.fare.units)
+  match found.verdict {
+    :recommended => """
+      Recommended base fare: {fare}
+      It's the lowest in the range that preserves revenue, and no group's average cost rises by more than {limit}%.
+
+      """
+    :over_limit(groups) => """
+      No base fare can be recommended.
+      Preserving revenue takes {fare}, which raises the average cost by more than {limit}% for: {groups.map(at => month.groups[at]).join(", ")}
+
+      """
+    :short_of_revenue => """
+      No base fare can be recommended.
+      Even {fare}, the highest in the range, brings in less than the current policy.
+
+      """
+  }
 }
 
 // Lists each rider's total under each policy as CSV. `totals` has a list for each policy.

@@ -1,0 +1,96 @@
+import sim
+import ./fares { Trip }
+import ./ridership { Rider }
+import ./samples { any_month, any_policy, model_totals }
+
+// Tries every fare with the model, and doesn't assume that a higher one brings in more.
+fn lowest_acceptable(
+  month: Ridership,
+  current: Policy,
+  proposed: Policy,
+  range: FareRange,
+  limit: Limit,
+) -> Int? {
+  before = model_totals(month, current)
+  for cents in range.lowest.units..=range.highest.units by range.step.units {
+    after = model_totals(month, Policy { ..proposed, base_fare: Money.units(cents) })
+    var allowances = [0; 3]
+    for at, rider in month.riders {
+      allowances[rider.group] += before[at] * (10_000 + limit.units) - after[at] * 10_000
+    }
+
+    if after.sum() >= before.sum() and allowances.all(left => left >= 0) { return cents }
+  }
+
+  none
+}
+
+type RiderCount = Int where 1 <= it <= 8
+
+test "the search recommends what trying every fare would" (riders: RiderCount) {
+  study = Study(any_month(riders))
+  current = any_policy()
+
+  // Two unrelated policies seldom have an acceptable fare, so most proposals change just a little.
+  proposed = if Sim.below(4) == 0 {
+    any_policy()
+  } else {
+    Policy { ..current, transfer_minutes: 45, zone_fare: 0 }
+  }
+
+  range = FareRange {
+    lowest: Money.units(Sim.below(100)),
+    highest: 6,
+    step: sim.one_of([0.25, 0.37, 7]),
+  }
+
+  limit: Limit = sim.one_of([0, 2.5, 20, 500])
+
+  found = search(study, current, proposed, range, limit)
+  recommended = if found.verdict is :recommended { found.fare.units } else { none }
+  expect recommended == lowest_acceptable(study.month, current, proposed, range, limit)
+}
+
+// An adult and a student each make one trip.
+fn two_riders() -> Study {
+  trips = [Trip { minute: 480, from_zone: 1, to_zone: 1 }]
+  riders = [
+    Rider { name: "a", group: 0, trips: copy trips[..] },
+    Rider { name: "s", group: 1, trips: copy trips[..] },
+  ]
+  Study(Ridership { ..any_month(0), riders: copy riders[..] })
+}
+
+fn with_student_discount(percent: policies.Percent) -> Policy {
+  terms = policies.GroupTerms { discount_percent: percent }
+  Policy { name: "A", base_fare: 2, groups: Map.of_pairs([("student", terms)]) }
+}
+
+const cent_by_cent = FareRange { lowest: 0, highest: 100_000, step: 0.01 }
+
+test "a rise of exactly the limit is allowed, and no more" {
+  (current, proposed) = (with_student_discount(50), with_student_discount(100))
+  expect search(two_riders(), current, proposed, cent_by_cent, 50)
+    == Finding { fare: 3, verdict: :recommended }
+  expect search(two_riders(), current, proposed, cent_by_cent, 49.99)
+    == Finding { fare: 3, verdict: :over_limit([0]) }
+}
+
+test "a group that rides free can't be charged under any limit" {
+  (current, proposed) = (with_student_discount(100), with_student_discount(0))
+  expect search(two_riders(), current, proposed, cent_by_cent, Hundredths.units(Int.max_value()))
+    == Finding { fare: 1, verdict: :over_limit([1]) }
+}
+
+test "a low cap can leave every fare short" {
+  current = with_student_discount(0)
+  range = FareRange { lowest: 1, highest: 5, step: 0.30 }
+  expect search(two_riders(), current, Policy { ..current, daily_cap: 1.99 }, range, 10)
+    == Finding { fare: 4.90, verdict: :short_of_revenue }
+}
+
+test "a range may have just one fare" {
+  current = with_student_discount(0)
+  expect search(two_riders(), current, current, FareRange { lowest: 2, highest: 2, step: 1 }, 0)
+    == Finding { fare: 2, verdict: :recommended }
+}
