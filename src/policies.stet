@@ -24,7 +24,7 @@ pub data Policy {
   max_transfers: Size? = none,
   daily_cap: Amount? = none,
   weekly_cap: Amount? = none,
-  groups: Map<Text, GroupTerms> = Map(),
+  groups: Map<Name, GroupTerms> = Map(),
 }
 
 Policy is Json
@@ -32,7 +32,7 @@ Policy is Json
 // An unknown field is refused, so that a misspelled cap can't pass for no cap.
 pub fn parse(source: [u8]) -> Policy { json.decode_strict<Policy>(source) }
 
-pub fn Policy.tariff(self, group: Str) -> Tariff {
+pub fn Policy.tariff(self, group: Name) -> Tariff {
   // Everyone's caps apply to each group, and so do the group's own.
   claim is_within(result.daily_cap, @daily_cap) and is_within(result.weekly_cap, @weekly_cap)
   claim if @groups.get(group) is some(own) {

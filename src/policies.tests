@@ -43,6 +43,7 @@ test "a mistake in a policy is refused" {
     `"base_fare": 2, "transfer_minutes": -1`,
     `"base_fare": 2, "groups": {"a": {"discount_percent": 101}}`,
     `"base_fare": 2, "groups": {"a": {"discount": 10}}`,
+    `"base_fare": 2, "groups": {"student ": {"discount_percent": 10}}`,
     `"zone_fare": 2`,
   )
 

@@ -2,6 +2,7 @@
 import sim
 import time
 import ./fares { Trip }
+import ./names { Name }
 import ./policies { Amount, GroupTerms, Money, Policy }
 import ./ridership { Rider, Ridership }
 
@@ -73,7 +74,7 @@ fn capped(cents: Int, caps: [Amount?]) -> Int {
 
 // A rider's total, from the README's words. It shares no code with either replay, and keeps no
 // running totals: it groups the trips into journeys, and then caps whole days and whole weeks.
-pub fn model_total(trips: [Trip], policy: Policy, group: Str) -> Int {
+pub fn model_total(trips: [Trip], policy: Policy, group: Name) -> Int {
   var journeys = List<List<Trip>>()
   for trip in trips {
     if edit journeys.last() is some(journey)
