@@ -4,6 +4,7 @@ import io
 import json
 import system
 import ./lanes { Study }
+import ./patterns
 import ./policies { Amount, Policy }
 import ./report
 import ./ridership { Ridership }
@@ -11,6 +12,7 @@ import ./search
 
 // Replays a month of riders' trips under fare policies, to show who would pay more.
 type Command =
+  | invent(patterns: cli.File, Invent)  // print a month of made-up trips, as CSV
   // compare revenue by group
   | compare(trips: cli.File, current: cli.File, proposed: PolicyFiles, Compare)
   // find a base fare that preserves revenue
@@ -19,6 +21,10 @@ type Command =
   | explain(trips: cli.File, rider: Text, policies: PolicyFiles)  // work through one rider's trips
 
 type PolicyFiles = List<cli.File> where it.size > 0
+
+data Invent {
+  seed: Int = 1,  // another seed gives other trips
+}
 
 data Compare {
   examples: Size = 1,  // work through the N riders who lose most, and the N who gain most
@@ -40,6 +46,7 @@ Search is cli.Cli {
   max_rise as "--max-rise-percent P"
 }
 
+Invent is cli.Cli { seed as "--seed N" }
 Compare is cli.Cli { examples as "--examples N" }
 
 // A mistake in what the user gave us.
@@ -85,6 +92,12 @@ fn read_inputs(trips: cli.File, policy_files: [cli.File]) -> (Ridership, List<Po
   month = read_trips(trips)
   for policy in all { warn_of_absent_groups(policy, month) }
   (month, all)
+}
+
+fn invent(file: cli.File, options: Invent) -> u8 {
+  plan = read_json(file, patterns.parse)
+  io.with_stdout(add => patterns.invent(plan, options.seed, text => add(text)))
+  0
 }
 
 fn compare(trips: cli.File, policy_files: [cli.File], options: Compare) -> u8 {
@@ -142,6 +155,7 @@ fn explain(trips: cli.File, name: Str, policy_files: [cli.File]) -> u8 {
 
 fn run(command: Command) -> u8 {
   match command {
+    :invent(file, options) => invent(file, options)
     :compare(trips, current, proposed, options) => compare(trips, [current] + proposed, options)
     :search(trips, current, proposed, options) => find_fare(trips, [current, proposed], options)
     :riders(trips, policy_files) => list_riders(trips, policy_files)

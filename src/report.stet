@@ -174,10 +174,9 @@ table note(reason: Reason) -> Str {
 }
 
 fn trip_cells(month: Ridership, trip: Trip) -> List<Text> {
-  minute = Int(trip.minute) % fares.minutes_per_day
   [
     "{weekday_name(trip.day() % 7)} {month.date(trip.day())}",
-    "{(minute / 60).zero_pad(2)}:{(minute % 60).zero_pad(2)}",
+    ridership.clock_time(trip.minute),
     "{trip.from_zone} to {trip.to_zone}",
   ]
 }

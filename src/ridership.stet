@@ -21,6 +21,11 @@ pub fn Ridership.date(self, day: Int) -> time.Date {
   first.plus_days(day - (first.weekday() - 1)) else panic("a trip's day is in its month")
 }
 
+// Returns the time of day, such as 08:30, that's so many minutes after some midnight.
+pub fn clock_time(minutes: Int) -> Text {
+  "{(minutes / 60 % 24).zero_pad(2)}:{(minutes % 60).zero_pad(2)}"
+}
+
 pub table Problem | message: Str {
   bad_header      | "the first line must be rider,group,time,from_zone,to_zone"
   not_utf8        | "the text isn't UTF-8"
