@@ -17,8 +17,9 @@ type Command =
   | compare(trips: cli.File, current: cli.File, proposed: PolicyFiles, Compare)
   // find a base fare that preserves revenue
   | search(trips: cli.File, current: cli.File, proposed: cli.File, Search)
-  | riders(trips: cli.File, policies: PolicyFiles)                // list each rider's total, as CSV
+  | riders(trips: cli.File, policies: PolicyFiles)  // list each rider's total, as CSV
   | explain(trips: cli.File, rider: Text, policies: PolicyFiles)  // work through one rider's trips
+  | verify(trips: cli.File, policies: PolicyFiles)  // check every total against a plain replay
 
 type PolicyFiles = List<cli.File> where it.size > 0
 
@@ -153,6 +154,30 @@ fn explain(trips: cli.File, name: Str, policy_files: [cli.File]) -> u8 {
   0
 }
 
+// Returns 1 if the two replays disagree, which would be a bug in this program.
+fn verify(trips: cli.File, policy_files: [cli.File]) -> u8 {
+  (month, all) = read_inputs(trips, policy_files)
+  study = Study(month)
+  io.write_stdout(report.title(study.month))
+  for policy in all {
+    start = Clock.monotonic()
+    fast = study.rider_totals(policy)
+    halfway = Clock.monotonic()
+    plain = lanes.plain_totals(study.month, policy)
+    end = Clock.monotonic()
+
+    if report.first_mismatch(study.month, fast, plain) is some(mismatch) {
+      io.write_stdout("{policy.name}: {mismatch}\n")
+      return 1
+    }
+
+    times = "{(halfway - start).ms()} ms in lanes, {(end - halfway).ms()} ms plain"
+    io.write_stdout("{policy.name}: every rider's total matches ({times})\n")
+  }
+
+  0
+}
+
 fn run(command: Command) -> u8 {
   match command {
     :invent(file, options) => invent(file, options)
@@ -160,6 +185,7 @@ fn run(command: Command) -> u8 {
     :search(trips, current, proposed, options) => find_fare(trips, [current, proposed], options)
     :riders(trips, policy_files) => list_riders(trips, policy_files)
     :explain(trips, rider, policy_files) => explain(trips, rider, policy_files)
+    :verify(trips, policy_files) => verify(trips, policy_files)
   }
 }
 

@@ -160,6 +160,21 @@ test "riders lists every total" with scenarios {
   })
 }
 
+test "verify compares the two replays" with scenarios {
+  with_tool(() => {
+    verdict = "Capped: every rider's total matches (0 ms in lanes, 0 ms plain)"
+    expect run_command("verify trips proposed")
+      == CommandResult { stdout: "2027-03: 8 trips by 3 riders\n{verdict}\n" }
+  })
+}
+
+test "verify would notice a cent's difference" {
+  var reader = ridership.Reader()
+  for line in trips.lines() { reader.add_line(line) }
+  expect report.first_mismatch(reader.finish(), [900, 150, 201], [900, 150, 200])
+    == "cy pays 2.01 in lanes, but 2.00 in a plain replay"
+}
+
 test "a mistake in a file is reported with its place" with scenarios {
   with_tool(() => {
     expect run_command("explain x ann current") == refusal("x: no such file or folder")

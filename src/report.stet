@@ -138,6 +138,17 @@ pub fn finding(month: Ridership, found: Finding, limit: Limit) -> Text {
   }
 }
 
+// Describes the first rider whose totals from the two replays differ.
+pub fn first_mismatch(month: Ridership, fast: [Int], plain: [Int]) -> Text? {
+  for at, rider in month.riders {
+    if fast[at] != plain[at] {
+      return "{rider.name} pays {money(fast[at])} in lanes, but {money(plain[at])} in a plain replay"
+    }
+  }
+
+  none
+}
+
 // Lists each rider's total under each policy as CSV. `totals` has a list for each policy.
 pub fn rider_csv(month: Ridership, columns: [Policy], totals: [List<Int>]) -> Text {
   var out = csv.Writer.for_people(',', line_ending: :lf)
