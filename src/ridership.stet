@@ -96,6 +96,7 @@ pub type Reader {
   riders: List<Draft> = [],
   rider_positions: Map<List<u8>, Size> = Map(),
   last_rider: Size = 0,
+  last_names: List<u8> = [],  // How the last line began, as in "ann,adult,", unless it had quotes.
 }
 
 pub fn Reader.new() -> Reader { Reader {} }
@@ -104,13 +105,34 @@ pub fn Reader.add_line(edit self, line: [u8]) {
   @line_number += 1
   if line.is_empty() { return }
   {
+    if @add_usual_line(line) { return }
+    @last_names.clear()
     if @has_header and not line.has('"') { @add_plain_line(line) } else { @add_csv_line(line) }
   } catch problem {
     fail BadLine { line_number: @line_number, problem }
   }
 }
 
-// Nearly every line has no quotes, and its cells can be read where they are.
+// The usual line has the same rider as the one before, and zones of one digit, so each cell's place
+// is known. Returns false, having done nothing, for any other line.
+fn Reader.add_usual_line(edit self, line: [u8]) -> Bool {
+  start = @last_names.size
+  if start == 0 or line.size != start + 20 or line[..start] != @last_names { return false }
+  [',', from, ',', to] = line[start + 16..] else return false
+  if not from.is_digit() or not to.is_digit() { return false }
+
+  calendar = @calendar else panic("the last line had a trip")
+  trip = Trip {
+    minute: calendar.minute(line[start..start + 16]),
+    from_zone: from - '0',
+    to_zone: to - '0',
+  }
+
+  @riders[@last_rider].trips.push(trip)
+  true
+}
+
+// A line with no quotes has cells that can be read where they are.
 fn Reader.add_plain_line(edit self, line: [u8]) {
   (rider, some(after_rider)) = line.cut(',') else fail Problem.bad_cell_count
   (group, some(after_group)) = after_rider.cut(',') else fail Problem.bad_cell_count
@@ -118,6 +140,7 @@ fn Reader.add_plain_line(edit self, line: [u8]) {
   (from, some(to)) = zones.cut(',') else fail Problem.bad_cell_count
   if to.has(',') { fail Problem.bad_cell_count }
   @add_trip(rider, group, when, from, to)
+  @last_names.extend(line[..line.size - after_group.size])
 }
 
 // No valid cell has a line break in it, so each line is a whole row.
@@ -146,12 +169,7 @@ fn Reader.add_trip(edit self, rider: [u8], group: [u8], when: [u8], from: [u8], 
     to_zone: parse_zone(to),
   }
 
-  // Files often keep a rider's trips together, which saves looking the name up.
-  is_same_rider = @riders.get(@last_rider) is some(last) and last.name.bytes == rider
-  if not is_same_rider {
-    @last_rider = @rider_positions.get(rider) else @add_rider(rider, group)
-  }
-
+  @last_rider = @rider_positions.get(rider) else @add_rider(rider, group)
   edit draft = @riders[@last_rider]
   if @groups[draft.group].bytes != group { fail Problem.second_group }
   draft.trips.push(trip)

@@ -1,4 +1,4 @@
-pub fn read_lines(lines: [Str]) -> Ridership {
+fn read_lines(lines: [Str]) -> Ridership {
   var reader = Reader()
   for line in lines { reader.add_line(line) }
   reader.finish()
@@ -73,6 +73,8 @@ test "a mistake is refused, with its line" {
     expect problem_with("ann,adult,2027-{when},1,2") == :bad_time
   }
 
+  expect problem_with("ann,adult,2027-02-01-08:00,1,2") == :bad_time
+  expect problem_with("ann,adult,2027-02-01T08.00,1,2") == :bad_time
   for zone in ["256", "-1", "", "A"] {
     expect problem_with("ann,adult,2027-02-01T08:00,1,{zone}") == :bad_zone
   }
@@ -97,4 +99,30 @@ test "the calendar's first and last months can be read" {
   date = each("0000-01-01", "0001-01-01", "9999-12-31")
   month = read_lines([header, "a,b,{date}T08:00,1,1"])
   expect "{month.date(month.riders[0].trips[0].day())}" == date
+}
+
+type Traveler = al | bo | ali
+type SmallZone = Int where 0 <= it <= 12
+data Line { rider: Traveler, minute: u8, from: SmallZone, to: SmallZone, is_quoted: Bool }
+
+fn read_generated(lines: [Line], quotes_all: Bool) -> Ridership {
+  var reader = Reader()
+  reader.add_line(header)
+  reader.add_line("al,adult,2027-03-01T00:00,1,1")
+  for line in lines {
+    name = if quotes_all or line.is_quoted { "\"{line.rider.name}\"" } else { "{line.rider.name}" }
+    reader.add_line("{name},adult,2027-03-09T{clock_time(line.minute)},{line.from},{line.to}")
+  }
+
+  reader.finish()
+}
+
+test "the shortcuts read a file just as the CSV library does" (lines: List<Line>) {
+  expect read_generated(lines, false) == read_generated(lines, true)
+}
+
+test "a quoted line between two of one rider's doesn't take the second" {
+  when = "2027-03-01T08:00"
+  month = read_lines([header, "al,a,{when},1,1", "\"bo\",a,{when},1,1", "al,a,{when},1,1"])
+  expect month.riders.map(rider => rider.trips.size) == [2, 1]
 }
