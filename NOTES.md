@@ -24,3 +24,24 @@ SPEC.md leaves these open. Each has the answer that the program gives today.
 5. A recommended fare never raises any group's average cost beyond the agency's limit.
 6. A recommended fare brings in at least today's revenue.
 7. No trip is dropped or guessed at: a file with a mistake is refused, and the message says where.
+
+## Other rules
+- A trip that a cap made free still opens a window. A window stays open past midnight.
+- A rider's trips in the same minute are charged in the file's order. Repeated lines are all trips.
+- Times are local, to the minute, with a T or a space after the date. Clock changes are ignored.
+- The trips file needs its header, with the columns in that order, and at least one trip. Blank lines
+  are skipped.
+- A rider is in one group. Names are compared exactly, and can't be empty, have a space at either
+  end or have a control character.
+- An unknown field in a policy or a pattern is refused. Terms for a group with no riders get a
+  warning.
+- Averages are over the riders who made a trip, to the nearest cent. A percentage rise is shown
+  rounded up, and a fall rounded toward zero. The limit is checked without rounding, and a rise of
+  exactly the limit is allowed.
+- If `search` can't recommend a fare, it shows the comparison at the lowest fare that preserves
+  revenue, or at the range's last if none does.
+- If riders tie for a worked example, the one who comes first in the file is chosen.
+- `invent` names riders after their pattern, as in commuter-12, so patterns need different names. It
+  leaves out a trip that's delayed past the month's end. The same patterns and seed give the same
+  trips.
+- `riders` puts a ' before a name that a spreadsheet would run as a formula or read as another value.
