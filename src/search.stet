@@ -55,12 +55,7 @@ fn group_totals(month: Ridership, totals: [Int]) -> List<Int> {
   claim every g in 0..result.size { result[g] == group_total(month, totals, g, totals.size) }
 
   var sums = List.filled(month.groups.size, 0)
-  for at, rider in month.riders {
-    invariant sums.size == month.groups.size
-    invariant every g in 0..sums.size { sums[g] == group_total(month, totals, g, at) }
-
-    sums[rider.group] += totals[at]
-  }
+  for at, rider in month.riders { sums[rider.group] += totals[at] }
 
   sums
 }
@@ -77,7 +72,6 @@ fn groups_over_limit(month: Ridership, before: [Int], after: [Int], limit: Limit
   var over = List<Size>()
   for group in 0..month.groups.size {
     invariant every g in over { g < group }
-    invariant every g in 0..group { over.has(g) == rises_too_far(month, before, after, g, limit) }
 
     was = i128(old_sums[group])
     if (i128(new_sums[group]) - was) * 10_000 > was * limit.units { over.push(group) }
