@@ -1,5 +1,6 @@
 // The command line. Only this module reads files and prints.
 import cli
+import cores
 import io
 import json
 import system
@@ -95,9 +96,21 @@ fn read_inputs(trips: cli.File, policy_files: [cli.File]) -> (Ridership, List<Po
   (month, all)
 }
 
+// A batch's CSV should still be in its core's cache when it's printed.
+const batch_trips = 8000
+
 fn invent(file: cli.File, options: Invent) -> u8 {
-  plan = read_json(file, patterns.parse)
-  io.with_stdout(add => patterns.invent(plan, options.seed, text => add(text)))
+  timetable = patterns.Timetable(read_json(file, patterns.parse))
+  io.write_stdout("{ridership.header}\n")
+  _ = cores.fold_stream(
+    patterns.Progress(options.seed),
+    (edit progress) => timetable.next_batch(edit progress, batch_trips),
+    :in_order,
+    (),
+    batch => timetable.csv(batch),
+    (edit _, take lines) => io.write_stdout(lines),
+  )
+
   0
 }
 

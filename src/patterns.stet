@@ -46,48 +46,147 @@ Plan is Json
 
 pub fn parse(source: [u8]) -> Plan { json.decode_strict<Plan>(source) }
 
-// `minute` counts from the start of the month.
-data Ride { minute: Int, from_zone: Zone, to_zone: Zone }
+// One leg of an outing on one date. `minute` counts from the start of the month, and `zones` is the
+// end of its line, as in "3,1\n", in the first `zones_size` bytes of a word.
+data Ride { minute: Size, zones: u64, zones_size: u8 }
 
-// Returns one rider's trips in order. One that's delayed past the month's end belongs to the next
-// month, and is left out.
-fn invent_rides(pattern: Pattern, dates: [time.Date], edit rng: random.Rng) -> List<Ride> {
-  var rides = List<Ride>()
+// An outing on one date, with its rides as they'd be with no delay.
+data Occasion { chance_percent: Percent, spread_minutes: Size, rides: List<Ride> }
+
+// Returns how many minutes late a rider is for this outing, or none if they don't go.
+inline fn Occasion.draw_delay(self, edit rng: random.Rng) -> Size? {
+  if rng.below(100) >= @chance_percent { none } else { rng.between(0, @spread_minutes) }
+}
+
+fn occasions(pattern: Pattern, dates: [time.Date]) -> List<Occasion> {
+  var found = List<Occasion>()
   for day, date in dates {
     weekday = Weekday.all[date.weekday() - 1]
     for outing in pattern.outings {
-      if not outing.days.has(weekday) or rng.below(100) >= outing.chance_percent { continue }
-      start = day * minutes_per_day + rng.between(0, outing.spread_minutes)
-      for leg in outing.trips {
-        minute = start + (minute_of_day(leg.at) else panic("a ClockTime is valid"))
-        if minute >= dates.size * minutes_per_day { continue }
-        rides.push(Ride { minute, from_zone: leg.from_zone, to_zone: leg.to_zone })
-      }
+      if not outing.days.has(weekday) { continue }
+      rides = outing.trips.map(leg => {
+        zones = "{leg.from_zone},{leg.to_zone}\n"
+        Ride {
+          minute: day * minutes_per_day
+            + (minute_of_day(leg.at) else panic("a ClockTime is valid")),
+          zones: zones.bytes.load_le64_padded(),
+          zones_size: u8(zones.size),
+        }
+      })
+
+      Outing { chance_percent, spread_minutes, .. } = outing
+      found.push(Occasion { chance_percent, spread_minutes, rides })
     }
   }
 
-  rides.sort_by(ride => ride.minute)
-  rides
+  found
 }
 
-// Passes the CSV to `write`, a rider at a time. The same plan and seed always give the same trips.
-pub fn invent<E>(plan: Plan, seed: Int, write: fn(Str) fails E) {
-  dates = plan.month.first_day().through(plan.month.last_day())
-  var rng = random.new(seed), out = csv.Writer.for_programs(',', line_ending: :lf)
-  write("{ridership.header}\n")
-  for pattern in plan.patterns {
-    for number in 1..=pattern.riders {
-      name = "{pattern.name}-{number}"
-      for ride in invent_rides(pattern, dates, edit rng) {
-        out.write_cell(name)
-        out.write_cell(pattern.group)
-        out.write_cell("{dates[ride.minute / minutes_per_day]}T{ridership.clock_time(ride.minute)}")
-        out.write_cell("{ride.from_zone}")
-        out.write_cell("{ride.to_zone}")
-        out.end_row()
-      }
+// Some riders of one pattern, with the generator as the riders before them left it. So batches can
+// be written out on any core, and still have the trips that one pass over the riders would give.
+pub type Batch { pattern: Size, first_number: Size, riders: Size, rng: random.Rng }
 
-      write(out.take_text())
+// How far through a plan the batches have got.
+pub type Progress { pattern: Size = 0, riders: Size = 0, rng: random.Rng }
+
+// The same plan and seed always give the same trips.
+pub fn Progress.new(seed: Int) -> Progress { Progress { rng: random.new(seed) } }
+
+// A plan, with all that its riders share worked out.
+pub type Timetable {
+  plan: Plan,
+  occasions: List<List<Occasion>>,  // for each pattern
+  days: List<u16>,                  // as two digits
+  clock_times: List<u64>,           // for each minute of a day, as in "T08:30"
+}
+
+pub fn Timetable.new(take plan: Plan) -> Timetable {
+  dates = plan.month.first_day().through(plan.month.last_day())
+  Timetable {
+    occasions: plan.patterns.map(pattern => occasions(pattern, dates)),
+    days: dates.map(date => date.day.zero_pad(2).bytes.load_le16(0)),
+    clock_times: List.filled_by(minutes_per_day, minute => {
+      "T{ridership.clock_time(minute)}".bytes.load_le64_padded()
+    }),
+    plan,
+  }
+}
+
+// Returns the next riders, who make about `trips` trips, or none when there are no more.
+pub fn Timetable.next_batch(self, edit progress: Progress, trips: Size) -> Batch? {
+  while progress.riders == (try @plan.patterns.get(progress.pattern)).riders {
+    (progress.pattern, progress.riders) = (progress.pattern + 1, 0)
+  }
+
+  left = @plan.patterns[progress.pattern].riders - progress.riders
+  var rng = progress.rng, riders: Size = 0, drawn = 0
+  while riders < left and (riders == 0 or drawn < trips) {
+    riders += 1
+    for occasion in @occasions[progress.pattern] {
+      if occasion.draw_delay(edit rng) is not none { drawn += occasion.rides.size }
     }
   }
+
+  batch = Batch {
+    pattern: progress.pattern,
+    first_number: progress.riders + 1,
+    riders,
+    rng: replace(edit progress.rng, rng),
+  }
+
+  progress.riders += riders
+  batch
+}
+
+// Replaces `rides` with one rider's trips in order. One that's delayed past the month's end belongs
+// to the next month, and is left out.
+fn Timetable.draw_rides(self, pattern: Size, edit rng: random.Rng, edit rides: List<Ride>) {
+  rides.clear()
+  for occasion in @occasions[pattern] {
+    delay = occasion.draw_delay(edit rng) else continue
+    for ride in occasion.rides {
+      minute = ride.minute + delay
+      if minute < @days.size * minutes_per_day { rides.push(Ride { ..ride, minute }) }
+    }
+  }
+
+  if not rides.is_sorted_by(ride => ride.minute) { rides.sort_by(ride => ride.minute) }
+}
+
+// The most that a line has after its month: "01T08:30,255,255\n".
+const max_ending_size = 17
+
+// `start` is how each of the rider's lines starts, as in "ann,adult,2027-03-".
+fn Timetable.write_lines(self, start: [u8], rides: [Ride], edit out: List<u8>) {
+  var at = out.size
+  out.grow_by(rides.size * (start.size + max_ending_size), 0)
+  for ride in rides {
+    out[at..at + start.size].copy_from(start)
+    edit ending = out[at + start.size..][..max_ending_size]
+    day = u64(@days[ride.minute / minutes_per_day])
+    ending.store_le64(0, day | (@clock_times[ride.minute % minutes_per_day] <<% 16))
+    ending[8] = ','
+    ending.store_le64(9, ride.zones)
+    at += start.size + 9 + ride.zones_size
+  }
+
+  out.truncate(at)
+}
+
+// Returns the batch's trips as lines of CSV.
+pub fn Timetable.csv(self, batch: Batch) -> List<u8> {
+  pattern = @plan.patterns[batch.pattern]
+  month = "{@plan.month}-"
+  var rng = batch.rng, rides = List<Ride>(), out = List<u8>()
+  var cells = csv.Writer.for_programs(',', line_ending: :lf)
+  for number in batch.first_number..batch.first_number + batch.riders {
+    @draw_rides(batch.pattern, edit rng, edit rides)
+    cells.write_cell("{pattern.name}-{number}")
+    cells.write_cell(pattern.group)
+    cells.write_cell(month)
+    cells.end_row()
+    @write_lines(cells.take_text().trim_suffix("\n"), rides, edit out)
+  }
+
+  out
 }

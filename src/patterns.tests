@@ -1,8 +1,55 @@
+import sim
+
+// The plain way to invent a month: one pass over the riders, and a cell at a time.
+fn plain_csv(plan: Plan, seed: Int) -> Text {
+  dates = plan.month.first_day().through(plan.month.last_day())
+  var rng = random.new(seed), out = csv.Writer.for_programs(',', line_ending: :lf)
+  for pattern in plan.patterns {
+    for number in 1..=pattern.riders {
+      for (minute, leg) in plain_rides(pattern, dates, edit rng) {
+        out.write_cell("{pattern.name}-{number}")
+        out.write_cell(pattern.group)
+        out.write_cell("{dates[minute / minutes_per_day]}T{ridership.clock_time(minute)}")
+        out.write_cell("{leg.from_zone}")
+        out.write_cell("{leg.to_zone}")
+        out.end_row()
+      }
+    }
+  }
+
+  out.take_text()
+}
+
+fn plain_rides(pattern: Pattern, dates: [time.Date], edit rng: random.Rng) -> List<(Int, Leg)> {
+  var rides = List<(Int, Leg)>()
+  for day, date in dates {
+    weekday = Weekday.all[date.weekday() - 1]
+    for outing in pattern.outings {
+      if not outing.days.has(weekday) or rng.below(100) >= outing.chance_percent { continue }
+      start = day * minutes_per_day + rng.between(0, outing.spread_minutes)
+      for leg in outing.trips {
+        minute = start + (minute_of_day(leg.at) else panic("a ClockTime is valid"))
+        if minute < dates.size * minutes_per_day { rides.push((minute, leg)) }
+      }
+    }
+  }
+
+  rides.sorted_by(ride => ride.0)
+}
+
+fn batched_csv(plan: Plan, seed: Int, batch_trips: Size) -> Text {
+  timetable = Timetable(plan)
+  var progress = Progress(seed), bytes = List<u8>()
+  while timetable.next_batch(edit progress, batch_trips) is some(batch) {
+    bytes.append(timetable.csv(batch))
+  }
+
+  bytes.into_text() else panic("the CSV is text")
+}
+
 fn invented(patterns: Str, seed: Int = 1) -> Text {
-  var text = ""
   plan = parse("\{\"month\": \"2027-02\", \"patterns\": [{patterns}]}")
-  invent(plan, seed, piece => text.add(piece))
-  text
+  "{ridership.header}\n{batched_csv(plan, seed, 100)}"
 }
 
 fn read_back(text: Str) -> ridership.Ridership {
@@ -70,4 +117,34 @@ test "a mistake in a pattern is refused" {
   )
 
   expect invented(patterns) fails json.Error { .. }
+}
+
+fn any_outing() -> Outing {
+  Outing {
+    days: Weekday.all.filter(_ => Sim.below(4) == 0),
+    chance_percent: sim.one_of([0, 50, 100]),
+    spread_minutes: sim.one_of([0, 1, 90, 5000, 1 << 56]),
+    trips: List.filled_by(Sim.below(4), _ => Leg {
+      at: sim.one_of(["00:00", "08:30", "08:31", "23:59"]),
+      from_zone: sim.one_of([0, 9, 10, 255]),
+      to_zone: sim.one_of([1, 99, 100]),
+    }),
+  }
+}
+
+fn any_name() -> Text {
+  sim.one_of(["a", "Lee, \"Al\"", "#é", "=1", "long".repeat(20)])
+}
+
+test "batches of any size give the plain version's CSV" (seed: Int, batch_trips: u8) {
+  patterns = List.filled_by(Sim.below(4), n => Pattern {
+    name: "{any_name()}{n}",
+    group: any_name(),
+    riders: sim.one_of([0, 1, 11]),
+    outings: List.filled_by(Sim.below(3), _ => any_outing()),
+  })
+
+  month = time.YearMonth { year: sim.one_of([0, 2028, 9999]), month: 1 + Sim.below(12) }
+  plan = Plan { month, patterns }
+  expect batched_csv(plan, seed, batch_trips) == plain_csv(plan, seed)
 }
