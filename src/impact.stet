@@ -24,11 +24,11 @@ pub data Comparison { groups: List<Impact>, everyone: Impact }
 
 // `before` and `after` have each rider's total.
 pub fn compare(month: Ridership, before: [Int], after: [Int]) -> Comparison {
-  require before.size == month.riders.size, after.size == month.riders.size
+  require before.size == month.rider_count(), after.size == month.rider_count()
 
   var groups = List.filled(month.groups.size, Impact {}), everyone = Impact {}
-  for at, rider in month.riders {
-    groups[rider.group].add_rider(before[at], after[at])
+  for at in 0..month.rider_count() {
+    groups[month.group(at)].add_rider(before[at], after[at])
     everyone.add_rider(before[at], after[at])
   }
 

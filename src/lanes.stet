@@ -1,44 +1,53 @@
 // The fast replay. Each vector lane follows one rider's trips in order, with its own transfer clock
 // and what's left under each cap, so that 16 riders are charged by the same instructions.
 import parallel
-import ./fares { Tariff, Trip, Trips }
+import ./cohorts { Cohort }
+import ./fares { Tariff, minutes_per_day }
 import ./policies { Policy }
-import ./ridership { Rider, Ridership }
+import ./ridership { Ridership }
 
 const lane_count = 16
 
 // A number for each lane.
 type Row = [u32; lane_count]
 
-// A trip is packed into 32 bits, with all that doesn't depend on the policy already worked out. Its
-// minute is in the low 16, and the zones that it crosses are in the next 8. A lane that has run out
-// of trips holds zeros.
+// A step is a trip with all that doesn't depend on the policy worked out. Its minute is in the low
+// 16 bits, and the zones that it crosses are in the next 8. A lane that has run out of trips holds
+// zeros.
 const is_trip: u32 = 1 << 24
 const starts_day: u32 = 1 << 25
 const starts_week: u32 = 1 << 26
 
-fn pack_trip(trip: Trip, previous: Trip?) -> u32 {
-  var word = is_trip | (u32(trip.zones_crossed()) << 16) | u32(trip.minute)
-  if previous?.day() != trip.day() { word |= starts_day }
-  if previous?.week() != trip.week() { word |= starts_week }
-  word
-}
+// No packed trip has this minute.
+const no_trip = u32.max_value()
 
-// Up to 16 riders. Row n of `steps` has the nth trip of each.
-type Block { riders: List<Size>, groups: List<Size>, steps: List<Row> }
+// Fills `steps` so that row n has the nth trip of each of up to 16 members.
+simd fn load_steps(cohort: Cohort, members: [Size], edit steps: List<Row>) {
+  require members.size <= lane_count
 
-fn Block.new(everyone: [Rider], riders: [Size]) -> Block {
-  longest = riders.map(at => everyone[at].trips.size).max() else panic("a block has a rider")
-  var steps = List.filled(longest, [u32(0); lane_count])
-  for lane, at in riders {
-    var previous: Trip? = none
-    for step, trip in everyone[at].trips {
-      steps[step][lane] = pack_trip(trip, previous)
-      previous = trip
-    }
+  steps.clear()
+  for lane, member in members {
+    trips = cohort.packed_trips(member)
+    steps.grow_to(trips.size, [no_trip; lane_count])
+    edit rows = steps[..trips.size]
+    for step, trip in trips { rows[step][lane] = trip }
   }
 
-  Block { riders: copy riders, groups: riders.map(at => everyone[at].group), steps }
+  var days = [no_trip; lane_count], weeks = [no_trip; lane_count]
+  for edit step in steps {
+    for k in 0..lane_count {
+      trip = step[k]
+      (minute, from, to) = (trip >> 16, (trip >> 8) & 0xff, trip & 0xff)
+      (day, week) = (minute / minutes_per_day, minute / (7 * minutes_per_day))
+      word = is_trip
+        | ((max(from, to) - min(from, to)) << 16)
+        | minute
+        | (if day != days[k] { starts_day } else { 0 })
+        | (if week != weeks[k] { starts_week } else { 0 })
+      step[k] = if trip == no_trip { 0 } else { word }
+      (days[k], weeks[k]) = (day, week)
+    }
+  }
 }
 
 // Each lane's tariff.
@@ -60,7 +69,7 @@ fn LaneTariffs.set(edit self, lane: Int, tariff: Tariff) {
   @zone_fare[lane] = u32(tariff.zone_fare)
   @daily_cap[lane] = u32(tariff.daily_cap else unlimited)
   @weekly_cap[lane] = u32(tariff.weekly_cap else unlimited)
-  if tariff.daily_cap is none { @restarts[lane] |= starts_day }
+  @restarts[lane] = if tariff.daily_cap is none { starts_day } else { 0 }
   if tariff.weekly_cap is none { @restarts[lane] |= starts_week }
 
   // No two trips are 2^16 minutes apart, and `replay_block` takes fewer than 2^32 of them, so any
@@ -115,47 +124,56 @@ simd fn replay_block(steps: [Row], tariffs: LaneTariffs) -> [u64; lane_count] {
   totals
 }
 
-fn Block.totals(self, by_group: [Tariff]) -> [u64; lane_count] {
-  var tariffs = LaneTariffs {}
-  for lane, group in @groups { tariffs.set(lane, by_group[group]) }
-  replay_block(@steps, tariffs)
+// A policy's tariff for each of the month's groups.
+pub type Tariffs = List<Tariff>
+
+pub fn tariffs(month: Ridership, policy: Policy) -> Tariffs {
+  month.groups.map(group => policy.tariff(group))
 }
 
-fn pack(riders: [Rider]) -> List<Block> {
-  // Riders with about as many trips share a block, so that few lanes are ever idle.
-  var order: List<Size> = List.filled_by(riders.size, at => at)
-  order.sort_by_int(at => riders[at].trips.size)
-
-  parallel.filled_by(order.size.ceil_div(lane_count), block => {
-    Block(riders, order[block * lane_count..].first_items(lane_count))
+// Returns what each member pays under each policy, in cents. Sixteen members' trips are loaded into
+// lanes, and replayed under every policy while they're still in the nearest cache.
+pub fn cohort_totals(cohort: Cohort, by_policy: [Tariffs]) -> List<List<Int>> {
+  // Members of one group with about as many trips share a block, so that the lanes' tariffs seldom
+  // change and few lanes are ever idle.
+  var order: List<Size> = List.filled_by(cohort.size(), member => member)
+  order.sort_by_int(member => {
+    Int(cohort.groups[member]) * 256 + min(cohort.packed_trips(member).size, 255)
   })
-}
 
-// A month that's packed once, to be replayed under many policies.
-pub type Study { pub readonly month: Ridership, blocks: List<Block> }
-  tested claim @blocks == pack(@month.riders)
+  var totals = by_policy.map(_ => List.filled(cohort.size(), 0))
+  var lane_tariffs = by_policy.map(_ => LaneTariffs {})
+  var lane_groups: [u32?; lane_count] = [none; lane_count], steps = List<Row>()
+  for members in order.chunks(lane_count) {
+    for lane, member in members {
+      group = cohort.groups[member]
+      if lane_groups[lane] == group { continue }
+      lane_groups[lane] = group
+      for at, by_group in by_policy { lane_tariffs[at].set(lane, by_group[group]) }
+    }
 
-pub fn Study.new(take month: Ridership) -> Study {
-  blocks = pack(month.riders)
-  Study { month, blocks }
-}
-
-// Returns what each rider pays in the month, in cents.
-pub fn Study.rider_totals(self, policy: Policy) -> List<Int> {
-  tested claim result == plain_totals(@month, policy)
-
-  by_group = @month.groups.map(group => policy.tariff(group))
-  block_totals = parallel.map(@blocks, block => block.totals(by_group))
-
-  var totals = List.filled(@month.riders.size, 0)
-  for at, block in @blocks {
-    for lane, rider in block.riders { totals[rider] = Int(block_totals[at][lane]) }
+    load_steps(cohort, members, edit steps)
+    for at, edit column in totals {
+      paid = replay_block(steps, lane_tariffs[at])
+      for lane, member in members { column[member] = Int(paid[lane]) }
+    }
   }
 
   totals
 }
 
+// Returns what each rider pays in the month, in cents.
+pub fn rider_totals(month: Ridership, policy: Policy) -> List<Int> {
+  tested claim result == plain_totals(month, policy)
+
+  by_policy = [tariffs(month, policy)]
+  parallel.map(month.cohorts, cohort => cohort_totals(cohort, by_policy).flatten()).flatten()
+}
+
 // The same totals, by the plain replay of one rider at a time.
 pub fn plain_totals(month: Ridership, policy: Policy) -> List<Int> {
-  month.riders.map(rider => fares.total(rider.trips, policy.tariff(month.groups[rider.group])))
+  List.filled_by(month.rider_count(), at => {
+    rider = month.rider(at)
+    fares.total(rider.trips, policy.tariff(month.groups[rider.group]))
+  })
 }

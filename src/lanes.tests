@@ -1,14 +1,16 @@
-import ./samples { any_month, any_policy, model_totals }
+import ./fares { Trip }
+import ./ridership { Rider }
+import ./samples { any_month, any_policy, model_totals, month_of }
 
 type RiderCount = Int where 0 <= it <= 40
 
 test "every rider's total matches the plain replay and the model" (riders: RiderCount) {
-  study = Study(any_month(riders))
+  month = any_month(riders)
   for _ in 0..5 {
     policy = any_policy()
-    totals = study.rider_totals(policy)
-    expect totals == plain_totals(study.month, policy)
-    expect totals == model_totals(study.month, policy)
+    totals = rider_totals(month, policy)
+    expect totals == plain_totals(month, policy)
+    expect totals == model_totals(month, policy)
   }
 }
 
@@ -24,13 +26,20 @@ test "a block may be full, or have just one rider" {
     trips: List.filled(count - n, trip),
   })
 
-  study = Study(Ridership { ..any_month(0), riders })
-  expect study.rider_totals(policy) == List.filled_by(count, n => 250 * (count - n))
+  month = month_of(riders)
+  expect rider_totals(month, policy) == List.filled_by(count, n => 250 * (count - n))
 }
 
 test "with no cap, a day of the dearest trips costs more than 32 bits hold" {
   policy = Policy { name: "Dear", base_fare: 100_000, zone_fare: 100_000 }
   trips = List.filled(5, Trip { minute: 53_279, from_zone: 255, to_zone: 0 })
-  study = Study(Ridership { ..any_month(0), riders: [Rider { name: "a", group: 0, trips }] })
-  expect study.rider_totals(policy) == [12_800_000_000]
+  month = month_of([Rider { name: "a", group: 0, trips }])
+  expect rider_totals(month, policy) == [12_800_000_000]
+}
+
+test "policies that are replayed together don't affect each other" (riders: RiderCount) {
+  month = any_month(riders + 1)
+  all = List.filled_by(3, _ => any_policy())
+  expect cohort_totals(month.cohorts[0], all.map(policy => tariffs(month, policy)))
+    == all.map(policy => model_totals(month, policy))
 }

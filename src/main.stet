@@ -4,7 +4,7 @@ import cores
 import io
 import json
 import system
-import ./lanes { Study }
+import ./lanes
 import ./patterns
 import ./policies { Amount, Policy }
 import ./report
@@ -116,16 +116,15 @@ fn invent(file: cli.File, options: Invent) -> u8 {
 
 fn compare(trips: cli.File, policy_files: [cli.File], options: Compare) -> u8 {
   (month, all) = read_inputs(trips, policy_files)
-  study = Study(month)
   current = all[0]
-  before = study.rider_totals(current)
-  io.write_stdout(report.title(study.month))
+  before = lanes.rider_totals(month, current)
+  io.write_stdout(report.title(month))
   for proposed in all[1..] {
-    after = study.rider_totals(proposed)
+    after = lanes.rider_totals(month, proposed)
     io.write_stdout("\n== From {current.name} to {proposed.name} ==\n\n")
-    io.write_stdout(report.comparison(study.month, before, after))
+    io.write_stdout(report.comparison(month, before, after))
     io.write_stdout(
-      report.examples(study.month, [copy current, copy proposed], before, after, options.examples)
+      report.examples(month, [copy current, copy proposed], before, after, options.examples)
     )
   }
 
@@ -135,32 +134,28 @@ fn compare(trips: cli.File, policy_files: [cli.File], options: Compare) -> u8 {
 // Returns 1 if no fare can be recommended.
 fn find_fare(trips: cli.File, policy_files: [cli.File; 2], options: Search) -> u8 {
   (month, all) = read_inputs(trips, policy_files)
-  study = Study(month)
   (current, proposed) = (all[0], all[1])
   range = search.FareRange { lowest: options.from, highest: options.to, step: options.step }
-  found = search.search(study, current, proposed, range, options.max_rise)
+  found = search.search(month, current, proposed, range, options.max_rise)
 
-  before = study.rider_totals(current)
-  after = study.rider_totals(search.at_fare(proposed, found.fare))
-  io.write_stdout(
-    "{report.title(study.month)}\n{report.finding(study.month, found, options.max_rise)}"
-  )
+  before = lanes.rider_totals(month, current)
+  after = lanes.rider_totals(month, search.at_fare(proposed, found.fare))
+  io.write_stdout("{report.title(month)}\n{report.finding(month, found, options.max_rise)}")
   io.write_stdout("\n== From {current.name} to {proposed.name} at {found.fare} ==\n\n")
-  io.write_stdout(report.comparison(study.month, before, after))
+  io.write_stdout(report.comparison(month, before, after))
   if found.verdict is :recommended { 0 } else { 1 }
 }
 
 fn list_riders(trips: cli.File, policy_files: [cli.File]) -> u8 {
   (month, columns) = read_inputs(trips, policy_files)
-  study = Study(month)
-  totals = columns.map(policy => study.rider_totals(policy))
-  io.write_stdout(report.rider_csv(study.month, columns, totals))
+  totals = columns.map(policy => lanes.rider_totals(month, policy))
+  io.write_stdout(report.rider_csv(month, columns, totals))
   0
 }
 
 fn explain(trips: cli.File, name: Str, policy_files: [cli.File]) -> u8 {
   (month, columns) = read_inputs(trips, policy_files)
-  rider = month.riders.first_where(each => each.name == name)
+  rider = month.find_rider(name)
     else fail BadInput { message: "{trips}: no rider is named \"{name}\"" }
   io.write_stdout("{rider.name} ({month.groups[rider.group]})\n\n")
   io.write_stdout(report.worked_example(month, rider, columns))
@@ -170,16 +165,15 @@ fn explain(trips: cli.File, name: Str, policy_files: [cli.File]) -> u8 {
 // Returns 1 if the two replays disagree, which would be a bug in this program.
 fn verify(trips: cli.File, policy_files: [cli.File]) -> u8 {
   (month, all) = read_inputs(trips, policy_files)
-  study = Study(month)
-  io.write_stdout(report.title(study.month))
+  io.write_stdout(report.title(month))
   for policy in all {
     start = Clock.monotonic()
-    fast = study.rider_totals(policy)
+    fast = lanes.rider_totals(month, policy)
     halfway = Clock.monotonic()
-    plain = lanes.plain_totals(study.month, policy)
+    plain = lanes.plain_totals(month, policy)
     end = Clock.monotonic()
 
-    if report.first_mismatch(study.month, fast, plain) is some(mismatch) {
+    if report.first_mismatch(month, fast, plain) is some(mismatch) {
       io.write_stdout("{policy.name}: {mismatch}\n")
       return 1
     }

@@ -1,4 +1,5 @@
 import sim
+import ./samples { riders_of }
 
 // The plain way to invent a month: one pass over the riders, and a cell at a time.
 fn plain_csv(plan: Plan, seed: Int) -> Text {
@@ -86,7 +87,7 @@ test "an outing keeps to its days, its chance and its spread, and moves as one" 
   expect 320 < month.trip_count() < 480  // A quarter of 100 riders' 16 trips is 400.
 
   var starts = Set<Int>()
-  for rider in month.riders {
+  for rider in riders_of(month) {
     for pair in rider.trips.chunks(2) {
       expect pair[0].day() % 7 < 2 and pair[1].minute == pair[0].minute + 30
       _ = starts.add(Int(pair[0].minute) % 1440)

@@ -63,7 +63,7 @@ fn labeled(label: Str, cells: [Text]) -> List<Text> {
 }
 
 pub fn title(month: Ridership) -> Text {
-  "{month.month}: {month.trip_count().with_noun("trip")} by {month.riders.size.with_noun("rider")}\n"
+  "{month.month}: {month.trip_count().with_noun("trip")} by {month.rider_count().with_noun("rider")}\n"
 }
 
 // Shows the revenue from each group, and how its riders fare. `before` and `after` have each
@@ -106,7 +106,7 @@ pub fn examples(
   var text = ""
   for at in impact.largest_rises(before, after, count)
       + impact.largest_rises(after, before, count) {
-    rider = month.riders[at]
+    rider = month.rider(at)
     change = after[at] - before[at]
     text.add("\n{rider.name} ({month.groups[rider.group]}) would pay {money(change.abs())} ")
     text.add(if change > 0 { "more\n" } else { "less\n" })
@@ -140,9 +140,9 @@ pub fn finding(month: Ridership, found: Finding, limit: Limit) -> Text {
 
 // Describes the first rider whose totals from the two replays differ.
 pub fn first_mismatch(month: Ridership, fast: [Int], plain: [Int]) -> Text? {
-  for at, rider in month.riders {
+  for at in 0..month.rider_count() {
     if fast[at] != plain[at] {
-      return "{rider.name} pays {money(fast[at])} in lanes, but {money(plain[at])} in a plain replay"
+      return "{month.name(at)} pays {money(fast[at])} in lanes, but {money(plain[at])} in a plain replay"
     }
   }
 
@@ -156,7 +156,8 @@ pub fn rider_csv(month: Ridership, columns: [Policy], totals: [List<Int>]) -> Te
   for policy in columns { out.write_cell(policy.name) }
   out.end_row()
 
-  for at, rider in month.riders {
+  for at in 0..month.rider_count() {
+    rider = month.rider(at)
     out.write_cell(rider.name)
     out.write_cell(month.groups[rider.group])
     out.write_cell("{rider.trips.size}")

@@ -1,6 +1,7 @@
 // A month of riders and their trips, read from CSV with one trip on each line.
 import csv
 import time { YearMonth }
+import ./cohorts { Cohort, cohort_size }
 import ./fares { Minute, Trip, Trips, Zone, minutes_per_day }
 import ./names { Name }
 
@@ -9,11 +10,48 @@ pub const header = "rider,group,time,from_zone,to_zone"
 // `group` is a position in the Ridership's groups.
 pub data Rider { name: Name, group: Size, trips: Trips }
 
-// Riders and groups are in the order in which the file first names them.
-pub data Ridership { month: YearMonth, groups: List<Name>, riders: List<Rider> }
-  where every rider in riders { rider.group < groups.size }
+// Riders and groups are in the order in which the file first names them. Every cohort but the last
+// is full.
+pub data Ridership {
+  month: YearMonth,
+  groups: List<Name>,
+  names: List<Name>,
+  cohorts: List<Cohort>,
+}
+  where names.size == cohorts.sum(cohort => cohort.size()) and every cohort in cohorts {
+    every group in cohort.groups { group < groups.size }
+  }
 
-pub fn Ridership.trip_count(self) -> Int { @riders.sum(rider => rider.trips.size) }
+pub fn Ridership.of(month: YearMonth, take groups: List<Name>, riders: [Rider]) -> Ridership {
+  var packed = List<Cohort>()
+  for members in riders.chunks(cohort_size) {
+    var cohort = Cohort {}
+    for rider in members {
+      cohort.add_member(u32(rider.group), rider.trips.map(cohorts.pack))
+    }
+
+    packed.push(cohort)
+  }
+
+  Ridership { month, groups, names: riders.map(rider => rider.name), cohorts: packed }
+}
+
+pub fn Ridership.rider_count(self) -> Size { @names.size }
+pub fn Ridership.trip_count(self) -> Int { @cohorts.sum(cohort => cohort.trips.size) }
+pub fn Ridership.name(self, rider: Int) -> Str { @names[rider] }
+
+pub fn Ridership.group(self, rider: Int) -> Size {
+  @cohorts[rider / cohort_size].groups[rider % cohort_size]
+}
+
+pub fn Ridership.rider(self, at: Int) -> Rider {
+  trips = @cohorts[at / cohort_size].trips_of(at % cohort_size)
+  Rider { name: @name(at), group: @group(at), trips }
+}
+
+pub fn Ridership.find_rider(self, name: Str) -> Rider? {
+  @rider(try @names.find_where(each => each == name))
+}
 
 // Returns the date of a day that's counted as `Trip.day` counts it.
 pub fn Ridership.date(self, day: Int) -> time.Date {
@@ -202,5 +240,5 @@ pub fn Reader.finish(take self) -> Ridership {
     riders.push(Rider { name: take draft.name, group: draft.group, trips })
   }
 
-  Ridership { month, groups: take @groups, riders }
+  Ridership.of(month, take @groups, riders)
 }

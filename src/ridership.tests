@@ -1,3 +1,5 @@
+import ./samples { riders_of }
+
 fn read_lines(lines: [Str]) -> Ridership {
   var reader = Reader()
   for line in lines { reader.add_line(line) }
@@ -29,8 +31,8 @@ test "trips are gathered by rider and put in order, with ties as in the file" {
   ])
 
   expect month.groups == ["student", "adult"] and month.trip_count() == 5
-  expect month.riders.map(rider => "{rider.name} {rider.group}") == ["bo 0", "ann 1", "cy 0"]
-  expect month.riders[0].trips == [
+  expect riders_of(month).map(rider => "{rider.name} {rider.group}") == ["bo 0", "ann 1", "cy 0"]
+  expect month.rider(0).trips == [
     Trip { minute: 0, from_zone: 255, to_zone: 0 },
     Trip { minute: 1980, from_zone: 3, to_zone: 1 },
     Trip { minute: 1980, from_zone: 1, to_zone: 1 },
@@ -43,7 +45,7 @@ test "every day of the year keeps its date, and weeks start on Monday" {
   last = time.Date.of(year, 12, 31) else panic("that's a date")
   for date in first.through(last) {
     month = read_lines([header, "a,b,{date}T23:59,1,1"])
-    trip = month.riders[0].trips[0]
+    trip = month.rider(0).trips[0]
     expect month.date(trip.day()) == date and month.date(trip.week() * 7) == date.monday()
   }
 }
@@ -56,7 +58,8 @@ test "quoted cells are read as CSV" {
     `bo,adult,2027-03-01T09:00,1,2`,
   ])
 
-  expect month.riders.map(rider => "{rider.name}: {rider.trips.size}") == [`Lee, "Al": 1`, "bo: 2"]
+  expect riders_of(month).map(rider => "{rider.name}: {rider.trips.size}")
+    == [`Lee, "Al": 1`, "bo: 2"]
 }
 
 test "a mistake is refused, with its line" {
@@ -98,7 +101,7 @@ test "a damaged first trip is read or refused, and never panics" (position: u8, 
 test "the calendar's first and last months can be read" {
   date = each("0000-01-01", "0001-01-01", "9999-12-31")
   month = read_lines([header, "a,b,{date}T08:00,1,1"])
-  expect "{month.date(month.riders[0].trips[0].day())}" == date
+  expect "{month.date(month.rider(0).trips[0].day())}" == date
 }
 
 type Traveler = al | bo | ali
@@ -124,5 +127,5 @@ test "the shortcuts read a file just as the CSV library does" (lines: List<Line>
 test "a quoted line between two of one rider's doesn't take the second" {
   when = "2027-03-01T08:00"
   month = read_lines([header, "al,a,{when},1,1", "\"bo\",a,{when},1,1", "al,a,{when},1,1"])
-  expect month.riders.map(rider => rider.trips.size) == [2, 1]
+  expect riders_of(month).map(rider => rider.trips.size) == [2, 1]
 }

@@ -20,16 +20,21 @@ fn any_trips() -> List<Trip> {
 
 fn any_zone() -> u8 { sim.one_of([0, 1, 1, 2, 2, 3, 255]) }
 
+pub fn month_of(riders: [Rider]) -> Ridership {
+  month = time.YearMonth { year: 2027, month: 8 }  // It starts on a Sunday, and has 31 days.
+  Ridership.of(month, ["adult", "student", "senior"], riders)
+}
+
 pub fn any_month(riders: Size) -> Ridership {
-  Ridership {
-    month: time.YearMonth { year: 2027, month: 8 },  // It starts on a Sunday, and has 31 days.
-    groups: ["adult", "student", "senior"],
-    riders: List.filled_by(riders, n => Rider {
-      name: "r{n}",
-      group: Sim.below(3),
-      trips: any_trips(),
-    }),
-  }
+  month_of(List.filled_by(riders, n => Rider {
+    name: "r{n}",
+    group: Sim.below(3),
+    trips: any_trips(),
+  }))
+}
+
+pub fn riders_of(month: Ridership) -> List<Rider> {
+  List.filled_by(month.rider_count(), at => month.rider(at))
 }
 
 fn any_amount(usual_cents: Int) -> Amount {
@@ -105,5 +110,5 @@ pub fn model_total(trips: [Trip], policy: Policy, group: Name) -> Int {
 }
 
 pub fn model_totals(month: Ridership, policy: Policy) -> List<Int> {
-  month.riders.map(rider => model_total(rider.trips, policy, month.groups[rider.group]))
+  riders_of(month).map(rider => model_total(rider.trips, policy, month.groups[rider.group]))
 }

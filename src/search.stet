@@ -1,5 +1,5 @@
 // Finds the lowest base fare at which a proposal brings in as much as the current policy does.
-import ./lanes { Study }
+import ./lanes
 import ./policies { Amount, Money, Policy }
 import ./ridership { Ridership }
 
@@ -30,10 +30,10 @@ pub data Finding { fare: Amount, verdict: Verdict }
 pub fn at_fare(policy: Policy, base_fare: Amount) -> Policy { Policy { ..policy, base_fare } }
 
 spec fn group_total(month: Ridership, totals: [Int], group: Int, riders: Int) -> Int {
-  if riders <= 0 or riders > month.riders.size or riders > totals.size { return 0 }
+  if riders <= 0 or riders > month.rider_count() or riders > totals.size { return 0 }
   last = riders - 1
   group_total(month, totals, group, last)
-    + if month.riders[last].group == group { totals[last] } else { 0 }
+    + if month.group(last) == group { totals[last] } else { 0 }
 }
 
 // A group has the same riders before and after, so its average rises just as its total does.
@@ -44,18 +44,18 @@ spec fn rises_too_far(
   group: Int,
   limit: Limit,
 ) -> Bool {
-  was = group_total(month, before, group, month.riders.size)
-  rise = group_total(month, after, group, month.riders.size) - was
+  was = group_total(month, before, group, month.rider_count())
+  rise = group_total(month, after, group, month.rider_count()) - was
   rise * 10_000 > was * limit.units
 }
 
 fn group_totals(month: Ridership, totals: [Int]) -> List<Int> {
-  require totals.size == month.riders.size
+  require totals.size == month.rider_count()
   claim result.size == month.groups.size
   claim every g in 0..result.size { result[g] == group_total(month, totals, g, totals.size) }
 
   var sums = List.filled(month.groups.size, 0)
-  for at, rider in month.riders { sums[rider.group] += totals[at] }
+  for at, total in totals { sums[month.group(at)] += total }
 
   sums
 }
@@ -84,35 +84,35 @@ fn groups_over_limit(month: Ridership, before: [Int], after: [Int], limit: Limit
 // transfers. So a binary search finds the lowest fare that preserves revenue, and if that one is
 // over the limit, so is every other that does.
 pub fn search(
-  study: Study,
+  month: Ridership,
   current: Policy,
   proposed: Policy,
   range: FareRange,
   limit: Limit,
 ) -> Finding {
-  spec old_totals = study.rider_totals(current)
-  spec new_totals = study.rider_totals(at_fare(proposed, result.fare))
+  spec old_totals = lanes.rider_totals(month, current)
+  spec new_totals = lanes.rider_totals(month, at_fare(proposed, result.fare))
   claim range.lowest <= result.fare <= range.highest
 
   // A fare is recommended exactly when it preserves revenue and keeps every group within the limit.
   claim (result.verdict is :recommended)
-    == (new_totals.sum() >= old_totals.sum() and every g in 0..study.month.groups.size {
-      not rises_too_far(study.month, old_totals, new_totals, g, limit)
+    == (new_totals.sum() >= old_totals.sum() and every g in 0..month.groups.size {
+      not rises_too_far(month, old_totals, new_totals, g, limit)
     })
 
-  before = study.rider_totals(current)
+  before = lanes.rider_totals(month, current)
   target = before.sum()
 
   var low: Size = 0, high = range.last_step()
   while low < high {
     middle = (low + high) / 2
-    revenue = study.rider_totals(at_fare(proposed, range.fare(middle))).sum()
+    revenue = lanes.rider_totals(month, at_fare(proposed, range.fare(middle))).sum()
     if revenue >= target { high = middle } else { low = middle + 1 }
   }
 
   fare = range.fare(low)
-  after = study.rider_totals(at_fare(proposed, fare))
+  after = lanes.rider_totals(month, at_fare(proposed, fare))
   if after.sum() < target { return Finding { fare, verdict: :short_of_revenue } }
-  over = groups_over_limit(study.month, before, after, limit)
+  over = groups_over_limit(month, before, after, limit)
   Finding { fare, verdict: if over.is_empty() { :recommended } else { :over_limit(over) } }
 }

@@ -1,7 +1,7 @@
 import sim
 import ./fares { Trip }
 import ./ridership { Rider }
-import ./samples { any_month, any_policy, model_totals }
+import ./samples { any_month, any_policy, model_totals, month_of }
 
 // Tries every fare with the model, and doesn't assume that a higher one brings in more.
 fn lowest_acceptable(
@@ -15,8 +15,8 @@ fn lowest_acceptable(
   for cents in range.lowest.units..=range.highest.units by range.step.units {
     after = model_totals(month, Policy { ..proposed, base_fare: Money.units(cents) })
     var allowances = [0; 3]
-    for at, rider in month.riders {
-      allowances[rider.group] += before[at] * (10_000 + limit.units) - after[at] * 10_000
+    for at in 0..month.rider_count() {
+      allowances[month.group(at)] += before[at] * (10_000 + limit.units) - after[at] * 10_000
     }
 
     if after.sum() >= before.sum() and allowances.all(left => left >= 0) { return cents }
@@ -28,7 +28,7 @@ fn lowest_acceptable(
 type RiderCount = Int where 1 <= it <= 8
 
 test "the search recommends what trying every fare would" (riders: RiderCount) {
-  study = Study(any_month(riders))
+  month = any_month(riders)
   current = any_policy()
 
   // Two unrelated policies seldom have an acceptable fare, so most proposals change just a little.
@@ -46,19 +46,19 @@ test "the search recommends what trying every fare would" (riders: RiderCount) {
 
   limit: Limit = sim.one_of([0, 2.5, 20, 500])
 
-  found = search(study, current, proposed, range, limit)
+  found = search(month, current, proposed, range, limit)
   recommended = if found.verdict is :recommended { found.fare.units } else { none }
-  expect recommended == lowest_acceptable(study.month, current, proposed, range, limit)
+  expect recommended == lowest_acceptable(month, current, proposed, range, limit)
 }
 
 // An adult and a student each make one trip.
-fn two_riders() -> Study {
+fn two_riders() -> Ridership {
   trips = [Trip { minute: 480, from_zone: 1, to_zone: 1 }]
   riders = [
     Rider { name: "a", group: 0, trips: copy trips[..] },
     Rider { name: "s", group: 1, trips: copy trips[..] },
   ]
-  Study(Ridership { ..any_month(0), riders: copy riders[..] })
+  month_of(riders)
 }
 
 fn with_student_discount(percent: policies.Percent) -> Policy {
