@@ -1,4 +1,5 @@
 // Riders are kept in cohorts, each of which is small enough for one core to work on in its cache.
+import hint
 import ./fares { Trip, Trips }
 
 pub const cohort_size = 4096
@@ -32,4 +33,99 @@ pub fn Cohort.add_member(edit self, group: u32, trips: [PackedTrip]) {
   @ends.push(@trips.size)
 }
 
-test "a trip survives packing" (trip: Trip) { expect unpack(pack(trip)) == trip }
+// Gives the last member more trips, unless that would put theirs out of order.
+pub fn Cohort.extend_last(edit self, trips: [PackedTrip]) -> Bool {
+  if minute(trips[0]) < minute(@trips[@trips.size - 1]) { return false }
+  @trips.extend(trips)
+  @ends[@ends.size - 1] = @trips.size
+  true
+}
+
+pub inline fn minute(trip: PackedTrip) -> u32 { trip >> 16 }
+
+// Trips in the same minute keep their order.
+pub inline fn put_in_order(edit trips: [PackedTrip]) {
+  var out_of_order = 0
+  for at in 1..trips.size {
+    out_of_order += Int(minute(trips[at - 1]) > minute(trips[at]))
+  }
+
+  if out_of_order > 0 { trips.sort_by(minute) }
+}
+
+// A log's word has a member in bits 19 to 30, and the low 19 bits of a trip. The trip's other bits
+// say which eight minutes it's in, and are logged only when they change, in a word with bit 31 set.
+// So a file in order of time takes little more than four bytes a trip.
+const low_bits = 19
+const low_mask: u32 = (1 << low_bits) - 1
+const sets_period: u32 = 1 << 31
+
+// A log grows by pages, so that it's never copied and has little room to spare.
+const page_size = 4096
+
+// The trips of a cohort's members that came after other riders' lines, in the file's order.
+pub type Log { period: u32 = 0, page: List<u32> = [], full_pages: List<List<u32>> = [] }
+
+pub fn Log.new() -> Log { Log {} }
+pub fn Log.is_empty(self) -> Bool { @page.is_empty() }
+
+pub inline fn Log.add(edit self, member: u32, trip: PackedTrip) {
+  require member < cohort_size
+
+  if @page.size > page_size - 2 { @turn_page() }
+  if trip >> low_bits != @period {
+    @period = trip >> low_bits
+    @page.push(sets_period | @period)
+  }
+
+  @page.push((member << low_bits) | (trip & low_mask))
+}
+
+fn Log.turn_page(edit self) {
+  hint.no_inline()
+  @full_pages.push(@page.take())
+  @page.reserve_exact(page_size)
+}
+
+// Gives each member their trips from the log.
+pub simd fn Cohort.merge(edit self, take log: Log) {
+  var pages = take log.full_pages
+  pages.push(take log.page)
+
+  // A word that sets the period is counted too, one place past the members.
+  var counts = [0; cohort_size + 1]
+  for page in pages {
+    for word in page { counts[Int(word >> low_bits)] += 1 }
+  }
+
+  var trips = List.filled(@trips.size + counts[..cohort_size].sum(), u32(0))
+  var ends = [0; cohort_size], start = 0
+  for member in 0..@size() {
+    first_trips = @packed_trips(member)
+    ends[member] = start + first_trips.size
+    trips[start..ends[member]].copy_from(first_trips)
+    start = ends[member] + counts[member]
+  }
+
+  var period: u32 = 0
+  for page in take pages {
+    for word in page {
+      if word >= sets_period {
+        period = word <<% low_bits
+      } else {
+        edit end = ends[Int(word >> low_bits)]
+        trips[end] = period | (word & low_mask)
+        end += 1
+      }
+    }
+  }
+
+  start = 0
+  for member, edit end in @ends {
+    end = ends[member]
+    put_in_order(edit trips[start..end])
+    start = end
+  }
+
+  @trips = trips
+}

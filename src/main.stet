@@ -1,4 +1,5 @@
 // The command line. Only this module reads files and prints.
+import arrays
 import cli
 import cores
 import io
@@ -7,8 +8,10 @@ import system
 import ./lanes
 import ./patterns
 import ./policies { Amount, Policy }
+import ./reader
 import ./report
 import ./ridership { Ridership }
+import ./rows
 import ./search
 
 // Replays a month of riders' trips under fare policies, to show who would pay more.
@@ -55,15 +58,16 @@ Compare is cli.Cli { examples as "--examples N" }
 data BadInput { message: Text }
 
 fn read_trips(file: cli.File) -> Ridership {
-  var reader = ridership.Reader()
+  random = Random.bytes(32)
+  var month = reader.Reader(arrays.map([0, 8, 16, 24], at => random.load_le64(at)))
   {
-    io.reader(file.path()).each_line(line => reader.add_line(line))
-    reader.finish()
+    io.reader(file.path()).each_line(line => month.add_line(line))
+    month.finish()
   } catch e {
     message = match e {
       io.Error(problem) => problem.unquoted()
-      ridership.BadLine(line) => "{file}:{line.line_number}: {line.problem.message}"
-      ridership.NoTrips(_) => "{file}: there are no trips"
+      reader.BadLine(line) => "{file}:{line.line_number}: {line.problem.message}"
+      reader.NoTrips(_) => "{file}: there are no trips"
     }
 
     fail BadInput { message }
@@ -101,7 +105,7 @@ const batch_trips = 8000
 
 fn invent(file: cli.File, options: Invent) -> u8 {
   timetable = patterns.Timetable(read_json(file, patterns.parse))
-  io.write_stdout("{ridership.header}\n")
+  io.write_stdout("{rows.header}\n")
   _ = cores.fold_stream(
     patterns.Progress(options.seed),
     (edit progress) => timetable.next_batch(edit progress, batch_trips),

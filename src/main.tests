@@ -1,5 +1,6 @@
 // These tests run the real main on a simulated machine. Their amounts were worked out by hand.
 import server/scenarios { CommandResult, run_command, start_command, write_file }
+import ./samples
 
 const trips = `
   rider,group,time,from_zone,to_zone
@@ -169,9 +170,7 @@ test "verify compares the two replays" with scenarios {
 }
 
 test "verify would notice a cent's difference" {
-  var reader = ridership.Reader()
-  for line in trips.lines() { reader.add_line(line) }
-  expect report.first_mismatch(reader.finish(), [900, 150, 201], [900, 150, 200])
+  expect report.first_mismatch(samples.read_lines(trips.lines()), [900, 150, 201], [900, 150, 200])
     == "cy pays 2.01 in lanes, but 2.00 in a plain replay"
 }
 

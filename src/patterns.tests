@@ -1,5 +1,6 @@
 import sim
-import ./samples { riders_of }
+import ./rows
+import ./samples { read_lines, riders_of }
 
 // The plain way to invent a month: one pass over the riders, and a cell at a time.
 fn plain_csv(plan: Plan, seed: Int) -> Text {
@@ -50,14 +51,10 @@ fn batched_csv(plan: Plan, seed: Int, batch_trips: Size) -> Text {
 
 fn invented(patterns: Str, seed: Int = 1) -> Text {
   plan = parse("\{\"month\": \"2027-02\", \"patterns\": [{patterns}]}")
-  "{ridership.header}\n{batched_csv(plan, seed, 100)}"
+  "{rows.header}\n{batched_csv(plan, seed, 100)}"
 }
 
-fn read_back(text: Str) -> ridership.Ridership {
-  var reader = ridership.Reader()
-  for line in text.lines() { reader.add_line(line) }
-  reader.finish()
-}
+fn read_back(text: Str) -> ridership.Ridership { read_lines(text.lines()) }
 
 const weekly = `
   {"name": "Sun, late", "group": "adult", "riders": 1, "outings": [{"days": ["sun"], "trips": [

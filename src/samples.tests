@@ -1,9 +1,13 @@
 // Generated months and policies, and a model of the fare rules, for the other tests.
 import sim
 import time
+import ./cohorts { Cohort, cohort_size }
+import ./directory { Salt }
 import ./fares { Trip }
+import ./labels { Labels }
 import ./names { Name }
 import ./policies { Amount, GroupTerms, Money, Policy }
+import ./reader { Reader }
 import ./ridership { Rider, Ridership }
 
 // The gaps between trips favor the edges of windows, days and weeks.
@@ -22,7 +26,30 @@ fn any_zone() -> u8 { sim.one_of([0, 1, 1, 2, 2, 3, 255]) }
 
 pub fn month_of(riders: [Rider]) -> Ridership {
   month = time.YearMonth { year: 2027, month: 8 }  // It starts on a Sunday, and has 31 days.
-  Ridership.of(month, ["adult", "student", "senior"], riders)
+  ridership_of(month, ["adult", "student", "senior"], riders)
+}
+
+pub fn ridership_of(month: time.YearMonth, take groups: List<Name>, riders: [Rider]) -> Ridership {
+  var packed = List<Cohort>(), labels = Labels()
+  for members in riders.chunks(cohort_size) {
+    var cohort = Cohort {}
+    for rider in members {
+      labels.add(rider.name, groups[rider.group])
+      cohort.add_member(u32(rider.group), rider.trips.map(cohorts.pack))
+    }
+
+    packed.push(cohort)
+  }
+
+  Ridership { month, groups, labels, cohorts: packed }
+}
+
+pub const salt: Salt = [0x243f_6a88_85a3_08d3, 0x1319_8a2e_0370_7344, 0xa409_3822, 0x082e_fa98]
+
+pub fn read_lines(lines: [Str]) -> Ridership {
+  var month = Reader(salt)
+  for line in lines { month.add_line(line) }
+  month.finish()
 }
 
 pub fn any_month(riders: Size) -> Ridership {

@@ -1,14 +1,11 @@
-import ./samples { riders_of }
-
-fn read_lines(lines: [Str]) -> Ridership {
-  var reader = Reader()
-  for line in lines { reader.add_line(line) }
-  reader.finish()
-}
+import ./fares { Trip }
+import ./ridership { clock_time }
+import ./rows { header }
+import ./samples { read_lines, riders_of, salt }
 
 // Returns what's wrong with a line that follows a good one.
 fn problem_with(line: [u8]) -> Problem? {
-  var reader = Reader()
+  var reader = Reader(salt)
   reader.add_line(header)
   reader.add_line("ann,adult,2027-02-01T08:00,1,2")
   reader.add_line(line) catch e {
@@ -92,7 +89,7 @@ test "a file needs its header and a trip" {
 test "a damaged first trip is read or refused, and never panics" (position: u8, byte: u8) {
   var line = copy "ann,adult,2027-02-01T08:00,1,2".bytes
   line[Int(position) % line.size] = byte
-  var reader = Reader()
+  var reader = Reader(salt)
   reader.add_line(header)
   reader.add_line(line) catch _ { return }
   expect reader.finish().trip_count() == 1
@@ -109,7 +106,7 @@ type SmallZone = Int where 0 <= it <= 12
 data Line { rider: Traveler, minute: u8, from: SmallZone, to: SmallZone, is_quoted: Bool }
 
 fn read_generated(lines: [Line], quotes_all: Bool) -> Ridership {
-  var reader = Reader()
+  var reader = Reader(salt)
   reader.add_line(header)
   reader.add_line("al,adult,2027-03-01T00:00,1,1")
   for line in lines {

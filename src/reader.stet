@@ -1,0 +1,104 @@
+// Gathers a file's trips by rider. Only the trips stay in memory, at about four bytes each.
+import parallel
+import time { YearMonth }
+import ./cohorts { Cohort, Log, PackedTrip, cohort_size }
+import ./directory { Directory, Salt }
+import ./names { Name }
+import ./ridership { Ridership }
+import ./rows { Calendar, Cells, Problem }
+
+pub data BadLine { line_number: Int, problem: Problem }
+pub data NoTrips {}
+
+// A rider's first lines go straight into their cohort, in order of time. Any that come after
+// another rider's go into that cohort's log, until the file ends.
+pub type Reader {
+  line_number: Int = 0,
+  has_header: Bool = false,
+  calendar: Calendar? = none,
+  groups: List<Name> = [],
+  group_positions: Map<List<u8>, u32> = Map(),
+  last_group: u32 = 0,
+  riders: Directory,
+  cohorts: List<Cohort> = [],
+  logs: List<Log> = [],
+}
+
+pub fn Reader.new(salt: Salt) -> Reader { Reader { riders: Directory(salt) } }
+
+pub fn Reader.add_line(edit self, line: [u8]) {
+  @line_number += 1
+  if line.is_empty() { return }
+  {
+    if @has_header { return rows.with_cells(line, cells => @add_cells(cells)) }
+    rows.check_header(line)
+    @has_header = true
+  } catch problem {
+    fail BadLine { line_number: @line_number, problem }
+  }
+}
+
+fn Reader.add_cells(edit self, cells: Cells) {
+  if @calendar is none {
+    @calendar = Calendar(YearMonth.parse(cells.when.first_items(7)) else fail Problem.bad_time)
+  }
+
+  trip = cells.trip(@calendar else panic("it was just set"))
+  _ = rows.parse_name(cells.rider)
+  @add_run(cells.rider, cells.group, directory.hash(cells.rider, @riders.salt), [
+    cohorts.pack(trip),
+  ])
+}
+
+// Adds some trips of one rider, whose name is valid. They're in order of time.
+inline fn Reader.add_run(edit self, name: [u8], group: [u8], hashed: u64, trips: [PackedTrip]) {
+  rider = @riders.find(name, hashed) else return @add_rider(name, group, hashed, trips)
+  if @riders.labels.cells(rider).1 != group { fail Problem.second_group }
+
+  edit cohort = @cohorts[rider / cohort_size]
+  edit log = @logs[rider / cohort_size]
+  if rider == @riders.labels.size() - 1 and log.is_empty() and cohort.extend_last(trips) { return }
+  for trip in trips { log.add(u32(rider % cohort_size), trip) }
+}
+
+inline fn Reader.add_rider(edit self, name: [u8], group: [u8], hashed: u64, trips: [PackedTrip]) {
+  if @groups.is_empty() or @groups[@last_group].bytes != group {
+    @last_group = @group_positions.get(group) else @add_group(group)
+  }
+
+  if @riders.labels.size() % cohort_size == 0 { @add_cohort() }
+  @cohorts[@riders.labels.size() / cohort_size].add_member(@last_group, trips)
+  @riders.add(name, group, hashed)
+}
+
+fn Reader.add_group(edit self, name: [u8]) -> u32 {
+  position = u32(@groups.size)
+  @groups.push(rows.parse_name(name))
+  @group_positions[copy name] = position
+  position
+}
+
+fn Reader.add_cohort(edit self) {
+  var cohort = Cohort {}
+
+  // Neighboring cohorts tend to have about as many trips.
+  if edit @cohorts.last() is some(last) {
+    last.trips.shrink_to_fit()
+    cohort.trips.reserve_exact(last.trips.size + last.trips.size / 32)
+  }
+
+  @cohorts.push(cohort)
+  @logs.push(Log())
+}
+
+// A rider's trips in the same minute stay in the file's order.
+pub fn Reader.finish(take self) -> Ridership {
+  month = @calendar?.month else fail NoTrips {}
+  labels = (take @riders).into_labels()
+  var merged = take @cohorts, logs = take @logs
+  parallel.each_index(merged.size, at => {
+    if not logs[at].is_empty() { merged[at].merge(replace(edit logs[at], Log())) }
+  })
+
+  Ridership { month, groups: take @groups, labels, cohorts: merged }
+}

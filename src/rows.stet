@@ -1,0 +1,95 @@
+// What one line of a trips file may hold, and what's wrong with one that doesn't.
+import csv
+import time { YearMonth }
+import ./fares { Minute, Trip, Zone, minutes_per_day }
+import ./names { Name }
+
+pub const header = "rider,group,time,from_zone,to_zone"
+
+pub table Problem | message: Str {
+  bad_header      | "the first line must be rider,group,time,from_zone,to_zone"
+  not_utf8        | "the text isn't UTF-8"
+  bad_quotes      | "a quote or a line break is out of place"
+  bad_cell_count  | "expected five cells: rider,group,time,from_zone,to_zone"
+  bad_name        | "a name can't be empty, have a space at either end or have a control character"
+  second_group    | "an earlier line puts this rider in another group"
+  bad_time        | "expected a real date and time, written like 2027-03-01T08:30"
+  second_month    | "this trip isn't in the same month as the first one"
+  bad_zone        | "a zone must be a number from 0 to 255"
+}
+
+// The month that the first trip fixed, with what's needed to read the others' times quickly.
+pub data Calendar { month: YearMonth, prefix: List<u8>, days: Int, days_since_monday: Int }
+
+pub fn Calendar.new(month: YearMonth) -> Calendar {
+  Calendar {
+    month,
+    prefix: copy "{month}-".bytes,
+    days: month.last_day().day,
+    days_since_monday: month.first_day().weekday() - 1,
+  }
+}
+
+fn two_digits(text: [u8], at: Size) -> Int? {
+  [tens, ones] = text[at..at + 2] else return none
+  if tens.is_digit() and ones.is_digit() { Int(tens - '0') * 10 + (ones - '0') } else { none }
+}
+
+// Reads 2027-03-01T08:30, or the same with a space for the T.
+pub fn Calendar.minute(self, text: [u8]) -> Minute {
+  if text.size != 16 or text[10] is not 'T' | ' ' or text[13] != ':' { fail Problem.bad_time }
+  if not text.starts_with(@prefix) {
+    fail if time.Date.parse(text[..10]) is none { Problem.bad_time } else { Problem.second_month }
+  }
+
+  day = two_digits(text, 8) else fail Problem.bad_time
+  hour = two_digits(text, 11) else fail Problem.bad_time
+  minute = two_digits(text, 14) else fail Problem.bad_time
+  if day < 1 or day > @days or hour > 23 or minute > 59 { fail Problem.bad_time }
+  u16((@days_since_monday + day - 1) * minutes_per_day + hour * 60 + minute)
+}
+
+pub fn parse_zone(text: [u8]) -> Zone {
+  number = text.parse_digits(10) else fail Problem.bad_zone
+  u8.of(number) else fail Problem.bad_zone
+}
+
+pub fn parse_name(bytes: [u8]) -> Name {
+  text = bytes.utf8() else fail Problem.not_utf8
+  if not names.is_name(text) { fail Problem.bad_name }
+  Text(text)
+}
+
+// No valid cell has a line break in it, so each line is a whole row.
+fn csv_cells(line: [u8]) -> List<Text> {
+  text = line.utf8() else fail Problem.not_utf8
+  var rows = csv.rows(text, ',') catch _ { fail Problem.bad_quotes }
+  if rows.size != 1 { fail Problem.bad_cell_count }
+  rows.remove(0)
+}
+
+pub fn check_header(line: [u8]) {
+  cells = csv_cells(line)
+  if cells.size != 5 or cells.join(",") != header { fail Problem.bad_header }
+}
+
+pub data Cells { rider: [u8], group: [u8], when: [u8], from: [u8], to: [u8] }
+
+pub fn with_cells(line: [u8], use: fn(Cells) fails Problem) {
+  if line.has('"') {
+    [rider, group, when, from, to] = csv_cells(line) else fail Problem.bad_cell_count
+    return use(Cells { rider, group, when, from, to })
+  }
+
+  // A line with no quotes has cells that can be read where they are.
+  (rider, some(after_rider)) = line.cut(',') else fail Problem.bad_cell_count
+  (group, some(after_group)) = after_rider.cut(',') else fail Problem.bad_cell_count
+  (when, some(zones)) = after_group.cut(',') else fail Problem.bad_cell_count
+  (from, some(to)) = zones.cut(',') else fail Problem.bad_cell_count
+  if to.has(',') { fail Problem.bad_cell_count }
+  use(Cells { rider, group, when, from, to })
+}
+
+pub fn Cells.trip(self, calendar: Calendar) -> Trip {
+  Trip { minute: calendar.minute(@when), from_zone: parse_zone(@from), to_zone: parse_zone(@to) }
+}
