@@ -68,6 +68,16 @@ inline fn Directory.likely_entries(self, bucket: Bucket, hashed: u64) -> u16 {
   masks.bitmask_x16(k => (bucket[k] ^ tag) -% 1 < @rider_mask)
 }
 
+// Returns the rider who most likely has this hash, or -1, and starts to fetch their label.
+pub inline fn Directory.guess(self, hashed: u64) -> Int {
+  bucket = @buckets[@home(hashed)]
+  likely = @likely_entries(bucket, hashed)
+  if likely == 0 { return -1 }
+  rider = Int(bucket[likely.trailing_zeros()] & @rider_mask) - 1
+  @labels.prefetch(rider)
+  rider
+}
+
 // `hashed` is the name's hash under this directory's salt.
 pub inline fn Directory.find(self, name: [u8], hashed: u64) -> Size? {
   var at = @home(hashed)
@@ -84,11 +94,11 @@ pub inline fn Directory.find(self, name: [u8], hashed: u64) -> Size? {
   }
 }
 
-// Adds a rider whom `find` didn't find.
-pub inline fn Directory.add(edit self, name: [u8], group: [u8], hashed: u64) {
+// Adds the rider who's at `at` in `others`, and whom `find` didn't find.
+pub inline fn Directory.add(edit self, others: Labels, at: Int, hashed: u64) {
   if @labels.size() >= @buckets.size * max_load { @grow() }
   @enter(@labels.size(), hashed)
-  @labels.add(name, group)
+  @labels.add_from(others, at)
 }
 
 inline fn Directory.enter(edit self, rider: Size, hashed: u64) {

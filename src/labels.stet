@@ -14,9 +14,8 @@ pub type Labels { slots: List<Slot> = [], spilled: List<u8> = [] }
 pub fn Labels.new() -> Labels { Labels {} }
 pub fn Labels.size(self) -> Size { @slots.size }
 
-pub fn Labels.add(edit self, name: [u8], group: [u8]) {
-  require not name.has('\n')
-
+// Neither cell has a line feed.
+pub inline fn Labels.add(edit self, name: [u8], group: [u8]) {
   var slot = [u8(0); slot_size]
   if name.size + group.size + 2 <= slot_size and not name.has(',') and not group.has(',') {
     slot[..name.size].copy_from(name)
@@ -55,3 +54,29 @@ pub inline fn Labels.cells(self, rider: Int) -> ([u8], [u8]) {
 }
 
 pub inline fn Labels.name(self, rider: Int) -> [u8] { @cells(rider).0 }
+
+// Adds one of another list's labels.
+pub inline fn Labels.add_from(edit self, other: Labels, at: Int) {
+  if other.slots[at][0] != '\n' { return @slots.push(other.slots[at]) }
+  (name, group) = other.cells(at)
+  @add(name, group)
+}
+
+// Whether two texts have the same first `size` bytes.
+pub inline fn same_start(a: [u8], b: [u8], size: Size) -> Bool {
+  require a.size >= slot_size, b.size >= slot_size
+
+  if size > slot_size { return a[..size] == b[..size] }
+  masks.bitmask_x32(k => a[k] != b[k]).trailing_zeros() >= size
+}
+
+// Whether this rider's label starts `line`, whose second comma ends its first `size` bytes.
+pub inline fn Labels.starts(self, rider: Int, line: [u8], size: Size) -> Bool {
+  require line.size >= slot_size
+
+  slot = @slots[rider][..]
+  if size <= slot_size { return same_start(slot, line, size) }
+  slot[0] == '\n' and @spilled[Int(slot.load_le64(8))..Int(slot.load_le64(24))] == line[..size]
+}
+
+pub inline fn Labels.prefetch(self, rider: Int) { @slots.prefetch(rider) }

@@ -3,9 +3,11 @@ import parallel
 import time { YearMonth }
 import ./cohorts { Cohort, Log, PackedTrip, cohort_size }
 import ./directory { Directory, Salt }
+import ./labels { Labels }
 import ./names { Name }
 import ./ridership { Ridership }
 import ./rows { Calendar, Cells, Problem }
+import ./scanner { Batch, Known, Strangers }
 
 pub data BadLine { line_number: Int, problem: Problem }
 pub data NoTrips {}
@@ -15,13 +17,13 @@ pub data NoTrips {}
 pub type Reader {
   line_number: Int = 0,
   has_header: Bool = false,
-  calendar: Calendar? = none,
+  pub readonly calendar: Calendar? = none,
   groups: List<Name> = [],
   group_positions: Map<List<u8>, u32> = Map(),
   last_group: u32 = 0,
-  riders: Directory,
+  pub readonly riders: Directory,
   cohorts: List<Cohort> = [],
-  logs: List<Log> = [],
+  pub logs: List<Log> = [],
 }
 
 pub fn Reader.new(salt: Salt) -> Reader { Reader { riders: Directory(salt) } }
@@ -44,31 +46,56 @@ fn Reader.add_cells(edit self, cells: Cells) {
   }
 
   trip = cells.trip(@calendar else panic("it was just set"))
-  _ = rows.parse_name(cells.rider)
-  @add_run(cells.rider, cells.group, directory.hash(cells.rider, @riders.salt), [
-    cohorts.pack(trip),
-  ])
+  rows.check_name(cells.rider)
+  var labels = Labels()
+  labels.add(cells.rider, cells.group)
+  @add_run(labels, 0, directory.hash(cells.rider, @riders.salt), [cohorts.pack(trip)])
 }
 
-// Adds some trips of one rider, whose name is valid. They're in order of time.
-inline fn Reader.add_run(edit self, name: [u8], group: [u8], hashed: u64, trips: [PackedTrip]) {
-  rider = @riders.find(name, hashed) else return @add_rider(name, group, hashed, trips)
-  if @riders.labels.cells(rider).1 != group { fail Problem.second_group }
+// Adds the next piece's strangers and counts its lines, or returns false if it has a mistake.
+pub simd fn Reader.add_strangers(edit self, batch: Batch) -> Bool {
+  Strangers { labels, runs, trips } = batch.strangers
+  for at, run in runs {
+    if runs.get(at + 12) is some(later) { @riders.prefetch(later.hashed) }
+    @add_run(labels, at, run.hashed, trips[run.start..run.end]) catch _ { return false }
+  }
 
-  edit cohort = @cohorts[rider / cohort_size]
-  edit log = @logs[rider / cohort_size]
-  if rider == @riders.labels.size() - 1 and log.is_empty() and cohort.extend_last(trips) { return }
-  for trip in trips { log.add(u32(rider % cohort_size), trip) }
+  @line_number += batch.lines
+  true
 }
 
-inline fn Reader.add_rider(edit self, name: [u8], group: [u8], hashed: u64, trips: [PackedTrip]) {
+// A rider who's known to one piece is known to every piece that's scanned with the same directory.
+// So these can be logged before earlier pieces' strangers are added.
+pub fn log_known(edit logs: [Log], known: Known) {
+  require known.trips.size == known.riders.size
+
+  for at, rider in known.riders {
+    logs[rider / cohort_size].add(rider % cohort_size, known.trips[at])
+  }
+}
+
+// Adds some trips, which are in order of time. Their rider is at `at` in `labels`.
+inline fn Reader.add_run(edit self, labels: Labels, at: Int, hashed: u64, trips: [PackedTrip]) {
+  (name, group) = labels.cells(at)
+  if @riders.find(name, hashed) is some(rider) {
+    if @riders.labels.cells(rider).1 != group { fail Problem.second_group }
+    return @add_later_trips(rider, trips)
+  }
+
   if @groups.is_empty() or @groups[@last_group].bytes != group {
     @last_group = @group_positions.get(group) else @add_group(group)
   }
 
   if @riders.labels.size() % cohort_size == 0 { @add_cohort() }
   @cohorts[@riders.labels.size() / cohort_size].add_member(@last_group, trips)
-  @riders.add(name, group, hashed)
+  @riders.add(labels, at, hashed)
+}
+
+inline fn Reader.add_later_trips(edit self, rider: Size, trips: [PackedTrip]) {
+  edit cohort = @cohorts[rider / cohort_size]
+  edit log = @logs[rider / cohort_size]
+  if rider == @riders.labels.size() - 1 and log.is_empty() and cohort.extend_last(trips) { return }
+  for trip in trips { log.add(u32(rider % cohort_size), trip) }
 }
 
 fn Reader.add_group(edit self, name: [u8]) -> u32 {
@@ -94,11 +121,11 @@ fn Reader.add_cohort(edit self) {
 // A rider's trips in the same minute stay in the file's order.
 pub fn Reader.finish(take self) -> Ridership {
   month = @calendar?.month else fail NoTrips {}
-  labels = (take @riders).into_labels()
+  all_labels = (take @riders).into_labels()
   var merged = take @cohorts, logs = take @logs
   parallel.each_index(merged.size, at => {
     if not logs[at].is_empty() { merged[at].merge(replace(edit logs[at], Log())) }
   })
 
-  Ridership { month, groups: take @groups, labels, cohorts: merged }
+  Ridership { month, groups: take @groups, labels: all_labels, cohorts: merged }
 }

@@ -54,10 +54,22 @@ pub fn parse_zone(text: [u8]) -> Zone {
   u8.of(number) else fail Problem.bad_zone
 }
 
+pub inline fn check_name(bytes: [u8]) {
+  if bytes.is_empty() or bytes.skip(0, visible_ascii) < bytes.size { _ = parse_name(bytes) }
+}
+
+const visible_ascii = ascii_set_where(c => c is '!'..='~')
+
 pub fn parse_name(bytes: [u8]) -> Name {
   text = bytes.utf8() else fail Problem.not_utf8
   if not names.is_name(text) { fail Problem.bad_name }
   Text(text)
+}
+
+// Returns the line that starts at `at`, without its LF or CR LF, and where the next one starts.
+pub fn line_at(text: [u8], at: Size) -> ([u8], Size) {
+  (line, some(_)) = text[at..].cut('\n') else return (text[at..], text.size)
+  (line.strip_suffix("\r") else line, at + line.size + 1)
 }
 
 // No valid cell has a line break in it, so each line is a whole row.

@@ -1,0 +1,42 @@
+import ./plain_reader { any_file, outcome, read_plainly }
+import ./reader { Reader }
+import ./ridership { Ridership }
+import ./samples { salt }
+
+// Reads `lines` lines one at a time, so that their riders are known, and scans the rest. Returns
+// none if the scan finds a mistake.
+fn scanned(text: [u8], lines: Size) -> Ridership? {
+  var month = Reader(salt), at: Size = 0
+  for _ in 0..lines {
+    (line, next) = rows.line_at(text, at)
+    month.add_line(line) catch _ { return none }
+    at = next
+  }
+
+  calendar = month.calendar else panic("the second line has a trip")
+  batch = scan(text[at..], calendar, month.riders) catch _ { return none }
+  reader.log_known(edit month.logs, batch.known)
+  if not month.add_strangers(batch) { return none }
+  month.finish() catch _ { none }
+}
+
+fn plainly(text: [u8]) -> Ridership? {
+  if outcome(() => read_plainly(text)) is :read(month) { month } else { none }
+}
+
+test "a scan accepts just what the plain reader does, and finds the same trips" (lines: u8) {
+  text = any_file()
+  expect scanned(text, 2 + lines % 40) == plainly(text)
+}
+
+test "no change to one byte of a usual line gets past a scan" {
+  line = each("al,a,2027-02-28T23:59,1,2\n", "al,a,2027-02-10 10:00,25,255\r\n")
+  start = "{rows.header}\n{line}{line}"
+  for at in start.size..start.size + line.size {
+    var text = concat([start, line.repeat(3)])
+    for byte in concat(["\n\r\" ,-/0123469:;TUt", [u8(0), 0x80, 0xac, 0xb0, 0xff]]) {
+      text[at] = byte
+      expect scanned(text, 2) == plainly(text)
+    }
+  }
+}
