@@ -1,4 +1,4 @@
-// The command line. Only this module reads files and prints.
+// The command line. Only this module prints, and only it and trip_files read files.
 import arrays
 import cli
 import cores
@@ -13,6 +13,7 @@ import ./report
 import ./ridership { Ridership }
 import ./rows
 import ./search
+import ./trip_files
 
 // Replays a month of riders' trips under fare policies, to show who would pay more.
 type Command =
@@ -59,11 +60,8 @@ data BadInput { message: Text }
 
 fn read_trips(file: cli.File) -> Ridership {
   random = Random.bytes(32)
-  var month = reader.Reader(arrays.map([0, 8, 16, 24], at => random.load_le64(at)))
-  {
-    io.reader(file.path()).each_line(line => month.add_line(line))
-    month.finish()
-  } catch e {
+  salt = arrays.map([0, 8, 16, 24], at => random.load_le64(at))
+  trip_files.read(file.path(), salt) catch e {
     message = match e {
       io.Error(problem) => problem.unquoted()
       reader.BadLine(line) => "{file}:{line.line_number}: {line.problem.message}"

@@ -1,0 +1,169 @@
+// Reads a trips file on every core. It's cut into pieces, which are scanned side by side and added
+// in order, a round of pieces at a time.
+import cores
+import io
+import ./cohorts { Log }
+import ./directory { Directory, Salt }
+import ./reader { Reader }
+import ./ridership { Ridership }
+import ./rows { Calendar }
+import ./scanner { Batch }
+
+// A piece should fit in one core's cache, with what's found in it.
+pub data Sizes { piece_bytes: Size where it > 0 = 512 * 1024, round_pieces: Size where it > 0 = 32 }
+
+type Piece =
+  | within(start: Size, end: Size)  // the lines that start in this part of a file
+  | held(lines: List<u8>)           // whole lines from a pipe
+
+// `size` is the file's when it was opened, and none for a pipe.
+type Source { file: io.File, size: Size?, calendar: Calendar }
+
+// A piece is read with this much more, which nearly always has the end of its last line.
+const overlap = 256
+
+// Calls `use` with a piece's lines.
+fn Source.with_lines<T: Owned, E>(self, piece: Piece, use: fn([u8]) -> T fails E) -> T {
+  :within(start, end) = piece else {
+    :held(lines) = piece else panic("there are two kinds of piece")
+    return use(lines)
+  }
+
+  // A line starts after a line feed, so this reads from a byte earlier.
+  size = @size else panic("a pipe's pieces are held")
+  var extra = overlap
+  loop {
+    read_end = min(end + extra, size)
+    bytes = @file.read_exact(start - 1, read_end - (start - 1)) else fail @file.error(:busy)
+    first = bytes[..end - start].find('\n') else return use([])
+    if bytes[end - start..].find('\n') is some(last) {
+      return use(bytes[first + 1..end - start + last + 1])
+    }
+
+    if read_end == size { return use(bytes[first + 1..]) }
+    extra *= 4
+  }
+}
+
+// Returns none if the piece has a mistake.
+fn Source.scan(self, piece: Piece, riders: Directory) -> Batch? {
+  @with_lines(piece, lines => scanner.scan(lines, @calendar, riders) catch _ { none })
+}
+
+// `pieces` counts those of this round that have been added, which stops at one with a mistake.
+type Progress { month: Reader, pieces: Size = 0, runs: Size = 0, is_stuck: Bool = false }
+
+fn Progress.add(edit self, scanned: Batch?) {
+  if not @is_stuck and scanned is some(batch) and @month.add_strangers(batch) {
+    @pieces += 1
+    @runs += batch.runs
+  } else {
+    @is_stuck = true
+  }
+}
+
+// For where most riders are new. The scans look nobody up, so one core can add to the directory
+// while the others go on scanning.
+fn Source.add_new_riders(self, round: [Piece], take month: Reader) -> Progress {
+  nobody = Directory(month.riders.salt)
+  cores.fold(
+    round,
+    :in_order,
+    Progress { month },
+    piece => @scan(piece, nobody),
+    (edit progress, take scanned) => progress.add(scanned),
+  )
+}
+
+type Logged { logs: List<Log>, batches: List<Batch?> = [] }
+
+// For where most riders have been seen before. Every core looks them up, so the directory can't
+// change until the round ends.
+fn Source.add_known_riders(self, round: [Piece], take month: Reader) -> Progress {
+  Logged { logs, batches } = take cores.fold(
+    round,
+    :in_order,
+    Logged { logs: month.logs.take() },
+    piece => @scan(piece, month.riders),
+    (edit logged, take scanned) => {
+      if edit scanned is some(batch) {
+        reader.log_known(edit logged.logs, replace(edit batch.known, scanner.Known {}))
+      }
+
+      logged.batches.push(scanned)
+    },
+  )
+
+  month.logs = logs
+  var progress = Progress { month }
+  for scanned in take batches { progress.add(scanned) }
+  progress
+}
+
+// Reads a piece that has a mistake a line at a time, to fail with the first one and its place.
+fn Source.fail_at_mistake(self, piece: Piece, edit month: Reader) {
+  @with_lines(piece, lines => {
+    var at: Size = 0
+    while at < lines.size {
+      (line, next) = rows.line_at(lines, at)
+      month.add_line(line)
+      at = next
+    }
+  })
+
+  fail @file.error(:changed)
+}
+
+// Returns the whole lines in about the next `size` bytes, or all that's left.
+fn next_lines(edit input: io.Reader, size: Size) -> List<u8> {
+  var wanted = size
+  loop {
+    has_ended = input.fill(wanted) < wanted
+    bytes = input.buffered().first_items(wanted)
+    count = if has_ended { bytes.size } else { (bytes.find_last('\n') else -1) + 1 }
+    if has_ended or count > 0 {
+      lines = copy bytes[..count]
+      input.skip(count)
+      return lines
+    }
+
+    wanted *= 2
+  }
+}
+
+pub fn read(path: Path, salt: Salt, sizes: Sizes = Sizes {}) -> Ridership {
+  file = io.open(path)
+  var input = file.reader(), month = Reader(salt)
+
+  // The first trip fixes the month, which a scan needs to know.
+  while month.calendar is none { month.add_line(input.read_line() else return month.finish()) }
+
+  source = Source { file, size: input.size(), calendar: month.calendar else panic("it was set") }
+  var at = input.position(), are_most_new = true
+  loop {
+    var round = List<Piece>()
+    while round.size < sizes.round_pieces {
+      if source.size is some(size) {
+        if at >= size { break }
+        round.push(:within(at, min(at + sizes.piece_bytes, size)))
+        at += sizes.piece_bytes
+      } else {
+        lines = next_lines(edit input, sizes.piece_bytes)
+        if lines.is_empty() { break }
+        round.push(:held(lines))
+      }
+    }
+
+    if round.is_empty() { return month.finish() }
+    riders_before = month.riders.labels.size()
+    var progress = if are_most_new {
+      source.add_new_riders(round, month)
+    } else {
+      source.add_known_riders(round, month)
+    }
+
+    month = take progress.month
+    if progress.is_stuck { source.fail_at_mistake(round[progress.pieces], edit month) }
+    are_most_new = (month.riders.labels.size() - riders_before) * 2 > progress.runs
+  }
+}

@@ -1,0 +1,37 @@
+import sim
+import system { FakeDisk }
+import ./plain_reader { any_file, outcome, read_plainly }
+import ./samples { salt }
+
+with Fs, Disk, FileInfo, FileControl = FakeDisk.new()
+
+fn read_text(text: [u8], sizes: Sizes) -> plain_reader.Outcome {
+  Fs.files["trips"] = copy text
+  outcome(() => read("trips", salt, sizes) catch io.Error(e) { panic("{e}") })
+}
+
+test "wherever a file is cut, it gives the plain reader's month or mistake" (round: u8) {
+  text = any_file()
+  sizes = Sizes {
+    piece_bytes: sim.one_of([19, 20 + Sim.below(300), 1500, 100_000]),
+    round_pieces: 1 + round % 4,
+  }
+
+  expect read_text(text, sizes) == outcome(() => read_plainly(text))
+}
+
+test "a line may be much longer than a piece, and the last needs no line feed" {
+  line = "{"n".repeat(2000)},a,2027-02-01T08:00,1,2"
+  text = "{rows.header}\n{line}\n{line}\nal,a,2027-02-01T08:00,1,2\n{line}"
+  expect read_text(text, Sizes { piece_bytes: 100 }) == :read(read_plainly(text))
+}
+
+test "pieces that are scanned at the same time are added in order" {
+  // Each rider's trips are all in one minute, so only the file's order decides theirs.
+  var text = "{rows.header}\n"
+  for n in 0..40 { text.add("r{n % 5},a,2027-02-01T08:00,{n},0\n") }
+  expected = read_plainly(text)
+  simulate(only: [], () => {
+    expect read_text(text, Sizes { piece_bytes: 100, round_pieces: 4 }) == :read(expected)
+  })
+}
