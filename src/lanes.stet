@@ -131,9 +131,20 @@ pub fn tariffs(month: Ridership, policy: Policy) -> Tariffs {
   month.groups.map(group => policy.tariff(group))
 }
 
-// Returns what each member pays under each policy, in cents. Sixteen members' trips are loaded into
-// lanes, and replayed under every policy while they're still in the nearest cache.
-pub fn cohort_totals(cohort: Cohort, by_policy: [Tariffs]) -> List<List<Int>> {
+// What a cohort's members pay, in cents. Each list of `by_policy` is in the order of `members`, in
+// which a group's members are together.
+pub data Totals { members: List<Size>, by_policy: List<List<Int>> }
+
+// Returns one policy's totals in the cohort's own order.
+pub fn Totals.in_order(self, policy: Int) -> List<Int> {
+  var totals = List.filled(@members.size, 0)
+  for at, member in @members { totals[member] = @by_policy[policy][at] }
+  totals
+}
+
+// Sixteen members' trips are loaded into lanes, and replayed under every policy while they're still
+// in the nearest cache.
+pub fn cohort_totals(cohort: Cohort, by_policy: [Tariffs]) -> Totals {
   // Members of one group with about as many trips share a block, so that the lanes' tariffs seldom
   // change and few lanes are ever idle.
   var order: List<Size> = List.filled_by(cohort.size(), member => member)
@@ -141,7 +152,8 @@ pub fn cohort_totals(cohort: Cohort, by_policy: [Tariffs]) -> List<List<Int>> {
     Int(cohort.groups[member]) * 256 + min(cohort.packed_trips(member).size, 255)
   })
 
-  var totals = by_policy.map(_ => List.filled(cohort.size(), 0))
+  var totals = by_policy.map(_ => List<Int>())
+  for edit column in totals { column.reserve_exact(order.size) }
   var lane_tariffs = by_policy.map(_ => LaneTariffs {})
   var lane_groups: [u32?; lane_count] = [none; lane_count], steps = List<Row>()
   for members in order.chunks(lane_count) {
@@ -155,11 +167,11 @@ pub fn cohort_totals(cohort: Cohort, by_policy: [Tariffs]) -> List<List<Int>> {
     load_steps(cohort, members, edit steps)
     for at, edit column in totals {
       paid = replay_block(steps, lane_tariffs[at])
-      for lane, member in members { column[member] = Int(paid[lane]) }
+      for total in paid[..members.size] { column.push(Int(total)) }
     }
   }
 
-  totals
+  Totals { members: order, by_policy: totals }
 }
 
 // Returns what each rider pays in the month, in cents.
@@ -167,7 +179,7 @@ pub fn rider_totals(month: Ridership, policy: Policy) -> List<Int> {
   tested claim result == plain_totals(month, policy)
 
   by_policy = [tariffs(month, policy)]
-  parallel.map(month.cohorts, cohort => cohort_totals(cohort, by_policy).flatten()).flatten()
+  parallel.map(month.cohorts, cohort => cohort_totals(cohort, by_policy).in_order(0)).flatten()
 }
 
 // The same totals, by the plain replay of one rider at a time.

@@ -40,6 +40,6 @@ test "with no cap, a day of the dearest trips costs more than 32 bits hold" {
 test "policies that are replayed together don't affect each other" (riders: RiderCount) {
   month = any_month(riders + 1)
   all = List.filled_by(3, _ => any_policy())
-  expect cohort_totals(month.cohorts[0], all.map(policy => tariffs(month, policy)))
-    == all.map(policy => model_totals(month, policy))
+  totals = cohort_totals(month.cohorts[0], all.map(policy => tariffs(month, policy)))
+  for at, policy in all { expect totals.in_order(at) == model_totals(month, policy) }
 }

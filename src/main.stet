@@ -5,6 +5,7 @@ import cores
 import io
 import json
 import system
+import ./impact
 import ./lanes
 import ./patterns
 import ./policies { Amount, Policy }
@@ -118,16 +119,12 @@ fn invent(file: cli.File, options: Invent) -> u8 {
 
 fn compare(trips: cli.File, policy_files: [cli.File], options: Compare) -> u8 {
   (month, all) = read_inputs(trips, policy_files)
-  current = all[0]
-  before = lanes.rider_totals(month, current)
+  (current, proposals) = (all[0], all[1..])
   io.write_stdout(report.title(month))
-  for proposed in all[1..] {
-    after = lanes.rider_totals(month, proposed)
-    io.write_stdout("\n== From {current.name} to {proposed.name} ==\n\n")
-    io.write_stdout(report.comparison(month, before, after))
-    io.write_stdout(
-      report.examples(month, [copy current, copy proposed], before, after, options.examples)
-    )
+  for at, compared in impact.compare(month, current, proposals, options.examples) {
+    io.write_stdout("\n== From {current.name} to {proposals[at].name} ==\n\n")
+    io.write_stdout(report.comparison(month, compared))
+    io.write_stdout(report.examples(month, [copy current, copy proposals[at]], compared))
   }
 
   0
@@ -140,11 +137,10 @@ fn find_fare(trips: cli.File, policy_files: [cli.File; 2], options: Search) -> u
   range = search.FareRange { lowest: options.from, highest: options.to, step: options.step }
   found = search.search(month, current, proposed, range, options.max_rise)
 
-  before = lanes.rider_totals(month, current)
-  after = lanes.rider_totals(month, search.at_fare(proposed, found.fare))
+  compared = impact.compare(month, current, [search.at_fare(proposed, found.fare)], 0)[0]
   io.write_stdout("{report.title(month)}\n{report.finding(month, found, options.max_rise)}")
   io.write_stdout("\n== From {current.name} to {proposed.name} at {found.fare} ==\n\n")
-  io.write_stdout(report.comparison(month, before, after))
+  io.write_stdout(report.comparison(month, compared))
   if found.verdict is :recommended { 0 } else { 1 }
 }
 

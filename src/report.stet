@@ -2,7 +2,7 @@
 import csv
 import unicode { Align }
 import ./fares { Charge, Reason, Trip }
-import ./impact { Impact }
+import ./impact { Comparison, Impact }
 import ./policies { Money, Policy }
 import ./ridership { Rider, Ridership }
 import ./search { Finding, Limit }
@@ -46,7 +46,7 @@ fn number_table(rows: [List<Text>]) -> Text {
 // A table with a row for each group, and one for all riders.
 fn group_table(
   month: Ridership,
-  comparison: impact.Comparison,
+  comparison: Comparison,
   heading: [Text],
   cells: fn(Impact) -> List<Text>,
 ) -> Text {
@@ -66,10 +66,8 @@ pub fn title(month: Ridership) -> Text {
   "{month.month}: {month.trip_count().with_noun("trip")} by {month.rider_count().with_noun("rider")}\n"
 }
 
-// Shows the revenue from each group, and how its riders fare. `before` and `after` have each
-// rider's total.
-pub fn comparison(month: Ridership, before: [Int], after: [Int]) -> Text {
-  compared = impact.compare(month, before, after)
+// Shows the revenue from each group, and how its riders fare.
+pub fn comparison(month: Ridership, compared: Comparison) -> Text {
   revenue = group_table(
     month,
     compared,
@@ -95,21 +93,13 @@ pub fn comparison(month: Ridership, before: [Int], after: [Int]) -> Text {
   "Revenue\n{revenue}\nCost to riders\n{riders}"
 }
 
-// Works through the trips of the `count` riders who'd lose most, and the `count` who'd gain most.
-pub fn examples(
-  month: Ridership,
-  pair: [Policy; 2],
-  before: [Int],
-  after: [Int],
-  count: Size,
-) -> Text {
+// Works through the trips of the riders who'd lose most, and those who'd gain most.
+pub fn examples(month: Ridership, pair: [Policy; 2], compared: Comparison) -> Text {
   var text = ""
-  for at in impact.largest_rises(before, after, count)
-      + impact.largest_rises(after, before, count) {
-    rider = month.rider(at)
-    change = after[at] - before[at]
-    text.add("\n{rider.name} ({month.groups[rider.group]}) would pay {money(change.abs())} ")
-    text.add(if change > 0 { "more\n" } else { "less\n" })
+  for at, change in compared.rises + compared.falls {
+    rider = month.rider(change.rider)
+    text.add("\n{rider.name} ({month.groups[rider.group]}) would pay {money(change.cents)} ")
+    text.add(if at < compared.rises.size { "more\n" } else { "less\n" })
     text.add(worked_example(month, rider, pair))
   }
 
