@@ -135,9 +135,8 @@ fn find_fare(trips: cli.File, policy_files: [cli.File; 2], options: Search) -> u
   (month, all) = read_inputs(trips, policy_files)
   (current, proposed) = (all[0], all[1])
   range = search.FareRange { lowest: options.from, highest: options.to, step: options.step }
-  found = search.search(month, current, proposed, range, options.max_rise)
+  (found, compared) = search.search(month, current, proposed, range, options.max_rise)
 
-  compared = impact.compare(month, current, [search.at_fare(proposed, found.fare)], 0)[0]
   io.write_stdout("{report.title(month)}\n{report.finding(month, found, options.max_rise)}")
   io.write_stdout("\n== From {current.name} to {proposed.name} at {found.fare} ==\n\n")
   io.write_stdout(report.comparison(month, compared))

@@ -49,3 +49,18 @@ pub fn Ridership.date(self, day: Int) -> time.Date {
 pub fn clock_time(minutes: Int) -> Text {
   "{(minutes / 60 % 24).zero_pad(2)}:{(minutes % 60).zero_pad(2)}"
 }
+
+// Returns a month of at most `size` riders, who are spread evenly through this one's.
+pub fn Ridership.sample(self, size: Size) -> Ridership {
+  require size > 0
+
+  var labels = Labels(), chosen = List<Cohort>()
+  for rider in 0..@rider_count() by max(@rider_count().ceil_div(size), 1) {
+    if labels.size() % cohort_size == 0 { chosen.push(Cohort {}) }
+    (cohort, member) = (@cohorts[rider / cohort_size], rider % cohort_size)
+    chosen[chosen.size - 1].add_member(cohort.groups[member], cohort.packed_trips(member))
+    labels.add_from(@labels, rider)
+  }
+
+  Ridership { month: @month, groups: @groups, labels, cohorts: chosen }
+}

@@ -1,4 +1,5 @@
 // Finds the lowest base fare at which a proposal brings in as much as the current policy does.
+import ./impact { Comparison, Impact }
 import ./lanes
 import ./policies { Amount, Money, Policy }
 import ./ridership { Ridership }
@@ -27,7 +28,7 @@ pub type Verdict =
 
 pub data Finding { fare: Amount, verdict: Verdict }
 
-pub fn at_fare(policy: Policy, base_fare: Amount) -> Policy { Policy { ..policy, base_fare } }
+fn at_fare(policy: Policy, base_fare: Amount) -> Policy { Policy { ..policy, base_fare } }
 
 spec fn group_total(month: Ridership, totals: [Int], group: Int, riders: Int) -> Int {
   if riders <= 0 or riders > month.rider_count() or riders > totals.size { return 0 }
@@ -49,60 +50,37 @@ spec fn rises_too_far(
   rise * 10_000 > was * limit.units
 }
 
-fn group_totals(month: Ridership, totals: [Int]) -> List<Int> {
-  require totals.size == month.rider_count()
-  claim result.size == month.groups.size
-  claim every g in 0..result.size { result[g] == group_total(month, totals, g, totals.size) }
-
-  var sums = List.filled(month.groups.size, 0)
-  for at, total in totals { sums[month.group(at)] += total }
-
-  sums
-}
-
-// `before` and `after` have each rider's total. Nothing is rounded.
-fn groups_over_limit(month: Ridership, before: [Int], after: [Int], limit: Limit) -> List<Size> {
-  claim every g in 0..month.groups.size {
-    result.has(g) == rises_too_far(month, before, after, g, limit)
+// Nothing is rounded.
+fn groups_over_limit(groups: [Impact], limit: Limit) -> List<Size> {
+  claim every g in 0..groups.size {
+    result.has(g)
+      == ((groups[g].after - groups[g].before) * 10_000 > groups[g].before * limit.units)
   }
 
-  claim every g in result { g < month.groups.size }
+  claim every g in result { g < groups.size }
 
-  (old_sums, new_sums) = (group_totals(month, before), group_totals(month, after))
   var over = List<Size>()
-  for group in 0..month.groups.size {
-    invariant every g in over { g < group }
+  for at, group in groups {
+    invariant every g in over { g < at }
 
-    was = i128(old_sums[group])
-    if (i128(new_sums[group]) - was) * 10_000 > was * limit.units { over.push(group) }
+    was = i128(group.before)
+    if (i128(group.after) - was) * 10_000 > was * limit.units { over.push(at) }
   }
 
   over
 }
 
+fn preserves_revenue(compared: Comparison) -> Bool {
+  compared.everyone.after >= compared.everyone.before
+}
+
 // A higher base fare never lowers a rider's total, because the fare doesn't decide which trips are
 // transfers. So a binary search finds the lowest fare that preserves revenue, and if that one is
 // over the limit, so is every other that does.
-pub fn search(
-  month: Ridership,
-  current: Policy,
-  proposed: Policy,
-  range: FareRange,
-  limit: Limit,
-) -> Finding {
-  spec old_totals = lanes.rider_totals(month, current)
-  spec new_totals = lanes.rider_totals(month, at_fare(proposed, result.fare))
-  claim range.lowest <= result.fare <= range.highest
+fn bisect(month: Ridership, current: Policy, proposed: Policy, range: FareRange) -> Size {
+  claim result <= range.last_step()
 
-  // A fare is recommended exactly when it preserves revenue and keeps every group within the limit.
-  claim (result.verdict is :recommended)
-    == (new_totals.sum() >= old_totals.sum() and every g in 0..month.groups.size {
-      not rises_too_far(month, old_totals, new_totals, g, limit)
-    })
-
-  before = lanes.rider_totals(month, current)
-  target = before.sum()
-
+  target = lanes.rider_totals(month, current).sum()
   var low: Size = 0, high = range.last_step()
   while low < high {
     middle = (low + high) / 2
@@ -110,9 +88,81 @@ pub fn search(
     if revenue >= target { high = middle } else { low = middle + 1 }
   }
 
-  fare = range.fare(low)
-  after = lanes.rider_totals(month, at_fare(proposed, fare))
-  if after.sum() < target { return Finding { fare, verdict: :short_of_revenue } }
-  over = groups_over_limit(month, before, after, limit)
-  Finding { fare, verdict: if over.is_empty() { :recommended } else { :over_limit(over) } }
+  low
+}
+
+// Finds the same step as `bisect`, with the comparison there. Each pass over the month tries a step
+// and the one below it, so one pass is enough if `guess` is right.
+fn home_in(
+  month: Ridership,
+  current: Policy,
+  proposed: Policy,
+  range: FareRange,
+  guess: Size,
+) -> (Size, Comparison) {
+  require guess <= range.last_step()
+  claim result.0 <= range.last_step()
+
+  var low: Size = 0, high = range.last_step(), step = guess, reach: Size = 1
+  loop {
+    invariant low <= step <= high <= range.last_step()
+
+    var tried: List<Policy> = [at_fare(proposed, range.fare(step))]
+    if step > low { tried.push(at_fare(proposed, range.fare(step - 1))) }
+    compared = impact.compare(month, current, tried, 0)
+    if step > low and preserves_revenue(compared[1]) {
+      high = step - 1
+      step = max(step - reach, (low + high) / 2)
+    } else if step < high and not preserves_revenue(compared[0]) {
+      low = step + 1
+      step = min(step + reach, (low + high) / 2)
+    } else {
+      return (step, compared[0])
+    }
+
+    reach = min(reach * 4, high - low + 1)
+  }
+}
+
+// With this many riders, a sample's fare is usually within a cent of the whole month's.
+const sample_size = 12_000
+
+// Returns a finding, and the comparison at its fare.
+pub fn search(
+  month: Ridership,
+  current: Policy,
+  proposed: Policy,
+  range: FareRange,
+  limit: Limit,
+) -> (Finding, Comparison) {
+  spec found = result.0
+  spec compared = result.1
+  claim range.lowest <= found.fare <= range.highest
+
+  // A fare is recommended exactly when it preserves revenue and keeps every group within the limit.
+  claim (found.verdict is :recommended)
+    == (compared.everyone.after >= compared.everyone.before and every group in compared.groups {
+      (group.after - group.before) * 10_000 <= group.before * limit.units
+    })
+
+  // The same, going by each rider's own total.
+  spec old_totals = lanes.rider_totals(month, current)
+  spec new_totals = lanes.rider_totals(month, at_fare(proposed, found.fare))
+  tested claim (found.verdict is :recommended)
+    == (new_totals.sum() >= old_totals.sum() and every g in 0..month.groups.size {
+      not rises_too_far(month, old_totals, new_totals, g, limit)
+    })
+
+  guess = bisect(month.sample(sample_size), current, proposed, range)
+  (step, comparison) = home_in(month, current, proposed, range, guess)
+  over = groups_over_limit(comparison.groups, limit)
+  verdict: Verdict = if not preserves_revenue(comparison) {
+    :short_of_revenue
+  } else if over.is_empty() {
+    :recommended
+  } else {
+    :over_limit(over)
+  }
+
+  (Finding { fare: range.fare(step), verdict }, comparison)
 }

@@ -46,7 +46,7 @@ test "the search recommends what trying every fare would" (riders: RiderCount) {
 
   limit: Limit = sim.one_of([0, 2.5, 20, 500])
 
-  found = search(month, current, proposed, range, limit)
+  (found, _) = search(month, current, proposed, range, limit)
   recommended = if found.verdict is :recommended { found.fare.units } else { none }
   expect recommended == lowest_acceptable(month, current, proposed, range, limit)
 }
@@ -70,27 +70,45 @@ const cent_by_cent = FareRange { lowest: 0, highest: 100_000, step: 0.01 }
 
 test "a rise of exactly the limit is allowed, and no more" {
   (current, proposed) = (with_student_discount(50), with_student_discount(100))
-  expect search(two_riders(), current, proposed, cent_by_cent, 50)
+  expect search(two_riders(), current, proposed, cent_by_cent, 50).0
     == Finding { fare: 3, verdict: :recommended }
-  expect search(two_riders(), current, proposed, cent_by_cent, 49.99)
+  expect search(two_riders(), current, proposed, cent_by_cent, 49.99).0
     == Finding { fare: 3, verdict: :over_limit([0]) }
 }
 
 test "a group that rides free can't be charged under any limit" {
   (current, proposed) = (with_student_discount(100), with_student_discount(0))
-  expect search(two_riders(), current, proposed, cent_by_cent, Hundredths.units(Int.max_value()))
+  expect search(two_riders(), current, proposed, cent_by_cent, Hundredths.units(Int.max_value())).0
     == Finding { fare: 1, verdict: :over_limit([1]) }
 }
 
 test "a low cap can leave every fare short" {
   current = with_student_discount(0)
   range = FareRange { lowest: 1, highest: 5, step: 0.30 }
-  expect search(two_riders(), current, Policy { ..current, daily_cap: 1.99 }, range, 10)
+  expect search(two_riders(), current, Policy { ..current, daily_cap: 1.99 }, range, 10).0
     == Finding { fare: 4.90, verdict: :short_of_revenue }
 }
 
 test "a range may have just one fare" {
   current = with_student_discount(0)
-  expect search(two_riders(), current, current, FareRange { lowest: 2, highest: 2, step: 1 }, 0)
+  expect search(two_riders(), current, current, FareRange { lowest: 2, highest: 2, step: 1 }, 0).0
     == Finding { fare: 2, verdict: :recommended }
+}
+
+test "any first guess leads to the fare that a binary search finds" (riders: RiderCount) {
+  month = any_month(riders)
+  current = any_policy()
+  proposed = Policy { ..current, transfer_minutes: 45, zone_fare: 0 }
+  range = FareRange { lowest: 0, highest: 6, step: sim.one_of([0.01, 0.37]) }
+  expected = bisect(month, current, proposed, range)
+  near = (expected + Sim.below(5) - 2).clamp(0, range.last_step())
+  guess = sim.one_of([0, range.last_step(), near, Sim.below(range.last_step())])
+  at_expected = impact.compare(month, current, [at_fare(proposed, range.fare(expected))], 0)
+  expect home_in(month, current, proposed, range, guess) == (expected, at_expected[0])
+}
+
+test "a sample takes riders from all through the month" {
+  month = any_month(10)
+  expect samples.riders_of(month.sample(4)) == [0, 3, 6, 9].map(at => month.rider(at))
+  expect month.sample(10) == month
 }
