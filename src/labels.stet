@@ -55,6 +55,15 @@ pub inline fn Labels.cells(self, rider: Int) -> ([u8], [u8]) {
 
 pub inline fn Labels.name(self, rider: Int) -> [u8] { @cells(rider).0 }
 
+pub inline fn Labels.text(self, rider: Int) -> [u8] {
+  slot = @slots[rider][..]
+  if slot[0] == '\n' {
+    return @spilled[Int(slot.load_le64(8))..Int(slot.load_le64(24))]
+  }
+
+  slot[..masks.bitmask_x32(k => slot[k] == ',').bit_width()]
+}
+
 // Adds one of another list's labels.
 pub inline fn Labels.add_from(edit self, other: Labels, at: Int) {
   if other.slots[at][0] != '\n' { return @slots.push(other.slots[at]) }
@@ -74,9 +83,11 @@ pub inline fn same_start(a: [u8], b: [u8], size: Size) -> Bool {
 pub inline fn Labels.starts(self, rider: Int, line: [u8], size: Size) -> Bool {
   require line.size >= slot_size
 
-  slot = @slots[rider][..]
-  if size <= slot_size { return same_start(slot, line, size) }
-  slot[0] == '\n' and @spilled[Int(slot.load_le64(8))..Int(slot.load_le64(24))] == line[..size]
+  if size <= slot_size {
+    same_start(@slots[rider], line, size)
+  } else {
+    @text(rider) == line[..size]
+  }
 }
 
 pub inline fn Labels.prefetch(self, rider: Int) { @slots.prefetch(rider) }

@@ -1,8 +1,10 @@
 // Lays results out as text.
 import csv
 import unicode { Align }
+import ./cohorts { cohort_size }
 import ./fares { Charge, Reason, Trip }
 import ./impact { Comparison, Impact }
+import ./lanes { Tariffs }
 import ./policies { Money, Policy }
 import ./ridership { Rider, Ridership }
 import ./search { Finding, Limit }
@@ -139,23 +141,62 @@ pub fn first_mismatch(month: Ridership, fast: [Int], plain: [Int]) -> Text? {
   none
 }
 
-// Lists each rider's total under each policy as CSV. `totals` has a list for each policy.
-pub fn rider_csv(month: Ridership, columns: [Policy], totals: [List<Int>]) -> Text {
+// The first line of the CSV that lists each rider's total under each policy.
+pub fn rider_heading(columns: [Policy]) -> Text {
   var out = csv.Writer.for_people(',', line_ending: :lf)
   for cell in ["rider", "group", "trips"] { out.write_cell(cell) }
   for policy in columns { out.write_cell(policy.name) }
   out.end_row()
+  out.take_text()
+}
 
-  for at in 0..month.rider_count() {
-    rider = month.rider(at)
-    out.write_cell(rider.name)
-    out.write_cell(month.groups[rider.group])
-    out.write_cell("{rider.trips.size}")
-    for column in totals { out.write_cell(Money.units(column[at]).text()) }
-    out.end_row()
+const letters_and_digits = ascii_set_where(c => c is 'a'..='z' | 'A'..='Z' | '0'..='9')
+
+// Whether a cell is letters and digits, joined by single hyphens or underscores. The CSV library
+// writes such a cell as it is, unless it starts with ID, which Excel takes for another format.
+inline fn is_plain_word(cell: [u8]) -> Bool {
+  var at: Size = 0
+  loop {
+    end = cell.skip(at, letters_and_digits)
+    if end == at { return false }
+    if end == cell.size { return not cell.starts_with("ID") }
+    if cell[end] is not '-' | '_' { return false }
+    at = end + 1
+  }
+}
+
+// That CSV's lines for one of the month's cohorts.
+pub simd fn rider_lines(month: Ridership, cohort_number: Size, by_policy: [Tariffs]) -> List<u8> {
+  cohort = month.cohorts[cohort_number]
+  totals = lanes.cohort_totals(cohort, by_policy)
+  columns = List.filled_by(by_policy.size, policy => totals.in_order(policy))
+
+  var out = List<u8>(), careful = csv.Writer.for_people(',', line_ending: :lf)
+  for member in 0..cohort.size() {
+    rider = cohort_number * cohort_size + member
+    (name, group) = month.labels.cells(rider)
+    trips = cohort.packed_trips(member).size
+    if is_plain_word(name) and is_plain_word(group) {
+      out.extend(month.labels.text(rider))
+      out.extend_number(trips, 10)
+      for column in columns {
+        out.push(',')
+        out.extend_number(column[member] / 100, 10)
+        out.extend(['.', '0' + u8(column[member] / 10 % 10), '0' + u8(column[member] % 10)])
+      }
+
+      out.push('\n')
+    } else {
+      careful.write_cell(month.name(rider))
+      careful.write_cell(month.groups[month.group(rider)])
+      careful.write_cell("{trips}")
+      for column in columns { careful.write_cell(Money.units(column[member]).text()) }
+      careful.end_row()
+      out.extend(careful.take_text())
+    }
   }
 
-  out.take_text()
+  out
 }
 
 table weekday_name(days_since_monday: Int) -> Str {
