@@ -60,7 +60,7 @@ pub fn Directory.into_labels(take self) -> Labels { take @labels }
 
 inline fn Directory.home(self, hashed: u64) -> Int { Int(hashed.mul_high(u64(@buckets.size))) }
 
-pub inline fn Directory.prefetch(self, hashed: u64) { @buckets.prefetch(@home(hashed)) }
+pub inline fn Directory.prefetch(self, hashed: u64) { @buckets[@home(hashed)].prefetch(0) }
 
 // Returns a bit for each entry that could be for this hash.
 inline fn Directory.likely_entries(self, bucket: Bucket, hashed: u64) -> u16 {
@@ -68,14 +68,12 @@ inline fn Directory.likely_entries(self, bucket: Bucket, hashed: u64) -> u16 {
   masks.bitmask_x16(k => (bucket[k] ^ tag) -% 1 < @rider_mask)
 }
 
-// Returns the rider who most likely has this hash, or -1, and starts to fetch their label.
+// Returns the rider who most likely has this hash, or -1.
 pub inline fn Directory.guess(self, hashed: u64) -> Int {
   bucket = @buckets[@home(hashed)]
   likely = @likely_entries(bucket, hashed)
   if likely == 0 { return -1 }
-  rider = Int(bucket[likely.trailing_zeros()] & @rider_mask) - 1
-  @labels.prefetch(rider)
-  rider
+  Int(bucket[likely.trailing_zeros()] & @rider_mask) - 1
 }
 
 // `hashed` is the name's hash under this directory's salt.

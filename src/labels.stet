@@ -90,4 +90,6 @@ pub inline fn Labels.starts(self, rider: Int, line: [u8], size: Size) -> Bool {
   }
 }
 
-pub inline fn Labels.prefetch(self, rider: Int) { @slots.prefetch(rider) }
+pub inline fn Labels.prefetch(self, rider: Int) {
+  if @slots.get(rider) is some(slot) { slot.prefetch(0) }
+}

@@ -3,7 +3,7 @@
 import hint
 import masks
 import ./cohorts { PackedTrip }
-import ./directory { Directory }
+import ./directory { Directory, Salt }
 import ./fares { minutes_per_day }
 import ./labels { Labels }
 import ./rows { Calendar, Problem }
@@ -25,19 +25,21 @@ pub data Strangers {
 pub data Batch { lines: Size, runs: Size, known: Known, strangers: Strangers }
 
 // Consecutive lines with the same label. If `label_size` is 0, the label isn't in the text as it
-// stands, and `at` is its position in the scan's `odd_labels`.
-data Run {
-  at: Size = 0,
-  name_size: Size = 0,
-  label_size: Size = 0,
-  hashed: u64 = 0,
-  end: Size = 0,  // how many trips have been read, with this run's
-  guess: Int = -1,
-}
+// stands, and `at` is its position in the scan's odd labels. `end` counts the trips up to its last.
+data Run { at: Size = 0, label_size: Size = 0, hashed: u64 = 0, end: Size = 0 }
 
-// Each trip's cells, to be decoded together in vectors. A time is the 8 bytes after its month, as
-// in "01T08:30", and `zones` has the first zone in its second byte and the last in its fourth.
-type Cells { times: List<u64> = [], zones: List<u32> = [] }
+// Room to scan in, which can serve many pieces. Each trip's cells are kept to be decoded together
+// in vectors. A time is the 8 bytes after its month, as in "01T08:30", and `zones` has the first
+// zone in its second byte and the last in its fourth.
+pub type Scanner { times: List<u64> = [], zones: List<u32> = [], runs: List<Run> = [] }
+
+pub fn Scanner.new() -> Scanner { Scanner {} }
+
+// How far a scan has got: its place in the text, and how much of the scanner's lists it has filled.
+data Cursor { at: Size = 0, trips: Size = 0, runs: Size = 0 }
+
+// No line with a trip is shorter than ",,2027-03-01T08:30,1,1".
+const min_line_size = 22
 
 // Enough for any load that reading a line makes, from its start or from its label's end.
 const margin = 32
@@ -53,35 +55,33 @@ inline fn zone_at(text: [u8], start: Size) -> (u32, Size)? {
   if at > start and zone <= 255 { (zone, at) } else { none }
 }
 
-// Reads what follows a label, if it's written in the usual way, and returns where the next line
-// starts. `month` is how a time has to start.
-inline fn Cells.read_trip(edit self, text: [u8], at: Size, month: u64) -> Size? {
-  require at + margin <= text.size
+// Reads what follows a label, if it's written in the usual way. `month` is how a time has to start.
+// Returns the zones, and the size of the rest of the line.
+inline fn trip_at(rest: [u8], month: u64) -> (u32, Size)? {
+  require rest.size == margin
 
-  if text.load_le64(at) != month { return none }
+  if rest.load_le64(0) != month { return none }
 
   // This leaves 0 for each separator of ",3,1\n", and each digit's value.
-  var zones = (text.load_le64(at + 16) & 0xff_ffff_ffff) ^ 0x0a_302c_302c, next = at + 21
-  if (zones | (zones + 0x7f_767f_767f)) & 0x80_8080_8080 != 0 {
-    (from, comma) = try zone_at(text, at + 17)
-    (to, end) = try zone_at(text, comma + 1)
-    next = end + 1 + Int(text[end] == '\r')
-    if text[at + 16] != ',' or text[comma] != ',' or text[next - 1] != '\n' { return none }
-    zones = u64((from << 8) | (to << 24))
-  }
+  zones = rest.load_le32(16) ^ 0x302c_302c
+  if (zones | (zones +% 0x767f_767f)) & 0x8080_8080 == 0 and rest[20] == '\n' { return (zones, 21) }
 
-  @times.push(text.load_le64(at + 8))
-  @zones.push(u32(zones))
-  next
+  hint.cold_path()
+  (from, comma) = try zone_at(rest, 17)
+  (to, end) = try zone_at(rest, comma + 1)
+  size = end + 1 + Int(rest[end] == '\r')
+  if rest[16] != ',' or rest[comma] != ',' or rest[size - 1] != '\n' { return none }
+  ((from << 8) | (to << 24), size)
 }
 
 // Returns the trips, or fails if any time is wrong.
-simd fn Cells.decode(self, calendar: Calendar) -> List<PackedTrip> {
-  require @zones.size == @times.size
+simd fn decode(times: [u64], zones: [u32], calendar: Calendar) -> List<PackedTrip> {
+  require zones.size == times.size
 
   (days, skipped) = (u32(calendar.days), u32(calendar.days_since_monday))
-  var trips = List.filled(@times.size, u32(0)), wrong: u32 = 0
-  for at, time in @times {
+  var trips = List<PackedTrip>(), wrong: u32 = 0
+  trips.reserve_exact(times.size)
+  for at, time in times {
     // These leave each digit's value, and 0 for the T of "01T0" and the colon of "8:30".
     front = u32.wrap(time) ^ 0x3054_3030
     back = u32.wrap(time >> 32) ^ 0x3030_3a30
@@ -94,55 +94,77 @@ simd fn Cells.decode(self, calendar: Calendar) -> List<PackedTrip> {
 
     // Nothing wraps unless the time is wrong.
     since_monday = (day +% skipped) *% minutes_per_day +% hour * 60 +% minute
-    trips[at] = (since_monday <<% 16) | (@zones[at] & 0xff00) | (@zones[at] >> 24)
+    trips.push((since_monday <<% 16) | (zones[at] & 0xff00) | (zones[at] >> 24))
   }
 
   if wrong != 0 { fail Problem.bad_time }
   trips
 }
 
-// Returns the sizes of the name and the label that start at `at`, unless they have quotes or the
-// line ends first.
-inline fn label_at(text: [u8], at: Size) -> (Size, Size)? {
-  require at + margin <= text.size
-
-  commas = masks.bitmask_x32(k => text[at + k] == ',')
-  later_commas = commas & (commas -% 1)
-  if later_commas == 0 { return long_label_at(text[at..]) }
-  stops = masks.bitmask_x32(k => (text[at + k] == '\n') | (text[at + k] == '"'))
-  if stops & (later_commas ^ (later_commas - 1)) != 0 { return none }
-  (commas.trailing_zeros(), later_commas.trailing_zeros() + 1)
-}
-
 const cell_ends = ascii_set(",\"\n")
 
-fn long_label_at(text: [u8]) -> (Size, Size)? {
+// Returns the size of the label that starts `line` and the hash of its name, unless the label has
+// quotes or the line ends first.
+fn long_label_at(line: [u8], salt: Salt) -> (Size, u64)? {
   hint.no_inline()
-  name_end = try text.find_in(cell_ends)
-  group_end = name_end + 1 + try text[name_end + 1..].find_in(cell_ends)
-  if text[name_end] == ',' and text[group_end] == ',' { (name_end, group_end + 1) } else { none }
+  name_end = try line.find_in(cell_ends)
+  group_end = name_end + 1 + try line[name_end + 1..].find_in(cell_ends)
+  if line[name_end] != ',' or line[group_end] != ',' { return none }
+  (group_end + 1, directory.hash(line[..name_end], salt))
 }
 
-// Reads the lines from `start` on that have its label, and returns where they end. Returns none,
-// having read nothing, unless the first is written in the usual way.
-inline fn Cells.read_run(
-  edit self,
-  text: [u8],
-  start: Size,
-  label_size: Size,
-  month: u64,
-) -> Size? {
-  last_start = text.size - margin - label_size
-  if start > last_start { return none }
-  var at = try @read_trip(text, start + label_size, month)
-  while at <= last_start and labels.same_start(text[start..], text[at..], label_size) {
-    at = @read_trip(text, at + label_size, month) else break
+// The same, and quicker for a label that's within the margin.
+inline fn label_at(line: [u8], salt: Salt) -> (Size, u64)? {
+  require line.size >= margin
+
+  commas = masks.bitmask_x32(k => line[k] == ',')
+  later_commas = commas & (commas -% 1)
+  if later_commas == 0 {
+    hint.cold_path()
+    return long_label_at(line, salt)
   }
 
-  at
+  size = later_commas.trailing_zeros() + 1
+  stops = masks.bitmask_x32(k => (line[k] == '\n') | (line[k] == '"'))
+  if stops.trailing_zeros() < size { return none }
+  (size, directory.hash_prefix(line, commas.trailing_zeros(), salt))
 }
 
-// All that a scan has found, apart from the cells.
+// Reads lines until one isn't written in the usual way, or is too near the end of the text.
+simd fn Scanner.read_usual_lines(
+  edit self,
+  text: [u8],
+  start: Cursor,
+  month: u64,
+  salt: Salt,
+) -> Cursor {
+  hint.no_inline()
+  edit times = @times[..]
+  edit zones = @zones[..times.size]
+  edit runs = @runs[..times.size]
+  var at = start.at, trips = start.trips, run_count = start.runs
+  while at + margin <= text.size {
+    (first, first_trip) = (at, trips)
+    (label_size, hashed) = label_at(text[at..], salt) else break
+    while at + label_size + margin <= text.size {
+      rest = text[at + label_size..][..margin]
+      (pair, rest_size) = trip_at(rest, month) else break
+      (times[trips], zones[trips]) = (rest.load_le64(8), pair)
+      trips += 1
+      at += label_size + rest_size
+      if at + label_size + margin > text.size { break }
+      if not labels.same_start(text[first..], text[at..], label_size) { break }
+    }
+
+    if trips == first_trip { break }
+    runs[run_count] = Run { at: first, label_size, hashed, end: trips }
+    run_count += 1
+  }
+
+  Cursor { at, trips, runs: run_count }
+}
+
+// All that a scan has found, apart from what's in the scanner.
 type Findings {
   odd_labels: Labels = Labels(),
   blank_lines: Size = 0,
@@ -150,120 +172,116 @@ type Findings {
   strangers: Strangers = Strangers {},
 }
 
-// Reads any line that isn't blank.
-fn Findings.read_odd_line(
+// Reads one line, however it's written.
+fn Scanner.read_odd_line(
   edit self,
-  line: [u8],
+  text: [u8],
+  edit cursor: Cursor,
+  edit found: Findings,
   calendar: Calendar,
-  salt: directory.Salt,
-) -> (u64, u32, u64) {
-  hint.no_inline()
-  var found: (u64, u32, u64) = (0, 0, 0)
+  salt: Salt,
+) {
+  (line, next) = rows.line_at(text, cursor.at)
+  cursor.at = next
+  if line.is_empty() {
+    found.blank_lines += 1
+    return
+  }
+
   rows.with_cells(line, cells => {
     trip = cells.trip(calendar)
-    @odd_labels.add(cells.rider, cells.group)
-    zones = (u32(trip.from_zone) << 8) | (u32(trip.to_zone) << 24)
-    found = (cells.when.load_le64(8), zones, directory.hash(cells.rider, salt))
+    @times[cursor.trips] = cells.when.load_le64(8)
+    @zones[cursor.trips] = (u32(trip.from_zone) << 8) | (u32(trip.to_zone) << 24)
+    cursor.trips += 1
+
+    hashed = directory.hash(cells.rider, salt)
+    @runs[cursor.runs] = Run { at: found.odd_labels.size(), hashed, end: cursor.trips }
+    cursor.runs += 1
+    found.odd_labels.add(cells.rider, cells.group)
   })
-
-  found
 }
 
-// Notes whose a run's trips are. They start at `start`.
-inline fn Findings.settle(edit self, run: Run, start: Size, text: [u8], riders: Directory) {
-  if run.guess >= 0
-      and run.label_size > 0
-      and riders.labels.starts(run.guess, text[run.at..], run.label_size) {
-    @known_riders.push(u32(run.guess))
-    for _ in start + 1..run.end { @known_riders.push(u32(run.guess)) }
-  } else {
-    @settle_by_name(run, start, text, riders)
-  }
-}
-
-simd fn Findings.settle_by_name(edit self, run: Run, start: Size, text: [u8], riders: Directory) {
+// Returns the rider of a run whose trips start at `start`, or else notes that they're a stranger.
+simd fn Findings.identify(
+  edit self,
+  run: Run,
+  start: Size,
+  text: [u8],
+  riders: Directory,
+) -> Size? {
   hint.no_inline()
   (name, group) = if run.label_size == 0 {
     @odd_labels.cells(run.at)
   } else {
-    (text[run.at..][..run.name_size], text[run.at..][run.name_size + 1..run.label_size - 1])
+    label = text[run.at..][..run.label_size - 1]
+    name_end = label.find_or_end(',')
+    (label[..name_end], label[name_end + 1..])
   }
 
   if riders.find(name, run.hashed) is some(rider) {
     if riders.labels.cells(rider).1 != group { fail Problem.second_group }
-    @known_riders.grow_by(run.end - start, u32(rider))
-  } else {
-    rows.check_name(name)
-    @strangers.labels.add(name, group)
-    @strangers.runs.push(Stranger { hashed: run.hashed, start, end: run.end })
+    return rider
   }
+
+  rows.check_name(name)
+  @strangers.labels.add(name, group)
+  @strangers.runs.push(Stranger { hashed: run.hashed, start, end: run.end })
+  none
 }
 
-// Finding a rider takes two reads from memory, the second of which depends on the first. So a run
-// waits this many runs for its bucket to arrive, and as many again for its label.
-const delay = 12
-const queue_size = 32
+// Finding a rider takes two reads from memory, the second of which depends on the first. Each is
+// started for this many runs in a tight loop, since that's what lets their waits overlap.
+const burst = 16
+
+// Finds each run's rider.
+simd fn Findings.identify_all(edit self, runs: [Run], text: [u8], riders: Directory) {
+  hint.no_inline()
+  var guesses = List.filled(runs.size, -1)
+  var known = List.filled(runs.last()?.end else 0, u32(0)), count: Size = 0, start: Size = 0
+  for lead in 0..runs.size + 2 * burst by burst {
+    for at in lead..min(lead + burst, runs.size) { riders.prefetch(runs[at].hashed) }
+
+    (from, to) = (max(lead - burst, 0), min(lead, runs.size))
+    for at in from..to { guesses[at] = riders.guess(runs[at].hashed) }
+    for at in from..to { riders.labels.prefetch(guesses[at]) }
+
+    for at in max(lead - 2 * burst, 0)..min(from, runs.size) {
+      run = runs[at]
+      first = replace(edit start, run.end)
+      var rider = guesses[at]
+      if rider < 0
+          or run.label_size == 0
+          or not riders.labels.starts(rider, text[run.at..], run.label_size) {
+        hint.cold_path()
+        rider = @identify(run, first, text, riders) else continue
+      }
+
+      known[count] = u32(rider)
+      if run.end - first > 1 { known[count..][..run.end - first].fill(u32(rider)) }
+      count += run.end - first
+    }
+  }
+
+  known.truncate(count)
+  @known_riders = known
+}
 
 // `text` has whole lines. Fails if there's a mistake, though not always with the first.
-pub simd fn scan(text: [u8], calendar: Calendar, riders: Directory) -> Batch {
-  month = calendar.prefix.load_le64(0)
-  var cells = Cells {}, found = Findings {}
-  cells.times.reserve(text.size / 32)
-  cells.zones.reserve(text.size / 32)
-  if riders.labels.size() > 0 { found.known_riders.reserve(text.size / 32) }
+pub fn Scanner.scan(edit self, text: [u8], calendar: Calendar, riders: Directory) -> Batch {
+  room = text.size / min_line_size
+  @times.grow_to(room, 0)
+  @zones.grow_to(room, 0)
+  @runs.grow_to(room, Run {})
 
-  var queue = [Run {}; queue_size], runs: Size = 0, settled_trips: Size = 0, at: Size = 0
-  while at < text.size {
-    if at + margin <= text.size
-        and label_at(text, at) is some((name_size, label_size))
-        and cells.read_run(text, at, label_size, month) is some(next) {
-      hashed = if name_size <= directory.stride {
-        directory.hash_prefix(text[at..], name_size, riders.salt)
-      } else {
-        directory.hash(text[at..][..name_size], riders.salt)
-      }
-
-      queue[runs % queue_size] = Run { at, name_size, label_size, hashed, end: cells.times.size }
-      riders.prefetch(hashed)
-      at = next
-    } else {
-      (line, next) = rows.line_at(text, at)
-      at = next
-      if line.is_empty() {
-        found.blank_lines += 1
-        continue
-      }
-
-      (time, zones, hashed) = found.read_odd_line(line, calendar, riders.salt)
-      cells.times.push(time)
-      cells.zones.push(zones)
-      queue[runs % queue_size] = Run {
-        at: found.odd_labels.size() - 1,
-        hashed,
-        end: cells.times.size,
-      }
-    }
-
-    runs += 1
-    if runs > delay {
-      edit run = queue[(runs - 1 - delay) % queue_size]
-      run.guess = riders.guess(run.hashed)
-    }
-
-    if runs > 2 * delay {
-      run = queue[(runs - 1 - 2 * delay) % queue_size]
-      found.settle(run, settled_trips, text, riders)
-      settled_trips = run.end
-    }
+  var cursor = Cursor {}, found = Findings {}
+  loop {
+    cursor = @read_usual_lines(text, cursor, calendar.prefix.load_le64(0), riders.salt)
+    if cursor.at == text.size { break }
+    @read_odd_line(text, edit cursor, edit found, calendar, riders.salt)
   }
 
-  for waiting in max(runs - 2 * delay, 0)..runs {
-    run = queue[waiting % queue_size]
-    found.settle_by_name(run, settled_trips, text, riders)
-    settled_trips = run.end
-  }
-
-  found.into_batch(cells.decode(calendar), runs)
+  found.identify_all(@runs[..cursor.runs], text, riders)
+  found.into_batch(decode(@times[..cursor.trips], @zones[..cursor.trips], calendar), cursor.runs)
 }
 
 // Divides the trips between the known riders and the strangers.

@@ -14,7 +14,8 @@ fn scanned(text: [u8], lines: Size) -> Ridership? {
   }
 
   calendar = month.calendar else panic("the second line has a trip")
-  batch = scan(text[at..], calendar, month.riders) catch _ { return none }
+  var scanner = Scanner()
+  batch = scanner.scan(text[at..], calendar, month.riders) catch _ { return none }
   reader.log_known(edit month.logs, batch.known)
   if not month.add_strangers(batch) { return none }
   month.finish() catch _ { none }

@@ -7,10 +7,15 @@ import ./directory { Directory, Salt }
 import ./reader { Reader }
 import ./ridership { Ridership }
 import ./rows { Calendar }
-import ./scanner { Batch }
+import ./scanner { Batch, Scanner }
 
-// A piece should fit in one core's cache, with what's found in it.
-pub data Sizes { piece_bytes: Size where it > 0 = 512 * 1024, round_pieces: Size where it > 0 = 32 }
+// A piece should fit in one core's cache, with what's found in it. A core takes a job of several
+// pieces, and uses the same room for them all.
+pub data Sizes {
+  piece_bytes: Size where it > 0 = 96 * 1024,
+  job_pieces: Size where it > 0 = 12,
+  round_jobs: Size where it > 0 = 24,
+}
 
 type Piece =
   | within(start: Size, end: Size)  // the lines that start in this part of a file
@@ -23,7 +28,12 @@ type Source { file: io.File, size: Size?, calendar: Calendar }
 const overlap = 256
 
 // Calls `use` with a piece's lines.
-fn Source.with_lines<T: Owned, E>(self, piece: Piece, use: fn([u8]) -> T fails E) -> T {
+fn Source.with_lines<T: Owned, E>(
+  self,
+  piece: Piece,
+  edit buffer: List<u8>,
+  use: fn([u8]) -> T fails E,
+) -> T {
   :within(start, end) = piece else {
     :held(lines) = piece else panic("there are two kinds of piece")
     return use(lines)
@@ -34,7 +44,9 @@ fn Source.with_lines<T: Owned, E>(self, piece: Piece, use: fn([u8]) -> T fails E
   var extra = overlap
   loop {
     read_end = min(end + extra, size)
-    bytes = @file.read_exact(start - 1, read_end - (start - 1)) else fail @file.error(:busy)
+    buffer.grow_to(read_end - (start - 1), 0)
+    edit bytes = buffer[..read_end - (start - 1)]
+    if @file.read_at(start - 1, edit bytes) < bytes.size { fail @file.error(:busy) }
     first = bytes[..end - start].find('\n') else return use([])
     if bytes[end - start..].find('\n') is some(last) {
       return use(bytes[first + 1..end - start + last + 1])
@@ -45,9 +57,12 @@ fn Source.with_lines<T: Owned, E>(self, piece: Piece, use: fn([u8]) -> T fails E
   }
 }
 
-// Returns none if the piece has a mistake.
-fn Source.scan(self, piece: Piece, riders: Directory) -> Batch? {
-  @with_lines(piece, lines => scanner.scan(lines, @calendar, riders) catch _ { none })
+// Returns each piece's batch, or none if it has a mistake.
+fn Source.scan(self, job: [Piece], riders: Directory) -> List<Batch?> {
+  var buffer = List<u8>(), room = Scanner()
+  job.map(piece => @with_lines(piece, edit buffer, lines => {
+    room.scan(lines, @calendar, riders) catch _ { none }
+  }))
 }
 
 // `pieces` counts those of this round that have been added, which stops at one with a mistake.
@@ -64,14 +79,14 @@ fn Progress.add(edit self, scanned: Batch?) {
 
 // For where most riders are new. The scans look nobody up, so one core can add to the directory
 // while the others go on scanning.
-fn Source.add_new_riders(self, round: [Piece], take month: Reader) -> Progress {
+fn Source.add_new_riders(self, jobs: [[Piece]], take month: Reader) -> Progress {
   nobody = Directory(month.riders.salt)
   cores.fold(
-    round,
+    jobs,
     :in_order,
     Progress { month },
-    piece => @scan(piece, nobody),
-    (edit progress, take scanned) => progress.add(scanned),
+    job => @scan(job, nobody),
+    (edit progress, take batches) => for scanned in take batches { progress.add(scanned) },
   )
 }
 
@@ -79,18 +94,20 @@ type Logged { logs: List<Log>, batches: List<Batch?> = [] }
 
 // For where most riders have been seen before. Every core looks them up, so the directory can't
 // change until the round ends.
-fn Source.add_known_riders(self, round: [Piece], take month: Reader) -> Progress {
+fn Source.add_known_riders(self, jobs: [[Piece]], take month: Reader) -> Progress {
   Logged { logs, batches } = take cores.fold(
-    round,
+    jobs,
     :in_order,
     Logged { logs: month.logs.take() },
-    piece => @scan(piece, month.riders),
-    (edit logged, take scanned) => {
-      if edit scanned is some(batch) {
-        reader.log_known(edit logged.logs, replace(edit batch.known, scanner.Known {}))
+    job => @scan(job, month.riders),
+    (edit logged, take found) => {
+      for edit scanned in found {
+        if edit scanned is some(batch) {
+          reader.log_known(edit logged.logs, replace(edit batch.known, scanner.Known {}))
+        }
       }
 
-      logged.batches.push(scanned)
+      logged.batches.append(found)
     },
   )
 
@@ -102,7 +119,8 @@ fn Source.add_known_riders(self, round: [Piece], take month: Reader) -> Progress
 
 // Reads a piece that has a mistake a line at a time, to fail with the first one and its place.
 fn Source.fail_at_mistake(self, piece: Piece, edit month: Reader) {
-  @with_lines(piece, lines => {
+  var buffer = List<u8>()
+  @with_lines(piece, edit buffer, lines => {
     var at: Size = 0
     while at < lines.size {
       (line, next) = rows.line_at(lines, at)
@@ -142,7 +160,7 @@ pub fn read(path: Path, salt: Salt, sizes: Sizes = Sizes {}) -> Ridership {
   var at = input.position(), are_most_new = true
   loop {
     var round = List<Piece>()
-    while round.size < sizes.round_pieces {
+    while round.size < sizes.round_jobs * sizes.job_pieces {
       if source.size is some(size) {
         if at >= size { break }
         round.push(:within(at, min(at + sizes.piece_bytes, size)))
@@ -155,11 +173,12 @@ pub fn read(path: Path, salt: Salt, sizes: Sizes = Sizes {}) -> Ridership {
     }
 
     if round.is_empty() { return month.finish() }
+    jobs = round.chunks(sizes.job_pieces).list()
     riders_before = month.riders.labels.size()
     var progress = if are_most_new {
-      source.add_new_riders(round, month)
+      source.add_new_riders(jobs, month)
     } else {
-      source.add_known_riders(round, month)
+      source.add_known_riders(jobs, month)
     }
 
     month = take progress.month

@@ -14,7 +14,8 @@ test "wherever a file is cut, it gives the plain reader's month or mistake" (rou
   text = any_file()
   sizes = Sizes {
     piece_bytes: sim.one_of([19, 20 + Sim.below(300), 1500, 100_000]),
-    round_pieces: 1 + round % 4,
+    job_pieces: 1 + Sim.below(2),
+    round_jobs: 1 + round % 3,
   }
 
   expect read_text(text, sizes) == outcome(() => read_plainly(text))
@@ -32,6 +33,7 @@ test "pieces that are scanned at the same time are added in order" {
   for n in 0..40 { text.add("r{n % 5},a,2027-02-01T08:00,{n},0\n") }
   expected = read_plainly(text)
   simulate(only: [], () => {
-    expect read_text(text, Sizes { piece_bytes: 100, round_pieces: 4 }) == :read(expected)
+    expect read_text(text, Sizes { piece_bytes: 100, job_pieces: 1, round_jobs: 4 })
+      == :read(expected)
   })
 }
