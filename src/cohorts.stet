@@ -43,14 +43,26 @@ pub fn Cohort.extend_last(edit self, trips: [PackedTrip]) -> Bool {
 
 pub inline fn minute(trip: PackedTrip) -> u32 { trip >> 16 }
 
-// Trips in the same minute keep their order.
-pub inline fn put_in_order(edit trips: [PackedTrip]) {
-  var out_of_order = 0
-  for at in 1..trips.size {
-    out_of_order += Int(minute(trips[at - 1]) > minute(trips[at]))
+inline fn is_in_order(trips: [PackedTrip]) -> Bool {
+  if trips.size <= 8 { return trips.is_sorted_by(minute) }
+
+  // Eight pairs are checked at a time, and the last eight may overlap the ones before.
+  var wrong: u32 = 0
+  for start in 0..trips.size - 1 by 8 {
+    nine = trips[min(start, trips.size - 9)..][..9]
+    var row = [u32(0); 8]
+    for k in 0..8 { row[k] = minute(nine[k + 1]) }
+    for k in 0..8 {
+      wrong |= if minute(nine[k]) > row[k] { u32(1) << k } else { 0 }
+    }
   }
 
-  if out_of_order > 0 { trips.sort_by(minute) }
+  wrong == 0
+}
+
+// Trips in the same minute keep their order.
+pub inline fn put_in_order(edit trips: [PackedTrip]) {
+  if not is_in_order(trips) { trips.sort_by(minute) }
 }
 
 // A log's word has a member in bits 19 to 30, and the low 19 bits of a trip. The trip's other bits

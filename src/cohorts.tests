@@ -26,3 +26,15 @@ test "a log may have several pages, and name the last member of a full cohort" {
   cohort.merge(log)
   expect cohort.trips_of(cohort_size - 1) == trips and cohort.trips.size == trips.size
 }
+
+test "one trip out of order is noticed wherever it is" {
+  for size in 0..27 {
+    in_order = List.filled_by(size, n => u32(n) << 16)
+    expect is_in_order(in_order)
+    for at in 1..size {
+      var trips = copy in_order
+      trips.swap(at - 1, at)
+      expect not is_in_order(trips)
+    }
+  }
+}

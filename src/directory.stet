@@ -107,13 +107,24 @@ inline fn Directory.enter(edit self, rider: Size, hashed: u64) {
   bucket[masks.bitmask_x16(k => bucket[k] == 0).trailing_zeros()] = entry
 }
 
+inline fn Directory.hash_of(self, rider: Int) -> u64 {
+  name = @labels.name(rider)
+  if @labels.slot(rider) is some(slot) {
+    hash_prefix(slot, name.size, @salt)
+  } else {
+    hash(name, @salt)
+  }
+}
+
 // Every name has to be hashed again, so the table grows four times over.
 simd fn Directory.grow(edit self) {
   @buckets = List.filled(@buckets.size * 4, [u32(0); bucket_size])
   @rider_mask = (@rider_mask <<% 2) | 3
-  hashes = List.filled_by(@labels.size(), rider => hash(@labels.name(rider), @salt))
-  for rider, hashed in hashes {
-    if hashes.get(rider + 16) is some(later) { @prefetch(later) }
-    @enter(rider, hashed)
+  var hashes = [u64(0); 64]
+  for first in 0..@labels.size() by hashes.size {
+    count = min(hashes.size, @labels.size() - first)
+    for k in 0..count { hashes[k] = @hash_of(first + k) }
+    for hashed in hashes[..count] { @prefetch(hashed) }
+    for k, hashed in hashes[..count] { @enter(first + k, hashed) }
   }
 }

@@ -64,6 +64,11 @@ pub inline fn Labels.text(self, rider: Int) -> [u8] {
   slot[..masks.bitmask_x32(k => slot[k] == ',').bit_width()]
 }
 
+// Returns a label with its padding, unless it spills.
+pub inline fn Labels.slot(self, rider: Int) -> [u8]? {
+  if @slots[rider][0] == '\n' { none } else { @slots[rider][..] }
+}
+
 // Adds one of another list's labels.
 pub inline fn Labels.add_from(edit self, other: Labels, at: Int) {
   if other.slots[at][0] != '\n' { return @slots.push(other.slots[at]) }

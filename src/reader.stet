@@ -56,7 +56,10 @@ fn Reader.add_cells(edit self, cells: Cells) {
 pub simd fn Reader.add_strangers(edit self, batch: Batch) -> Bool {
   Strangers { labels, runs, trips } = batch.strangers
   for at, run in runs {
-    if runs.get(at + 12) is some(later) { @riders.prefetch(later.hashed) }
+    if at % 64 == 0 {
+      for later in runs[at..].first_items(64) { @riders.prefetch(later.hashed) }
+    }
+
     @add_run(labels, at, run.hashed, trips[run.start..run.end]) catch _ { return false }
   }
 

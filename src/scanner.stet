@@ -74,30 +74,46 @@ inline fn trip_at(rest: [u8], month: u64) -> (u32, Size)? {
   ((from << 8) | (to << 24), size)
 }
 
+// A time's digits and separators become 0 to 9 and 0 when these are taken from them by exclusive
+// or. They're for its two halves, as in "01T0" and "8:30".
+const front_zeros: u32 = 0x3054_3030
+const back_zeros: u32 = 0x3030_3a30
+
 // Returns the trips, or fails if any time is wrong.
 simd fn decode(times: [u64], zones: [u32], calendar: Calendar) -> List<PackedTrip> {
-  require zones.size == times.size
+  require zones.size == times.size, times.size % 16 == 0
 
   (days, skipped) = (u32(calendar.days), u32(calendar.days_since_monday))
-  var trips = List<PackedTrip>(), wrong: u32 = 0
-  trips.reserve_exact(times.size)
-  for at, time in times {
-    // These leave each digit's value, and 0 for the T of "01T0" and the colon of "8:30".
-    front = u32.wrap(time) ^ 0x3054_3030
-    back = u32.wrap(time >> 32) ^ 0x3030_3a30
-    left = if (front >> 16) & 0xff == 'T' ^ ' ' { front & 0xff00_ffff } else { front }
-    day = (left & 0xff) * 10 + ((left >> 8) & 0xff) -% 1
-    hour = (left >> 24) * 10 + (back & 0xff)
-    minute = ((back >> 16) & 0xff) * 10 + (back >> 24)
-    wrong |= (left | (left +% 0x767f_7676) | back | (back +% 0x7676_7f76)) & 0x8080_8080
-    wrong |= u32(Int((day >= days) | (hour > 23) | (minute > 59)))
+  var trips = List.filled(times.size, u32(0)), wrong = [u32(0); 16]
+  for first in 0..times.size by 16 {
+    some_times = times[first..][..16]
+    some_zones = zones[first..][..16]
+    var fronts = [u32(0); 16], backs = [u32(0); 16], row = [u32(0); 16]
+    for k in 0..16 { fronts[k] = u32.wrap(some_times[k]) ^ front_zeros }
+    for k in 0..16 { backs[k] = u32.wrap(some_times[k] >> 32) ^ back_zeros }
+    for k in 0..16 {
+      front = if fronts[k] & 0xff_0000 == u32('T' ^ ' ') << 16 {
+        fronts[k] & 0xff00_ffff
+      } else {
+        fronts[k]
+      }
 
-    // Nothing wraps unless the time is wrong.
-    since_monday = (day +% skipped) *% minutes_per_day +% hour * 60 +% minute
-    trips.push((since_monday <<% 16) | (zones[at] & 0xff00) | (zones[at] >> 24))
+      back = backs[k]
+      day = (front & 0xff) * 10 + ((front >> 8) & 0xff) -% 1
+      hour = (front >> 24) * 10 + (back & 0xff)
+      minute = ((back >> 16) & 0xff) * 10 + (back >> 24)
+      strays = (front | (front +% 0x767f_7676) | back | (back +% 0x7676_7f76)) & 0x8080_8080
+      wrong[k] |= if (day >= days) | (hour > 23) | (minute > 59) { 1 } else { strays }
+
+      // Nothing wraps unless the time is wrong.
+      since_monday = (day +% skipped) *% minutes_per_day +% hour * 60 +% minute
+      row[k] = (since_monday <<% 16) | (some_zones[k] & 0xff00) | (some_zones[k] >> 24)
+    }
+
+    trips[first..][..16].copy_from(row)
   }
 
-  if wrong != 0 { fail Problem.bad_time }
+  if wrong.any(bits => bits != 0) { fail Problem.bad_time }
   trips
 }
 
@@ -268,7 +284,7 @@ simd fn Findings.identify_all(edit self, runs: [Run], text: [u8], riders: Direct
 
 // `text` has whole lines. Fails if there's a mistake, though not always with the first.
 pub fn Scanner.scan(edit self, text: [u8], calendar: Calendar, riders: Directory) -> Batch {
-  room = text.size / min_line_size
+  room = (text.size / min_line_size).round_up(16)
   @times.grow_to(room, 0)
   @zones.grow_to(room, 0)
   @runs.grow_to(room, Run {})
@@ -281,7 +297,13 @@ pub fn Scanner.scan(edit self, text: [u8], calendar: Calendar, riders: Directory
   }
 
   found.identify_all(@runs[..cursor.runs], text, riders)
-  found.into_batch(decode(@times[..cursor.trips], @zones[..cursor.trips], calendar), cursor.runs)
+
+  // The last vector is filled up with a valid time.
+  padded = cursor.trips.round_up(16)
+  @times[cursor.trips..padded].fill("01T00:00".bytes.load_le64(0))
+  var trips = decode(@times[..padded], @zones[..padded], calendar)
+  trips.truncate(cursor.trips)
+  found.into_batch(trips, cursor.runs)
 }
 
 // Divides the trips between the known riders and the strangers.

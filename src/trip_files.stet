@@ -14,7 +14,7 @@ import ./scanner { Batch, Scanner }
 pub data Sizes {
   piece_bytes: Size where it > 0 = 96 * 1024,
   job_pieces: Size where it > 0 = 12,
-  round_jobs: Size where it > 0 = 24,
+  round_jobs: Size where it > 0 = 48,
 }
 
 type Piece =
