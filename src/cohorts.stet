@@ -25,6 +25,11 @@ pub fn Cohort.packed_trips(self, member: Int) -> [PackedTrip] {
   @trips[if member == 0 { 0 } else { @ends[member - 1] }..@ends[member]]
 }
 
+pub inline fn Cohort.prefetch(self, member: Int) {
+  trips = @packed_trips(member).first_items(128)
+  for at in 0..trips.size by 16 { trips.prefetch(at) }
+}
+
 pub fn Cohort.trips_of(self, member: Int) -> Trips { @packed_trips(member).map(unpack) }
 
 pub fn Cohort.add_member(edit self, group: u32, trips: [PackedTrip]) {

@@ -1,56 +1,80 @@
 // The fast replay. Each vector lane follows one rider's trips in order, with its own transfer clock
-// and what's left under each cap, so that 16 riders are charged by the same instructions.
+// and what's left under each cap, so that 32 riders are charged by the same instructions.
+import arrays
 import parallel
 import ./cohorts { Cohort }
 import ./fares { Tariff, minutes_per_day }
 import ./policies { Policy }
 import ./ridership { Ridership }
 
-const lane_count = 16
+const lane_count = 32
 
 // A number for each lane.
 type Row = [u32; lane_count]
+type NarrowRow = [u16; lane_count]
 
-// A step is a trip with all that doesn't depend on the policy worked out. Its minute is in the low
-// 16 bits, and the zones that it crosses are in the next 8. A lane that has run out of trips holds
-// zeros.
-const is_trip: u32 = 1 << 24
-const starts_day: u32 = 1 << 25
-const starts_week: u32 = 1 << 26
+// One trip of each lane's, with all that doesn't depend on the policy worked out. The masks are
+// 0xffff for yes and 0 for no. A lane that has run out of trips has no `is_trip`, and no zones.
+type Step {
+  minute: NarrowRow = [0; lane_count],
+  zones_crossed: NarrowRow = [0; lane_count],
+  is_trip: NarrowRow = [0; lane_count],
+  is_same_day: NarrowRow = [0; lane_count],
+  is_same_week: NarrowRow = [0; lane_count],
+}
 
-// No packed trip has this minute.
-const no_trip = u32.max_value()
+inline fn mask(is_set: Bool) -> u16 {
+  if is_set { 0xffff } else { 0 }
+}
 
-// Fills `steps` so that row n has the nth trip of each of up to 16 members.
-simd fn load_steps(cohort: Cohort, members: [Size], edit steps: List<Row>) {
+// Up to 32 riders' trips, in the first `size` steps. Step n has the nth trip of each. `packed` is
+// room to turn them around in.
+type Block { steps: List<Step> = [], size: Size = 0, most_zones: u16 = 0, packed: List<Row> = [] }
+
+// No trip has this minute.
+const no_trip: u32 = 0xffff_0000
+
+simd fn Block.load(edit self, cohort: Cohort, members: [Size]) {
   require members.size <= lane_count
 
-  steps.clear()
+  @size = 0
+  for member in members { @size = max(@size, cohort.packed_trips(member).size) }
+  @steps.grow_to(@size, Step {})
+  @packed.grow_to(@size, [no_trip; lane_count])
+
+  edit packed = @packed[..@size]
   for lane, member in members {
     trips = cohort.packed_trips(member)
-    steps.grow_to(trips.size, [no_trip; lane_count])
-    edit rows = steps[..trips.size]
+    edit rows = packed[..trips.size]
     for step, trip in trips { rows[step][lane] = trip }
   }
 
-  var days = [no_trip; lane_count], weeks = [no_trip; lane_count]
-  for edit step in steps {
+  var days = [u16(0); lane_count], weeks = [u16(0); lane_count], most_zones = [u16(0); lane_count]
+  for at, edit step in @steps[..packed.size] {
+    var minutes = [u16(0); lane_count], zones = [u16(0); lane_count]
+    for k in 0..lane_count { minutes[k] = u16(packed[at][k] >> 16) }
+    for k in 0..lane_count { zones[k] = u16.wrap(packed[at][k]) }
+    packed[at] = [no_trip; lane_count]
     for k in 0..lane_count {
-      trip = step[k]
-      (minute, from, to) = (trip >> 16, (trip >> 8) & 0xff, trip & 0xff)
-      (day, week) = (minute / minutes_per_day, minute / (7 * minutes_per_day))
-      word = is_trip
-        | ((max(from, to) - min(from, to)) << 16)
-        | minute
-        | (if day != days[k] { starts_day } else { 0 })
-        | (if week != weeks[k] { starts_week } else { 0 })
-      step[k] = if trip == no_trip { 0 } else { word }
+      (from, to) = (zones[k] >> 8, zones[k] & 0xff)
+      (day, week) = (minutes[k] / minutes_per_day, minutes[k] / (7 * minutes_per_day))
+      step.minute[k] = minutes[k]
+      step.zones_crossed[k] = max(from, to) -% min(from, to)
+      step.is_trip[k] = mask(minutes[k] != u16(no_trip >> 16))
+      step.is_same_day[k] = mask(day == days[k])
+      step.is_same_week[k] = mask(week == weeks[k])
       (days[k], weeks[k]) = (day, week)
+      most_zones[k] = max(most_zones[k], max(from, to) -% min(from, to))
     }
   }
+
+  var most: u16 = 0
+  for k in 0..lane_count { most = max(most, most_zones[k]) }
+  @most_zones = most
 }
 
-// Each lane's tariff.
+// Each lane's tariff. Where there's no cap, the largest one stands in, and its mask starts it again
+// on every trip.
 type LaneTariffs {
   base_fare: Row = [0; lane_count],
   zone_fare: Row = [0; lane_count],
@@ -58,9 +82,13 @@ type LaneTariffs {
   max_transfers: Row = [0; lane_count],
   daily_cap: Row = [0; lane_count],
   weekly_cap: Row = [0; lane_count],
+  has_daily_cap: NarrowRow = [0; lane_count],
+  has_weekly_cap: NarrowRow = [0; lane_count],
 
-  // Where there's no cap, the largest one stands in, and these flags start it again on every trip.
-  restarts: Row = [0; lane_count],
+  // These are the most of any tariff that a lane has had.
+  top_base_fare: Int = 0,
+  top_zone_fare: Int = 0,
+  top_cap: Int = 0,
 }
 
 fn LaneTariffs.set(edit self, lane: Int, tariff: Tariff) {
@@ -69,13 +97,17 @@ fn LaneTariffs.set(edit self, lane: Int, tariff: Tariff) {
   @zone_fare[lane] = u32(tariff.zone_fare)
   @daily_cap[lane] = u32(tariff.daily_cap else unlimited)
   @weekly_cap[lane] = u32(tariff.weekly_cap else unlimited)
-  @restarts[lane] = if tariff.daily_cap is none { starts_day } else { 0 }
-  if tariff.weekly_cap is none { @restarts[lane] |= starts_week }
+  @has_daily_cap[lane] = mask(tariff.daily_cap is not none)
+  @has_weekly_cap[lane] = mask(tariff.weekly_cap is not none)
 
-  // No two trips are 2^16 minutes apart, and `replay_block` takes fewer than 2^32 of them, so any
+  // No two trips are 2^16 minutes apart, and `replay_wide` takes fewer than 2^32 of them, so any
   // larger limit acts as these do.
   @transfer_minutes[lane] = u32(min(tariff.transfer_minutes, 1 << 16))
   @max_transfers[lane] = u32(min(tariff.max_transfers else unlimited, unlimited))
+
+  @top_base_fare = max(@top_base_fare, tariff.base_fare)
+  @top_zone_fare = max(@top_zone_fare, tariff.zone_fare)
+  @top_cap = max(@top_cap, max(tariff.daily_cap else 0, tariff.weekly_cap else 0))
 }
 
 // Returns each lane's total in cents.
@@ -83,17 +115,16 @@ fn LaneTariffs.set(edit self, lane: Int, tariff: Tariff) {
 // The wrapping operators only keep guards out of the vector code, and nothing that's used wraps: a
 // Fare fits in 32 bits, a charge is at most what's left under each cap, and a total adds up fewer
 // than 2^32 charges.
-simd fn replay_block(steps: [Row], tariffs: LaneTariffs) -> [u64; lane_count] {
+simd fn replay_wide(steps: [Step], tariffs: LaneTariffs) -> [Int; lane_count] {
   require steps.size < 1 << 32
 
   var window_closes = [u32(0); lane_count], transfers_left = [u32(0); lane_count]
-  var left_today = [u32(0); lane_count], left_this_week = [u32(0); lane_count]
+  var left_today = copy tariffs.daily_cap, left_this_week = copy tariffs.weekly_cap
   var totals = [u64(0); lane_count]
   for step in steps {
     var charges = [u32(0); lane_count]
     for k in 0..lane_count {
-      word = step[k]
-      minute = word & 0xffff
+      minute = u32(step.minute[k])
       is_transfer = (minute < window_closes[k]) & (transfers_left[k] != 0)
       window_closes[k] = if is_transfer {
         window_closes[k]
@@ -107,12 +138,13 @@ simd fn replay_block(steps: [Row], tariffs: LaneTariffs) -> [u64; lane_count] {
         tariffs.max_transfers[k]
       }
 
-      flags = word | tariffs.restarts[k]
-      today = if flags & starts_day != 0 { tariffs.daily_cap[k] } else { left_today[k] }
-      this_week = if flags & starts_week != 0 { tariffs.weekly_cap[k] } else { left_this_week[k] }
+      keeps_day = u32(step.is_same_day[k] & tariffs.has_daily_cap[k]) != 0
+      keeps_week = u32(step.is_same_week[k] & tariffs.has_weekly_cap[k]) != 0
+      today = if keeps_day { left_today[k] } else { tariffs.daily_cap[k] }
+      this_week = if keeps_week { left_this_week[k] } else { tariffs.weekly_cap[k] }
 
-      fare = tariffs.base_fare[k] +% (tariffs.zone_fare[k] *% ((word >> 16) & 0xff))
-      is_free = is_transfer | (word & is_trip == 0)
+      fare = tariffs.base_fare[k] +% (tariffs.zone_fare[k] *% u32(step.zones_crossed[k]))
+      is_free = is_transfer | (u32(step.is_trip[k]) == 0)
       charges[k] = if is_free { 0 } else { min(fare, min(today, this_week)) }
       left_today[k] = today -% charges[k]
       left_this_week[k] = this_week -% charges[k]
@@ -121,7 +153,69 @@ simd fn replay_block(steps: [Row], tariffs: LaneTariffs) -> [u64; lane_count] {
     for k in 0..lane_count { totals[k] = totals[k] +% u64(charges[k]) }
   }
 
+  arrays.map(totals, total => Int(total))
+}
+
+const narrow_max = 0xffff
+
+// Whether every fare, cap and count of trips fits in 16 bits, as nearly any city's do.
+fn Block.is_narrow(self, tariffs: LaneTariffs) -> Bool {
+  top_fare = tariffs.top_base_fare + tariffs.top_zone_fare * @most_zones
+  max(top_fare, tariffs.top_cap) <= narrow_max and @size <= narrow_max
+}
+
+// In a narrow block, no fare, minute or count of transfers is above `narrow_max`. So a limit that's
+// larger acts as that does.
+inline fn narrowed(row: Row) -> NarrowRow {
+  var narrow = [u16(0); lane_count]
+  for k in 0..lane_count { narrow[k] = u16(min(row[k], narrow_max)) }
+  narrow
+}
+
+// The same as `replay_wide` for a narrow block, in half as many vectors. Only a total's low half
+// wraps, and it carries into its high half.
+simd fn replay_narrow(steps: [Step], tariffs: LaneTariffs) -> [Int; lane_count] {
+  (base_fare, zone_fare) = (narrowed(tariffs.base_fare), narrowed(tariffs.zone_fare))
+  (minutes, transfers) = (narrowed(tariffs.transfer_minutes), narrowed(tariffs.max_transfers))
+  (daily_cap, weekly_cap) = (narrowed(tariffs.daily_cap), narrowed(tariffs.weekly_cap))
+
+  var window_closes = [u16(0); lane_count], transfers_left = [u16(0); lane_count]
+  var left_today = copy daily_cap, left_this_week = copy weekly_cap
+  var low = [u16(0); lane_count], high = [u16(0); lane_count]
+  for step in steps {
+    for k in 0..lane_count {
+      minute = step.minute[k]
+      is_transfer = (minute < window_closes[k]) & (transfers_left[k] != 0)
+      window_closes[k] = if is_transfer {
+        window_closes[k]
+      } else {
+        minute.saturating_add(minutes[k])
+      }
+
+      transfers_left[k] = if is_transfer { transfers_left[k] -% 1 } else { transfers[k] }
+
+      keeps_day = step.is_same_day[k] & tariffs.has_daily_cap[k]
+      keeps_week = step.is_same_week[k] & tariffs.has_weekly_cap[k]
+      today = (left_today[k] & keeps_day) | (daily_cap[k] & ~keeps_day)
+      this_week = (left_this_week[k] & keeps_week) | (weekly_cap[k] & ~keeps_week)
+
+      fare = (base_fare[k] +% (zone_fare[k] *% step.zones_crossed[k])) & step.is_trip[k]
+      charge = if is_transfer { 0 } else { min(fare, min(today, this_week)) }
+      left_today[k] = today -% charge
+      left_this_week[k] = this_week -% charge
+      low[k] = low[k] +% charge
+      high[k] = if low[k] < charge { high[k] +% 1 } else { high[k] }
+    }
+  }
+
+  var totals = [0; lane_count]
+  for k in 0..lane_count { totals[k] = Int((u32(high[k]) << 16) | u32(low[k])) }
   totals
+}
+
+fn Block.totals(self, tariffs: LaneTariffs) -> [Int; lane_count] {
+  steps = @steps[..@size]
+  if @is_narrow(tariffs) { replay_narrow(steps, tariffs) } else { replay_wide(steps, tariffs) }
 }
 
 // A policy's tariff for each of the month's groups.
@@ -142,7 +236,7 @@ pub fn Totals.in_order(self, policy: Int) -> List<Int> {
   totals
 }
 
-// Sixteen members' trips are loaded into lanes, and replayed under every policy while they're still
+// A block of members' trips is loaded into lanes, and replayed under every policy while it's still
 // in the nearest cache.
 pub fn cohort_totals(cohort: Cohort, by_policy: [Tariffs]) -> Totals {
   // Members of one group with about as many trips share a block, so that the lanes' tariffs seldom
@@ -155,8 +249,10 @@ pub fn cohort_totals(cohort: Cohort, by_policy: [Tariffs]) -> Totals {
   var totals = by_policy.map(_ => List<Int>())
   for edit column in totals { column.reserve_exact(order.size) }
   var lane_tariffs = by_policy.map(_ => LaneTariffs {})
-  var lane_groups: [u32?; lane_count] = [none; lane_count], steps = List<Row>()
-  for members in order.chunks(lane_count) {
+  var lane_groups: [u32?; lane_count] = [none; lane_count], block = Block {}
+  for first in 0..order.size by lane_count {
+    members = order[first..].first_items(lane_count)
+    for next in order[first + members.size..].first_items(lane_count) { cohort.prefetch(next) }
     for lane, member in members {
       group = cohort.groups[member]
       if lane_groups[lane] == group { continue }
@@ -164,10 +260,9 @@ pub fn cohort_totals(cohort: Cohort, by_policy: [Tariffs]) -> Totals {
       for at, by_group in by_policy { lane_tariffs[at].set(lane, by_group[group]) }
     }
 
-    load_steps(cohort, members, edit steps)
+    block.load(cohort, members)
     for at, edit column in totals {
-      paid = replay_block(steps, lane_tariffs[at])
-      for total in paid[..members.size] { column.push(Int(total)) }
+      column.extend(block.totals(lane_tariffs[at])[..members.size])
     }
   }
 

@@ -1,4 +1,5 @@
 import ./fares { Trip }
+import ./policies { Money }
 import ./ridership { Rider }
 import ./samples { any_month, any_policy, model_totals, month_of }
 
@@ -17,7 +18,7 @@ test "every rider's total matches the plain replay and the model" (riders: Rider
 test "a block may be full, or have just one rider" {
   policy = Policy { name: "Flat", base_fare: 2.50 }
   trip = Trip { minute: 480, from_zone: 1, to_zone: 1 }
-  count = each(1, 15, 16, 17, 32, 33)
+  count = each(1, 15, 16, 17, 31, 32, 33, 64, 65)
 
   // The riders who come first have the most trips, so packing reverses their order.
   riders = List.filled_by(count, n => Rider {
@@ -42,4 +43,27 @@ test "policies that are replayed together don't affect each other" (riders: Ride
   all = List.filled_by(3, _ => any_policy())
   totals = cohort_totals(month.cohorts[0], all.map(policy => tariffs(month, policy)))
   for at, policy in all { expect totals.in_order(at) == model_totals(month, policy) }
+}
+
+test "amounts on both sides of 16 bits are charged in full" {
+  cents = Money.units(each(65_534, 65_535, 65_536))
+  policy = each(
+    Policy { name: "Base", base_fare: cents },
+    Policy { name: "Zones", base_fare: cents - 6, zone_fare: 2 },
+    Policy { name: "Day", base_fare: 300, daily_cap: cents },
+    Policy { name: "Week", base_fare: 300, weekly_cap: cents },
+  )
+
+  trips = List.filled(5, Trip { minute: 53_279, from_zone: 4, to_zone: 1 })
+  month = month_of([Rider { name: "a", group: 0, trips }])
+  expect rider_totals(month, policy) == model_totals(month, policy)
+}
+
+test "a window may give more transfers than 16 bits can count" {
+  set_time_limit(120s)
+  trips = List.filled(narrow_max + 3, cohorts.pack(Trip { minute: 0, from_zone: 1, to_zone: 1 }))
+  var cohort = Cohort {}
+  cohort.add_member(0, trips)
+  tariff = fares.Tariff { base_fare: 200, transfer_minutes: 1 }
+  expect cohort_totals(cohort, [[tariff]]).in_order(0) == [200]
 }
