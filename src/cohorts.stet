@@ -112,6 +112,7 @@ pub simd fn Cohort.merge(edit self, take log: Log) {
   // A word that sets the period is counted too, one place past the members.
   var counts = [0; cohort_size + 1]
   for page in pages {
+    for at in 0..page.size by 16 { page.prefetch(at) }
     for word in page { counts[Int(word >> low_bits)] += 1 }
   }
 

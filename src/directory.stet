@@ -51,8 +51,8 @@ const max_load = 10
 pub type Directory {
   pub readonly salt: Salt,
   pub readonly labels: Labels = Labels(),
-  buckets: List<Bucket> = [[0; bucket_size]],
-  rider_mask: u32 = bucket_size - 1,
+  buckets: List<Bucket> = [[0; bucket_size], [0; bucket_size]],
+  rider_mask: u32 = 2 * bucket_size - 1,
 }
 
 pub fn Directory.new(salt: Salt) -> Directory { Directory { salt } }

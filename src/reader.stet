@@ -1,4 +1,5 @@
 // Gathers a file's trips by rider. Only the trips stay in memory, at about four bytes each.
+import hint
 import parallel
 import time { YearMonth }
 import ./cohorts { Cohort, Log, PackedTrip, cohort_size }
@@ -7,7 +8,7 @@ import ./labels { Labels }
 import ./names { Name }
 import ./ridership { Ridership }
 import ./rows { Calendar, Cells, Problem }
-import ./scanner { Batch, Known, Strangers }
+import ./scanner { Batch, Known, Stranger, Strangers }
 
 pub data BadLine { line_number: Int, problem: Problem }
 pub data NoTrips {}
@@ -56,10 +57,7 @@ fn Reader.add_cells(edit self, cells: Cells) {
 pub simd fn Reader.add_strangers(edit self, batch: Batch) -> Bool {
   Strangers { labels, runs, trips } = batch.strangers
   for at, run in runs {
-    if at % 64 == 0 {
-      for later in runs[at..].first_items(64) { @riders.prefetch(later.hashed) }
-    }
-
+    if at % 64 == 0 { @prefetch(runs[at..].first_items(64)) }
     @add_run(labels, at, run.hashed, trips[run.start..run.end]) catch _ { return false }
   }
 
@@ -67,11 +65,18 @@ pub simd fn Reader.add_strangers(edit self, batch: Batch) -> Bool {
   true
 }
 
+// A stranger may well have been added since the scan, so this fetches their label too.
+inline fn Reader.prefetch(self, runs: [Stranger]) {
+  for run in runs { @riders.prefetch(run.hashed) }
+  for run in runs { @riders.labels.prefetch(@riders.guess(run.hashed)) }
+}
+
 // A rider who's known to one piece is known to every piece that's scanned with the same directory.
 // So these can be logged before earlier pieces' strangers are added.
-pub fn log_known(edit logs: [Log], known: Known) {
+pub simd fn log_known(edit logs: [Log], known: Known) {
   require known.trips.size == known.riders.size
 
+  hint.no_inline()
   for at, rider in known.riders {
     logs[rider / cohort_size].add(rider % cohort_size, known.trips[at])
   }
