@@ -27,29 +27,40 @@ inline fn mask(is_set: Bool) -> u16 {
   if is_set { 0xffff } else { 0 }
 }
 
-// Up to 32 riders' trips, in the first `size` steps. Step n has the nth trip of each. `packed` is
-// room to turn them around in.
-type Block { steps: List<Step> = [], size: Size = 0, most_zones: u16 = 0, packed: List<Row> = [] }
+// The most steps that are loaded at once. Only a rider with dozens of trips a day has more.
+const max_steps = 1024
+
+// Up to 32 riders' trips, in the first `size` steps. Each step has the next trip of each. `packed`
+// is room to turn them around in, and `days` and `weeks` are those of the last step.
+type Block {
+  steps: List<Step> = [],
+  size: Size = 0,
+  most_zones: u16 = 0,
+  packed: List<Row> = [],
+  days: NarrowRow = [0; lane_count],
+  weeks: NarrowRow = [0; lane_count],
+}
 
 // No trip has this minute.
 const no_trip: u32 = 0xffff_0000
 
-simd fn Block.load(edit self, cohort: Cohort, members: [Size]) {
-  require members.size <= lane_count
+// Loads `size` steps from step `first` on. Unless that's 0, the steps before it were loaded last.
+simd fn Block.load(edit self, cohort: Cohort, members: [Size], first: Size, size: Size) {
+  require members.size <= lane_count, size <= max_steps
 
-  @size = 0
-  for member in members { @size = max(@size, cohort.packed_trips(member).size) }
-  @steps.grow_to(@size, Step {})
-  @packed.grow_to(@size, [no_trip; lane_count])
+  @size = size
+  @steps.grow_to(size, Step {})
+  @packed.grow_to(size, [no_trip; lane_count])
 
-  edit packed = @packed[..@size]
+  edit packed = @packed[..size]
   for lane, member in members {
-    trips = cohort.packed_trips(member)
+    all = cohort.packed_trips(member)
+    trips = all[min(first, all.size)..].first_items(size)
     edit rows = packed[..trips.size]
     for step, trip in trips { rows[step][lane] = trip }
   }
 
-  var days = [u16(0); lane_count], weeks = [u16(0); lane_count], most_zones = [u16(0); lane_count]
+  var days = @days, weeks = @weeks, most_zones = [u16(0); lane_count]
   for at, edit step in @steps[..packed.size] {
     var minutes = [u16(0); lane_count], zones = [u16(0); lane_count]
     for k in 0..lane_count { minutes[k] = u16(packed[at][k] >> 16) }
@@ -70,7 +81,7 @@ simd fn Block.load(edit self, cohort: Cohort, members: [Size]) {
 
   var most: u16 = 0
   for k in 0..lane_count { most = max(most, most_zones[k]) }
-  @most_zones = most
+  (@most_zones, @days, @weeks) = (most, days, weeks)
 }
 
 // Each lane's tariff. Where there's no cap, the largest one stands in, and its mask starts it again
@@ -100,7 +111,7 @@ fn LaneTariffs.set(edit self, lane: Int, tariff: Tariff) {
   @has_daily_cap[lane] = mask(tariff.daily_cap is not none)
   @has_weekly_cap[lane] = mask(tariff.weekly_cap is not none)
 
-  // No two trips are 2^16 minutes apart, and `replay_wide` takes fewer than 2^32 of them, so any
+  // No two trips are 2^16 minutes apart, and a rider has fewer than 2^32 of them, so any
   // larger limit acts as these do.
   @transfer_minutes[lane] = u32(min(tariff.transfer_minutes, 1 << 16))
   @max_transfers[lane] = u32(min(tariff.max_transfers else unlimited, unlimited))
@@ -110,17 +121,29 @@ fn LaneTariffs.set(edit self, lane: Int, tariff: Tariff) {
   @top_cap = max(@top_cap, max(tariff.daily_cap else 0, tariff.weekly_cap else 0))
 }
 
-// Returns each lane's total in cents.
+// Each lane's transfer clock, what's left under its caps, and its total in cents.
+type Meters {
+  window_closes: Row = [0; lane_count],
+  transfers_left: Row = [0; lane_count],
+  left_today: Row,
+  left_this_week: Row,
+  totals: [u64; lane_count] = [0; lane_count],
+}
+
+fn Meters.new(tariffs: LaneTariffs) -> Meters {
+  Meters { left_today: tariffs.daily_cap, left_this_week: tariffs.weekly_cap }
+}
+
+fn Meters.cents(self) -> [Int; lane_count] { arrays.map(@totals, total => Int(total)) }
+
+// Charges the next steps, under any tariffs.
 //
 // The wrapping operators only keep guards out of the vector code, and nothing that's used wraps: a
 // Fare fits in 32 bits, a charge is at most what's left under each cap, and a total adds up fewer
 // than 2^32 charges.
-simd fn replay_wide(steps: [Step], tariffs: LaneTariffs) -> [Int; lane_count] {
-  require steps.size < 1 << 32
-
-  var window_closes = [u32(0); lane_count], transfers_left = [u32(0); lane_count]
-  var left_today = copy tariffs.daily_cap, left_this_week = copy tariffs.weekly_cap
-  var totals = [u64(0); lane_count]
+simd fn Meters.replay_wide(edit self, steps: [Step], tariffs: LaneTariffs) {
+  var window_closes = @window_closes, transfers_left = @transfers_left
+  var left_today = @left_today, left_this_week = @left_this_week, totals = @totals
   for step in steps {
     var charges = [u32(0); lane_count]
     for k in 0..lane_count {
@@ -153,15 +176,15 @@ simd fn replay_wide(steps: [Step], tariffs: LaneTariffs) -> [Int; lane_count] {
     for k in 0..lane_count { totals[k] = totals[k] +% u64(charges[k]) }
   }
 
-  arrays.map(totals, total => Int(total))
+  self = Meters { window_closes, transfers_left, left_today, left_this_week, totals }
 }
 
 const narrow_max = 0xffff
 
-// Whether every fare, cap and count of trips fits in 16 bits, as nearly any city's do.
+// Whether every fare and cap fits in 16 bits, as nearly any city's do.
 fn Block.is_narrow(self, tariffs: LaneTariffs) -> Bool {
   top_fare = tariffs.top_base_fare + tariffs.top_zone_fare * @most_zones
-  max(top_fare, tariffs.top_cap) <= narrow_max and @size <= narrow_max
+  max(top_fare, tariffs.top_cap) <= narrow_max
 }
 
 // In a narrow block, no fare, minute or count of transfers is above `narrow_max`. So a limit that's
@@ -172,8 +195,8 @@ inline fn narrowed(row: Row) -> NarrowRow {
   narrow
 }
 
-// The same as `replay_wide` for a narrow block, in half as many vectors. Only a total's low half
-// wraps, and it carries into its high half.
+// The same as `replay_wide` for all of a narrow block's steps, in half as many vectors. Only a
+// total's low half wraps, and it carries into its high half.
 simd fn replay_narrow(steps: [Step], tariffs: LaneTariffs) -> [Int; lane_count] {
   (base_fare, zone_fare) = (narrowed(tariffs.base_fare), narrowed(tariffs.zone_fare))
   (minutes, transfers) = (narrowed(tariffs.transfer_minutes), narrowed(tariffs.max_transfers))
@@ -213,9 +236,37 @@ simd fn replay_narrow(steps: [Step], tariffs: LaneTariffs) -> [Int; lane_count] 
   totals
 }
 
-fn Block.totals(self, tariffs: LaneTariffs) -> [Int; lane_count] {
-  steps = @steps[..@size]
-  if @is_narrow(tariffs) { replay_narrow(steps, tariffs) } else { replay_wide(steps, tariffs) }
+// Replays up to 32 members under each policy, and adds their totals to that policy's list.
+fn Block.replay(
+  edit self,
+  cohort: Cohort,
+  members: [Size],
+  by_policy: [LaneTariffs],
+  edit totals: [List<Int>],
+) {
+  var longest: Size = 0
+  for member in members { longest = max(longest, cohort.packed_trips(member).size) }
+  if longest >= 1 << 32 { panic("a total might not fit in its lane") }
+
+  @load(cohort, members, 0, min(longest, max_steps))
+  if longest <= max_steps and by_policy.all(each => @is_narrow(each)) {
+    for at, edit column in totals {
+      column.extend(replay_narrow(@steps[..@size], by_policy[at])[..members.size])
+    }
+
+    return
+  }
+
+  var meters = by_policy.map(each => Meters(each))
+  for first in 0..longest by max_steps {
+    if first > 0 {
+      @load(cohort, members, first, min(longest - first, max_steps))
+    }
+
+    for at, edit each in meters { each.replay_wide(@steps[..@size], by_policy[at]) }
+  }
+
+  for at, edit column in totals { column.extend(meters[at].cents()[..members.size]) }
 }
 
 // A policy's tariff for each of the month's groups.
@@ -243,7 +294,7 @@ pub fn cohort_totals(cohort: Cohort, by_policy: [Tariffs]) -> Totals {
   // change and few lanes are ever idle.
   var order: List<Size> = List.filled_by(cohort.size(), member => member)
   order.sort_by_int(member => {
-    Int(cohort.groups[member]) * 256 + min(cohort.packed_trips(member).size, 255)
+    Int(cohort.groups[member]) * 0x1_0000 + min(cohort.packed_trips(member).size, 0xffff)
   })
 
   var totals = by_policy.map(_ => List<Int>())
@@ -260,10 +311,7 @@ pub fn cohort_totals(cohort: Cohort, by_policy: [Tariffs]) -> Totals {
       for at, by_group in by_policy { lane_tariffs[at].set(lane, by_group[group]) }
     }
 
-    block.load(cohort, members)
-    for at, edit column in totals {
-      column.extend(block.totals(lane_tariffs[at])[..members.size])
-    }
+    block.replay(cohort, members, lane_tariffs, edit totals)
   }
 
   Totals { members: order, by_policy: totals }

@@ -59,6 +59,20 @@ test "amounts on both sides of 16 bits are charged in full" {
   expect rider_totals(month, policy) == model_totals(month, policy)
 }
 
+test "windows and caps carry over from one load of steps to the next" (gap: u8) {
+  trips = List.filled_by(max_steps + 40, n => {
+    Trip { minute: u16(n * (gap % 50)), from_zone: 1, to_zone: u8(n % 3) }
+  })
+
+  month = month_of([
+    Rider { name: "a", group: 1, trips },
+    Rider { name: "b", group: 2, trips: copy trips[..5] },
+  ])
+
+  policy = any_policy()
+  expect rider_totals(month, policy) == model_totals(month, policy)
+}
+
 test "a window may give more transfers than 16 bits can count" {
   set_time_limit(120s)
   trips = List.filled(narrow_max + 3, cohorts.pack(Trip { minute: 0, from_zone: 1, to_zone: 1 }))
