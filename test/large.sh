@@ -25,3 +25,23 @@ test "$listed" = "$reported"
 "$PROGRAM" search trips.csv current.json proposed.json \
   --from 0 --to 100000 --step 0.01 --max-rise-percent 5 > out
 grep -q '^Recommended base fare: 2\.2[0-9]$' out
+
+# The same trips give the same totals in order of time, where every line's rider is looked up, and
+# through a pipe.
+{ head -n 1 trips.csv; tail -n +2 trips.csv | LC_ALL=C sort -s -t, -k3,3; } > by-time.csv
+"$PROGRAM" riders by-time.csv proposed.json > by-time-riders.csv
+test "$(sort riders.csv | cksum)" = "$(sort by-time-riders.csv | cksum)"
+cat by-time.csv | "$PROGRAM" riders /dev/stdin proposed.json | cmp - by-time-riders.csv
+
+# Every rider is listed with the number of their lines, in the order in which they first appear.
+awk -F, 'NR > 1 { if (!trips[$1]++) label[++riders] = $1 "," $2; }
+  END { for (n = 1; n <= riders; n++) { split(label[n], cells); print label[n] "," trips[cells[1]] } }' \
+  by-time.csv > counted
+tail -n +2 by-time-riders.csv | cut -d, -f1-3 | cmp - counted
+
+# Of two mistakes deep in the file, the first is reported, though another core may meet the second
+# sooner.
+sed -e '3000000s/,[a-z-]*,/,other,/' -e '3020000s/T/X/' by-time.csv > bad.csv
+expected='3000000: an earlier line puts this rider in another group'
+test "$("$PROGRAM" riders bad.csv proposed.json 2>&1)" = "farecap: bad.csv:$expected"
+test "$(cat bad.csv | "$PROGRAM" riders /dev/stdin proposed.json 2>&1)" = "farecap: /dev/stdin:$expected"

@@ -28,3 +28,9 @@ expect_text err 'no such file or folder'
 
 expect_exit 0 "$PROGRAM" --help
 expect_text out usage
+
+# A pipe's line may be longer than a piece, and its last needs no line feed.
+name=$(head -c 300000 /dev/zero | tr '\0' n)
+{ cat trips.csv; printf '%s,adult,2027-03-05T08:00,1,2\nann,adult,2027-03-06T08:00,1,1' "$name"; } |
+  "$PROGRAM" riders /dev/stdin today.json > out
+printf 'rider,group,trips,Today\nann,adult,2,4.25\n%s,adult,1,2.25\n' "$name" | cmp - out
