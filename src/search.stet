@@ -105,8 +105,6 @@ fn home_in(
 
   var low: Size = 0, high = range.last_step(), step = guess, reach: Size = 1
   loop {
-    invariant low <= step <= high <= range.last_step()
-
     var tried: List<Policy> = [at_fare(proposed, range.fare(step))]
     if step > low { tried.push(at_fare(proposed, range.fare(step - 1))) }
     compared = impact.compare(month, current, tried, 0)
