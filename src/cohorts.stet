@@ -1,5 +1,4 @@
 // Riders are kept in cohorts, each of which is small enough for one core to work on in its cache.
-import hint
 import ./fares { Trip, Trips }
 
 pub const cohort_size = 4096
@@ -99,7 +98,6 @@ pub inline fn Log.add(edit self, member: u32, trip: PackedTrip) {
 }
 
 fn Log.turn_page(edit self) {
-  hint.no_inline()
   @full_pages.push(@page.take())
   @page.reserve_exact(page_size)
 }

@@ -1,6 +1,5 @@
 // The fast replay. Each vector lane follows one rider's trips in order, with its own transfer clock
 // and what's left under each cap, so that 32 riders are charged by the same instructions.
-import arrays
 import parallel
 import ./cohorts { Cohort }
 import ./fares { Tariff, minutes_per_day }
@@ -134,8 +133,6 @@ fn Meters.new(tariffs: LaneTariffs) -> Meters {
   Meters { left_today: tariffs.daily_cap, left_this_week: tariffs.weekly_cap }
 }
 
-fn Meters.cents(self) -> [Int; lane_count] { arrays.map(@totals, total => Int(total)) }
-
 // Charges the next steps, under any tariffs.
 //
 // The wrapping operators only keep guards out of the vector code, and nothing that's used wraps: a
@@ -266,7 +263,9 @@ fn Block.replay(
     for at, edit each in meters { each.replay_wide(@steps[..@size], by_policy[at]) }
   }
 
-  for at, edit column in totals { column.extend(meters[at].cents()[..members.size]) }
+  for at, edit column in totals {
+    for total in meters[at].totals[..members.size] { column.push(Int(total)) }
+  }
 }
 
 // A policy's tariff for each of the month's groups.

@@ -1,5 +1,4 @@
 // The command line. Only this module prints, and only it and trip_files read files.
-import arrays
 import cli
 import cores
 import io
@@ -61,7 +60,8 @@ data BadInput { message: Text }
 
 fn read_trips(file: cli.File) -> Ridership {
   random = Random.bytes(32)
-  salt = arrays.map([0, 8, 16, 24], at => random.load_le64(at))
+  var salt = [u64(0); 4]
+  for k in 0..4 { salt[k] = random.load_le64(8 * k) }
   trip_files.read(file.path(), salt) catch e {
     message = match e {
       io.Error(problem) => problem.unquoted()

@@ -1,5 +1,4 @@
 // Gathers a file's trips by rider. Only the trips stay in memory, at about four bytes each.
-import hint
 import parallel
 import time { YearMonth }
 import ./cohorts { Cohort, Log, PackedTrip, cohort_size }
@@ -76,7 +75,6 @@ inline fn Reader.prefetch(self, runs: [Stranger]) {
 pub simd fn log_known(edit logs: [Log], known: Known) {
   require known.trips.size == known.riders.size
 
-  hint.no_inline()
   for at, rider in known.riders {
     logs[rider / cohort_size].add(rider % cohort_size, known.trips[at])
   }

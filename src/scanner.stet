@@ -1,6 +1,5 @@
 // Reads a piece of a trips file, on any core. It only says whether the piece has a mistake, and
 // leaves it to `Reader.add_line` to say what and where.
-import hint
 import masks
 import ./cohorts { PackedTrip }
 import ./directory { Directory, Salt }
@@ -66,7 +65,6 @@ inline fn trip_at(rest: [u8], month: u64) -> (u32, Size)? {
   zones = rest.load_le32(16) ^ 0x302c_302c
   if (zones | (zones +% 0x767f_767f)) & 0x8080_8080 == 0 and rest[20] == '\n' { return (zones, 21) }
 
-  hint.cold_path()
   (from, comma) = try zone_at(rest, 17)
   (to, end) = try zone_at(rest, comma + 1)
   size = end + 1 + Int(rest[end] == '\r')
@@ -122,7 +120,6 @@ const cell_ends = ascii_set(",\"\n")
 // Returns the size of the label that starts `line` and the hash of its name, unless the label has
 // quotes or the line ends first.
 fn long_label_at(line: [u8], salt: Salt) -> (Size, u64)? {
-  hint.no_inline()
   name_end = try line.find_in(cell_ends)
   group_end = name_end + 1 + try line[name_end + 1..].find_in(cell_ends)
   if line[name_end] != ',' or line[group_end] != ',' { return none }
@@ -135,10 +132,7 @@ inline fn label_at(line: [u8], salt: Salt) -> (Size, u64)? {
 
   commas = masks.bitmask_x32(k => line[k] == ',')
   later_commas = commas & (commas -% 1)
-  if later_commas == 0 {
-    hint.cold_path()
-    return long_label_at(line, salt)
-  }
+  if later_commas == 0 { return long_label_at(line, salt) }
 
   size = later_commas.trailing_zeros() + 1
   stops = masks.bitmask_x32(k => (line[k] == '\n') | (line[k] == '"'))
@@ -154,7 +148,6 @@ simd fn Scanner.read_usual_lines(
   month: u64,
   salt: Salt,
 ) -> Cursor {
-  hint.no_inline()
   edit times = @times[..]
   edit zones = @zones[..times.size]
   edit runs = @runs[..times.size]
@@ -225,7 +218,6 @@ simd fn Findings.identify(
   text: [u8],
   riders: Directory,
 ) -> Size? {
-  hint.no_inline()
   (name, group) = if run.label_size == 0 {
     @odd_labels.cells(run.at)
   } else {
@@ -251,7 +243,6 @@ const burst = 16
 
 // Finds each run's rider.
 simd fn Findings.identify_all(edit self, runs: [Run], text: [u8], riders: Directory) {
-  hint.no_inline()
   var guesses = List.filled(runs.size, -1)
   var known = List.filled(runs.last()?.end else 0, u32(0)), count: Size = 0, start: Size = 0
   for lead in 0..runs.size + 2 * burst by burst {
@@ -268,7 +259,6 @@ simd fn Findings.identify_all(edit self, runs: [Run], text: [u8], riders: Direct
       if rider < 0
           or run.label_size == 0
           or not riders.labels.starts(rider, text[run.at..], run.label_size) {
-        hint.cold_path()
         rider = @identify(run, first, text, riders) else continue
       }
 

@@ -27,6 +27,23 @@ type Source { file: io.File, size: Size?, calendar: Calendar }
 // A piece is read with this much more, which nearly always has the end of its last line.
 const overlap = 256
 
+// Reads the lines that start from `start` up to `end`, and returns where they are in `buffer`.
+fn Source.read_lines(self, start: Size, end: Size, edit buffer: List<u8>) -> (Size, Size) {
+  size = @size else panic("a pipe's pieces are held")
+  var extra = overlap
+  loop {
+    // A line starts after a line feed, so this reads from a byte earlier.
+    count = min(end + extra, size) - (start - 1)
+    buffer.grow_to(count, 0)
+    edit bytes = buffer[..count]
+    if @file.read_at(start - 1, edit bytes) < count { fail @file.error(:busy) }
+    first = bytes[..end - start].find('\n') else return (0, 0)
+    if bytes[end - start..].find('\n') is some(last) { return (first + 1, end - start + last + 1) }
+    if end + extra >= size { return (first + 1, count) }
+    extra *= 4
+  }
+}
+
 // Calls `use` with a piece's lines.
 fn Source.with_lines<T: Owned, E>(
   self,
@@ -34,26 +51,12 @@ fn Source.with_lines<T: Owned, E>(
   edit buffer: List<u8>,
   use: fn([u8]) -> T fails E,
 ) -> T {
-  :within(start, end) = piece else {
-    :held(lines) = piece else panic("there are two kinds of piece")
-    return use(lines)
-  }
-
-  // A line starts after a line feed, so this reads from a byte earlier.
-  size = @size else panic("a pipe's pieces are held")
-  var extra = overlap
-  loop {
-    read_end = min(end + extra, size)
-    buffer.grow_to(read_end - (start - 1), 0)
-    edit bytes = buffer[..read_end - (start - 1)]
-    if @file.read_at(start - 1, edit bytes) < bytes.size { fail @file.error(:busy) }
-    first = bytes[..end - start].find('\n') else return use([])
-    if bytes[end - start..].find('\n') is some(last) {
-      return use(bytes[first + 1..end - start + last + 1])
+  match piece {
+    :held(lines) => use(lines)
+    :within(start, end) => {
+      (from, to) = @read_lines(start, end, edit buffer)
+      use(buffer[from..to])
     }
-
-    if read_end == size { return use(bytes[first + 1..]) }
-    extra *= 4
   }
 }
 
