@@ -62,10 +62,19 @@ of one group, and their outings. On each of an outing's `days`, a rider makes al
 with a chance of `chance_percent`, and is late for them all by up to `spread_minutes`.
 
 ## Speed
-Sixteen riders are replayed at once, one in each vector lane, on every core. On four cores with
-AVX-512, a million riders' 41 million trips take under 20 ms for each policy, where the plain replay
-takes over 300 ms on one core. Reading their 1.8 GB file is most of a run, which takes under 3 s and
-600 MB. A file that doesn't keep each rider's trips together is about ten times slower to read.
+Files are read on every core, and 32 riders are replayed at once, one in each vector lane. The lanes
+have 16 bits where fares and caps are at most 655.35, and otherwise 32. These times are for four
+cores with AVX-512, on a million riders' 41 million trips, whose 1.8 GB file is in the system's cache.
+
+| Command | Each rider's trips together | All lines in order of time |
+|-|-|-|
+| `invent`, into a file | 0.4 s, 20 MB | |
+| `compare`, with ten proposals | 0.25 s, 230 MB | 0.7 s, 250 MB |
+| `search`, from 1.00 to 5.00 by the cent | 0.25 s, 230 MB | 0.7 s, 250 MB |
+| `riders`, with two policies | 0.3 s, 230 MB | 0.7 s, 250 MB |
+
+Reading is most of a run, and the trips stay in memory at four bytes each. A file with quotes on
+every line is about ten times slower to read, and a pipe about four times.
 
 ## What's proved, and what's tested
 Proved for every input, of calls that return:
@@ -73,14 +82,17 @@ Proved for every input, of calls that return:
   the group's own apply.
 - In the plain replay, no trip costs more than its fare or less than nothing. It costs less than its
   fare only if it's a transfer inside a window, or if that day's or week's cap was reached.
-- Going by the riders' totals that the lanes give, a recommended fare is in the range, brings in at
-  least the current revenue, and raises no group's average cost beyond the limit.
+- A recommended fare is in the range. Going by the comparison that `search` shows with it, it brings
+  in at least the current revenue, and raises no group's average cost beyond the limit.
 
 Only tested:
 - That the lanes give the plain replay's totals, and so keep to the caps and windows too. Both are
   compared with a separate model on generated months, and with each other on four million trips.
   `verify` compares them on yours.
+- That a comparison's figures add up the riders' totals, and that those of `search` are for the fare
+  that it names.
 - The fare and discount arithmetic, `max_transfers`, and that every trip that qualifies as a
   transfer gets one.
 - That the search finds the lowest acceptable fare whenever there is one.
-- Reading the files, inventing trips, and the reports.
+- Reading the files, inventing trips, and the reports. The fast ways to read trips, invent them,
+  compare policies and list riders are each compared with a plain way on generated inputs.
