@@ -33,12 +33,18 @@ Policy is Json
 pub fn parse(source: [u8]) -> Policy { json.decode_strict<Policy>(source) }
 
 pub fn Policy.tariff(self, group: Name) -> Tariff {
-  // Everyone's caps apply to each group, and so do the group's own.
-  claim is_within(result.daily_cap, @daily_cap) and is_within(result.weekly_cap, @weekly_cap)
-  claim if @groups.get(group) is some(own) {
-    is_within(result.daily_cap, own.daily_cap) and is_within(result.weekly_cap, own.weekly_cap)
-  }
+  spec own = @groups.get(group)
 
+  // Everyone's caps apply to each group, and so do the group's own. No other cap does.
+  claim is_lowest_of(result.daily_cap, @daily_cap, own?.daily_cap)
+  claim is_lowest_of(result.weekly_cap, @weekly_cap, own?.weekly_cap)
+
+  // Each fare has the group's discount taken off, and is rounded down to a cent.
+  spec percent_paid = 100 - (own?.discount_percent else 0)
+  claim is_share_of(result.base_fare, @base_fare, percent_paid)
+  claim is_share_of(result.zone_fare, @zone_fare, percent_paid)
+
+  // Being in a group never makes a fare higher.
   claim result.base_fare <= @base_fare.units and result.zone_fare <= @zone_fare.units
   claim result.transfer_minutes == @transfer_minutes and result.max_transfers == @max_transfers
 
@@ -55,6 +61,18 @@ pub fn Policy.tariff(self, group: Name) -> Tariff {
 
 spec fn is_within(applied: Price?, stated: Amount?) -> Bool {
   if stated is some(cap) { applied is some(cents) and cents <= cap.units }
+}
+
+spec fn is_lowest_of(applied: Price?, first: Amount?, second: Amount?) -> Bool {
+  is_within(applied, first)
+    and is_within(applied, second)
+    and if applied is some(cents) {
+      (first is some(a) and cents == a.units) or (second is some(b) and cents == b.units)
+    }
+}
+
+spec fn is_share_of(cents: Int, stated: Amount, percent: Int) -> Bool {
+  100 * cents <= stated.units * percent < 100 * (cents + 1)
 }
 
 // A part of a cent goes to the rider.
