@@ -96,6 +96,26 @@ spec fn is_justified(charges: [Charge], at: Int, tariff: Tariff) -> Bool {
   }
 }
 
+// The position of the latest trip before `at` that wasn't a transfer, or -1.
+spec fn last_opener(charges: [Charge], at: Int) -> Int {
+  require 0 <= at <= charges.size
+  claim -1 <= result < at
+  claim result == -1 or charges[result].reason is not :transfer
+  claim every i in result + 1..at { charges[i].reason is :transfer }
+
+  if at > 0 and charges[at - 1].reason is :transfer { last_opener(charges, at - 1) } else { at - 1 }
+}
+
+// Whether the latest window is still open for the trip at `at`, and has a transfer left.
+spec fn qualifies(charges: [Charge], at: Int, tariff: Tariff) -> Bool {
+  require 0 <= at < charges.size
+
+  opener = last_opener(charges, at)
+  opener >= 0
+    and Int(charges[at].trip.minute) - charges[opener].trip.minute < tariff.transfer_minutes
+    and if tariff.max_transfers is some(most) { at - opener <= most }
+}
+
 // Returns what each trip costs.
 pub fn replay(trips: Trips, tariff: Tariff) -> List<Charge> {
   claim result.size == trips.size and every i in 0..trips.size { result[i].trip == trips[i] }
@@ -111,6 +131,22 @@ pub fn replay(trips: Trips, tariff: Tariff) -> List<Charge> {
 
   // No trip costs more than its fare, and one costs less only in a window or at a cap.
   claim every i in 0..result.size { is_justified(result, i, tariff) }
+
+  // A trip is a transfer exactly when it qualifies, and then it's free.
+  claim every i in 0..result.size {
+    (result[i].reason is :transfer) == qualifies(result, i, tariff)
+  }
+
+  claim every i in 0..result.size {
+    if qualifies(result, i, tariff) { result[i].paid == 0 }
+  }
+
+  // Nobody gets more than `max_transfers` transfers in a row.
+  claim if tariff.max_transfers is some(most) {
+    every last in most..result.size {
+      any i in last - most..last + 1 { result[i].reason is not :transfer }
+    }
+  }
 
   var charges = List<Charge>()
   var window: Window? = none
@@ -149,6 +185,19 @@ pub fn replay(trips: Trips, tariff: Tariff) -> List<Charge> {
     }
 
     invariant every i in 0..at { is_justified(charges, i, tariff) }
+    invariant if window is some(open) {
+      open.transfers < at
+        and last_opener(charges, at) == at - 1 - open.transfers
+        and trips[at - 1 - open.transfers].minute == open.opened
+    } else {
+      at == 0
+    }
+
+    invariant every i in 0..at {
+      (charges[i].reason is :transfer) == qualifies(charges, i, tariff)
+    }
+
+    spec earlier = charges
 
     if trip.day() != day { (day, paid_today) = (trip.day(), 0) }
     if trip.week() != week { (week, paid_this_week) = (trip.week(), 0) }
@@ -163,6 +212,8 @@ pub fn replay(trips: Trips, tariff: Tariff) -> List<Charge> {
       paid_this_week += charge.paid
       charges.push(charge)
     }
+
+    prove every i in 0..at + 1 { last_opener(charges, i) == last_opener(earlier, i) }
   }
 
   charges
