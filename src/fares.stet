@@ -1,4 +1,5 @@
 // The fare rules, as a plain replay of one rider's trips. This is what every total has to match.
+import ./ledgers { ledger, owed }
 
 pub const minutes_per_day = 24 * 60
 
@@ -148,6 +149,8 @@ pub fn replay(trips: Trips, tariff: Tariff) -> List<Charge> {
     }
   }
 
+  claim result.sum(charge => charge.paid) == owed(trips, tariff)
+
   var charges = List<Charge>()
   var window: Window? = none
   var day = 0, week = 0
@@ -197,6 +200,14 @@ pub fn replay(trips: Trips, tariff: Tariff) -> List<Charge> {
       (charges[i].reason is :transfer) == qualifies(charges, i, tariff)
     }
 
+    spec so_far = ledger(trips, tariff, at)
+
+    invariant so_far.today == paid_today and so_far.this_week == paid_this_week
+    invariant so_far.total == charges.sum(charge => charge.paid)
+    invariant if window is some(open) {
+      so_far.closes == open.opened + tariff.transfer_minutes and so_far.transfers == open.transfers
+    }
+
     spec earlier = charges
 
     if trip.day() != day { (day, paid_today) = (trip.day(), 0) }
@@ -221,5 +232,7 @@ pub fn replay(trips: Trips, tariff: Tariff) -> List<Charge> {
 
 // Returns what the trips cost in all, in cents.
 pub fn total(trips: Trips, tariff: Tariff) -> Int {
+  claim result == owed(trips, tariff)
+
   replay(trips, tariff).sum(charge => charge.paid)
 }
