@@ -66,3 +66,42 @@ pub spec fn ledger(trips: [Trip], tariff: Tariff, count: Int) -> Ledger {
 }
 
 pub spec fn owed(trips: [Trip], tariff: Tariff) -> Int { ledger(trips, tariff, trips.size).total }
+
+// Nothing is paid back, and nothing is paid above a cap.
+pub spec fn Ledger.is_within(self, tariff: Tariff) -> Bool {
+  0 <= @today <= @this_week <= @total
+    and (if tariff.daily_cap is some(cap) { @today <= cap })
+    and (if tariff.weekly_cap is some(cap) { @this_week <= cap })
+}
+
+// Whether `high` has paid at least as much as `low` in earlier weeks, and in this one. It may have
+// paid less today, but only by reaching the weekly cap sooner.
+spec fn keeps_ahead(low: Ledger, high: Ledger, weekly_cap: Price?) -> Bool {
+  low.closes == high.closes
+    and low.transfers == high.transfers
+    and low.total - low.this_week <= high.total - high.this_week
+    and ((weekly_cap is some(cap) and high.this_week == cap)
+      or (low.today <= high.today and low.this_week - low.today <= high.this_week - high.today))
+}
+
+// Whether two tariffs are the same, except that `high` may have a higher base fare.
+pub spec fn is_fare_rise(low: Tariff, high: Tariff) -> Bool {
+  low.base_fare <= high.base_fare and high == Tariff { ..low, base_fare: high.base_fare }
+}
+
+proof fn higher_fare_keeps_ahead(trips: [Trip], low: Tariff, high: Tariff, count: Int) {
+  require is_fare_rise(low, high)
+  decreases count
+  claim ledger(trips, low, count).is_within(low) and ledger(trips, high, count).is_within(high)
+  claim keeps_ahead(ledger(trips, low, count), ledger(trips, high, count), low.weekly_cap)
+
+  if count > 0 { higher_fare_keeps_ahead(trips, low, high, count - 1) }
+}
+
+// A higher base fare never lowers a rider's total.
+pub proof fn higher_fare_never_costs_less(trips: [Trip], low: Tariff, high: Tariff) {
+  require is_fare_rise(low, high)
+  claim 0 <= owed(trips, low) <= owed(trips, high)
+
+  higher_fare_keeps_ahead(trips, low, high, trips.size)
+}
