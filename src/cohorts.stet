@@ -16,11 +16,32 @@ pub fn unpack(trip: PackedTrip) -> Trip {
 
 // Up to `cohort_size` riders, who are called its members. `groups` has each one's position in the
 // month's groups, and `ends` has where each one's trips end.
-pub data Cohort { groups: List<u32> = [], ends: List<Size> = [], trips: List<PackedTrip> = [] }
+pub type Cohort {
+  pub readonly groups: List<u32> = [],
+  ends: List<Size> = [],
+  pub readonly trips: List<PackedTrip> = [],
+}
+  // Each member has a group, and each trip is one member's.
+  claim @groups.size == @ends.size and start_of(@ends, @ends.size) == @trips.size
+  // Each member's trips are in order of time.
+  claim every member in 0..@ends.size { is_run(@trips, start_of(@ends, member), @ends[member]) }
 
+spec fn start_of(ends: [Size], member: Int) -> Int { ends.get(member - 1) else 0 }
+
+// Whether `start..end` is within the trips, and in order of time.
+pub spec fn is_run(trips: [PackedTrip], start: Int, end: Int) -> Bool {
+  0 <= start <= end <= trips.size
+    and every at in start + 1..end { minute(trips[at - 1]) <= minute(trips[at]) }
+}
+
+pub spec fn is_chronological(trips: [PackedTrip]) -> Bool { is_run(trips, 0, trips.size) }
+
+pub fn Cohort.new() -> Cohort { Cohort {} }
 pub fn Cohort.size(self) -> Size { @ends.size }
 
 pub fn Cohort.packed_trips(self, member: Int) -> [PackedTrip] {
+  claim is_chronological(result)
+
   @trips[if member == 0 { 0 } else { @ends[member - 1] }..@ends[member]]
 }
 
@@ -32,6 +53,8 @@ pub inline fn Cohort.prefetch(self, member: Int) {
 pub fn Cohort.trips_of(self, member: Int) -> Trips { @packed_trips(member).map(unpack) }
 
 pub fn Cohort.add_member(edit self, group: u32, trips: [PackedTrip]) {
+  proved require is_chronological(trips)
+
   @groups.push(group)
   @trips.extend(trips)
   @ends.push(@trips.size)
@@ -39,20 +62,35 @@ pub fn Cohort.add_member(edit self, group: u32, trips: [PackedTrip]) {
 
 // Gives the last member more trips, unless that would put theirs out of order.
 pub fn Cohort.extend_last(edit self, trips: [PackedTrip]) -> Bool {
+  proved require is_chronological(trips)
+
   if minute(trips[0]) < minute(@trips[@trips.size - 1]) { return false }
   @trips.extend(trips)
   @ends[@ends.size - 1] = @trips.size
   true
 }
 
+// Gives up this cohort's spare room, and returns an empty one to follow it. Neighboring cohorts
+// tend to have about as many trips.
+pub fn Cohort.start_next(edit self) -> Cohort {
+  var next = Cohort {}
+  @trips.shrink_to_fit()
+  next.trips.reserve_exact(@trips.size + @trips.size / 32)
+  next
+}
+
 pub inline fn minute(trip: PackedTrip) -> u32 { trip >> 16 }
 
 inline fn is_in_order(trips: [PackedTrip]) -> Bool {
+  claim if result { is_chronological(trips) }
+
   if trips.size <= 8 { return trips.is_sorted_by(minute) }
 
   // Eight pairs are checked at a time, and the last eight may overlap the ones before.
   var wrong: u32 = 0
   for start in 0..trips.size - 1 by 8 {
+    invariant if wrong == 0 { is_run(trips, 0, min(start + 1, trips.size)) }
+
     nine = trips[min(start, trips.size - 9)..][..9]
     var row = [u32(0); 8]
     for k in 0..8 { row[k] = minute(nine[k + 1]) }
@@ -66,6 +104,8 @@ inline fn is_in_order(trips: [PackedTrip]) -> Bool {
 
 // Trips in the same minute keep their order.
 pub inline fn put_in_order(edit trips: [PackedTrip]) {
+  claim is_chronological(trips) and is_permutation(trips, old trips)
+
   if not is_in_order(trips) { trips.sort_by(minute) }
 }
 
@@ -138,10 +178,16 @@ pub simd fn Cohort.merge(edit self, take log: Log) {
 
   start = 0
   for member, edit end in @ends {
+    invariant start == start_of(@ends, member)
+    invariant every done in 0..member {
+      @ends[done] <= start and is_run(trips, start_of(@ends, done), @ends[done])
+    }
+
     end = ends[member]
     put_in_order(edit trips[start..end])
     start = end
   }
 
+  if start != trips.size { panic("a log only has trips by its cohort's members") }
   @trips = trips
 }

@@ -76,7 +76,7 @@ test "windows and caps carry over from one load of steps to the next" (gap: u8) 
 test "a window may give more transfers than 16 bits can count" {
   set_time_limit(120s)
   trips = List.filled(narrow_max + 3, cohorts.pack(Trip { minute: 0, from_zone: 1, to_zone: 1 }))
-  var cohort = Cohort {}
+  var cohort = Cohort()
   cohort.add_member(0, trips)
   tariff = fares.Tariff { base_fare: 200, transfer_minutes: 1 }
   expect cohort_totals(cohort, [[tariff]]).in_order(0) == [200]

@@ -80,8 +80,10 @@ pub simd fn log_known(edit logs: [Log], known: Known) {
   }
 }
 
-// Adds some trips, which are in order of time. Their rider is at `at` in `labels`.
+// Adds some trips, whose rider is at `at` in `labels`.
 inline fn Reader.add_run(edit self, labels: Labels, at: Int, hashed: u64, trips: [PackedTrip]) {
+  proved require cohorts.is_chronological(trips)
+
   (name, group) = labels.cells(at)
   if @riders.find(name, hashed) is some(rider) {
     if @riders.labels.cells(rider).1 != group { fail Problem.second_group }
@@ -98,6 +100,8 @@ inline fn Reader.add_run(edit self, labels: Labels, at: Int, hashed: u64, trips:
 }
 
 inline fn Reader.add_later_trips(edit self, rider: Size, trips: [PackedTrip]) {
+  proved require cohorts.is_chronological(trips)
+
   edit cohort = @cohorts[rider / cohort_size]
   edit log = @logs[rider / cohort_size]
   if rider == @riders.labels.size() - 1 and log.is_empty() and cohort.extend_last(trips) { return }
@@ -112,14 +116,7 @@ fn Reader.add_group(edit self, name: [u8]) -> u32 {
 }
 
 fn Reader.add_cohort(edit self) {
-  var cohort = Cohort {}
-
-  // Neighboring cohorts tend to have about as many trips.
-  if edit @cohorts.last() is some(last) {
-    last.trips.shrink_to_fit()
-    cohort.trips.reserve_exact(last.trips.size + last.trips.size / 32)
-  }
-
+  cohort = if edit @cohorts.last() is some(last) { last.start_next() } else { Cohort() }
   @cohorts.push(cohort)
   @logs.push(Log())
 }

@@ -56,7 +56,7 @@ pub fn Ridership.sample(self, size: Size) -> Ridership {
 
   var labels = Labels(), chosen = List<Cohort>()
   for rider in 0..@rider_count() by max(@rider_count().ceil_div(size), 1) {
-    if labels.size() % cohort_size == 0 { chosen.push(Cohort {}) }
+    if labels.size() % cohort_size == 0 { chosen.push(Cohort()) }
     (cohort, member) = (@cohorts[rider / cohort_size], rider % cohort_size)
     chosen[chosen.size - 1].add_member(cohort.groups[member], cohort.packed_trips(member))
     labels.add_from(@labels, rider)

@@ -32,7 +32,7 @@ pub fn month_of(riders: [Rider]) -> Ridership {
 pub fn ridership_of(month: time.YearMonth, take groups: List<Name>, riders: [Rider]) -> Ridership {
   var packed = List<Cohort>(), labels = Labels()
   for members in riders.chunks(cohort_size) {
-    var cohort = Cohort {}
+    var cohort = Cohort()
     for rider in members {
       labels.add(rider.name, groups[rider.group])
       cohort.add_member(u32(rider.group), rider.trips.map(cohorts.pack))

@@ -10,14 +10,35 @@ import ./rows { Calendar, Problem }
 // Trips by riders who were in the directory, in the file's order. `riders` has each trip's rider.
 pub data Known { riders: List<u32> = [], trips: List<PackedTrip> = [] }
 
-// Consecutive lines of a rider who wasn't in the directory. Their trips are in order of time.
+// Consecutive lines of a rider who wasn't in the directory.
 pub data Stranger { hashed: u64, start: Size, end: Size }
 
 // `labels` has a label for each run. The names are valid, but a rider may have several runs.
-pub data Strangers {
-  labels: Labels = Labels(),
-  runs: List<Stranger> = [],
-  trips: List<PackedTrip> = [],
+pub type Strangers {
+  pub readonly labels: Labels,
+  pub readonly runs: List<Stranger>,
+  pub readonly trips: List<PackedTrip>,
+}
+  // Each run's trips are in order of time.
+  claim every run in @runs { cohorts.is_run(@trips, run.start, run.end) }
+
+inline fn Strangers.new(
+  take labels: Labels,
+  take runs: List<Stranger>,
+  take trips: List<PackedTrip>,
+) -> Strangers {
+  var sorted: Size = 0
+  for at, run in runs {
+    invariant every done in 0..at {
+      runs[done].end <= sorted and cohorts.is_run(trips, runs[done].start, runs[done].end)
+    }
+
+    if run.start != sorted { panic("each run starts where the last one ends") }
+    cohorts.put_in_order(edit trips[run.start..run.end])
+    sorted = run.end
+  }
+
+  Strangers { labels, runs, trips }
 }
 
 // `runs` counts the runs of one rider's lines, whoever the rider was.
@@ -178,7 +199,8 @@ type Findings {
   odd_labels: Labels = Labels(),
   blank_lines: Size = 0,
   known_riders: List<u32> = [],
-  strangers: Strangers = Strangers {},
+  stranger_labels: Labels = Labels(),
+  strangers: List<Stranger> = [],
 }
 
 // Reads one line, however it's written.
@@ -232,8 +254,8 @@ simd fn Findings.identify(
   }
 
   rows.check_name(name)
-  @strangers.labels.add(name, group)
-  @strangers.runs.push(Stranger { hashed: run.hashed, start, end: run.end })
+  @stranger_labels.add(name, group)
+  @strangers.push(Stranger { hashed: run.hashed, start, end: run.end })
   none
 }
 
@@ -300,27 +322,24 @@ pub fn Scanner.scan(edit self, text: [u8], calendar: Calendar, riders: Directory
 simd fn Findings.into_batch(take self, take trips: List<PackedTrip>, runs: Size) -> Batch {
   lines = trips.size + @blank_lines
   var strangers = take @strangers, known = Known { riders: take @known_riders }
+  var their_trips = List<PackedTrip>()
   if known.riders.is_empty() {
-    strangers.trips = trips
-  } else if strangers.runs.is_empty() {
+    their_trips = trips
+  } else if strangers.is_empty() {
     known.trips = trips
   } else {
     known.trips.reserve_exact(known.riders.size)
     var at: Size = 0
-    for edit run in strangers.runs {
+    for edit run in strangers {
       known.trips.extend(trips[at..run.start])
       at = run.end
-      start = strangers.trips.size
-      strangers.trips.extend(trips[run.start..run.end])
-      (run.start, run.end) = (start, strangers.trips.size)
+      start = their_trips.size
+      their_trips.extend(trips[run.start..run.end])
+      (run.start, run.end) = (start, their_trips.size)
     }
 
     known.trips.extend(trips[at..])
   }
 
-  for run in strangers.runs {
-    cohorts.put_in_order(edit strangers.trips[run.start..run.end])
-  }
-
-  Batch { lines, runs, known, strangers }
+  Batch { lines, runs, known, strangers: Strangers(take @stranger_labels, strangers, their_trips) }
 }
