@@ -1,12 +1,15 @@
 // Riders are kept in cohorts, each of which is small enough for one core to work on in its cache.
-import ./fares { Trip, Trips }
+import ./fares { Trip, Trips, max_days, minutes_per_day }
 
 pub const cohort_size = 4096
 
 // A trip's minute is in the high 16 bits, then its first zone, and then its last.
-pub type PackedTrip = u32
+pub type PackedTrip = u32 where it < packed_limit
+pub const packed_limit = (max_days * minutes_per_day) << 16
 
 pub fn pack(trip: Trip) -> PackedTrip {
+  claim unpack(result) == trip
+
   (u32(trip.minute) << 16) | (u32(trip.from_zone) << 8) | u32(trip.to_zone)
 }
 
@@ -154,7 +157,7 @@ pub simd fn Cohort.merge(edit self, take log: Log) {
     for word in page { counts[Int(word >> low_bits)] += 1 }
   }
 
-  var trips = List.filled(@trips.size + counts[..cohort_size].sum(), u32(0))
+  var trips: List<PackedTrip> = List.filled(@trips.size + counts[..cohort_size].sum(), u32(0))
   var ends = [0; cohort_size], start = 0
   for member in 0..@size() {
     first_trips = @packed_trips(member)

@@ -29,7 +29,7 @@ test "a log may have several pages, and name the last member of a full cohort" {
 
 test "one trip out of order is noticed wherever it is" {
   for size in 0..27 {
-    in_order = List.filled_by(size, n => u32(n) << 16)
+    in_order: List<PackedTrip> = List.filled_by(size, n => u32(n) << 16)
     expect is_in_order(in_order)
     for at in 1..size {
       var trips = copy in_order

@@ -8,12 +8,19 @@ import ./names { Name }
 // `group` is a position in the Ridership's groups.
 pub data Rider { name: Name, group: Size, trips: Trips }
 
-// Riders and groups are in the order in which the file first names them. Every cohort but the last
-// is full.
+// Riders and groups are in the order in which the file first names them.
 pub data Ridership { month: YearMonth, groups: List<Name>, labels: Labels, cohorts: List<Cohort> }
-  where labels.size() == cohorts.sum(cohort => cohort.size()) and every cohort in cohorts {
+  where is_numbered(cohorts, labels.size()) and every cohort in cohorts {
     every group in cohort.groups { group < groups.size }
   }
+
+// Whether the cohorts have so many riders in all, and every one but the last is full. Then a
+// rider's number says which cohort they're in, and where.
+fn is_numbered(all: [Cohort], riders: Size) -> Bool {
+  all.size == riders.ceil_div(cohort_size) and every at in 0..all.size {
+    all[at].size() == min(riders - at * cohort_size, cohort_size)
+  }
+}
 
 pub fn Ridership.rider_count(self) -> Size { @labels.size() }
 pub fn Ridership.trip_count(self) -> Int { @cohorts.sum(cohort => cohort.trips.size) }

@@ -1,7 +1,7 @@
 // Reads a piece of a trips file, on any core. It only says whether the piece has a mistake, and
 // leaves it to `Reader.add_line` to say what and where.
 import masks
-import ./cohorts { PackedTrip }
+import ./cohorts { PackedTrip, packed_limit }
 import ./directory { Directory, Salt }
 import ./fares { minutes_per_day }
 import ./labels { Labels }
@@ -103,11 +103,11 @@ simd fn decode(times: [u64], zones: [u32], calendar: Calendar) -> List<PackedTri
   require zones.size == times.size, times.size % 16 == 0
 
   (days, skipped) = (u32(calendar.days), u32(calendar.days_since_monday))
-  var trips = List.filled(times.size, u32(0)), wrong = [u32(0); 16]
+  var trips: List<PackedTrip> = List.filled(times.size, 0), wrong = [u32(0); 16]
   for first in 0..times.size by 16 {
     some_times = times[first..][..16]
     some_zones = zones[first..][..16]
-    var fronts = [u32(0); 16], backs = [u32(0); 16], row = [u32(0); 16]
+    var fronts = [u32(0); 16], backs = [u32(0); 16], row: [PackedTrip; 16] = [0; 16]
     for k in 0..16 { fronts[k] = u32.wrap(some_times[k]) ^ front_zeros }
     for k in 0..16 { backs[k] = u32.wrap(some_times[k] >> 32) ^ back_zeros }
     for k in 0..16 {
@@ -124,9 +124,11 @@ simd fn decode(times: [u64], zones: [u32], calendar: Calendar) -> List<PackedTri
       strays = (front | (front +% 0x767f_7676) | back | (back +% 0x7676_7f76)) & 0x8080_8080
       wrong[k] |= if (day >= days) | (hour > 23) | (minute > 59) { 1 } else { strays }
 
-      // Nothing wraps unless the time is wrong.
+      // Nothing wraps, or is past the limit, unless the time is wrong.
       since_monday = (day +% skipped) *% minutes_per_day +% hour * 60 +% minute
-      row[k] = (since_monday <<% 16) | (some_zones[k] & 0xff00) | (some_zones[k] >> 24)
+      trip = (since_monday <<% 16) | (some_zones[k] & 0xff00) | (some_zones[k] >> 24)
+      wrong[k] |= if trip < packed_limit { 0 } else { 1 }
+      row[k] = min(trip, packed_limit - 1)
     }
 
     trips[first..][..16].copy_from(row)
