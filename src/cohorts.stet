@@ -53,7 +53,15 @@ pub inline fn Cohort.prefetch(self, member: Int) {
   for at in 0..trips.size by 16 { trips.prefetch(at) }
 }
 
-pub fn Cohort.trips_of(self, member: Int) -> Trips { @packed_trips(member).map(unpack) }
+pub spec fn Cohort.history(self, member: Int) -> [Trip] {
+  if 0 <= member < @size() { @packed_trips(member).map(unpack) } else { [] }
+}
+
+pub fn Cohort.trips_of(self, member: Int) -> Trips {
+  claim result == @history(member)
+
+  @packed_trips(member).map(unpack)
+}
 
 pub fn Cohort.add_member(edit self, group: u32, trips: [PackedTrip]) {
   proved require is_chronological(trips)

@@ -1,8 +1,11 @@
 // The fast replay. Each vector lane follows one rider's trips in order, with its own transfer clock
 // and what's left under each cap, so that 32 riders are charged by the same instructions.
+part proofs/lanes
+
 import parallel
-import ./cohorts { Cohort }
-import ./fares { Tariff, minutes_per_day }
+import ./cohorts { Cohort, PackedTrip }
+import ./fares { Tariff, Trip, minutes_per_day }
+import ./ledgers { is_same_day, is_same_week }
 import ./policies { Policy }
 import ./ridership { Ridership }
 
@@ -39,43 +42,89 @@ type Block {
   days: NarrowRow = [0; lane_count],
   weeks: NarrowRow = [0; lane_count],
 }
+  claim every row in @packed { is_blank(row) }
 
 // No trip has this minute.
 const no_trip: u32 = 0xffff_0000
 
+// Gives each member's lane their trips from `first` on, one in each row.
+inline fn turn_around(edit packed: [Row], cohort: Cohort, members: [Size], first: Size) {
+  require members.size <= lane_count
+  proved require every row in packed { is_blank(row) }
+  claim every at, row in packed { has_trips(row, cohort, members, first + at) }
+
+  for lane, member in members {
+    invariant every at, row in packed { has_trips(row, cohort, members[..lane], first + at) }
+
+    all = cohort.packed_trips(member)
+    trips = all[min(first, all.size)..].first_items(packed.size)
+    edit rows = packed[..trips.size]
+    spec earlier = rows
+    for step, trip in trips {
+      invariant every at, row in rows {
+        every k in 0..lane_count {
+          row[k] == if k == lane and at < step { trips[at] } else { earlier[at][k] }
+        }
+      }
+
+      rows[step][lane] = trip
+    }
+  }
+}
+
+// Fills in a step from a row of packed trips, which it leaves blank.
+inline fn Step.decode(edit self, edit row: Row, edit days: NarrowRow, edit weeks: NarrowRow) {
+  claim is_blank(row)
+  claim every k in 0..lane_count { @decodes(k, (old row)[k], (old days)[k], (old weeks)[k]) }
+  claim every k in 0..lane_count { is_dated(@minute[k], days[k], weeks[k]) }
+
+  var minutes = [u16(0); lane_count], zones = [u16(0); lane_count]
+  for k in 0..lane_count { minutes[k] = u16(row[k] >> 16) }
+  for k in 0..lane_count { zones[k] = u16.wrap(row[k]) }
+  row = [no_trip; lane_count]
+  for k in 0..lane_count {
+    (from, to) = (zones[k] >> 8, zones[k] & 0xff)
+    (day, week) = (minutes[k] / minutes_per_day, minutes[k] / (7 * minutes_per_day))
+    @minute[k] = minutes[k]
+    @zones_crossed[k] = max(from, to) -% min(from, to)
+    @is_trip[k] = mask(minutes[k] != u16(no_trip >> 16))
+    @is_same_day[k] = mask(day == days[k])
+    @is_same_week[k] = mask(week == weeks[k])
+    (days[k], weeks[k]) = (day, week)
+  }
+}
+
 // Loads `size` steps from step `first` on. Unless that's 0, the steps before it were loaded last.
 simd fn Block.load(edit self, cohort: Cohort, members: [Size], first: Size, size: Size) {
   require members.size <= lane_count, size <= max_steps
+  spec histories = members.map(member => cohort.history(member))
+  proved require remembers(@days, @weeks, histories, first)
+  claim @size == size and size <= @steps.size
+  claim remembers(@days, @weeks, histories, first + size)
+  claim show(@steps[..size], histories, first) and cross_at_most(@steps[..size], @most_zones)
 
   @size = size
   @steps.grow_to(size, Step {})
   @packed.grow_to(size, [no_trip; lane_count])
 
   edit packed = @packed[..size]
-  for lane, member in members {
-    all = cohort.packed_trips(member)
-    trips = all[min(first, all.size)..].first_items(size)
-    edit rows = packed[..trips.size]
-    for step, trip in trips { rows[step][lane] = trip }
-  }
+  turn_around(edit packed, cohort, members, first)
 
   var days = @days, weeks = @weeks, most_zones = [u16(0); lane_count]
   for at, edit step in @steps[..packed.size] {
-    var minutes = [u16(0); lane_count], zones = [u16(0); lane_count]
-    for k in 0..lane_count { minutes[k] = u16(packed[at][k] >> 16) }
-    for k in 0..lane_count { zones[k] = u16.wrap(packed[at][k]) }
-    packed[at] = [no_trip; lane_count]
-    for k in 0..lane_count {
-      (from, to) = (zones[k] >> 8, zones[k] & 0xff)
-      (day, week) = (minutes[k] / minutes_per_day, minutes[k] / (7 * minutes_per_day))
-      step.minute[k] = minutes[k]
-      step.zones_crossed[k] = max(from, to) -% min(from, to)
-      step.is_trip[k] = mask(minutes[k] != u16(no_trip >> 16))
-      step.is_same_day[k] = mask(day == days[k])
-      step.is_same_week[k] = mask(week == weeks[k])
-      (days[k], weeks[k]) = (day, week)
-      most_zones[k] = max(most_zones[k], max(from, to) -% min(from, to))
+    invariant every i, row in packed {
+      if i < at { is_blank(row) } else { has_trips(row, cohort, members, first + i) }
     }
+
+    invariant remembers(days, weeks, histories, first + at) and show(@steps[..at], histories, first)
+    invariant every i in 0..at {
+      every k in 0..lane_count { @steps[i].zones_crossed[k] <= most_zones[k] }
+    }
+
+    spec (row, last_days, last_weeks) = (packed[at], days, weeks)
+    step.decode(edit packed[at], edit days, edit weeks)
+    proof decoded_step_shows_trips(step, row, last_days, last_weeks, cohort, members, first + at)
+    for k in 0..lane_count { most_zones[k] = max(most_zones[k], step.zones_crossed[k]) }
   }
 
   var most: u16 = 0
@@ -241,6 +290,10 @@ fn Block.replay(
   by_policy: [LaneTariffs],
   edit totals: [List<Int>],
 ) {
+  require members.size <= lane_count
+
+  spec histories = members.map(member => cohort.history(member))
+
   var longest: Size = 0
   for member in members { longest = max(longest, cohort.packed_trips(member).size) }
   if longest >= 1 << 32 { panic("a total might not fit in its lane") }
@@ -256,6 +309,9 @@ fn Block.replay(
 
   var meters = by_policy.map(each => Meters(each))
   for first in 0..longest by max_steps {
+    invariant first >= longest
+      or remembers(@days, @weeks, histories, max(first, min(longest, max_steps)))
+
     if first > 0 {
       @load(cohort, members, first, min(longest - first, max_steps))
     }
