@@ -43,6 +43,8 @@ pub fn Cohort.new() -> Cohort { Cohort {} }
 pub fn Cohort.size(self) -> Size { @ends.size }
 
 pub fn Cohort.packed_trips(self, member: Int) -> [PackedTrip] {
+  require 0 <= member < @size()
+  claim never panics
   claim is_chronological(result)
 
   @trips[if member == 0 { 0 } else { @ends[member - 1] }..@ends[member]]

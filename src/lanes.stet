@@ -4,8 +4,8 @@ part proofs/lanes
 
 import parallel
 import ./cohorts { Cohort, PackedTrip }
-import ./fares { Tariff, Trip, minutes_per_day }
-import ./ledgers { is_same_day, is_same_week }
+import ./fares { Price, Tariff, Trip, minutes_per_day }
+import ./ledgers { is_same_day, is_same_week, ledger, owed }
 import ./policies { Policy }
 import ./ridership { Ridership }
 
@@ -132,6 +132,8 @@ simd fn Block.load(edit self, cohort: Cohort, members: [Size], first: Size, size
   (@most_zones, @days, @weeks) = (most, days, weeks)
 }
 
+const unlimited = 0xffff_ffff
+
 // Each lane's tariff. Where there's no cap, the largest one stands in, and its mask starts it again
 // on every trip.
 type LaneTariffs {
@@ -139,8 +141,8 @@ type LaneTariffs {
   zone_fare: Row = [0; lane_count],
   transfer_minutes: Row = [0; lane_count],
   max_transfers: Row = [0; lane_count],
-  daily_cap: Row = [0; lane_count],
-  weekly_cap: Row = [0; lane_count],
+  daily_cap: Row = [unlimited; lane_count],
+  weekly_cap: Row = [unlimited; lane_count],
   has_daily_cap: NarrowRow = [0; lane_count],
   has_weekly_cap: NarrowRow = [0; lane_count],
 
@@ -148,10 +150,14 @@ type LaneTariffs {
   top_base_fare: Int = 0,
   top_zone_fare: Int = 0,
   top_cap: Int = 0,
+
+  given: ProofOnly<List<Tariff>> = proof_only(idle_tariffs()),
 }
+  claim @given.size == lane_count and every k, tariff in @given { @has(k, tariff) }
 
 fn LaneTariffs.set(edit self, lane: Int, tariff: Tariff) {
-  unlimited = Int(u32.max_value())
+  claim @given == (old @given).with_item_at(lane, tariff)
+
   @base_fare[lane] = u32(tariff.base_fare)
   @zone_fare[lane] = u32(tariff.zone_fare)
   @daily_cap[lane] = u32(tariff.daily_cap else unlimited)
@@ -167,6 +173,7 @@ fn LaneTariffs.set(edit self, lane: Int, tariff: Tariff) {
   @top_base_fare = max(@top_base_fare, tariff.base_fare)
   @top_zone_fare = max(@top_zone_fare, tariff.zone_fare)
   @top_cap = max(@top_cap, max(tariff.daily_cap else 0, tariff.weekly_cap else 0))
+  @given = proof_only(@given.with_item_at(lane, tariff))
 }
 
 // Each lane's transfer clock, what's left under its caps, and its total in cents.
@@ -184,15 +191,39 @@ fn Meters.new(tariffs: LaneTariffs) -> Meters {
 
 // Charges the next steps, under any tariffs.
 //
-// The wrapping operators only keep guards out of the vector code, and nothing that's used wraps: a
-// Fare fits in 32 bits, a charge is at most what's left under each cap, and a total adds up fewer
-// than 2^32 charges.
-simd fn Meters.replay_wide(edit self, steps: [Step], tariffs: LaneTariffs) {
+// The wrapping operators only keep guards out of the vector code. The claim shows that they lose
+// nothing: a Fare fits in 32 bits, a charge is at most what's left under each cap, and a total adds
+// up fewer than 2^32 charges.
+simd fn Meters.replay_wide(
+  edit self,
+  steps: [Step],
+  tariffs: LaneTariffs,
+  histories: ProofOnly<Histories>,
+  first: ProofOnly<Size>,
+) {
+  proved require show(steps, histories, first), first + steps.size <= unlimited
+  proved require @follow(histories, tariffs, first)
+  claim @follow(histories, tariffs, first + steps.size)
+
   var window_closes = @window_closes, transfers_left = @transfers_left
   var left_today = @left_today, left_this_week = @left_this_week, totals = @totals
-  for step in steps {
+  for at, step in steps {
+    spec meters = wide_meters(window_closes, transfers_left, left_today, left_this_week, totals)
+
+    invariant follow(meters, histories, tariffs, first + at, unlimited)
+
     var charges = [u32(0); lane_count]
     for k in 0..lane_count {
+      spec now = wide_meters(window_closes, transfers_left, left_today, left_this_week, totals)
+
+      invariant every j in k..lane_count { now[j] == meters[j] }
+      invariant every j in 0..min(k, histories.size) {
+        Meter { ..now[j], total: totals[j] + charges[j] }
+          == meters[j].next(step, j, tariffs.given[j], unlimited)
+      }
+
+      prove tariffs.has(k, tariffs.given[k]) and now[k] == meters[k]
+      prove if k < histories.size { step.shows(k, histories[k], first + at) }
       minute = u32(step.minute[k])
       is_transfer = (minute < window_closes[k]) & (transfers_left[k] != 0)
       window_closes[k] = if is_transfer {
@@ -213,6 +244,10 @@ simd fn Meters.replay_wide(edit self, steps: [Step], tariffs: LaneTariffs) {
       this_week = if keeps_week { left_this_week[k] } else { tariffs.weekly_cap[k] }
 
       fare = tariffs.base_fare[k] +% (tariffs.zone_fare[k] *% u32(step.zones_crossed[k]))
+      prove if k < histories.size {
+        fare == tariffs.given[k].base_fare + tariffs.given[k].zone_fare * step.zones_crossed[k]
+      }
+
       is_free = is_transfer | (u32(step.is_trip[k]) == 0)
       charges[k] = if is_free { 0 } else { min(fare, min(today, this_week)) }
       left_today[k] = today -% charges[k]
@@ -220,6 +255,15 @@ simd fn Meters.replay_wide(edit self, steps: [Step], tariffs: LaneTariffs) {
     }
 
     for k in 0..lane_count { totals[k] = totals[k] +% u64(charges[k]) }
+
+    spec after = wide_meters(window_closes, transfers_left, left_today, left_this_week, totals)
+    prove every k, trips in histories {
+      after[k].follows(trips, tariffs.given[k], first + at + 1, unlimited)
+    } by {
+      meter_follows_step(meters[k], step, k, trips, tariffs.given[k], first + at, unlimited)
+      prove tariffs.has(k, tariffs.given[k])
+      prove after[k] == meters[k].next(step, k, tariffs.given[k], unlimited)
+    }
   }
 
   self = Meters { window_closes, transfers_left, left_today, left_this_week, totals }
@@ -236,6 +280,8 @@ fn Block.is_narrow(self, tariffs: LaneTariffs) -> Bool {
 // In a narrow block, no fare, minute or count of transfers is above `narrow_max`. So a limit that's
 // larger acts as that does.
 inline fn narrowed(row: Row) -> NarrowRow {
+  claim every k in 0..lane_count { result[k] == min(row[k], narrow_max) }
+
   var narrow = [u16(0); lane_count]
   for k in 0..lane_count { narrow[k] = u16(min(row[k], narrow_max)) }
   narrow
@@ -243,7 +289,20 @@ inline fn narrowed(row: Row) -> NarrowRow {
 
 // The same as `replay_wide` for all of a narrow block's steps, in half as many vectors. Only a
 // total's low half wraps, and it carries into its high half.
-simd fn replay_narrow(steps: [Step], tariffs: LaneTariffs) -> [Int; lane_count] {
+simd fn replay_narrow(
+  steps: [Step],
+  tariffs: LaneTariffs,
+  histories: ProofOnly<Histories>,
+) -> [Int; lane_count] {
+  proved require show(steps, histories, 0), steps.size <= max_steps, tariffs.top_cap <= narrow_max
+  proved require every step in steps {
+    every k, tariff in tariffs.given { fits(tariff, step.zones_crossed[k], narrow_max) }
+  }
+
+  claim every k, trips in histories {
+    result[k] == ledger(trips, tariffs.given[k], steps.size).total
+  }
+
   (base_fare, zone_fare) = (narrowed(tariffs.base_fare), narrowed(tariffs.zone_fare))
   (minutes, transfers) = (narrowed(tariffs.transfer_minutes), narrowed(tariffs.max_transfers))
   (daily_cap, weekly_cap) = (narrowed(tariffs.daily_cap), narrowed(tariffs.weekly_cap))
@@ -251,8 +310,22 @@ simd fn replay_narrow(steps: [Step], tariffs: LaneTariffs) -> [Int; lane_count] 
   var window_closes = [u16(0); lane_count], transfers_left = [u16(0); lane_count]
   var left_today = copy daily_cap, left_this_week = copy weekly_cap
   var low = [u16(0); lane_count], high = [u16(0); lane_count]
-  for step in steps {
+  for at, step in steps {
+    spec meters =
+      narrow_meters(window_closes, transfers_left, left_today, left_this_week, low, high)
+
+    invariant follow(meters, histories, tariffs, at, narrow_max)
+
     for k in 0..lane_count {
+      spec now = narrow_meters(window_closes, transfers_left, left_today, left_this_week, low, high)
+
+      invariant every j in k..lane_count { now[j] == meters[j] }
+      invariant every j in 0..min(k, histories.size) {
+        now[j] == meters[j].next(step, j, tariffs.given[j], narrow_max)
+      }
+
+      prove tariffs.has(k, tariffs.given[k]) and now[k] == meters[k]
+      prove if k < histories.size { step.shows(k, histories[k], at) and high[k] < max_steps }
       minute = step.minute[k]
       is_transfer = (minute < window_closes[k]) & (transfers_left[k] != 0)
       window_closes[k] = if is_transfer {
@@ -269,11 +342,40 @@ simd fn replay_narrow(steps: [Step], tariffs: LaneTariffs) -> [Int; lane_count] 
       this_week = (left_this_week[k] & keeps_week) | (weekly_cap[k] & ~keeps_week)
 
       fare = (base_fare[k] +% (zone_fare[k] *% step.zones_crossed[k])) & step.is_trip[k]
+      spec tariff = tariffs.given[k]
+      prove fits(tariff, step.zones_crossed[k], narrow_max)
+      prove if k < histories.size {
+        today == left_under(tariff.daily_cap, step.is_same_day[k], left_today[k], narrow_max)
+      }
+
+      prove if k < histories.size {
+        this_week
+          == left_under(tariff.weekly_cap, step.is_same_week[k], left_this_week[k], narrow_max)
+      }
+
+      prove if k < histories.size {
+        fare
+          == if step.is_trip[k] == 0 {
+            0
+          } else {
+            tariff.base_fare + tariff.zone_fare * step.zones_crossed[k]
+          }
+      }
+
       charge = if is_transfer { 0 } else { min(fare, min(today, this_week)) }
       left_today[k] = today -% charge
       left_this_week[k] = this_week -% charge
       low[k] = low[k] +% charge
       high[k] = if low[k] < charge { high[k] +% 1 } else { high[k] }
+    }
+
+    spec after = narrow_meters(window_closes, transfers_left, left_today, left_this_week, low, high)
+    prove every k, trips in histories {
+      after[k].follows(trips, tariffs.given[k], at + 1, narrow_max)
+    } by {
+      meter_follows_step(meters[k], step, k, trips, tariffs.given[k], at, narrow_max)
+      prove tariffs.has(k, tariffs.given[k])
+      prove after[k] == meters[k].next(step, k, tariffs.given[k], narrow_max)
     }
   }
 
@@ -290,18 +392,32 @@ fn Block.replay(
   by_policy: [LaneTariffs],
   edit totals: [List<Int>],
 ) {
-  require members.size <= lane_count
-
+  require members.size <= lane_count, totals.size == by_policy.size
   spec histories = members.map(member => cohort.history(member))
+  claim every p, column in totals {
+    column == (old totals)[p] + lanes_owe(histories, by_policy[p])
+  }
 
   var longest: Size = 0
   for member in members { longest = max(longest, cohort.packed_trips(member).size) }
   if longest >= 1 << 32 { panic("a total might not fit in its lane") }
+  prove every trips in histories { trips.size <= longest }
+  prove every each in by_policy {
+    every k, trips in histories {
+      ledger(trips, each.given[k], longest).total == owed(trips, each.given[k])
+    }
+  }
 
   @load(cohort, members, 0, min(longest, max_steps))
   if longest <= max_steps and by_policy.all(each => @is_narrow(each)) {
     for at, edit column in totals {
-      column.extend(replay_narrow(@steps[..@size], by_policy[at])[..members.size])
+      invariant are_extended(totals, old totals, at, histories, by_policy)
+
+      prove @is_narrow(by_policy[at])
+      proof narrow_block_fits(@steps[..@size], @most_zones, by_policy[at])
+      column.extend(
+        replay_narrow(@steps[..@size], by_policy[at], proof_only(histories))[..members.size]
+      )
     }
 
     return
@@ -312,15 +428,35 @@ fn Block.replay(
     invariant first >= longest
       or remembers(@days, @weeks, histories, max(first, min(longest, max_steps)))
 
+    invariant if first == 0 {
+      @size == min(longest, max_steps)
+        and @size <= @steps.size
+        and show(@steps[..@size], histories, 0)
+    }
+
+    invariant meters.size == by_policy.size
+      and every p, each in meters { each.follow(histories, by_policy[p], min(first, longest)) }
+
     if first > 0 {
       @load(cohort, members, first, min(longest - first, max_steps))
     }
 
-    for at, edit each in meters { each.replay_wide(@steps[..@size], by_policy[at]) }
+    for at, edit each in meters {
+      invariant every p, other in meters {
+        other.follow(histories, by_policy[p], if p < at { first + @size } else { first })
+      }
+
+      each.replay_wide(@steps[..@size], by_policy[at], proof_only(histories), proof_only(first))
+    }
   }
 
   for at, edit column in totals {
+    invariant are_extended(totals, old totals, at, histories, by_policy)
+
+    spec (earlier, due) = (column, lanes_owe(histories, by_policy[at]))
+    prove every k in 0..members.size { meters[at].totals[k] == due[k] }
     for total in meters[at].totals[..members.size] { column.push(Int(total)) }
+    prove column == earlier + due
   }
 }
 

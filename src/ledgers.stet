@@ -47,22 +47,17 @@ pub spec fn Ledger.next(
 // The ledger after the first `count` trips, or after them all if there are fewer.
 pub spec fn ledger(trips: [Trip], tariff: Tariff, count: Int) -> Ledger {
   decreases count
+  claim 0 <= result.transfers <= max(count, 0)
 
   if count <= 0 {
     return Ledger { closes: 0, transfers: 0, today: 0, this_week: 0, total: 0 }
   }
 
+  if count > trips.size { return ledger(trips, tariff, trips.size) }
   at = count - 1
-  earlier = ledger(trips, tariff, at)
-  if at >= trips.size { return earlier }
   trip = trips[at]
-  earlier.next(
-    tariff,
-    trip.minute,
-    tariff.fare(trip),
-    is_same_day(trips, at),
-    is_same_week(trips, at),
-  )
+  ledger(trips, tariff, at)
+    .next(tariff, trip.minute, tariff.fare(trip), is_same_day(trips, at), is_same_week(trips, at))
 }
 
 pub spec fn owed(trips: [Trip], tariff: Tariff) -> Int { ledger(trips, tariff, trips.size).total }

@@ -1,19 +1,24 @@
 // What the lanes' numbers stand for. Nothing here is built.
 part of lanes
 
+spec fn is_mask(bits: u16) -> Bool { bits == 0 or bits == 0xffff }
+
 // Whether lane `k` of a step has the trip at `at`, or is idle if there's no such trip.
 spec fn Step.shows(self, k: Int, trips: [Trip], at: Int) -> Bool {
   require 0 <= k < lane_count
 
-  if 0 <= at < trips.size {
-    @is_trip[k] == 0xffff
-      and @minute[k] == trips[at].minute
-      and @zones_crossed[k] == trips[at].zones_crossed()
-      and (at == 0 or @is_same_day[k] == mask(is_same_day(trips, at)))
-      and (at == 0 or @is_same_week[k] == mask(is_same_week(trips, at)))
-  } else {
-    @is_trip[k] == 0
-  }
+  @zones_crossed[k] <= 255
+    and is_mask(@is_same_day[k])
+    and is_mask(@is_same_week[k])
+    and if 0 <= at < trips.size {
+      @is_trip[k] == 0xffff
+        and @minute[k] == trips[at].minute
+        and @zones_crossed[k] == trips[at].zones_crossed()
+        and (at == 0 or @is_same_day[k] == mask(is_same_day(trips, at)))
+        and (at == 0 or @is_same_week[k] == mask(is_same_week(trips, at)))
+    } else {
+      @is_trip[k] == 0
+    }
 }
 
 // Whether the steps have each lane's trips from `first` on. Lanes past the histories are unused.
@@ -86,4 +91,179 @@ proof fn decoded_step_shows_trips(
   require every k in 0..lane_count { step.decodes(k, row[k], days[k], weeks[k]) }
 
   claim every k, trips in histories { step.shows(k, trips, at) }
+}
+
+// The trips of each lane's rider.
+type Histories = List<List<Trip>>
+
+// What the lanes have until they're given riders' tariffs.
+spec fn idle_tariffs() -> [Tariff] {
+  range_list(0, lane_count).map(_ => Tariff { base_fare: 0, max_transfers: 0 })
+}
+
+spec fn LaneTariffs.has(self, k: Int, tariff: Tariff) -> Bool {
+  require 0 <= k < lane_count
+
+  @base_fare[k] == tariff.base_fare
+    and tariff.base_fare <= @top_base_fare
+    and @zone_fare[k] == tariff.zone_fare
+    and tariff.zone_fare <= @top_zone_fare
+    and @transfer_minutes[k] == min(tariff.transfer_minutes, 0x1_0000)
+    and @max_transfers[k] == min(tariff.max_transfers else unlimited, unlimited)
+    and is_cap(@daily_cap[k], @has_daily_cap[k], tariff.daily_cap, @top_cap)
+    and is_cap(@weekly_cap[k], @has_weekly_cap[k], tariff.weekly_cap, @top_cap)
+}
+
+spec fn is_cap(cents: Int, has_cap: Int, cap: Price?, top: Int) -> Bool {
+  if cap is some(most) {
+    cents == most and most <= top and has_cap == 0xffff
+  } else {
+    cents == unlimited and has_cap == 0
+  }
+}
+
+// Whether the fare for crossing so many zones, and each cap, is at most `top`.
+spec fn fits(tariff: Tariff, zones: Int, top: Int) -> Bool {
+  tariff.base_fare + tariff.zone_fare * zones <= top
+    and max(tariff.daily_cap else 0, tariff.weekly_cap else 0) <= top
+}
+
+// One lane's clock, what it has left, and its total, as numbers that can't wrap.
+spec data Meter { closes: Int, transfers: Int, today: Int, this_week: Int, total: Int }
+
+// Whether a meter agrees with a rider's ledger after `count` steps. `top` is the most that its lane
+// holds. Only the total matters once the trips have run out.
+spec fn Meter.follows(self, trips: [Trip], tariff: Tariff, count: Int, top: Int) -> Bool {
+  so_far = ledger(trips, tariff, count)
+  @total == so_far.total
+    and @total <= count * top
+    and if count < trips.size {
+      min(@closes, 0xffff) == min(so_far.closes, 0xffff)
+        and (count == 0 or @transfers == min(tariff.max_transfers else top, top) - so_far.transfers)
+        and (if tariff.daily_cap is some(cap) { @today == cap - so_far.today })
+        and (if tariff.weekly_cap is some(cap) { @this_week == cap - so_far.this_week })
+    }
+}
+
+spec fn follow(
+  meters: [Meter],
+  histories: [[Trip]],
+  tariffs: LaneTariffs,
+  count: Int,
+  top: Int,
+) -> Bool {
+  histories.size <= meters.size
+    and meters.size == lane_count
+    and every k, trips in histories { meters[k].follows(trips, tariffs.given[k], count, top) }
+}
+
+spec fn wide_meters(
+  closes: Row,
+  transfers: Row,
+  today: Row,
+  this_week: Row,
+  totals: [u64; lane_count],
+) -> [Meter] {
+  range_list(0, lane_count).map(k => Meter {
+    closes: closes[k],
+    transfers: transfers[k],
+    today: today[k],
+    this_week: this_week[k],
+    total: totals[k],
+  })
+}
+
+spec fn narrow_meters(
+  closes: NarrowRow,
+  transfers: NarrowRow,
+  today: NarrowRow,
+  this_week: NarrowRow,
+  low: NarrowRow,
+  high: NarrowRow,
+) -> [Meter] {
+  range_list(0, lane_count).map(k => Meter {
+    closes: closes[k],
+    transfers: transfers[k],
+    today: today[k],
+    this_week: this_week[k],
+    total: high[k] * 0x1_0000 + low[k],
+  })
+}
+
+spec fn Meters.follow(self, histories: [[Trip]], tariffs: LaneTariffs, count: Int) -> Bool {
+  meters = wide_meters(@window_closes, @transfers_left, @left_today, @left_this_week, @totals)
+  follow(meters, histories, tariffs, count, unlimited)
+}
+
+// What a step does to lane `k`, in exact arithmetic. Both replays are proved to do just this, so
+// their wrapping operators lose nothing.
+spec fn Meter.next(self, step: Step, k: Int, tariff: Tariff, top: Int) -> Meter {
+  require 0 <= k < lane_count
+
+  is_transfer = step.minute[k] < @closes and @transfers != 0
+  today = left_under(tariff.daily_cap, step.is_same_day[k], @today, top)
+  this_week = left_under(tariff.weekly_cap, step.is_same_week[k], @this_week, top)
+  if is_transfer {
+    return Meter { ..self, transfers: @transfers - 1, today, this_week }
+  }
+
+  fare = tariff.base_fare + tariff.zone_fare * step.zones_crossed[k]
+  charge = if step.is_trip[k] == 0 { 0 } else { min(fare, min(today, this_week)) }
+  Meter {
+    closes: min(step.minute[k] + min(tariff.transfer_minutes, 0x1_0000), top),
+    transfers: min(tariff.max_transfers else top, top),
+    today: today - charge,
+    this_week: this_week - charge,
+    total: @total + charge,
+  }
+}
+
+spec fn left_under(cap: Price?, is_same_period: u16, left: Int, top: Int) -> Int {
+  most = cap else return top
+  if is_same_period == 0 { most } else { left }
+}
+
+proof fn meter_follows_step(
+  meter: Meter,
+  step: Step,
+  k: Int,
+  trips: [Trip],
+  tariff: Tariff,
+  at: Int,
+  top: Int,
+) {
+  require 0 <= k < lane_count, 0 <= at < top, top == narrow_max or top == unlimited
+  require step.shows(k, trips, at), fits(tariff, step.zones_crossed[k], top)
+  require meter.follows(trips, tariff, at, top)
+  claim meter.next(step, k, tariff, top).follows(trips, tariff, at + 1, top)
+}
+
+proof fn narrow_block_fits(steps: [Step], zones: Int, tariffs: LaneTariffs) {
+  require cross_at_most(steps, zones)
+  require max(tariffs.top_base_fare + tariffs.top_zone_fare * zones, tariffs.top_cap) <= narrow_max
+  claim every step in steps {
+    every k, tariff in tariffs.given { fits(tariff, step.zones_crossed[k], narrow_max) }
+  }
+}
+
+// What each lane's rider owes.
+spec fn lanes_owe(histories: [[Trip]], tariffs: LaneTariffs) -> [Int] {
+  require histories.size <= lane_count
+
+  range_list(0, histories.size).map(k => owed(histories[k], tariffs.given[k]))
+}
+
+// Whether just the first `done` policies' lists have been given what the lanes' riders owe.
+spec fn are_extended(
+  totals: [[Int]],
+  earlier: [[Int]],
+  done: Int,
+  histories: [[Trip]],
+  by_policy: [LaneTariffs],
+) -> Bool {
+  require histories.size <= lane_count, totals.size == earlier.size, totals.size == by_policy.size
+
+  every p, column in totals {
+    column == if p < done { earlier[p] + lanes_owe(histories, by_policy[p]) } else { earlier[p] }
+  }
 }
