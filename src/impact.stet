@@ -97,7 +97,8 @@ data Share { groups: List<(Size, Impact)>, rises: List<Change>, falls: List<Chan
 
 // Returns a share for each policy after the first.
 fn shares(cohort: Cohort, first_rider: Size, by_policy: [Tariffs], examples: Size) -> List<Share> {
-  Totals { members, by_policy: totals } = lanes.cohort_totals(cohort, by_policy)
+  replayed = lanes.cohort_totals(cohort, by_policy)
+  Totals { members, by_policy: totals } = replayed
   spans = members.chunks_by(member => cohort.groups[member])
   before = totals[0]
   totals[1..].map(after => {

@@ -3,7 +3,7 @@
 part proofs/lanes
 
 import parallel
-import ./cohorts { Cohort, PackedTrip }
+import ./cohorts { Cohort, PackedTrip, cohort_size }
 import ./fares { Price, Tariff, Trip, minutes_per_day }
 import ./ledgers { is_same_day, is_same_week, ledger, owed }
 import ./policies { Policy }
@@ -469,21 +469,67 @@ pub fn tariffs(month: Ridership, policy: Policy) -> Tariffs {
 
 // What a cohort's members pay, in cents. Each list of `by_policy` is in the order of `members`, in
 // which a group's members are together.
-pub data Totals { members: List<Size>, by_policy: List<List<Int>> }
+pub type Totals { pub readonly members: List<Size>, pub readonly by_policy: List<List<Int>> }
+  // Each member is listed once.
+  claim is_permutation(@members, range_list(0, @members.size))
+
+// Whether these are what the cohort's members owe under each policy.
+pub spec fn Totals.are_for(self, cohort: Cohort, by_policy: [Tariffs]) -> Bool {
+  @members.size == cohort.size() and are_owed(@by_policy, cohort, @members, by_policy)
+}
+
+pub spec fn are_owed(
+  totals: [[Int]],
+  cohort: Cohort,
+  members: [Size],
+  by_policy: [Tariffs],
+) -> Bool {
+  totals.size == by_policy.size and every p, column in totals {
+    column.size == members.size
+      and every at, member in members { column[at] == member_owes(cohort, member, by_policy[p]) }
+  }
+}
+
+pub spec fn member_owes(cohort: Cohort, member: Int, by_group: Tariffs) -> Int {
+  group = cohort.groups.get(member) else return 0
+  tariff = by_group.get(group) else return 0
+  owed(cohort.history(member), tariff)
+}
 
 // Returns one policy's totals in the cohort's own order.
 pub fn Totals.in_order(self, policy: Int) -> List<Int> {
+  claim result.size == @members.size
+  claim every member in 0..result.size {
+    any at in 0..@members.size {
+      @members[at] == member and result[member] == @by_policy[policy][at]
+    }
+  }
+
   var totals = List.filled(@members.size, 0)
-  for at, member in @members { totals[member] = @by_policy[policy][at] }
+  for at, member in @members {
+    invariant totals.size == @members.size
+    invariant every i in 0..at { totals[@members[i]] == @by_policy[policy][i] }
+
+    prove every i in 0..at { @members[i] != member }
+    totals[member] = @by_policy[policy][at]
+  }
+
+  prove every member in 0..totals.size { @members.has(member) } by {
+    prove range_list(0, @members.size)[member] == member
+  }
+
   totals
 }
 
 // A block of members' trips is loaded into lanes, and replayed under every policy while it's still
 // in the nearest cache.
 pub fn cohort_totals(cohort: Cohort, by_policy: [Tariffs]) -> Totals {
+  claim result.are_for(cohort, by_policy)
+
   // Members of one group with about as many trips share a block, so that the lanes' tariffs seldom
   // change and few lanes are ever idle.
   var order: List<Size> = List.filled_by(cohort.size(), member => member)
+  prove order == range_list(0, cohort.size())
   order.sort_by_int(member => {
     Int(cohort.groups[member]) * 0x1_0000 + min(cohort.packed_trips(member).size, 0xffff)
   })
@@ -493,13 +539,37 @@ pub fn cohort_totals(cohort: Cohort, by_policy: [Tariffs]) -> Totals {
   var lane_tariffs = by_policy.map(_ => LaneTariffs {})
   var lane_groups: [u32?; lane_count] = [none; lane_count], block = Block {}
   for first in 0..order.size by lane_count {
+    invariant are_owed(totals, cohort, order[..min(first, order.size)], by_policy)
+    invariant are_set(lane_tariffs, lane_groups, by_policy)
+
     members = order[first..].first_items(lane_count)
     for next in order[first + members.size..].first_items(lane_count) { cohort.prefetch(next) }
     for lane, member in members {
+      invariant are_set(lane_tariffs, lane_groups, by_policy)
+      invariant every k in 0..lane { lane_groups[k] == cohort.groups[members[k]] }
+
       group = cohort.groups[member]
       if lane_groups[lane] == group { continue }
       lane_groups[lane] = group
-      for at, by_group in by_policy { lane_tariffs[at].set(lane, by_group[group]) }
+      spec earlier = lane_tariffs
+      for at, by_group in by_policy {
+        invariant lane_tariffs.size == earlier.size and every p, each in lane_tariffs {
+          if p < at {
+            group < by_policy[p].size
+              and each.given == earlier[p].given.with_item_at(lane, by_policy[p][group])
+          } else {
+            each.given == earlier[p].given
+          }
+        }
+
+        lane_tariffs[at].set(lane, by_group[group])
+      }
+    }
+
+    prove every p, each in lane_tariffs {
+      every k, member in members {
+        owed(cohort.history(member), each.given[k]) == member_owes(cohort, member, by_policy[p])
+      }
     }
 
     block.replay(cohort, members, lane_tariffs, edit totals)
@@ -510,14 +580,24 @@ pub fn cohort_totals(cohort: Cohort, by_policy: [Tariffs]) -> Totals {
 
 // Returns what each rider pays in the month, in cents.
 pub fn rider_totals(month: Ridership, policy: Policy) -> List<Int> {
-  tested claim result == plain_totals(month, policy)
+  claim result == month.all_owe(policy)
+  claim if plain_totals(month, policy) returns plain { result == plain }
 
   by_policy = [tariffs(month, policy)]
-  parallel.map(month.cohorts, cohort => cohort_totals(cohort, by_policy).in_order(0)).flatten()
+  parts = parallel.map(month.cohorts, cohort => cohort_totals(cohort, by_policy).in_order(0))
+  prove every c, part in parts {
+    part.size == month.cohorts[c].size()
+      and every member, total in part { total == month.owes(c * cohort_size + member, policy) }
+  }
+
+  proof cohorts_join_up(month, policy, parts, parts.size)
+  parts.flatten()
 }
 
 // The same totals, by the plain replay of one rider at a time.
 pub fn plain_totals(month: Ridership, policy: Policy) -> List<Int> {
+  claim result == month.all_owe(policy)
+
   List.filled_by(month.rider_count(), at => {
     rider = month.rider(at)
     fares.total(rider.trips, policy.tariff(month.groups[rider.group]))

@@ -3,7 +3,9 @@ import time { YearMonth }
 import ./cohorts { Cohort, cohort_size }
 import ./fares { Trips }
 import ./labels { Labels }
+import ./ledgers { owed }
 import ./names { Name }
+import ./policies { Policy }
 
 // `group` is a position in the Ridership's groups.
 pub data Rider { name: Name, group: Size, trips: Trips }
@@ -36,6 +38,17 @@ pub fn Ridership.group(self, rider: Int) -> Size {
 pub fn Ridership.rider(self, at: Int) -> Rider {
   trips = @cohorts[at / cohort_size].trips_of(at % cohort_size)
   Rider { name: @name(at), group: @group(at), trips }
+}
+
+// A rider's own total, by their own trips and their group's tariff.
+pub spec fn Ridership.owes(self, rider: Int, policy: Policy) -> Int {
+  if not 0 <= rider < @rider_count() { return 0 }
+  trips = @cohorts[rider / cohort_size].history(rider % cohort_size)
+  owed(trips, policy.tariff(@groups[@group(rider)]))
+}
+
+pub spec fn Ridership.all_owe(self, policy: Policy) -> [Int] {
+  range_list(0, @rider_count()).map(rider => @owes(rider, policy))
 }
 
 pub fn Ridership.find_rider(self, name: Str) -> Rider? {

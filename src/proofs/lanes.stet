@@ -267,3 +267,30 @@ spec fn are_extended(
     column == if p < done { earlier[p] + lanes_owe(histories, by_policy[p]) } else { earlier[p] }
   }
 }
+
+// Whether each lane that has a group has that group's tariff under every policy.
+spec fn are_set(
+  lane_tariffs: [LaneTariffs],
+  groups: [u32?; lane_count],
+  by_policy: [Tariffs],
+) -> Bool {
+  lane_tariffs.size == by_policy.size and every p, each in lane_tariffs {
+    every k in 0..lane_count {
+      if groups[k] is some(group) { by_policy[p].get(group) == each.given[k] }
+    }
+  }
+}
+
+proof fn cohorts_join_up(month: Ridership, policy: Policy, parts: [[Int]], count: Int) {
+  require parts.size == month.cohorts.size, 0 <= count <= parts.size
+  require every c, part in parts {
+    part.size == month.cohorts[c].size()
+      and every member, total in part { total == month.owes(c * cohort_size + member, policy) }
+  }
+
+  decreases count
+  claim parts[..count].flat_map(part => part)
+    == month.all_owe(policy)[..min(count * cohort_size, month.rider_count())]
+
+  if count > 0 { cohorts_join_up(month, policy, parts, count - 1) }
+}
