@@ -464,7 +464,19 @@ fn Block.replay(
 pub type Tariffs = List<Tariff>
 
 pub fn tariffs(month: Ridership, policy: Policy) -> Tariffs {
+  claim are_tariffs_of(result, month, policy)
+
   month.groups.map(group => policy.tariff(group))
+}
+
+pub spec fn are_tariffs_of(by_group: Tariffs, month: Ridership, policy: Policy) -> Bool {
+  by_group.size == month.groups.size
+    and every g, name in month.groups { by_group[g] == policy.tariff(name) }
+}
+
+pub spec fn are_tariffs_of_each(by_policy: [Tariffs], month: Ridership, all: [Policy]) -> Bool {
+  by_policy.size == all.size
+    and every p, policy in all { are_tariffs_of(by_policy[p], month, policy) }
 }
 
 // What a cohort's members pay, in cents. Each list of `by_policy` is in the order of `members`, in
@@ -576,6 +588,24 @@ pub fn cohort_totals(cohort: Cohort, by_policy: [Tariffs]) -> Totals {
   }
 
   Totals { members: order, by_policy: totals }
+}
+
+// Returns, for each policy, what each of one cohort's riders pays, in cents.
+pub fn cohort_columns(
+  month: Ridership,
+  cohort: Size,
+  by_policy: [Tariffs],
+  all: ProofOnly<List<Policy>>,
+) -> List<List<Int>> {
+  proved require are_tariffs_of_each(by_policy, month, all)
+  claim result.size == all.size and every p, column in result {
+    column.size == month.cohorts[cohort].size() and every member, total in column {
+      total == month.owes(cohort * cohort_size + member, all[p])
+    }
+  }
+
+  totals = cohort_totals(month.cohorts[cohort], by_policy)
+  List.filled_by(by_policy.size, policy => totals.in_order(policy))
 }
 
 // Returns what each rider pays in the month, in cents.

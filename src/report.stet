@@ -166,10 +166,16 @@ inline fn is_plain_word(cell: [u8]) -> Bool {
 }
 
 // That CSV's lines for one of the month's cohorts.
-pub simd fn rider_lines(month: Ridership, cohort_number: Size, by_policy: [Tariffs]) -> List<u8> {
+pub simd fn rider_lines(
+  month: Ridership,
+  cohort_number: Size,
+  by_policy: [Tariffs],
+  all: ProofOnly<List<Policy>>,
+) -> List<u8> {
+  proved require lanes.are_tariffs_of_each(by_policy, month, all)
+
   cohort = month.cohorts[cohort_number]
-  totals = lanes.cohort_totals(cohort, by_policy)
-  columns = List.filled_by(by_policy.size, policy => totals.in_order(policy))
+  columns = lanes.cohort_columns(month, cohort_number, by_policy, all)
 
   var out = List<u8>(), careful = csv.Writer.for_people(',', line_ending: :lf)
   for member in 0..cohort.size() {

@@ -33,6 +33,7 @@ test "riders are listed just as the CSV library would list them" (count: u8) {
   riders = riders_of(usual).map(rider => Rider { ..rider, name: any_name() })
   month = ridership_of(usual.month, ["adult", "student", any_name()], riders)
   columns = List.filled_by(2, _ => any_policy())
-  lines = rider_lines(month, 0, columns.map(policy => lanes.tariffs(month, policy)))
+  by_policy = columns.map(policy => lanes.tariffs(month, policy))
+  lines = rider_lines(month, 0, by_policy, proof_only(columns))
   expect concat([rider_heading(columns), lines]) == plain_rider_csv(month, columns).bytes
 }

@@ -32,6 +32,9 @@ pub fn Ridership.name(self, rider: Int) -> Str {
 }
 
 pub fn Ridership.group(self, rider: Int) -> Size {
+  require 0 <= rider < @rider_count()
+  claim never panics
+
   @cohorts[rider / cohort_size].groups[rider % cohort_size]
 }
 
