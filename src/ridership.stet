@@ -45,6 +45,7 @@ pub fn Ridership.rider(self, at: Int) -> Rider {
 
 // A rider's own total, by their own trips and their group's tariff.
 pub spec fn Ridership.owes(self, rider: Int, policy: Policy) -> Int {
+  opaque
   if not 0 <= rider < @rider_count() { return 0 }
   trips = @cohorts[rider / cohort_size].history(rider % cohort_size)
   owed(trips, policy.tariff(@groups[@group(rider)]))

@@ -1,6 +1,9 @@
 // Finds the lowest base fare at which a proposal brings in as much as the current policy does.
-import ./impact { Comparison, Impact }
+part proofs/search
+
+import ./impact { Cell, Comparison, Figure, Impact }
 import ./lanes
+import ./ledgers
 import ./policies { Amount, Money, Policy }
 import ./ridership { Ridership }
 
@@ -12,6 +15,10 @@ pub type Step = Money where 0 < it <= 100_000, "must be from 0.01 to 100000.00"
 
 // The fares to choose from: `lowest`, and each step above it that isn't past `highest`.
 pub data FareRange { lowest: Amount, highest: Amount, step: Step } where lowest <= highest
+
+spec fn FareRange.has(self, fare: Amount) -> Bool {
+  @lowest <= fare <= @highest and (fare.units - @lowest.units) % @step.units == 0
+}
 
 fn FareRange.last_step(self) -> Size { (@highest - @lowest).units / @step.units }
 
@@ -37,17 +44,28 @@ spec fn group_total(month: Ridership, totals: [Int], group: Int, riders: Int) ->
     + if month.group(last) == group { totals[last] } else { 0 }
 }
 
+// What a search is about. Its methods go by each rider's own total, and not by any comparison.
+spec data Study { month: Ridership, current: Policy, proposed: Policy }
+
+spec fn Study.policy(self, fare: Amount) -> Policy { Policy { ..@proposed, base_fare: fare } }
+spec fn Study.before(self) -> [Int] { @month.all_owe(@current) }
+spec fn Study.after(self, fare: Amount) -> [Int] { @month.all_owe(@policy(fare)) }
+
+spec fn Study.keeps_revenue(self, fare: Amount) -> Bool { @after(fare).sum() >= @before().sum() }
+
 // A group has the same riders before and after, so its average rises just as its total does.
-spec fn rises_too_far(
-  month: Ridership,
-  before: [Int],
-  after: [Int],
-  group: Int,
-  limit: Limit,
-) -> Bool {
-  was = group_total(month, before, group, month.rider_count())
-  rise = group_total(month, after, group, month.rider_count()) - was
+spec fn Study.rises_too_far(self, fare: Amount, group: Int, limit: Limit) -> Bool {
+  was = group_total(@month, @before(), group, @month.rider_count())
+  rise = group_total(@month, @after(fare), group, @month.rider_count()) - was
   rise * 10_000 > was * limit.units
+}
+
+spec fn Study.accepts(self, fare: Amount, limit: Limit) -> Bool {
+  @keeps_revenue(fare) and every g in 0..@month.groups.size { not @rises_too_far(fare, g, limit) }
+}
+
+spec fn Study.is_shown_by(self, fare: Amount, compared: Comparison) -> Bool {
+  compared.adds_up(@month, @current, @policy(fare))
 }
 
 // Nothing is rounded.
@@ -101,7 +119,8 @@ fn home_in(
   guess: Size,
 ) -> (Size, Comparison) {
   require guess <= range.last_step()
-  claim result.0 <= range.last_step()
+  spec study = Study { month, current, proposed }
+  claim result.0 <= range.last_step() and study.is_shown_by(range.fare(result.0), result.1)
 
   var low: Size = 0, high = range.last_step(), step = guess, reach: Size = 1
   loop {
@@ -135,25 +154,35 @@ pub fn search(
 ) -> (Finding, Comparison) {
   spec found = result.0
   spec compared = result.1
-  claim range.lowest <= found.fare <= range.highest
+  spec study = Study { month, current, proposed }
+  claim range.has(found.fare) and study.is_shown_by(found.fare, compared)
 
-  // A fare is recommended exactly when it preserves revenue and keeps every group within the limit.
+  // A fare is recommended exactly when it preserves revenue and keeps every group within the limit,
+  // going by each rider's own total at that fare.
+  claim (found.verdict is :recommended) == study.accepts(found.fare, limit)
+
+  // The same, going by the comparison that's shown.
   claim (found.verdict is :recommended)
     == (compared.everyone.after >= compared.everyone.before and every group in compared.groups {
       (group.after - group.before) * 10_000 <= group.before * limit.units
     })
 
-  // The same, going by each rider's own total.
-  spec old_totals = lanes.rider_totals(month, current)
-  spec new_totals = lanes.rider_totals(month, at_fare(proposed, found.fare))
-  tested claim (found.verdict is :recommended)
-    == (new_totals.sum() >= old_totals.sum() and every g in 0..month.groups.size {
-      not rises_too_far(month, old_totals, new_totals, g, limit)
-    })
+  // A refusal gives the right reason, and names just the groups that would pay too much.
+  claim (found.verdict is :short_of_revenue) == not study.keeps_revenue(found.fare)
+  claim if found.verdict is :over_limit(named) {
+    every g: Size {
+      named.has(g) == (g < month.groups.size and study.rises_too_far(found.fare, g, limit))
+    }
+  }
 
   guess = bisect(month.sample(sample_size), current, proposed, range)
   (step, comparison) = home_in(month, current, proposed, range, guess)
+  proof comparison_has_totals(study, range.fare(step), comparison)
   over = groups_over_limit(comparison.groups, limit)
+  prove if over.first() is some(g) {
+    g < month.groups.size and study.rises_too_far(range.fare(step), g, limit)
+  }
+
   verdict: Verdict = if not preserves_revenue(comparison) {
     :short_of_revenue
   } else if over.is_empty() {
