@@ -1,6 +1,7 @@
 // Finds the lowest base fare at which a proposal brings in as much as the current policy does.
 part proofs/search
 
+import ./cohorts { cohort_size }
 import ./impact { Cell, Comparison, Figure, Impact }
 import ./lanes
 import ./ledgers
@@ -92,9 +93,8 @@ fn preserves_revenue(compared: Comparison) -> Bool {
   compared.everyone.after >= compared.everyone.before
 }
 
-// A higher base fare never lowers a rider's total, because the fare doesn't decide which trips are
-// transfers. So a binary search finds the lowest fare that preserves revenue, and if that one is
-// over the limit, so is every other that does.
+// A higher base fare never lowers a rider's total. So a binary search finds the lowest fare that
+// preserves revenue, and if that one is over the limit, so is every other that does.
 fn bisect(month: Ridership, current: Policy, proposed: Policy, range: FareRange) -> Size {
   claim result <= range.last_step()
 
@@ -121,12 +121,23 @@ fn home_in(
   require guess <= range.last_step()
   spec study = Study { month, current, proposed }
   claim result.0 <= range.last_step() and study.is_shown_by(range.fare(result.0), result.1)
+  claim study.is_bracketed(range, result.0, result.0)
 
   var low: Size = 0, high = range.last_step(), step = guess, reach: Size = 1
   loop {
+    invariant low <= step <= high and reach > 0 and study.is_bracketed(range, low, high)
+    decreases high - low
+
     var tried: List<Policy> = [at_fare(proposed, range.fare(step))]
     if step > low { tried.push(at_fare(proposed, range.fare(step - 1))) }
     compared = impact.compare(month, current, tried, 0)
+    proof {
+      comparison_has_totals(study, range.fare(step), compared[0])
+      if step > low {
+        comparison_has_totals(study, range.fare(step - 1), compared[1])
+      }
+    }
+
     if step > low and preserves_revenue(compared[1]) {
       high = step - 1
       step = max(step - reach, (low + high) / 2)
@@ -175,9 +186,27 @@ pub fn search(
     }
   }
 
+  // Every lower fare in the range loses revenue, so a recommended fare is the lowest acceptable
+  // one.
+  claim every fare: Amount {
+    if range.has(fare) and fare < found.fare { not study.keeps_revenue(fare) }
+  }
+
+  // It only refuses if no fare in the range would do. If all fall short, it names the last.
+  claim every fare: Amount {
+    if range.has(fare) and study.accepts(fare, limit) { found.verdict is :recommended }
+  } by {
+    if found.fare <= fare { higher_fare_raises_totals(study, found.fare, fare, limit) }
+  }
+
+  claim every fare: Amount {
+    if range.has(fare) and found.verdict is :short_of_revenue { fare <= found.fare }
+  }
+
   guess = bisect(month.sample(sample_size), current, proposed, range)
   (step, comparison) = home_in(month, current, proposed, range, guess)
   proof comparison_has_totals(study, range.fare(step), comparison)
+  proof bracket_settles_the_range(study, range, step)
   over = groups_over_limit(comparison.groups, limit)
   prove if over.first() is some(g) {
     g < month.groups.size and study.rises_too_far(range.fare(step), g, limit)

@@ -54,3 +54,87 @@ proof fn comparison_has_totals(study: Study, fare: Amount, compared: Comparison)
   prove compared.value(Cell { group: none, figure: :before }) == compared.everyone.before
   prove compared.value(Cell { group: none, figure: :after }) == compared.everyone.after
 }
+
+// Whether the step below `low` loses revenue and step `high` preserves it, except at the range's
+// ends.
+spec fn Study.is_bracketed(self, range: FareRange, low: Size, high: Size) -> Bool {
+  low <= high <= range.last_step()
+    and (low == 0 or not @keeps_revenue(range.fare(low - 1)))
+    and (high == range.last_step() or @keeps_revenue(range.fare(high)))
+}
+
+proof fn higher_fare_raises_each_total(study: Study, low: Amount, high: Amount) {
+  require low <= high
+
+  spec month = study.month
+  claim every rider in 0..month.rider_count() {
+    study.after(low)[rider] <= study.after(high)[rider]
+  } by {
+    trips = month.cohorts[rider / cohort_size].history(rider % cohort_size)
+    group = month.groups[month.group(rider)]
+    ledgers.higher_fare_never_costs_less(
+      trips,
+      study.policy(low).tariff(group),
+      study.policy(high).tariff(group),
+    )
+    unfold month.owes(rider, study.policy(low))
+    unfold month.owes(rider, study.policy(high))
+  }
+}
+
+proof fn larger_totals_add_up_to_more(
+  month: Ridership,
+  low: [Int],
+  high: [Int],
+  group: Int,
+  riders: Int,
+) {
+  require 0 <= riders <= low.size,
+    low.size == high.size,
+    every at in 0..low.size { low[at] <= high[at] }
+  decreases riders
+  claim low[..riders].sum() <= high[..riders].sum()
+  claim group_total(month, low, group, riders) <= group_total(month, high, group, riders)
+
+  if riders > 0 {
+    larger_totals_add_up_to_more(month, low, high, group, riders - 1)
+  }
+}
+
+proof fn higher_fare_raises_totals(study: Study, low: Amount, high: Amount, limit: Limit) {
+  require low <= high
+
+  spec month = study.month
+  claim if study.keeps_revenue(low) { study.keeps_revenue(high) }
+  claim every g in 0..month.groups.size {
+    if study.rises_too_far(low, g, limit) { study.rises_too_far(high, g, limit) }
+  } by {
+    larger_totals_add_up_to_more(month, study.after(low), study.after(high), g, month.rider_count())
+  }
+
+  higher_fare_raises_each_total(study, low, high)
+  larger_totals_add_up_to_more(month, study.after(low), study.after(high), 0, month.rider_count())
+}
+
+// Each fare in a range is at one of its steps.
+proof fn fare_is_at_a_step(range: FareRange, fare: Amount, step: Size) {
+  require range.has(fare), step <= range.last_step()
+  claim fare <= range.fare(range.last_step())
+  claim if fare < range.fare(step) { step > 0 and fare <= range.fare(step - 1) }
+}
+
+proof fn bracket_settles_the_range(study: Study, range: FareRange, step: Size) {
+  require study.is_bracketed(range, step, step)
+  claim every fare: Amount {
+    if range.has(fare) and fare < range.fare(step) { not study.keeps_revenue(fare) }
+  } by {
+    fare_is_at_a_step(range, fare, step)
+    higher_fare_raises_totals(study, fare, range.fare(step - 1), 0)
+  }
+
+  claim every fare: Amount {
+    if range.has(fare) and fare > range.fare(step) { study.keeps_revenue(range.fare(step)) }
+  } by {
+    fare_is_at_a_step(range, fare, step)
+  }
+}
