@@ -55,7 +55,10 @@ pub inline fn Cohort.prefetch(self, member: Int) {
   for at in 0..trips.size by 16 { trips.prefetch(at) }
 }
 
+// A member's trips. They're in order, so all that's proved of the plain replay holds for them.
 pub spec fn Cohort.history(self, member: Int) -> [Trip] {
+  claim every i in 1..result.size { result[i - 1].minute <= result[i].minute }
+
   if 0 <= member < @size() { @packed_trips(member).map(unpack) } else { [] }
 }
 
@@ -67,6 +70,8 @@ pub fn Cohort.trips_of(self, member: Int) -> Trips {
 
 pub fn Cohort.add_member(edit self, group: u32, trips: [PackedTrip]) {
   proved require is_chronological(trips)
+  claim @groups == old @groups + [group] and @packed_trips(@size() - 1) == trips
+  claim every other in 0..@size() - 1 { @packed_trips(other) == (old self).packed_trips(other) }
 
   @groups.push(group)
   @trips.extend(trips)
@@ -76,6 +81,10 @@ pub fn Cohort.add_member(edit self, group: u32, trips: [PackedTrip]) {
 // Gives the last member more trips, unless that would put theirs out of order.
 pub fn Cohort.extend_last(edit self, trips: [PackedTrip]) -> Bool {
   proved require is_chronological(trips)
+  spec last = (old self).size() - 1
+  claim @groups == old @groups
+  claim @packed_trips(last) == (old self).packed_trips(last) + if result { trips } else { [] }
+  claim every other in 0..last { @packed_trips(other) == (old self).packed_trips(other) }
 
   if minute(trips[0]) < minute(@trips[@trips.size - 1]) { return false }
   @trips.extend(trips)

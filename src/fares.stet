@@ -38,7 +38,11 @@ pub data Tariff {
   weekly_cap: Price? = none,
 }
 
-pub fn Tariff.fare(self, trip: Trip) -> Fare { @base_fare + @zone_fare * trip.zones_crossed() }
+pub fn Tariff.fare(self, trip: Trip) -> Fare {
+  claim result == @base_fare + @zone_fare * (Int(trip.to_zone) - trip.from_zone).abs()
+
+  @base_fare + @zone_fare * trip.zones_crossed()
+}
 
 // Why a trip cost what it did.
 pub type Reason = full_fare | transfer | daily_cap | weekly_cap
