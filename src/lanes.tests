@@ -15,6 +15,12 @@ test "every rider's total matches the plain replay and the model" (riders: Rider
   }
 }
 
+// The proofs say nothing of a call that panics, so this tries the ends of every field's range.
+test "any policy that can be written is replayed" (riders: RiderCount, policy: Policy) {
+  month = any_month(riders)
+  expect rider_totals(month, policy) == model_totals(month, policy)
+}
+
 test "a block may be full, or have just one rider" {
   policy = Policy { name: "Flat", base_fare: 2.50 }
   trip = Trip { minute: 480, from_zone: 1, to_zone: 1 }
@@ -57,6 +63,14 @@ test "amounts on both sides of 16 bits are charged in full" {
   trips = List.filled(5, Trip { minute: 53_279, from_zone: 4, to_zone: 1 })
   month = month_of([Rider { name: "a", group: 0, trips }])
   expect rider_totals(month, policy) == model_totals(month, policy)
+}
+
+test "the most that 16-bit lanes can add up carries into the high half" {
+  count = each(max_steps, max_steps + 1)
+  trips = List.filled(count, Trip { minute: 0, from_zone: 0, to_zone: 255 })
+  month = month_of([Rider { name: "a", group: 0, trips }])
+  expect rider_totals(month, Policy { name: "A", base_fare: 0, zone_fare: 2.57 })
+    == [count * 65_535]
 }
 
 test "windows and caps carry over from one load of steps to the next" (gap: u8) {

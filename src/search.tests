@@ -51,6 +51,19 @@ test "the search recommends what trying every fare would" (riders: RiderCount) {
   expect recommended == lowest_acceptable(month, current, proposed, range, limit)
 }
 
+// The proofs say nothing of a call that panics, so this tries the ends of every input's range.
+test "any search that can be asked for is answered" (
+  current: Policy,
+  proposed: Policy,
+  range: FareRange,
+  limit: Limit,
+) {
+  month = any_month(3)
+  (found, compared) = search(month, current, proposed, range, limit)
+  expect compared.everyone.after
+    == model_totals(month, Policy { ..proposed, base_fare: found.fare }).sum()
+}
+
 // An adult and a student each make one trip.
 fn two_riders() -> Ridership {
   trips = [Trip { minute: 480, from_zone: 1, to_zone: 1 }]

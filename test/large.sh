@@ -26,6 +26,24 @@ test "$listed" = "$reported"
   --from 0 --to 100000 --step 0.01 --max-rise-percent 5 > out
 grep -q '^Recommended base fare: 2\.2[0-9]$' out
 
+# By the totals that riders prints, the fare that search printed preserves revenue and keeps each
+# group within the limit, and a cent less loses revenue.
+fare=$(sed -n 's/^Recommended base fare: //p' out)
+below=$(awk -v fare="$fare" 'BEGIN { printf "%.2f", fare - 0.01 }')
+sed "s/\"base_fare\": [0-9.]*/\"base_fare\": $fare/" proposed.json > at-fare.json
+sed "s/\"base_fare\": [0-9.]*/\"base_fare\": $below/" proposed.json > below.json
+"$PROGRAM" riders trips.csv current.json at-fare.json below.json > narrow.csv
+tr -d . < narrow.csv | awk -F, '
+  NR > 1 { before[$2] += $4; after[$2] += $5; today += $4; at_fare += $5; below += $6 }
+  END {
+    for (group in before) if (after[group] * 100 > before[group] * 105) exit 1
+    exit !(below < today && today <= at_fare)
+  }'
+
+# One dear policy moves them all to 32-bit lanes, which changes no total.
+"$PROGRAM" riders trips.csv current.json at-fare.json below.json dearest.json |
+  cut -d, -f1-6 | cmp - narrow.csv
+
 # The same trips give the same totals in order of time, where every line's rider is looked up, and
 # through a pipe.
 { head -n 1 trips.csv; tail -n +2 trips.csv | LC_ALL=C sort -s -t, -k3,3; } > by-time.csv
