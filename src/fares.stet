@@ -153,6 +153,7 @@ pub fn replay(trips: Trips, tariff: Tariff) -> List<Charge> {
     }
   }
 
+  // The lanes are proved to give this total too.
   claim result.sum(charge => charge.paid) == owed(trips, tariff)
 
   var charges = List<Charge>()

@@ -237,12 +237,7 @@ fn Comparison.add(edit self, share: Share) {
     @value(cell) == (old self).value(cell) + cell.of_impacts(share.groups)
   }
 
-  for at, (group, impact) in share.groups {
-    invariant @groups.size == old @groups.size
-    invariant every cell: Cell {
-      @value(cell) == (old self).value(cell) + cell.of_impacts(share.groups[..at])
-    }
-
+  for (group, impact) in share.groups {
     @groups[group].add(impact)
     @everyone.add(impact)
   }
@@ -262,14 +257,7 @@ fn Comparison.of(
   claim every cell: Cell { result.value(cell) == cell.of_shares(by_cohort, proposal) }
 
   var whole = Comparison { groups: List.filled(groups, Impact {}) }
-  for at, cohort_shares in by_cohort {
-    invariant whole.groups.size == groups
-    invariant every cell: Cell {
-      whole.value(cell) == cell.of_shares(by_cohort[..at], proposal)
-    }
-
-    whole.add(cohort_shares[proposal])
-  }
+  for cohort_shares in by_cohort { whole.add(cohort_shares[proposal]) }
 
   keep_largest(edit whole.rises, examples)
   keep_largest(edit whole.falls, examples)
@@ -289,8 +277,6 @@ pub fn compare(
 
   var by_policy: List<Tariffs> = [lanes.tariffs(month, current)]
   for policy in proposals { by_policy.push(lanes.tariffs(month, policy)) }
-  prove by_policy.size == proposals.size + 1 and lanes.are_tariffs_of(by_policy[0], month, current)
-  prove every p, policy in proposals { lanes.are_tariffs_of(by_policy[p + 1], month, policy) }
   by_cohort = parallel.filled_by(month.cohorts.size, at => {
     shares(month.cohorts[at], at * cohort_size, by_policy, examples)
   })

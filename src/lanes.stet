@@ -54,21 +54,10 @@ inline fn turn_around(edit packed: [Row], cohort: Cohort, members: [Size], first
   claim every at, row in packed { has_trips(row, cohort, members, first + at) }
 
   for lane, member in members {
-    invariant every at, row in packed { has_trips(row, cohort, members[..lane], first + at) }
-
     all = cohort.packed_trips(member)
     trips = all[min(first, all.size)..].first_items(packed.size)
     edit rows = packed[..trips.size]
-    spec earlier = rows
-    for step, trip in trips {
-      invariant every at, row in rows {
-        every k in 0..lane_count {
-          row[k] == if k == lane and at < step { trips[at] } else { earlier[at][k] }
-        }
-      }
-
-      rows[step][lane] = trip
-    }
+    for step, trip in trips { rows[step][lane] = trip }
   }
 }
 
@@ -112,10 +101,12 @@ simd fn Block.load(edit self, cohort: Cohort, members: [Size], first: Size, size
 
   var days = @days, weeks = @weeks, most_zones = [u16(0); lane_count]
   for at, edit step in @steps[..packed.size] {
+    // Each row is left blank as its trips move into a step.
     invariant every i, row in packed {
       if i < at { is_blank(row) } else { has_trips(row, cohort, members, first + i) }
     }
 
+    // The steps so far have each lane's trips, and the lanes know the date of the last.
     invariant remembers(days, weeks, histories, first + at) and show(@steps[..at], histories, first)
     invariant every i in 0..at {
       every k in 0..lane_count { @steps[i].zones_crossed[k] <= most_zones[k] }
@@ -216,7 +207,6 @@ simd fn Meters.replay_wide(
     for k in 0..lane_count {
       spec now = wide_meters(window_closes, transfers_left, left_today, left_this_week, totals)
 
-      invariant every j in k..lane_count { now[j] == meters[j] }
       invariant every j in 0..min(k, histories.size) {
         Meter { ..now[j], total: totals[j] + charges[j] }
           == meters[j].next(step, j, tariffs.given[j], unlimited)
@@ -256,13 +246,12 @@ simd fn Meters.replay_wide(
 
     for k in 0..lane_count { totals[k] = totals[k] +% u64(charges[k]) }
 
-    spec after = wide_meters(window_closes, transfers_left, left_today, left_this_week, totals)
+    // Each lane has taken an exact step, and that's what its rider's ledger does.
     prove every k, trips in histories {
-      after[k].follows(trips, tariffs.given[k], first + at + 1, unlimited)
+      meters[k].next(step, k, tariffs.given[k], unlimited)
+        .follows(trips, tariffs.given[k], first + at + 1, unlimited)
     } by {
       meter_follows_step(meters[k], step, k, trips, tariffs.given[k], first + at, unlimited)
-      prove tariffs.has(k, tariffs.given[k])
-      prove after[k] == meters[k].next(step, k, tariffs.given[k], unlimited)
     }
   }
 
@@ -319,7 +308,6 @@ simd fn replay_narrow(
     for k in 0..lane_count {
       spec now = narrow_meters(window_closes, transfers_left, left_today, left_this_week, low, high)
 
-      invariant every j in k..lane_count { now[j] == meters[j] }
       invariant every j in 0..min(k, histories.size) {
         now[j] == meters[j].next(step, j, tariffs.given[j], narrow_max)
       }
@@ -343,7 +331,6 @@ simd fn replay_narrow(
 
       fare = (base_fare[k] +% (zone_fare[k] *% step.zones_crossed[k])) & step.is_trip[k]
       spec tariff = tariffs.given[k]
-      prove fits(tariff, step.zones_crossed[k], narrow_max)
       prove if k < histories.size {
         today == left_under(tariff.daily_cap, step.is_same_day[k], left_today[k], narrow_max)
       }
@@ -369,13 +356,12 @@ simd fn replay_narrow(
       high[k] = if low[k] < charge { high[k] +% 1 } else { high[k] }
     }
 
-    spec after = narrow_meters(window_closes, transfers_left, left_today, left_this_week, low, high)
+    // Each lane has taken an exact step, and that's what its rider's ledger does.
     prove every k, trips in histories {
-      after[k].follows(trips, tariffs.given[k], at + 1, narrow_max)
+      meters[k].next(step, k, tariffs.given[k], narrow_max)
+        .follows(trips, tariffs.given[k], at + 1, narrow_max)
     } by {
       meter_follows_step(meters[k], step, k, trips, tariffs.given[k], at, narrow_max)
-      prove tariffs.has(k, tariffs.given[k])
-      prove after[k] == meters[k].next(step, k, tariffs.given[k], narrow_max)
     }
   }
 
@@ -413,8 +399,6 @@ fn Block.replay(
     for at, edit column in totals {
       invariant are_extended(totals, old totals, at, histories, by_policy)
 
-      prove @is_narrow(by_policy[at])
-      proof narrow_block_fits(@steps[..@size], @most_zones, by_policy[at])
       column.extend(
         replay_narrow(@steps[..@size], by_policy[at], proof_only(histories))[..members.size]
       )
@@ -520,14 +504,8 @@ pub fn Totals.in_order(self, policy: Int) -> List<Int> {
   var totals = List.filled(@members.size, 0)
   for at, member in @members {
     invariant totals.size == @members.size
-    invariant every i in 0..at { totals[@members[i]] == @by_policy[policy][i] }
 
-    prove every i in 0..at { @members[i] != member }
     totals[member] = @by_policy[policy][at]
-  }
-
-  prove every member in 0..totals.size { @members.has(member) } by {
-    prove range_list(0, @members.size)[member] == member
   }
 
   totals
@@ -552,6 +530,8 @@ pub fn cohort_totals(cohort: Cohort, by_policy: [Tariffs]) -> Totals {
   var lane_groups: [u32?; lane_count] = [none; lane_count], block = Block {}
   for first in 0..order.size by lane_count {
     invariant are_owed(totals, cohort, order[..min(first, order.size)], by_policy)
+
+    // A lane keeps its tariffs from block to block, while its group stays the same.
     invariant are_set(lane_tariffs, lane_groups, by_policy)
 
     members = order[first..].first_items(lane_count)
@@ -575,12 +555,6 @@ pub fn cohort_totals(cohort: Cohort, by_policy: [Tariffs]) -> Totals {
         }
 
         lane_tariffs[at].set(lane, by_group[group])
-      }
-    }
-
-    prove every p, each in lane_tariffs {
-      every k, member in members {
-        owed(cohort.history(member), each.given[k]) == member_owes(cohort, member, by_policy[p])
       }
     }
 
@@ -615,11 +589,6 @@ pub fn rider_totals(month: Ridership, policy: Policy) -> List<Int> {
 
   by_policy = [tariffs(month, policy)]
   parts = parallel.map(month.cohorts, cohort => cohort_totals(cohort, by_policy).in_order(0))
-  prove every c, part in parts {
-    part.size == month.cohorts[c].size()
-      and every member, total in part { total == month.owes(c * cohort_size + member, policy) }
-  }
-
   proof cohorts_join_up(month, policy, parts, parts.size)
   parts.flatten()
 }

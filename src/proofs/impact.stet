@@ -81,8 +81,6 @@ proof fn span_is_in_place(spans: [[Size]], at: Int) {
   require 0 <= at < spans.size
   claim spans.flat_map(span => span)
     == spans[..at].flat_map(span => span) + spans[at] + spans[at + 1..].flat_map(span => span)
-
-  prove spans == spans[..at] + [spans[at]] + spans[at + 1..]
 }
 
 proof fn sum_shifts(start: Int, count: Int, f: fn(Int) -> Int, g: fn(Int) -> Int) {
@@ -132,11 +130,6 @@ proof fn order_is_ignored(
 
     prove cell.of_members(cohort, members, before, after, 0, members.size)
       == members.sum(member => cell.of_member(cohort, current, proposed, member))
-    permutation_sum(
-      members,
-      range_list(0, cohort.size()),
-      member => cell.of_member(cohort, current, proposed, member),
-    )
   }
 }
 

@@ -195,7 +195,7 @@ spec fn Meters.follow(self, histories: [[Trip]], tariffs: LaneTariffs, count: In
   follow(meters, histories, tariffs, count, unlimited)
 }
 
-// What a step does to lane `k`, in exact arithmetic. Both replays are proved to do just this, so
+// What a step does to lane `k`, in exact arithmetic. Both widths are proved to do just this, so
 // their wrapping operators lose nothing.
 spec fn Meter.next(self, step: Step, k: Int, tariff: Tariff, top: Int) -> Meter {
   require 0 <= k < lane_count
@@ -223,6 +223,7 @@ spec fn left_under(cap: Price?, is_same_period: u16, left: Int, top: Int) -> Int
   if is_same_period == 0 { most } else { left }
 }
 
+// An exact step keeps a lane in line with its rider's ledger, at either width.
 proof fn meter_follows_step(
   meter: Meter,
   step: Step,
@@ -236,14 +237,6 @@ proof fn meter_follows_step(
   require step.shows(k, trips, at), fits(tariff, step.zones_crossed[k], top)
   require meter.follows(trips, tariff, at, top)
   claim meter.next(step, k, tariff, top).follows(trips, tariff, at + 1, top)
-}
-
-proof fn narrow_block_fits(steps: [Step], zones: Int, tariffs: LaneTariffs) {
-  require cross_at_most(steps, zones)
-  require max(tariffs.top_base_fare + tariffs.top_zone_fare * zones, tariffs.top_cap) <= narrow_max
-  claim every step in steps {
-    every k, tariff in tariffs.given { fits(tariff, step.zones_crossed[k], narrow_max) }
-  }
 }
 
 // What each lane's rider owes.

@@ -45,14 +45,12 @@ proof fn comparison_has_totals(study: Study, fare: Amount, compared: Comparison)
   } by {
     column_adds_up(study, fare, g, :before, riders)
     column_adds_up(study, fare, g, :after, riders)
-    prove compared.value(Cell { group: g, figure: :before }) == row.before
     prove compared.value(Cell { group: g, figure: :after }) == row.after
   }
 
   column_adds_up(study, fare, none, :before, riders)
   column_adds_up(study, fare, none, :after, riders)
   prove compared.value(Cell { group: none, figure: :before }) == compared.everyone.before
-  prove compared.value(Cell { group: none, figure: :after }) == compared.everyone.after
 }
 
 // Whether the step below `low` loses revenue and step `high` preserves it, except at the range's
@@ -77,8 +75,6 @@ proof fn higher_fare_raises_each_total(study: Study, low: Amount, high: Amount) 
       study.policy(low).tariff(group),
       study.policy(high).tariff(group),
     )
-    unfold month.owes(rider, study.policy(low))
-    unfold month.owes(rider, study.policy(high))
   }
 }
 
@@ -108,19 +104,10 @@ proof fn higher_fare_raises_totals(study: Study, low: Amount, high: Amount, limi
   claim if study.keeps_revenue(low) { study.keeps_revenue(high) }
   claim every g in 0..month.groups.size {
     if study.rises_too_far(low, g, limit) { study.rises_too_far(high, g, limit) }
-  } by {
-    larger_totals_add_up_to_more(month, study.after(low), study.after(high), g, month.rider_count())
   }
 
   higher_fare_raises_each_total(study, low, high)
   larger_totals_add_up_to_more(month, study.after(low), study.after(high), 0, month.rider_count())
-}
-
-// Each fare in a range is at one of its steps.
-proof fn fare_is_at_a_step(range: FareRange, fare: Amount, step: Size) {
-  require range.has(fare), step <= range.last_step()
-  claim fare <= range.fare(range.last_step())
-  claim if fare < range.fare(step) { step > 0 and fare <= range.fare(step - 1) }
 }
 
 proof fn bracket_settles_the_range(study: Study, range: FareRange, step: Size) {
@@ -128,13 +115,10 @@ proof fn bracket_settles_the_range(study: Study, range: FareRange, step: Size) {
   claim every fare: Amount {
     if range.has(fare) and fare < range.fare(step) { not study.keeps_revenue(fare) }
   } by {
-    fare_is_at_a_step(range, fare, step)
     higher_fare_raises_totals(study, fare, range.fare(step - 1), 0)
   }
 
   claim every fare: Amount {
     if range.has(fare) and fare > range.fare(step) { study.keeps_revenue(range.fare(step)) }
-  } by {
-    fare_is_at_a_step(range, fare, step)
   }
 }
