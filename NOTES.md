@@ -19,10 +19,12 @@ SPEC.md leaves these open. Each has the answer that the program gives today.
 ## Rules that must always hold
 1. Every rider's total is, to the cent, what a plain replay of their trips gives.
 2. Nobody pays more in a day than their daily cap, or more in a week than their weekly cap.
-3. A transfer is free only within its window.
+3. A transfer is free only within its window, and a window gives at most `max_transfers`. Every trip
+   that qualifies as a transfer is free.
 4. Nobody pays more for a trip than its fare, and nobody is paid to ride.
 5. A recommended fare never raises any group's average cost beyond the agency's limit.
-6. A recommended fare brings in at least today's revenue.
+6. A recommended fare brings in at least today's revenue, and is the lowest in the range that does.
+   `search` refuses only if no fare in the range would do.
 7. No trip is dropped or guessed at: a file with a mistake is refused, and the message says where.
 
 ## Other rules

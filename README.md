@@ -77,22 +77,50 @@ Reading is most of a run, and the trips stay in memory at four bytes each. A fil
 every line is about ten times slower to read, and a pipe about four times.
 
 ## What's proved, and what's tested
-Proved for every input, of calls that return:
-- In the plain replay, nobody pays more than their daily or weekly cap, and both everyone's caps and
-  the group's own apply.
-- In the plain replay, no trip costs more than its fare or less than nothing. It costs less than its
-  fare only if it's a transfer inside a window, or if that day's or week's cap was reached.
-- A recommended fare is in the range. Going by the comparison that `search` shows with it, it brings
-  in at least the current revenue, and raises no group's average cost beyond the limit.
+The proofs start from the trips and policies as they've been read, and stop at the numbers that are
+handed to the reports. They cover every input, for calls that return.
 
-Only tested:
-- That the lanes give the plain replay's totals, and so keep to the caps and windows too. Both are
-  compared with a separate model on generated months, and with each other on four million trips.
-  `verify` compares them on yours.
-- That a comparison's figures add up the riders' totals, and that those of `search` are for the fare
-  that it names.
-- The fare and discount arithmetic, `max_transfers`, and that every trip that qualifies as a
-  transfer gets one.
-- That the search finds the lowest acceptable fare whenever there is one.
-- Reading the files, inventing trips, and the reports. The fast ways to read trips, invent them,
-  compare policies and list riders are each compared with a plain way on generated inputs.
+**Proved about fares:**
+- A group's base fare and zone fare are the policy's, less the group's discount, and rounded down to
+  a cent. Its caps are the lower of its own and everyone's, and it has none if neither is stated.
+- Nobody pays more than their daily or weekly cap.
+- No trip costs more than its fare or less than nothing. It costs less than its fare only if it's a
+  transfer, or if that day's or week's cap was reached.
+- A trip is a free transfer exactly when the latest window is still open and has a transfer left.
+  Nobody gets more than `max_transfers` in a row.
+- A higher base fare never lowers a rider's total.
+
+**Proved about totals:**
+- Each rider's total in `compare`, `search`, `riders` and `verify` is the plain replay's, to the
+  cent, so the rules above hold for it. That's so in 16-bit and 32-bit lanes, and with any number of
+  policies at once.
+- Each rider's trips reach the lanes in order of time.
+- In a comparison, each group's riders, revenue before and after, and counts of who pays more and
+  less take in each of its riders once, and nobody else. The row for all riders takes in everyone.
+
+**Proved about a search,** going by each rider's own total:
+- A recommended fare is one of the range's steps, brings in at least the current revenue, and raises
+  no group's average cost beyond the limit. Every lower fare in the range loses revenue.
+- It refuses only if no fare in the range would do. It gives the right reason, and names just the
+  groups that would pay too much.
+- The comparison that comes with its answer is for the fare that it names.
+
+The rules for each trip are claims on the plain replay, in src/fares.stet. Both replays are proved
+to charge what src/ledgers.stet says that a rider owes, and src/proofs/ has the lemmas.
+
+**Checked at run time,** where a failure stops the program:
+- Riders are kept in cohorts of 4,096, all full but the last, and each is in one of the month's
+  groups.
+- No rider has 2^32 trips or more, and no sum of totals overflows.
+
+**Only tested:**
+- Reading the files, including that each line's trip goes to its rider, that none is lost, and that
+  trips in the same minute keep their order. The fast reader is compared with a plain one.
+- A comparison's largest rises, and its choice of worked examples. These are compared with a plain
+  version too, as are inventing trips and writing the list of riders.
+- Passing on the command line's options, and printing: names, amounts, averages and percentages.
+- That a command finishes without a crash.
+- That the built program's vector instructions do what the source says. Its two replays are compared
+  on four million trips, and `verify` compares them on yours.
+
+Both replays and the search are also compared with a separate model, on generated months.
