@@ -199,6 +199,18 @@ test "a spreadsheet's byte-order mark and line endings are accepted" with scenar
   })
 }
 
+test "a group's name can't hide a space that isn't ASCII" with scenarios {
+  group = each("student\u{a0}", "\u{3000}student", "student\u{200b}", "\u{2060}student")
+  rule = "can't be empty, have a space at either end or have a control character"
+  with_tool(() => {
+    write_file("pasted", trips.replace("student", group))
+    expect run_command("riders pasted current") == refusal("pasted:8: a name {rule}")
+
+    write_file("pasted", current.replace("student", group))
+    expect run_command("riders trips pasted") == refusal("pasted: \"groups.*\": its name {rule}")
+  })
+}
+
 test "terms for a group with no riders get a warning" with scenarios {
   with_tool(() => {
     write_file("typo", current.replace("student", "studnet"))
