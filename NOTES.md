@@ -34,7 +34,7 @@ SPEC.md leaves these open. Each has the answer that the program gives today.
 - The trips file needs its header, with the columns in that order, and at least one trip. Blank lines
   are skipped.
 - A rider is in one group. Names are compared exactly, and can't be empty, have a space at either
-  end or have a control character.
+  end or have a control character. No-break and zero-width spaces count as spaces.
 - An unknown field in a policy or a pattern is refused. Terms for a group with no riders get a
   warning.
 - Averages are over the riders who made a trip, to the nearest cent. A percentage rise is shown
