@@ -80,6 +80,10 @@ test "a mistake is refused, with its line" {
   }
 }
 
+test "a byte-order mark where two files were joined doesn't make a second rider" {
+  expect problem_with("\u{feff}ann,adult,2027-02-01T09:00,1,2") == :bad_name
+}
+
 test "a file needs its header and a trip" {
   expect read_lines(["a,b,2027-03-01T08:00,1,2"]) fails BadLine { problem: :bad_header, .. }
   expect read_lines([header]) fails NoTrips {}
