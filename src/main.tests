@@ -161,6 +161,18 @@ test "riders lists every total" with scenarios {
   })
 }
 
+test "riders marks the names that a spreadsheet would change" with scenarios {
+  with_tool(() => {
+    write_file(
+      "cards",
+      "{rows.header}\n007,5-17,2027-03-05T08:00,1,1\n7,adult,2027-03-05T08:00,1,1",
+    )
+    write_file("flat", `{"name": "2027-04", "base_fare": 2.50}`)
+    expect run_command("riders cards flat").stdout.replace("\"", "")
+      == "rider,group,trips,'2027-04\n'007,'5-17,1,2.50\n7,adult,1,2.50\n"
+  })
+}
+
 test "verify compares the two replays" with scenarios {
   with_tool(() => {
     verdict = "Capped: every rider's total matches (0 ms in lanes, 0 ms plain)"
