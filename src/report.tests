@@ -1,6 +1,13 @@
 import sim
 import ./samples { any_month, any_policy, model_totals, riders_of, ridership_of }
 
+// What `riders` prints for a month of one cohort.
+fn rider_csv(month: Ridership, columns: List<Policy>) -> Text {
+  by_policy = columns.map(policy => lanes.tariffs(month, policy))
+  lines = rider_lines(month, 0, by_policy, proof_only(columns))
+  concat([rider_heading(columns), lines]).into_text() else panic("the CSV is text")
+}
+
 // The plain version, which gives every cell to the CSV library.
 fn plain_rider_csv(month: Ridership, columns: [Policy]) -> Text {
   totals = columns.map(policy => model_totals(month, policy))
@@ -33,7 +40,44 @@ test "riders are listed just as the CSV library would list them" (count: u8) {
   riders = riders_of(usual).map(rider => Rider { ..rider, name: any_name() })
   month = ridership_of(usual.month, ["adult", "student", any_name()], riders)
   columns = List.filled_by(2, _ => any_policy())
-  by_policy = columns.map(policy => lanes.tariffs(month, policy))
-  lines = rider_lines(month, 0, by_policy, proof_only(columns))
-  expect concat([rider_heading(columns), lines]) == plain_rider_csv(month, columns).bytes
+  expect rider_csv(month, columns) == plain_rider_csv(month, columns)
+}
+
+// Every word of up to three of these parts.
+fn number_like_names() -> List<Text> {
+  parts = ["", "0", "7", "e", "E", "-", ".", "x", "123456", "12345", "tRue", "False"]
+  var names = Set<Text>()
+  for first in parts[1..] {
+    for second in parts {
+      for third in parts { _ = names.add("{first}{second}{third}") }
+    }
+  }
+
+  names.keys()
+}
+
+// A spreadsheet shows a number as it was written only if it's whole, and has at most 11 digits.
+fn would_be_converted(cell: Str) -> Bool {
+  is_kept = cell.size <= 11 and cell.to_int() is some(number) and "{number}" == cell
+  is_range = cell.cut('-') is (low, some(high)) and [low, high].all(end => end.to_u64() is not none)
+  (cell.to_float() is not none and not is_kept)
+    or is_range
+    or cell.lower_ascii() is "true" | "false"
+}
+
+test "a name that's like a number is marked, whether it's a rider's, a group's or a policy's" {
+  usual = any_month(0)
+  for name in number_like_names() {
+    for place in 0..3 {
+      given: List<Text> = List.filled_by(3, at => if at == place { name } else { "a" })
+      month = ridership_of(usual.month, [given[1]], [Rider { name: given[0], group: 0, trips: [] }])
+      columns: List<Policy> = [Policy { name: given[2], base_fare: 1 }]
+      listed = rider_csv(month, columns)
+      expect listed == plain_rider_csv(month, columns)
+
+      [heading, row] = csv.rows(listed, ',') else panic("there's one rider")
+      cell = if place == 2 { heading[3] } else { row[place] }
+      expect csv.unescape_formula(cell) == name and not would_be_converted(cell)
+    }
+  }
 }
