@@ -46,4 +46,6 @@ SPEC.md leaves these open. Each has the answer that the program gives today.
 - `invent` names riders after their pattern, as in commuter-12, so patterns need different names. It
   leaves out a trip that's delayed past the month's end. The same patterns and seed give the same
   trips.
-- `riders` puts a ' before a name that a spreadsheet would run as a formula or read as another value.
+- `riders` puts a ' before a name that a spreadsheet would run as a formula, or change as it would
+  007, 1E5, 5-17, TRUE or a number of over 11 digits. A date or time with letters, such as may-12 or
+  5pm, gets none.

@@ -141,9 +141,14 @@ pub fn first_mismatch(month: Ridership, fast: [Int], plain: [Int]) -> Text? {
   none
 }
 
+// Writes CSV whose first cells are names, which get a ' if a spreadsheet would run or change them.
+fn sheet_writer(names: Size) -> csv.Writer {
+  csv.Writer.for_people(',', List.filled(names, csv.ColumnFormat.words), line_ending: :lf)
+}
+
 // The first line of the CSV that lists each rider's total under each policy.
 pub fn rider_heading(columns: [Policy]) -> Text {
-  var out = csv.Writer.for_people(',', line_ending: :lf)
+  var out = sheet_writer(3 + columns.size)
   for cell in ["rider", "group", "trips"] { out.write_cell(cell) }
   for policy in columns { out.write_cell(policy.name) }
   out.end_row()
@@ -151,15 +156,30 @@ pub fn rider_heading(columns: [Policy]) -> Text {
 }
 
 const letters_and_digits = ascii_set_where(c => c is 'a'..='z' | 'A'..='Z' | '0'..='9')
+const digits = ascii_set("0123456789")
+const number_parts = ascii_set("0123456789eE-")
 
-// Whether a cell is letters and digits, joined by single hyphens or underscores. The CSV library
-// writes such a cell as it is, unless it starts with ID, which Excel takes for another format.
-inline fn is_plain_word(cell: [u8]) -> Bool {
+// If this is true, the CSV library writes the name as it is.
+inline fn is_plain_name(name: [u8]) -> Bool {
+  if name.skip(0, number_parts) == name.size { return is_short_integer(name) }
+  is_joined_word(name)
+    and not name.starts_with("ID")  // Excel takes that for another format.
+    and not name.equals_no_case_ascii("true")
+    and not name.equals_no_case_ascii("false")
+}
+
+// Whether a cell is a whole number that a spreadsheet shows as it's written.
+inline fn is_short_integer(cell: [u8]) -> Bool {
+  cell.size <= 11 and cell.skip(0, digits) == cell.size and not cell.starts_with("0")
+}
+
+// Whether a cell is letters and digits, joined by single hyphens or underscores.
+inline fn is_joined_word(cell: [u8]) -> Bool {
   var at: Size = 0
   loop {
     end = cell.skip(at, letters_and_digits)
     if end == at { return false }
-    if end == cell.size { return not cell.starts_with("ID") }
+    if end == cell.size { return true }
     if cell[end] is not '-' | '_' { return false }
     at = end + 1
   }
@@ -177,12 +197,12 @@ pub simd fn rider_lines(
   cohort = month.cohorts[cohort_number]
   columns = lanes.cohort_columns(month, cohort_number, by_policy, all)
 
-  var out = List<u8>(), careful = csv.Writer.for_people(',', line_ending: :lf)
+  var out = List<u8>(), careful = sheet_writer(2)
   for member in 0..cohort.size() {
     rider = cohort_number * cohort_size + member
     (name, group) = month.labels.cells(rider)
     trips = cohort.packed_trips(member).size
-    if is_plain_word(name) and is_plain_word(group) {
+    if is_plain_name(name) and is_plain_name(group) {
       out.extend(month.labels.text(rider))
       out.extend_number(trips, 10)
       for column in columns {

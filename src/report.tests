@@ -11,11 +11,12 @@ fn rider_csv(month: Ridership, columns: List<Policy>) -> Text {
 // The plain version, which gives every cell to the CSV library.
 fn plain_rider_csv(month: Ridership, columns: [Policy]) -> Text {
   totals = columns.map(policy => model_totals(month, policy))
-  var out = csv.Writer.for_people(',', line_ending: :lf)
-  for cell in ["rider", "group", "trips"] { out.write_cell(cell) }
-  for policy in columns { out.write_cell(policy.name) }
-  out.end_row()
+  all_words = List.filled(3 + columns.size, csv.ColumnFormat.words)
+  var heading = csv.Writer.for_people(',', all_words, line_ending: :lf)
+  for cell in ["rider", "group", "trips"] { heading.write_cell(cell) }
+  for policy in columns { heading.write_cell(policy.name) }
 
+  var out = csv.Writer.for_people(',', [:words, :words], line_ending: :lf)
   for at, rider in riders_of(month) {
     out.write_cell(rider.name)
     out.write_cell(month.groups[rider.group])
@@ -24,7 +25,7 @@ fn plain_rider_csv(month: Ridership, columns: [Policy]) -> Text {
     out.end_row()
   }
 
-  out.take_text()
+  heading.take_text() + out.take_text()
 }
 
 fn any_name() -> Text {
