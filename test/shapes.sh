@@ -14,6 +14,35 @@ numbered() {
 }
 
 header=rider,group,time,from_zone,to_zone
+echo '{"name": "Low", "base_fare": 1}' > low.json
+echo '{"name": "High", "base_fare": 2}' > high.json
+
+# Runs every command that replays these trips. They have a rider r100000, and cost twice as much
+# under the second policy as under the first, whose base fare is in effect 1.00.
+try_commands() {
+  promptly riders "$@"
+  promptly verify "$@"
+  promptly explain "$1" r100000 "$2" "$3"
+  promptly compare "$@" --examples 400000
+  grep -q '^All riders .* 400,000.00  *800,000.00 ' out
+  promptly search "$@" --from 0 --to 100000 --step 0.01 --max-rise-percent 0
+  grep -q '^Recommended base fare: 1.00$' out
+}
+
+# One rider makes every trip, and they're out of order.
+{ echo $header; numbered '&' | sed 's/.*\(.\)/r100000,a,2027-03-1\1T08:00,1,1/'; } > trips.csv
+try_commands trips.csv low.json high.json
+
+# Each rider has a pattern of their own, with four trips.
+trip='{"at": "08:00", "from_zone": 1, "to_zone": 1}'
+pattern='"group": "a", "riders": 1, "outings": [{"days": ["sun"], "trips": ['$trip']}]'
+{
+  echo '{"month": "2027-03", "patterns": ['
+  numbered "{\"name\": \"p&\", $pattern}," | sed '$s/,$/]}/'
+} > patterns.json
+
+promptly invent patterns.json
+test "$(wc -l < out)" -eq 1600001
 
 # Each rider is in a group of their own, which has its own terms.
 { echo $header; numbered 'r&,g&,2027-03-01T08:00,1,1'; } > groups.csv
@@ -23,6 +52,7 @@ header=rider,group,time,from_zone,to_zone
   echo '"absent": {}}}'
 } > terms.json
 
+try_commands groups.csv terms.json high.json
 promptly riders groups.csv terms.json
 test "$(grep -c ',1,1\.00$' out)" = 400000
 test "$(cat err)" = 'farecap: warning: Terms has terms for "absent", but no rider is in that group'
