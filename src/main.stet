@@ -6,6 +6,7 @@ import json
 import system
 import ./impact
 import ./lanes
+import ./names { Name }
 import ./patterns
 import ./policies { Amount, Policy }
 import ./reader
@@ -81,9 +82,9 @@ fn read_json<T: Owned>(file: cli.File, parse: fn([u8]) -> T fails json.Error) ->
 fn read_policy(file: cli.File) -> Policy { read_json(file, policies.parse) }
 
 // A misspelled group would lose its discount unnoticed, but a sample may also just lack a group.
-fn warn_of_absent_groups(policy: Policy, month: Ridership) {
+fn warn_of_absent_groups(policy: Policy, present: Set<Name>) {
   for group, _ in policy.groups {
-    if not month.groups.has(group) {
+    if not present.has(group) {
       io.print_error(
         "farecap: warning: {policy.name} has terms for \"{group}\", but no rider is in that group"
       )
@@ -95,7 +96,8 @@ fn warn_of_absent_groups(policy: Policy, month: Ridership) {
 fn read_inputs(trips: cli.File, policy_files: [cli.File]) -> (Ridership, List<Policy>) {
   all = policy_files.map(file => read_policy(file))
   month = read_trips(trips)
-  for policy in all { warn_of_absent_groups(policy, month) }
+  present = Set.of(month.groups)
+  for policy in all { warn_of_absent_groups(policy, present) }
   (month, all)
 }
 
