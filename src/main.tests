@@ -1,4 +1,6 @@
 // These tests run the real main on a simulated machine. Their amounts were worked out by hand.
+import sim
+import tasks
 import server/scenarios { CommandResult, run_command, start_command, write_file }
 import ./samples
 
@@ -230,6 +232,29 @@ test "terms for a group with no riders get a warning" with scenarios {
     expect result.exit_code == 0
     expect result.stderr
       == "farecap: warning: Today has terms for \"studnet\", but no rider is in that group\n"
+  })
+}
+
+// Runs `riders`, while another program writes over the trips just before one of its file
+// operations.
+fn list_during_write(operation: Int, old_trips: Str, new_trips: Str) -> CommandResult {
+  write_file("live", old_trips)
+  _ = tasks.sleep(1s)
+  (listed, _) = sim.pause_at_file_operation(
+    operation,
+    1m,
+    () => run_command("riders live current"),
+    _ => write_file("live", new_trips),
+  )
+
+  listed
+}
+
+test "trips that are written over during a read aren't mixed with the new ones" with scenarios {
+  operation = each(1..=20)
+  with_tool(() => {
+    listed = list_during_write(operation, trips, trips.replace("ann", "eve")).stdout
+    expect not (listed.contains("ann") and listed.contains("eve"))
   })
 }
 
