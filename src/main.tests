@@ -235,26 +235,54 @@ test "terms for a group with no riders get a warning" with scenarios {
   })
 }
 
-// Runs `riders`, while another program writes over the trips just before one of its file
-// operations.
-fn list_during_write(operation: Int, old_trips: Str, new_trips: Str) -> CommandResult {
-  write_file("live", old_trips)
+// Runs a command that reads the file live, which is written over just before one of the command's
+// file operations.
+fn run_during_write(command: Str, operation: Int, before: Str, after: Str) -> CommandResult {
+  write_file("live", before)
   _ = tasks.sleep(1s)
-  (listed, _) = sim.pause_at_file_operation(
+  (ran, write) = sim.pause_at_file_operation(
     operation,
     1m,
-    () => run_command("riders live current"),
-    _ => write_file("live", new_trips),
+    () => run_command(command),
+    _ => write_file("live", after),
   )
 
-  listed
+  if operation == past_every_operation { expect write is none }
+  ran
 }
 
+const past_every_operation = 20
+
 test "trips that are written over during a read aren't mixed with the new ones" with scenarios {
-  operation = each(1..=20)
+  operation = each(1..=past_every_operation)
   with_tool(() => {
-    listed = list_during_write(operation, trips, trips.replace("ann", "eve")).stdout
-    expect not (listed.contains("ann") and listed.contains("eve"))
+    listed = run_during_write("riders live current", operation, trips, trips.replace("ann", "eve"))
+    expect not (listed.stdout.contains("ann") and listed.stdout.contains("eve"))
+  })
+}
+
+test "a file that changes gives its old answer or its new one, or is refused for that"
+    with scenarios {
+  (command, before, after) = each(
+    ("riders live current", Text(trips), trips.replace("adult", "child")),
+    ("riders live current", Text(trips), trips.replace("ann", "annabel")),
+    ("riders live current", Text(trips), trips.replace("ann", "a")),
+    ("riders live current", Text(trips), "{trips}0\ndi,adult,2027-03-02T09:00,1,1"),
+    ("riders live current", Text(trips), Text("")),
+    ("riders trips live", Text(current), Text(proposed)),
+    ("riders trips live", Text(proposed), Text(current)),
+  )
+
+  operation = each(1..=past_every_operation)
+  with_tool(() => {
+    var answers: List<CommandResult> = [refusal("live: it has changed since it was read")]
+    for text in [before, after] {
+      write_file("live", text)
+      answers.push(run_command(command))
+    }
+
+    ran = run_during_write(command, operation, before, after)
+    expect answers.has(ran)
   })
 }
 
