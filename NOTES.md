@@ -33,6 +33,8 @@ SPEC.md leaves these open. Each has the answer that the program gives today.
 - Times are local, to the minute, with a T or a space after the date. Clock changes are ignored.
 - The trips file needs its header, with the columns in that order, and at least one trip. Blank lines
   are skipped.
+- A trips file whose size or time of modification changes while it's being read is refused. A policy
+  or a file of patterns is read again.
 - A rider is in one group. Names are compared exactly, and can't be empty, have a space at either
   end or have a control character. No-break and zero-width spaces count as spaces.
 - An unknown field in a policy or a pattern is refused. Terms for a group with no riders get a

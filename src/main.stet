@@ -75,7 +75,7 @@ fn read_trips(file: cli.File) -> Ridership {
 }
 
 fn read_json<T: Owned>(file: cli.File, parse: fn([u8]) -> T fails json.Error) -> T {
-  source = io.reader(file.path()).read_all() catch e { fail BadInput { message: e.unquoted() } }
+  source = io.open(file.path()).read_all() catch e { fail BadInput { message: e.unquoted() } }
   parse(source) catch e { fail BadInput { message: "{file}: {e}" } }
 }
 

@@ -22,7 +22,7 @@ type Piece =
   | held(lines: List<u8>)           // whole lines from a pipe
 
 // `size` is the file's when it was opened, and none for a pipe.
-type Source { file: io.File, size: Size?, calendar: Calendar }
+type Source { file: read io.File, size: Size?, calendar: Calendar }
 
 // A piece is read with this much more, which nearly always has the end of its last line.
 const overlap = 256
@@ -36,7 +36,7 @@ fn Source.read_lines(self, start: Size, end: Size, edit buffer: List<u8>) -> (Si
     count = min(end + extra, size) - (start - 1)
     buffer.grow_to(count, 0)
     edit bytes = buffer[..count]
-    if @file.read_at(start - 1, edit bytes) < count { fail @file.error(:busy) }
+    if @file.read_at(start - 1, edit bytes) < count { fail @file.error(:changed) }
     first = bytes[..end - start].find('\n') else return (0, 0)
     if bytes[end - start..].find('\n') is some(last) { return (first + 1, end - start + last + 1) }
     if end + extra >= size { return (first + 1, count) }
@@ -152,8 +152,27 @@ fn next_lines(edit input: io.Reader, size: Size) -> List<u8> {
   }
 }
 
+// Pieces are read at different times. If the file changes meanwhile, they could make up a month or
+// a mistake that it never had, so it's refused.
 pub fn read(path: Path, salt: Salt, sizes: Sizes = Sizes {}) -> Ridership {
   file = io.open(path)
+  opened = file.stat()
+  month = read_pieces(file, salt, sizes) catch e {
+    check_unchanged(file, opened)
+    fail e
+  }
+
+  check_unchanged(file, opened)
+  month
+}
+
+fn check_unchanged(file: io.File, opened: io.Stat) {
+  if opened.kind is not :file { return }
+  now = file.stat()
+  if now.size != opened.size or now.modified != opened.modified { fail file.error(:changed) }
+}
+
+fn read_pieces(file: io.File, salt: Salt, sizes: Sizes) -> Ridership {
   var input = file.reader(), month = Reader(salt)
 
   // The first trip fixes the month, which a scan needs to know.

@@ -23,6 +23,9 @@ echo '{"name": "Today", "base_fare": 2, "zone_fare": 0.25}' > today.json
 expect_exit 0 "$PROGRAM" explain trips.csv ann today.json
 expect_text out 'Fri 2027-03-05  08:00  1 to 2   2.25'
 
+# A policy may come through a pipe too.
+cat today.json | "$PROGRAM" explain trips.csv ann /dev/stdin | cmp - out
+
 expect_exit 2 "$PROGRAM" explain missing.csv ann today.json
 expect_text err 'no such file or folder'
 
