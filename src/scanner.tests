@@ -1,3 +1,4 @@
+import time
 import ./plain_reader { any_file, outcome, read_plainly }
 import ./reader { Reader }
 import ./ridership { Ridership }
@@ -38,6 +39,25 @@ test "no change to one byte of a usual line gets past a scan" {
     for byte in concat(["\n\r\" ,-/0123469:;TUt", [u8(0), 0x80, 0xac, 0xb0, 0xff]]) {
       text[at] = byte
       expect scanned(text, 2) == plainly(text)
+    }
+  }
+}
+
+// These two years have months of every length, which start on every day of the week.
+test "a scanned trip keeps its date and its week, and a day that the month lacks is refused" {
+  month = time.YearMonth { year: each(2027, 2028), month: each(1..=12) }
+  start = "{rows.header}\nal,a,{month}-01T00:00,1,1\n"
+  for day in 0..=32 {
+    written = "{month}-{day.zero_pad(2)}"
+
+    // A piece's last line is read the plain way, so another follows this one.
+    found = scanned("{start}bo,a,{written}T23:59,1,1\nal,a,{month}-01T00:00,1,1\n", 2)
+    if time.Date.parse(written) is some(date) {
+      ridden = found else panic("{date} was refused")
+      trip = ridden.rider(1).trips[0]
+      expect ridden.date(trip.day()) == date and ridden.date(trip.week() * 7) == date.monday()
+    } else {
+      expect found is none
     }
   }
 }
