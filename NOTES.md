@@ -39,9 +39,9 @@ SPEC.md leaves these open. Each has the answer that the program gives today.
   end or have a control character. No-break and zero-width spaces count as spaces.
 - An unknown field in a policy or a pattern is refused. Terms for a group with no riders get a
   warning.
-- Averages are over the riders who made a trip, to the nearest cent. A percentage rise is shown
-  rounded up, and a fall rounded toward zero. The limit is checked without rounding, and a rise of
-  exactly the limit is allowed.
+- Averages are over the riders who made a trip, to the nearest cent, with a half rounded up. A
+  percentage rise is shown rounded up, and a fall rounded toward zero. The limit is checked without
+  rounding, and a rise of exactly the limit is allowed.
 - If `search` can't recommend a fare, it shows the comparison at the lowest fare that preserves
   revenue, or at the range's last if none does.
 - If riders tie for a worked example, the one who comes first in the file is chosen.

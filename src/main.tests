@@ -102,6 +102,16 @@ test "compare takes several proposals, and gives no example if nothing changes" 
   })
 }
 
+test "each of several proposals gets what it would get alone" with scenarios {
+  with_tool(() => {
+    write_file("flat", `{"name": "Flat", "base_fare": 3}`)
+    first = run_command("compare trips current flat").stdout
+    second = run_command("compare trips current proposed").stdout
+    expect run_command("compare trips current flat proposed").stdout
+      == first + second.trim_prefix("2027-03: 8 trips by 3 riders\n")
+  })
+}
+
 // Ann's first week is capped at 7.00, so at a base fare F the revenue is 7.50 + 2.5 F.
 const recommended = `
   2027-03: 8 trips by 3 riders
@@ -141,6 +151,13 @@ test "search recommends a fare, or says why it can't" with scenarios {
   })
 }
 
+test "search names every group that would pay too much" with scenarios {
+  with_tool(() => {
+    over = run_command("search trips current current --from 3 --to 3 --max-rise-percent 49")
+    expect over.exit_code == 1 and over.stdout.contains("49.00% for: adult, student\n")
+  })
+}
+
 test "search refuses a range or a limit that makes no sense" with scenarios {
   with_tool(() => {
     for options in [
@@ -172,6 +189,20 @@ test "riders marks the names that a spreadsheet would change" with scenarios {
     write_file("flat", `{"name": "2027-04", "base_fare": 2.50}`)
     expect run_command("riders cards flat").stdout.replace("\"", "")
       == "rider,group,trips,'2027-04\n'007,'5-17,1,2.50\n7,adult,1,2.50\n"
+  })
+}
+
+const plan = `
+  {"month": "2027-03", "patterns": [{"name": "a", "group": "adult", "riders": 1, "outings": [
+    {"days": ["mon"], "spread_minutes": 600, "trips": [{"at": "08:00", "from_zone": 1, "to_zone": 2}]}
+  ]}]}
+  `
+
+test "invent gives other trips for each seed" with scenarios {
+  with_tool(() => {
+    write_file("plan", plan)
+    months = [-1, 0, 1, 2, 3].map(seed => run_command("invent plan --seed {seed}").stdout)
+    expect Set.of(months).size == 5 and run_command("invent plan").stdout == months[2]
   })
 }
 

@@ -29,6 +29,9 @@ cat today.json | "$PROGRAM" explain trips.csv ann /dev/stdin | cmp - out
 expect_exit 2 "$PROGRAM" explain missing.csv ann today.json
 expect_text err 'no such file or folder'
 
+expect_exit 3 sh -c '"$PROGRAM" riders trips.csv today.json > /dev/full'
+expect_text err 'the output is incomplete'
+
 expect_exit 0 "$PROGRAM" --help
 expect_text out usage
 
