@@ -68,6 +68,8 @@ pub fn parse_name(bytes: [u8]) -> Name {
 
 // Returns the line that starts at `at`, without its LF or CR LF, and where the next one starts.
 pub fn line_at(text: [u8], at: Size) -> ([u8], Size) {
+  require at <= text.size
+
   (line, some(_)) = text[at..].cut('\n') else return (text[at..], text.size)
   (line.strip_suffix("\r") else line, at + line.size + 1)
 }
