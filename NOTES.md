@@ -10,11 +10,20 @@ SPEC.md leaves these open. Each has the answer that the program gives today.
 - **Does a discount lower the caps too?** No. A policy can give a group caps of its own, and then the
   lower of the group's cap and everyone's applies.
 - **What about the weeks that the month cuts in two?** Each gets the whole weekly cap, since the
-  trips outside the month aren't known. That overstates revenue under a weekly cap a little.
+  trips outside the month aren't known. That overstates revenue under a weekly cap, by enough to
+  change a search's answer. If the example is moved to April 2027, a base fare of 2.25 gains 1.1%,
+  but it loses 0.8% once the last days of March count toward the first week's cap. A month that
+  starts on a Monday isn't affected. The alternative is to read the days back to that Monday too.
 - **Is the agency's limit an amount or a share?** A percentage of the group's average cost today. So
   a group that rides free today can't be charged anything.
 - **Which fare is recommended if several would do?** The lowest that brings in at least today's
   revenue. Riders make the same trips at any price.
+- **Can an outing run past midnight?** Only by a delay. Its trips are all on the same date, so a
+  ride out at 23:00 and back at 00:30 comes back 22.5 hours before it leaves. The alternative is to
+  move a trip that's earlier than the one before it to the next day.
+- **Are names that look alike the same?** No. If some riders are in `student` and others in
+  `Student`, or in a name with a hidden character inside it, the others get no discount and there's
+  no warning. The alternative is to refuse or warn of such a pair.
 
 ## Rules that must always hold
 1. Every rider's total is, to the cent, what a plain replay of their trips gives.

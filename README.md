@@ -37,7 +37,7 @@ The search begins its answer like this:
 | `verify TRIPS POLICY...` | Whether every total matches a plain replay, and how long each replay took. |
 
 It exits with 1 if `search` can't recommend a fare or `verify` finds a difference, with 2 for a
-mistake in the input, and with 3 if output was lost.
+mistake in the input, with 3 if output was lost, and with 141 if its pipe was closed.
 
 ## Inputs
 **Trips** are CSV, in any order, and all in one calendar month. Zones are numbered from 0 to 255, as
@@ -116,6 +116,7 @@ to charge what src/ledgers.stet says that a rider owes, and src/proofs/ has the 
 **Only tested:**
 - Reading the files, including that each line's trip goes to its rider, that none is lost, and that
   trips in the same minute keep their order. The fast reader is compared with a plain one.
+- Turning a date into its day and its week from Monday, which the proofs about caps take as given.
 - A comparison's largest rises, and its choice of worked examples. These are compared with a plain
   version too, as are inventing trips and writing the list of riders.
 - Passing on the command line's options, and printing: names, amounts, averages and percentages.
