@@ -244,6 +244,15 @@ test "a spreadsheet's byte-order mark and line endings are accepted" with scenar
   })
 }
 
+test "a byte-order mark that starts a line with quotes is refused" with scenarios {
+  with_tool(() => {
+    joined = "\u{feff}ann,\"adult\",2027-03-02T08:00,1,1"
+    write_file("t.csv", "{rows.header}\nann,adult,2027-03-01T08:00,1,1\n{joined}\n")
+    expect run_command("riders t.csv current")
+      == refusal("t.csv:3: {rows.Problem.bad_name.message}")
+  })
+}
+
 test "a group's name can't hide a space that isn't ASCII" with scenarios {
   group = each("student\u{a0}", "\u{3000}student", "student\u{200b}", "\u{2060}student")
   rule = "can't be empty, have a space at either end or have a control character"
