@@ -21,6 +21,37 @@ test "wherever a file is cut, it gives the plain reader's month or mistake" (rou
   expect read_text(text, sizes) == outcome(() => read_plainly(text))
 }
 
+// Each bit of `quoted` puts one of the cells in quotes.
+fn quoting(line: Str, quoted: Int) -> Text {
+  cells = line.split(',').list()
+  List
+    .filled_by(cells.size, at => if (quoted >> at) & 1 == 1 {
+      "\"{cells[at]}\""
+    } else {
+      Text(cells[at])
+    })
+    .join(",")
+}
+
+test "only a file's first line may start with a byte-order mark, whatever is in quotes" {
+  trip = "al,a,2027-02-01T08:00,1,2"
+  for quoted in 0..32 {
+    lines = ["", rows.header, trip, trip, trip].map(line => quoting(line, quoted * Int(line != "")))
+    for first in 0..2 {
+      for marked in first..lines.size {
+        var changed = copy lines
+        changed[marked].insert(0, "\u{feff}")
+        found = read_text(changed[first..].join("\n"), Sizes {})
+        if marked == first {
+          expect found is :read(month) and month.trip_count() == 3
+        } else {
+          expect found is :bad_line(bad) and bad.line_number == marked - first + 1
+        }
+      }
+    }
+  }
+}
+
 test "a line may be much longer than a piece, and the last needs no line feed" {
   line = "{"n".repeat(2000)},a,2027-02-01T08:00,1,2"
   text = "{rows.header}\n{line}\n{line}\nal,a,2027-02-01T08:00,1,2\n{line}"
