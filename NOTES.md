@@ -41,7 +41,7 @@ SPEC.md leaves these open. Each has the answer that the program gives today.
 - A rider's trips in the same minute are charged in the file's order. Repeated lines are all trips.
 - Times are local, to the minute, with a T or a space after the date. Clock changes are ignored.
 - The trips file needs its header, with the columns in that order, and at least one trip. Blank lines
-  are skipped.
+  are skipped. Only the first line may start with a byte-order mark.
 - A trips file whose size or time of modification changes while it's being read is refused. A policy
   or a file of patterns is read again.
 - A rider is in one group. Names are compared exactly, and can't be empty, have a space at either

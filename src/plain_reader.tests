@@ -51,7 +51,7 @@ pub fn read_plainly(text: [u8]) -> Ridership {
       if has_header {
         rows.with_cells(line, cells => plain.add(cells))
       } else {
-        rows.check_header(line)
+        rows.check_header(line, at + 1)
       }
     } catch problem {
       fail BadLine { line_number: at + 1, problem }

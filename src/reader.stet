@@ -33,7 +33,7 @@ pub fn Reader.add_line(edit self, line: [u8]) {
   if line.is_empty() { return }
   {
     if @has_header { return rows.with_cells(line, cells => @add_cells(cells)) }
-    rows.check_header(line)
+    rows.check_header(line, @line_number)
     @has_header = true
   } catch problem {
     fail BadLine { line_number: @line_number, problem }

@@ -74,6 +74,10 @@ pub fn line_at(text: [u8], at: Size) -> ([u8], Size) {
   (line.strip_suffix("\r") else line, at + line.size + 1)
 }
 
+// The CSV library drops this from the start of any line that it's given, but only a file's first
+// line may have it.
+const byte_order_mark = "\u{feff}"
+
 // No valid cell has a line break in it, so each line is a whole row.
 fn csv_cells(line: [u8]) -> List<Text> {
   text = line.utf8() else fail Problem.not_utf8
@@ -82,7 +86,8 @@ fn csv_cells(line: [u8]) -> List<Text> {
   rows.remove(0)
 }
 
-pub fn check_header(line: [u8]) {
+pub fn check_header(line: [u8], line_number: Int) {
+  if line_number > 1 and line.starts_with(byte_order_mark) { fail Problem.bad_header }
   cells = csv_cells(line)
   if cells.size != 5 or cells.join(",") != header { fail Problem.bad_header }
 }
@@ -91,6 +96,7 @@ pub data Cells { rider: [u8], group: [u8], when: [u8], from: [u8], to: [u8] }
 
 pub fn with_cells(line: [u8], use: fn(Cells) fails Problem) {
   if line.has('"') {
+    if line.starts_with(byte_order_mark) { fail Problem.bad_name }
     [rider, group, when, from, to] = csv_cells(line) else fail Problem.bad_cell_count
     return use(Cells { rider, group, when, from, to })
   }
