@@ -34,6 +34,7 @@ expect_text err 'the output is incomplete'
 
 expect_exit 0 "$PROGRAM" --help
 expect_text out usage
+expect_exit 3 sh -c '"$PROGRAM" --help > /dev/full'
 
 # A pipe's line may be longer than a piece, and its last needs no line feed.
 name=$(head -c 300000 /dev/zero | tr '\0' n)
