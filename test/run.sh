@@ -29,12 +29,26 @@ cat today.json | "$PROGRAM" explain trips.csv ann /dev/stdin | cmp - out
 expect_exit 2 "$PROGRAM" explain missing.csv ann today.json
 expect_text err 'no such file or folder'
 
-expect_exit 3 sh -c '"$PROGRAM" riders trips.csv today.json > /dev/full'
-expect_text err 'the output is incomplete'
-
 expect_exit 0 "$PROGRAM" --help
 expect_text out usage
-expect_exit 3 sh -c '"$PROGRAM" --help > /dev/full'
+
+# Whatever prints anything says so if that's lost. The commands are those that the help lists.
+echo '{"month": "2027-03", "patterns": []}' > patterns.json
+for command in $(sed -n 's/^  \([a-z][a-z]*\) .*/\1/p' out); do
+  case $command in
+    invent) operands=patterns.json ;;
+    search) operands='trips.csv today.json today.json --from 1 --to 3 --max-rise-percent 5' ;;
+    explain) operands='trips.csv ann today.json' ;;
+    *) operands='trips.csv today.json today.json' ;;
+  esac
+
+  for words in "$command $operands" "$command --help" "help $command" -h --help help; do
+    expect_exit 0 "$PROGRAM" $words
+    test -s out
+    expect_exit 3 sh -c "\"\$PROGRAM\" $words > /dev/full"
+    expect_text err 'the output is incomplete'
+  done
+done
 
 # A pipe's line may be longer than a piece, and its last needs no line feed.
 name=$(head -c 300000 /dev/zero | tr '\0' n)
