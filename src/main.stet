@@ -193,7 +193,14 @@ fn verify(trips: cli.File, policy_files: [cli.File]) -> u8 {
   0
 }
 
-fn run(command: Command) -> u8 {
+fn run() -> u8 {
+  // The library would exit with 101 if it couldn't print the help.
+  command = cli.read<Command>("farecap", prints_help: false) catch e {
+    if e.reason is not :help { return cli.report(e) }
+    for line in e.help { io.write_stdout("{line}\n") }
+    return 0
+  }
+
   match command {
     :invent(file, options) => invent(file, options)
     :compare(trips, current, proposed, options) => compare(trips, [current] + proposed, options)
@@ -205,8 +212,7 @@ fn run(command: Command) -> u8 {
 }
 
 fn main() -> u8 {
-  command = cli.read<Command>("farecap") catch e { return cli.report(e) }
-  run(command) catch e {
+  run() catch e {
     match e {
       BadInput(bad) => io.report(2, "farecap: {system.unquoted_line(bad.message)}")
       io.Error(lost) => if lost.reason is :closed {
