@@ -104,6 +104,16 @@ test "a trip that's delayed past the month's end is left out" {
   expect read_back(invented(late)).trip_count() == 7
 }
 
+test "a ride home after midnight is on the next day" {
+  night = `
+    {"name": "n", "group": "adult", "riders": 1, "outings": [{"days": ["wed"], "trips": [
+      {"at": "23:00", "from_zone": 1, "to_zone": 2}, {"at": "00:30", "from_zone": 2, "to_zone": 1}
+    ]}]}
+    `
+  expect invented(night).lines()[1..3]
+    == ["n-1,adult,2027-02-03T23:00,1,2", "n-1,adult,2027-02-04T00:30,2,1"]
+}
+
 test "a mistake in a pattern is refused" {
   patterns = each(
     "{weekly}, {weekly}",
