@@ -156,3 +156,26 @@ test "batches of any size give the plain version's CSV" (seed: Int, batch_trips:
   plan = Plan { month, patterns }
   expect batched_csv(plan, seed, batch_trips) == plain_csv(plan, seed)
 }
+
+test "an outing's trips are made as listed, each within a day of the last" (seed: Int) {
+  legs = List.filled_by(1 + Sim.below(6), n => Leg {
+    at: ridership.clock_time(sim.one_of([0, 30, 1380, 1439, Sim.below(1440)])),
+    from_zone: u8(n),
+    to_zone: 0,
+  })
+
+  outing = Outing { days: [:mon], spread_minutes: sim.one_of([0, 600]), trips: legs }
+  pattern = Pattern { name: "a", group: "adult", riders: 1, outings: [copy outing] }
+  plan = Plan { month: time.YearMonth { year: 2027, month: 2 }, patterns: [pattern] }
+  trips = read_back("{rows.header}\n{batched_csv(plan, seed, 100)}").rider(0).trips
+  expect trips.size == 4 * legs.size
+  first = minute_of_day(legs[0].at) else panic("a ClockTime is valid")
+  for week, made in trips.chunks(legs.size).list() {
+    delay = Int(made[0].minute) - week * 7 * minutes_per_day - first
+    expect 0 <= delay <= outing.spread_minutes
+    for n, trip in made {
+      expect trip.from_zone == n and ridership.clock_time(trip.minute - delay) == legs[n].at
+      expect n == 0 or trip.minute - made[n - 1].minute < minutes_per_day
+    }
+  }
+}
