@@ -18,9 +18,6 @@ SPEC.md leaves these open. Each has the answer that the program gives today.
   a group that rides free today can't be charged anything.
 - **Which fare is recommended if several would do?** The lowest that brings in at least today's
   revenue. Riders make the same trips at any price.
-- **Can an outing run past midnight?** Only by a delay. Its trips are all on the same date, so a
-  ride out at 23:00 and back at 00:30 comes back 22.5 hours before it leaves. The alternative is to
-  move a trip that's earlier than the one before it to the next day.
 - **Are names that look alike the same?** No. If some riders are in `student` and others in
   `Student`, or in a name with a hidden character inside it, the others get no discount and there's
   no warning. The alternative is to refuse or warn of such a pair.
@@ -55,8 +52,7 @@ SPEC.md leaves these open. Each has the answer that the program gives today.
   revenue, or at the range's last if none does.
 - If riders tie for a worked example, the one who comes first in the file is chosen.
 - `invent` names riders after their pattern, as in commuter-12, so patterns need different names. It
-  leaves out a trip that's delayed past the month's end. The same patterns and seed give the same
-  trips.
+  leaves out a trip that's past the month's end. The same patterns and seed give the same trips.
 - `riders` puts a ' before a name that a spreadsheet would run as a formula, or change as it would
   007, 1E5, 5-17, TRUE or a number of over 11 digits. A date or time with letters, such as may-12 or
   5pm, gets none.

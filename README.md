@@ -59,7 +59,8 @@ rings or along a line, so a trip from 1 to 3 crosses two boundaries.
 
 **Patterns** are JSON, like [examples/patterns.json](examples/patterns.json). Each has some riders
 of one group, and their outings. On each of an outing's `days`, a rider makes all of its `trips`
-with a chance of `chance_percent`, and is late for them all by up to `spread_minutes`.
+with a chance of `chance_percent`, and is late for them all by up to `spread_minutes`. A trip whose
+`at` is earlier than the one before it moves on a day, and takes the later trips with it.
 
 ## Speed
 Files are read on every core, and 32 riders are replayed at once, one in each vector lane. The lanes

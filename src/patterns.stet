@@ -58,17 +58,30 @@ inline fn Occasion.draw_delay(self, edit rng: random.Rng) -> Size? {
   if rng.below(100) >= @chance_percent { none } else { rng.between(0, @spread_minutes) }
 }
 
+// Returns each trip's minutes since the start of the outing's first day. One that's earlier than
+// the trip before it is on the next day.
+fn Outing.minutes(self) -> List<Size> {
+  var minutes = List<Size>(), midnight: Size = 0
+  for leg in @trips {
+    at = minute_of_day(leg.at) else panic("a ClockTime is valid")
+    if minutes.last() is some(last) and midnight + at < last { midnight += minutes_per_day }
+    minutes.push(midnight + at)
+  }
+
+  minutes
+}
+
 fn occasions(pattern: Pattern, dates: [time.Date]) -> List<Occasion> {
   var found = List<Occasion>()
   for day, date in dates {
     weekday = Weekday.all[date.weekday() - 1]
     for outing in pattern.outings {
       if not outing.days.has(weekday) { continue }
-      rides = outing.trips.map(leg => {
-        zones = "{leg.from_zone},{leg.to_zone}\n"
+      minutes = outing.minutes()
+      rides = List.filled_by(minutes.size, at => {
+        zones = "{outing.trips[at].from_zone},{outing.trips[at].to_zone}\n"
         Ride {
-          minute: day * minutes_per_day
-            + (minute_of_day(leg.at) else panic("a ClockTime is valid")),
+          minute: day * minutes_per_day + minutes[at],
           zones: zones.bytes.load_le64_padded(),
           zones_size: u8(zones.size),
         }
@@ -138,7 +151,7 @@ pub fn Timetable.next_batch(self, edit progress: Progress, trips: Size) -> Batch
   batch
 }
 
-// Replaces `rides` with one rider's trips in order. One that's delayed past the month's end belongs
+// Replaces `rides` with one rider's trips in order. One that's past the month's end belongs
 // to the next month, and is left out.
 fn Timetable.draw_rides(self, pattern: Size, edit rng: random.Rng, edit rides: List<Ride>) {
   rides.clear()

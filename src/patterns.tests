@@ -28,8 +28,9 @@ fn plain_rides(pattern: Pattern, dates: [time.Date], edit rng: random.Rng) -> Li
     weekday = Weekday.all[date.weekday() - 1]
     for outing in pattern.outings {
       if not outing.days.has(weekday) or rng.below(100) >= outing.chance_percent { continue }
-      start = day * minutes_per_day + rng.between(0, outing.spread_minutes)
-      for leg in outing.trips {
+      var start = day * minutes_per_day + rng.between(0, outing.spread_minutes)
+      for n, leg in outing.trips {
+        if n > 0 and leg.at < outing.trips[n - 1].at { start += minutes_per_day }
         minute = start + (minute_of_day(leg.at) else panic("a ClockTime is valid"))
         if minute < dates.size * minutes_per_day { rides.push((minute, leg)) }
       }
@@ -57,9 +58,10 @@ fn invented(patterns: Str, seed: Int = 1) -> Text {
 fn read_back(text: Str) -> ridership.Ridership { read_lines(text.lines()) }
 
 const weekly = `
-  {"name": "Sun, late", "group": "adult", "riders": 1, "outings": [{"days": ["sun"], "trips": [
-    {"at": "23:59", "from_zone": 2, "to_zone": 1}, {"at": "09:05", "from_zone": 1, "to_zone": 2}
-  ]}]}
+  {"name": "Sun, late", "group": "adult", "riders": 1, "outings": [
+    {"days": ["sun"], "trips": [{"at": "23:59", "from_zone": 2, "to_zone": 1}]},
+    {"days": ["sun"], "trips": [{"at": "09:05", "from_zone": 1, "to_zone": 2}]}
+  ]}
   `
 
 const irregular = `
@@ -112,6 +114,9 @@ test "a ride home after midnight is on the next day" {
     `
   expect invented(night).lines()[1..3]
     == ["n-1,adult,2027-02-03T23:00,1,2", "n-1,adult,2027-02-04T00:30,2,1"]
+
+  // February ends on a Sunday, so its last ride home is left out.
+  expect read_back(invented(night.replace("wed", "sun"))).trip_count() == 7
 }
 
 test "a mistake in a pattern is refused" {
