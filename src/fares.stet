@@ -1,5 +1,5 @@
 // The fare rules, as a plain replay of one rider's trips. This is what every total has to match.
-import ./ledgers { ledger, owed }
+import ./ledgers { due, ledger, owed }
 
 pub const minutes_per_day = 24 * 60
 
@@ -153,8 +153,8 @@ pub fn replay(trips: Trips, tariff: Tariff) -> List<Charge> {
     }
   }
 
-  // The lanes are proved to give this total too.
-  claim result.sum(charge => charge.paid) == owed(trips, tariff)
+  // The lanes are proved to charge these amounts too.
+  claim every i in 0..result.size { result[i].paid == due(trips, tariff, i) }
 
   var charges = List<Charge>()
   var window: Window? = none
@@ -208,7 +208,7 @@ pub fn replay(trips: Trips, tariff: Tariff) -> List<Charge> {
     spec so_far = ledger(trips, tariff, at)
 
     invariant so_far.today == paid_today and so_far.this_week == paid_this_week
-    invariant so_far.total == charges.sum(charge => charge.paid)
+    invariant every i in 0..at { charges[i].paid == due(trips, tariff, i) }
     invariant if window is some(open) {
       so_far.closes == open.opened + tariff.transfer_minutes and so_far.transfers == open.transfers
     }
@@ -235,9 +235,11 @@ pub fn replay(trips: Trips, tariff: Tariff) -> List<Charge> {
   charges
 }
 
-// Returns what the trips cost in all, in cents.
-pub fn total(trips: Trips, tariff: Tariff) -> Int {
-  claim result == owed(trips, tariff)
+// Returns what the trips from the minute `counted_from` on cost, in cents. Earlier ones are charged
+// too, so they use up caps and open windows.
+pub fn total(trips: Trips, tariff: Tariff, counted_from: Minute) -> Int {
+  claim result == owed(trips, tariff, counted_from)
 
-  replay(trips, tariff).sum(charge => charge.paid)
+  replay(trips, tariff)
+    .sum(charge => if charge.trip.minute >= counted_from { Int(charge.paid) } else { 0 })
 }

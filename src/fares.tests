@@ -12,7 +12,7 @@ test "a fare grows with the zones crossed, in either direction" {
   outward = Trip { ..at(0, 9), to_zone: 3 }
   inward = Trip { ..at(0, 10), from_zone: 4 }
   expect payments([at(0, 8), outward, inward], tariff) == [200, 350, 425]
-  expect total([], tariff) == 0
+  expect total([], tariff, 0) == 0
 }
 
 test "a window closes on the minute, and a transfer doesn't extend it" {
@@ -54,4 +54,11 @@ test "the weekly cap counts what was paid, and starts again on Monday" {
 test "a trip that a cap made free still opens a window" {
   tariff = Tariff { base_fare: 200, transfer_minutes: 60, daily_cap: 200 }
   expect payments([at(0, 8), at(0, 23, 50), at(1, 0, 10)], tariff) == [200, 0, 0]
+}
+
+test "trips before those that are counted still use up the cap and open a window" {
+  tariff = Tariff { base_fare: 200, transfer_minutes: 60, weekly_cap: 500 }
+  trips: Trips = [at(0, 8), at(2, 23, 30), at(3, 0, 10), at(3, 8), at(7, 8)]
+  expect total(trips, tariff, 3 * 1440) == 0 + 100 + 200
+  expect total(trips, tariff, 7 * 1440 + 8 * 60) == 200
 }

@@ -4,8 +4,8 @@ part proofs/lanes
 
 import parallel
 import ./cohorts { Cohort, PackedTrip, cohort_size }
-import ./fares { Price, Tariff, Trip, minutes_per_day }
-import ./ledgers { is_same_day, is_same_week, ledger, owed }
+import ./fares { Minute, Price, Tariff, Trip, minutes_per_day }
+import ./ledgers { counted, is_same_day, is_same_week, ledger, owed }
 import ./policies { Policy }
 import ./ridership { Ridership }
 
@@ -126,8 +126,9 @@ simd fn Block.load(edit self, cohort: Cohort, members: [Size], first: Size, size
 const unlimited = 0xffff_ffff
 
 // Each lane's tariff. Where there's no cap, the largest one stands in, and its mask starts it again
-// on every trip.
+// on every trip. A trip before the minute `counted_from` is charged, but left out of the total.
 type LaneTariffs {
+  counted_from: Minute,
   base_fare: Row = [0; lane_count],
   zone_fare: Row = [0; lane_count],
   transfer_minutes: Row = [0; lane_count],
@@ -209,7 +210,7 @@ simd fn Meters.replay_wide(
 
       invariant every j in 0..min(k, histories.size) {
         Meter { ..now[j], total: totals[j] + charges[j] }
-          == meters[j].next(step, j, tariffs.given[j], unlimited)
+          == meters[j].next(step, j, tariffs.given[j], tariffs.counted_from, unlimited)
       }
 
       prove tariffs.has(k, tariffs.given[k]) and now[k] == meters[k]
@@ -239,19 +240,29 @@ simd fn Meters.replay_wide(
       }
 
       is_free = is_transfer | (u32(step.is_trip[k]) == 0)
-      charges[k] = if is_free { 0 } else { min(fare, min(today, this_week)) }
-      left_today[k] = today -% charges[k]
-      left_this_week[k] = this_week -% charges[k]
+      charge = if is_free { 0 } else { min(fare, min(today, this_week)) }
+      left_today[k] = today -% charge
+      left_this_week[k] = this_week -% charge
+      charges[k] = if minute >= u32(tariffs.counted_from) { charge } else { 0 }
     }
 
     for k in 0..lane_count { totals[k] = totals[k] +% u64(charges[k]) }
 
     // Each lane has taken an exact step, and that's what its rider's ledger does.
     prove every k, trips in histories {
-      meters[k].next(step, k, tariffs.given[k], unlimited)
-        .follows(trips, tariffs.given[k], first + at + 1, unlimited)
+      meters[k].next(step, k, tariffs.given[k], tariffs.counted_from, unlimited)
+        .follows(trips, tariffs.given[k], tariffs.counted_from, first + at + 1, unlimited)
     } by {
-      meter_follows_step(meters[k], step, k, trips, tariffs.given[k], first + at, unlimited)
+      meter_follows_step(
+        meters[k],
+        step,
+        k,
+        trips,
+        tariffs.given[k],
+        tariffs.counted_from,
+        first + at,
+        unlimited,
+      )
     }
   }
 
@@ -289,7 +300,7 @@ simd fn replay_narrow(
   }
 
   claim every k, trips in histories {
-    result[k] == ledger(trips, tariffs.given[k], steps.size).total
+    result[k] == counted(trips, tariffs.given[k], tariffs.counted_from, steps.size)
   }
 
   (base_fare, zone_fare) = (narrowed(tariffs.base_fare), narrowed(tariffs.zone_fare))
@@ -309,7 +320,7 @@ simd fn replay_narrow(
       spec now = narrow_meters(window_closes, transfers_left, left_today, left_this_week, low, high)
 
       invariant every j in 0..min(k, histories.size) {
-        now[j] == meters[j].next(step, j, tariffs.given[j], narrow_max)
+        now[j] == meters[j].next(step, j, tariffs.given[j], tariffs.counted_from, narrow_max)
       }
 
       prove tariffs.has(k, tariffs.given[k]) and now[k] == meters[k]
@@ -352,16 +363,26 @@ simd fn replay_narrow(
       charge = if is_transfer { 0 } else { min(fare, min(today, this_week)) }
       left_today[k] = today -% charge
       left_this_week[k] = this_week -% charge
-      low[k] = low[k] +% charge
-      high[k] = if low[k] < charge { high[k] +% 1 } else { high[k] }
+      added = if minute >= tariffs.counted_from { charge } else { 0 }
+      low[k] = low[k] +% added
+      high[k] = if low[k] < added { high[k] +% 1 } else { high[k] }
     }
 
     // Each lane has taken an exact step, and that's what its rider's ledger does.
     prove every k, trips in histories {
-      meters[k].next(step, k, tariffs.given[k], narrow_max)
-        .follows(trips, tariffs.given[k], at + 1, narrow_max)
+      meters[k].next(step, k, tariffs.given[k], tariffs.counted_from, narrow_max)
+        .follows(trips, tariffs.given[k], tariffs.counted_from, at + 1, narrow_max)
     } by {
-      meter_follows_step(meters[k], step, k, trips, tariffs.given[k], at, narrow_max)
+      meter_follows_step(
+        meters[k],
+        step,
+        k,
+        trips,
+        tariffs.given[k],
+        tariffs.counted_from,
+        at,
+        narrow_max,
+      )
     }
   }
 
@@ -390,7 +411,8 @@ fn Block.replay(
   prove every trips in histories { trips.size <= longest }
   prove every each in by_policy {
     every k, trips in histories {
-      ledger(trips, each.given[k], longest).total == owed(trips, each.given[k])
+      counted(trips, each.given[k], each.counted_from, longest)
+        == owed(trips, each.given[k], each.counted_from)
     }
   }
 
@@ -444,18 +466,22 @@ fn Block.replay(
   }
 }
 
-// A policy's tariff for each of the month's groups.
-pub type Tariffs = List<Tariff>
+// A policy's tariff for each of the month's groups, and the minute from which trips count.
+pub data Tariffs { by_group: List<Tariff>, counted_from: Minute }
 
 pub fn tariffs(month: Ridership, policy: Policy) -> Tariffs {
   claim are_tariffs_of(result, month, policy)
 
-  month.groups.map(group => policy.tariff(group))
+  Tariffs {
+    by_group: month.groups.map(group => policy.tariff(group)),
+    counted_from: month.month_start,
+  }
 }
 
-pub spec fn are_tariffs_of(by_group: Tariffs, month: Ridership, policy: Policy) -> Bool {
-  by_group.size == month.groups.size
-    and every g, name in month.groups { by_group[g] == policy.tariff(name) }
+pub spec fn are_tariffs_of(given: Tariffs, month: Ridership, policy: Policy) -> Bool {
+  given.counted_from == month.month_start
+    and given.by_group.size == month.groups.size
+    and every g, name in month.groups { given.by_group[g] == policy.tariff(name) }
 }
 
 pub spec fn are_tariffs_of_each(by_policy: [Tariffs], month: Ridership, all: [Policy]) -> Bool {
@@ -486,10 +512,10 @@ pub spec fn are_owed(
   }
 }
 
-pub spec fn member_owes(cohort: Cohort, member: Int, by_group: Tariffs) -> Int {
+pub spec fn member_owes(cohort: Cohort, member: Int, given: Tariffs) -> Int {
   group = cohort.groups.get(member) else return 0
-  tariff = by_group.get(group) else return 0
-  owed(cohort.history(member), tariff)
+  tariff = given.by_group.get(group) else return 0
+  owed(cohort.history(member), tariff, given.counted_from)
 }
 
 // Returns one policy's totals in the cohort's own order.
@@ -526,7 +552,7 @@ pub fn cohort_totals(cohort: Cohort, by_policy: [Tariffs]) -> Totals {
 
   var totals = by_policy.map(_ => List<Int>())
   for edit column in totals { column.reserve_exact(order.size) }
-  var lane_tariffs = by_policy.map(_ => LaneTariffs {})
+  var lane_tariffs = by_policy.map(given => LaneTariffs { counted_from: given.counted_from })
   var lane_groups: [u32?; lane_count] = [none; lane_count], block = Block {}
   for first in 0..order.size by lane_count {
     invariant are_owed(totals, cohort, order[..min(first, order.size)], by_policy)
@@ -544,17 +570,18 @@ pub fn cohort_totals(cohort: Cohort, by_policy: [Tariffs]) -> Totals {
       if lane_groups[lane] == group { continue }
       lane_groups[lane] = group
       spec earlier = lane_tariffs
-      for at, by_group in by_policy {
+      for at, given in by_policy {
         invariant lane_tariffs.size == earlier.size and every p, each in lane_tariffs {
-          if p < at {
-            group < by_policy[p].size
-              and each.given == earlier[p].given.with_item_at(lane, by_policy[p][group])
-          } else {
-            each.given == earlier[p].given
-          }
+          each.counted_from == earlier[p].counted_from
+            and if p < at {
+              group < by_policy[p].by_group.size
+                and each.given == earlier[p].given.with_item_at(lane, by_policy[p].by_group[group])
+            } else {
+              each.given == earlier[p].given
+            }
         }
 
-        lane_tariffs[at].set(lane, by_group[group])
+        lane_tariffs[at].set(lane, given.by_group[group])
       }
     }
 
@@ -599,6 +626,6 @@ pub fn plain_totals(month: Ridership, policy: Policy) -> List<Int> {
 
   List.filled_by(month.rider_count(), at => {
     rider = month.rider(at)
-    fares.total(rider.trips, policy.tariff(month.groups[rider.group]))
+    fares.total(rider.trips, policy.tariff(month.groups[rider.group]), month.month_start)
   })
 }

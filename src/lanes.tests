@@ -1,3 +1,4 @@
+import sim
 import ./fares { Trip }
 import ./policies { Money }
 import ./ridership { Rider }
@@ -78,10 +79,10 @@ test "windows and caps carry over from one load of steps to the next" (gap: u8) 
     Trip { minute: u16(n * (gap % 50)), from_zone: 1, to_zone: u8(n % 3) }
   })
 
-  month = month_of([
-    Rider { name: "a", group: 1, trips },
-    Rider { name: "b", group: 2, trips: copy trips[..5] },
-  ])
+  month = month_of(
+    [Rider { name: "a", group: 1, trips }, Rider { name: "b", group: 2, trips: copy trips[..5] }],
+    Sim.below(7),
+  )
 
   policy = any_policy()
   expect rider_totals(month, policy) == model_totals(month, policy)
@@ -93,5 +94,6 @@ test "a window may give more transfers than 16 bits can count" {
   var cohort = Cohort()
   cohort.add_member(0, trips)
   tariff = fares.Tariff { base_fare: 200, transfer_minutes: 1 }
-  expect cohort_totals(cohort, [[tariff]]).in_order(0) == [200]
+  expect cohort_totals(cohort, [Tariffs { by_group: [tariff], counted_from: 0 }]).in_order(0)
+    == [200]
 }

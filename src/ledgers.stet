@@ -1,6 +1,6 @@
 // What a rider owes, for proofs. Both replays are proved to charge exactly this, which is how the
 // plain replay's claims about caps and windows reach the totals that the lanes work out.
-import ./fares { Price, Tariff, Trip }
+import ./fares { Minute, Price, Tariff, Trip }
 
 // Where a rider stands after some trips. Their latest window closes at the minute `closes`, and has
 // given so many `transfers`. The amounts are what they've paid, in cents.
@@ -60,7 +60,25 @@ pub spec fn ledger(trips: [Trip], tariff: Tariff, count: Int) -> Ledger {
     .next(tariff, trip.minute, tariff.fare(trip), is_same_day(trips, at), is_same_week(trips, at))
 }
 
-pub spec fn owed(trips: [Trip], tariff: Tariff) -> Int { ledger(trips, tariff, trips.size).total }
+// What the trip at `at` costs.
+pub spec fn due(trips: [Trip], tariff: Tariff, at: Int) -> Int {
+  ledger(trips, tariff, at + 1).total - ledger(trips, tariff, at).total
+}
+
+// What the first `count` trips cost, leaving out those before the minute `counted_from`.
+pub spec fn counted(trips: [Trip], tariff: Tariff, counted_from: Minute, count: Int) -> Int {
+  decreases count
+
+  if count <= 0 { return 0 }
+  if count > trips.size { return counted(trips, tariff, counted_from, trips.size) }
+  at = count - 1
+  counted(trips, tariff, counted_from, at)
+    + if trips[at].minute >= counted_from { due(trips, tariff, at) } else { 0 }
+}
+
+pub spec fn owed(trips: [Trip], tariff: Tariff, counted_from: Minute) -> Int {
+  counted(trips, tariff, counted_from, trips.size)
+}
 
 // Nothing is paid back, and nothing is paid above a cap.
 pub spec fn Ledger.is_within(self, tariff: Tariff) -> Bool {
@@ -93,10 +111,10 @@ proof fn higher_fare_keeps_ahead(trips: [Trip], low: Tariff, high: Tariff, count
   if count > 0 { higher_fare_keeps_ahead(trips, low, high, count - 1) }
 }
 
-// A higher base fare never lowers a rider's total.
+// A higher base fare never lowers what all of a rider's trips cost.
 pub proof fn higher_fare_never_costs_less(trips: [Trip], low: Tariff, high: Tariff) {
   require is_fare_rise(low, high)
-  claim 0 <= owed(trips, low) <= owed(trips, high)
+  claim 0 <= owed(trips, low, 0) <= owed(trips, high, 0)
 
   higher_fare_keeps_ahead(trips, low, high, trips.size)
 }

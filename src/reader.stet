@@ -123,12 +123,18 @@ fn Reader.add_cohort(edit self) {
 
 // A rider's trips in the same minute stay in the file's order.
 pub fn Reader.finish(take self) -> Ridership {
-  month = @calendar?.month else fail NoTrips {}
+  calendar = @calendar else fail NoTrips {}
   all_labels = (take @riders).into_labels()
   var merged = take @cohorts, logs = take @logs
   parallel.each_index(merged.size, at => {
     if not logs[at].is_empty() { merged[at].merge(replace(edit logs[at], Log())) }
   })
 
-  Ridership { month, groups: take @groups, labels: all_labels, cohorts: merged }
+  Ridership {
+    month: calendar.month,
+    month_start: calendar.month_start(),
+    groups: take @groups,
+    labels: all_labels,
+    cohorts: merged,
+  }
 }

@@ -1,7 +1,7 @@
 // A month of riders and their trips.
 import time { YearMonth }
 import ./cohorts { Cohort, cohort_size }
-import ./fares { Trips }
+import ./fares { Minute, Trips }
 import ./labels { Labels }
 import ./ledgers { owed }
 import ./names { Name }
@@ -10,8 +10,15 @@ import ./policies { Policy }
 // `group` is a position in the Ridership's groups.
 pub data Rider { name: Name, group: Size, trips: Trips }
 
-// Riders and groups are in the order in which the file first names them.
-pub data Ridership { month: YearMonth, groups: List<Name>, labels: Labels, cohorts: List<Cohort> }
+// Riders and groups are in the order in which the file first names them. Trips before the minute
+// `month_start` are the lead-in, which is charged as usual but counts in no total.
+pub data Ridership {
+  month: YearMonth,
+  month_start: Minute,
+  groups: List<Name>,
+  labels: Labels,
+  cohorts: List<Cohort>,
+}
   where is_numbered(cohorts, labels.size()) and every cohort in cohorts {
     every group in cohort.groups { group < groups.size }
   }
@@ -48,7 +55,7 @@ pub spec fn Ridership.owes(self, rider: Int, policy: Policy) -> Int {
   opaque
   if not 0 <= rider < @rider_count() { return 0 }
   trips = @cohorts[rider / cohort_size].history(rider % cohort_size)
-  owed(trips, policy.tariff(@groups[@group(rider)]))
+  owed(trips, policy.tariff(@groups[@group(rider)]), @month_start)
 }
 
 pub spec fn Ridership.all_owe(self, policy: Policy) -> [Int] {
@@ -86,5 +93,5 @@ pub fn Ridership.sample(self, size: Size) -> Ridership {
     labels.add_from(@labels, rider)
   }
 
-  Ridership { month: @month, groups: @groups, labels, cohorts: chosen }
+  Ridership { ..self, labels, cohorts: chosen }
 }

@@ -30,6 +30,8 @@ pub fn Calendar.new(month: YearMonth) -> Calendar {
   }
 }
 
+pub fn Calendar.month_start(self) -> Minute { u16(@days_since_monday * minutes_per_day) }
+
 fn two_digits(text: [u8], at: Size) -> Int? {
   [tens, ones] = text[at..at + 2] else return none
   if tens.is_digit() and ones.is_digit() { Int(tens - '0') * 10 + (ones - '0') } else { none }

@@ -24,8 +24,9 @@ fn any_trips() -> List<Trip> {
 
 fn any_zone() -> u8 { sim.one_of([0, 1, 1, 2, 2, 3, 255]) }
 
-pub fn month_of(riders: [Rider]) -> Ridership {
-  month = time.YearMonth { year: 2027, month: 8 }  // It starts on a Sunday, and has 31 days.
+pub fn month_of(riders: [Rider], lead_in_days: Int = 0) -> Ridership {
+  // These start on each day from Monday to Sunday.
+  month = time.YearMonth { year: 2027, month: [3, 6, 12, 7, 10, 5, 8][lead_in_days] }
   ridership_of(month, ["adult", "student", "senior"], riders)
 }
 
@@ -41,7 +42,8 @@ pub fn ridership_of(month: time.YearMonth, take groups: List<Name>, riders: [Rid
     packed.push(cohort)
   }
 
-  Ridership { month, groups, labels, cohorts: packed }
+  month_start = u16((month.first_day().weekday() - 1) * 1440)
+  Ridership { month, month_start, groups, labels, cohorts: packed }
 }
 
 pub const salt: Salt = [0x243f_6a88_85a3_08d3, 0x1319_8a2e_0370_7344, 0xa409_3822, 0x082e_fa98]
@@ -52,13 +54,11 @@ pub fn read_lines(lines: [Str]) -> Ridership {
   month.finish()
 }
 
-pub fn any_month(riders: Size) -> Ridership {
-  month_of(List.filled_by(riders, n => Rider {
-    name: "r{n}",
-    group: Sim.below(3),
-    trips: any_trips(),
-  }))
+pub fn any_riders(count: Size) -> List<Rider> {
+  List.filled_by(count, n => Rider { name: "r{n}", group: Sim.below(3), trips: any_trips() })
 }
+
+pub fn any_month(riders: Size) -> Ridership { month_of(any_riders(riders), Sim.below(7)) }
 
 pub fn riders_of(month: Ridership) -> List<Rider> {
   List.filled_by(month.rider_count(), at => month.rider(at))
@@ -104,9 +104,9 @@ fn capped(cents: Int, caps: [Amount?]) -> Int {
   least
 }
 
-// A rider's total, from the README's words. It shares no code with either replay, and keeps no
+// What some trips cost, from the README's words. It shares no code with either replay, and keeps no
 // running totals: it groups the trips into journeys, and then caps whole days and whole weeks.
-pub fn model_total(trips: [Trip], policy: Policy, group: Name) -> Int {
+fn model_cost(trips: [Trip], policy: Policy, group: Name) -> Int {
   var journeys = List<List<Trip>>()
   for trip in trips {
     if edit journeys.last() is some(journey)
@@ -136,6 +136,11 @@ pub fn model_total(trips: [Trip], policy: Policy, group: Name) -> Int {
   total
 }
 
+// A rider's total is what the month's trips add to the cost of the lead-in.
 pub fn model_totals(month: Ridership, policy: Policy) -> List<Int> {
-  riders_of(month).map(rider => model_total(rider.trips, policy, month.groups[rider.group]))
+  riders_of(month).map(rider => {
+    group = month.groups[rider.group]
+    lead_in = rider.trips.filter(trip => trip.day() < month.month.first_day().weekday() - 1)
+    model_cost(rider.trips, policy, group) - model_cost(lead_in, policy, group)
+  })
 }

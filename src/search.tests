@@ -1,7 +1,7 @@
 import sim
 import ./fares { Trip }
 import ./ridership { Rider }
-import ./samples { any_month, any_policy, model_totals, month_of }
+import ./samples { any_month, any_policy, any_riders, model_totals, month_of }
 
 // Tries every fare with the model, and doesn't assume that a higher one brings in more.
 fn lowest_acceptable(
@@ -28,7 +28,7 @@ fn lowest_acceptable(
 type RiderCount = Int where 1 <= it <= 8
 
 test "the search recommends what trying every fare would" (riders: RiderCount) {
-  month = any_month(riders)
+  month = month_of(any_riders(riders))
   current = any_policy()
 
   // Two unrelated policies seldom have an acceptable fare, so most proposals change just a little.
@@ -109,7 +109,7 @@ test "a range may have just one fare" {
 }
 
 test "any first guess leads to the fare that a binary search finds" (riders: RiderCount) {
-  month = any_month(riders)
+  month = month_of(any_riders(riders))
   current = any_policy()
   proposed = Policy { ..current, transfer_minutes: 45, zone_fare: 0 }
   range = FareRange { lowest: 0, highest: 6, step: sim.one_of([0.01, 0.37]) }

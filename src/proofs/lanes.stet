@@ -133,9 +133,16 @@ spec data Meter { closes: Int, transfers: Int, today: Int, this_week: Int, total
 
 // Whether a meter agrees with a rider's ledger after `count` steps. `top` is the most that its lane
 // holds. Only the total matters once the trips have run out.
-spec fn Meter.follows(self, trips: [Trip], tariff: Tariff, count: Int, top: Int) -> Bool {
+spec fn Meter.follows(
+  self,
+  trips: [Trip],
+  tariff: Tariff,
+  counted_from: Minute,
+  count: Int,
+  top: Int,
+) -> Bool {
   so_far = ledger(trips, tariff, count)
-  @total == so_far.total
+  @total == counted(trips, tariff, counted_from, count)
     and @total <= count * top
     and if count < trips.size {
       min(@closes, 0xffff) == min(so_far.closes, 0xffff)
@@ -152,9 +159,9 @@ spec fn follow(
   count: Int,
   top: Int,
 ) -> Bool {
-  histories.size <= meters.size
-    and meters.size == lane_count
-    and every k, trips in histories { meters[k].follows(trips, tariffs.given[k], count, top) }
+  histories.size <= meters.size and meters.size == lane_count and every k, trips in histories {
+    meters[k].follows(trips, tariffs.given[k], tariffs.counted_from, count, top)
+  }
 }
 
 spec fn wide_meters(
@@ -197,7 +204,14 @@ spec fn Meters.follow(self, histories: [[Trip]], tariffs: LaneTariffs, count: In
 
 // What a step does to lane `k`, in exact arithmetic. Both widths are proved to do just this, so
 // their wrapping operators lose nothing.
-spec fn Meter.next(self, step: Step, k: Int, tariff: Tariff, top: Int) -> Meter {
+spec fn Meter.next(
+  self,
+  step: Step,
+  k: Int,
+  tariff: Tariff,
+  counted_from: Minute,
+  top: Int,
+) -> Meter {
   require 0 <= k < lane_count
 
   is_transfer = step.minute[k] < @closes and @transfers != 0
@@ -214,7 +228,7 @@ spec fn Meter.next(self, step: Step, k: Int, tariff: Tariff, top: Int) -> Meter 
     transfers: min(tariff.max_transfers else top, top),
     today: today - charge,
     this_week: this_week - charge,
-    total: @total + charge,
+    total: @total + if step.minute[k] >= counted_from { charge } else { 0 },
   }
 }
 
@@ -230,20 +244,22 @@ proof fn meter_follows_step(
   k: Int,
   trips: [Trip],
   tariff: Tariff,
+  counted_from: Minute,
   at: Int,
   top: Int,
 ) {
   require 0 <= k < lane_count, 0 <= at < top, top == narrow_max or top == unlimited
   require step.shows(k, trips, at), fits(tariff, step.zones_crossed[k], top)
-  require meter.follows(trips, tariff, at, top)
-  claim meter.next(step, k, tariff, top).follows(trips, tariff, at + 1, top)
+  require meter.follows(trips, tariff, counted_from, at, top)
+  claim meter.next(step, k, tariff, counted_from, top)
+    .follows(trips, tariff, counted_from, at + 1, top)
 }
 
 // What each lane's rider owes.
 spec fn lanes_owe(histories: [[Trip]], tariffs: LaneTariffs) -> [Int] {
   require histories.size <= lane_count
 
-  range_list(0, histories.size).map(k => owed(histories[k], tariffs.given[k]))
+  range_list(0, histories.size).map(k => owed(histories[k], tariffs.given[k], tariffs.counted_from))
 }
 
 // Whether just the first `done` policies' lists have been given what the lanes' riders owe.
@@ -268,8 +284,8 @@ spec fn are_set(
   by_policy: [Tariffs],
 ) -> Bool {
   lane_tariffs.size == by_policy.size and every p, each in lane_tariffs {
-    every k in 0..lane_count {
-      if groups[k] is some(group) { by_policy[p].get(group) == each.given[k] }
+    each.counted_from == by_policy[p].counted_from and every k in 0..lane_count {
+      if groups[k] is some(group) { by_policy[p].by_group.get(group) == each.given[k] }
     }
   }
 }
