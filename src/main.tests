@@ -333,3 +333,35 @@ test "a reader that goes away ends the tool with 141" with scenarios {
     expect process.wait_for_exit(1m) == 141
   })
 }
+
+// Writes t.csv with these trips, and two policies to replay them under.
+fn with_trips(lines: Str, scene: fn()) {
+  with_tool(() => {
+    write_file("t.csv", "{rows.header}\n{lines}\n")
+    write_file("now", `{"name": "Now", "base_fare": 2}`)
+    write_file(
+      "cap",
+      `{"name": "Cap", "base_fare": 2, "transfer_minutes": 60, "max_transfers": 1, "weekly_cap": 7}`,
+    )
+    scene()
+  })
+}
+
+test "lead-in trips use up the first week's cap and open windows, but aren't counted"
+    with scenarios {
+  april = `
+    ann,adult,2027-03-29T00:00,1,1
+    ann,adult,2027-03-30T08:00,1,1
+    ann,adult,2027-03-31T08:00,1,1
+    gone,adult,2027-03-30T09:00,1,1
+    bo,adult,2027-04-01T00:10,1,1
+    ann,adult,2027-04-01T08:00,1,1
+    ann,adult,2027-04-04T23:59,1,1
+    ann,adult,2027-04-30T23:59,1,1
+    bo,adult,2027-03-31T23:30,1,1
+    `
+  with_trips(april, () => {
+    listed = "rider,group,trips,Now,Cap\nann,adult,3,6.00,3.00\nbo,adult,1,2.00,0.00\n"
+    expect run_command("riders t.csv now cap") == CommandResult { stdout: listed }
+  })
+}
