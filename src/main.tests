@@ -1,7 +1,10 @@
 // These tests run the real main on a simulated machine. Their amounts were worked out by hand.
 import sim
 import tasks
+import time
 import server/scenarios { CommandResult, run_command, start_command, write_file }
+import ./fares { Trip }
+import ./policies { Money }
 import ./samples
 
 const trips = `
@@ -363,5 +366,29 @@ test "lead-in trips use up the first week's cap and open windows, but aren't cou
   with_trips(april, () => {
     listed = "rider,group,trips,Now,Cap\nann,adult,3,6.00,3.00\nbo,adult,1,2.00,0.00\n"
     expect run_command("riders t.csv now cap") == CommandResult { stdout: listed }
+  })
+}
+
+// The rider's card knows nothing of months, and has been charging them since a Monday well before.
+test "a month's total is what the rider's card was charged in it" (number: u8) with scenarios {
+  month = time.YearMonth { year: 2027 + number % 2, month: 1 + number / 2 % 12 }
+  first = month.first_day()
+  start = first.monday().plus_days(-7) else panic("that's a date")
+  var before = List<Trip>(), during = List<Trip>(), lines = List<Text>()
+  for day, date in start.through(first.with_day(10)) {
+    for hour in 6..6 + Int(date == first) + Sim.below(3) {
+      trip = Trip { minute: u16(day * 1440 + hour * 60), from_zone: 1, to_zone: u8(Sim.below(3)) }
+      if date < first { before.push(trip) } else { during.push(trip) }
+      line = "al,student,{date}T{hour.zero_pad(2)}:00,1,{trip.to_zone}"
+      if day >= 7 { lines.insert(Sim.below(lines.size + 1), line) }
+    }
+  }
+
+  policy = policies.parse(proposed)
+  charged = samples.model_cost(before + during, policy, "student")
+    - samples.model_cost(before, policy, "student")
+  with_trips(lines.join("\n"), () => {
+    listed = "rider,group,trips,Capped\nal,student,{during.size},{Money.units(charged)}\n"
+    expect run_command("riders t.csv proposed") == CommandResult { stdout: listed }
   })
 }

@@ -106,7 +106,7 @@ fn capped(cents: Int, caps: [Amount?]) -> Int {
 
 // What some trips cost, from the README's words. It shares no code with either replay, and keeps no
 // running totals: it groups the trips into journeys, and then caps whole days and whole weeks.
-fn model_cost(trips: [Trip], policy: Policy, group: Name) -> Int {
+pub fn model_cost(trips: [Trip], policy: Policy, group: Name) -> Int {
   var journeys = List<List<Trip>>()
   for trip in trips {
     if edit journeys.last() is some(journey)
