@@ -1,5 +1,5 @@
 // Riders are kept in cohorts, each of which is small enough for one core to work on in its cache.
-import ./fares { Trip, Trips, max_days, minutes_per_day }
+import ./fares { Minute, Trip, Trips, max_days, minutes_per_day }
 
 pub const cohort_size = 4096
 
@@ -68,6 +68,30 @@ pub fn Cohort.trips_of(self, member: Int) -> Trips {
   @packed_trips(member).map(unpack)
 }
 
+// How many of a member's trips are at the minute `start` or later.
+pub inline fn Cohort.count_from(self, member: Int, start: Minute) -> Size {
+  trips = @packed_trips(member)
+  if start == 0 { return trips.size }
+  trips.size - (trips.find_where(trip => minute(trip) >= start) else trips.size)
+}
+
+pub fn Cohort.has_trip_before(self, start: Int) -> Bool {
+  claim result == any member in 0..@size() {
+    any trip in @history(member) { trip.minute < start }
+  }
+
+  for member in 0..@size() {
+    if @packed_trips(member).first() is some(trip) and minute(trip) < start { return true }
+  }
+
+  false
+}
+
+// Counts each trip's minute from `start` instead. No trip may be before that.
+pub fn Cohort.restart_clock(edit self, start: Minute) {
+  for edit trip in @trips { trip -= u32(start) << 16 }
+}
+
 pub fn Cohort.add_member(edit self, group: u32, trips: [PackedTrip]) {
   proved require is_chronological(trips)
   claim @groups == old @groups + [group] and @packed_trips(@size() - 1) == trips
@@ -92,13 +116,16 @@ pub fn Cohort.extend_last(edit self, trips: [PackedTrip]) -> Bool {
   true
 }
 
-// Gives up this cohort's spare room, and returns an empty one to follow it. Neighboring cohorts
-// tend to have about as many trips.
-pub fn Cohort.start_next(edit self) -> Cohort {
+// Gives up the last cohort's spare room, and adds an empty one. Neighboring cohorts tend to have
+// about as many trips.
+pub fn add_cohort(edit all: List<Cohort>) {
   var next = Cohort {}
-  @trips.shrink_to_fit()
-  next.trips.reserve_exact(@trips.size + @trips.size / 32)
-  next
+  if edit all.last() is some(last) {
+    last.trips.shrink_to_fit()
+    next.trips.reserve_exact(last.trips.size + last.trips.size / 32)
+  }
+
+  all.push(next)
 }
 
 pub inline fn minute(trip: PackedTrip) -> u32 { trip >> 16 }

@@ -229,7 +229,7 @@ test "a mistake in a file is reported with its place" with scenarios {
 
     write_file("bad", "{trips}\ncy,adult,2027-04-01T09:00,1,1")
     expect run_command("explain bad ann current")
-      == refusal("bad:10: this trip isn't in the same month as the first one")
+      == refusal("bad:10: this trip and those above it aren't all in one month and its lead-in")
 
     write_file("bad", "")
     expect run_command("explain bad ann current") == refusal("bad: there are no trips")

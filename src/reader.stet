@@ -17,7 +17,7 @@ pub data NoTrips {}
 pub type Reader {
   line_number: Int = 0,
   has_header: Bool = false,
-  pub readonly calendar: Calendar? = none,
+  pub readonly calendar: Calendar? = none,  // for the latest trip's month
   groups: List<Name> = [],
   group_positions: Map<List<u8>, u32> = Map(),
   last_group: u32 = 0,
@@ -41,8 +41,11 @@ pub fn Reader.add_line(edit self, line: [u8]) {
 }
 
 fn Reader.add_cells(edit self, cells: Cells) {
-  if @calendar is none {
-    @calendar = Calendar(YearMonth.parse(cells.when.first_items(7)) else fail Problem.bad_time)
+  month = YearMonth.parse(cells.when.first_items(7)) else fail Problem.bad_time
+  if not (@calendar is some(so_far) and month <= so_far.month) {
+    later = Calendar(month)
+    _ = later.minute(cells.when)
+    @move_on(later)
   }
 
   trip = cells.trip(@calendar else panic("it was just set"))
@@ -50,6 +53,18 @@ fn Reader.add_cells(edit self, cells: Cells) {
   var labels = Labels()
   labels.add(cells.rider, cells.group)
   @add_run(labels, 0, directory.hash(cells.rider, @riders.salt), [cohorts.pack(trip)])
+}
+
+// The month is that of the latest trip, so the trips so far have to be the lead-in of a later one.
+fn Reader.move_on(edit self, later: Calendar) {
+  if @calendar is some(so_far) {
+    start = so_far.minutes_until(later)
+    @merge_logs()
+    if @cohorts.any(cohort => cohort.has_trip_before(start)) { fail Problem.second_month }
+    for edit cohort in @cohorts { cohort.restart_clock(u16(start)) }
+  }
+
+  @calendar = later
 }
 
 // Adds the next piece's strangers and counts its lines, or returns false if it has a mistake.
@@ -116,25 +131,28 @@ fn Reader.add_group(edit self, name: [u8]) -> u32 {
 }
 
 fn Reader.add_cohort(edit self) {
-  cohort = if edit @cohorts.last() is some(last) { last.start_next() } else { Cohort() }
-  @cohorts.push(cohort)
+  cohorts.add_cohort(edit @cohorts)
   @logs.push(Log())
 }
 
 // A rider's trips in the same minute stay in the file's order.
-pub fn Reader.finish(take self) -> Ridership {
-  calendar = @calendar else fail NoTrips {}
-  all_labels = (take @riders).into_labels()
-  var merged = take @cohorts, logs = take @logs
+fn Reader.merge_logs(edit self) {
+  edit merged = @cohorts
+  edit logs = @logs
   parallel.each_index(merged.size, at => {
     if not logs[at].is_empty() { merged[at].merge(replace(edit logs[at], Log())) }
   })
+}
 
+pub fn Reader.finish(take self) -> Ridership {
+  calendar = @calendar else fail NoTrips {}
+  all_labels = replace(edit @riders, Directory(@riders.salt)).into_labels()
+  @merge_logs()
   Ridership {
     month: calendar.month,
     month_start: calendar.month_start(),
     groups: take @groups,
     labels: all_labels,
-    cohorts: merged,
-  }
+    cohorts: take @cohorts,
+  }.without_absentees()
 }

@@ -84,6 +84,41 @@ test "a byte-order mark where two files were joined doesn't make a second rider"
   expect problem_with("\u{feff}ann,adult,2027-02-01T09:00,1,2") == :bad_name
 }
 
+// Returns the file's month, or the number of the line that's refused.
+fn month_or_line(dates: [Str]) -> Text {
+  var reader = Reader(salt)
+  reader.add_line(header)
+  for date in dates {
+    reader.add_line("al,a,{date}T00:00,1,1") catch e { return "line {e.line_number}" }
+  }
+
+  "{reader.finish().month}"
+}
+
+test "the month is the latest trip's, and the first line that can't go with the rest is refused" {
+  expect month_or_line(["2027-03-29", "2027-03-31"]) == "2027-03"
+  expect month_or_line(["2027-03-29", "2027-04-30", "2027-03-31"]) == "2027-04"
+  expect month_or_line(["2027-03-30", "2027-03-28", "2027-04-01", "2027-04-02"]) == "line 4"
+  expect month_or_line(["2027-03-30", "2027-04-01", "2027-03-28"]) == "line 4"
+  expect month_or_line(["2027-03-30", "2027-04-30", "2027-05-01"]) == "line 4"
+  expect month_or_line(["2027-02-28", "2027-03-01"]) == "line 3"
+  expect month_or_line(["0000-01-01", "9999-12-31"]) == "line 3"
+}
+
+test "those with only lead-in trips are left out, and the rest keep their first lines' order" {
+  month = read_lines([
+    header,
+    "ed,visitor,2027-03-31T23:59,1,1",
+    "gone,student,2027-03-29T08:00,1,1",
+    "bo,adult,2027-03-29T08:00,1,1",
+    "cy,student,2027-04-01T00:00,1,1",
+    "bo,adult,2027-04-02T08:00,1,1",
+  ])
+
+  expect month.groups == ["student", "adult"] and month.trip_count() == 2
+  expect riders_of(month).map(rider => "{rider.name} {rider.group}") == ["bo 1", "cy 0"]
+}
+
 test "a file needs its header and a trip" {
   expect read_lines(["a,b,2027-03-01T08:00,1,2"]) fails BadLine { problem: :bad_header, .. }
   expect read_lines([header]) fails NoTrips {}

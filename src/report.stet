@@ -201,7 +201,7 @@ pub simd fn rider_lines(
   for member in 0..cohort.size() {
     rider = cohort_number * cohort_size + member
     (name, group) = month.labels.cells(rider)
-    trips = cohort.packed_trips(member).size
+    trips = cohort.count_from(member, month.month_start)
     if is_plain_name(name) and is_plain_name(group) {
       out.extend(month.labels.text(rider))
       out.extend_number(trips, 10)

@@ -20,7 +20,7 @@ fn plain_rider_csv(month: Ridership, columns: [Policy]) -> Text {
   for at, rider in riders_of(month) {
     out.write_cell(rider.name)
     out.write_cell(month.groups[rider.group])
-    out.write_cell("{rider.trips.size}")
+    out.write_cell("{rider.trips.count(trip => trip.minute >= month.month_start)}")
     for column in totals { out.write_cell(Money.units(column[at]).text()) }
     out.end_row()
   }

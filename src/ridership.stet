@@ -1,4 +1,5 @@
 // A month of riders and their trips.
+import parallel
 import time { YearMonth }
 import ./cohorts { Cohort, cohort_size }
 import ./fares { Minute, Trips }
@@ -32,7 +33,15 @@ fn is_numbered(all: [Cohort], riders: Size) -> Bool {
 }
 
 pub fn Ridership.rider_count(self) -> Size { @labels.size() }
-pub fn Ridership.trip_count(self) -> Int { @cohorts.sum(cohort => cohort.trips.size) }
+
+// This leaves out the lead-in.
+pub fn Ridership.trip_count(self) -> Int {
+  parallel.map(@cohorts, cohort => @trip_counts(cohort).sum()).sum()
+}
+
+fn Ridership.trip_counts(self, cohort: Cohort) -> List<Size> {
+  List.filled_by(cohort.size(), member => cohort.count_from(member, @month_start))
+}
 
 pub fn Ridership.name(self, rider: Int) -> Str {
   @labels.name(rider).utf8() else panic("a name is checked as it's read")
@@ -79,6 +88,38 @@ pub fn Ridership.date(self, day: Int) -> time.Date {
 // Returns the time of day, such as 08:30, that's so many minutes after some midnight.
 pub fn clock_time(minutes: Int) -> Text {
   "{(minutes / 60 % 24).zero_pad(2)}:{(minutes % 60).zero_pad(2)}"
+}
+
+// Leaves out the riders who have only lead-in trips, and the groups that have only such riders.
+pub fn Ridership.without_absentees(take self) -> Ridership {
+  are_present = parallel.map(@cohorts, cohort => @trip_counts(cohort).map(count => count > 0))
+  if not are_present.any(members => members.has(false)) { return self }
+
+  var has_riders = List.filled(@groups.size, false)
+  for at, cohort in @cohorts {
+    for member, group in cohort.groups {
+      if are_present[at][member] { has_riders[group] = true }
+    }
+  }
+
+  var groups = List<Name>(), positions = List<u32>()
+  for at, name in @groups {
+    positions.push(u32(groups.size))
+    if has_riders[at] { groups.push(name) }
+  }
+
+  // Each cohort is dropped once it's been copied, so that the trips aren't held twice.
+  var labels = Labels(), kept = List<Cohort>()
+  for at, cohort in take @cohorts {
+    for member, group in cohort.groups {
+      if not are_present[at][member] { continue }
+      if labels.size() % cohort_size == 0 { cohorts.add_cohort(edit kept) }
+      kept[kept.size - 1].add_member(positions[group], cohort.packed_trips(member))
+      labels.add_from(@labels, at * cohort_size + member)
+    }
+  }
+
+  Ridership { month: @month, month_start: @month_start, groups, labels, cohorts: kept }
 }
 
 // Returns a month of at most `size` riders, who are spread evenly through this one's.

@@ -27,3 +27,16 @@ test "a sample may fill more than one cohort" {
 
   expect month.sample(cohort_size + 2) == month
 }
+
+test "riders who are left out make room for those of the next cohort" {
+  riders = List.filled_by(cohort_size + 9, n => Rider {
+    name: "r{n}",
+    group: n % 3,
+    trips: [
+      Trip { minute: if n % 1000 == 7 { 1439 } else { u16(1440 + n) }, from_zone: 0, to_zone: 1 },
+    ],
+  })
+
+  expect month_of(riders, 1).without_absentees()
+    == month_of(riders.filter(rider => rider.trips[0].day() > 0), 1)
+}

@@ -14,23 +14,43 @@ pub table Problem | message: Str {
   bad_name        | "a name can't be empty, have a space at either end or have a control character"
   second_group    | "an earlier line puts this rider in another group"
   bad_time        | "expected a real date and time, written like 2027-03-01T08:30"
-  second_month    | "this trip isn't in the same month as the first one"
+  second_month    | "this trip and those above it aren't all in one month and its lead-in"
   bad_zone        | "a zone must be a number from 0 to 255"
 }
 
-// The month that the first trip fixed, with what's needed to read the others' times quickly.
-pub data Calendar { month: YearMonth, prefix: List<u8>, days: Int, days_since_monday: Int }
+// Some days of one month, which start `days_since_monday` days after the calendar does. `prefix` is
+// how their dates start, as in "2027-03-".
+pub data Days { prefix: u64, first: u32, count: u32, days_since_monday: u32 }
 
-pub fn Calendar.new(month: YearMonth) -> Calendar {
-  Calendar {
-    month,
-    prefix: copy "{month}-".bytes,
-    days: month.last_day().day,
-    days_since_monday: month.first_day().weekday() - 1,
+fn Days.new(first: time.Date, count: Int, days_since_monday: Int) -> Days {
+  Days {
+    prefix: "{first}".bytes.load_le64(0),
+    first: u32(first.day),
+    count: u32(count),
+    days_since_monday: u32(days_since_monday),
   }
 }
 
-pub fn Calendar.month_start(self) -> Minute { u16(@days_since_monday * minutes_per_day) }
+// A month and its lead-in, which is the days from the Monday of the 1st's week until the 1st.
+pub data Calendar { month: YearMonth, lead_in: Days, own: Days }
+
+pub fn Calendar.new(month: YearMonth) -> Calendar {
+  // The year 0 has no days before its first.
+  (first, monday) = (month.first_day(), month.first_day().monday())
+  Calendar {
+    month,
+    lead_in: Days(monday, first.day_number() - monday.day_number(), monday.weekday() - 1),
+    own: Days(first, month.last_day().day, first.weekday() - 1),
+  }
+}
+
+pub fn Calendar.month_start(self) -> Minute { u16(@own.days_since_monday * minutes_per_day) }
+
+// Returns how many minutes after this calendar's start another starts.
+pub fn Calendar.minutes_until(self, other: Calendar) -> Int {
+  days = other.month.first_day().day_number() - @month.first_day().day_number()
+  days * minutes_per_day + @month_start() - other.month_start()
+}
 
 fn two_digits(text: [u8], at: Size) -> Int? {
   [tens, ones] = text[at..at + 2] else return none
@@ -40,15 +60,17 @@ fn two_digits(text: [u8], at: Size) -> Int? {
 // Reads 2027-03-01T08:30, or the same with a space for the T.
 pub fn Calendar.minute(self, text: [u8]) -> Minute {
   if text.size != 16 or text[10] is not 'T' | ' ' or text[13] != ':' { fail Problem.bad_time }
-  if not text.starts_with(@prefix) {
-    fail if time.Date.parse(text[..10]) is none { Problem.bad_time } else { Problem.second_month }
-  }
-
   day = two_digits(text, 8) else fail Problem.bad_time
   hour = two_digits(text, 11) else fail Problem.bad_time
   minute = two_digits(text, 14) else fail Problem.bad_time
-  if day < 1 or day > @days or hour > 23 or minute > 59 { fail Problem.bad_time }
-  u16((@days_since_monday + day - 1) * minutes_per_day + hour * 60 + minute)
+  if hour > 23 or minute > 59 { fail Problem.bad_time }
+
+  days = if text.load_le64(0) == @own.prefix { @own } else { @lead_in }
+  if text.load_le64(0) != days.prefix or not 0 <= day - days.first < days.count {
+    fail if time.Date.parse(text[..10]) is none { Problem.bad_time } else { Problem.second_month }
+  }
+
+  u16((days.days_since_monday + day - days.first) * minutes_per_day + hour * 60 + minute)
 }
 
 pub fn parse_zone(text: [u8]) -> Zone {

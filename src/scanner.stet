@@ -50,7 +50,7 @@ data Run { at: Size = 0, label_size: Size = 0, hashed: u64 = 0, end: Size = 0 }
 
 // Room to scan in, which can serve many pieces. Each trip's cells are kept to be decoded together
 // in vectors. A time is the 8 bytes after its month, as in "01T08:30", and `zones` has the first
-// zone in its second byte and the last in its fourth.
+// zone in its second byte and the last in its fourth. Its first byte is 1 for a lead-in trip.
 pub type Scanner { times: List<u64> = [], zones: List<u32> = [], runs: List<Run> = [] }
 
 pub fn Scanner.new() -> Scanner { Scanner {} }
@@ -75,22 +75,28 @@ inline fn zone_at(text: [u8], start: Size) -> (u32, Size)? {
   if at > start and zone <= 255 { (zone, at) } else { none }
 }
 
-// Reads what follows a label, if it's written in the usual way. `month` is how a time has to start.
-// Returns the zones, and the size of the rest of the line.
-inline fn trip_at(rest: [u8], month: u64) -> (u32, Size)? {
+// Reads what follows a label, if it's written in the usual way. Its time has to start with `month`
+// or `lead_in`. Returns what goes in the scanner's `zones`, and the size of the rest of the line.
+inline fn trip_at(rest: [u8], month: u64, lead_in: u64) -> (u32, Size)? {
   require rest.size == margin
 
-  if rest.load_le64(0) != month { return none }
+  var is_lead_in: u32 = 0
+  if rest.load_le64(0) != month {
+    if rest.load_le64(0) != lead_in { return none }
+    is_lead_in = 1
+  }
 
   // This leaves 0 for each separator of ",3,1\n", and each digit's value.
   zones = rest.load_le32(16) ^ 0x302c_302c
-  if (zones | (zones +% 0x767f_767f)) & 0x8080_8080 == 0 and rest[20] == '\n' { return (zones, 21) }
+  if (zones | (zones +% 0x767f_767f)) & 0x8080_8080 == 0 and rest[20] == '\n' {
+    return (zones | is_lead_in, 21)
+  }
 
   (from, comma) = try zone_at(rest, 17)
   (to, end) = try zone_at(rest, comma + 1)
   size = end + 1 + Int(rest[end] == '\r')
   if rest[16] != ',' or rest[comma] != ',' or rest[size - 1] != '\n' { return none }
-  ((from << 8) | (to << 24), size)
+  ((from << 8) | (to << 24) | is_lead_in, size)
 }
 
 // A time's digits and separators become 0 to 9 and 0 when these are taken from them by exclusive
@@ -102,7 +108,7 @@ const back_zeros: u32 = 0x3030_3a30
 simd fn decode(times: [u64], zones: [u32], calendar: Calendar) -> List<PackedTrip> {
   require zones.size == times.size, times.size % 16 == 0
 
-  (days, skipped) = (u32(calendar.days), u32(calendar.days_since_monday))
+  Calendar { own, lead_in, .. } = calendar
   var trips: List<PackedTrip> = List.filled(times.size, 0), wrong = [u32(0); 16]
   for first in 0..times.size by 16 {
     some_times = times[first..][..16]
@@ -118,7 +124,11 @@ simd fn decode(times: [u64], zones: [u32], calendar: Calendar) -> List<PackedTri
       }
 
       back = backs[k]
-      day = (front & 0xff) * 10 + ((front >> 8) & 0xff) -% 1
+      is_own = some_zones[k] & 1 == 0
+      first_day = if is_own { own.first } else { lead_in.first }
+      days = if is_own { own.count } else { lead_in.count }
+      skipped = if is_own { own.days_since_monday } else { lead_in.days_since_monday }
+      day = (front & 0xff) * 10 + ((front >> 8) & 0xff) -% first_day
       hour = (front >> 24) * 10 + (back & 0xff)
       minute = ((back >> 16) & 0xff) * 10 + (back >> 24)
       strays = (front | (front +% 0x767f_7676) | back | (back +% 0x7676_7f76)) & 0x8080_8080
@@ -168,9 +178,10 @@ simd fn Scanner.read_usual_lines(
   edit self,
   text: [u8],
   start: Cursor,
-  month: u64,
+  calendar: Calendar,
   salt: Salt,
 ) -> Cursor {
+  (month, lead_in) = (calendar.own.prefix, calendar.lead_in.prefix)
   edit times = @times[..]
   edit zones = @zones[..times.size]
   edit runs = @runs[..times.size]
@@ -180,7 +191,7 @@ simd fn Scanner.read_usual_lines(
     (label_size, hashed) = label_at(text[at..], salt) else break
     while at + label_size + margin <= text.size {
       rest = text[at + label_size..][..margin]
-      (pair, rest_size) = trip_at(rest, month) else break
+      (pair, rest_size) = trip_at(rest, month, lead_in) else break
       (times[trips], zones[trips]) = (rest.load_le64(8), pair)
       trips += 1
       at += label_size + rest_size
@@ -224,7 +235,8 @@ fn Scanner.read_odd_line(
   rows.with_cells(line, cells => {
     trip = cells.trip(calendar)
     @times[cursor.trips] = cells.when.load_le64(8)
-    @zones[cursor.trips] = (u32(trip.from_zone) << 8) | (u32(trip.to_zone) << 24)
+    is_lead_in = u32(Int(trip.minute < calendar.month_start()))
+    @zones[cursor.trips] = (u32(trip.from_zone) << 8) | (u32(trip.to_zone) << 24) | is_lead_in
     cursor.trips += 1
 
     hashed = directory.hash(cells.rider, salt)
@@ -296,7 +308,8 @@ simd fn Findings.identify_all(edit self, runs: [Run], text: [u8], riders: Direct
   @known_riders = known
 }
 
-// `text` has whole lines. Fails if there's a mistake, though not always with the first.
+// `text` has whole lines. Fails if there's a mistake, though not always with the first, or a trip
+// that's after the calendar's month.
 pub fn Scanner.scan(edit self, text: [u8], calendar: Calendar, riders: Directory) -> Batch {
   room = (text.size / min_line_size).round_up(16)
   @times.grow_to(room, 0)
@@ -305,7 +318,7 @@ pub fn Scanner.scan(edit self, text: [u8], calendar: Calendar, riders: Directory
 
   var cursor = Cursor {}, found = Findings {}
   loop {
-    cursor = @read_usual_lines(text, cursor, calendar.prefix.load_le64(0), riders.salt)
+    cursor = @read_usual_lines(text, cursor, calendar, riders.salt)
     if cursor.at == text.size { break }
     @read_odd_line(text, edit cursor, edit found, calendar, riders.salt)
   }
@@ -315,6 +328,7 @@ pub fn Scanner.scan(edit self, text: [u8], calendar: Calendar, riders: Directory
   // The last vector is filled up with a valid time.
   padded = cursor.trips.round_up(16)
   @times[cursor.trips..padded].fill("01T00:00".bytes.load_le64(0))
+  @zones[cursor.trips..padded].fill(0)
   var trips = decode(@times[..padded], @zones[..padded], calendar)
   trips.truncate(cursor.trips)
   found.into_batch(trips, cursor.runs)

@@ -28,12 +28,22 @@ fn plainly(text: [u8]) -> Ridership? {
 
 test "a scan accepts just what the plain reader does, and finds the same trips" (lines: u8) {
   text = any_file()
-  expect scanned(text, 2 + lines % 40) == plainly(text)
+  known = 2 + lines % 40
+
+  // A scan leaves a later month to the reader.
+  month_so_far = plainly(text.lines().first_items(known).join("\n"))?.month
+  whole = plainly(text)
+  expect scanned(text, known) == if whole?.month == month_so_far { whole } else { none }
 }
 
 test "no change to one byte of a usual line gets past a scan" {
-  line = each("al,a,2027-02-28T23:59,1,2\n", "al,a,2027-02-10 10:00,25,255\r\n")
-  start = "{rows.header}\n{line}{line}"
+  (first, line) = each(
+    ("2027-02-28", "al,a,2027-02-28T23:59,1,2\n"),
+    ("2027-02-10", "al,a,2027-02-10 10:00,25,255\r\n"),
+    ("2027-04-01", "al,a,2027-03-30T23:59,1,2\n"),
+  )
+
+  start = "{rows.header}\nal,a,{first}T08:00,1,1\n{line}"
   for at in start.size..start.size + line.size {
     var text = concat([start, line.repeat(3)])
     for byte in concat(["\n\r\" ,-/0123469:;TUt", [u8(0), 0x80, 0xac, 0xb0, 0xff]]) {
@@ -56,6 +66,22 @@ test "a scanned trip keeps its date and its week, and a day that the month lacks
       ridden = found else panic("{date} was refused")
       trip = ridden.rider(1).trips[0]
       expect ridden.date(trip.day()) == date and ridden.date(trip.week() * 7) == date.monday()
+    } else {
+      expect found is none
+    }
+  }
+}
+
+test "of the month before, a scan takes just the days from the first week's Monday on" {
+  month = time.YearMonth { year: each(2027, 2028), month: each(1..=12) }
+  previous = month.plus_months(-1) else panic("that's a month")
+  own = "al,a,{month}-01T00:00,1,1\n"
+  for day in 0..=32 {
+    written = "{previous}-{day.zero_pad(2)}"
+    found = scanned("{rows.header}\n{own}al,a,{written}T00:00,1,1\n{own}", 2)
+    if time.Date.parse(written) is some(date) and date >= month.first_day().monday() {
+      ridden = found else panic("{date} was refused")
+      expect ridden.date(ridden.rider(0).trips[0].day()) == date and ridden.trip_count() == 2
     } else {
       expect found is none
     }

@@ -60,7 +60,7 @@ fn Source.with_lines<T: Owned, E>(
   }
 }
 
-// Returns each piece's batch, or none if it has a mistake.
+// Returns each piece's batch, or none if it has a mistake or a trip in a later month.
 fn Source.scan(self, job: [Piece], riders: Directory) -> List<Batch?> {
   var buffer = List<u8>(), room = Scanner()
   job.map(piece => @with_lines(piece, edit buffer, lines => {
@@ -68,7 +68,8 @@ fn Source.scan(self, job: [Piece], riders: Directory) -> List<Batch?> {
   }))
 }
 
-// `pieces` counts those of this round that have been added, which stops at one with a mistake.
+// `pieces` counts those of this round that have been added, which stops at one with no batch, or
+// with a mistake.
 type Progress { month: Reader, pieces: Size = 0, runs: Size = 0, is_stuck: Bool = false }
 
 fn Progress.add(edit self, scanned: Batch?) {
@@ -93,20 +94,23 @@ fn Source.add_new_riders(self, jobs: [[Piece]], take month: Reader) -> Progress 
   )
 }
 
-type Logged { logs: List<Log>, batches: List<Batch?> = [] }
+// Nothing is logged from a piece with no batch on, since those that follow may be scanned again.
+type Logged { logs: List<Log>, batches: List<Batch?> = [], is_stuck: Bool = false }
 
 // For where most riders have been seen before. Every core looks them up, so the directory can't
 // change until the round ends.
 fn Source.add_known_riders(self, jobs: [[Piece]], take month: Reader) -> Progress {
-  Logged { logs, batches } = take cores.fold(
+  Logged { logs, batches, .. } = take cores.fold(
     jobs,
     :in_order,
     Logged { logs: month.logs.take() },
     job => @scan(job, month.riders),
     (edit logged, take found) => {
       for edit scanned in found {
-        if edit scanned is some(batch) {
+        if not logged.is_stuck and edit scanned is some(batch) {
           reader.log_known(edit logged.logs, replace(edit batch.known, scanner.Known {}))
+        } else {
+          logged.is_stuck = true
         }
       }
 
@@ -120,8 +124,9 @@ fn Source.add_known_riders(self, jobs: [[Piece]], take month: Reader) -> Progres
   progress
 }
 
-// Reads a piece that has a mistake a line at a time, to fail with the first one and its place.
-fn Source.fail_at_mistake(self, piece: Piece, edit month: Reader) {
+// Reads a piece that couldn't be added a line at a time. That either moves on to a later month, or
+// fails with the first mistake and its place.
+fn Source.add_lines(self, piece: Piece, edit month: Reader) {
   var buffer = List<u8>()
   @with_lines(piece, edit buffer, lines => {
     var at: Size = 0
@@ -132,7 +137,7 @@ fn Source.fail_at_mistake(self, piece: Piece, edit month: Reader) {
     }
   })
 
-  fail @file.error(:changed)
+  if month.calendar == @calendar { fail @file.error(:changed) }
 }
 
 // Returns the whole lines in about the next `size` bytes, or all that's left.
@@ -175,13 +180,13 @@ fn check_unchanged(file: io.File, opened: io.Stat) {
 fn read_pieces(file: io.File, salt: Salt, sizes: Sizes) -> Ridership {
   var input = file.reader(), month = Reader(salt)
 
-  // The first trip fixes the month, which a scan needs to know.
+  // A scan needs to know the month so far.
   while month.calendar is none { month.add_line(input.read_line() else return month.finish()) }
 
-  source = Source { file, size: input.size(), calendar: month.calendar else panic("it was set") }
-  var at = input.position(), are_most_new = true
+  file_size = input.size()
+  var at = input.position(), are_most_new = true, round = List<Piece>()
   loop {
-    var round = List<Piece>()
+    source = Source { file, size: file_size, calendar: month.calendar else panic("it was set") }
     while round.size < sizes.round_jobs * sizes.job_pieces {
       if source.size is some(size) {
         if at >= size { break }
@@ -204,7 +209,8 @@ fn read_pieces(file: io.File, salt: Salt, sizes: Sizes) -> Ridership {
     }
 
     month = take progress.month
-    if progress.is_stuck { source.fail_at_mistake(round[progress.pieces], edit month) }
+    if progress.is_stuck { source.add_lines(round[progress.pieces], edit month) }
+    round.remove_range(0, progress.pieces + Int(progress.is_stuck))
     are_most_new = (month.riders.labels.size() - riders_before) * 2 > progress.runs
   }
 }
