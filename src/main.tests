@@ -392,3 +392,88 @@ test "a month's total is what the rider's card was charged in it" (number: u8) w
     expect run_command("riders t.csv proposed") == CommandResult { stdout: listed }
   })
 }
+
+test "explain shows the lead-in, which is in its week's total and not the month's" with scenarios {
+  april = `
+    cy,adult,2027-03-30T08:00,1,1
+    cy,adult,2027-03-31T23:30,1,2
+    cy,adult,2027-04-01T00:10,2,2
+    cy,adult,2027-04-01T00:20,2,3
+    cy,adult,2027-04-02T08:00,1,1
+    cy,adult,2027-04-05T08:00,1,1
+    di,adult,2027-03-31T23:59,1,1
+    di,adult,2027-04-05T08:00,1,1
+    gone,adult,2027-03-31T08:00,1,1
+    `
+  cy = `
+    Day              Time   Zones     Now     Cap
+    Tue 2027-03-30   08:00  1 to 1   2.00    2.00
+    Wed 2027-03-31   23:30  1 to 2   2.00    2.00
+      Lead-in total                  4.00    4.00
+    Thu 2027-04-01   00:10  2 to 2   2.00    0.00  transfer
+    Thu 2027-04-01   00:20  2 to 3   2.00    2.00
+    Fri 2027-04-02   08:00  1 to 1   2.00    1.00  weekly cap
+      Week total                    10.00    7.00
+    Mon 2027-04-05   08:00  1 to 1   2.00    2.00
+      Week total                     2.00    2.00
+      Month total                    8.00    5.00
+    `
+  di = `
+    Day              Time   Zones    Now
+    Wed 2027-03-31   23:59  1 to 1  2.00
+      Lead-in total                 2.00
+      Week total                    2.00
+    Mon 2027-04-05   08:00  1 to 1  2.00
+      Week total                    2.00
+      Month total                   2.00
+    `
+  with_trips(april, () => {
+    expect run_command("explain t.csv cy now cap")
+      == CommandResult { stdout: "cy (adult)\n\n{cy}\n" }
+    expect run_command("explain t.csv di now") == CommandResult { stdout: "di (adult)\n\n{di}\n" }
+    expect run_command("explain t.csv gone now") == refusal(`t.csv: no rider is named "gone"`)
+  })
+}
+
+test "compare counts only the month's trips, riders and groups" with scenarios {
+  january = `
+    di,student,2026-12-28T08:00,1,1
+    di,student,2026-12-29T08:00,1,1
+    di,student,2026-12-31T08:00,1,1
+    ed,visitor,2026-12-31T20:00,1,1
+    flo,adult,2027-01-02T10:00,1,1
+    di,student,2027-01-01T08:00,1,1
+    di,student,2027-01-03T08:00,1,1
+    `
+  expected = `
+    2027-01: 3 trips by 2 riders
+
+    == From Now to Cap ==
+
+    Revenue
+    Group       Riders  Before  After  Change  Percent
+    student          1    4.00   1.00   -3.00  -75.00%
+    adult            1    2.00   2.00    0.00    0.00%
+    All riders       2    6.00   3.00   -3.00  -50.00%
+
+    Cost to riders
+    Group       Average before  Average after  Pay more  Pay less  Largest rise
+    student               4.00           1.00         0         1          0.00
+    adult                 2.00           2.00         0         0          0.00
+    All riders            3.00           1.50         0         1          0.00
+
+    di (student) would pay 3.00 less
+    Day              Time   Zones     Now     Cap
+    Mon 2026-12-28   08:00  1 to 1   2.00    2.00
+    Tue 2026-12-29   08:00  1 to 1   2.00    2.00
+    Thu 2026-12-31   08:00  1 to 1   2.00    2.00
+      Lead-in total                  6.00    6.00
+    Fri 2027-01-01   08:00  1 to 1   2.00    1.00  weekly cap
+    Sun 2027-01-03   08:00  1 to 1   2.00    0.00  weekly cap
+      Week total                    10.00    7.00
+      Month total                    4.00    1.00
+    `
+  with_trips(january, () => {
+    expect run_command("compare t.csv now cap") == CommandResult { stdout: "{expected}\n" }
+  })
+}

@@ -251,6 +251,7 @@ fn trip_cells(month: Ridership, trip: Trip) -> List<Text> {
 }
 
 // Lists what a rider pays for each trip under each policy, and why, with a total for each week.
+// The lead-in is in its week's total, but not in the month's.
 pub fn worked_example(month: Ridership, rider: Rider, columns: [Policy]) -> Text {
   group = month.groups[rider.group]
   replays = columns.map(policy => fares.replay(rider.trips, policy.tariff(group)))
@@ -263,6 +264,7 @@ pub fn worked_example(month: Ridership, rider: Rider, columns: [Policy]) -> Text
   }
 
   var rows: List<List<Text>> = [heading]
+  lead_in = rider.trips.count(trip => trip.minute < month.month_start)
   var week_start = 0
   for at, trip in rider.trips {
     var row = trip_cells(month, trip)
@@ -272,13 +274,14 @@ pub fn worked_example(month: Ridership, rider: Rider, columns: [Policy]) -> Text
 
     rows.push(row)
 
+    if at + 1 == lead_in { rows.push(total_row("Lead-in", replays, 0, lead_in)) }
     if rider.trips.get(at + 1)?.week() != trip.week() {
       rows.push(total_row("Week", replays, week_start, at + 1))
       week_start = at + 1
     }
   }
 
-  rows.push(total_row("Month", replays, 0, rider.trips.size))
+  rows.push(total_row("Month", replays, lead_in, rider.trips.size))
   unicode.format_table(rows, alignments)
 }
 
