@@ -1,4 +1,4 @@
-// Invents a month of trips from made-up travel patterns.
+// Invents a month of trips, and its lead-in, from made-up travel patterns.
 import csv
 import json { Json }
 import random
@@ -46,12 +46,18 @@ Plan is Json
 
 pub fn parse(source: [u8]) -> Plan { json.decode_strict<Plan>(source) }
 
-// One leg of an outing on one date. `minute` counts from the start of the month, and `zones` is the
-// end of its line, as in "3,1\n", in the first `zones_size` bytes of a word.
+// One leg of an outing on one date. `minute` counts from the start of the lead-in, and `zones` is
+// the end of its line, as in "3,1\n", in the first `zones_size` bytes of a word.
 data Ride { minute: Size, zones: u64, zones_size: u8 }
 
 // An outing on one date, with its rides as they'd be with no delay.
 data Occasion { chance_percent: Percent, spread_minutes: Size, rides: List<Ride> }
+
+// A pattern's occasions, in order of date.
+data Schedule { lead_in: List<Occasion>, own: List<Occasion> }
+
+// The lead-in has a generator of its own, so that it doesn't affect what the month's days draw.
+data Generators { lead_in: random.Rng, own: random.Rng }
 
 // Returns how many minutes late a rider is for this outing, or none if they don't go.
 inline fn Occasion.draw_delay(self, edit rng: random.Rng) -> Size? {
@@ -71,10 +77,11 @@ fn Outing.minutes(self) -> List<Size> {
   minutes
 }
 
-fn occasions(pattern: Pattern, dates: [time.Date]) -> List<Occasion> {
-  var found = List<Occasion>()
+fn Schedule.new(pattern: Pattern, month: time.YearMonth, dates: [time.Date]) -> Schedule {
+  var schedule = Schedule { lead_in: [], own: [] }
   for day, date in dates {
     weekday = Weekday.all[date.weekday() - 1]
+    edit found = if date < month.first_day() { schedule.lead_in } else { schedule.own }
     for outing in pattern.outings {
       if not outing.days.has(weekday) { continue }
       minutes = outing.minutes()
@@ -92,32 +99,45 @@ fn occasions(pattern: Pattern, dates: [time.Date]) -> List<Occasion> {
     }
   }
 
-  found
+  schedule
 }
 
-// Some riders of one pattern, with the generator as the riders before them left it. So batches can
+// Calls `go` with each occasion that one rider goes on, and their delay.
+inline fn Schedule.draw(self, edit generators: Generators, go: fn(Occasion, Size)) {
+  for occasion in @lead_in {
+    if occasion.draw_delay(edit generators.lead_in) is some(delay) { go(occasion, delay) }
+  }
+
+  for occasion in @own {
+    if occasion.draw_delay(edit generators.own) is some(delay) { go(occasion, delay) }
+  }
+}
+
+// Some riders of one pattern, with the generators as the riders before them left it. So batches can
 // be written out on any core, and still have the trips that one pass over the riders would give.
-pub type Batch { pattern: Size, first_number: Size, riders: Size, rng: random.Rng }
+pub type Batch { pattern: Size, first_number: Size, riders: Size, generators: Generators }
 
 // How far through a plan the batches have got.
-pub type Progress { pattern: Size = 0, riders: Size = 0, rng: random.Rng }
+pub type Progress { pattern: Size = 0, riders: Size = 0, generators: Generators }
 
 // The same plan and seed always give the same trips.
-pub fn Progress.new(seed: Int) -> Progress { Progress { rng: random.new(seed) } }
+pub fn Progress.new(seed: Int) -> Progress {
+  Progress { generators: Generators { lead_in: random.stream(seed, 1), own: random.new(seed) } }
+}
 
 // A plan, with all that its riders share worked out.
 pub type Timetable {
   plan: Plan,
-  occasions: List<List<Occasion>>,  // for each pattern
-  days: List<u16>,                  // as two digits
-  clock_times: List<u64>,           // for each minute of a day, as in "T08:30"
+  schedules: List<Schedule>,  // for each pattern
+  days: List<(u64, u16)>,     // each date, as in "2027-03-" and "01"
+  clock_times: List<u64>,     // for each minute of a day, as in "T08:30"
 }
 
 pub fn Timetable.new(take plan: Plan) -> Timetable {
-  dates = plan.month.first_day().through(plan.month.last_day())
+  dates = plan.month.first_day().monday().through(plan.month.last_day())
   Timetable {
-    occasions: plan.patterns.map(pattern => occasions(pattern, dates)),
-    days: dates.map(date => date.day.zero_pad(2).bytes.load_le16(0)),
+    schedules: plan.patterns.map(pattern => Schedule(pattern, plan.month, dates)),
+    days: dates.map(date => ("{date}".bytes.load_le64(0), "{date}".bytes.load_le16(8))),
     clock_times: List.filled_by(minutes_per_day, minute => {
       "T{ridership.clock_time(minute)}".bytes.load_le64_padded()
     }),
@@ -132,19 +152,19 @@ pub fn Timetable.next_batch(self, edit progress: Progress, trips: Size) -> Batch
   }
 
   left = @plan.patterns[progress.pattern].riders - progress.riders
-  var rng = progress.rng, riders: Size = 0, drawn = 0
+  var generators = progress.generators, riders: Size = 0, drawn = 0
   while riders < left and (riders == 0 or drawn < trips) {
     riders += 1
-    for occasion in @occasions[progress.pattern] {
-      if occasion.draw_delay(edit rng) is not none { drawn += occasion.rides.size }
-    }
+    @schedules[progress.pattern].draw(edit generators, (occasion, _) => {
+      drawn += occasion.rides.size
+    })
   }
 
   batch = Batch {
     pattern: progress.pattern,
     first_number: progress.riders + 1,
     riders,
-    rng: replace(edit progress.rng, rng),
+    generators: replace(edit progress.generators, generators),
   }
 
   progress.riders += riders
@@ -153,34 +173,34 @@ pub fn Timetable.next_batch(self, edit progress: Progress, trips: Size) -> Batch
 
 // Replaces `rides` with one rider's trips in order. One that's past the month's end belongs
 // to the next month, and is left out.
-fn Timetable.draw_rides(self, pattern: Size, edit rng: random.Rng, edit rides: List<Ride>) {
+fn Timetable.draw_rides(self, pattern: Size, edit generators: Generators, edit rides: List<Ride>) {
   rides.clear()
-  for occasion in @occasions[pattern] {
-    delay = occasion.draw_delay(edit rng) else continue
+  @schedules[pattern].draw(edit generators, (occasion, delay) => {
     for ride in occasion.rides {
       minute = ride.minute + delay
       if minute < @days.size * minutes_per_day { rides.push(Ride { ..ride, minute }) }
     }
-  }
+  })
 
   if not rides.is_sorted_by(ride => ride.minute) { rides.sort_by(ride => ride.minute) }
 }
 
-// The most that a line has after its month: "01T08:30,255,255\n".
-const max_ending_size = 17
+// The most that a line has after its group: "2027-03-01T08:30,255,255\n".
+const max_ending_size = 25
 
-// `start` is how each of the rider's lines starts, as in "ann,adult,2027-03-".
+// `start` is how each of the rider's lines starts, as in "ann,adult,".
 fn Timetable.write_lines(self, start: [u8], rides: [Ride], edit out: List<u8>) {
   var at = out.size
   out.grow_by(rides.size * (start.size + max_ending_size), 0)
   for ride in rides {
     out[at..at + start.size].copy_from(start)
     edit ending = out[at + start.size..][..max_ending_size]
-    day = u64(@days[ride.minute / minutes_per_day])
-    ending.store_le64(0, day | (@clock_times[ride.minute % minutes_per_day] <<% 16))
-    ending[8] = ','
-    ending.store_le64(9, ride.zones)
-    at += start.size + 9 + ride.zones_size
+    (month, day) = @days[ride.minute / minutes_per_day]
+    ending.store_le64(0, month)
+    ending.store_le64(8, u64(day) | (@clock_times[ride.minute % minutes_per_day] <<% 16))
+    ending[16] = ','
+    ending.store_le64(17, ride.zones)
+    at += start.size + 17 + ride.zones_size
   }
 
   out.truncate(at)
@@ -189,14 +209,13 @@ fn Timetable.write_lines(self, start: [u8], rides: [Ride], edit out: List<u8>) {
 // Returns the batch's trips as lines of CSV.
 pub fn Timetable.csv(self, batch: Batch) -> List<u8> {
   pattern = @plan.patterns[batch.pattern]
-  month = "{@plan.month}-"
-  var rng = batch.rng, rides = List<Ride>(), out = List<u8>()
+  var generators = batch.generators, rides = List<Ride>(), out = List<u8>()
   var cells = csv.Writer.for_programs(',', line_ending: :lf)
   for number in batch.first_number..batch.first_number + batch.riders {
-    @draw_rides(batch.pattern, edit rng, edit rides)
+    @draw_rides(batch.pattern, edit generators, edit rides)
     cells.write_cell("{pattern.name}-{number}")
     cells.write_cell(pattern.group)
-    cells.write_cell(month)
+    cells.write_cell("")
     cells.end_row()
     @write_lines(cells.take_text().trim_suffix("\n"), rides, edit out)
   }

@@ -4,11 +4,12 @@ import ./samples { read_lines, riders_of }
 
 // The plain way to invent a month: one pass over the riders, and a cell at a time.
 fn plain_csv(plan: Plan, seed: Int) -> Text {
-  dates = plan.month.first_day().through(plan.month.last_day())
-  var rng = random.new(seed), out = csv.Writer.for_programs(',', line_ending: :lf)
+  dates = plan.month.first_day().monday().through(plan.month.last_day())
+  var rngs = [random.new(seed), random.stream(seed, 1)]
+  var out = csv.Writer.for_programs(',', line_ending: :lf)
   for pattern in plan.patterns {
     for number in 1..=pattern.riders {
-      for (minute, leg) in plain_rides(pattern, dates, edit rng) {
+      for (minute, leg) in plain_rides(pattern, dates, edit rngs) {
         out.write_cell("{pattern.name}-{number}")
         out.write_cell(pattern.group)
         out.write_cell("{dates[minute / minutes_per_day]}T{ridership.clock_time(minute)}")
@@ -22,10 +23,16 @@ fn plain_csv(plan: Plan, seed: Int) -> Text {
   out.take_text()
 }
 
-fn plain_rides(pattern: Pattern, dates: [time.Date], edit rng: random.Rng) -> List<(Int, Leg)> {
+// The second generator is for the days before the month.
+fn plain_rides(
+  pattern: Pattern,
+  dates: [time.Date],
+  edit rngs: [random.Rng; 2],
+) -> List<(Int, Leg)> {
   var rides = List<(Int, Leg)>()
   for day, date in dates {
     weekday = Weekday.all[date.weekday() - 1]
+    edit rng = rngs[Int(date.month != dates[dates.size - 1].month)]
     for outing in pattern.outings {
       if not outing.days.has(weekday) or rng.below(100) >= outing.chance_percent { continue }
       var start = day * minutes_per_day + rng.between(0, outing.spread_minutes)
@@ -50,8 +57,8 @@ fn batched_csv(plan: Plan, seed: Int, batch_trips: Size) -> Text {
   bytes.into_text() else panic("the CSV is text")
 }
 
-fn invented(patterns: Str, seed: Int = 1) -> Text {
-  plan = parse("\{\"month\": \"2027-02\", \"patterns\": [{patterns}]}")
+fn invented(patterns: Str, seed: Int = 1, month: Str = "2027-02") -> Text {
+  plan = parse("\{\"month\": \"{month}\", \"patterns\": [{patterns}]}")
   "{rows.header}\n{batched_csv(plan, seed, 100)}"
 }
 
@@ -117,6 +124,50 @@ test "a ride home after midnight is on the next day" {
 
   // February ends on a Sunday, so its last ride home is left out.
   expect read_back(invented(night.replace("wed", "sun"))).trip_count() == 7
+}
+
+test "the lead-in has trips too, and an outing may run from it into the month" {
+  nights = `
+    {"name": "night", "group": "adult", "riders": 1, "outings": [
+      {"days": ["mon"], "trips": [
+        {"at": "23:00", "from_zone": 1, "to_zone": 2},
+        {"at": "00:30", "from_zone": 2, "to_zone": 3},
+        {"at": "00:30", "from_zone": 3, "to_zone": 1}
+      ]},
+      {"days": ["wed"], "trips": [
+        {"at": "22:00", "from_zone": 4, "to_zone": 5}, {"at": "06:00", "from_zone": 5, "to_zone": 4}
+      ]}
+    ]}
+    `
+  var endings = List<Text>()
+  for monday in ["05-31", "06-07", "06-14", "06-21", "06-28"] {
+    start = time.Date.parse("2027-{monday}") else panic("that's a date")
+    days = start.through(start.plus_days(3) else panic("that's a date"))
+    endings.append(["{days[0]}T23:00,1,2", "{days[1]}T00:30,2,3", "{days[1]}T00:30,3,1"])
+    endings.append(["{days[2]}T22:00,4,5", "{days[3]}T06:00,5,4"])
+  }
+
+  expect endings.pop() == "2027-07-01T06:00,5,4"
+  expect invented(nights, month: "2027-06")
+    == "{rows.header}\n" + endings.map(ending => "night-1,adult,{ending}\n").join("")
+}
+
+test "a seed draws the month's own days as it did before there was a lead-in" {
+  tuesdays = `
+    {"name": "a", "group": "b", "riders": 2, "outings": [{
+      "days": ["tue"], "chance_percent": 70, "spread_minutes": 59,
+      "trips": [{"at": "08:00", "from_zone": 1, "to_zone": 2}]
+    }]}
+    `
+  lines = invented(tuesdays, month: "2027-04").lines().map(line => Text(line))
+  expect lines.any(line => line.contains("2027-03-30"))
+  expect lines.filter(line => line.contains("2027-04-")) == [
+    "a-1,b,2027-04-13T08:34,1,2",
+    "a-1,b,2027-04-20T08:41,1,2",
+    "a-1,b,2027-04-27T08:04,1,2",
+    "a-2,b,2027-04-06T08:52,1,2",
+    "a-2,b,2027-04-13T08:55,1,2",
+  ]
 }
 
 test "a mistake in a pattern is refused" {
