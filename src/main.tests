@@ -477,3 +477,49 @@ test "compare counts only the month's trips, riders and groups" with scenarios {
     expect run_command("compare t.csv now cap") == CommandResult { stdout: "{expected}\n" }
   })
 }
+
+// At 2.00, ann pays 6.00 in the month. At 2.50 her lead-in takes more of the cap, and she pays
+// 5.00.
+test "search goes past a fare that's over the limit to a higher one that isn't" with scenarios {
+  april = `
+    ann,adult,2027-03-30T08:00,1,1
+    ann,adult,2027-03-31T08:00,1,1
+    ann,adult,2027-04-01T08:00,1,1
+    ann,adult,2027-04-02T08:00,1,1
+    ann,adult,2027-04-03T08:00,1,1
+    bo,student,2027-04-12T08:00,1,2
+    bo,student,2027-04-19T08:00,2,1
+    `
+  expected = `
+    2027-04: 5 trips by 2 riders
+
+    Recommended base fare: 2.50
+    It's the lowest in the range that preserves revenue with no group's average cost rising by more than 15.00%.
+
+    == From Now to Flat at 2.50 ==
+
+    Revenue
+    Group       Riders  Before  After  Change  Percent
+    adult            1    4.50   5.00   +0.50  +11.12%
+    student          1    5.00   5.00    0.00    0.00%
+    All riders       2    9.50  10.00   +0.50   +5.27%
+
+    Cost to riders
+    Group       Average before  Average after  Pay more  Pay less  Largest rise
+    adult                 4.50           5.00         1         0          0.50
+    student               5.00           5.00         0         0          0.00
+    All riders            4.75           5.00         1         0          0.50
+    `
+  with_trips(april, () => {
+    write_file("now", `{"name": "Now", "base_fare": 1.50, "zone_fare": 1}`)
+    write_file("flat", `{"name": "Flat", "base_fare": 2, "weekly_cap": 10}`)
+    command = "search t.csv now flat --from 1.00 --to 4.00 --step 0.50 --max-rise-percent"
+    expect run_command("{command} 15") == CommandResult { stdout: "{expected}\n" }
+
+    over = run_command("{command} 5")
+    expect over.exit_code == 1
+    expect over.stdout.contains(
+      "takes 2.00, which raises the average cost by more than 5.00% for: adult\n"
+    )
+  })
+}

@@ -4,31 +4,41 @@ import ./ridership { Rider }
 import ./samples { any_month, any_policy, any_riders, model_totals, month_of }
 
 // Tries every fare with the model, and doesn't assume that a higher one brings in more.
-fn lowest_acceptable(
+fn plain_finding(
   month: Ridership,
   current: Policy,
   proposed: Policy,
   range: FareRange,
   limit: Limit,
-) -> Int? {
+) -> Finding {
   before = model_totals(month, current)
+  var refusal = Finding { fare: range.lowest, verdict: :short_of_revenue }
   for cents in range.lowest.units..=range.highest.units by range.step.units {
-    after = model_totals(month, Policy { ..proposed, base_fare: Money.units(cents) })
+    fare = Money.units(cents)
+    after = model_totals(month, Policy { ..proposed, base_fare: fare })
     var allowances = [0; 3]
     for at in 0..month.rider_count() {
       allowances[month.group(at)] += before[at] * (10_000 + limit.units) - after[at] * 10_000
     }
 
-    if after.sum() >= before.sum() and allowances.all(left => left >= 0) { return cents }
+    over: List<Size> = [0, 1, 2].filter(group => allowances[group] < 0).map(group => Size(group))
+    keeps_revenue = after.sum() >= before.sum()
+    if keeps_revenue and over.is_empty() { return Finding { fare, verdict: :recommended } }
+    if refusal.verdict is :short_of_revenue {
+      refusal = Finding {
+        fare,
+        verdict: if keeps_revenue { :over_limit(over) } else { :short_of_revenue },
+      }
+    }
   }
 
-  none
+  refusal
 }
 
 type RiderCount = Int where 1 <= it <= 8
 
 test "the search recommends what trying every fare would" (riders: RiderCount) {
-  month = month_of(any_riders(riders))
+  month = any_month(riders)
   current = any_policy()
 
   // Two unrelated policies seldom have an acceptable fare, so most proposals change just a little.
@@ -46,9 +56,51 @@ test "the search recommends what trying every fare would" (riders: RiderCount) {
 
   limit: Limit = sim.one_of([0, 2.5, 20, 500])
 
-  (found, _) = search(month, current, proposed, range, limit)
-  recommended = if found.verdict is :recommended { found.fare.units } else { none }
-  expect recommended == lowest_acceptable(month, current, proposed, range, limit)
+  expect search(month, current, proposed, range, limit).0
+    == plain_finding(month, current, proposed, range, limit)
+}
+
+// Most of these trips are in the first week, so totals rise and fall as the fare goes up.
+fn any_busy_start(riders: Size) -> Ridership {
+  month_of(
+    List.filled_by(riders, n => {
+      days: List<Int> =
+        List.filled(Sim.below(4), 2) + List.filled(1 + Sim.below(6), sim.one_of([3, 3, 7]))
+      trips = days.map(day => Trip {
+        minute: u16(day * 1440),
+        from_zone: 1,
+        to_zone: u8(1 + Sim.below(2)),
+      })
+
+      Rider { name: "r{n}", group: Sim.below(3), trips }
+    }),
+    3,
+  )
+}
+
+test "it does so where a higher fare brings in less, too" (riders: RiderCount) {
+  month = any_busy_start(riders)
+  proposed = Policy {
+    ..with_student_discount(sim.one_of([0, 33])),
+    weekly_cap: Money.units(100 + Sim.below(300)),
+  }
+
+  // Today's revenue is near what some fare in the range brings in.
+  current = Policy {
+    ..proposed,
+    base_fare: Money.units(Sim.below(200)),
+    zone_fare: sim.one_of([0, 0.03]),
+  }
+
+  range = FareRange {
+    lowest: Money.units(Sim.below(80)),
+    highest: 2,
+    step: sim.one_of([0.01, 0.07]),
+  }
+
+  limit: Limit = sim.one_of([0, 2.5, 20])
+  expect search(month, current, proposed, range, limit).0
+    == plain_finding(month, current, proposed, range, limit)
 }
 
 // The proofs say nothing of a call that panics, so this tries the ends of every input's range.
