@@ -15,7 +15,7 @@ The search begins its answer like this:
     2027-03: 414,270 trips by 9,944 riders
 
     Recommended base fare: 2.25
-    It's the lowest in the range that preserves revenue, and no group's average cost rises by more than 5.00%.
+    It's the lowest in the range that preserves revenue with no group's average cost rising by more than 5.00%.
 
     == From Today to Capped at 2.25 ==
 

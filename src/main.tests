@@ -120,7 +120,7 @@ const recommended = `
   2027-03: 8 trips by 3 riders
 
   Recommended base fare: 3.00
-  It's the lowest in the range that preserves revenue, and no group's average cost rises by more than 100.00%.
+  It's the lowest in the range that preserves revenue with no group's average cost rising by more than 100.00%.
 
   == From Today to Capped at 3.00 ==
 

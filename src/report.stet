@@ -114,7 +114,7 @@ pub fn finding(month: Ridership, found: Finding, limit: Limit) -> Text {
   match found.verdict {
     :recommended => """
       Recommended base fare: {fare}
-      It's the lowest in the range that preserves revenue, and no group's average cost rises by more than {limit}%.
+      It's the lowest in the range that preserves revenue with no group's average cost rising by more than {limit}%.
 
       """
     :over_limit(groups) => """

@@ -59,6 +59,22 @@ pub fn Ridership.rider(self, at: Int) -> Rider {
   Rider { name: @name(at), group: @group(at), trips }
 }
 
+pub fn Ridership.has_lead_in_trips(self) -> Bool {
+  claim result == any cohort in @cohorts {
+    any member in 0..cohort.size() {
+      any trip in cohort.history(member) { trip.minute < @month_start }
+    }
+  }
+
+  @month_start > 0
+    and parallel.map(@cohorts, cohort => cohort.has_trip_before(@month_start)).has(true)
+}
+
+// The same riders, with totals that count their trips from another minute.
+pub spec fn Ridership.counted_from(self, start: Minute) -> Ridership {
+  Ridership { ..self, month_start: start }
+}
+
 // A rider's own total, by their own trips and their group's tariff.
 pub spec fn Ridership.owes(self, rider: Int, policy: Policy) -> Int {
   opaque

@@ -1,5 +1,6 @@
-// Finds the lowest base fare at which a proposal brings in as much as the current policy does.
-part proofs/search
+// Finds the lowest base fare at which a proposal brings in as much as the current policy does,
+// without costing any group too much more.
+part narrowing, proofs/search
 
 import ./cohorts { cohort_size }
 import ./impact { Cell, Comparison, Figure, Impact }
@@ -70,6 +71,12 @@ spec fn Study.is_shown_by(self, fare: Amount, compared: Comparison) -> Bool {
 }
 
 // Nothing is rounded.
+fn is_over_limit(before: Int, after: Int, limit: Limit) -> Bool {
+  claim result == ((after - before) * 10_000 > before * limit.units)
+
+  (i128(after) - before) * 10_000 > i128(before) * limit.units
+}
+
 fn groups_over_limit(groups: [Impact], limit: Limit) -> List<Size> {
   claim every g in 0..groups.size {
     result.has(g)
@@ -82,8 +89,7 @@ fn groups_over_limit(groups: [Impact], limit: Limit) -> List<Size> {
   for at, group in groups {
     invariant every g in over { g < at }
 
-    was = i128(group.before)
-    if (i128(group.after) - was) * 10_000 > was * limit.units { over.push(at) }
+    if is_over_limit(group.before, group.after, limit) { over.push(at) }
   }
 
   over
@@ -93,8 +99,9 @@ fn preserves_revenue(compared: Comparison) -> Bool {
   compared.everyone.after >= compared.everyone.before
 }
 
-// A higher base fare never lowers a rider's total. So a binary search finds the lowest fare that
-// preserves revenue, and if that one is over the limit, so is every other that does.
+// With no lead-in trips, a higher base fare never lowers a rider's total. So a binary search finds
+// the lowest fare that preserves revenue, and if that one is over the limit, so is every other that
+// does.
 fn bisect(month: Ridership, current: Policy, proposed: Policy, range: FareRange) -> Size {
   claim result <= range.last_step()
 
@@ -186,27 +193,33 @@ pub fn search(
     }
   }
 
-  // Every lower fare in the range loses revenue, so a recommended fare is the lowest acceptable
-  // one.
+  // No lower fare in the range would do. Below a refusal's, they all lose revenue.
   claim every fare: Amount {
-    if range.has(fare) and fare < found.fare { not study.keeps_revenue(fare) }
+    if range.has(fare) and fare < found.fare {
+      not study.accepts(fare, limit)
+        and (found.verdict is :recommended or not study.keeps_revenue(fare))
+    }
   }
 
   // It only refuses if no fare in the range would do. If all fall short, it names the last.
   claim every fare: Amount {
     if range.has(fare) and study.accepts(fare, limit) { found.verdict is :recommended }
-  } by {
-    if found.fare <= fare { higher_fare_raises_totals(study, found.fare, fare, limit) }
   }
 
   claim every fare: Amount {
     if range.has(fare) and found.verdict is :short_of_revenue { fare <= found.fare }
   }
 
-  guess = bisect(month.sample(sample_size), current, proposed, range)
-  (step, comparison) = home_in(month, current, proposed, range, guess)
+  (step, comparison) = if month.has_lead_in_trips() {
+    narrow_down(month, current, proposed, range, limit)
+  } else {
+    guess = bisect(month.sample(sample_size), current, proposed, range)
+    found_step = home_in(month, current, proposed, range, guess)
+    proof bracket_settles_the_range(study, range, found_step.0)
+    found_step
+  }
+
   proof comparison_has_totals(study, range.fare(step), comparison)
-  proof bracket_settles_the_range(study, range, step)
   over = groups_over_limit(comparison.groups, limit)
   prove if over.first() is some(g) {
     g < month.groups.size and study.rises_too_far(range.fare(step), g, limit)
