@@ -92,6 +92,16 @@ fn warn_of_absent_groups(policy: Policy, present: Set<Name>) {
   }
 }
 
+fn warn_of_missing_lead_in(month: Ridership, all: [Policy]) {
+  if month.month_start > 0
+      and not month.file_has_lead_in
+      and all.any(policy => policy.has_weekly_cap()) {
+    io.print_error(
+      "farecap: warning: revenue may be overstated, since {month.month} doesn't start on a Monday and there are no lead-in trips to count toward its first week's cap"
+    )
+  }
+}
+
 // The policies are read first, so that a mistake in one is reported without a wait.
 fn read_inputs(trips: cli.File, policy_files: [cli.File]) -> (Ridership, List<Policy>) {
   all = policy_files.map(file => read_policy(file))
@@ -121,6 +131,7 @@ fn invent(file: cli.File, options: Invent) -> u8 {
 
 fn compare(trips: cli.File, policy_files: [cli.File], options: Compare) -> u8 {
   (month, all) = read_inputs(trips, policy_files)
+  warn_of_missing_lead_in(month, all)
   (current, proposals) = (all[0], all[1..])
   io.write_stdout(report.title(month))
   for at, compared in impact.compare(month, current, proposals, options.examples) {
@@ -135,6 +146,7 @@ fn compare(trips: cli.File, policy_files: [cli.File], options: Compare) -> u8 {
 // Returns 1 if no fare can be recommended.
 fn find_fare(trips: cli.File, policy_files: [cli.File; 2], options: Search) -> u8 {
   (month, all) = read_inputs(trips, policy_files)
+  warn_of_missing_lead_in(month, all)
   (current, proposed) = (all[0], all[1])
   range = search.FareRange { lowest: options.from, highest: options.to, step: options.step }
   (found, compared) = search.search(month, current, proposed, range, options.max_rise)

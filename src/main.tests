@@ -523,3 +523,34 @@ test "search goes past a fare that's over the limit to a higher one that isn't" 
     )
   })
 }
+
+const no_lead_in = "farecap: warning: revenue may be overstated, since 2027-04 doesn't start on a Monday and there are no lead-in trips to count toward its first week's cap\n"
+
+test "compare and search warn once if a weekly cap needs a lead-in that's missing" with scenarios {
+  april = "ann,adult,2027-04-01T08:00,1,1"
+  (lines, lacks_lead_in) = each(
+    (Text(april), true),
+    ("{april}\nann,adult,2027-03-31T08:00,1,1", false),
+    ("{april}\ngone,adult,2027-03-31T08:00,1,1", false),
+    (Text("ann,adult,2027-03-02T08:00,1,1"), false),
+  )
+
+  with_trips(lines, () => {
+    write_file("daily", `{"name": "A", "base_fare": 2, "daily_cap": 5}`)
+    write_file("own", `{"name": "A", "base_fare": 2, "groups": {"adult": {"weekly_cap": 7}}}`)
+    for pair in ["now cap", "cap now", "cap cap", "now own", "now daily"] {
+      warning = if lacks_lead_in and pair != "now daily" { no_lead_in } else { "" }
+      for command in [
+        "compare t.csv {pair}",
+        "search t.csv {pair} --from 2 --to 2 --max-rise-percent 0",
+      ] {
+        ran = run_command(command)
+        expect ran.exit_code == 0 and ran.stderr == warning
+      }
+    }
+
+    for command in ["riders t.csv cap", "explain t.csv ann cap", "verify t.csv cap"] {
+      expect run_command(command).stderr == ""
+    }
+  })
+}

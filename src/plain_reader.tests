@@ -74,7 +74,7 @@ pub fn read_plainly(text: [u8]) -> Ridership {
   month = plain.month() else fail NoTrips {}
   plain.riders.retain((_, rider) => rider.1.any(((date, _)) => date.year_month() == month))
   groups = plain.groups.filter(group => plain.riders.any((_, rider) => rider.0 == group))
-  samples.ridership_of(month, groups, plain.riders.map((name, rider) => {
+  ridden = samples.ridership_of(month, groups, plain.riders.map((name, rider) => {
     trips = rider.1.map(((date, trip)) => Trip {
       ..trip,
       minute: u16((date.day_number() - first_monday(month)) * 1440 + trip.minute),
@@ -83,6 +83,8 @@ pub fn read_plainly(text: [u8]) -> Ridership {
     group = groups.find(rider.0) else panic("it has a rider")
     Rider { name, group, trips: trips.sorted_by(trip => trip.minute) }
   }))
+
+  Ridership { ..ridden, file_has_lead_in: plain.dates.any(date => date < month.first_day()) }
 }
 
 // Some of these begin with others, and they end on both sides of a slot's size and a hash's stride.

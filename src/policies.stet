@@ -59,6 +59,10 @@ pub fn Policy.tariff(self, group: Name) -> Tariff {
   }
 }
 
+pub fn Policy.has_weekly_cap(self) -> Bool {
+  @weekly_cap is not none or @groups.any((_, terms) => terms.weekly_cap is not none)
+}
+
 spec fn is_within(applied: Price?, stated: Amount?) -> Bool {
   if stated is some(cap) { applied is some(cents) and cents <= cap.units }
 }

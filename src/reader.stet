@@ -148,11 +148,14 @@ pub fn Reader.finish(take self) -> Ridership {
   calendar = @calendar else fail NoTrips {}
   all_labels = replace(edit @riders, Directory(@riders.salt)).into_labels()
   @merge_logs()
-  Ridership {
+  var month = Ridership {
     month: calendar.month,
     month_start: calendar.month_start(),
     groups: take @groups,
     labels: all_labels,
     cohorts: take @cohorts,
-  }.without_absentees()
+  }
+
+  month.file_has_lead_in = month.has_lead_in_trips()
+  if month.file_has_lead_in { month.without_absentees() } else { month }
 }

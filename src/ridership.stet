@@ -13,9 +13,11 @@ pub data Rider { name: Name, group: Size, trips: Trips }
 
 // Riders and groups are in the order in which the file first names them. Trips before the minute
 // `month_start` are the lead-in, which is charged as usual but counts in no total.
+// `file_has_lead_in` is true even if only riders who were left out had such trips.
 pub data Ridership {
   month: YearMonth,
   month_start: Minute,
+  file_has_lead_in: Bool = false,
   groups: List<Name>,
   labels: Labels,
   cohorts: List<Cohort>,
@@ -135,7 +137,14 @@ pub fn Ridership.without_absentees(take self) -> Ridership {
     }
   }
 
-  Ridership { month: @month, month_start: @month_start, groups, labels, cohorts: kept }
+  Ridership {
+    month: @month,
+    month_start: @month_start,
+    file_has_lead_in: @file_has_lead_in,
+    groups,
+    labels,
+    cohorts: kept,
+  }
 }
 
 // Returns a month of at most `size` riders, who are spread evenly through this one's.
