@@ -111,10 +111,46 @@ proof fn higher_fare_keeps_ahead(trips: [Trip], low: Tariff, high: Tariff, count
   if count > 0 { higher_fare_keeps_ahead(trips, low, high, count - 1) }
 }
 
-// A higher base fare never lowers what all of a rider's trips cost.
-pub proof fn higher_fare_never_costs_less(trips: [Trip], low: Tariff, high: Tariff) {
-  require is_fare_rise(low, high)
-  claim 0 <= owed(trips, low, 0) <= owed(trips, high, 0)
+proof fn all_are_counted(trips: [Trip], tariff: Tariff, start: Minute, count: Int) {
+  require every trip in trips { trip.minute >= start }
+  decreases count
+  claim counted(trips, tariff, start, count) == ledger(trips, tariff, count).total
+
+  if count > 0 { all_are_counted(trips, tariff, start, count - 1) }
+}
+
+// A higher base fare never lowers a total that counts all of a rider's trips.
+pub proof fn higher_fare_never_costs_less(trips: [Trip], low: Tariff, high: Tariff, start: Minute) {
+  require is_fare_rise(low, high), every trip in trips { trip.minute >= start }
+  claim 0 <= owed(trips, low, start) <= owed(trips, high, start)
 
   higher_fare_keeps_ahead(trips, low, high, trips.size)
+  all_are_counted(trips, low, start, trips.size)
+  all_are_counted(trips, high, start, trips.size)
+}
+
+// Nor does it lower what the trips before `start` cost, which is the part that isn't counted.
+pub proof fn higher_fare_never_lowers_lead_in(
+  trips: [Trip],
+  low: Tariff,
+  high: Tariff,
+  start: Minute,
+  count: Int,
+) {
+  require is_fare_rise(low, high), 0 <= count <= trips.size
+  require every i in 1..trips.size { trips[i - 1].minute <= trips[i].minute }
+  decreases count
+  claim counted(trips, low, 0, count) - counted(trips, low, start, count)
+    <= counted(trips, high, 0, count) - counted(trips, high, start, count)
+  claim if count == 0 or trips[count - 1].minute < start {
+    counted(trips, low, start, count) == 0 and counted(trips, high, start, count) == 0
+  }
+
+  if count > 0 {
+    higher_fare_never_lowers_lead_in(trips, low, high, start, count - 1)
+  }
+
+  higher_fare_keeps_ahead(trips, low, high, count)
+  all_are_counted(trips, low, 0, count)
+  all_are_counted(trips, high, 0, count)
 }

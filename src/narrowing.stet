@@ -15,6 +15,7 @@ fn Probe.new(
   step: Size,
 ) -> Probe {
   require step <= range.last_step()
+  claim result.step == step and Study { month, current, proposed }.is_probed_by(range, result)
 
   tried: List<Policy> = [at_fare(proposed, range.fare(step))]
   Probe {
@@ -26,12 +27,16 @@ fn Probe.new(
 
 // Whether a fare preserves revenue, and keeps every group within the limit if there is one.
 fn would_do(compared: Comparison, limit: Limit?) -> Bool {
+  claim result == passes(compared, limit)
+
   preserves_revenue(compared)
     and not (limit is some(most) and not groups_over_limit(compared.groups, most).is_empty())
 }
 
 // If this is true, no fare from `low`'s to `high`'s would do.
 fn rule_out(low: Probe, high: Probe, limit: Limit?) -> Bool {
+  claim if result { is_ruled_out(low, high, limit) }
+
   least_lead_in = low.in_all.everyone.after - low.in_month.everyone.after
   if high.in_all.everyone.after - least_lead_in < low.in_month.everyone.before { return true }
 
@@ -58,12 +63,31 @@ fn lowest_between(
   high: Probe,
 ) -> Size? {
   require low.step <= high.step <= range.last_step()
+  spec study = Study { month, current, proposed }
+  proved require study.is_probed_by(range, low), study.is_probed_by(range, high)
+  claim if result is some(found) {
+    low.step <= found <= high.step and study.meets(range.fare(found), limit)
+  }
 
-  if rule_out(low, high, limit) { return none }
+  claim study.all_fail(range, limit, low.step, result else (high.step + 1))
+
+  if rule_out(low, high, limit) {
+    proof ruled_out_fares_fail(study, range, limit, low, high)
+    return none
+  }
+
   if high.step - low.step < steps_per_pass {
     tried =
       List.filled_by(high.step - low.step + 1, at => at_fare(proposed, range.fare(low.step + at)))
     compared = impact.compare(month, current, tried, 0)
+    prove every each: Size {
+      if low.step <= each <= high.step {
+        passes(compared[each - low.step], limit) == study.meets(range.fare(each), limit)
+      }
+    } by {
+      comparison_decides(study, range.fare(each), compared[each - low.step], limit)
+    }
+
     return low.step + try compared.find_where(each => would_do(each, limit))
   }
 
@@ -83,12 +107,17 @@ fn narrow_down(
   range: FareRange,
   limit: Limit,
 ) -> (Size, Comparison) {
+  spec study = Study { month, current, proposed }
+  claim study.is_settled_by(range, limit, result.0)
+    and study.is_shown_by(range.fare(result.0), result.1)
+
   first = Probe(month, current, proposed, range, 0)
   last = Probe(month, current, proposed, range, range.last_step())
   step = lowest_between(month, current, proposed, range, none, first, last)
     else return (last.step, last.in_month)
 
   enough = Probe(month, current, proposed, range, step)
+  proof comparison_decides(study, range.fare(step), enough.in_month, limit)
   if would_do(enough.in_month, limit) { return (step, enough.in_month) }
   fair = lowest_between(month, current, proposed, range, limit, enough, last)
     else return (step, enough.in_month)

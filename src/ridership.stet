@@ -61,12 +61,16 @@ pub fn Ridership.rider(self, at: Int) -> Rider {
   Rider { name: @name(at), group: @group(at), trips }
 }
 
-pub fn Ridership.has_lead_in_trips(self) -> Bool {
-  claim result == any cohort in @cohorts {
-    any member in 0..cohort.size() {
-      any trip in cohort.history(member) { trip.minute < @month_start }
+pub spec fn Ridership.counts_every_trip(self) -> Bool {
+  every cohort in @cohorts {
+    every member in 0..cohort.size() {
+      every trip in cohort.history(member) { trip.minute >= @month_start }
     }
   }
+}
+
+pub fn Ridership.has_lead_in_trips(self) -> Bool {
+  claim result == not @counts_every_trip()
 
   @month_start > 0
     and parallel.map(@cohorts, cohort => cohort.has_trip_before(@month_start)).has(true)

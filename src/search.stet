@@ -1,6 +1,6 @@
 // Finds the lowest base fare at which a proposal brings in as much as the current policy does,
 // without costing any group too much more.
-part narrowing, proofs/search
+part narrowing, proofs/narrowing, proofs/search
 
 import ./cohorts { cohort_size }
 import ./impact { Cell, Comparison, Figure, Impact }
@@ -215,8 +215,13 @@ pub fn search(
   } else {
     guess = bisect(month.sample(sample_size), current, proposed, range)
     found_step = home_in(month, current, proposed, range, guess)
-    proof bracket_settles_the_range(study, range, found_step.0)
+    proof bracket_settles_the_range(study, range, limit, found_step.0)
     found_step
+  }
+
+  prove study.is_settled_by(range, limit, step)
+  prove every fare: Amount {
+    if range.has(fare) { range.fare(range.step_of(fare)) == fare }
   }
 
   proof comparison_has_totals(study, range.fare(step), comparison)

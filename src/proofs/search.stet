@@ -62,7 +62,7 @@ spec fn Study.is_bracketed(self, range: FareRange, low: Size, high: Size) -> Boo
 }
 
 proof fn higher_fare_raises_each_total(study: Study, low: Amount, high: Amount) {
-  require low <= high
+  require low <= high, study.month.counts_every_trip()
 
   spec month = study.month
   claim every rider in 0..month.rider_count() {
@@ -74,6 +74,7 @@ proof fn higher_fare_raises_each_total(study: Study, low: Amount, high: Amount) 
       trips,
       study.policy(low).tariff(group),
       study.policy(high).tariff(group),
+      month.month_start,
     )
   }
 }
@@ -98,7 +99,7 @@ proof fn larger_totals_add_up_to_more(
 }
 
 proof fn higher_fare_raises_totals(study: Study, low: Amount, high: Amount, limit: Limit) {
-  require low <= high
+  require low <= high, study.month.counts_every_trip()
 
   spec month = study.month
   claim if study.keeps_revenue(low) { study.keeps_revenue(high) }
@@ -110,15 +111,53 @@ proof fn higher_fare_raises_totals(study: Study, low: Amount, high: Amount, limi
   larger_totals_add_up_to_more(month, study.after(low), study.after(high), 0, month.rider_count())
 }
 
-proof fn bracket_settles_the_range(study: Study, range: FareRange, step: Size) {
-  require study.is_bracketed(range, step, step)
-  claim every fare: Amount {
-    if range.has(fare) and fare < range.fare(step) { not study.keeps_revenue(fare) }
+// Whether a step is the search's answer: the lowest that's acceptable, or else the lowest that
+// preserves revenue, or else the last.
+spec fn Study.is_settled_by(self, range: FareRange, limit: Limit, step: Size) -> Bool {
+  step <= range.last_step()
+    and if @accepts(range.fare(step), limit) {
+      @all_fail(range, limit, 0, step)
+    } else {
+      @all_fail(range, limit, 0, range.last_step() + 1)
+        and @all_fail(range, none, 0, step)
+        and (@keeps_revenue(range.fare(step)) or step == range.last_step())
+    }
+}
+
+// With no limit, a fare only has to preserve revenue.
+spec fn Study.meets(self, fare: Amount, limit: Limit?) -> Bool {
+  if limit is some(most) { @accepts(fare, most) } else { @keeps_revenue(fare) }
+}
+
+spec fn Study.all_fail(self, range: FareRange, limit: Limit?, start: Int, end: Int) -> Bool {
+  every step: Size {
+    if start <= step < end and step <= range.last_step() { not @meets(range.fare(step), limit) }
+  }
+}
+
+proof fn bracket_settles_the_range(study: Study, range: FareRange, limit: Limit, step: Size) {
+  require study.is_bracketed(range, step, step), study.month.counts_every_trip()
+  claim study.is_settled_by(range, limit, step)
+
+  prove every lower: Size {
+    if lower < step { not study.keeps_revenue(range.fare(lower)) }
   } by {
-    higher_fare_raises_totals(study, fare, range.fare(step - 1), 0)
+    higher_fare_raises_totals(study, range.fare(lower), range.fare(step - 1), limit)
   }
 
-  claim every fare: Amount {
-    if range.has(fare) and fare > range.fare(step) { study.keeps_revenue(range.fare(step)) }
+  prove every higher: Size {
+    if step < higher <= range.last_step() and study.accepts(range.fare(higher), limit) {
+      study.accepts(range.fare(step), limit)
+    }
+  } by {
+    higher_fare_raises_totals(study, range.fare(step), range.fare(higher), limit)
   }
+}
+
+// Each of a range's fares is some step's.
+spec fn FareRange.step_of(self, fare: Amount) -> Size {
+  require @has(fare)
+  claim result <= @last_step() and @fare(result) == fare
+
+  (fare.units - @lowest.units) / @step.units
 }
