@@ -531,11 +531,7 @@ pub fn Totals.in_order(self, policy: Int) -> List<Int> {
   }
 
   var totals = List.filled(@members.size, 0)
-  for at, member in @members {
-    invariant totals.size == @members.size
-
-    totals[member] = @by_policy[policy][at]
-  }
+  for at, member in @members { totals[member] = @by_policy[policy][at] }
 
   totals
 }

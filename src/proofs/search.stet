@@ -45,7 +45,6 @@ proof fn comparison_has_totals(study: Study, fare: Amount, compared: Comparison)
   } by {
     column_adds_up(study, fare, g, :before, riders)
     column_adds_up(study, fare, g, :after, riders)
-    prove compared.value(Cell { group: g, figure: :after }) == row.after
   }
 
   column_adds_up(study, fare, none, :before, riders)
