@@ -56,3 +56,13 @@ try_commands groups.csv terms.json high.json
 promptly riders groups.csv terms.json
 test "$(grep -c ',1,1\.00$' out)" = 400000
 test "$(cat err)" = 'farecap: warning: Terms has terms for "absent", but no rider is in that group'
+
+# So they are here, and each has a lead-in trip too, which another rider in their group has alone.
+{
+  echo $header
+  numbered 'gone&,g&,2027-03-31T08:00,1,1'
+  numbered 'r&,g&,2027-03-31T08:00,1,1'
+  numbered 'r&,g&,2027-04-01T08:00,1,1'
+} > lead-in.csv
+
+try_commands lead-in.csv terms.json high.json
