@@ -124,6 +124,7 @@ pub proof fn higher_fare_never_costs_less(trips: [Trip], low: Tariff, high: Tari
   require is_fare_rise(low, high), every trip in trips { trip.minute >= start }
   claim 0 <= owed(trips, low, start) <= owed(trips, high, start)
 
+  // The higher fare's ledger keeps ahead, and each total is its ledger's.
   higher_fare_keeps_ahead(trips, low, high, trips.size)
   all_are_counted(trips, low, start, trips.size)
   all_are_counted(trips, high, start, trips.size)
@@ -150,6 +151,7 @@ pub proof fn higher_fare_never_lowers_lead_in(
     higher_fare_never_lowers_lead_in(trips, low, high, start, count - 1)
   }
 
+  // The lead-in comes first, so until it ends, its cost is the ledger's total under either fare.
   higher_fare_keeps_ahead(trips, low, high, count)
   all_are_counted(trips, low, 0, count)
   all_are_counted(trips, high, 0, count)
