@@ -44,7 +44,7 @@ fn Reader.add_cells(edit self, cells: Cells) {
   month = YearMonth.parse(cells.when.first_items(7)) else fail Problem.bad_time
   if not (@calendar is some(so_far) and month <= so_far.month) {
     later = Calendar(month)
-    _ = later.minute(cells.when)
+    _ = later.minute(cells.when)  // A time that isn't real doesn't move the month.
     @move_on(later)
   }
 

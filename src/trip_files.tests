@@ -58,6 +58,18 @@ test "a line may be much longer than a piece, and the last needs no line feed" {
   expect read_text(text, Sizes { piece_bytes: 100 }) == :read(read_plainly(text))
 }
 
+test "no trip is lost or doubled, wherever the month moves on" {
+  // The riders are soon all known, and the pieces after April's line are valid in either month.
+  april = each(0..40)
+  var text = "{rows.header}\n"
+  for n in 0..40 {
+    text.add("r{n % 2},a,{if n == april { "2027-04-01" } else { "2027-03-30" }}T08:00,{n},0\n")
+  }
+
+  expect read_text(text, Sizes { piece_bytes: 90, job_pieces: 2, round_jobs: 2 })
+    == :read(read_plainly(text))
+}
+
 test "pieces that are scanned at the same time are added in order" {
   // Each rider's trips are all in one minute, so only the file's order decides theirs.
   var text = "{rows.header}\n"
