@@ -1,39 +1,33 @@
 # Notes
 
 ## Open questions
-SPEC.md leaves these open. Each has the answer that the program gives today.
+Each has the answer that the program gives today.
 
-- **Is a transfer free if it crosses more zones than the trip that opened its window?** Yes. A short
-  hop can therefore open a window for a long ride, or for the ride back.
-- **Is a trip at the very end of a window inside it?** No. A 90-minute window that opens at 08:00
-  covers 09:29, and not 09:30.
-- **Does a discount lower the caps too?** No. A policy can give a group caps of its own, and then the
-  lower of the group's cap and everyone's applies.
-- **What about the weeks that the month cuts in two?** Each gets the whole weekly cap, since the
-  trips outside the month aren't known. That overstates revenue under a weekly cap, by enough to
-  change a search's answer. If the example is moved to April 2027, a base fare of 2.25 gains 1.1%,
-  but it loses 0.8% once the last days of March count toward the first week's cap. A month that
-  starts on a Monday isn't affected. The alternative is to read the days back to that Monday too.
-- **Is the agency's limit an amount or a share?** A percentage of the group's average cost today. So
-  a group that rides free today can't be charged anything.
-- **Which fare is recommended if several would do?** The lowest that brings in at least today's
-  revenue. Riders make the same trips at any price.
-- **Are names that look alike the same?** No. If some riders are in `student` and others in
-  `Student`, or in a name with a hidden character inside it, the others get no discount and there's
-  no warning. The alternative is to refuse or warn of such a pair.
+- **Does the line of a rider who's left out count as their group's first line?** Yes. Groups are
+  listed in the order in which the file first names them, even on such a line.
+- **What if `invent` draws no trip in the month itself?** It still writes the lead-in trips, so that
+  file is read as the month before.
 
 ## Rules that must always hold
-1. Every rider's total is, to the cent, what a plain replay of their trips gives.
-2. Nobody pays more in a day than their daily cap, or more in a week than their weekly cap.
+1. Every rider's total is, to the cent, what a plain replay of all their trips charges for those in
+   the month.
+2. Nobody pays more in a day than their daily cap, or more in a week than their weekly cap, lead-in
+   included.
 3. A transfer is free only within its window, and a window gives at most `max_transfers`. Every trip
    that qualifies as a transfer is free.
 4. Nobody pays more for a trip than its fare, and nobody is paid to ride.
 5. A recommended fare never raises any group's average cost beyond the agency's limit.
-6. A recommended fare brings in at least today's revenue, and is the lowest in the range that does.
-   `search` refuses only if no fare in the range would do.
+6. A recommended fare brings in at least today's revenue, and is the lowest in the range that does
+   so within the limit. `search` refuses only if no fare in the range would do.
 7. No trip is dropped or guessed at: a file with a mistake is refused, and the message says where.
+   That goes for a lead-in line too.
 
 ## Other rules
+- A transfer is free however far it goes, so a short hop can open a window for a long ride.
+- A window doesn't include its end. One of 90 minutes that opens at 08:00 covers 09:29, not 09:30.
+- A discount doesn't lower the caps.
+- The agency's limit is a percentage of a group's average cost today. So a group that rides free
+  today can't be charged anything. Riders make the same trips at any price.
 - A trip that a cap made free still opens a window. A window stays open past midnight.
 - A rider's trips in the same minute are charged in the file's order. Repeated lines are all trips.
 - Times are local, to the minute, with a T or a space after the date. Clock changes are ignored.
@@ -42,7 +36,14 @@ SPEC.md leaves these open. Each has the answer that the program gives today.
 - A trips file whose size or time of modification changes while it's being read is refused. A policy
   or a file of patterns is read again.
 - A rider is in one group. Names are compared exactly, and can't be empty, have a space at either
-  end or have a control character. No-break and zero-width spaces count as spaces.
+  end or have a control character. No-break and zero-width spaces count as spaces. `Student` and
+  `student` are two groups, with a row each and no warning.
+- A rider with only lead-in trips is left out everywhere, so `explain` doesn't know them. So is a
+  group with only such riders. The rest keep the order of their first lines.
+- A worked example shows the lead-in trips, and then a `Lead-in total`. `Week total` includes them,
+  and `Month total` doesn't.
+- Any lead-in trip, even by a rider who's left out, stops the warning that there are none. Any weekly
+  cap brings it on, even the current policy's or one group's.
 - An unknown field in a policy or a pattern is refused. Terms for a group with no riders get a
   warning.
 - Averages are over the riders who made a trip, to the nearest cent, with a half rounded up. A
@@ -52,7 +53,9 @@ SPEC.md leaves these open. Each has the answer that the program gives today.
   revenue, or at the range's last if none does.
 - If riders tie for a worked example, the one who comes first in the file is chosen.
 - `invent` names riders after their pattern, as in commuter-12, so patterns need different names. It
-  leaves out a trip that's past the month's end. The same patterns and seed give the same trips.
+  leaves out a trip that's past the month's end. The same patterns and seed give the same trips, and
+  the lead-in doesn't affect what's drawn for the month's own days. No outing starts before the
+  lead-in does.
 - `riders` puts a ' before a name that a spreadsheet would run as a formula, or change as it would
   007, 1E5, 5-17, TRUE or a number of over 11 digits. A date or time with letters, such as may-12 or
   5pm, gets none.

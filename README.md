@@ -2,7 +2,7 @@
 
 `farecap` replays a month of invented riders' trips under a transit agency's current and proposed
 fares. It shows the revenue from each group of riders and who would pay more, works through
-examples, and finds the lowest base fare that preserves revenue.
+examples, and finds the lowest base fare that preserves revenue without costing any group too much.
 
     stet build -o tmp/farecap
     tmp/farecap invent examples/patterns.json > tmp/trips.csv
@@ -29,7 +29,7 @@ The search begins its answer like this:
 
 | Command | What it prints |
 |-|-|
-| `invent PATTERNS [--seed N]` | A month of trips, as CSV. |
+| `invent PATTERNS [--seed N]` | A month of trips and its lead-in, as CSV. |
 | `compare TRIPS CURRENT PROPOSED... [--examples N]` | Revenue and average cost by group, and then each trip of the N riders who lose most and the N who gain most. N is 1 by default. |
 | `search TRIPS CURRENT PROPOSED --from FARE --to FARE [--step AMOUNT] --max-rise-percent P` | A base fare for the proposal, or why there's none. The step is 0.05 by default. Zone fares and caps stay as they are. |
 | `riders TRIPS POLICY...` | Each rider's total under each policy, as CSV. |
@@ -40,11 +40,21 @@ It exits with 1 if `search` can't recommend a fare or `verify` finds a differenc
 mistake in the input, with 3 if output was lost, and with 141 if its pipe was closed.
 
 ## Inputs
-**Trips** are CSV, in any order, and all in one calendar month. Zones are numbered from 0 to 255, as
-rings or along a line, so a trip from 1 to 3 crosses two boundaries.
+**Trips** are CSV, in any order. Zones are numbered from 0 to 255, as rings or along a line, so a
+trip from 1 to 3 crosses two boundaries.
 
     rider,group,time,from_zone,to_zone
     ann,adult,2027-03-01T08:30,3,1
+
+The month is that of the latest trip. The file may also have **lead-in** trips, from 00:00 on the
+Monday of the 1st's week until the month begins. Any other mix is refused, at the first line that
+can't go with those above it. Lead-in trips are charged as usual, so they use up that week's cap,
+open windows and use transfers. But they count in no total, revenue or number of trips. So a higher
+fare can lower a month's total, as the lead-in takes more of the cap.
+
+Without lead-in trips, a month that doesn't start on a Monday gives everyone a whole weekly cap on
+the 1st, and **revenue may be overstated,** by enough to change a search's answer. `compare` and
+`search` then warn if any policy has a weekly cap. They can't tell if a lead-in is only partly there.
 
 **A policy** is JSON, like [examples/proposed.json](examples/proposed.json). Only `name` and
 `base_fare` are required. Amounts are in whole cents, from 0.00 to 100000.00.
@@ -77,6 +87,11 @@ cores with AVX-512, on a million riders' 41 million trips, whose 1.8 GB file is 
 Reading is most of a run, and the trips stay in memory at four bytes each. A file with quotes on
 every line is about ten times slower to read, and a pipe about four times.
 
+A lead-in adds about 0.15 s and 45 MB, and makes that search take 1 to 1.5 s, even over the widest
+range. The exception is where some totals fall just as fast as others rise, leaving revenue level
+and just short of today's, or a group just over the limit. Each fare in that stretch is then tried,
+at about 2 ms each: 7 s for a million riders built to do that under a weekly cap of 28.00.
+
 ## What's proved, and what's tested
 The proofs start from the trips and policies as they've been read, and stop at the numbers that are
 handed to the reports. They cover every input, for calls that return.
@@ -84,26 +99,28 @@ handed to the reports. They cover every input, for calls that return.
 **Proved about fares:**
 - A group's base fare and zone fare are the policy's, less the group's discount, and rounded down to
   a cent. Its caps are the lower of its own and everyone's, and it has none if neither is stated.
-- Nobody pays more than their daily or weekly cap.
+- Nobody pays more than their daily or weekly cap, lead-in included.
 - No trip costs more than its fare or less than nothing. It costs less than its fare only if it's a
   transfer, or if that day's or week's cap was reached.
 - A trip is a free transfer exactly when the latest window is still open and has a transfer left.
   Nobody gets more than `max_transfers` in a row.
-- A higher base fare never lowers a rider's total.
+- A higher base fare never lowers the total of a rider with no lead-in trips. For any rider, it lowers
+  neither what their lead-in costs, nor what all of their trips do.
 
 **Proved about totals:**
-- Each rider's total in `compare`, `search`, `riders` and `verify` is the plain replay's, to the
-  cent, so the rules above hold for it. That's so in 16-bit and 32-bit lanes, and with any number of
-  policies at once.
+- Each rider's total in `compare`, `search`, `riders` and `verify` is, to the cent, what the plain
+  replay of all their trips charges for those in the month, so the rules above hold for it. That's so
+  in 16-bit and 32-bit lanes, and with any number of policies at once.
 - Each rider's trips reach the lanes in order of time.
 - In a comparison, each group's riders, revenue before and after, and counts of who pays more and
   less take in each of its riders once, and nobody else. The row for all riders takes in everyone.
 
 **Proved about a search,** going by each rider's own total:
 - A recommended fare is one of the range's steps, brings in at least the current revenue, and raises
-  no group's average cost beyond the limit. Every lower fare in the range loses revenue.
-- It refuses only if no fare in the range would do. It gives the right reason, and names just the
-  groups that would pay too much.
+  no group's average cost beyond the limit. Every lower fare in the range loses revenue or breaks
+  the limit.
+- It refuses only if no fare in the range would do. It then names the lowest fare that preserves
+  revenue, and just the groups that would pay too much there, or else the range's last fare.
 - The comparison that comes with its answer is for the fare that it names.
 
 The rules for each trip are claims on the plain replay, in src/fares.stet. Both replays are proved
@@ -117,7 +134,10 @@ to charge what src/ledgers.stet says that a rider owes, and src/proofs/ has the 
 **Only tested:**
 - Reading the files, including that each line's trip goes to its rider, that none is lost, and that
   trips in the same minute keep their order. The fast reader is compared with a plain one.
-- Turning a date into its day and its week from Monday, which the proofs about caps take as given.
+- Turning a date into its day and its week from Monday, and finding the month and where it starts,
+  which the proofs take as given.
+- Leaving out those who have only lead-in trips, counting trips, the totals in worked examples, and
+  when to warn.
 - A comparison's largest rises, and its choice of worked examples. These are compared with a plain
   version too, as are inventing trips and writing the list of riders.
 - Passing on the command line's options, and printing: names, amounts, averages and percentages.
