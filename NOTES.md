@@ -1,18 +1,14 @@
 # Notes
 
 ## Open questions
-Each has the answer that the program gives today.
-
-- **Does the line of a rider who's left out count as their group's first line?** Yes. Groups are
-  listed in the order in which the file first names them, even on such a line.
-- **What if `invent` draws no trip in the month itself?** It still writes the lead-in trips, so that
-  file is read as the month before.
+None.
 
 ## Rules that must always hold
-1. Every rider's total is, to the cent, what a plain replay of all their trips charges for those in
-   the month.
-2. Nobody pays more in a day than their daily cap, or more in a week than their weekly cap, lead-in
-   included.
+1. A rider's total is, to the cent, the least that a plain replay of all their trips charges for
+   those in the month, with no pass or with any one pass open to them, price included. So offering
+   another pass never makes anyone pay more.
+2. Nobody's total exceeds their monthly cap, pass included. Nobody's trips cost more in a day than
+   their daily cap, or more in a week than their weekly cap, lead-in included.
 3. A transfer is free only within its window, and a window gives at most `max_transfers`. Every trip
    that qualifies as a transfer is free.
 4. Nobody pays more for a trip than its fare, and nobody is paid to ride.
@@ -25,7 +21,14 @@ Each has the answer that the program gives today.
 ## Other rules
 - A transfer is free however far it goes, so a short hop can open a window for a long ride.
 - A window doesn't include its end. One of 90 minutes that opens at 08:00 covers 09:29, not 09:30.
-- A discount doesn't lower the caps.
+- A discount doesn't lower the caps, or a pass's price. That price counts toward no daily or weekly
+  cap.
+- The monthly cap and a pass both start at 00:00 on the 1st. Lead-in trips are charged as without
+  them, and use up their week's cap but not the month's.
+- A trip's note names a cap only if it lowers what the shorter caps would charge, given what the
+  rider has really paid so far. So if two caps leave the same amount, the shorter one is named.
+- If choices of pass tie, a rider holds none, or else the first listed. They choose afresh under each
+  policy, and at each fare of a search.
 - The agency's limit is a percentage of a group's average cost today. So a group that rides free
   today can't be charged anything. Riders make the same trips at any price.
 - A trip that a cap made free still opens a window. A window stays open past midnight.
@@ -39,13 +42,14 @@ Each has the answer that the program gives today.
   end or have a control character. No-break and zero-width spaces count as spaces. `Student` and
   `student` are two groups, with a row each and no warning.
 - A rider with only lead-in trips is left out everywhere, so `explain` doesn't know them. So is a
-  group with only such riders. The rest keep the order of their first lines.
+  group with only such riders. The rest keep the order of their first lines, and a group's first
+  line may be that of a rider who's left out.
 - A worked example shows the lead-in trips, and then a `Lead-in total`. `Week total` includes them,
   and `Month total` doesn't.
 - Any lead-in trip, even by a rider who's left out, stops the warning that there are none. Any weekly
   cap brings it on, even the current policy's or one group's.
-- An unknown field in a policy or a pattern is refused. Terms for a group with no riders get a
-  warning.
+- An unknown field in a policy or a pattern is refused. A group with no riders gets one warning for
+  each policy that names it, in its terms or its passes.
 - Averages are over the riders who made a trip, to the nearest cent, with a half rounded up. A
   percentage rise is shown rounded up, and a fall rounded toward zero. The limit is checked without
   rounding, and a rise of exactly the limit is allowed.
@@ -55,7 +59,8 @@ Each has the answer that the program gives today.
 - `invent` names riders after their pattern, as in commuter-12, so patterns need different names. It
   leaves out a trip that's past the month's end. The same patterns and seed give the same trips, and
   the lead-in doesn't affect what's drawn for the month's own days. No outing starts before the
-  lead-in does.
+  lead-in does. If it draws no trip in the month itself, it still writes the lead-in trips, so that
+  file is read as the month before.
 - `riders` puts a ' before a name that a spreadsheet would run as a formula, or change as it would
   007, 1E5, 5-17, TRUE or a number of over 11 digits. A date or time with letters, such as may-12 or
   5pm, gets none.
