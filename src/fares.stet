@@ -36,11 +36,20 @@ pub data Tariff {
   max_transfers: Size? = none,  // in one window
   daily_cap: Price? = none,
   weekly_cap: Price? = none,
+  lead_in_fare: Price? = none,  // if the lead-in has a base fare of its own
 }
 
-pub fn Tariff.fare(self, trip: Trip) -> Fare {
-  claim result == @base_fare + @zone_fare * (Int(trip.to_zone) - trip.from_zone).abs()
+pub fn Tariff.lead_in_base(self) -> Price { @lead_in_fare else @base_fare }
 
+pub spec fn Tariff.fare_across(self, boundaries: Int, is_in_month: Bool) -> Int {
+  (if is_in_month { @base_fare } else { @lead_in_fare else @base_fare }) + @zone_fare * boundaries
+}
+
+pub fn Tariff.fare(self, trip: Trip, month_start: Minute) -> Fare {
+  claim result
+    == @fare_across((Int(trip.to_zone) - trip.from_zone).abs(), trip.minute >= month_start)
+
+  if trip.minute < month_start { return @lead_in_base() + @zone_fare * trip.zones_crossed() }
   @base_fare + @zone_fare * trip.zones_crossed()
 }
 
@@ -58,8 +67,14 @@ fn Window.admits(self, trip: Trip, tariff: Tariff) -> Bool {
 }
 
 // Charges a trip that isn't a transfer, given what the rider has paid so far that day and week.
-fn capped_charge(trip: Trip, tariff: Tariff, paid_today: Size, paid_this_week: Size) -> Charge {
-  var charge = Charge { trip, paid: tariff.fare(trip), reason: :full_fare }
+fn capped_charge(
+  trip: Trip,
+  tariff: Tariff,
+  month_start: Minute,
+  paid_today: Size,
+  paid_this_week: Size,
+) -> Charge {
+  var charge = Charge { trip, paid: tariff.fare(trip, month_start), reason: :full_fare }
   if tariff.daily_cap is some(cap) and paid_today + charge.paid > cap {
     charge = Charge { trip, paid: cap - paid_today, reason: :daily_cap }
   }
@@ -89,12 +104,12 @@ spec fn is_in_a_window(charges: [Charge], at: Int, minutes: Int) -> Bool {
   }
 }
 
-spec fn is_justified(charges: [Charge], at: Int, tariff: Tariff) -> Bool {
+spec fn is_justified(charges: [Charge], at: Int, tariff: Tariff, month_start: Minute) -> Bool {
   require 0 <= at < charges.size
 
   Charge { trip, paid, reason } = charges[at]
-  paid <= tariff.fare(trip) and match reason {
-    :full_fare => paid == tariff.fare(trip)
+  paid <= tariff.fare(trip, month_start) and match reason {
+    :full_fare => paid == tariff.fare(trip, month_start)
     :transfer => paid == 0 and is_in_a_window(charges, at, tariff.transfer_minutes)
     :daily_cap => tariff.daily_cap is some(cap) and paid_on_day(charges, trip.day()) == cap
     :weekly_cap => tariff.weekly_cap is some(cap) and paid_in_week(charges, trip.week()) == cap
@@ -121,8 +136,8 @@ spec fn qualifies(charges: [Charge], at: Int, tariff: Tariff) -> Bool {
     and if tariff.max_transfers is some(most) { at - opener <= most }
 }
 
-// Returns what each trip costs.
-pub fn replay(trips: Trips, tariff: Tariff) -> List<Charge> {
+// Returns what each trip costs. Those before `month_start` are the lead-in.
+pub fn replay(trips: Trips, tariff: Tariff, month_start: Minute) -> List<Charge> {
   claim result.size == trips.size and every i in 0..trips.size { result[i].trip == trips[i] }
 
   // Nobody pays more than a cap.
@@ -135,7 +150,7 @@ pub fn replay(trips: Trips, tariff: Tariff) -> List<Charge> {
   }
 
   // No trip costs more than its fare, and one costs less only in a window or at a cap.
-  claim every i in 0..result.size { is_justified(result, i, tariff) }
+  claim every i in 0..result.size { is_justified(result, i, tariff, month_start) }
 
   // A trip is a transfer exactly when it qualifies, and then it's free.
   claim every i in 0..result.size {
@@ -154,7 +169,7 @@ pub fn replay(trips: Trips, tariff: Tariff) -> List<Charge> {
   }
 
   // The lanes are proved to charge these amounts too.
-  claim every i in 0..result.size { result[i].paid == due(trips, tariff, i) }
+  claim every i in 0..result.size { result[i].paid == due(trips, tariff, month_start, i) }
 
   var charges = List<Charge>()
   var window: Window? = none
@@ -192,7 +207,7 @@ pub fn replay(trips: Trips, tariff: Tariff) -> List<Charge> {
       }
     }
 
-    invariant every i in 0..at { is_justified(charges, i, tariff) }
+    invariant every i in 0..at { is_justified(charges, i, tariff, month_start) }
     invariant if window is some(open) {
       open.transfers < at
         and last_opener(charges, at) == at - 1 - open.transfers
@@ -205,10 +220,10 @@ pub fn replay(trips: Trips, tariff: Tariff) -> List<Charge> {
       (charges[i].reason is :transfer) == qualifies(charges, i, tariff)
     }
 
-    spec so_far = ledger(trips, tariff, at)
+    spec so_far = ledger(trips, tariff, month_start, at)
 
     invariant so_far.today == paid_today and so_far.this_week == paid_this_week
-    invariant every i in 0..at { charges[i].paid == due(trips, tariff, i) }
+    invariant every i in 0..at { charges[i].paid == due(trips, tariff, month_start, i) }
     invariant if window is some(open) {
       so_far.closes == open.opened + tariff.transfer_minutes and so_far.transfers == open.transfers
     }
@@ -222,7 +237,7 @@ pub fn replay(trips: Trips, tariff: Tariff) -> List<Charge> {
       open.transfers += 1
       charges.push(Charge { trip, paid: 0, reason: :transfer })
     } else {
-      charge = capped_charge(trip, tariff, paid_today, paid_this_week)
+      charge = capped_charge(trip, tariff, month_start, paid_today, paid_this_week)
       window = Window { opened: trip.minute }
       paid_today += charge.paid
       paid_this_week += charge.paid
@@ -240,6 +255,6 @@ pub fn replay(trips: Trips, tariff: Tariff) -> List<Charge> {
 pub fn total(trips: Trips, tariff: Tariff, counted_from: Minute) -> Int {
   claim result == owed(trips, tariff, counted_from)
 
-  replay(trips, tariff)
+  replay(trips, tariff, counted_from)
     .sum(charge => if charge.trip.minute >= counted_from { Int(charge.paid) } else { 0 })
 }

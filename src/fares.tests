@@ -4,7 +4,7 @@ fn at(day: Int, hour: Int, minute: Int = 0) -> Trip {
 }
 
 fn payments(trips: Trips, tariff: Tariff) -> List<Int> {
-  replay(trips, tariff).map(charge => Int(charge.paid))
+  replay(trips, tariff, 0).map(charge => Int(charge.paid))
 }
 
 test "a fare grows with the zones crossed, in either direction" {
@@ -47,7 +47,7 @@ test "the weekly cap counts what was paid, and starts again on Monday" {
   tariff = Tariff { base_fare: 200, daily_cap: 300, weekly_cap: 550 }
   trips: Trips = [at(0, 8), at(0, 17), at(1, 8), at(1, 17), at(6, 23, 59), at(7, 0)]
   expect payments(trips, tariff) == [200, 100, 200, 50, 0, 200]
-  expect replay(trips, tariff).map(charge => charge.reason)
+  expect replay(trips, tariff, 0).map(charge => charge.reason)
     == [:full_fare, :daily_cap, :full_fare, :weekly_cap, :weekly_cap, :full_fare]
 }
 
@@ -61,4 +61,10 @@ test "trips before those that are counted still use up the cap and open a window
   trips: Trips = [at(0, 8), at(2, 23, 30), at(3, 0, 10), at(3, 8), at(7, 8)]
   expect total(trips, tariff, 3 * 1440) == 0 + 100 + 200
   expect total(trips, tariff, 7 * 1440 + 8 * 60) == 200
+}
+
+test "the lead-in's own base fare ends as the month starts" {
+  tariff = Tariff { base_fare: 200, lead_in_fare: 350, weekly_cap: 600 }
+  trips: Trips = [at(2, 23, 59), at(3, 0), at(3, 8)]
+  expect replay(trips, tariff, 3 * 1440).map(charge => Int(charge.paid)) == [350, 200, 50]
 }

@@ -130,6 +130,7 @@ const unlimited = 0xffff_ffff
 type LaneTariffs {
   counted_from: Minute,
   base_fare: Row = [0; lane_count],
+  lead_in_fare: Row = [0; lane_count],
   zone_fare: Row = [0; lane_count],
   transfer_minutes: Row = [0; lane_count],
   max_transfers: Row = [0; lane_count],
@@ -151,6 +152,7 @@ fn LaneTariffs.set(edit self, lane: Int, tariff: Tariff) {
   claim @given == (old @given).with_item_at(lane, tariff)
 
   @base_fare[lane] = u32(tariff.base_fare)
+  @lead_in_fare[lane] = u32(tariff.lead_in_base())
   @zone_fare[lane] = u32(tariff.zone_fare)
   @daily_cap[lane] = u32(tariff.daily_cap else unlimited)
   @weekly_cap[lane] = u32(tariff.weekly_cap else unlimited)
@@ -162,7 +164,7 @@ fn LaneTariffs.set(edit self, lane: Int, tariff: Tariff) {
   @transfer_minutes[lane] = u32(min(tariff.transfer_minutes, 1 << 16))
   @max_transfers[lane] = u32(min(tariff.max_transfers else unlimited, unlimited))
 
-  @top_base_fare = max(@top_base_fare, tariff.base_fare)
+  @top_base_fare = max(@top_base_fare, max(tariff.base_fare, tariff.lead_in_base()))
   @top_zone_fare = max(@top_zone_fare, tariff.zone_fare)
   @top_cap = max(@top_cap, max(tariff.daily_cap else 0, tariff.weekly_cap else 0))
   @given = proof_only(@given.with_item_at(lane, tariff))
@@ -234,16 +236,18 @@ simd fn Meters.replay_wide(
       today = if keeps_day { left_today[k] } else { tariffs.daily_cap[k] }
       this_week = if keeps_week { left_this_week[k] } else { tariffs.weekly_cap[k] }
 
-      fare = tariffs.base_fare[k] +% (tariffs.zone_fare[k] *% u32(step.zones_crossed[k]))
+      is_in_month = minute >= u32(tariffs.counted_from)
+      base = if is_in_month { tariffs.base_fare[k] } else { tariffs.lead_in_fare[k] }
+      fare = base +% (tariffs.zone_fare[k] *% u32(step.zones_crossed[k]))
       prove if k < histories.size {
-        fare == tariffs.given[k].base_fare + tariffs.given[k].zone_fare * step.zones_crossed[k]
+        fare == tariffs.given[k].fare_across(step.zones_crossed[k], is_in_month)
       }
 
       is_free = is_transfer | (u32(step.is_trip[k]) == 0)
       charge = if is_free { 0 } else { min(fare, min(today, this_week)) }
       left_today[k] = today -% charge
       left_this_week[k] = this_week -% charge
-      charges[k] = if minute >= u32(tariffs.counted_from) { charge } else { 0 }
+      charges[k] = if is_in_month { charge } else { 0 }
     }
 
     for k in 0..lane_count { totals[k] = totals[k] +% u64(charges[k]) }
@@ -304,6 +308,7 @@ simd fn replay_narrow(
   }
 
   (base_fare, zone_fare) = (narrowed(tariffs.base_fare), narrowed(tariffs.zone_fare))
+  lead_in_fare = narrowed(tariffs.lead_in_fare)
   (minutes, transfers) = (narrowed(tariffs.transfer_minutes), narrowed(tariffs.max_transfers))
   (daily_cap, weekly_cap) = (narrowed(tariffs.daily_cap), narrowed(tariffs.weekly_cap))
 
@@ -340,7 +345,9 @@ simd fn replay_narrow(
       today = (left_today[k] & keeps_day) | (daily_cap[k] & ~keeps_day)
       this_week = (left_this_week[k] & keeps_week) | (weekly_cap[k] & ~keeps_week)
 
-      fare = (base_fare[k] +% (zone_fare[k] *% step.zones_crossed[k])) & step.is_trip[k]
+      is_in_month = minute >= tariffs.counted_from
+      base = if is_in_month { base_fare[k] } else { lead_in_fare[k] }
+      fare = (base +% (zone_fare[k] *% step.zones_crossed[k])) & step.is_trip[k]
       spec tariff = tariffs.given[k]
       prove if k < histories.size {
         today == left_under(tariff.daily_cap, step.is_same_day[k], left_today[k], narrow_max)
@@ -356,14 +363,14 @@ simd fn replay_narrow(
           == if step.is_trip[k] == 0 {
             0
           } else {
-            tariff.base_fare + tariff.zone_fare * step.zones_crossed[k]
+            tariff.fare_across(step.zones_crossed[k], is_in_month)
           }
       }
 
       charge = if is_transfer { 0 } else { min(fare, min(today, this_week)) }
       left_today[k] = today -% charge
       left_this_week[k] = this_week -% charge
-      added = if minute >= tariffs.counted_from { charge } else { 0 }
+      added = if is_in_month { charge } else { 0 }
       low[k] = low[k] +% added
       high[k] = if low[k] < added { high[k] +% 1 } else { high[k] }
     }

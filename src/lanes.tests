@@ -56,13 +56,16 @@ test "amounts on both sides of 16 bits are charged in full" {
   cents = Money.units(each(65_534, 65_535, 65_536))
   policy = each(
     Policy { name: "Base", base_fare: cents },
+    Policy { name: "Lead-in", base_fare: 1, lead_in_fare: cents, weekly_cap: 655.35 },
     Policy { name: "Zones", base_fare: cents - 6, zone_fare: 2 },
     Policy { name: "Day", base_fare: 300, daily_cap: cents },
     Policy { name: "Week", base_fare: 300, weekly_cap: cents },
   )
 
   trips = List.filled(5, Trip { minute: 53_279, from_zone: 4, to_zone: 1 })
-  month = month_of([Rider { name: "a", group: 0, trips }])
+  early = [0, 1440].map(minute => Trip { minute: u16(minute), from_zone: 1, to_zone: 1 })
+  month =
+    month_of([Rider { name: "a", group: 0, trips }, Rider { name: "b", group: 0, trips: early }], 1)
   expect rider_totals(month, policy) == model_totals(month, policy)
 }
 

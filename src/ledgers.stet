@@ -44,8 +44,9 @@ pub spec fn Ledger.next(
   }
 }
 
-// The ledger after the first `count` trips, or after them all if there are fewer.
-pub spec fn ledger(trips: [Trip], tariff: Tariff, count: Int) -> Ledger {
+// The ledger after the first `count` trips, or after them all if there are fewer. The month begins
+// at the minute `start`.
+pub spec fn ledger(trips: [Trip], tariff: Tariff, start: Minute, count: Int) -> Ledger {
   decreases count
   claim 0 <= result.transfers <= max(count, 0)
 
@@ -53,16 +54,21 @@ pub spec fn ledger(trips: [Trip], tariff: Tariff, count: Int) -> Ledger {
     return Ledger { closes: 0, transfers: 0, today: 0, this_week: 0, total: 0 }
   }
 
-  if count > trips.size { return ledger(trips, tariff, trips.size) }
+  if count > trips.size { return ledger(trips, tariff, start, trips.size) }
   at = count - 1
   trip = trips[at]
-  ledger(trips, tariff, at)
-    .next(tariff, trip.minute, tariff.fare(trip), is_same_day(trips, at), is_same_week(trips, at))
+  ledger(trips, tariff, start, at).next(
+    tariff,
+    trip.minute,
+    tariff.fare(trip, start),
+    is_same_day(trips, at),
+    is_same_week(trips, at),
+  )
 }
 
 // What the trip at `at` costs.
-pub spec fn due(trips: [Trip], tariff: Tariff, at: Int) -> Int {
-  ledger(trips, tariff, at + 1).total - ledger(trips, tariff, at).total
+pub spec fn due(trips: [Trip], tariff: Tariff, start: Minute, at: Int) -> Int {
+  ledger(trips, tariff, start, at + 1).total - ledger(trips, tariff, start, at).total
 }
 
 // What the first `count` trips cost, leaving out those before the minute `counted_from`.
@@ -73,7 +79,7 @@ pub spec fn counted(trips: [Trip], tariff: Tariff, counted_from: Minute, count: 
   if count > trips.size { return counted(trips, tariff, counted_from, trips.size) }
   at = count - 1
   counted(trips, tariff, counted_from, at)
-    + if trips[at].minute >= counted_from { due(trips, tariff, at) } else { 0 }
+    + if trips[at].minute >= counted_from { due(trips, tariff, counted_from, at) } else { 0 }
 }
 
 pub spec fn owed(trips: [Trip], tariff: Tariff, counted_from: Minute) -> Int {
@@ -102,19 +108,30 @@ pub spec fn is_fare_rise(low: Tariff, high: Tariff) -> Bool {
   low.base_fare <= high.base_fare and high == Tariff { ..low, base_fare: high.base_fare }
 }
 
-proof fn higher_fare_keeps_ahead(trips: [Trip], low: Tariff, high: Tariff, count: Int) {
+proof fn higher_fare_keeps_ahead(
+  trips: [Trip],
+  low: Tariff,
+  high: Tariff,
+  start: Minute,
+  count: Int,
+) {
   require is_fare_rise(low, high)
   decreases count
-  claim ledger(trips, low, count).is_within(low) and ledger(trips, high, count).is_within(high)
-  claim keeps_ahead(ledger(trips, low, count), ledger(trips, high, count), low.weekly_cap)
+  claim ledger(trips, low, start, count).is_within(low)
+    and ledger(trips, high, start, count).is_within(high)
+  claim keeps_ahead(
+    ledger(trips, low, start, count),
+    ledger(trips, high, start, count),
+    low.weekly_cap,
+  )
 
-  if count > 0 { higher_fare_keeps_ahead(trips, low, high, count - 1) }
+  if count > 0 { higher_fare_keeps_ahead(trips, low, high, start, count - 1) }
 }
 
 proof fn all_are_counted(trips: [Trip], tariff: Tariff, start: Minute, count: Int) {
   require every trip in trips { trip.minute >= start }
   decreases count
-  claim counted(trips, tariff, start, count) == ledger(trips, tariff, count).total
+  claim counted(trips, tariff, start, count) == ledger(trips, tariff, start, count).total
 
   if count > 0 { all_are_counted(trips, tariff, start, count - 1) }
 }
@@ -125,7 +142,7 @@ pub proof fn higher_fare_never_costs_less(trips: [Trip], low: Tariff, high: Tari
   claim 0 <= owed(trips, low, start) <= owed(trips, high, start)
 
   // The higher fare's ledger keeps ahead, and each total is its ledger's.
-  higher_fare_keeps_ahead(trips, low, high, trips.size)
+  higher_fare_keeps_ahead(trips, low, high, start, trips.size)
   all_are_counted(trips, low, start, trips.size)
   all_are_counted(trips, high, start, trips.size)
 }
@@ -152,7 +169,7 @@ pub proof fn higher_fare_never_lowers_lead_in(
   }
 
   // The lead-in comes first, so until it ends, its cost is the ledger's total under either fare.
-  higher_fare_keeps_ahead(trips, low, high, count)
+  higher_fare_keeps_ahead(trips, low, high, start, count)
   all_are_counted(trips, low, 0, count)
   all_are_counted(trips, high, 0, count)
 }

@@ -25,9 +25,12 @@ pub data Policy {
   daily_cap: Amount? = none,
   weekly_cap: Amount? = none,
   groups: Map<Name, GroupTerms> = Map(),
+
+  // Only the search gives the lead-in a base fare of its own, to bound what other fares bring in.
+  lead_in_fare: Amount? = none,
 }
 
-Policy is Json
+Policy is Json { skip lead_in_fare }
 
 // An unknown field is refused, so that a misspelled cap can't pass for no cap.
 pub fn parse(source: [u8]) -> Policy { json.decode_strict<Policy>(source) }
@@ -43,6 +46,7 @@ pub fn Policy.tariff(self, group: Name) -> Tariff {
   spec percent_paid = 100 - (own?.discount_percent else 0)
   claim is_share_of(result.base_fare, @base_fare, percent_paid)
   claim is_share_of(result.zone_fare, @zone_fare, percent_paid)
+  claim is_share_of(result.lead_in_base(), @lead_in_fare else @base_fare, percent_paid)
 
   // Being in a group never makes a fare higher.
   claim result.base_fare <= @base_fare.units and result.zone_fare <= @zone_fare.units
@@ -56,6 +60,7 @@ pub fn Policy.tariff(self, group: Name) -> Tariff {
     max_transfers: @max_transfers,
     daily_cap: lower_cap(@daily_cap, terms.daily_cap),
     weekly_cap: lower_cap(@weekly_cap, terms.weekly_cap),
+    lead_in_fare: @lead_in_fare.map(fare => discounted(fare, terms.discount_percent)),
   }
 }
 

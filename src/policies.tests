@@ -45,6 +45,7 @@ test "a mistake in a policy is refused" {
     `"base_fare": 2, "groups": {"a": {"discount": 10}}`,
     `"base_fare": 2, "groups": {"student ": {"discount_percent": 10}}`,
     `"zone_fare": 2`,
+    `"base_fare": 2, "lead_in_fare": 3`,
   )
 
   expect parse("\{\"name\": \"A\", {fields}}") fails json.Error { .. }

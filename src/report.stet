@@ -254,7 +254,8 @@ fn trip_cells(month: Ridership, trip: Trip) -> List<Text> {
 // The lead-in is in its week's total, but not in the month's.
 pub fn worked_example(month: Ridership, rider: Rider, columns: [Policy]) -> Text {
   group = month.groups[rider.group]
-  replays = columns.map(policy => fares.replay(rider.trips, policy.tariff(group)))
+  replays =
+    columns.map(policy => fares.replay(rider.trips, policy.tariff(group), month.month_start))
 
   var heading: List<Text> = ["Day", "Time", "Zones"]
   var alignments: List<Align> = [:left, :left, :left]

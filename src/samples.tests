@@ -106,7 +106,8 @@ fn capped(cents: Int, caps: [Amount?]) -> Int {
 
 // What some trips cost, from the README's words. It shares no code with either replay, and keeps no
 // running totals: it groups the trips into journeys, and then caps whole days and whole weeks.
-pub fn model_cost(trips: [Trip], policy: Policy, group: Name) -> Int {
+// The month starts on `first_day`.
+pub fn model_cost(trips: [Trip], policy: Policy, group: Name, first_day: Int = 0) -> Int {
   var journeys = List<List<Trip>>()
   for trip in trips {
     if edit journeys.last() is some(journey)
@@ -119,12 +120,19 @@ pub fn model_cost(trips: [Trip], policy: Policy, group: Name) -> Int {
   }
 
   terms = policy.groups.get(group) else GroupTerms {}
-  base = policy.base_fare.units * (100 - terms.discount_percent) / 100
   per_zone = policy.zone_fare.units * (100 - terms.discount_percent) / 100
   var days = List.filled(42, 0)
   for journey in journeys {
     first = journey[0]
-    days[Int(first.minute) / 1440] += base + per_zone * (Int(first.from_zone) - first.to_zone).abs()
+    day = Int(first.minute) / 1440
+    stated = if day < first_day {
+      policy.lead_in_fare else policy.base_fare
+    } else {
+      policy.base_fare
+    }
+
+    base = stated.units * (100 - terms.discount_percent) / 100
+    days[day] += base + per_zone * (Int(first.from_zone) - first.to_zone).abs()
   }
 
   var total = 0
@@ -138,9 +146,11 @@ pub fn model_cost(trips: [Trip], policy: Policy, group: Name) -> Int {
 
 // A rider's total is what the month's trips add to the cost of the lead-in.
 pub fn model_totals(month: Ridership, policy: Policy) -> List<Int> {
+  first_day = month.month.first_day().weekday() - 1
   riders_of(month).map(rider => {
     group = month.groups[rider.group]
-    lead_in = rider.trips.filter(trip => trip.day() < month.month.first_day().weekday() - 1)
-    model_cost(rider.trips, policy, group) - model_cost(lead_in, policy, group)
+    lead_in = rider.trips.filter(trip => trip.day() < first_day)
+    model_cost(rider.trips, policy, group, first_day)
+      - model_cost(lead_in, policy, group, first_day)
   })
 }

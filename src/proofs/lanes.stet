@@ -105,7 +105,8 @@ spec fn LaneTariffs.has(self, k: Int, tariff: Tariff) -> Bool {
   require 0 <= k < lane_count
 
   @base_fare[k] == tariff.base_fare
-    and tariff.base_fare <= @top_base_fare
+    and @lead_in_fare[k] == tariff.lead_in_base()
+    and max(tariff.base_fare, tariff.lead_in_base()) <= @top_base_fare
     and @zone_fare[k] == tariff.zone_fare
     and tariff.zone_fare <= @top_zone_fare
     and @transfer_minutes[k] == min(tariff.transfer_minutes, 0x1_0000)
@@ -124,7 +125,7 @@ spec fn is_cap(cents: Int, has_cap: Int, cap: Price?, top: Int) -> Bool {
 
 // Whether the fare for crossing so many zones, and each cap, is at most `top`.
 spec fn fits(tariff: Tariff, zones: Int, top: Int) -> Bool {
-  tariff.base_fare + tariff.zone_fare * zones <= top
+  max(tariff.base_fare, tariff.lead_in_base()) + tariff.zone_fare * zones <= top
     and max(tariff.daily_cap else 0, tariff.weekly_cap else 0) <= top
 }
 
@@ -141,7 +142,7 @@ spec fn Meter.follows(
   count: Int,
   top: Int,
 ) -> Bool {
-  so_far = ledger(trips, tariff, count)
+  so_far = ledger(trips, tariff, counted_from, count)
   @total == counted(trips, tariff, counted_from, count)
     and @total <= count * top
     and if count < trips.size {
@@ -221,7 +222,7 @@ spec fn Meter.next(
     return Meter { ..self, transfers: @transfers - 1, today, this_week }
   }
 
-  fare = tariff.base_fare + tariff.zone_fare * step.zones_crossed[k]
+  fare = tariff.fare_across(step.zones_crossed[k], step.minute[k] >= counted_from)
   charge = if step.is_trip[k] == 0 { 0 } else { min(fare, min(today, this_week)) }
   Meter {
     closes: min(step.minute[k] + min(tariff.transfer_minutes, 0x1_0000), top),
