@@ -3,7 +3,6 @@ part proofs/impact
 
 import parallel
 import ./cohorts { Cohort, cohort_size }
-import ./fares { Minute }
 import ./lanes { Tariffs, Totals, member_owes }
 import ./policies { Policy }
 import ./ridership { Ridership }
@@ -276,23 +275,8 @@ pub fn compare(
   claim result.size == proposals.size
   claim every at, compared in result { compared.adds_up(month, current, proposals[at]) }
 
-  compare_from(month, month.month_start, current, proposals, examples)
-}
-
-// The same, for the trips from the minute `start` on.
-pub fn compare_from(
-  month: Ridership,
-  start: Minute,
-  current: Policy,
-  proposals: [Policy],
-  examples: Size,
-) -> List<Comparison> {
-  spec counted = month.counted_from(start)
-  claim result.size == proposals.size
-  claim every at, compared in result { compared.adds_up(counted, current, proposals[at]) }
-
-  var by_policy: List<Tariffs> = [lanes.tariffs_from(month, start, current)]
-  for policy in proposals { by_policy.push(lanes.tariffs_from(month, start, policy)) }
+  var by_policy: List<Tariffs> = [lanes.tariffs(month, current)]
+  for policy in proposals { by_policy.push(lanes.tariffs(month, policy)) }
   by_cohort = parallel.filled_by(month.cohorts.size, at => {
     shares(month.cohorts[at], at * cohort_size, by_policy, examples)
   })
@@ -300,10 +284,10 @@ pub fn compare_from(
   prove every p, proposed in proposals {
     every cell: Cell {
       cell.of_shares(by_cohort, p)
-        == cell.of_riders(counted, current, proposed, 0, month.rider_count())
+        == cell.of_riders(month, current, proposed, 0, month.rider_count())
     }
   } by {
-    shares_add_up(by_cohort, p, counted, current, proposed, by_policy[0], by_policy[p + 1])
+    shares_add_up(by_cohort, p, month, current, proposed, by_policy[0], by_policy[p + 1])
   }
 
   List.filled_by(proposals.size, at => Comparison.of(by_cohort, at, month.groups.size, examples))

@@ -479,13 +479,10 @@ pub data Tariffs { by_group: List<Tariff>, counted_from: Minute }
 pub fn tariffs(month: Ridership, policy: Policy) -> Tariffs {
   claim are_tariffs_of(result, month, policy)
 
-  tariffs_from(month, month.month_start, policy)
-}
-
-pub fn tariffs_from(month: Ridership, start: Minute, policy: Policy) -> Tariffs {
-  claim are_tariffs_of(result, month.counted_from(start), policy)
-
-  Tariffs { by_group: month.groups.map(group => policy.tariff(group)), counted_from: start }
+  Tariffs {
+    by_group: month.groups.map(group => policy.tariff(group)),
+    counted_from: month.month_start,
+  }
 }
 
 pub spec fn are_tariffs_of(given: Tariffs, month: Ridership, policy: Policy) -> Bool {

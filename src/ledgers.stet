@@ -103,9 +103,15 @@ spec fn keeps_ahead(low: Ledger, high: Ledger, weekly_cap: Price?) -> Bool {
       or (low.today <= high.today and low.this_week - low.today <= high.this_week - high.today))
 }
 
-// Whether two tariffs are the same, except that `high` may have a higher base fare.
+spec fn differ_only_in_base_fares(a: Tariff, b: Tariff) -> Bool {
+  b == Tariff { ..a, base_fare: b.base_fare, lead_in_fare: b.lead_in_fare }
+}
+
+// Whether two tariffs are the same, except that `high` may have higher base fares.
 pub spec fn is_fare_rise(low: Tariff, high: Tariff) -> Bool {
-  low.base_fare <= high.base_fare and high == Tariff { ..low, base_fare: high.base_fare }
+  differ_only_in_base_fares(low, high)
+    and low.base_fare <= high.base_fare
+    and low.lead_in_base() <= high.lead_in_base()
 }
 
 proof fn higher_fare_keeps_ahead(
@@ -158,8 +164,8 @@ pub proof fn higher_fare_never_lowers_lead_in(
   require is_fare_rise(low, high), 0 <= count <= trips.size
   require every i in 1..trips.size { trips[i - 1].minute <= trips[i].minute }
   decreases count
-  claim counted(trips, low, 0, count) - counted(trips, low, start, count)
-    <= counted(trips, high, 0, count) - counted(trips, high, start, count)
+  claim ledger(trips, low, start, count).total - counted(trips, low, start, count)
+    <= ledger(trips, high, start, count).total - counted(trips, high, start, count)
   claim if count == 0 or trips[count - 1].minute < start {
     counted(trips, low, start, count) == 0 and counted(trips, high, start, count) == 0
   }
@@ -170,6 +176,50 @@ pub proof fn higher_fare_never_lowers_lead_in(
 
   // The lead-in comes first, so until it ends, its cost is the ledger's total under either fare.
   higher_fare_keeps_ahead(trips, low, high, start, count)
-  all_are_counted(trips, low, 0, count)
-  all_are_counted(trips, high, 0, count)
+}
+
+// Whether two tariffs are the same, except that `high` may have a dearer month and a cheaper
+// lead-in.
+pub spec fn is_shift_to_month(low: Tariff, high: Tariff) -> Bool {
+  differ_only_in_base_fares(low, high)
+    and low.base_fare <= high.base_fare
+    and high.lead_in_base() <= low.lead_in_base()
+}
+
+// Whether `high`, whose month has cost `lead` more so far, would still have paid as much as `low`
+// if both went on to reach today's caps, or this week's.
+spec fn keeps_lead(low: Ledger, high: Ledger, lead: Int, tariff: Tariff) -> Bool {
+  lead >= 0
+    and (tariff.weekly_cap is none or high.this_week - low.this_week <= lead)
+    and if tariff.daily_cap is some(cap) {
+      under_cap(cap - low.today, tariff.weekly_cap, low.this_week) <= lead + cap - high.today
+    }
+}
+
+proof fn shift_keeps_lead(trips: [Trip], low: Tariff, high: Tariff, start: Minute, count: Int) {
+  require is_shift_to_month(low, high), 0 <= count <= trips.size
+  require every i in 1..trips.size { trips[i - 1].minute <= trips[i].minute }
+  decreases count
+
+  spec lead = counted(trips, high, start, count) - counted(trips, low, start, count)
+  spec (behind, ahead) = (ledger(trips, low, start, count), ledger(trips, high, start, count))
+  claim behind.is_within(low) and ahead.is_within(high)
+
+  // Until the lead-in ends, it's `low` that has the higher fare.
+  claim if count == 0 or trips[count - 1].minute < start {
+    lead == 0 and keeps_ahead(ahead, behind, low.weekly_cap)
+  }
+
+  claim keeps_lead(behind, ahead, lead, low)
+
+  if count > 0 { shift_keeps_lead(trips, low, high, start, count - 1) }
+}
+
+// Neither a dearer month nor a cheaper lead-in ever lowers a total.
+pub proof fn shift_never_costs_less(trips: [Trip], low: Tariff, high: Tariff, start: Minute) {
+  require is_shift_to_month(low, high)
+  require every i in 1..trips.size { trips[i - 1].minute <= trips[i].minute }
+  claim owed(trips, low, start) <= owed(trips, high, start)
+
+  shift_keeps_lead(trips, low, high, start, trips.size)
 }

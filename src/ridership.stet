@@ -76,11 +76,6 @@ pub fn Ridership.has_lead_in_trips(self) -> Bool {
     and parallel.map(@cohorts, cohort => cohort.has_trip_before(@month_start)).has(true)
 }
 
-// The same riders, with totals that count their trips from another minute.
-pub spec fn Ridership.counted_from(self, start: Minute) -> Ridership {
-  Ridership { ..self, month_start: start }
-}
-
 // A rider's own total, by their own trips and their group's tariff.
 pub spec fn Ridership.owes(self, rider: Int, policy: Policy) -> Int {
   opaque
