@@ -1,5 +1,5 @@
 // The fare rules, as a plain replay of one rider's trips. This is what every total has to match.
-import ./ledgers { due, ledger, owed }
+import ./ledgers { due, ledger, owed, owed_for }
 
 pub const minutes_per_day = 24 * 60
 
@@ -36,6 +36,7 @@ pub data Tariff {
   max_transfers: Size? = none,  // in one window
   daily_cap: Price? = none,
   weekly_cap: Price? = none,
+  monthly_cap: Price? = none,
   lead_in_fare: Price? = none,  // if the lead-in has a base fare of its own
 }
 
@@ -54,7 +55,7 @@ pub fn Tariff.fare(self, trip: Trip, month_start: Minute) -> Fare {
 }
 
 // Why a trip cost what it did.
-pub type Reason = full_fare | transfer | daily_cap | weekly_cap
+pub type Reason = full_fare | transfer | daily_cap | weekly_cap | monthly_cap
 
 pub data Charge { trip: Trip, paid: Fare, reason: Reason }
 
@@ -66,13 +67,15 @@ fn Window.admits(self, trip: Trip, tariff: Tariff) -> Bool {
   Int(trip.minute) - @opened < tariff.transfer_minutes and not has_run_out
 }
 
-// Charges a trip that isn't a transfer, given what the rider has paid so far that day and week.
+// Charges a trip that isn't a transfer, given what the rider has paid so far that day, week and
+// month.
 fn capped_charge(
   trip: Trip,
   tariff: Tariff,
   month_start: Minute,
   paid_today: Size,
   paid_this_week: Size,
+  paid_this_month: Size,
 ) -> Charge {
   var charge = Charge { trip, paid: tariff.fare(trip, month_start), reason: :full_fare }
   if tariff.daily_cap is some(cap) and paid_today + charge.paid > cap {
@@ -81,6 +84,12 @@ fn capped_charge(
 
   if tariff.weekly_cap is some(cap) and paid_this_week + charge.paid > cap {
     charge = Charge { trip, paid: cap - paid_this_week, reason: :weekly_cap }
+  }
+
+  if trip.minute >= month_start
+      and tariff.monthly_cap is some(cap)
+      and paid_this_month + charge.paid > cap {
+    charge = Charge { trip, paid: cap - paid_this_month, reason: :monthly_cap }
   }
 
   charge
@@ -92,6 +101,10 @@ spec fn paid_on_day(charges: [Charge], day: Int) -> Int {
 
 spec fn paid_in_week(charges: [Charge], week: Int) -> Int {
   charges.sum(charge => if Int(charge.trip.minute) / 10_080 == week { Int(charge.paid) } else { 0 })
+}
+
+spec fn paid_in_month(charges: [Charge], month_start: Minute) -> Int {
+  charges.sum(charge => if charge.trip.minute >= month_start { Int(charge.paid) } else { 0 })
 }
 
 // Whether the charge at `at` follows, by less than `minutes`, a trip that wasn't itself a transfer.
@@ -113,6 +126,10 @@ spec fn is_justified(charges: [Charge], at: Int, tariff: Tariff, month_start: Mi
     :transfer => paid == 0 and is_in_a_window(charges, at, tariff.transfer_minutes)
     :daily_cap => tariff.daily_cap is some(cap) and paid_on_day(charges, trip.day()) == cap
     :weekly_cap => tariff.weekly_cap is some(cap) and paid_in_week(charges, trip.week()) == cap
+    :monthly_cap => tariff.monthly_cap is some(cap)
+      and paid_in_month(charges, month_start) == cap
+      and trip.minute >= month_start
+      and paid < tariff.fare(trip, month_start)
   }
 }
 
@@ -149,6 +166,8 @@ pub fn replay(trips: Trips, tariff: Tariff, month_start: Minute) -> List<Charge>
     every w: Int { paid_in_week(result, w) <= cap }
   }
 
+  claim if tariff.monthly_cap is some(cap) { paid_in_month(result, month_start) <= cap }
+
   // No trip costs more than its fare, and one costs less only in a window or at a cap.
   claim every i in 0..result.size { is_justified(result, i, tariff, month_start) }
 
@@ -174,7 +193,7 @@ pub fn replay(trips: Trips, tariff: Tariff, month_start: Minute) -> List<Charge>
   var charges = List<Charge>()
   var window: Window? = none
   var day = 0, week = 0
-  var paid_today: Size = 0, paid_this_week: Size = 0
+  var paid_today: Size = 0, paid_this_week: Size = 0, paid_this_month: Size = 0
   for at, trip in trips {
     invariant charges.size == at and every i in 0..at { charges[i].trip == trips[i] }
     invariant if at == 0 {
@@ -222,7 +241,16 @@ pub fn replay(trips: Trips, tariff: Tariff, month_start: Minute) -> List<Charge>
 
     spec so_far = ledger(trips, tariff, month_start, at)
 
-    invariant so_far.today == paid_today and so_far.this_week == paid_this_week
+    invariant so_far.is_within(tariff)
+    invariant paid_this_month == paid_in_month(charges, month_start)
+    invariant paid_this_month == owed_for(trips, tariff, month_start, at)
+
+    // The ledger knows no monthly cap, so it runs ahead once that's reached.
+    invariant (so_far.today == paid_today and so_far.this_week == paid_this_week)
+      or (at > 0
+        and trips[at - 1].minute >= month_start
+        and tariff.monthly_cap is some(cap)
+        and paid_this_month == cap)
     invariant every i in 0..at { charges[i].paid == due(trips, tariff, month_start, i) }
     invariant if window is some(open) {
       so_far.closes == open.opened + tariff.transfer_minutes and so_far.transfers == open.transfers
@@ -237,10 +265,11 @@ pub fn replay(trips: Trips, tariff: Tariff, month_start: Minute) -> List<Charge>
       open.transfers += 1
       charges.push(Charge { trip, paid: 0, reason: :transfer })
     } else {
-      charge = capped_charge(trip, tariff, month_start, paid_today, paid_this_week)
+      charge = capped_charge(trip, tariff, month_start, paid_today, paid_this_week, paid_this_month)
       window = Window { opened: trip.minute }
       paid_today += charge.paid
       paid_this_week += charge.paid
+      if trip.minute >= month_start { paid_this_month += charge.paid }
       charges.push(charge)
     }
 

@@ -68,3 +68,17 @@ test "the lead-in's own base fare ends as the month starts" {
   trips: Trips = [at(2, 23, 59), at(3, 0), at(3, 8)]
   expect replay(trips, tariff, 3 * 1440).map(charge => Int(charge.paid)) == [350, 200, 50]
 }
+
+test "the lead-in neither uses up the monthly cap nor is limited by it" {
+  trips: Trips = [at(1, 8), at(2, 23, 59), at(3, 0), at(7, 8), at(14, 8)]
+  (cap, expected) = each((300, [200, 200, 200, 100, 0]), (0, [200, 200, 0, 0, 0]))
+  charges = replay(trips, Tariff { base_fare: 200, monthly_cap: cap }, 3 * 1440)
+  expect charges.map(charge => Int(charge.paid)) == expected
+}
+
+test "the monthly cap is the reason only where it lowers a charge" {
+  tariff = Tariff { base_fare: 200, weekly_cap: 300, monthly_cap: 300 }
+  expect replay([at(0, 8), at(1, 8), at(2, 8), at(7, 8)], tariff, 0).map(charge => charge.reason)
+    == [:full_fare, :weekly_cap, :weekly_cap, :monthly_cap]
+  expect replay([at(0, 8)], Tariff { ..tariff, monthly_cap: 200 }, 0)[0].reason == :full_fare
+}

@@ -5,7 +5,7 @@ part proofs/lanes
 import parallel
 import ./cohorts { Cohort, PackedTrip, cohort_size }
 import ./fares { Minute, Price, Tariff, Trip, minutes_per_day }
-import ./ledgers { counted, is_same_day, is_same_week, ledger, owed }
+import ./ledgers { counted, is_same_day, is_same_week, ledger, owed, owed_for }
 import ./policies { Policy }
 import ./ridership { Ridership }
 
@@ -136,6 +136,7 @@ type LaneTariffs {
   max_transfers: Row = [0; lane_count],
   daily_cap: Row = [unlimited; lane_count],
   weekly_cap: Row = [unlimited; lane_count],
+  monthly_cap: Row = [unlimited; lane_count],
   has_daily_cap: NarrowRow = [0; lane_count],
   has_weekly_cap: NarrowRow = [0; lane_count],
 
@@ -156,6 +157,7 @@ fn LaneTariffs.set(edit self, lane: Int, tariff: Tariff) {
   @zone_fare[lane] = u32(tariff.zone_fare)
   @daily_cap[lane] = u32(tariff.daily_cap else unlimited)
   @weekly_cap[lane] = u32(tariff.weekly_cap else unlimited)
+  @monthly_cap[lane] = u32(tariff.monthly_cap else unlimited)
   @has_daily_cap[lane] = mask(tariff.daily_cap is not none)
   @has_weekly_cap[lane] = mask(tariff.weekly_cap is not none)
 
@@ -168,6 +170,11 @@ fn LaneTariffs.set(edit self, lane: Int, tariff: Tariff) {
   @top_zone_fare = max(@top_zone_fare, tariff.zone_fare)
   @top_cap = max(@top_cap, max(tariff.daily_cap else 0, tariff.weekly_cap else 0))
   @given = proof_only(@given.with_item_at(lane, tariff))
+}
+
+// Every trip after the monthly cap is reached is free, so the lanes only apply it to the total.
+inline fn LaneTariffs.cap_month(self, lane: Int, total: Int) -> Int {
+  if @monthly_cap[lane] == unlimited { total } else { min(total, @monthly_cap[lane]) }
 }
 
 // Each lane's transfer clock, what's left under its caps, and its total in cents.
@@ -304,7 +311,7 @@ simd fn replay_narrow(
   }
 
   claim every k, trips in histories {
-    result[k] == counted(trips, tariffs.given[k], tariffs.counted_from, steps.size)
+    result[k] == owed_for(trips, tariffs.given[k], tariffs.counted_from, steps.size)
   }
 
   (base_fare, zone_fare) = (narrowed(tariffs.base_fare), narrowed(tariffs.zone_fare))
@@ -394,7 +401,10 @@ simd fn replay_narrow(
   }
 
   var totals = [0; lane_count]
-  for k in 0..lane_count { totals[k] = Int((u32(high[k]) << 16) | u32(low[k])) }
+  for k in 0..lane_count {
+    totals[k] = Int(min((u32(high[k]) << 16) | u32(low[k]), tariffs.monthly_cap[k]))
+  }
+
   totals
 }
 
@@ -418,7 +428,7 @@ fn Block.replay(
   prove every trips in histories { trips.size <= longest }
   prove every each in by_policy {
     every k, trips in histories {
-      counted(trips, each.given[k], each.counted_from, longest)
+      owed_for(trips, each.given[k], each.counted_from, longest)
         == owed(trips, each.given[k], each.counted_from)
     }
   }
@@ -467,8 +477,15 @@ fn Block.replay(
     invariant are_extended(totals, old totals, at, histories, by_policy)
 
     spec (earlier, due) = (column, lanes_owe(histories, by_policy[at]))
-    prove every k in 0..members.size { meters[at].totals[k] == due[k] }
-    for total in meters[at].totals[..members.size] { column.push(Int(total)) }
+    prove every k in 0..members.size {
+      meters[at].totals[k]
+        == counted(histories[k], by_policy[at].given[k], by_policy[at].counted_from, longest)
+    }
+
+    for k, total in meters[at].totals[..members.size] {
+      column.push(by_policy[at].cap_month(k, Int(total)))
+    }
+
     prove column == earlier + due
   }
 }

@@ -43,6 +43,7 @@ test "with no cap, a day of the dearest trips costs more than 32 bits hold" {
   trips = List.filled(5, Trip { minute: 53_279, from_zone: 255, to_zone: 0 })
   month = month_of([Rider { name: "a", group: 0, trips }])
   expect rider_totals(month, policy) == [12_800_000_000]
+  expect rider_totals(month, Policy { ..policy, monthly_cap: 100_000 }) == [10_000_000]
 }
 
 test "policies that are replayed together don't affect each other" (riders: RiderCount) {
@@ -60,6 +61,7 @@ test "amounts on both sides of 16 bits are charged in full" {
     Policy { name: "Zones", base_fare: cents - 6, zone_fare: 2 },
     Policy { name: "Day", base_fare: 300, daily_cap: cents },
     Policy { name: "Week", base_fare: 300, weekly_cap: cents },
+    Policy { name: "Month", base_fare: 300, monthly_cap: cents },
   )
 
   trips = List.filled(5, Trip { minute: 53_279, from_zone: 4, to_zone: 1 })

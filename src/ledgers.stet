@@ -3,7 +3,7 @@
 import ./fares { Minute, Price, Tariff, Trip }
 
 // Where a rider stands after some trips. Their latest window closes at the minute `closes`, and has
-// given so many `transfers`. The amounts are what they've paid, in cents.
+// given so many `transfers`. The amounts are what they'd have paid with no monthly cap, in cents.
 pub spec data Ledger { closes: Int, transfers: Int, today: Int, this_week: Int, total: Int }
 
 pub spec fn is_same_day(trips: [Trip], at: Int) -> Bool {
@@ -66,24 +66,37 @@ pub spec fn ledger(trips: [Trip], tariff: Tariff, start: Minute, count: Int) -> 
   )
 }
 
-// What the trip at `at` costs.
-pub spec fn due(trips: [Trip], tariff: Tariff, start: Minute, at: Int) -> Int {
+// What the trip at `at` adds to the ledger.
+spec fn entry(trips: [Trip], tariff: Tariff, start: Minute, at: Int) -> Int {
   ledger(trips, tariff, start, at + 1).total - ledger(trips, tariff, start, at).total
 }
 
-// What the first `count` trips cost, leaving out those before the minute `counted_from`.
-pub spec fn counted(trips: [Trip], tariff: Tariff, counted_from: Minute, count: Int) -> Int {
+// What the first `count` trips add to the ledger, leaving out the lead-in.
+pub spec fn counted(trips: [Trip], tariff: Tariff, start: Minute, count: Int) -> Int {
   decreases count
 
   if count <= 0 { return 0 }
-  if count > trips.size { return counted(trips, tariff, counted_from, trips.size) }
+  if count > trips.size { return counted(trips, tariff, start, trips.size) }
   at = count - 1
-  counted(trips, tariff, counted_from, at)
-    + if trips[at].minute >= counted_from { due(trips, tariff, counted_from, at) } else { 0 }
+  counted(trips, tariff, start, at)
+    + if trips[at].minute >= start { entry(trips, tariff, start, at) } else { 0 }
 }
 
-pub spec fn owed(trips: [Trip], tariff: Tariff, counted_from: Minute) -> Int {
-  counted(trips, tariff, counted_from, trips.size)
+// The monthly cap never starts again, so it can be left out of the ledger and applied to the sum.
+pub spec fn owed_for(trips: [Trip], tariff: Tariff, start: Minute, count: Int) -> Int {
+  under_cap(counted(trips, tariff, start, count), tariff.monthly_cap, 0)
+}
+
+pub spec fn owed(trips: [Trip], tariff: Tariff, start: Minute) -> Int {
+  owed_for(trips, tariff, start, trips.size)
+}
+
+// What the trip at `at` costs.
+pub spec fn due(trips: [Trip], tariff: Tariff, start: Minute, at: Int) -> Int {
+  require 0 <= at < trips.size
+
+  if trips[at].minute < start { return entry(trips, tariff, start, at) }
+  owed_for(trips, tariff, start, at + 1) - owed_for(trips, tariff, start, at)
 }
 
 // Nothing is paid back, and nothing is paid above a cap.

@@ -554,3 +554,43 @@ test "compare and search warn once if a weekly cap needs a lead-in that's missin
     }
   })
 }
+
+test "the monthly cap starts on the 1st, and is noted where it lowers a fare" with scenarios {
+  lines = `
+    flo,adult,2027-03-29T08:00,1,1
+    flo,adult,2027-03-30T08:00,1,1
+    flo,adult,2027-04-01T00:00,1,1
+    flo,adult,2027-04-05T08:00,1,1
+    flo,adult,2027-04-05T17:00,1,1
+    flo,adult,2027-04-06T08:00,1,1
+    flo,adult,2027-04-06T08:30,1,1
+    flo,adult,2027-04-30T23:59,1,1
+    `
+  cap_policy = `
+    {"name": "Cap", "base_fare": 2.50, "transfer_minutes": 60,
+     "daily_cap": 3.00, "weekly_cap": 6.00, "monthly_cap": 4.00,
+     "groups": {"adult": {"monthly_cap": 20.00}}}
+    `
+  expected = `
+    flo (adult)
+
+    Day              Time   Zones    Cap
+    Mon 2027-03-29   08:00  1 to 1  2.50
+    Tue 2027-03-30   08:00  1 to 1  2.50
+      Lead-in total                 5.00
+    Thu 2027-04-01   00:00  1 to 1  1.00  weekly cap
+      Week total                    6.00
+    Mon 2027-04-05   08:00  1 to 1  2.50
+    Mon 2027-04-05   17:00  1 to 1  0.50  daily cap
+    Tue 2027-04-06   08:00  1 to 1  0.00  monthly cap
+    Tue 2027-04-06   08:30  1 to 1  0.00  transfer
+      Week total                    3.00
+    Fri 2027-04-30   23:59  1 to 1  0.00  monthly cap
+      Week total                    0.00
+      Month total                   4.00
+    `
+  with_trips(lines, () => {
+    write_file("cap", cap_policy)
+    expect run_command("explain t.csv flo cap") == CommandResult { stdout: "{expected}\n" }
+  })
+}

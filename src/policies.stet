@@ -14,6 +14,7 @@ pub data GroupTerms {
   discount_percent: Percent = 0,
   daily_cap: Amount? = none,
   weekly_cap: Amount? = none,
+  monthly_cap: Amount? = none,
 }
 
 pub data Policy {
@@ -24,6 +25,7 @@ pub data Policy {
   max_transfers: Size? = none,
   daily_cap: Amount? = none,
   weekly_cap: Amount? = none,
+  monthly_cap: Amount? = none,
   groups: Map<Name, GroupTerms> = Map(),
 
   // Only the search gives the lead-in a base fare of its own, to bound what other fares bring in.
@@ -41,6 +43,7 @@ pub fn Policy.tariff(self, group: Name) -> Tariff {
   // Everyone's caps apply to each group, and so do the group's own. No other cap does.
   claim is_lowest_of(result.daily_cap, @daily_cap, own?.daily_cap)
   claim is_lowest_of(result.weekly_cap, @weekly_cap, own?.weekly_cap)
+  claim is_lowest_of(result.monthly_cap, @monthly_cap, own?.monthly_cap)
 
   // Each fare has the group's discount taken off, and is rounded down to a cent.
   spec percent_paid = 100 - (own?.discount_percent else 0)
@@ -60,6 +63,7 @@ pub fn Policy.tariff(self, group: Name) -> Tariff {
     max_transfers: @max_transfers,
     daily_cap: lower_cap(@daily_cap, terms.daily_cap),
     weekly_cap: lower_cap(@weekly_cap, terms.weekly_cap),
+    monthly_cap: lower_cap(@monthly_cap, terms.monthly_cap),
     lead_in_fare: @lead_in_fare.map(fare => discounted(fare, terms.discount_percent)),
   }
 }

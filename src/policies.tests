@@ -45,6 +45,8 @@ test "a mistake in a policy is refused" {
     `"base_fare": 2, "groups": {"a": {"discount": 10}}`,
     `"base_fare": 2, "groups": {"student ": {"discount_percent": 10}}`,
     `"zone_fare": 2`,
+    `"base_fare": 2, "monthly_cap": -1`,
+    `"base_fare": 2, "groups": {"a": {"monthly_cap": 100000.01}}`,
     `"base_fare": 2, "lead_in_fare": 3`,
   )
 

@@ -236,10 +236,11 @@ table weekday_name(days_since_monday: Int) -> Str {
 }
 
 table note(reason: Reason) -> Str {
-  :full_fare  => ""
-  :transfer   => "transfer"
-  :daily_cap  => "daily cap"
-  :weekly_cap => "weekly cap"
+  :full_fare   => ""
+  :transfer    => "transfer"
+  :daily_cap   => "daily cap"
+  :weekly_cap  => "weekly cap"
+  :monthly_cap => "monthly cap"
 }
 
 fn trip_cells(month: Ridership, trip: Trip) -> List<Text> {

@@ -74,11 +74,17 @@ fn any_cap(usual_cents: Int) -> Amount? {
   if Sim.below(3) == 0 { none } else { any_amount(usual_cents) }
 }
 
+// A total that's at this cap says little about the other rules, so most tariffs have none.
+fn any_monthly_cap() -> Amount? {
+  if Sim.below(4) == 0 { any_amount(5000) } else { none }
+}
+
 fn any_terms() -> GroupTerms {
   GroupTerms {
     discount_percent: sim.one_of([0, 33, 50, 100]),
     daily_cap: any_cap(1000),
     weekly_cap: any_cap(3000),
+    monthly_cap: any_monthly_cap(),
   }
 }
 
@@ -91,6 +97,7 @@ pub fn any_policy() -> Policy {
     max_transfers: if Sim.below(2) == 0 { none } else { sim.one_of([0, 1, 2, 1 << 32]) },
     daily_cap: any_cap(1000),
     weekly_cap: any_cap(3000),
+    monthly_cap: any_monthly_cap(),
     groups: Map.of_pairs([("student", any_terms()), ("senior", any_terms())]),
   }
 }
@@ -150,7 +157,8 @@ pub fn model_totals(month: Ridership, policy: Policy) -> List<Int> {
   riders_of(month).map(rider => {
     group = month.groups[rider.group]
     lead_in = rider.trips.filter(trip => trip.day() < first_day)
-    model_cost(rider.trips, policy, group, first_day)
+    added = model_cost(rider.trips, policy, group, first_day)
       - model_cost(lead_in, policy, group, first_day)
+    capped(added, [policy.monthly_cap, policy.groups.get(group)?.monthly_cap])
   })
 }

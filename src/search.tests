@@ -83,6 +83,7 @@ test "it does so where a higher fare brings in less, too" (riders: RiderCount) {
   proposed = Policy {
     ..with_student_discount(sim.one_of([0, 33])),
     weekly_cap: Money.units(100 + Sim.below(300)),
+    monthly_cap: if Sim.below(3) == 0 { Money.units(Sim.below(300)) } else { none },
   }
 
   // Today's revenue is near what some fare in the range brings in.
@@ -176,4 +177,12 @@ test "a sample takes riders from all through the month" {
   month = any_month(10)
   expect samples.riders_of(month.sample(4)) == [0, 3, 6, 9].map(at => month.rider(at))
   expect month.sample(10) == month
+}
+
+test "a wide range is ruled out where a monthly cap holds revenue level as the lead-in rises" {
+  trips = [0, 1440].map(minute => Trip { minute: u16(minute), from_zone: 1, to_zone: 1 })
+  month = month_of([Rider { name: "a", group: 0, trips }], 1)
+  current = with_student_discount(0)
+  expect search(month, current, Policy { ..current, monthly_cap: 1.99 }, cent_by_cent, 0).0
+    == Finding { fare: 100_000, verdict: :short_of_revenue }
 }

@@ -113,6 +113,7 @@ spec fn LaneTariffs.has(self, k: Int, tariff: Tariff) -> Bool {
     and @max_transfers[k] == min(tariff.max_transfers else unlimited, unlimited)
     and is_cap(@daily_cap[k], @has_daily_cap[k], tariff.daily_cap, @top_cap)
     and is_cap(@weekly_cap[k], @has_weekly_cap[k], tariff.weekly_cap, @top_cap)
+    and @monthly_cap[k] == (tariff.monthly_cap else unlimited)
 }
 
 spec fn is_cap(cents: Int, has_cap: Int, cap: Price?, top: Int) -> Bool {
