@@ -38,12 +38,17 @@ pub data Tariff {
   weekly_cap: Price? = none,
   monthly_cap: Price? = none,
   lead_in_fare: Price? = none,  // if the lead-in has a base fare of its own
+  covered: u8 = 0,              // how many boundaries are free on each trip in the month
 }
 
 pub fn Tariff.lead_in_base(self) -> Price { @lead_in_fare else @base_fare }
 
 pub spec fn Tariff.fare_across(self, boundaries: Int, is_in_month: Bool) -> Int {
-  (if is_in_month { @base_fare } else { @lead_in_fare else @base_fare }) + @zone_fare * boundaries
+  if not is_in_month {
+    return (@lead_in_fare else @base_fare) + @zone_fare * boundaries
+  }
+
+  @base_fare + @zone_fare * max(boundaries - @covered, 0)
 }
 
 pub fn Tariff.fare(self, trip: Trip, month_start: Minute) -> Fare {
@@ -51,7 +56,22 @@ pub fn Tariff.fare(self, trip: Trip, month_start: Minute) -> Fare {
     == @fare_across((Int(trip.to_zone) - trip.from_zone).abs(), trip.minute >= month_start)
 
   if trip.minute < month_start { return @lead_in_base() + @zone_fare * trip.zones_crossed() }
-  @base_fare + @zone_fare * trip.zones_crossed()
+  @base_fare + @zone_fare * trip.zones_crossed().saturating_sub(@covered)
+}
+
+// The tariff for the holder of a pass that covers so many boundaries.
+pub fn Tariff.with_pass(self, covered: u8) -> Tariff {
+  // In the month, they pay only for each boundary beyond those. The lead-in's fares are as usual.
+  claim every crossed: u8 {
+    result.fare_across(crossed, true) == @zone_fare * max(Int(crossed) - covered, 0)
+      and result.fare_across(crossed, false) == @fare_across(crossed, false)
+  }
+
+  // So are windows, transfers and caps.
+  claim self
+    == Tariff { ..result, base_fare: @base_fare, lead_in_fare: @lead_in_fare, covered: @covered }
+
+  Tariff { ..self, base_fare: 0, lead_in_fare: @lead_in_base(), covered }
 }
 
 // Why a trip cost what it did.

@@ -82,3 +82,16 @@ test "the monthly cap is the reason only where it lowers a charge" {
     == [:full_fare, :weekly_cap, :weekly_cap, :monthly_cap]
   expect replay([at(0, 8)], Tariff { ..tariff, monthly_cap: 200 }, 0)[0].reason == :full_fare
 }
+
+test "a holder pays in full in the lead-in, and then for the boundaries beyond their pass" {
+  tariff = Tariff { base_fare: 200, zone_fare: 50, transfer_minutes: 60, weekly_cap: 400 }
+  trips: Trips = [
+    Trip { ..at(2, 22), to_zone: 2 },
+    at(3, 0),
+    Trip { ..at(3, 0, 59), to_zone: 9 },
+    Trip { ..at(3, 8), to_zone: 4 },
+    Trip { ..at(4, 8), from_zone: 4 },
+  ]
+  expect replay(trips, tariff.with_pass(1), 3 * 1440).map(charge => Int(charge.paid))
+    == [250, 0, 0, 100, 50]
+}

@@ -132,6 +132,7 @@ type LaneTariffs {
   base_fare: Row = [0; lane_count],
   lead_in_fare: Row = [0; lane_count],
   zone_fare: Row = [0; lane_count],
+  covered: NarrowRow = [0; lane_count],
   transfer_minutes: Row = [0; lane_count],
   max_transfers: Row = [0; lane_count],
   daily_cap: Row = [unlimited; lane_count],
@@ -155,6 +156,7 @@ fn LaneTariffs.set(edit self, lane: Int, tariff: Tariff) {
   @base_fare[lane] = u32(tariff.base_fare)
   @lead_in_fare[lane] = u32(tariff.lead_in_base())
   @zone_fare[lane] = u32(tariff.zone_fare)
+  @covered[lane] = tariff.covered
   @daily_cap[lane] = u32(tariff.daily_cap else unlimited)
   @weekly_cap[lane] = u32(tariff.weekly_cap else unlimited)
   @monthly_cap[lane] = u32(tariff.monthly_cap else unlimited)
@@ -245,7 +247,9 @@ simd fn Meters.replay_wide(
 
       is_in_month = minute >= u32(tariffs.counted_from)
       base = if is_in_month { tariffs.base_fare[k] } else { tariffs.lead_in_fare[k] }
-      fare = base +% (tariffs.zone_fare[k] *% u32(step.zones_crossed[k]))
+      covered = if is_in_month { u32(tariffs.covered[k]) } else { 0 }
+      zones = u32(step.zones_crossed[k]).saturating_sub(covered)
+      fare = base +% (tariffs.zone_fare[k] *% zones)
       prove if k < histories.size {
         fare == tariffs.given[k].fare_across(step.zones_crossed[k], is_in_month)
       }
@@ -354,7 +358,8 @@ simd fn replay_narrow(
 
       is_in_month = minute >= tariffs.counted_from
       base = if is_in_month { base_fare[k] } else { lead_in_fare[k] }
-      fare = (base +% (zone_fare[k] *% step.zones_crossed[k])) & step.is_trip[k]
+      zones = step.zones_crossed[k].saturating_sub(if is_in_month { tariffs.covered[k] } else { 0 })
+      fare = (base +% (zone_fare[k] *% zones)) & step.is_trip[k]
       spec tariff = tariffs.given[k]
       prove if k < histories.size {
         today == left_under(tariff.daily_cap, step.is_same_day[k], left_today[k], narrow_max)

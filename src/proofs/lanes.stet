@@ -109,6 +109,7 @@ spec fn LaneTariffs.has(self, k: Int, tariff: Tariff) -> Bool {
     and max(tariff.base_fare, tariff.lead_in_base()) <= @top_base_fare
     and @zone_fare[k] == tariff.zone_fare
     and tariff.zone_fare <= @top_zone_fare
+    and @covered[k] == tariff.covered
     and @transfer_minutes[k] == min(tariff.transfer_minutes, 0x1_0000)
     and @max_transfers[k] == min(tariff.max_transfers else unlimited, unlimited)
     and is_cap(@daily_cap[k], @has_daily_cap[k], tariff.daily_cap, @top_cap)

@@ -1,0 +1,56 @@
+// Which pass a rider holds. This is the plain way to choose, which the lanes have to match.
+import ./fares { Minute, Price, Tariff, Trip, Trips }
+import ./ledgers { owed }
+
+// A policy's passes are numbered from 1, as they're listed.
+pub type PassNumber = Size
+pub const no_pass = 0
+
+// A pass that a rider may buy.
+pub data Offer { pass: PassNumber, price: Price, boundaries: u8 }
+
+// `total` is for the month, in cents, with the pass's price.
+pub data Choice { pass: PassNumber, total: Int }
+
+pub spec data ExactChoice { pass: PassNumber, total: Int }
+
+pub spec fn Offer.cost(self, trips: [Trip], tariff: Tariff, start: Minute) -> Int {
+  @price + owed(trips, tariff.with_pass(@boundaries), start)
+}
+
+// The best of no pass and the first `count` offers, or all of them if there are fewer.
+pub spec fn best(
+  trips: [Trip],
+  tariff: Tariff,
+  offers: [Offer],
+  start: Minute,
+  count: Int,
+) -> ExactChoice {
+  decreases count
+
+  if count <= 0 {
+    return ExactChoice { pass: no_pass, total: owed(trips, tariff, start) }
+  }
+
+  if count > offers.size { return best(trips, tariff, offers, start, offers.size) }
+  so_far = best(trips, tariff, offers, start, count - 1)
+  total = offers[count - 1].cost(trips, tariff, start)
+  if total < so_far.total { ExactChoice { pass: offers[count - 1].pass, total } } else { so_far }
+}
+
+pub fn choose(trips: Trips, tariff: Tariff, offers: [Offer], start: Minute) -> Choice {
+  spec chosen = best(trips, tariff, offers, start, offers.size)
+  claim result.pass == chosen.pass and result.total == chosen.total
+
+  var choice = Choice { pass: no_pass, total: fares.total(trips, tariff, start) }
+  for at, offer in offers {
+    spec so_far = best(trips, tariff, offers, start, at)
+
+    invariant choice.pass == so_far.pass and choice.total == so_far.total
+
+    total = offer.price + fares.total(trips, tariff.with_pass(offer.boundaries), start)
+    if total < choice.total { choice = Choice { pass: offer.pass, total } }
+  }
+
+  choice
+}
