@@ -83,7 +83,7 @@ fn read_policy(file: cli.File) -> Policy { read_json(file, policies.parse) }
 
 // A misspelled group would lose its discount unnoticed, but a sample may also just lack a group.
 fn warn_of_absent_groups(policy: Policy, present: Set<Name>) {
-  for group, _ in policy.groups {
+  for group in policy.named_groups() {
     if not present.has(group) {
       io.print_error(
         "farecap: warning: {policy.name} has terms for \"{group}\", but no rider is in that group"

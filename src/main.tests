@@ -594,3 +594,30 @@ test "the monthly cap starts on the 1st, and is noted where it lowers a fare" wi
     expect run_command("explain t.csv flo cap") == CommandResult { stdout: "{expected}\n" }
   })
 }
+
+test "two passes with one name are refused" with scenarios {
+  twice = `
+    {"name": "Now", "base_fare": 2.00,
+     "passes": [{"name": "Monthly", "price": 60.00},
+                {"name": "Monthly", "price": 30.00, "groups": ["adult"]}]}
+    `
+  with_tool(() => {
+    write_file("twice", twice)
+    expect run_command("riders trips twice")
+      == refusal(`twice: "passes": two passes can't have the same name`)
+  })
+}
+
+test "a group with no riders gets one warning for each policy that names it" with scenarios {
+  typo = `
+    {"name": "A", "base_fare": 2, "groups": {"senoir": {}},
+     "passes": [{"name": "P", "price": 1, "groups": ["senoir", "adult"]},
+                {"name": "Q", "price": 1, "groups": ["senoir"]}]}
+    `
+  with_tool(() => {
+    write_file("typo", typo)
+    expect run_command("riders trips typo typo").stderr == no_senoirs.repeat(2)
+  })
+}
+
+const no_senoirs = "farecap: warning: A has terms for \"senoir\", but no rider is in that group\n"

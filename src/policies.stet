@@ -2,10 +2,11 @@
 import json { Json }
 import ./fares { Price, Tariff }
 import ./names { Name }
+import ./passes { Offer }
 
 pub type Money = Decimal(2)
 
-// A fare or a cap. In cents, it's a Price.
+// A fare, a cap or a pass's price. In cents, it's a Price.
 pub type Amount = Money where 0 <= it <= 100_000, "must be from 0.00 to 100000.00"
 
 pub type Percent = Int where 0 <= it <= 100
@@ -17,6 +18,42 @@ pub data GroupTerms {
   monthly_cap: Amount? = none,
 }
 
+// What reports call holding none.
+pub const no_pass_name = "No pass"
+
+pub type PassName = Name where it != no_pass_name, "can't be \"No pass\""
+
+pub data Buyers { names: Set<Name> }
+
+// A list may name a group twice, which a Set's own reader would refuse.
+pub Buyers is StandIn {
+  As = List<Name>
+  rejection = "can't be empty"
+
+  fn stand_in(self) -> List<Name> { @names.keys() }
+
+  fn from_stand_in(take listed: List<Name>) -> Buyers? {
+    if listed.is_empty() { none } else { Buyers { names: Set.of(listed) } }
+  }
+}
+
+pub data Pass {
+  name: PassName,
+  price: Amount,
+  boundaries: u8 = 255,  // No trip crosses more.
+  groups: Buyers? = none,
+}
+
+Pass is Json { null_is_none = false }
+
+pub fn Pass.is_open_to(self, group: Name) -> Bool {
+  if @groups is some(buyers) { buyers.names.has(group) } else { true }
+}
+
+pub type Passes = List<Pass> where have_different_names(it), "two passes can't have the same name"
+
+fn have_different_names(all: [Pass]) -> Bool { Set.of(all.map(pass => pass.name)).size == all.size }
+
 pub data Policy {
   name: Name,
   base_fare: Amount,
@@ -27,6 +64,7 @@ pub data Policy {
   weekly_cap: Amount? = none,
   monthly_cap: Amount? = none,
   groups: Map<Name, GroupTerms> = Map(),
+  passes: Passes = [],
 
   // Only the search gives the lead-in a base fare of its own, to bound what other fares bring in.
   lead_in_fare: Amount? = none,
@@ -66,6 +104,42 @@ pub fn Policy.tariff(self, group: Name) -> Tariff {
     monthly_cap: lower_cap(@monthly_cap, terms.monthly_cap),
     lead_in_fare: @lead_in_fare.map(fare => discounted(fare, terms.discount_percent)),
   }
+}
+
+// The passes that a group may buy, as they're listed.
+pub fn Policy.offers(self, group: Name) -> List<Offer> {
+  claim result == offers_among(@passes, group, @passes.size)
+
+  var offers = List<Offer>()
+  for at, pass in @passes {
+    invariant offers == offers_among(@passes, group, at)
+
+    if pass.is_open_to(group) {
+      offers.push(Offer { pass: at + 1, price: pass.price.units, boundaries: pass.boundaries })
+    }
+  }
+
+  offers
+}
+
+// The same, among the first `count` passes.
+pub spec fn offers_among(all: [Pass], group: Name, count: Size) -> [Offer] {
+  require count <= all.size
+
+  if count == 0 { return [] }
+  (earlier, pass) = (offers_among(all, group, count - 1), all[count - 1])
+  if pass.groups is some(buyers) and not buyers.names.has(group) { return earlier }
+  earlier + [Offer { pass: count, price: pass.price.units, boundaries: pass.boundaries }]
+}
+
+// Each group that has terms or is listed for a pass.
+pub fn Policy.named_groups(self) -> Set<Name> {
+  var named = Set.of(@groups.keys())
+  for pass in @passes {
+    if pass.groups is some(buyers) { named.add_all(buyers.names) }
+  }
+
+  named
 }
 
 pub fn Policy.has_weekly_cap(self) -> Bool {

@@ -52,3 +52,47 @@ test "a mistake in a policy is refused" {
 
   expect parse("\{\"name\": \"A\", {fields}}") fails json.Error { .. }
 }
+
+fn with_passes(list: Str) -> Policy {
+  parse(
+    `{"name": "A", "base_fare": 2, "groups": {"b": {"discount_percent": 50}}, "passes": `
+      + list
+      + "}"
+  )
+}
+
+test "a group is offered the passes that are open to it, with no discount" {
+  policy = with_passes(`
+    [{"name": "Own", "price": 0, "boundaries": 0, "groups": ["a", "c", "a"]},
+     {"name": "no pass", "price": 100000}]
+    `)
+  open = Offer { pass: 2, price: 10_000_000, boundaries: 255 }
+  expect policy.offers("a") == [Offer { pass: 1, price: 0, boundaries: 0 }, open]
+  expect policy.offers("b") == [open]
+  expect with_passes("[]").offers("a").is_empty()
+}
+
+test "a mistake in a pass is refused" {
+  list = each(
+    `null`,
+    `{"name": "P", "price": 1}`,
+    `[{"name": "P"}]`,
+    `[{"price": 1}]`,
+    `[{"name": "No pass", "price": 1}]`,
+    `[{"name": "P ", "price": 1}]`,
+    `[{"name": "P", "price": 1}, {"name": "Q", "price": 1}, {"name": "P", "price": 2}]`,
+    `[{"name": "P", "price": -0.01}]`,
+    `[{"name": "P", "price": 1.005}]`,
+    `[{"name": "P", "price": 100000.01}]`,
+    `[{"name": "P", "price": 1, "boundaries": -1}]`,
+    `[{"name": "P", "price": 1, "boundaries": 256}]`,
+    `[{"name": "P", "price": 1, "boundaries": 1.5}]`,
+    `[{"name": "P", "price": 1, "groups": []}]`,
+    `[{"name": "P", "price": 1, "groups": null}]`,
+    `[{"name": "P", "price": 1, "groups": "a"}]`,
+    `[{"name": "P", "price": 1, "groups": ["a "]}]`,
+    `[{"name": "P", "price": 1, "zones": 1}]`,
+  )
+
+  expect with_passes(list) fails json.Error { .. }
+}
