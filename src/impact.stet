@@ -214,7 +214,7 @@ fn shares(cohort: Cohort, first_rider: Size, by_policy: [Tariffs], examples: Siz
     and every p, share in result { share.is_of(cohort, by_policy[0], by_policy[p + 1]) }
 
   replayed = lanes.cohort_totals(cohort, by_policy)
-  Totals { members, by_policy: totals } = replayed
+  Totals { members, by_policy: totals, held: _ } = replayed
   spans = members.chunks_by(member => cohort.groups[member])
   prove spans.flat_map(span => span) == members
   before = totals[0]

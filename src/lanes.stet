@@ -6,6 +6,7 @@ import parallel
 import ./cohorts { Cohort, PackedTrip, cohort_size }
 import ./fares { Minute, Price, Tariff, Trip, minutes_per_day }
 import ./ledgers { counted, is_same_day, is_same_week, ledger, owed, owed_for }
+import ./passes { ExactChoice, Offer, PassNumber, no_pass }
 import ./policies { Policy }
 import ./ridership { Ridership }
 
@@ -33,10 +34,12 @@ inline fn mask(is_set: Bool) -> u16 {
 const max_steps = 1024
 
 // Up to 32 riders' trips, in the first `size` steps. Each step has the next trip of each. `packed`
-// is room to turn them around in, and `days` and `weeks` are those of the last step.
+// is room to turn them around in, and `days` and `weeks` are those of the last step. `longest` is
+// the most trips that any of them has.
 type Block {
   steps: List<Step> = [],
   size: Size = 0,
+  longest: Size = 0,
   most_zones: u16 = 0,
   packed: List<Row> = [],
   days: NarrowRow = [0; lane_count],
@@ -88,7 +91,7 @@ simd fn Block.load(edit self, cohort: Cohort, members: [Size], first: Size, size
   require members.size <= lane_count, size <= max_steps
   spec histories = members.map(member => cohort.history(member))
   proved require remembers(@days, @weeks, histories, first)
-  claim @size == size and size <= @steps.size
+  claim @size == size and size <= @steps.size and @longest == old @longest
   claim remembers(@days, @weeks, histories, first + size)
   claim show(@steps[..size], histories, first) and cross_at_most(@steps[..size], @most_zones)
 
@@ -413,7 +416,20 @@ simd fn replay_narrow(
   totals
 }
 
-// Replays up to 32 members under each policy, and adds their totals to that policy's list.
+// Gives the block to up to 32 members. If all their trips fit, they're loaded once, for every
+// replay.
+fn Block.start(edit self, cohort: Cohort, members: [Size]) {
+  require members.size <= lane_count
+  claim @is_started_with(members.map(member => cohort.history(member)))
+
+  var longest: Size = 0
+  for member in members { longest = max(longest, cohort.packed_trips(member).size) }
+  if longest >= 1 << 32 { panic("a total might not fit in its lane") }
+  @longest = longest
+  if longest <= max_steps { @load(cohort, members, 0, longest) }
+}
+
+// Replays those members under each policy, and adds their totals to that policy's list.
 fn Block.replay(
   edit self,
   cohort: Cohort,
@@ -423,14 +439,13 @@ fn Block.replay(
 ) {
   require members.size <= lane_count, totals.size == by_policy.size
   spec histories = members.map(member => cohort.history(member))
+  proved require @is_started_with(histories)
+  claim @is_started_with(histories)
   claim every p, column in totals {
     column == (old totals)[p] + lanes_owe(histories, by_policy[p])
   }
 
-  var longest: Size = 0
-  for member in members { longest = max(longest, cohort.packed_trips(member).size) }
-  if longest >= 1 << 32 { panic("a total might not fit in its lane") }
-  prove every trips in histories { trips.size <= longest }
+  longest = @longest
   prove every each in by_policy {
     every k, trips in histories {
       owed_for(trips, each.given[k], each.counted_from, longest)
@@ -438,7 +453,6 @@ fn Block.replay(
     }
   }
 
-  @load(cohort, members, 0, min(longest, max_steps))
   if longest <= max_steps and by_policy.all(each => @is_narrow(each)) {
     for at, edit column in totals {
       invariant are_extended(totals, old totals, at, histories, by_policy)
@@ -453,19 +467,13 @@ fn Block.replay(
 
   var meters = by_policy.map(each => Meters(each))
   for first in 0..longest by max_steps {
-    invariant first >= longest
-      or remembers(@days, @weeks, histories, max(first, min(longest, max_steps)))
-
-    invariant if first == 0 {
-      @size == min(longest, max_steps)
-        and @size <= @steps.size
-        and show(@steps[..@size], histories, 0)
-    }
+    invariant @is_started_with(histories) and @longest == longest
+    invariant first >= longest or remembers(@days, @weeks, histories, first)
 
     invariant meters.size == by_policy.size
       and every p, each in meters { each.follow(histories, by_policy[p], min(first, longest)) }
 
-    if first > 0 {
+    if longest > max_steps {
       @load(cohort, members, first, min(longest - first, max_steps))
     }
 
@@ -495,14 +503,94 @@ fn Block.replay(
   }
 }
 
-// A policy's tariff for each of the month's groups, and the minute from which trips count.
-pub data Tariffs { by_group: List<Tariff>, counted_from: Minute }
+// The lists start with what the members pay with no pass. This replays them with each pass that
+// they're offered, and keeps the cheapest. Each round tries every lane's next offer.
+fn Block.choose_passes(
+  edit self,
+  cohort: Cohort,
+  members: [Size],
+  given: Tariffs,
+  edit totals: [Int],
+  edit held: [PassNumber],
+) {
+  require members.size <= lane_count, totals.size == members.size, held.size == members.size
+  spec histories = members.map(member => cohort.history(member))
+  proved require @is_started_with(histories)
+  proved require every k, member in members {
+    is_best(held[k], totals[k], cohort, member, given, 0)
+  }
+
+  claim @is_started_with(histories)
+  claim every k, member in members {
+    member_choice(cohort, member, given) == ExactChoice { pass: held[k], total: totals[k] }
+  }
+
+  var rounds: Size = 0
+  for member in members {
+    rounds = max(rounds, given.offers_to(cohort.groups[member]).size)
+  }
+
+  var holding = [LaneTariffs { counted_from: given.counted_from }], replayed = [List<Int>()]
+  for round in 0..rounds {
+    invariant @is_started_with(histories) and holding[0].counted_from == given.counted_from
+    invariant every k, member in members {
+      is_best(held[k], totals[k], cohort, member, given, round)
+    }
+
+    holding[0].give_passes(cohort, members, given, round)
+    replayed[0].clear()
+    @replay(cohort, members, holding, edit replayed)
+    for lane, member in members {
+      invariant every k, each in members {
+        is_best(held[k], totals[k], cohort, each, given, if k < lane { round + 1 } else { round })
+      }
+
+      offer = given.offers_to(cohort.groups[member]).get(round) else continue
+      total = offer.price + replayed[0][lane]
+      if total < totals[lane] { (held[lane], totals[lane]) = (offer.pass, total) }
+    }
+  }
+}
+
+// Gives each member's lane the pass of their offer at `round`, if they have so many.
+fn LaneTariffs.give_passes(
+  edit self,
+  cohort: Cohort,
+  members: [Size],
+  given: Tariffs,
+  round: Size,
+) {
+  require members.size <= lane_count
+  claim @counted_from == old @counted_from
+  claim every k, member in members { has_pass(@given[k], cohort, member, given, round) }
+
+  for lane, member in members {
+    invariant every k in 0..lane { has_pass(@given[k], cohort, members[k], given, round) }
+
+    group = cohort.groups[member]
+    offer = given.offers_to(group).get(round) else continue
+    @set(lane, given.by_group[group].with_pass(offer.boundaries))
+  }
+}
+
+// A policy's tariff and offers for each of the month's groups, and the minute from which trips
+// count. `offers` is empty if the policy has no passes.
+pub data Tariffs { by_group: List<Tariff>, offers: List<List<Offer>> = [], counted_from: Minute }
+
+fn Tariffs.offers_to(self, group: Size) -> [Offer] {
+  if group < @offers.size { @offers[group] } else { [] }
+}
 
 pub fn tariffs(month: Ridership, policy: Policy) -> Tariffs {
   claim are_tariffs_of(result, month, policy)
 
   Tariffs {
     by_group: month.groups.map(group => policy.tariff(group)),
+    offers: if policy.passes.is_empty() {
+      []
+    } else {
+      month.groups.map(group => policy.offers(group))
+    },
     counted_from: month.month_start,
   }
 }
@@ -510,7 +598,9 @@ pub fn tariffs(month: Ridership, policy: Policy) -> Tariffs {
 pub spec fn are_tariffs_of(given: Tariffs, month: Ridership, policy: Policy) -> Bool {
   given.counted_from == month.month_start
     and given.by_group.size == month.groups.size
-    and every g, name in month.groups { given.by_group[g] == policy.tariff(name) }
+    and every g, name in month.groups {
+      given.by_group[g] == policy.tariff(name) and given.offers_to(g) == policy.open_offers(name)
+    }
 }
 
 pub spec fn are_tariffs_of_each(by_policy: [Tariffs], month: Ridership, all: [Policy]) -> Bool {
@@ -518,15 +608,21 @@ pub spec fn are_tariffs_of_each(by_policy: [Tariffs], month: Ridership, all: [Po
     and every p, policy in all { are_tariffs_of(by_policy[p], month, policy) }
 }
 
-// What a cohort's members pay, in cents. Each list of `by_policy` is in the order of `members`, in
-// which a group's members are together.
-pub type Totals { pub readonly members: List<Size>, pub readonly by_policy: List<List<Int>> }
+// What a cohort's members pay under each policy, in cents, and the passes that they hold. Each
+// policy's lists are in the order of `members`, in which a group's members are together.
+pub type Totals {
+  pub readonly members: List<Size>,
+  pub readonly by_policy: List<List<Int>>,
+  pub readonly held: List<List<PassNumber>>,
+}
   // Each member is listed once.
   claim is_permutation(@members, range_list(0, @members.size))
 
-// Whether these are what the cohort's members owe under each policy.
+// Whether these are what the cohort's members owe and hold under each policy.
 pub spec fn Totals.are_for(self, cohort: Cohort, by_policy: [Tariffs]) -> Bool {
-  @members.size == cohort.size() and are_owed(@by_policy, cohort, @members, by_policy)
+  @members.size == cohort.size()
+    and are_owed(@by_policy, cohort, @members, by_policy)
+    and are_held(@held, cohort, @members, by_policy)
 }
 
 pub spec fn are_owed(
@@ -541,10 +637,25 @@ pub spec fn are_owed(
   }
 }
 
+spec fn are_held(
+  held: [[PassNumber]],
+  cohort: Cohort,
+  members: [Size],
+  by_policy: [Tariffs],
+) -> Bool {
+  held.size == by_policy.size and every p, column in held {
+    column.size == members.size and every at, member in members {
+      column[at] == member_choice(cohort, member, by_policy[p]).pass
+    }
+  }
+}
+
+pub spec fn member_choice(cohort: Cohort, member: Int, given: Tariffs) -> ExactChoice {
+  member_best(cohort, member, given, given.offers_to(cohort.groups.get(member) else 0).size)
+}
+
 pub spec fn member_owes(cohort: Cohort, member: Int, given: Tariffs) -> Int {
-  group = cohort.groups.get(member) else return 0
-  tariff = given.by_group.get(group) else return 0
-  owed(cohort.history(member), tariff, given.counted_from)
+  member_choice(cohort, member, given).total
 }
 
 // Returns one policy's totals in the cohort's own order.
@@ -577,10 +688,13 @@ pub fn cohort_totals(cohort: Cohort, by_policy: [Tariffs]) -> Totals {
 
   var totals = by_policy.map(_ => List<Int>())
   for edit column in totals { column.reserve_exact(order.size) }
+  var held = by_policy.map(_ => List<PassNumber>())
+  for edit column in held { column.reserve_exact(order.size) }
   var lane_tariffs = by_policy.map(given => LaneTariffs { counted_from: given.counted_from })
   var lane_groups: [u32?; lane_count] = [none; lane_count], block = Block {}
   for first in 0..order.size by lane_count {
     invariant are_owed(totals, cohort, order[..min(first, order.size)], by_policy)
+    invariant are_held(held, cohort, order[..min(first, order.size)], by_policy)
 
     // A lane keeps its tariffs from block to block, while its group stays the same.
     invariant are_set(lane_tariffs, lane_groups, by_policy)
@@ -610,10 +724,16 @@ pub fn cohort_totals(cohort: Cohort, by_policy: [Tariffs]) -> Totals {
       }
     }
 
+    block.start(cohort, members)
     block.replay(cohort, members, lane_tariffs, edit totals)
+    for at, given in by_policy {
+      held[at].grow_by(members.size, no_pass)
+      if given.offers.is_empty() { continue }
+      block.choose_passes(cohort, members, given, edit totals[at][first..], edit held[at][first..])
+    }
   }
 
-  Totals { members: order, by_policy: totals }
+  Totals { members: order, by_policy: totals, held }
 }
 
 // Returns, for each policy, what each of one cohort's riders pays, in cents.
@@ -649,8 +769,5 @@ pub fn rider_totals(month: Ridership, policy: Policy) -> List<Int> {
 pub fn plain_totals(month: Ridership, policy: Policy) -> List<Int> {
   claim result == month.all_owe(policy)
 
-  List.filled_by(month.rider_count(), at => {
-    rider = month.rider(at)
-    fares.total(rider.trips, policy.tariff(month.groups[rider.group]), month.month_start)
-  })
+  List.filled_by(month.rider_count(), at => month.choose(month.rider(at), policy).total)
 }

@@ -2,7 +2,7 @@ import sim
 import ./fares { Trip }
 import ./policies { Money }
 import ./ridership { Rider }
-import ./samples { any_month, any_policy, model_totals, month_of }
+import ./samples { any_month, any_policy, model_choices, model_totals, month_of }
 
 type RiderCount = Int where 0 <= it <= 40
 
@@ -101,4 +101,15 @@ test "a window may give more transfers than 16 bits can count" {
   tariff = fares.Tariff { base_fare: 200, transfer_minutes: 1 }
   expect cohort_totals(cohort, [Tariffs { by_group: [tariff], counted_from: 0 }]).in_order(0)
     == [200]
+}
+
+test "each rider holds the pass that the plain replay and the model choose" (riders: RiderCount) {
+  month = any_month(riders + 1)
+  all = List.filled_by(3, _ => any_policy())
+  totals = cohort_totals(month.cohorts[0], all.map(policy => tariffs(month, policy)))
+  for at, policy in all {
+    expected = model_choices(month, policy)
+    expect totals.held[at] == totals.members.map(member => expected[member].pass)
+    expect samples.riders_of(month).map(rider => month.choose(rider, policy)) == expected
+  }
 }

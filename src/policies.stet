@@ -108,7 +108,7 @@ pub fn Policy.tariff(self, group: Name) -> Tariff {
 
 // The passes that a group may buy, as they're listed.
 pub fn Policy.offers(self, group: Name) -> List<Offer> {
-  claim result == offers_among(@passes, group, @passes.size)
+  claim result == @open_offers(group)
 
   var offers = List<Offer>()
   for at, pass in @passes {
@@ -120,6 +120,10 @@ pub fn Policy.offers(self, group: Name) -> List<Offer> {
   }
 
   offers
+}
+
+pub spec fn Policy.open_offers(self, group: Name) -> [Offer] {
+  offers_among(@passes, group, @passes.size)
 }
 
 // The same, among the first `count` passes.

@@ -4,8 +4,8 @@ import time { YearMonth }
 import ./cohorts { Cohort, cohort_size }
 import ./fares { Minute, Trips }
 import ./labels { Labels }
-import ./ledgers { owed }
 import ./names { Name }
+import ./passes { Choice, ExactChoice, no_pass }
 import ./policies { Policy }
 
 // `group` is a position in the Ridership's groups.
@@ -76,12 +76,24 @@ pub fn Ridership.has_lead_in_trips(self) -> Bool {
     and parallel.map(@cohorts, cohort => cohort.has_trip_before(@month_start)).has(true)
 }
 
-// A rider's own total, by their own trips and their group's tariff.
+// A rider's own pass and total, by their own trips and their group's tariff and offers.
+pub spec fn Ridership.choice(self, rider: Int, policy: Policy) -> ExactChoice {
+  if not 0 <= rider < @rider_count() { return ExactChoice { pass: no_pass, total: 0 } }
+  trips = @cohorts[rider / cohort_size].history(rider % cohort_size)
+  group = @groups[@group(rider)]
+  offers = policy.open_offers(group)
+  passes.best(trips, policy.tariff(group), offers, @month_start, offers.size)
+}
+
 pub spec fn Ridership.owes(self, rider: Int, policy: Policy) -> Int {
   opaque
-  if not 0 <= rider < @rider_count() { return 0 }
-  trips = @cohorts[rider / cohort_size].history(rider % cohort_size)
-  owed(trips, policy.tariff(@groups[@group(rider)]), @month_start)
+  @choice(rider, policy).total
+}
+
+// Finds a rider's pass and total by plain replays.
+pub fn Ridership.choose(self, rider: Rider, policy: Policy) -> Choice {
+  group = @groups[rider.group]
+  passes.choose(rider.trips, policy.tariff(group), policy.offers(group), @month_start)
 }
 
 pub spec fn Ridership.all_owe(self, policy: Policy) -> [Int] {

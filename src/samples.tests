@@ -6,7 +6,8 @@ import ./directory { Salt }
 import ./fares { Trip }
 import ./labels { Labels }
 import ./names { Name }
-import ./policies { Amount, GroupTerms, Money, Policy }
+import ./passes { Choice }
+import ./policies { Amount, Buyers, GroupTerms, Money, Pass, Passes, Policy }
 import ./reader { Reader }
 import ./ridership { Rider, Ridership }
 
@@ -88,6 +89,22 @@ fn any_terms() -> GroupTerms {
   }
 }
 
+// Round prices make ties likely.
+pub fn any_passes(usual_cents: Int) -> Passes {
+  List.filled_by(sim.one_of([0, 0, 1, 2, 3]), n => Pass {
+    name: "p{n}",
+    price: if Sim.below(3) == 0 { Money.units(usual_cents / 4) } else { any_amount(usual_cents) },
+    boundaries: sim.one_of([0, 0, 1, 2, 254, 255]),
+    groups: if Sim.below(2) == 0 { none } else { any_buyers() },
+  })
+}
+
+fn any_buyers() -> Buyers {
+  names: List<Name> =
+    List.filled_by(2, _ => Name(sim.one_of(["adult", "student", "senior", "absent"])))
+  Buyers { names: Set.of(names) }
+}
+
 pub fn any_policy() -> Policy {
   Policy {
     name: "Generated",
@@ -99,6 +116,7 @@ pub fn any_policy() -> Policy {
     weekly_cap: any_cap(3000),
     monthly_cap: any_monthly_cap(),
     groups: Map.of_pairs([("student", any_terms()), ("senior", any_terms())]),
+    passes: any_passes(3000),
   }
 }
 
@@ -114,7 +132,13 @@ fn capped(cents: Int, caps: [Amount?]) -> Int {
 // What some trips cost, from the README's words. It shares no code with either replay, and keeps no
 // running totals: it groups the trips into journeys, and then caps whole days and whole weeks.
 // The month starts on `first_day`.
-pub fn model_cost(trips: [Trip], policy: Policy, group: Name, first_day: Int = 0) -> Int {
+pub fn model_cost(
+  trips: [Trip],
+  policy: Policy,
+  group: Name,
+  first_day: Int = 0,
+  pass: Pass? = none,
+) -> Int {
   var journeys = List<List<Trip>>()
   for trip in trips {
     if edit journeys.last() is some(journey)
@@ -139,7 +163,12 @@ pub fn model_cost(trips: [Trip], policy: Policy, group: Name, first_day: Int = 0
     }
 
     base = stated.units * (100 - terms.discount_percent) / 100
-    days[day] += base + per_zone * (Int(first.from_zone) - first.to_zone).abs()
+    crossed = (Int(first.from_zone) - first.to_zone).abs()
+    days[day] += if pass is some(held) and day >= first_day {
+      per_zone * max(crossed - held.boundaries, 0)
+    } else {
+      base + per_zone * crossed
+    }
   }
 
   var total = 0
@@ -151,14 +180,27 @@ pub fn model_cost(trips: [Trip], policy: Policy, group: Name, first_day: Int = 0
   total
 }
 
-// A rider's total is what the month's trips add to the cost of the lead-in.
-pub fn model_totals(month: Ridership, policy: Policy) -> List<Int> {
+// An option costs its price, and what the month's trips add to the cost of the lead-in.
+pub fn model_choices(month: Ridership, policy: Policy) -> List<Choice> {
   first_day = month.month.first_day().weekday() - 1
   riders_of(month).map(rider => {
     group = month.groups[rider.group]
     lead_in = rider.trips.filter(trip => trip.day() < first_day)
-    added = model_cost(rider.trips, policy, group, first_day)
-      - model_cost(lead_in, policy, group, first_day)
-    capped(added, [policy.monthly_cap, policy.groups.get(group)?.monthly_cap])
+    var options = List<Choice>()
+    for number in 0..=policy.passes.size {
+      pass: Pass? = policy.passes.get(number - 1)
+      if pass?.groups is some(buyers) and not buyers.names.has(group) { continue }
+      cost = (pass?.price.units else 0)
+        + model_cost(rider.trips, policy, group, first_day, pass)
+        - model_cost(lead_in, policy, group, first_day)
+      total = capped(cost, [policy.monthly_cap, policy.groups.get(group)?.monthly_cap])
+      options.push(Choice { pass: number, total })
+    }
+
+    options.sorted_by(option => (option.total, option.pass))[0]
   })
+}
+
+pub fn model_totals(month: Ridership, policy: Policy) -> List<Int> {
+  model_choices(month, policy).map(choice => choice.total)
 }

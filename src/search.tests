@@ -84,6 +84,7 @@ test "it does so where a higher fare brings in less, too" (riders: RiderCount) {
     ..with_student_discount(sim.one_of([0, 33])),
     weekly_cap: Money.units(100 + Sim.below(300)),
     monthly_cap: if Sim.below(3) == 0 { Money.units(Sim.below(300)) } else { none },
+    passes: samples.any_passes(300),
   }
 
   // Today's revenue is near what some fare in the range brings in.

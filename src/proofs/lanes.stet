@@ -280,6 +280,44 @@ spec fn are_extended(
   }
 }
 
+// Whether the block knows how long these histories are, and has them loaded if they fit.
+spec fn Block.is_started_with(self, histories: [[Trip]]) -> Bool {
+  @longest <= unlimited
+    and (every trips in histories { trips.size <= @longest })
+    and if @longest <= max_steps {
+      @size == @longest
+        and @size <= @steps.size
+        and show(@steps[..@size], histories, 0)
+        and cross_at_most(@steps[..@size], @most_zones)
+    }
+}
+
+// A member's choice among no pass and their first `count` offers.
+spec fn member_best(cohort: Cohort, member: Int, given: Tariffs, count: Int) -> ExactChoice {
+  nothing = ExactChoice { pass: no_pass, total: 0 }
+  group = cohort.groups.get(member) else return nothing
+  tariff = given.by_group.get(group) else return nothing
+  passes.best(cohort.history(member), tariff, given.offers_to(group), given.counted_from, count)
+}
+
+spec fn is_best(
+  pass: PassNumber,
+  total: Int,
+  cohort: Cohort,
+  member: Int,
+  given: Tariffs,
+  count: Int,
+) -> Bool {
+  member_best(cohort, member, given, count) == ExactChoice { pass, total }
+}
+
+// Whether a tariff is the member's with their offer at `round`, if they have so many.
+spec fn has_pass(tariff: Tariff, cohort: Cohort, member: Int, given: Tariffs, round: Int) -> Bool {
+  group = cohort.groups.get(member) else return false
+  offer = given.offers_to(group).get(round) else return true
+  given.by_group.get(group) is some(own) and tariff == own.with_pass(offer.boundaries)
+}
+
 // Whether each lane that has a group has that group's tariff under every policy.
 spec fn are_set(
   lane_tariffs: [LaneTariffs],
