@@ -621,3 +621,55 @@ test "a group with no riders gets one warning for each policy that names it" wit
 }
 
 const no_senoirs = "farecap: warning: A has terms for \"senoir\", but no rider is in that group\n"
+
+test "explain shows a holder's trips, and the pass's price in the month's total" with scenarios {
+  lines = `
+    gus,adult,2027-03-30T08:00,1,2
+    gus,adult,2027-03-31T23:30,2,1
+    gus,adult,2027-04-01T00:10,1,4
+    gus,adult,2027-04-01T08:00,4,1
+    gus,adult,2027-04-02T08:00,1,2
+    gus,adult,2027-04-05T08:00,1,1
+    gus,adult,2027-04-05T08:30,1,5
+    gus,adult,2027-04-05T12:00,5,1
+    gus,adult,2027-04-05T18:00,1,4
+    gus,adult,2027-04-06T08:00,1,2
+    gus,adult,2027-04-12T08:00,2,1
+    `
+  pass_policy = `
+    {"name": "Card", "base_fare": 3.00, "zone_fare": 1.00, "transfer_minutes": 60, "max_transfers": 1,
+     "daily_cap": 4.00, "weekly_cap": 9.00,
+     "passes": [{"name": "Two zones", "price": 7.50, "boundaries": 1}]}
+    `
+  cash_policy = `
+    {"name": "Cash", "base_fare": 3.00, "zone_fare": 1.00, "transfer_minutes": 60, "max_transfers": 1,
+     "daily_cap": 4.00, "weekly_cap": 9.00, "passes": []}
+    `
+  expected = `
+    gus (adult)
+
+    Day              Time   Zones    Card               Cash
+    Tue 2027-03-30   08:00  1 to 2   4.00               4.00
+    Wed 2027-03-31   23:30  2 to 1   4.00               4.00
+      Lead-in total                  8.00               8.00
+    Thu 2027-04-01   00:10  1 to 4   0.00  transfer     0.00  transfer
+    Thu 2027-04-01   08:00  4 to 1   1.00  weekly cap   1.00  weekly cap
+    Fri 2027-04-02   08:00  1 to 2   0.00  pass         0.00  weekly cap
+      Week total                     9.00               9.00
+    Mon 2027-04-05   08:00  1 to 1   0.00  pass         3.00
+    Mon 2027-04-05   08:30  1 to 5   0.00  transfer     0.00  transfer
+    Mon 2027-04-05   12:00  5 to 1   3.00  pass         1.00  daily cap
+    Mon 2027-04-05   18:00  1 to 4   1.00  daily cap    0.00  daily cap
+    Tue 2027-04-06   08:00  1 to 2   0.00  pass         4.00
+      Week total                     4.00               8.00
+    Mon 2027-04-12   08:00  2 to 1   0.00  pass         4.00
+      Week total                     0.00               4.00
+      Pass                           7.50  Two zones
+      Month total                   12.50              13.00
+    `
+  with_trips(lines, () => {
+    write_file("pass", pass_policy)
+    write_file("cash", cash_policy)
+    expect run_command("explain t.csv gus pass cash") == CommandResult { stdout: "{expected}\n" }
+  })
+}

@@ -2,7 +2,7 @@
 import json { Json }
 import ./fares { Price, Tariff }
 import ./names { Name }
-import ./passes { Offer }
+import ./passes { Offer, PassNumber, no_pass }
 
 pub type Money = Decimal(2)
 
@@ -104,6 +104,10 @@ pub fn Policy.tariff(self, group: Name) -> Tariff {
     monthly_cap: lower_cap(@monthly_cap, terms.monthly_cap),
     lead_in_fare: @lead_in_fare.map(fare => discounted(fare, terms.discount_percent)),
   }
+}
+
+pub fn Policy.pass(self, number: PassNumber) -> read Pass? {
+  if number == no_pass { none } else { @passes[number - 1] }
 }
 
 // The passes that a group may buy, as they're listed.

@@ -5,6 +5,8 @@ import ./cohorts { cohort_size }
 import ./fares { Charge, Reason, Trip }
 import ./impact { Comparison, Impact }
 import ./lanes { Tariffs }
+import ./names { Name }
+import ./passes { no_pass }
 import ./policies { Money, Policy }
 import ./ridership { Rider, Ridership }
 import ./search { Finding, Limit }
@@ -235,12 +237,13 @@ table weekday_name(days_since_monday: Int) -> Str {
   else => "Sun"
 }
 
-table note(reason: Reason) -> Str {
-  :full_fare   => ""
-  :transfer    => "transfer"
-  :daily_cap   => "daily cap"
-  :weekly_cap  => "weekly cap"
-  :monthly_cap => "monthly cap"
+table note(reason: Reason, has_pass: Bool) -> Str {
+  :full_fare   | false => ""
+  :full_fare   | true  => "pass"
+  :transfer    | _     => "transfer"
+  :daily_cap   | _     => "daily cap"
+  :weekly_cap  | _     => "weekly cap"
+  :monthly_cap | _     => "monthly cap"
 }
 
 fn trip_cells(month: Ridership, trip: Trip) -> List<Text> {
@@ -251,12 +254,24 @@ fn trip_cells(month: Ridership, trip: Trip) -> List<Text> {
   ]
 }
 
+// What a rider pays under one policy: the price of any pass that they hold, and each trip's charge.
+data Bill { pass: Name? = none, price: Int = 0, charges: List<Charge> }
+
+fn Bill.new(month: Ridership, rider: Rider, policy: Policy) -> Bill {
+  tariff = policy.tariff(month.groups[rider.group])
+  held = if policy.passes.is_empty() { no_pass } else { month.choose(rider, policy).pass }
+  pass = policy.pass(held)
+    else return Bill { charges: fares.replay(rider.trips, tariff, month.month_start) }
+  charges = fares.replay(rider.trips, tariff.with_pass(pass.boundaries), month.month_start)
+  Bill { pass: pass.name, price: pass.price.units, charges }
+}
+
+fn Bill.paid(self, from: Int, to: Int) -> Int { @charges[from..to].sum(charge => charge.paid) }
+
 // Lists what a rider pays for each trip under each policy, and why, with a total for each week.
 // The lead-in is in its week's total, but not in the month's.
 pub fn worked_example(month: Ridership, rider: Rider, columns: [Policy]) -> Text {
-  group = month.groups[rider.group]
-  replays =
-    columns.map(policy => fares.replay(rider.trips, policy.tariff(group), month.month_start))
+  bills = columns.map(policy => Bill(month, rider, policy))
 
   var heading: List<Text> = ["Day", "Time", "Zones"]
   var alignments: List<Align> = [:left, :left, :left]
@@ -270,28 +285,41 @@ pub fn worked_example(month: Ridership, rider: Rider, columns: [Policy]) -> Text
   var week_start = 0
   for at, trip in rider.trips {
     var row = trip_cells(month, trip)
-    for charges in replays {
-      row.append([money(charges[at].paid), note(charges[at].reason)])
+    for bill in bills {
+      Charge { paid, reason, .. } = bill.charges[at]
+      row.append([money(paid), note(reason, bill.pass is not none and at >= lead_in)])
     }
 
     rows.push(row)
 
-    if at + 1 == lead_in { rows.push(total_row("Lead-in", replays, 0, lead_in)) }
+    if at + 1 == lead_in { rows.push(total_row("Lead-in", bills, 0, lead_in)) }
     if rider.trips.get(at + 1)?.week() != trip.week() {
-      rows.push(total_row("Week", replays, week_start, at + 1))
+      rows.push(total_row("Week", bills, week_start, at + 1))
       week_start = at + 1
     }
   }
 
-  rows.push(total_row("Month", replays, lead_in, rider.trips.size))
+  if bills.any(bill => bill.pass is not none) {
+    rows.push(summary_row("Pass", bills, bill => if bill.pass is some(name) {
+      [money(bill.price), name]
+    } else {
+      ["", ""]
+    }))
+  }
+
+  rows.push(summary_row("Month total", bills, bill => [
+    money(bill.price + bill.paid(lead_in, rider.trips.size)),
+    "",
+  ]))
   unicode.format_table(rows, alignments)
 }
 
-fn total_row(period: Str, replays: [List<Charge>], from: Int, to: Int) -> List<Text> {
-  var row: List<Text> = ["  {period} total", "", ""]
-  for charges in replays {
-    row.append([money(charges[from..to].sum(charge => charge.paid)), ""])
-  }
+fn total_row(period: Str, bills: [Bill], from: Int, to: Int) -> List<Text> {
+  summary_row("{period} total", bills, bill => [money(bill.paid(from, to)), ""])
+}
 
+fn summary_row(label: Str, bills: [Bill], cells: fn(Bill) -> List<Text>) -> List<Text> {
+  var row: List<Text> = ["  {label}", "", ""]
+  for bill in bills { row.append(cells(bill)) }
   row
 }
