@@ -6,7 +6,7 @@ import parallel
 import ./cohorts { Cohort, PackedTrip, cohort_size }
 import ./fares { Minute, Price, Tariff, Trip, minutes_per_day }
 import ./ledgers { counted, is_same_day, is_same_week, ledger, owed, owed_for }
-import ./passes { ExactChoice, Offer, PassNumber, no_pass }
+import ./passes { Choice, ExactChoice, Offer, PassNumber, no_pass }
 import ./policies { Policy }
 import ./ridership { Ridership }
 
@@ -673,6 +673,24 @@ pub fn Totals.in_order(self, policy: Int) -> List<Int> {
   totals
 }
 
+// The same, with each member's pass.
+fn Totals.choices(self, policy: Int) -> List<Choice> {
+  claim result.size == @members.size
+  claim every member in 0..result.size {
+    any at in 0..@members.size {
+      @members[at] == member
+        and result[member] == Choice { pass: @held[policy][at], total: @by_policy[policy][at] }
+    }
+  }
+
+  var choices = List.filled(@members.size, Choice { pass: no_pass, total: 0 })
+  for at, member in @members {
+    choices[member] = Choice { pass: @held[policy][at], total: @by_policy[policy][at] }
+  }
+
+  choices
+}
+
 // A block of members' trips is loaded into lanes, and replayed under every policy while it's still
 // in the nearest cache.
 pub fn cohort_totals(cohort: Cohort, by_policy: [Tariffs]) -> Totals {
@@ -736,22 +754,23 @@ pub fn cohort_totals(cohort: Cohort, by_policy: [Tariffs]) -> Totals {
   Totals { members: order, by_policy: totals, held }
 }
 
-// Returns, for each policy, what each of one cohort's riders pays, in cents.
+// Returns, for each policy, the pass and the total of each of one cohort's riders.
 pub fn cohort_columns(
   month: Ridership,
   cohort: Size,
   by_policy: [Tariffs],
   all: ProofOnly<List<Policy>>,
-) -> List<List<Int>> {
+) -> List<List<Choice>> {
   proved require are_tariffs_of_each(by_policy, month, all)
   claim result.size == all.size and every p, column in result {
-    column.size == month.cohorts[cohort].size() and every member, total in column {
-      total == month.owes(cohort * cohort_size + member, all[p])
+    column.size == month.cohorts[cohort].size() and every member, choice in column {
+      choice.total == month.owes(cohort * cohort_size + member, all[p])
+        and choice.pass == month.choice(cohort * cohort_size + member, all[p]).pass
     }
   }
 
   totals = cohort_totals(month.cohorts[cohort], by_policy)
-  List.filled_by(by_policy.size, policy => totals.in_order(policy))
+  List.filled_by(by_policy.size, policy => totals.choices(policy))
 }
 
 // Returns what each rider pays in the month, in cents.

@@ -160,13 +160,12 @@ fn find_fare(trips: cli.File, policy_files: [cli.File; 2], options: Search) -> u
 fn list_riders(trips: cli.File, policy_files: [cli.File]) -> u8 {
   (month, columns) = read_inputs(trips, policy_files)
   by_policy = columns.map(policy => lanes.tariffs(month, policy))
-  all: ProofOnly<List<Policy>> = proof_only(columns)
   io.write_stdout(report.rider_heading(columns))
   cores.fold(
     List.filled_by(month.cohorts.size, at => at),
     :in_order,
     (),
-    cohort => report.rider_lines(month, cohort, by_policy, all),
+    cohort => report.rider_lines(month, cohort, by_policy, columns),
     (edit _, take lines) => io.write_stdout(lines),
   )
 

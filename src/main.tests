@@ -673,3 +673,97 @@ test "explain shows a holder's trips, and the pass's price in the month's total"
     expect run_command("explain t.csv gus pass cash") == CommandResult { stdout: "{expected}\n" }
   })
 }
+
+const commuters = `
+  ann,adult,2027-03-01T08:00,1,1
+  ann,adult,2027-03-02T08:00,1,1
+  ann,adult,2027-03-03T08:00,1,1
+  bo,adult,2027-03-01T08:00,3,1
+  bo,adult,2027-03-02T08:00,3,1
+  bo,adult,2027-03-03T08:00,3,1
+  bo,adult,2027-03-04T08:00,3,1
+  bo,adult,2027-03-05T08:00,3,1
+  cy,adult,2027-03-01T08:00,1,3
+  cy,adult,2027-03-02T08:00,1,3
+  cy,adult,2027-03-03T08:00,1,3
+  cy,adult,2027-03-04T08:00,1,3
+  di,student,2027-03-01T08:00,1,3
+  di,student,2027-03-02T08:00,1,3
+  di,student,2027-03-03T08:00,1,3
+  di,student,2027-03-04T08:00,1,3
+  ed,adult,2027-03-01T08:00,1,1
+  ed,adult,2027-03-02T08:00,1,1
+  ed,adult,2027-03-03T08:00,1,1
+  ed,adult,2027-03-04T08:00,1,1
+  ed,adult,2027-03-05T08:00,1,1
+  `
+
+const three_passes = `
+  {"name": "Now", "base_fare": 2.00, "zone_fare": 0.50,
+   "groups": {"student": {"discount_percent": 50}},
+   "passes": [{"name": "Local", "price": 6.00, "boundaries": 0},
+              {"name": "All zones", "price": 10.00},
+              {"name": "School", "price": 3.00, "boundaries": 1, "groups": ["student"]}]}
+  `
+
+test "riders names each rider's pass, under a policy that has any" with scenarios {
+  cap_policy = `
+    {"name": "Cap", "base_fare": 2.00, "zone_fare": 0.50, "monthly_cap": 9.00,
+     "groups": {"student": {"discount_percent": 50, "monthly_cap": 4.50}}}
+    `
+  expected = `
+    rider,group,trips,Now,Now pass,Cap
+    ann,adult,3,6.00,,6.00
+    bo,adult,5,10.00,All zones,9.00
+    cy,adult,4,10.00,Local,9.00
+    di,student,4,4.00,School,4.50
+    ed,adult,5,6.00,Local,9.00
+    `
+  with_trips(commuters, () => {
+    write_file("now", three_passes)
+    write_file("cap", cap_policy)
+    expect run_command("riders t.csv now cap") == CommandResult { stdout: "{expected}\n" }
+  })
+}
+
+test "a pass is chosen for the month alone, and not if the monthly cap is cheaper" with scenarios {
+  lines = `
+    hal,adult,2027-03-29T08:00,1,1
+    hal,adult,2027-03-30T08:00,1,1
+    hal,adult,2027-03-31T08:00,1,1
+    hal,adult,2027-04-01T08:00,1,1
+    hal,adult,2027-04-02T08:00,1,1
+    ida,adult,2027-04-05T08:00,1,2
+    ida,adult,2027-04-06T08:00,1,2
+    ida,adult,2027-04-07T08:00,1,2
+    ida,adult,2027-04-08T08:00,1,2
+    jo,adult,2027-04-05T08:00,1,1
+    jo,adult,2027-04-06T08:00,1,1
+    jo,adult,2027-04-07T08:00,1,1
+    jo,adult,2027-04-08T08:00,1,1
+    gone,adult,2027-03-29T08:00,1,1
+    gone,adult,2027-03-30T08:00,1,1
+    gone,adult,2027-03-31T08:00,1,1
+    `
+  a_policy = `
+    {"name": "A", "base_fare": 2.00, "zone_fare": 0.50,
+     "passes": [{"name": "Local", "price": 5.00, "boundaries": 0},
+                {"name": "Free", "price": 0, "groups": ["senoir"]}]}
+    `
+  b_policy = `
+    {"name": "B", "base_fare": 2.00, "zone_fare": 0.50, "monthly_cap": 6.50,
+     "passes": [{"name": "Local", "price": 5.00, "boundaries": 0}]}
+    `
+  expected = `
+    rider,group,trips,A,A pass,B,B pass
+    hal,adult,2,4.00,,4.00,
+    ida,adult,4,7.00,Local,6.50,
+    jo,adult,4,5.00,Local,5.00,Local
+    `
+  with_trips(lines, () => {
+    write_file("a", a_policy)
+    write_file("b", b_policy)
+    expect run_command("riders t.csv a b")
+      == CommandResult { stdout: "{expected}\n", stderr: no_senoirs }
+  })
+}

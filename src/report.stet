@@ -6,7 +6,7 @@ import ./fares { Charge, Reason, Trip }
 import ./impact { Comparison, Impact }
 import ./lanes { Tariffs }
 import ./names { Name }
-import ./passes { no_pass }
+import ./passes { Choice, PassNumber, no_pass }
 import ./policies { Money, Policy }
 import ./ridership { Rider, Ridership }
 import ./search { Finding, Limit }
@@ -143,16 +143,20 @@ pub fn first_mismatch(month: Ridership, fast: [Int], plain: [Int]) -> Text? {
   none
 }
 
-// Writes CSV whose first cells are names, which get a ' if a spreadsheet would run or change them.
-fn sheet_writer(names: Size) -> csv.Writer {
-  csv.Writer.for_people(',', List.filled(names, csv.ColumnFormat.words), line_ending: :lf)
+// Writes CSV in which names are `:words`, which get a ' if a spreadsheet would run or change them.
+fn sheet_writer(take formats: List<csv.ColumnFormat>) -> csv.Writer {
+  csv.Writer.for_people(',', formats, line_ending: :lf)
 }
 
-// The first line of the CSV that lists each rider's total under each policy.
+// The first line of the CSV that lists each rider's total, and any pass, under each policy.
 pub fn rider_heading(columns: [Policy]) -> Text {
-  var out = sheet_writer(3 + columns.size)
+  var out = sheet_writer(List.filled(3 + 2 * columns.size, csv.ColumnFormat.words))
   for cell in ["rider", "group", "trips"] { out.write_cell(cell) }
-  for policy in columns { out.write_cell(policy.name) }
+  for policy in columns {
+    out.write_cell(policy.name)
+    if not policy.passes.is_empty() { out.write_cell("{policy.name} pass") }
+  }
+
   out.end_row()
   out.take_text()
 }
@@ -187,30 +191,48 @@ inline fn is_joined_word(cell: [u8]) -> Bool {
   }
 }
 
+// A policy with no passes has no such column.
+inline fn pass_cell(policy: Policy, held: PassNumber) -> Str? {
+  if policy.passes.is_empty() { return none }
+  if policy.pass(held) is some(pass) { pass.name[..] } else { "" }
+}
+
 // That CSV's lines for one of the month's cohorts.
 pub simd fn rider_lines(
   month: Ridership,
   cohort_number: Size,
   by_policy: [Tariffs],
-  all: ProofOnly<List<Policy>>,
+  all: List<Policy>,
 ) -> List<u8> {
   proved require lanes.are_tariffs_of_each(by_policy, month, all)
 
   cohort = month.cohorts[cohort_number]
-  columns = lanes.cohort_columns(month, cohort_number, by_policy, all)
+  columns = lanes.cohort_columns(month, cohort_number, by_policy, proof_only(all))
 
-  var out = List<u8>(), careful = sheet_writer(2)
+  var formats: List<csv.ColumnFormat> = [:words, :words, :general]
+  for policy in all {
+    formats.push(:general)
+    if not policy.passes.is_empty() { formats.push(:words) }
+  }
+
+  are_passes_plain = all.all(policy => policy.passes.all(pass => is_plain_name(pass.name)))
+  var out = List<u8>(), careful = sheet_writer(formats)
   for member in 0..cohort.size() {
     rider = cohort_number * cohort_size + member
     (name, group) = month.labels.cells(rider)
     trips = cohort.count_from(member, month.month_start)
-    if is_plain_name(name) and is_plain_name(group) {
+    if are_passes_plain and is_plain_name(name) and is_plain_name(group) {
       out.extend(month.labels.text(rider))
       out.extend_number(trips, 10)
-      for column in columns {
+      for at, column in columns {
+        Choice { pass, total } = column[member]
         out.push(',')
-        out.extend_number(column[member] / 100, 10)
-        out.extend(['.', '0' + u8(column[member] / 10 % 10), '0' + u8(column[member] % 10)])
+        out.extend_number(total / 100, 10)
+        out.extend(['.', '0' + u8(total / 10 % 10), '0' + u8(total % 10)])
+        if pass_cell(all[at], pass) is some(cell) {
+          out.push(',')
+          out.extend(cell)
+        }
       }
 
       out.push('\n')
@@ -218,7 +240,11 @@ pub simd fn rider_lines(
       careful.write_cell(month.name(rider))
       careful.write_cell(month.groups[month.group(rider)])
       careful.write_cell("{trips}")
-      for column in columns { careful.write_cell(Money.units(column[member]).text()) }
+      for at, column in columns {
+        careful.write_cell(Money.units(column[member].total).text())
+        if pass_cell(all[at], column[member].pass) is some(cell) { careful.write_cell(cell) }
+      }
+
       careful.end_row()
       out.extend(careful.take_text())
     }

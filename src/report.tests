@@ -1,27 +1,43 @@
 import sim
-import ./samples { any_month, any_policy, model_totals, riders_of, ridership_of }
+import ./samples { any_month, any_policy, model_choices, riders_of, ridership_of }
 
 // What `riders` prints for a month of one cohort.
 fn rider_csv(month: Ridership, columns: List<Policy>) -> Text {
   by_policy = columns.map(policy => lanes.tariffs(month, policy))
-  lines = rider_lines(month, 0, by_policy, proof_only(columns))
+  lines = rider_lines(month, 0, by_policy, columns)
   concat([rider_heading(columns), lines]).into_text() else panic("the CSV is text")
 }
 
 // The plain version, which gives every cell to the CSV library.
 fn plain_rider_csv(month: Ridership, columns: [Policy]) -> Text {
-  totals = columns.map(policy => model_totals(month, policy))
-  all_words = List.filled(3 + columns.size, csv.ColumnFormat.words)
-  var heading = csv.Writer.for_people(',', all_words, line_ending: :lf)
-  for cell in ["rider", "group", "trips"] { heading.write_cell(cell) }
-  for policy in columns { heading.write_cell(policy.name) }
+  choices = columns.map(policy => model_choices(month, policy))
+  var titles: List<Text> = ["rider", "group", "trips"]
+  var formats: List<csv.ColumnFormat> = [:words, :words, :general]
+  for policy in columns {
+    titles.push(policy.name)
+    formats.push(:general)
+    if policy.passes.size > 0 {
+      titles.push("{policy.name} pass")
+      formats.push(:words)
+    }
+  }
 
-  var out = csv.Writer.for_people(',', [:words, :words], line_ending: :lf)
+  var heading =
+    csv.Writer.for_people(',', formats.map(_ => csv.ColumnFormat.words), line_ending: :lf)
+  for cell in titles { heading.write_cell(cell) }
+
+  var out = csv.Writer.for_people(',', formats, line_ending: :lf)
   for at, rider in riders_of(month) {
     out.write_cell(rider.name)
     out.write_cell(month.groups[rider.group])
     out.write_cell("{rider.trips.count(trip => trip.minute >= month.month_start)}")
-    for column in totals { out.write_cell(Money.units(column[at]).text()) }
+    for p, policy in columns {
+      out.write_cell(Money.units(choices[p][at].total).text())
+      if policy.passes.size > 0 {
+        out.write_cell(policy.passes.get(choices[p][at].pass - 1)?.name else "")
+      }
+    }
+
     out.end_row()
   }
 
@@ -95,4 +111,16 @@ test "a worked example names each day of the week" {
     name = "MonTueWedThuFriSatSun"[3 * (date.weekday() - 1)..][..3]
     expect trip_cells(month, trip)[0] == "{name} {date}"
   }
+}
+
+test "a pass's name is marked for spreadsheets too, and so is its column's" {
+  name = each("=1+1", "007", "TRUE", "1-2", "@a,\"b")
+  month = samples.month_of([
+    Rider { name: "a", group: 0, trips: [Trip { minute: 0, from_zone: 1, to_zone: 1 }] },
+  ])
+  policy = Policy { name: "=A", base_fare: 2, passes: [policies.Pass { name, price: 1.50 }] }
+  [heading, row] =
+    csv.rows(rider_csv(month, [copy policy, policy]), ',') else panic("there's one rider")
+  expect heading[3..] == ["'=A", "'=A pass", "'=A", "'=A pass"]
+  expect row[3..] == ["1.50", "'{name}", "1.50", "'{name}"]
 }
