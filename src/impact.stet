@@ -4,6 +4,7 @@ part proofs/impact
 import parallel
 import ./cohorts { Cohort, cohort_size }
 import ./lanes { Tariffs, Totals, member_owes }
+import ./passes { PassNumber }
 import ./policies { Policy }
 import ./ridership { Ridership }
 
@@ -115,13 +116,31 @@ fn largest_rises(
   found
 }
 
+// The riders who'd hold each pass before and each pass after. A pairing with none is left out.
+pub type Pairings = Map<(PassNumber, PassNumber), Impact>
+
+// Adds up a cohort's totals by the passes held under the first policy and under another.
+fn pairings(replayed: Totals, policy: Size) -> Pairings {
+  (before, after) = (replayed.by_policy[0], replayed.by_policy[policy])
+  held = List.filled_by(before.size, at => (replayed.held[0][at], replayed.held[policy][at]))
+  var found: Pairings = Map(), start = 0
+  for run in held.chunks_by(pair => pair) {
+    end = start + run.size
+    found.get_or_insert(run[0], Impact {}).add(Impact.of(before[start..end], after[start..end]))
+    start = end
+  }
+
+  found
+}
+
 // `groups` is in the order of the month's groups. `rises` and `falls` have the riders who'd lose
-// most and gain most.
+// most and gain most. `pairings` is empty if neither policy has passes.
 pub data Comparison {
   groups: List<Impact>,
   everyone: Impact = Impact {},
   rises: List<Change> = [],
   falls: List<Change> = [],
+  pairings: Pairings = Map(),
 }
 
 // A place in a comparison's table. With no group, it's in the row for everyone.
@@ -167,7 +186,12 @@ pub spec fn Comparison.adds_up(self, month: Ridership, current: Policy, proposed
 }
 
 // One cohort's part of a comparison. `groups` has only those that it has members of.
-data Share { groups: List<(Size, Impact)>, rises: List<Change>, falls: List<Change> }
+data Share {
+  groups: List<(Size, Impact)>,
+  rises: List<Change>,
+  falls: List<Change>,
+  pairings: Pairings,
+}
 
 // Adds up the totals of each span, which is a run of `members` who are in one group.
 fn span_impacts(
@@ -220,10 +244,12 @@ fn shares(cohort: Cohort, first_rider: Size, by_policy: [Tariffs], examples: Siz
   before = totals[0]
   List.filled_by(totals.size - 1, proposal => {
     after = totals[proposal + 1]
+    has_passes = by_policy[0].has_passes() or by_policy[proposal + 1].has_passes()
     share = Share {
       groups: span_impacts(cohort, spans, before, after),
       rises: largest_rises(first_rider, members, before, after, examples),
       falls: largest_rises(first_rider, members, after, before, examples),
+      pairings: if has_passes { pairings(replayed, proposal + 1) } else { Map() },
     }
 
     proof order_is_ignored(cohort, members, before, after, by_policy[0], by_policy[proposal + 1])
@@ -244,6 +270,7 @@ fn Comparison.add(edit self, share: Share) {
 
   @rises.extend(share.rises)
   @falls.extend(share.falls)
+  for pair, impact in share.pairings { @pairings.get_or_insert(pair, Impact {}).add(impact) }
 }
 
 // Joins every cohort's share of one proposal's comparison.

@@ -1,6 +1,6 @@
 import ./fares { Trip }
 import ./ridership { Rider }
-import ./samples { any_month, any_policy, model_totals, month_of }
+import ./samples { any_month, any_policy, model_choices, model_totals, month_of }
 
 fn Impact.add_rider(edit self, before: Int, after: Int) {
   @riders += 1
@@ -36,11 +36,21 @@ fn plain_comparison(
     everyone.add_rider(before[at], after[at])
   }
 
+  var by_passes: Pairings = Map()
+  if current.passes.size + proposed.passes.size > 0 {
+    later = model_choices(month, proposed)
+    for at, earlier in model_choices(month, current) {
+      by_passes.get_or_insert((earlier.pass, later[at].pass), Impact {})
+        .add_rider(before[at], after[at])
+    }
+  }
+
   Comparison {
     groups,
     everyone,
     rises: plain_rises(before, after, examples),
     falls: plain_rises(after, before, examples),
+    pairings: by_passes,
   }
 }
 
@@ -71,4 +81,18 @@ test "examples and groups are gathered from every cohort" {
   proposed = Policy { name: "Zoned", base_fare: 1, zone_fare: 1 }
   expect compare(month, current, [copy proposed], 3)
     == [plain_comparison(month, current, proposed, 3)]
+}
+
+test "pairings of passes are gathered from every cohort" {
+  month = month_of(List.filled_by(cohort_size + 2, n => Rider {
+    name: "r{n}",
+    group: 0,
+    trips: [Trip { minute: 0, from_zone: 0, to_zone: u8(n % 2) }],
+  }))
+
+  pass = policies.Pass { name: "All", price: 1.50 }
+  proposed = Policy { name: "Zoned", base_fare: 1, zone_fare: 1, passes: [pass] }
+  found = compare(month, Policy { name: "Flat", base_fare: 1 }, [proposed], 0)[0].pairings
+  expect found.map((pair, row) => (pair, row.riders, row.after))
+    == [((0, 0), 2049, 204_900), ((0, 1), 2049, 307_350)]
 }

@@ -577,6 +577,8 @@ fn LaneTariffs.give_passes(
 // count. `offers` is empty if the policy has no passes.
 pub data Tariffs { by_group: List<Tariff>, offers: List<List<Offer>> = [], counted_from: Minute }
 
+pub fn Tariffs.has_passes(self) -> Bool { not @offers.is_empty() }
+
 fn Tariffs.offers_to(self, group: Size) -> [Offer] {
   if group < @offers.size { @offers[group] } else { [] }
 }
@@ -746,7 +748,7 @@ pub fn cohort_totals(cohort: Cohort, by_policy: [Tariffs]) -> Totals {
     block.replay(cohort, members, lane_tariffs, edit totals)
     for at, given in by_policy {
       held[at].grow_by(members.size, no_pass)
-      if given.offers.is_empty() { continue }
+      if not given.has_passes() { continue }
       block.choose_passes(cohort, members, given, edit totals[at][first..], edit held[at][first..])
     }
   }

@@ -136,7 +136,7 @@ fn compare(trips: cli.File, policy_files: [cli.File], options: Compare) -> u8 {
   io.write_stdout(report.title(month))
   for at, compared in impact.compare(month, current, proposals, options.examples) {
     io.write_stdout("\n== From {current.name} to {proposals[at].name} ==\n\n")
-    io.write_stdout(report.comparison(month, compared))
+    io.write_stdout(report.comparison(month, current, proposals[at], compared))
     io.write_stdout(report.examples(month, [copy current, copy proposals[at]], compared))
   }
 
@@ -153,7 +153,7 @@ fn find_fare(trips: cli.File, policy_files: [cli.File; 2], options: Search) -> u
 
   io.write_stdout("{report.title(month)}\n{report.finding(month, found, options.max_rise)}")
   io.write_stdout("\n== From {current.name} to {proposed.name} at {found.fare} ==\n\n")
-  io.write_stdout(report.comparison(month, compared))
+  io.write_stdout(report.comparison(month, current, proposed, compared))
   if found.verdict is :recommended { 0 } else { 1 }
 }
 

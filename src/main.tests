@@ -767,3 +767,171 @@ test "a pass is chosen for the month alone, and not if the monthly cap is cheape
       == CommandResult { stdout: "{expected}\n", stderr: no_senoirs }
   })
 }
+
+test "compare has a row for each pairing of passes that has riders" with scenarios {
+  cap_policy = `
+    {"name": "Cap", "base_fare": 2.00, "zone_fare": 0.50, "monthly_cap": 9.00,
+     "groups": {"student": {"discount_percent": 50, "monthly_cap": 4.50}},
+     "passes": [{"name": "Local", "price": 7.00, "boundaries": 0}]}
+    `
+  expected = `
+    2027-03: 21 trips by 5 riders
+
+    == From Now to Cap ==
+
+    Revenue
+    Group       Riders  Before  After  Change  Percent
+    adult            4   32.00  31.00   -1.00   -3.12%
+    student          1    4.00   4.50   +0.50  +12.50%
+    All riders       5   36.00  35.50   -0.50   -1.38%
+
+    Cost to riders
+    Group       Average before  Average after  Pay more  Pay less  Largest rise
+    adult                 8.00           7.75         1         2          1.00
+    student               4.00           4.50         1         0          0.50
+    All riders            7.20           7.10         2         2          1.00
+
+    Passes
+    Pass before  Pass after  Riders  Before  After  Change  Percent  Pay more
+    No pass      No pass          1    6.00   6.00    0.00    0.00%         0
+    Local        No pass          1   10.00   9.00   -1.00  -10.00%         0
+    Local        Local            1    6.00   7.00   +1.00  +16.67%         1
+    All zones    No pass          1   10.00   9.00   -1.00  -10.00%         0
+    School       No pass          1    4.00   4.50   +0.50  +12.50%         1
+
+    ed (adult) would pay 1.00 more
+    Day             Time   Zones    Now          Cap
+    Mon 2027-03-01  08:00  1 to 1  0.00  pass   0.00  pass
+    Tue 2027-03-02  08:00  1 to 1  0.00  pass   0.00  pass
+    Wed 2027-03-03  08:00  1 to 1  0.00  pass   0.00  pass
+    Thu 2027-03-04  08:00  1 to 1  0.00  pass   0.00  pass
+    Fri 2027-03-05  08:00  1 to 1  0.00  pass   0.00  pass
+      Week total                   0.00         0.00
+      Pass                         6.00  Local  7.00  Local
+      Month total                  6.00         7.00
+
+    bo (adult) would pay 1.00 less
+    Day             Time   Zones     Now              Cap
+    Mon 2027-03-01  08:00  3 to 1   0.00  pass       3.00
+    Tue 2027-03-02  08:00  3 to 1   0.00  pass       3.00
+    Wed 2027-03-03  08:00  3 to 1   0.00  pass       3.00
+    Thu 2027-03-04  08:00  3 to 1   0.00  pass       0.00  monthly cap
+    Fri 2027-03-05  08:00  3 to 1   0.00  pass       0.00  monthly cap
+      Week total                    0.00             9.00
+      Pass                         10.00  All zones
+      Month total                  10.00             9.00
+    `
+  with_trips(commuters, () => {
+    write_file("now", three_passes)
+    write_file("cap", cap_policy)
+    expect run_command("compare t.csv now cap") == CommandResult { stdout: "{expected}\n" }
+  })
+}
+
+test "in a search, riders choose their pass afresh at each fare" with scenarios {
+  lines = `
+    kim,adult,2027-03-01T08:00,1,1
+    kim,adult,2027-03-02T08:00,1,1
+    kim,adult,2027-03-03T08:00,1,1
+    kim,adult,2027-03-04T08:00,1,1
+    kim,adult,2027-03-05T08:00,1,1
+    lee,adult,2027-03-01T08:00,1,1
+    lee,adult,2027-03-02T08:00,1,1
+    `
+  now_policy = `{"name": "Now", "base_fare": 2.00}`
+  new_policy = `
+    {"name": "New", "base_fare": 1.00,
+     "passes": [{"name": "Monthly", "price": 9.00}]}
+    `
+  expected = `
+    2027-03: 7 trips by 2 riders
+
+    Recommended base fare: 2.50
+    It's the lowest in the range that preserves revenue with no group's average cost rising by more than 5.00%.
+
+    == From Now to New at 2.50 ==
+
+    Revenue
+    Group       Riders  Before  After  Change  Percent
+    adult            2   14.00  14.00    0.00    0.00%
+    All riders       2   14.00  14.00    0.00    0.00%
+
+    Cost to riders
+    Group       Average before  Average after  Pay more  Pay less  Largest rise
+    adult                 7.00           7.00         1         1          1.00
+    All riders            7.00           7.00         1         1          1.00
+
+    Passes
+    Pass before  Pass after  Riders  Before  After  Change  Percent  Pay more
+    No pass      No pass          1    4.00   5.00   +1.00  +25.00%         1
+    No pass      Monthly          1   10.00   9.00   -1.00  -10.00%         0
+    `
+  with_trips(lines, () => {
+    write_file("now", now_policy)
+    write_file("new", new_policy)
+    expect run_command(
+      "search t.csv now new --from 1.00 --to 5.00 --step 0.01 --max-rise-percent 5"
+    ) == CommandResult { stdout: "{expected}\n" }
+  })
+}
+
+test "search finds the lowest fare with a lead-in, a pass before and a monthly cap after"
+    with scenarios {
+  lines = `
+    max,adult,2027-03-29T08:00,1,1
+    max,adult,2027-03-30T08:00,1,1
+    max,adult,2027-03-31T08:00,1,1
+    max,adult,2027-04-01T08:00,1,1
+    max,adult,2027-04-02T08:00,1,1
+    max,adult,2027-04-03T08:00,1,1
+    ned,adult,2027-04-05T08:00,1,1
+    ned,adult,2027-04-12T08:00,1,1
+    ned,adult,2027-04-19T08:00,1,1
+    ned,adult,2027-04-26T08:00,1,1
+    `
+  now_policy = `
+    {"name": "Now", "base_fare": 2.00,
+     "passes": [{"name": "Monthly", "price": 5.00}]}
+    `
+  new_policy = `{"name": "New", "base_fare": 2.00, "weekly_cap": 12.00, "monthly_cap": 5.50}`
+  expected = `
+    2027-04: 7 trips by 2 riders
+
+    Recommended base fare: 1.50
+    It's the lowest in the range that preserves revenue with no group's average cost rising by more than 0.00%.
+
+    == From Now to New at 1.50 ==
+
+    Revenue
+    Group       Riders  Before  After  Change  Percent
+    adult            2   10.00  10.00    0.00    0.00%
+    All riders       2   10.00  10.00    0.00    0.00%
+
+    Cost to riders
+    Group       Average before  Average after  Pay more  Pay less  Largest rise
+    adult                 5.00           5.00         1         1          0.50
+    All riders            5.00           5.00         1         1          0.50
+
+    Passes
+    Pass before  Pass after  Riders  Before  After  Change  Percent  Pay more
+    Monthly      No pass          2   10.00  10.00    0.00    0.00%         1
+    `
+  with_trips(lines, () => {
+    write_file("now", now_policy)
+    write_file("new", new_policy)
+    expect run_command(
+      "search t.csv now new --from 1.00 --to 9.00 --step 0.01 --max-rise-percent 0"
+    ) == CommandResult { stdout: "{expected}\n" }
+  })
+}
+
+test "the table of passes is there even if nobody buys one" with scenarios {
+  with_tool(() => {
+    write_file("dear", `{"name": "Dear", "base_fare": 2, "passes": [{"name": "P", "price": 99}]}`)
+    output = run_command("compare trips current proposed dear --examples 0").stdout
+    expect output.count("\nPasses\n") == 1
+    expect output.ends_with(
+      "No pass      No pass          3   15.00  16.00   +1.00   +6.67%         1\n"
+    )
+  })
+}

@@ -3,11 +3,11 @@ import csv
 import unicode { Align }
 import ./cohorts { cohort_size }
 import ./fares { Charge, Reason, Trip }
-import ./impact { Comparison, Impact }
+import ./impact { Comparison, Impact, Pairings }
 import ./lanes { Tariffs }
 import ./names { Name }
 import ./passes { Choice, PassNumber, no_pass }
-import ./policies { Money, Policy }
+import ./policies { Money, Policy, no_pass_name }
 import ./ridership { Rider, Ridership }
 import ./search { Finding, Limit }
 
@@ -38,9 +38,9 @@ expect percent_change(300, 301) == "+0.34%" and percent_change(300, 299) == "-0.
 expect percent_change(200, 210) == "+5.00%" and percent_change(200, 200) == "0.00%"
 expect percent_change(0, 1) == "was free" and percent_change(1, 0) == "-100.00%"
 
-// Lays out a table of numbers, with a label at the start of each row.
-fn number_table(rows: [List<Text>]) -> Text {
-  unicode.format_table(rows, List.filled_by(rows[0].size, at => if at == 0 {
+// Lays out a table of numbers, with so many labels at the start of each row.
+fn number_table(rows: [List<Text>], labels: Size = 1) -> Text {
+  unicode.format_table(rows, List.filled_by(rows[0].size, at => if at < labels {
     Align.left
   } else {
     Align.right
@@ -70,20 +70,38 @@ pub fn title(month: Ridership) -> Text {
   "{month.month}: {month.trip_count().with_noun("trip")} by {month.rider_count().with_noun("rider")}\n"
 }
 
-// Shows the revenue from each group, and how its riders fare.
-pub fn comparison(month: Ridership, compared: Comparison) -> Text {
-  revenue = group_table(
-    month,
-    compared,
-    ["Riders", "Before", "After", "Change", "Percent"],
-    group => [
-      group.riders.with_commas(),
-      money(group.before),
-      money(group.after),
-      signed_money(group.after - group.before),
-      percent_change(group.before, group.after),
-    ],
-  )
+const revenue_heading: List<Text> = ["Riders", "Before", "After", "Change", "Percent"]
+
+fn revenue_cells(row: Impact) -> List<Text> {
+  [
+    row.riders.with_commas(),
+    money(row.before),
+    money(row.after),
+    signed_money(row.after - row.before),
+    percent_change(row.before, row.after),
+  ]
+}
+
+fn pass_name(policy: Policy, held: PassNumber) -> Text { policy.pass(held)?.name else no_pass_name }
+
+fn pass_table(current: Policy, proposed: Policy, pairings: Pairings) -> Text {
+  var rows: List<List<Text>> = [["Pass before", "Pass after"] + revenue_heading + ["Pay more"]]
+  for entry in pairings.entry_list().sorted_by(entry => entry.key) {
+    labels: List<Text> = [pass_name(current, entry.key.0), pass_name(proposed, entry.key.1)]
+    rows.push(labels + revenue_cells(entry.value) + [entry.value.paying_more.with_commas()])
+  }
+
+  number_table(rows, labels: 2)
+}
+
+// Shows the revenue from each group and how its riders fare, and the same by the passes they hold.
+pub fn comparison(
+  month: Ridership,
+  current: Policy,
+  proposed: Policy,
+  compared: Comparison,
+) -> Text {
+  revenue = group_table(month, compared, revenue_heading, revenue_cells)
 
   heading: List<Text> = ["Average before", "Average after", "Pay more", "Pay less", "Largest rise"]
   riders = group_table(month, compared, heading, group => [
@@ -94,7 +112,9 @@ pub fn comparison(month: Ridership, compared: Comparison) -> Text {
     money(group.largest_rise),
   ])
 
-  "Revenue\n{revenue}\nCost to riders\n{riders}"
+  tables = "Revenue\n{revenue}\nCost to riders\n{riders}"
+  if compared.pairings.is_empty() { return tables }
+  "{tables}\nPasses\n{pass_table(current, proposed, compared.pairings)}"
 }
 
 // Works through the trips of the riders who'd lose most, and those who'd gain most.
