@@ -122,7 +122,7 @@ pub type Pairings = Map<(PassNumber, PassNumber), Impact>
 // Adds up a cohort's totals by the passes held under the first policy and under another.
 fn pairings(replayed: Totals, policy: Size) -> Pairings {
   (before, after) = (replayed.by_policy[0], replayed.by_policy[policy])
-  held = List.filled_by(before.size, at => (replayed.held[0][at], replayed.held[policy][at]))
+  held = List.filled_by(before.size, at => (replayed.pass(0, at), replayed.pass(policy, at)))
   var found: Pairings = Map(), start = 0
   for run in held.chunks_by(pair => pair) {
     end = start + run.size
@@ -238,7 +238,7 @@ fn shares(cohort: Cohort, first_rider: Size, by_policy: [Tariffs], examples: Siz
     and every p, share in result { share.is_of(cohort, by_policy[0], by_policy[p + 1]) }
 
   replayed = lanes.cohort_totals(cohort, by_policy)
-  Totals { members, by_policy: totals, held: _ } = replayed
+  Totals { members, by_policy: totals, .. } = replayed
   spans = members.chunks_by(member => cohort.groups[member])
   prove spans.flat_map(span => span) == members
   before = totals[0]

@@ -615,10 +615,15 @@ pub spec fn are_tariffs_of_each(by_policy: [Tariffs], month: Ridership, all: [Po
 pub type Totals {
   pub readonly members: List<Size>,
   pub readonly by_policy: List<List<Int>>,
-  pub readonly held: List<List<PassNumber>>,
+  held: List<List<PassNumber>>,  // A policy with no passes has an empty list.
 }
   // Each member is listed once.
   claim is_permutation(@members, range_list(0, @members.size))
+
+// The pass of the member who's listed at `at`.
+pub fn Totals.pass(self, policy: Int, at: Int) -> PassNumber {
+  if @held[policy].is_empty() { no_pass } else { @held[policy][at] }
+}
 
 // Whether these are what the cohort's members owe and hold under each policy.
 pub spec fn Totals.are_for(self, cohort: Cohort, by_policy: [Tariffs]) -> Bool {
@@ -646,9 +651,10 @@ spec fn are_held(
   by_policy: [Tariffs],
 ) -> Bool {
   held.size == by_policy.size and every p, column in held {
-    column.size == members.size and every at, member in members {
-      column[at] == member_choice(cohort, member, by_policy[p]).pass
-    }
+    column.size == (if by_policy[p].has_passes() { members.size } else { 0 })
+      and every at, pass in column {
+        pass == member_choice(cohort, members[at], by_policy[p]).pass
+      }
   }
 }
 
@@ -681,13 +687,13 @@ fn Totals.choices(self, policy: Int) -> List<Choice> {
   claim every member in 0..result.size {
     any at in 0..@members.size {
       @members[at] == member
-        and result[member] == Choice { pass: @held[policy][at], total: @by_policy[policy][at] }
+        and result[member] == Choice { pass: @pass(policy, at), total: @by_policy[policy][at] }
     }
   }
 
   var choices = List.filled(@members.size, Choice { pass: no_pass, total: 0 })
   for at, member in @members {
-    choices[member] = Choice { pass: @held[policy][at], total: @by_policy[policy][at] }
+    choices[member] = Choice { pass: @pass(policy, at), total: @by_policy[policy][at] }
   }
 
   choices
@@ -747,8 +753,8 @@ pub fn cohort_totals(cohort: Cohort, by_policy: [Tariffs]) -> Totals {
     block.start(cohort, members)
     block.replay(cohort, members, lane_tariffs, edit totals)
     for at, given in by_policy {
-      held[at].grow_by(members.size, no_pass)
       if not given.has_passes() { continue }
+      held[at].grow_by(members.size, no_pass)
       block.choose_passes(cohort, members, given, edit totals[at][first..], edit held[at][first..])
     }
   }

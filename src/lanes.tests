@@ -109,7 +109,7 @@ test "each rider holds the pass that the plain replay and the model choose" (rid
   totals = cohort_totals(month.cohorts[0], all.map(policy => tariffs(month, policy)))
   for at, policy in all {
     expected = model_choices(month, policy)
-    expect totals.held[at] == totals.members.map(member => expected[member].pass)
+    expect totals.choices(at) == expected
     expect samples.riders_of(month).map(rider => month.choose(rider, policy)) == expected
   }
 }
