@@ -552,6 +552,51 @@ fn Block.choose_passes(
   }
 }
 
+// Does that under each policy that has passes. These members come after `first` others in its
+// lists.
+fn Block.choose_under_each(
+  edit self,
+  cohort: Cohort,
+  members: [Size],
+  by_policy: [Tariffs],
+  first: Size,
+  edit totals: [List<Int>],
+  edit held: [List<PassNumber>],
+  others: ProofOnly<List<Size>>,
+) {
+  require members.size <= lane_count
+  spec histories = members.map(member => cohort.history(member))
+  proved require @is_started_with(histories), others.size == first
+  proved require totals.size == by_policy.size, held.size == by_policy.size
+  proved require every p, given in by_policy {
+    awaits_passes(totals[p], held[p], cohort, others, members, given)
+  }
+
+  claim are_owed(totals, cohort, others + members, by_policy)
+  claim are_held(held, cohort, others + members, by_policy)
+
+  for at, given in by_policy {
+    invariant @is_started_with(histories)
+    invariant every p in at..by_policy.size {
+      totals[p] == (old totals)[p] and held[p] == (old held)[p]
+    }
+
+    invariant every p in 0..at {
+      is_owed(totals[p], cohort, others + members, by_policy[p])
+        and is_held(held[p], cohort, others + members, by_policy[p])
+    }
+
+    prove awaits_passes(totals[at], held[at], cohort, others, members, given)
+    if given.has_passes() {
+      held[at].grow_by(members.size, no_pass)
+      @choose_passes(cohort, members, given, edit totals[at][first..], edit held[at][first..])
+    }
+
+    prove is_owed(totals[at], cohort, others + members, given)
+    prove is_held(held[at], cohort, others + members, given)
+  }
+}
+
 // Gives each member's lane the pass of their offer at `round`, if they have so many.
 fn LaneTariffs.give_passes(
   edit self,
@@ -638,10 +683,8 @@ pub spec fn are_owed(
   members: [Size],
   by_policy: [Tariffs],
 ) -> Bool {
-  totals.size == by_policy.size and every p, column in totals {
-    column.size == members.size
-      and every at, member in members { column[at] == member_owes(cohort, member, by_policy[p]) }
-  }
+  totals.size == by_policy.size
+    and every p, column in totals { is_owed(column, cohort, members, by_policy[p]) }
 }
 
 spec fn are_held(
@@ -650,12 +693,8 @@ spec fn are_held(
   members: [Size],
   by_policy: [Tariffs],
 ) -> Bool {
-  held.size == by_policy.size and every p, column in held {
-    column.size == (if by_policy[p].has_passes() { members.size } else { 0 })
-      and every at, pass in column {
-        pass == member_choice(cohort, members[at], by_policy[p]).pass
-      }
-  }
+  held.size == by_policy.size
+    and every p, column in held { is_held(column, cohort, members, by_policy[p]) }
 }
 
 pub spec fn member_choice(cohort: Cohort, member: Int, given: Tariffs) -> ExactChoice {
@@ -752,11 +791,16 @@ pub fn cohort_totals(cohort: Cohort, by_policy: [Tariffs]) -> Totals {
 
     block.start(cohort, members)
     block.replay(cohort, members, lane_tariffs, edit totals)
-    for at, given in by_policy {
-      if not given.has_passes() { continue }
-      held[at].grow_by(members.size, no_pass)
-      block.choose_passes(cohort, members, given, edit totals[at][first..], edit held[at][first..])
-    }
+    block.choose_under_each(
+      cohort,
+      members,
+      by_policy,
+      first,
+      edit totals,
+      edit held,
+      proof_only(copy order[..first]),
+    )
+    prove order[..first] + members == order[..min(first + lane_count, order.size)]
   }
 
   Totals { members: order, by_policy: totals, held }

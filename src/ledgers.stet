@@ -203,10 +203,32 @@ pub spec fn is_shift_to_month(low: Tariff, high: Tariff) -> Bool {
 // if both went on to reach today's caps, or this week's.
 spec fn keeps_lead(low: Ledger, high: Ledger, lead: Int, tariff: Tariff) -> Bool {
   lead >= 0
+    and low.closes == high.closes
+    and low.transfers == high.transfers
     and (tariff.weekly_cap is none or high.this_week - low.this_week <= lead)
     and if tariff.daily_cap is some(cap) {
       under_cap(cap - low.today, tariff.weekly_cap, low.this_week) <= lead + cap - high.today
     }
+}
+
+proof fn trip_keeps_lead(
+  behind: Ledger,
+  ahead: Ledger,
+  lead: Int,
+  low: Tariff,
+  high: Tariff,
+  minute: Int,
+  fare: (Int, Int),
+  keeps_day: Bool,
+  keeps_week: Bool,
+) {
+  require differ_only_in_base_fares(low, high), 0 <= fare.0 <= fare.1, keeps_week or not keeps_day
+  require keeps_lead(behind, ahead, lead, low)
+
+  spec next_behind = behind.next(low, minute, fare.0, keeps_day, keeps_week)
+  spec next_ahead = ahead.next(high, minute, fare.1, keeps_day, keeps_week)
+  spec gain = (next_ahead.total - ahead.total) - (next_behind.total - behind.total)
+  claim keeps_lead(next_behind, next_ahead, lead + gain, low)
 }
 
 proof fn shift_keeps_lead(trips: [Trip], low: Tariff, high: Tariff, start: Minute, count: Int) {
@@ -225,7 +247,24 @@ proof fn shift_keeps_lead(trips: [Trip], low: Tariff, high: Tariff, start: Minut
 
   claim keeps_lead(behind, ahead, lead, low)
 
-  if count > 0 { shift_keeps_lead(trips, low, high, start, count - 1) }
+  if count > 0 {
+    at = count - 1
+    trip = trips[at]
+    shift_keeps_lead(trips, low, high, start, at)
+    if trip.minute >= start {
+      trip_keeps_lead(
+        ledger(trips, low, start, at),
+        ledger(trips, high, start, at),
+        counted(trips, high, start, at) - counted(trips, low, start, at),
+        low,
+        high,
+        trip.minute,
+        (low.fare(trip, start), high.fare(trip, start)),
+        is_same_day(trips, at),
+        is_same_week(trips, at),
+      )
+    }
+  }
 }
 
 // Neither a dearer month nor a cheaper lead-in ever lowers a total.

@@ -1,6 +1,6 @@
 // Which pass a rider holds. This is the plain way to choose, which the lanes have to match.
 import ./fares { Minute, Price, Tariff, Trip, Trips }
-import ./ledgers { owed }
+import ./ledgers { is_fare_rise, is_shift_to_month, owed }
 
 // A policy's passes are numbered from 1, as they're listed.
 pub type PassNumber = Size
@@ -53,4 +53,56 @@ pub fn choose(trips: Trips, tariff: Tariff, offers: [Offer], start: Minute) -> C
   }
 
   choice
+}
+
+// A higher base fare makes no choice cheaper where every trip is counted, so the best is no
+// cheaper.
+pub proof fn higher_fare_never_costs_less(
+  trips: [Trip],
+  low: Tariff,
+  high: Tariff,
+  offers: [Offer],
+  start: Minute,
+  count: Int,
+) {
+  require is_fare_rise(low, high), 0 <= count <= offers.size
+  require every trip in trips { trip.minute >= start }
+  decreases count
+  claim best(trips, low, offers, start, count).total
+    <= best(trips, high, offers, start, count).total
+
+  ledgers.higher_fare_never_costs_less(trips, low, high, start)
+  if count > 0 {
+    covered = offers[count - 1].boundaries
+    ledgers.higher_fare_never_costs_less(
+      trips,
+      low.with_pass(covered),
+      high.with_pass(covered),
+      start,
+    )
+    higher_fare_never_costs_less(trips, low, high, offers, start, count - 1)
+  }
+}
+
+// The same goes for a dearer month or a cheaper lead-in, for any rider.
+pub proof fn shift_never_costs_less(
+  trips: [Trip],
+  low: Tariff,
+  high: Tariff,
+  offers: [Offer],
+  start: Minute,
+  count: Int,
+) {
+  require is_shift_to_month(low, high), 0 <= count <= offers.size
+  require every i in 1..trips.size { trips[i - 1].minute <= trips[i].minute }
+  decreases count
+  claim best(trips, low, offers, start, count).total
+    <= best(trips, high, offers, start, count).total
+
+  ledgers.shift_never_costs_less(trips, low, high, start)
+  if count > 0 {
+    covered = offers[count - 1].boundaries
+    ledgers.shift_never_costs_less(trips, low.with_pass(covered), high.with_pass(covered), start)
+    shift_never_costs_less(trips, low, high, offers, start, count - 1)
+  }
 }

@@ -5,7 +5,7 @@ part narrowing, proofs/narrowing, proofs/search
 import ./cohorts { cohort_size }
 import ./impact { Cell, Comparison, Figure, Impact }
 import ./lanes
-import ./ledgers
+import ./passes
 import ./policies { Amount, Money, Policy }
 import ./ridership { Ridership }
 

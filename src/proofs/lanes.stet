@@ -311,6 +311,33 @@ spec fn is_best(
   member_best(cohort, member, given, count) == ExactChoice { pass, total }
 }
 
+spec fn is_owed(totals: [Int], cohort: Cohort, members: [Size], given: Tariffs) -> Bool {
+  totals.size == members.size
+    and every at, member in members { totals[at] == member_owes(cohort, member, given) }
+}
+
+spec fn is_held(held: [PassNumber], cohort: Cohort, members: [Size], given: Tariffs) -> Bool {
+  held.size == (if given.has_passes() { members.size } else { 0 })
+    and every at, pass in held { pass == member_choice(cohort, members[at], given).pass }
+}
+
+// Whether a policy's lists have the choices of `others`, and then what `members` pay with no pass.
+spec fn awaits_passes(
+  totals: [Int],
+  held: [PassNumber],
+  cohort: Cohort,
+  others: [Size],
+  members: [Size],
+  given: Tariffs,
+) -> Bool {
+  totals.size == others.size + members.size
+    and is_held(held, cohort, others, given)
+    and (every at, member in others { totals[at] == member_owes(cohort, member, given) })
+    and every k, member in members {
+      is_best(no_pass, totals[others.size + k], cohort, member, given, 0)
+    }
+}
+
 // Whether a tariff is the member's with their offer at `round`, if they have so many.
 spec fn has_pass(tariff: Tariff, cohort: Cohort, member: Int, given: Tariffs, round: Int) -> Bool {
   group = cohort.groups.get(member) else return false

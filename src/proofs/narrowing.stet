@@ -19,7 +19,16 @@ proof fn shift_raises_one_total(month: Ridership, low: Policy, high: Policy, rid
 
   trips = month.cohorts[rider / cohort_size].history(rider % cohort_size)
   group = month.groups[month.group(rider)]
-  ledgers.shift_never_costs_less(trips, low.tariff(group), high.tariff(group), month.month_start)
+  offers = low.open_offers(group)
+  prove high.open_offers(group) == offers
+  passes.shift_never_costs_less(
+    trips,
+    low.tariff(group),
+    high.tariff(group),
+    offers,
+    month.month_start,
+    offers.size,
+  )
 }
 
 // Such a shift never lowers a row's revenue, and leaves today's alone.

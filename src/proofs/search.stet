@@ -69,12 +69,13 @@ proof fn higher_fare_raises_each_total(study: Study, low: Amount, high: Amount) 
   } by {
     trips = month.cohorts[rider / cohort_size].history(rider % cohort_size)
     group = month.groups[month.group(rider)]
-    ledgers.higher_fare_never_costs_less(
-      trips,
-      study.policy(low).tariff(group),
-      study.policy(high).tariff(group),
-      month.month_start,
-    )
+    offers = study.proposed.open_offers(group)
+    (cheap, dear) = (study.policy(low).tariff(group), study.policy(high).tariff(group))
+    prove cheap.base_fare <= dear.base_fare
+    prove cheap.lead_in_base() <= dear.lead_in_base()
+    prove cheap.covered == dear.covered
+    prove every trip in trips { trip.minute >= month.month_start }
+    passes.higher_fare_never_costs_less(trips, cheap, dear, offers, month.month_start, offers.size)
   }
 }
 
