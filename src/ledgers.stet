@@ -166,7 +166,8 @@ pub proof fn higher_fare_never_costs_less(trips: [Trip], low: Tariff, high: Tari
   all_are_counted(trips, high, start, trips.size)
 }
 
-// Nor does it lower what the trips before `start` cost, which is the part that isn't counted.
+// Nor does it lower what the trips before `start` cost, which is the part that isn't counted, or
+// what all the trips do before any monthly cap.
 pub proof fn higher_fare_never_lowers_lead_in(
   trips: [Trip],
   low: Tariff,
@@ -179,6 +180,7 @@ pub proof fn higher_fare_never_lowers_lead_in(
   decreases count
   claim ledger(trips, low, start, count).total - counted(trips, low, start, count)
     <= ledger(trips, high, start, count).total - counted(trips, high, start, count)
+  claim ledger(trips, low, start, count).total <= ledger(trips, high, start, count).total
   claim if count == 0 or trips[count - 1].minute < start {
     counted(trips, low, start, count) == 0 and counted(trips, high, start, count) == 0
   }

@@ -1,11 +1,14 @@
 // A month of riders and their trips.
+part proofs/ridership
+
 import parallel
 import time { YearMonth }
 import ./cohorts { Cohort, cohort_size }
-import ./fares { Minute, Trips }
+import ./fares { Minute, Tariff, Trip, Trips }
 import ./labels { Labels }
+import ./ledgers { owed }
 import ./names { Name }
-import ./passes { Choice, ExactChoice, no_pass }
+import ./passes { Choice, ExactChoice, Offer, no_pass }
 import ./policies { Policy }
 
 // `group` is a position in the Ridership's groups.
