@@ -66,3 +66,23 @@ test "$(cat err)" = 'farecap: warning: Terms has terms for "absent", but no ride
 } > lead-in.csv
 
 try_commands lead-in.csv terms.json high.json
+
+# One pass lists every one of those groups.
+{
+  echo '{"name": "Listed", "base_fare": 2, "passes": [{"name": "P", "price": 1, "groups": ['
+  numbered '"g&",'
+  echo '"absent"]}]}'
+} > listed.json
+
+try_commands groups.csv listed.json high.json
+
+# One rider has 400,000 passes to choose from, and the last is the cheapest.
+{ echo $header; echo r,a,2027-03-01T08:00,1,1; } > one.csv
+{
+  echo '{"name": "Many", "base_fare": 2, "passes": ['
+  numbered '{"name": "p&", "price": 1.50},'
+  echo '{"name": "last", "price": 1}]}'
+} > many.json
+
+promptly compare one.csv many.json many.json
+grep -q '^last  *last  *1  *1.00  *1.00 ' out
