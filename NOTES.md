@@ -1,7 +1,11 @@
 # Notes
 
 ## Open questions
-None.
+Each has the answer that the program gives today.
+
+- **Once the monthly cap is reached, what's the note on a trip that a daily or weekly cap would have
+  made free, had the trips before it been paid for?** `monthly cap`. Caps go by what was really paid,
+  as with a daily cap after the weekly one is reached.
 
 ## Rules that must always hold
 1. A rider's total is, to the cent, the least that a plain replay of all their trips charges for
@@ -27,8 +31,7 @@ None.
   them, and use up their week's cap but not the month's.
 - A trip's note names a cap only if it lowers what the shorter caps would charge, given what the
   rider has really paid so far. So if two caps leave the same amount, the shorter one is named.
-- If choices of pass tie, a rider holds none, or else the first listed. They choose afresh under each
-  policy, and at each fare of a search.
+- A pass's `groups` may name a group twice. None of a pass's fields may be null.
 - The agency's limit is a percentage of a group's average cost today. So a group that rides free
   today can't be charged anything. Riders make the same trips at any price.
 - A trip that a cap made free still opens a window. A window stays open past midnight.

@@ -27,12 +27,27 @@ The search begins its answer like this:
     senior         800   30,467.50   21,675.45  -8,792.05  -28.85%
     All riders   9,944  679,292.75  682,587.25  +3,294.50   +0.49%
 
+[examples/passes.json](examples/passes.json) is the current policy with three monthly passes. If the
+caps were to replace those, 2.25 would cost adults 19% more.
+
+    tmp/farecap search tmp/trips.csv examples/passes.json examples/proposed.json \
+      --from 1.50 --to 4.00 --max-rise-percent 5
+
+That search recommends 1.75. Where either policy has passes, a comparison shows how their holders fare:
+
+    Passes
+    Pass before  Pass after  Riders      Before       After      Change  Percent  Pay more
+    No pass      No pass      5,178  179,755.95  149,305.20  -30,450.75  -16.94%         0
+    All zones    No pass      2,939  293,900.00  329,953.00  +36,053.00  +12.27%     2,616
+    Two zones    No pass        739   62,829.00   59,071.00   -3,758.00   -5.98%        58
+    School       No pass      1,088   56,026.00   54,523.90   -1,502.10   -2.68%       427
+
 | Command | What it prints |
 |-|-|
 | `invent PATTERNS [--seed N]` | A month of trips and its lead-in, as CSV. |
 | `compare TRIPS CURRENT PROPOSED... [--examples N]` | Revenue and average cost by group, and then each trip of the N riders who lose most and the N who gain most. N is 1 by default. |
-| `search TRIPS CURRENT PROPOSED --from FARE --to FARE [--step AMOUNT] --max-rise-percent P` | A base fare for the proposal, or why there's none. The step is 0.05 by default. Zone fares and caps stay as they are. |
-| `riders TRIPS POLICY...` | Each rider's total under each policy, as CSV. |
+| `search TRIPS CURRENT PROPOSED --from FARE --to FARE [--step AMOUNT] --max-rise-percent P` | A base fare for the proposal, or why there's none. The step is 0.05 by default. Zone fares, caps and passes' prices stay as they are, and riders choose their pass afresh at each fare. |
+| `riders TRIPS POLICY...` | Each rider's total under each policy, and their pass if it has any, as CSV. |
 | `explain TRIPS RIDER POLICY...` | What one rider pays for each trip, and why. |
 | `verify TRIPS POLICY...` | Whether every total matches a plain replay, and how long each replay took. |
 
@@ -65,7 +80,26 @@ the 1st, and **revenue may be overstated,** by enough to change a search's answe
 | `transfer_minutes` | Each trip that isn't a transfer opens a window. A trip that starts less than this many minutes later is a free transfer. |
 | `max_transfers` | How many free transfers one window gives. There's no limit by default. |
 | `daily_cap`, `weekly_cap` | The most that a rider pays from midnight to midnight, and from Monday to Sunday. The trip that reaches a cap costs what's left under it. |
-| `groups` | For each group, a `discount_percent`, and a `daily_cap` and `weekly_cap` that apply as well as everyone's. The base fare and the zone fare are each discounted, and rounded down to a cent. |
+| `monthly_cap` | The same, from 00:00 on the 1st. No total is above it, pass included. |
+| `passes` | A list of monthly passes. |
+| `groups` | For each group, a `discount_percent`, and a `daily_cap`, `weekly_cap` and `monthly_cap` that apply as well as everyone's. The base fare and the zone fare are each discounted, and rounded down to a cent. |
+
+**A pass** needs a `name` and a `price`.
+
+| Field | Meaning |
+|-|-|
+| `name` | It can't be `No pass`, or repeat within the policy. |
+| `price` | For the month. No discount applies to it, and it counts toward no daily or weekly cap. |
+| `boundaries` | How many it covers on each trip, from 0 to 255. It covers them all by default. |
+| `groups` | A list of those who may buy it, which can't be empty. Everyone may by default. |
+
+A holder's trips in the month have no base fare, and have the zone fare, with any discount, only for
+each boundary beyond those covered. Caps apply to that remainder. Windows, transfers and lead-in
+trips are just as without a pass.
+
+Under each policy, a rider holds one pass or none, whichever makes their total lowest, price
+included. A tie goes to no pass, and then to the first listed. Real riders can't choose with
+hindsight, so **revenue under a policy with passes may be understated.**
 
 **Patterns** are JSON, like [examples/patterns.json](examples/patterns.json). Each has some riders
 of one group, and their outings. On each of an outing's `days`, a rider makes all of its `trips`
@@ -74,8 +108,9 @@ with a chance of `chance_percent`, and is late for them all by up to `spread_min
 
 ## Speed
 Files are read on every core, and 32 riders are replayed at once, one in each vector lane. The lanes
-have 16 bits where fares and caps are at most 655.35, and otherwise 32. These times are for four
-cores with AVX-512, on a million riders' 41 million trips, whose 1.8 GB file is in the system's cache.
+have 16 bits where fares and daily and weekly caps are at most 655.35, and otherwise 32. These times
+are for four cores with AVX-512, on a million riders' 41 million trips, whose 1.8 GB file is in the
+system's cache.
 
 | Command | Each rider's trips together | All lines in order of time |
 |-|-|-|
@@ -87,10 +122,14 @@ cores with AVX-512, on a million riders' 41 million trips, whose 1.8 GB file is 
 Reading is most of a run, and the trips stay in memory at four bytes each. A file with quotes on
 every line is about ten times slower to read, and a pipe about four times.
 
-A lead-in adds about 0.15 s and 45 MB, and makes that search take 1 to 1.5 s, even over the widest
+A lead-in adds about 0.15 s and 45 MB, and makes that search take 0.5 to 1 s, even over the widest
 range. The exception is where some totals fall just as fast as others rise, leaving revenue level
 and just short of today's, or a group just over the limit. Each fare in that stretch is then tried,
 at about 2 ms each: 7 s for a million riders built to do that under a weekly cap of 28.00.
+
+Each pass that a rider may buy takes another replay. With three, that search takes under a second,
+lead-in or not. The riders built to be slow take 3 s from 1.00 to 5.00, and 23 s over the widest
+range. Finding who may buy what takes time in proportion to the groups times the passes.
 
 ## What's proved, and what's tested
 The proofs start from the trips and policies as they've been read, and stop at the numbers that are
@@ -99,18 +138,25 @@ handed to the reports. They cover every input, for calls that return.
 **Proved about fares:**
 - A group's base fare and zone fare are the policy's, less the group's discount, and rounded down to
   a cent. Its caps are the lower of its own and everyone's, and it has none if neither is stated.
-- Nobody pays more than their daily or weekly cap, lead-in included.
+- In the month, a holder's fare is the zone fare for each boundary beyond their pass's. A pass changes
+  no lead-in fare, cap or rule for transfers.
+- Nobody's trips cost more than their daily or weekly cap, lead-in included.
 - No trip costs more than its fare or less than nothing. It costs less than its fare only if it's a
-  transfer, or if that day's or week's cap was reached.
+  transfer, or if that day's, week's or month's cap was reached. The monthly cap leaves the lead-in
+  out.
 - A trip is a free transfer exactly when the latest window is still open and has a transfer left.
   Nobody gets more than `max_transfers` in a row.
-- A higher base fare never lowers the total of a rider with no lead-in trips. For any rider, it lowers
-  neither what their lead-in costs, nor what all of their trips do.
+- A higher base fare never lowers the total of a rider with no lead-in trips. For any rider, raising
+  it in the month alone never lowers their total, and raising it in the lead-in alone never raises it.
 
 **Proved about totals:**
-- Each rider's total in `compare`, `search`, `riders` and `verify` is, to the cent, what the plain
-  replay of all their trips charges for those in the month, so the rules above hold for it. That's so
-  in 16-bit and 32-bit lanes, and with any number of policies at once.
+- Each rider's total in `compare`, `search`, `riders` and `verify` is, to the cent, the least that
+  the plain replay of all their trips charges for those in the month, with no pass or with any one
+  that's open to them, price included. So the rules above hold for it. That's so in 16-bit and 32-bit
+  lanes, and with any number of policies at once.
+- The pass that's found for them gives that total. A tie goes to no pass, and then to the first listed.
+- Offering another pass never makes anyone pay more.
+- Nobody's total, pass included, is above everyone's monthly cap or their group's.
 - Each rider's trips reach the lanes in order of time.
 - In a comparison, each group's riders, revenue before and after, and counts of who pays more and
   less take in each of its riders once, and nobody else. The row for all riders takes in everyone.
@@ -124,7 +170,8 @@ handed to the reports. They cover every input, for calls that return.
 - The comparison that comes with its answer is for the fare that it names.
 
 The rules for each trip are claims on the plain replay, in src/fares.stet. Both replays are proved
-to charge what src/ledgers.stet says that a rider owes, and src/proofs/ has the lemmas.
+to charge what src/ledgers.stet and src/passes.stet say that a rider owes. The rules for passes are
+claims in src/proofs/ridership.stet, and the rest of src/proofs/ has lemmas.
 
 **Checked at run time,** where a failure stops the program:
 - Riders are kept in cohorts of 4,096, all full but the last, and each is in one of the month's
@@ -136,10 +183,10 @@ to charge what src/ledgers.stet says that a rider owes, and src/proofs/ has the 
   trips in the same minute keep their order. The fast reader is compared with a plain one.
 - Turning a date into its day and its week from Monday, and finding the month and where it starts,
   which the proofs take as given.
-- Leaving out those who have only lead-in trips, counting trips, the totals in worked examples, and
-  when to warn.
-- A comparison's largest rises, and its choice of worked examples. These are compared with a plain
-  version too, as are inventing trips and writing the list of riders.
+- Leaving out those who have only lead-in trips, counting trips, the totals, passes and notes in
+  worked examples, and when to warn.
+- A comparison's largest rises, its table of passes, and its choice of worked examples. These are
+  compared with a plain version too, as are inventing trips and writing the list of riders.
 - Passing on the command line's options, and printing: names, amounts, averages and percentages.
 - That a command finishes without a crash.
 - That the built program's vector instructions do what the source says. Its two replays are compared
