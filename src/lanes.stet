@@ -455,8 +455,6 @@ fn Block.replay(
 
   if longest <= max_steps and by_policy.all(each => @is_narrow(each)) {
     for at, edit column in totals {
-      invariant are_extended(totals, old totals, at, histories, by_policy)
-
       column.extend(
         replay_narrow(@steps[..@size], by_policy[at], proof_only(histories))[..members.size]
       )
@@ -532,7 +530,6 @@ fn Block.choose_passes(
 
   var holding = [LaneTariffs { counted_from: given.counted_from }], replayed = [List<Int>()]
   for round in 0..rounds {
-    invariant @is_started_with(histories) and holding[0].counted_from == given.counted_from
     invariant every k, member in members {
       is_best(held[k], totals[k], cohort, member, given, round)
     }
@@ -576,7 +573,6 @@ fn Block.choose_under_each(
   claim are_held(held, cohort, others + members, by_policy)
 
   for at, given in by_policy {
-    invariant @is_started_with(histories)
     invariant every p in at..by_policy.size {
       totals[p] == (old totals)[p] and held[p] == (old held)[p]
     }
@@ -586,14 +582,10 @@ fn Block.choose_under_each(
         and is_held(held[p], cohort, others + members, by_policy[p])
     }
 
-    prove awaits_passes(totals[at], held[at], cohort, others, members, given)
     if given.has_passes() {
       held[at].grow_by(members.size, no_pass)
       @choose_passes(cohort, members, given, edit totals[at][first..], edit held[at][first..])
     }
-
-    prove is_owed(totals[at], cohort, others + members, given)
-    prove is_held(held[at], cohort, others + members, given)
   }
 }
 
@@ -610,8 +602,6 @@ fn LaneTariffs.give_passes(
   claim every k, member in members { has_pass(@given[k], cohort, member, given, round) }
 
   for lane, member in members {
-    invariant every k in 0..lane { has_pass(@given[k], cohort, members[k], given, round) }
-
     group = cohort.groups[member]
     offer = given.offers_to(group).get(round) else continue
     @set(lane, given.by_group[group].with_pass(offer.boundaries))

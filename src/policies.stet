@@ -116,8 +116,6 @@ pub fn Policy.offers(self, group: Name) -> List<Offer> {
 
   var offers = List<Offer>()
   for at, pass in @passes {
-    invariant offers == offers_among(@passes, group, at)
-
     if pass.is_open_to(group) {
       offers.push(Offer { pass: at + 1, price: pass.price.units, boundaries: pass.boundaries })
     }

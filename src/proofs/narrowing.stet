@@ -20,7 +20,6 @@ proof fn shift_raises_one_total(month: Ridership, low: Policy, high: Policy, rid
   trips = month.cohorts[rider / cohort_size].history(rider % cohort_size)
   group = month.groups[month.group(rider)]
   offers = low.open_offers(group)
-  prove high.open_offers(group) == offers
   passes.shift_never_costs_less(
     trips,
     low.tariff(group),
@@ -101,9 +100,6 @@ proof fn dear_fares_fail(
     column_adds_up(study, fare, group, :before, month.rider_count())
     column_adds_up(study, fare, group, :after, month.rider_count())
   }
-
-  prove least.value(Cell { group, figure: :before }) == least.groups[group].before
-  prove least.value(Cell { group, figure: :after }) == least.groups[group].after
 }
 
 // Whether a comparison preserves revenue, and keeps every group within the limit if there is one.

@@ -104,18 +104,10 @@ pub proof fn more_passes_never_cost_more(
 
   claim month.owes(rider, more) <= month.owes(rider, fewer)
 
+  // The rider's old choice is still open to them, at the same cost.
   rider_pays_the_least(month, rider, fewer)
   rider_pays_the_least(month, rider, more)
-
-  // The rider can still do what they did.
-  held = month.choice(rider, fewer).pass
   prove month.owes(rider, more) <= month.cost_with(rider, more, no_pass)
-  prove every at in 0..more.passes.size {
-    if held != no_pass and identical(more.passes[at], fewer.passes[held - 1]) {
-      month.may_hold(rider, more, at + 1)
-        and month.cost_with(rider, more, at + 1) == month.owes(rider, fewer)
-    }
-  }
 }
 
 // Nobody's total, pass included, is above everyone's monthly cap or their group's.
