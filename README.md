@@ -148,6 +148,8 @@ handed to the reports. They cover every input, for calls that return.
   Nobody gets more than `max_transfers` in a row.
 - A higher base fare never lowers the total of a rider with no lead-in trips. For any rider, raising
   it in the month alone never lowers their total, and raising it in the lead-in alone never raises it.
+  A higher one lowers neither what their lead-in costs, nor what all of their trips do before any
+  monthly cap, with the same pass or none.
 
 **Proved about totals:**
 - Each rider's total in `compare`, `search`, `riders` and `verify` is, to the cent, the least that

@@ -89,6 +89,9 @@ pub fn Policy.tariff(self, group: Name) -> Tariff {
   claim is_share_of(result.zone_fare, @zone_fare, percent_paid)
   claim is_share_of(result.lead_in_base(), @lead_in_fare else @base_fare, percent_paid)
 
+  // Only a pass covers any boundaries.
+  claim result.covered == 0
+
   // Being in a group never makes a fare higher.
   claim result.base_fare <= @base_fare.units and result.zone_fare <= @zone_fare.units
   claim result.transfer_minutes == @transfer_minutes and result.max_transfers == @max_transfers
