@@ -159,8 +159,13 @@ fn find_fare(trips: cli.File, policy_files: [cli.File; 2], options: Search) -> u
 
 fn list_riders(trips: cli.File, policy_files: [cli.File]) -> u8 {
   (month, columns) = read_inputs(trips, policy_files)
-  by_policy = columns.map(policy => lanes.tariffs(month, policy))
   io.write_stdout(report.rider_heading(columns))
+  print_rider_lines(month, columns)
+  0
+}
+
+fn print_rider_lines(month: Ridership, columns: List<Policy>) {
+  by_policy = columns.map(policy => lanes.tariffs(month, policy))
   cores.fold(
     List.filled_by(month.cohorts.size, at => at),
     :in_order,
@@ -168,8 +173,6 @@ fn list_riders(trips: cli.File, policy_files: [cli.File]) -> u8 {
     cohort => report.rider_lines(month, cohort, by_policy, columns),
     (edit _, take lines) => io.write_stdout(lines),
   )
-
-  0
 }
 
 fn explain(trips: cli.File, name: Str, policy_files: [cli.File]) -> u8 {
