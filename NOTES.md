@@ -1,16 +1,13 @@
 # Notes
 
 ## Open questions
-Each has the answer that the program gives today.
-
-- **Once the monthly cap is reached, what's the note on a trip that a daily or weekly cap would have
-  made free, had the trips before it been paid for?** `monthly cap`. Caps go by what was really paid,
-  as with a daily cap after the weekly one is reached.
+None.
 
 ## Rules that must always hold
-1. A rider's total is, to the cent, the least that a plain replay of all their trips charges for
-   those in the month, with no pass or with any one pass open to them, price included. So offering
-   another pass never makes anyone pay more.
+1. A rider's total is, to the cent, what a plain replay of all their trips charges for those in the
+   month, with the pass that they hold, price included, or with none. They hold their cheapest pass
+   exactly when it saves them something, and at least their `min_pass_saving`. So offering another
+   pass never makes anyone pay more.
 2. Nobody's total exceeds their monthly cap, pass included. Nobody's trips cost more in a day than
    their daily cap, or more in a week than their weekly cap, lead-in included.
 3. A transfer is free only within its window, and a window gives at most `max_transfers`. Every trip
@@ -31,7 +28,10 @@ Each has the answer that the program gives today.
   them, and use up their week's cap but not the month's.
 - A trip's note names a cap only if it lowers what the shorter caps would charge, given what the
   rider has really paid so far. So if two caps leave the same amount, the shorter one is named.
+- Once the monthly cap is reached, a trip's note is `monthly cap` even if a daily or weekly cap would
+  have made it free, had the trips before it been paid for.
 - A pass's `groups` may name a group twice. None of a pass's fields may be null.
+- A group whose `min_pass_saving` is null has the policy's. The policy's own can't be null.
 - The agency's limit is a percentage of a group's average cost today. So a group that rides free
   today can't be charged anything. Riders make the same trips at any price.
 - A trip that a cap made free still opens a window. A window stays open past midnight.
