@@ -502,7 +502,8 @@ fn Block.replay(
 }
 
 // The lists start with what the members pay with no pass. This replays them with each pass that
-// they're offered, and keeps the cheapest. Each round tries every lane's next offer.
+// they're offered, and keeps the cheapest if it saves enough. Each round tries every lane's next
+// offer.
 fn Block.choose_passes(
   edit self,
   cohort: Cohort,
@@ -522,6 +523,9 @@ fn Block.choose_passes(
   claim every k, member in members {
     member_choice(cohort, member, given) == ExactChoice { pass: held[k], total: totals[k] }
   }
+
+  var without = [0; lane_count]
+  for lane, total in totals { without[lane] = total }
 
   var rounds: Size = 0
   for member in members {
@@ -545,6 +549,13 @@ fn Block.choose_passes(
       offer = given.offers_to(cohort.groups[member]).get(round) else continue
       total = offer.price + replayed[0][lane]
       if total < totals[lane] { (held[lane], totals[lane]) = (offer.pass, total) }
+    }
+  }
+
+  if given.min_savings.is_empty() { return }
+  for lane, member in members {
+    if without[lane] - totals[lane] < given.min_saving(cohort.groups[member]) {
+      (held[lane], totals[lane]) = (no_pass, without[lane])
     }
   }
 }
@@ -608,14 +619,24 @@ fn LaneTariffs.give_passes(
   }
 }
 
-// A policy's tariff and offers for each of the month's groups, and the minute from which trips
-// count. `offers` is empty if the policy has no passes.
-pub data Tariffs { by_group: List<Tariff>, offers: List<List<Offer>> = [], counted_from: Minute }
+// A policy's tariff, offers and minimum saving for each of the month's groups, and the minute from
+// which trips count. `offers` is empty if the policy has no passes, and `min_savings` if any saving
+// will do.
+pub data Tariffs {
+  by_group: List<Tariff>,
+  offers: List<List<Offer>> = [],
+  min_savings: List<Price> = [],
+  counted_from: Minute,
+}
 
 pub fn Tariffs.has_passes(self) -> Bool { not @offers.is_empty() }
 
 fn Tariffs.offers_to(self, group: Size) -> [Offer] {
   if group < @offers.size { @offers[group] } else { [] }
+}
+
+pub fn Tariffs.min_saving(self, group: Size) -> Price {
+  if group < @min_savings.size { @min_savings[group] } else { 0 }
 }
 
 pub fn tariffs(month: Ridership, policy: Policy) -> Tariffs {
@@ -628,6 +649,11 @@ pub fn tariffs(month: Ridership, policy: Policy) -> Tariffs {
     } else {
       month.groups.map(group => policy.offers(group))
     },
+    min_savings: if policy.may_skip_passes() {
+      month.groups.map(group => policy.min_saving(group))
+    } else {
+      []
+    },
     counted_from: month.month_start,
   }
 }
@@ -636,7 +662,9 @@ pub spec fn are_tariffs_of(given: Tariffs, month: Ridership, policy: Policy) -> 
   given.counted_from == month.month_start
     and given.by_group.size == month.groups.size
     and every g, name in month.groups {
-      given.by_group[g] == policy.tariff(name) and given.offers_to(g) == policy.open_offers(name)
+      given.by_group[g] == policy.tariff(name)
+        and given.offers_to(g) == policy.open_offers(name)
+        and (policy.passes.is_empty() or given.min_saving(g) == policy.min_saving(name))
     }
 }
 
@@ -688,7 +716,11 @@ spec fn are_held(
 }
 
 pub spec fn member_choice(cohort: Cohort, member: Int, given: Tariffs) -> ExactChoice {
-  member_best(cohort, member, given, given.offers_to(cohort.groups.get(member) else 0).size)
+  nothing = ExactChoice { pass: no_pass, total: 0 }
+  group = cohort.groups.get(member) else return nothing
+  tariff = given.by_group.get(group) else return nothing
+  offers = given.offers_to(group)
+  passes.held(cohort.history(member), tariff, offers, given.counted_from, given.min_saving(group))
 }
 
 pub spec fn member_owes(cohort: Cohort, member: Int, given: Tariffs) -> Int {

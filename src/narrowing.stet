@@ -31,6 +31,9 @@ fn rule_out(
     if result and low <= fare <= high { not study.meets(fare, limit) }
   }
 
+  // A total may drop as a pass starts to save enough, so the ends alone bound nothing.
+  if proposed.may_skip_passes() { return false }
+
   var bounds: List<Policy> = [at_fares(proposed, high, low)]
   if limit is not none { bounds.push(at_fares(proposed, low, high)) }
   compared = impact.compare(month, current, bounds, 0)

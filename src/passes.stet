@@ -38,11 +38,32 @@ pub spec fn best(
   if total < so_far.total { ExactChoice { pass: offers[count - 1].pass, total } } else { so_far }
 }
 
-pub fn choose(trips: Trips, tariff: Tariff, offers: [Offer], start: Minute) -> Choice {
-  spec chosen = best(trips, tariff, offers, start, offers.size)
+// The best of them all, unless it saves too little.
+pub spec fn held(
+  trips: [Trip],
+  tariff: Tariff,
+  offers: [Offer],
+  start: Minute,
+  min_saving: Price,
+) -> ExactChoice {
+  cheapest = best(trips, tariff, offers, start, offers.size)
+  without = owed(trips, tariff, start)
+  if without - cheapest.total >= min_saving { return cheapest }
+  ExactChoice { pass: no_pass, total: without }
+}
+
+pub fn choose(
+  trips: Trips,
+  tariff: Tariff,
+  offers: [Offer],
+  start: Minute,
+  min_saving: Price = 0,
+) -> Choice {
+  spec chosen = held(trips, tariff, offers, start, min_saving)
   claim result.pass == chosen.pass and result.total == chosen.total
 
-  var choice = Choice { pass: no_pass, total: fares.total(trips, tariff, start) }
+  without = Choice { pass: no_pass, total: fares.total(trips, tariff, start) }
+  var choice = without
   for at, offer in offers {
     spec so_far = best(trips, tariff, offers, start, at)
 
@@ -52,7 +73,7 @@ pub fn choose(trips: Trips, tariff: Tariff, offers: [Offer], start: Minute) -> C
     if total < choice.total { choice = Choice { pass: offer.pass, total } }
   }
 
-  choice
+  if without.total - choice.total < min_saving { without } else { choice }
 }
 
 // A higher base fare makes no choice cheaper where every trip is counted, so the best is no

@@ -36,3 +36,12 @@ test "the lead-in's cost is no reason to buy a pass" {
   offers = [Offer { pass: 1, price: 250, boundaries: 255 }]
   expect choose(daily([0, 0, 0]), zoned, offers, 2 * 1440) == Choice { pass: no_pass, total: 200 }
 }
+
+test "the cheapest pass is held if it saves exactly the minimum, and not a cent less" {
+  (min_saving, pass, total) = each((0, 2, 300), (100, 2, 300), (200, 2, 300), (201, no_pass, 500))
+  offers = [
+    Offer { pass: 1, price: 300, boundaries: 0 },
+    Offer { pass: 2, price: 300, boundaries: 255 },
+  ]
+  expect choose(daily([0, 2]), zoned, offers, 0, min_saving) == Choice { pass, total }
+}

@@ -6,7 +6,7 @@ import ./passes { Offer, PassNumber, no_pass }
 
 pub type Money = Decimal(2)
 
-// A fare, a cap or a pass's price. In cents, it's a Price.
+// A fare, a cap, or a pass's price or saving. In cents, it's a Price.
 pub type Amount = Money where 0 <= it <= 100_000, "must be from 0.00 to 100000.00"
 
 pub type Percent = Int where 0 <= it <= 100
@@ -16,6 +16,7 @@ pub data GroupTerms {
   daily_cap: Amount? = none,
   weekly_cap: Amount? = none,
   monthly_cap: Amount? = none,
+  min_pass_saving: Amount? = none,
 }
 
 // What reports call holding none.
@@ -65,6 +66,7 @@ pub data Policy {
   monthly_cap: Amount? = none,
   groups: Map<Name, GroupTerms> = Map(),
   passes: Passes = [],
+  min_pass_saving: Amount = 0,
 
   // Only the search gives the lead-in a base fare of its own, to bound what other fares bring in.
   lead_in_fare: Amount? = none,
@@ -139,6 +141,19 @@ pub spec fn offers_among(all: [Pass], group: Name, count: Size) -> [Offer] {
   (earlier, pass) = (offers_among(all, group, count - 1), all[count - 1])
   if pass.groups is some(buyers) and not buyers.names.has(group) { return earlier }
   earlier + [Offer { pass: count, price: pass.price.units, boundaries: pass.boundaries }]
+}
+
+// The least that a pass has to save one of a group's riders. No discount applies to it.
+pub fn Policy.min_saving(self, group: Name) -> Price {
+  (@groups.get(group)?.min_pass_saving else @min_pass_saving).units
+}
+
+// If this is false, every rider pays the least that's open to them.
+pub fn Policy.may_skip_passes(self) -> Bool {
+  claim result or @passes.is_empty() or every group: Name { @min_saving(group) == 0 }
+
+  not @passes.is_empty()
+    and (@min_pass_saving > 0 or @groups.any((_, terms) => (terms.min_pass_saving else 0) > 0))
 }
 
 // Each group that has terms or is listed for a pass.

@@ -33,6 +33,17 @@ test "a group can have a cap that others don't" {
   expect policy.tariff("adult") == Tariff { base_fare: 200 }
 }
 
+test "a group's minimum saving replaces the policy's, with no discount" {
+  policy = parse(`
+    {"name": "A", "base_fare": 2, "min_pass_saving": 3, "groups": {
+      "lower": {"min_pass_saving": 0}, "higher": {"discount_percent": 50, "min_pass_saving": 100000},
+      "unset": {"discount_percent": 50}, "null": {"min_pass_saving": null}}}
+    `)
+  (group, cents) =
+    each(("lower", 0), ("higher", 10_000_000), ("unset", 300), ("null", 300), ("other", 300))
+  expect policy.min_saving(group) == cents
+}
+
 test "a mistake in a policy is refused" {
   fields = each(
     `"base_fare": 2, "dayly_cap": 5`,
@@ -48,6 +59,10 @@ test "a mistake in a policy is refused" {
     `"base_fare": 2, "monthly_cap": -1`,
     `"base_fare": 2, "groups": {"a": {"monthly_cap": 100000.01}}`,
     `"base_fare": 2, "lead_in_fare": 3`,
+    `"base_fare": 2, "min_pass_saving": -0.01`,
+    `"base_fare": 2, "min_pass_saving": 1.005`,
+    `"base_fare": 2, "min_pass_saving": null`,
+    `"base_fare": 2, "groups": {"a": {"min_pass_saving": 100000.01}}`,
   )
 
   expect parse("\{\"name\": \"A\", {fields}}") fails json.Error { .. }

@@ -79,13 +79,13 @@ pub fn Ridership.has_lead_in_trips(self) -> Bool {
     and parallel.map(@cohorts, cohort => cohort.has_trip_before(@month_start)).has(true)
 }
 
-// A rider's own pass and total, by their own trips and their group's tariff and offers.
+// A rider's own pass and total, by their own trips and their group's terms.
 pub spec fn Ridership.choice(self, rider: Int, policy: Policy) -> ExactChoice {
   if not 0 <= rider < @rider_count() { return ExactChoice { pass: no_pass, total: 0 } }
   trips = @cohorts[rider / cohort_size].history(rider % cohort_size)
   group = @groups[@group(rider)]
   offers = policy.open_offers(group)
-  passes.best(trips, policy.tariff(group), offers, @month_start, offers.size)
+  passes.held(trips, policy.tariff(group), offers, @month_start, policy.min_saving(group))
 }
 
 pub spec fn Ridership.owes(self, rider: Int, policy: Policy) -> Int {
@@ -96,7 +96,8 @@ pub spec fn Ridership.owes(self, rider: Int, policy: Policy) -> Int {
 // Finds a rider's pass and total by plain replays.
 pub fn Ridership.choose(self, rider: Rider, policy: Policy) -> Choice {
   group = @groups[rider.group]
-  passes.choose(rider.trips, policy.tariff(group), policy.offers(group), @month_start)
+  (tariff, offers) = (policy.tariff(group), policy.offers(group))
+  passes.choose(rider.trips, tariff, offers, @month_start, policy.min_saving(group))
 }
 
 pub spec fn Ridership.all_owe(self, policy: Policy) -> [Int] {

@@ -86,7 +86,12 @@ fn any_terms() -> GroupTerms {
     daily_cap: any_cap(1000),
     weekly_cap: any_cap(3000),
     monthly_cap: any_monthly_cap(),
+    min_pass_saving: if Sim.below(3) == 0 { any_min_saving(1500) } else { none },
   }
+}
+
+pub fn any_min_saving(usual_cents: Int) -> Amount {
+  if Sim.below(2) == 0 { 0 } else { any_amount(usual_cents) }
 }
 
 // Round prices make ties likely.
@@ -117,6 +122,7 @@ pub fn any_policy() -> Policy {
     monthly_cap: any_monthly_cap(),
     groups: Map.of_pairs([("student", any_terms()), ("senior", any_terms())]),
     passes: any_passes(3000),
+    min_pass_saving: any_min_saving(1500),
   }
 }
 
@@ -197,7 +203,10 @@ pub fn model_choices(month: Ridership, policy: Policy) -> List<Choice> {
       options.push(Choice { pass: number, total })
     }
 
-    options.sorted_by(option => (option.total, option.pass))[0]
+    cheapest = options.sorted_by(option => (option.total, option.pass))[0]
+    saving = options[0].total - cheapest.total
+    wanted = policy.groups.get(group)?.min_pass_saving else policy.min_pass_saving
+    if saving > 0 and saving >= wanted.units { cheapest } else { options[0] }
   })
 }
 

@@ -99,9 +99,9 @@ fn preserves_revenue(compared: Comparison) -> Bool {
   compared.everyone.after >= compared.everyone.before
 }
 
-// With no lead-in trips, a higher base fare never lowers a rider's total. So a binary search finds
-// the lowest fare that preserves revenue, and if that one is over the limit, so is every other that
-// does.
+// With no lead-in trips and no minimum saving, a higher base fare never lowers a rider's total. So
+// a binary search finds the lowest fare that preserves revenue, and if that one is over the limit,
+// so is every other that does.
 fn bisect(month: Ridership, current: Policy, proposed: Policy, range: FareRange) -> Size {
   claim result <= range.last_step()
 
@@ -210,7 +210,7 @@ pub fn search(
     if range.has(fare) and found.verdict is :short_of_revenue { fare <= found.fare }
   }
 
-  (step, comparison) = if month.has_lead_in_trips() {
+  (step, comparison) = if proposed.may_skip_passes() or month.has_lead_in_trips() {
     narrow_down(month, current, proposed, range, limit)
   } else {
     guess = bisect(month.sample(sample_size), current, proposed, range)

@@ -85,6 +85,7 @@ test "it does so where a higher fare brings in less, too" (riders: RiderCount) {
     weekly_cap: Money.units(100 + Sim.below(300)),
     monthly_cap: if Sim.below(3) == 0 { Money.units(Sim.below(300)) } else { none },
     passes: samples.any_passes(300),
+    min_pass_saving: samples.any_min_saving(200),
   }
 
   // Today's revenue is near what some fare in the range brings in.
@@ -162,10 +163,17 @@ test "a range may have just one fare" {
     == Finding { fare: 2, verdict: :recommended }
 }
 
+// Only such a proposal gets a binary search.
+fn without_min_savings(policy: Policy) -> Policy {
+  var keen = Policy { ..policy, min_pass_saving: 0 }
+  for _, edit terms in keen.groups { terms.min_pass_saving = none }
+  keen
+}
+
 test "any first guess leads to the fare that a binary search finds" (riders: RiderCount) {
   month = month_of(any_riders(riders))
   current = any_policy()
-  proposed = Policy { ..current, transfer_minutes: 45, zone_fare: 0 }
+  proposed = without_min_savings(Policy { ..current, transfer_minutes: 45, zone_fare: 0 })
   range = FareRange { lowest: 0, highest: 6, step: sim.one_of([0.01, 0.37]) }
   expected = bisect(month, current, proposed, range)
   near = (expected + Sim.below(5) - 2).clamp(0, range.last_step())
