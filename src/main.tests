@@ -935,3 +935,203 @@ test "the table of passes is there even if nobody buys one" with scenarios {
     )
   })
 }
+
+// Each of these riders makes one trip a day, from March 1 for so many days, from zone 1 to another.
+fn daily_trips(riders: [(Str, Size, u8)]) -> Text {
+  riders
+    .flat_map(((rider, days, zone)) => {
+      List.filled_by(days, day => "{rider},2027-03-{(day + 1).zero_pad(2)}T08:00,1,{zone}")
+    })
+    .join("\n")
+}
+
+fn three_adults() -> Text {
+  daily_trips([("ann,adult", 3, 1), ("bo,adult", 4, 1), ("cy,adult", 5, 1)])
+}
+
+const local_pass = `"passes": [{"name": "Local", "price": 6.00, "boundaries": 0}]`
+
+// Writes a policy to a file of the same name.
+fn write_zoned(name: Str, fields: [Str]) {
+  write_file(
+    name,
+    `{"name": "` + name + `", "base_fare": 2.00, "zone_fare": 0.50, ` + fields.join(", ") + "}",
+  )
+}
+
+test "a pass has to save something, and at least the minimum" with scenarios {
+  expected = `
+    rider,group,trips,Zero,Zero pass,Two,Two pass,Over,Over pass
+    ann,adult,3,6.00,,6.00,,6.00,
+    bo,adult,4,6.00,Local,6.00,Local,8.00,
+    cy,adult,5,6.00,Local,6.00,Local,6.00,Local
+    `
+  with_trips(three_adults(), () => {
+    write_zoned("Zero", [`"min_pass_saving": 0.00`, local_pass])
+    write_zoned("Two", [`"min_pass_saving": 2.00`, local_pass])
+    write_zoned("Over", [`"min_pass_saving": 2.01`, local_pass])
+    expect run_command("riders t.csv Zero Two Over") == CommandResult { stdout: "{expected}\n" }
+  })
+}
+
+test "a group's minimum saving may be lower or higher, and has no discount" with scenarios {
+  lines = daily_trips([
+    ("ann,adult", 4, 1),
+    ("bo,student", 4, 1),
+    ("cy,low-income", 10, 1),
+    ("di,low-income", 11, 1),
+    ("ed,senior", 8, 1),
+    ("flo,senior", 9, 1),
+  ])
+  groups = `
+    "groups": {"student": {"min_pass_saving": 0.00},
+               "low-income": {"discount_percent": 50, "min_pass_saving": 5.00},
+               "senior": {"discount_percent": 50}}
+    `
+  expected = `
+    rider,group,trips,Own,Own pass
+    ann,adult,4,8.00,
+    bo,student,4,6.00,Local
+    cy,low-income,10,10.00,
+    di,low-income,11,6.00,Local
+    ed,senior,8,8.00,
+    flo,senior,9,6.00,Local
+    `
+  with_trips(lines, () => {
+    write_zoned("Own", [`"min_pass_saving": 3.00`, groups, local_pass])
+    expect run_command("riders t.csv Own") == CommandResult { stdout: "{expected}\n" }
+  })
+}
+
+test "the saving is the cheapest pass's, after any caps" with scenarios {
+  lines = daily_trips([("ann,adult", 5, 3), ("bo,adult", 4, 3), ("cy,adult", 5, 1)])
+  two_passes = `
+    "passes": [{"name": "Local", "price": 6.00, "boundaries": 0},
+               {"name": "All zones", "price": 10.00}]
+    `
+  expected = `
+    rider,group,trips,Both,Both pass,Cap,Cap pass,None
+    ann,adult,5,10.00,All zones,12.00,,15.00
+    bo,adult,4,12.00,,12.00,,12.00
+    cy,adult,5,6.00,Local,6.00,Local,10.00
+    `
+  with_trips(lines, () => {
+    write_zoned("Both", [`"min_pass_saving": 3.00`, two_passes])
+    write_zoned("Cap", [`"min_pass_saving": 3.00`, `"monthly_cap": 12.00`, two_passes])
+    write_zoned("None", [`"min_pass_saving": 3.00`])
+    expect run_command("riders t.csv Both Cap None") == CommandResult { stdout: "{expected}\n" }
+  })
+}
+
+test "explain shows no pass where the month alone saves too little" with scenarios {
+  lines = `
+    ann,adult,2027-03-29T08:00,1,1
+    ann,adult,2027-03-30T08:00,1,1
+    ann,adult,2027-04-01T08:00,1,1
+    ann,adult,2027-04-02T08:00,1,1
+    ann,adult,2027-04-03T08:00,1,1
+    ann,adult,2027-04-05T08:00,1,1
+    ann,adult,2027-04-06T08:00,1,1
+    `
+  expected = `
+    ann (adult)
+
+    Day              Time   Zones    Two         Three
+    Mon 2027-03-29   08:00  1 to 1  2.00          2.00
+    Tue 2027-03-30   08:00  1 to 1  2.00          2.00
+      Lead-in total                 4.00          4.00
+    Thu 2027-04-01   08:00  1 to 1  0.00  pass    2.00
+    Fri 2027-04-02   08:00  1 to 1  0.00  pass    2.00
+    Sat 2027-04-03   08:00  1 to 1  0.00  pass    0.00  weekly cap
+      Week total                    4.00          8.00
+    Mon 2027-04-05   08:00  1 to 1  0.00  pass    2.00
+    Tue 2027-04-06   08:00  1 to 1  0.00  pass    2.00
+      Week total                    0.00          4.00
+      Pass                          6.00  Local
+      Month total                   6.00          8.00
+    `
+  with_trips(lines, () => {
+    write_zoned("Two", [`"min_pass_saving": 2.00`, `"weekly_cap": 8.00`, local_pass])
+    write_zoned("Three", [`"min_pass_saving": 3.00`, `"weekly_cap": 8.00`, local_pass])
+    expect run_command("explain t.csv ann Two Three") == CommandResult { stdout: "{expected}\n" }
+  })
+}
+
+test "compare shows who gives up a pass that saves too little" with scenarios {
+  expected = `
+    2027-03: 12 trips by 3 riders
+
+    == From Keen to Wary ==
+
+    Revenue
+    Group       Riders  Before  After  Change  Percent
+    adult            3   18.00  20.00   +2.00  +11.12%
+    All riders       3   18.00  20.00   +2.00  +11.12%
+
+    Cost to riders
+    Group       Average before  Average after  Pay more  Pay less  Largest rise
+    adult                 6.00           6.67         1         0          2.00
+    All riders            6.00           6.67         1         0          2.00
+
+    Passes
+    Pass before  Pass after  Riders  Before  After  Change  Percent  Pay more
+    No pass      No pass          1    6.00   6.00    0.00    0.00%         0
+    Local        No pass          1    6.00   8.00   +2.00  +33.34%         1
+    Local        Local            1    6.00   6.00    0.00    0.00%         0
+
+    bo (adult) would pay 2.00 more
+    Day             Time   Zones   Keen         Wary
+    Mon 2027-03-01  08:00  1 to 1  0.00  pass   2.00
+    Tue 2027-03-02  08:00  1 to 1  0.00  pass   2.00
+    Wed 2027-03-03  08:00  1 to 1  0.00  pass   2.00
+    Thu 2027-03-04  08:00  1 to 1  0.00  pass   2.00
+      Week total                   0.00         8.00
+      Pass                         6.00  Local
+      Month total                  6.00         8.00
+    `
+  with_trips(three_adults(), () => {
+    write_zoned("Keen", [local_pass])
+    write_zoned("Wary", [`"min_pass_saving": 3.00`, local_pass])
+    expect run_command("compare t.csv Keen Wary") == CommandResult { stdout: "{expected}\n" }
+  })
+}
+
+test "a search preserves what's paid today by those who skip a pass" with scenarios {
+  expected = `
+    2027-03: 12 trips by 3 riders
+
+    Recommended base fare: 1.70
+    It's the lowest in the range that preserves revenue with no group's average cost rising by more than 5.00%.
+
+    == From Wary to Flat at 1.70 ==
+
+    Revenue
+    Group       Riders  Before  After  Change  Percent
+    adult            3   20.00  20.40   +0.40   +2.00%
+    All riders       3   20.00  20.40   +0.40   +2.00%
+
+    Cost to riders
+    Group       Average before  Average after  Pay more  Pay less  Largest rise
+    adult                 6.67           6.80         1         2          2.50
+    All riders            6.67           6.80         1         2          2.50
+
+    Passes
+    Pass before  Pass after  Riders  Before  After  Change  Percent  Pay more
+    No pass      No pass          2   14.00  11.90   -2.10  -15.00%         0
+    Local        No pass          1    6.00   8.50   +2.50  +41.67%         1
+    `
+  with_trips(three_adults(), () => {
+    write_zoned("Wary", [`"min_pass_saving": 3.00`, local_pass])
+    write_file("Flat", `{"name": "Flat", "base_fare": 2.00}`)
+    expect run_command("search t.csv Wary Flat --from 1.00 --to 3.00 --max-rise-percent 5")
+      == CommandResult { stdout: "{expected}\n" }
+  })
+}
+
+test "a negative minimum saving is refused" with scenarios {
+  with_trips(three_adults(), () => {
+    write_zoned("Bad", [`"groups": {"adult": {"min_pass_saving": -0.01}}`, local_pass])
+    expect run_command("riders t.csv Bad")
+      == refusal(`Bad: "groups.*.min_pass_saving": must be from 0.00 to 100000.00`)
+  })
+}
