@@ -1,7 +1,8 @@
-// The search where there are lead-in trips. A higher fare may then lower a total, as the lead-in
-// takes more of the week's cap. But a dearer month never lowers a total, and a dearer lead-in never
-// raises one. So charging the month at one end of a stretch of fares, and the lead-in at the other,
-// bounds every total in between. That rules out most of the range without trying it.
+// The search where there are lead-in trips, or riders may skip a pass. A higher fare may then lower
+// a total, as the lead-in takes more of the week's cap. But a dearer month never lowers the least
+// that's open to a rider, and a dearer lead-in never raises it. So charging the month at one end of
+// a stretch of fares, and the lead-in at the other, bounds it in between. That rules out most of
+// the range without trying it.
 part of search
 
 // The month as it's charged at one fare, with the lead-in as it's charged at another.
@@ -31,8 +32,9 @@ fn rule_out(
     if result and low <= fare <= high { not study.meets(fare, limit) }
   }
 
-  // A total may drop as a pass starts to save enough, so the ends alone bound nothing.
-  if proposed.may_skip_passes() { return false }
+  if proposed.may_skip_passes() {
+    return rule_out_by_rider(month, current, proposed, limit, low, high)
+  }
 
   var bounds: List<Policy> = [at_fares(proposed, high, low)]
   if limit is not none { bounds.push(at_fares(proposed, low, high)) }

@@ -1,10 +1,12 @@
 // Finds the lowest base fare at which a proposal brings in as much as the current policy does,
 // without costing any group too much more.
-part narrowing, proofs/narrowing, proofs/search
+part bounds, narrowing, proofs/narrowing, proofs/search
 
+import parallel
 import ./cohorts { cohort_size }
+import ./fares { Price }
 import ./impact { Cell, Comparison, Figure, Impact }
-import ./lanes
+import ./lanes { Tariffs }
 import ./passes
 import ./policies { Amount, Money, Policy }
 import ./ridership { Ridership }

@@ -106,6 +106,31 @@ test "it does so where a higher fare brings in less, too" (riders: RiderCount) {
     == plain_finding(month, current, proposed, range, limit)
 }
 
+// With few riders and low prices, revenue drops several times in the range.
+test "it does so where riders take up a pass as the fare rises" (riders: RiderCount) {
+  month = if Sim.below(2) == 0 { any_busy_start(riders) } else { month_of(any_riders(riders)) }
+  student = policies.GroupTerms {
+    discount_percent: sim.one_of([0, 33]),
+    min_pass_saving: if Sim.below(2) == 0 { none } else { samples.any_min_saving(400) },
+  }
+
+  proposed = Policy {
+    name: "Wary",
+    base_fare: 0,
+    zone_fare: sim.one_of([0, 0.03]),
+    weekly_cap: if Sim.below(2) == 0 { none } else { Money.units(100 + Sim.below(600)) },
+    groups: Map.of_pairs([("student", student)]),
+    passes: samples.any_passes(300) + [policies.Pass { name: "Local", price: 2, boundaries: 0 }],
+    min_pass_saving: Money.units(Sim.below(300)),
+  }
+
+  current = Policy { ..proposed, base_fare: Money.units(Sim.below(120)), zone_fare: 0.03 }
+  range = FareRange { lowest: Money.units(Sim.below(40)), highest: 1.50, step: 0.01 }
+  limit: Limit = sim.one_of([0, 2.5, 20])
+  expect search(month, current, proposed, range, limit).0
+    == plain_finding(month, current, proposed, range, limit)
+}
+
 // The proofs say nothing of a call that panics, so this tries the ends of every input's range.
 test "any search that can be asked for is answered" (
   current: Policy,
@@ -194,4 +219,45 @@ test "a wide range is ruled out where a monthly cap holds revenue level as the l
   current = with_student_discount(0)
   expect search(month, current, Policy { ..current, monthly_cap: 1.99 }, cent_by_cent, 0).0
     == Finding { fare: 100_000, verdict: :short_of_revenue }
+}
+
+// A rider skips this pass until their trips would cost 8.00.
+fn with_wary_riders() -> Policy {
+  pass = policies.Pass { name: "All", price: 5 }
+  Policy { name: "Wary", base_fare: 2, passes: [pass], min_pass_saving: 3 }
+}
+
+test "a fare just below the one at which riders take up a pass is found" {
+  current = Policy { name: "Now", base_fare: 7.99 }
+  expect search(two_riders(), current, with_wary_riders(), cent_by_cent, 0).0
+    == Finding { fare: 7.99, verdict: :recommended }
+}
+
+test "a wide range is ruled out where every rider holds their pass" {
+  range = FareRange { ..cent_by_cent, lowest: 8 }
+  expect search(
+    two_riders(),
+    Policy { name: "Now", base_fare: 5.01 },
+    with_wary_riders(),
+    range,
+    0,
+  ).0 == Finding { fare: 100_000, verdict: :short_of_revenue }
+}
+
+test "a wide range is ruled out where a cap keeps a pass from ever saving enough" {
+  current = Policy { ..with_student_discount(50), base_fare: 8 }
+  proposed = Policy { ..with_wary_riders(), daily_cap: 7 }
+  expect search(two_riders(), current, proposed, cent_by_cent, 49).0
+    == Finding { fare: 6, verdict: :over_limit([1]) }
+}
+
+test "a higher fare is recommended if a pass brings a group back within the limit" {
+  student = policies.GroupTerms { discount_percent: 50 }
+  current = Policy { name: "Now", base_fare: 10, groups: Map.of_pairs([("student", student)]) }
+  adult = policies.GroupTerms { min_pass_saving: 99 }
+  proposed = Policy { ..with_wary_riders(), groups: Map.of_pairs([("adult", adult)]) }
+
+  // 7.50 preserves revenue, but costs the student half as much again.
+  expect search(two_riders(), current, proposed, cent_by_cent, 0).0
+    == Finding { fare: 10, verdict: :recommended }
 }
