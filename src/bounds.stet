@@ -30,36 +30,32 @@ fn Bounds.add(edit self, other: Bounds) {
 fn without_passes(given: Tariffs) -> Tariffs { Tariffs { ..given, offers: [], min_savings: [] } }
 fn at_any_saving(given: Tariffs) -> Tariffs { Tariffs { ..given, min_savings: [] } }
 
-// Returns each rider's bounds from `low` to `high`, by cohort.
-fn rider_bounds(
-  month: Ridership,
-  current: Policy,
-  proposed: Policy,
-  low: Amount,
-  high: Amount,
-) -> List<List<Bounds>> {
-  cheap = lanes.tariffs(month, at_fares(proposed, low, high))
-  dear = lanes.tariffs(month, at_fares(proposed, high, low))
+// Returns the bounds for each of a cohort's members, from their costs under `cheap` and `dear`.
+fn member_bounds(cohort: Cohort, current: Tariffs, cheap: Tariffs, dear: Tariffs) -> List<Bounds> {
+  claim result.size == cohort.size()
+    and every member, own in result { own.are_for_member(cohort, member, current, cheap, dear) }
+
   by_policy = [
-    lanes.tariffs(month, current),
+    copy current,
     without_passes(cheap),
     at_any_saving(cheap),
     without_passes(dear),
     at_any_saving(dear),
   ]
+  replayed = lanes.cohort_totals(cohort, by_policy)
+  totals = List.filled_by(by_policy.size, at => replayed.in_order(at))
+  prove every at, column in totals {
+    every member, total in column { total == member_owes(cohort, member, by_policy[at]) }
+  }
 
-  parallel.map(month.cohorts, cohort => {
-    replayed = lanes.cohort_totals(cohort, by_policy)
-    totals = List.filled_by(by_policy.size, at => replayed.in_order(at))
-    List.filled_by(
-      cohort.size(),
-      member => Bounds.of(
-        totals[0][member],
-        Costs { without: totals[1][member], cheapest: totals[2][member] },
-        Costs { without: totals[3][member], cheapest: totals[4][member] },
-        cheap.min_saving(cohort.groups[member]),
-      ),
-    )
+  List.filled_by(cohort.size(), member => {
+    low = Costs { without: totals[1][member], cheapest: totals[2][member] }
+    high = Costs { without: totals[3][member], cheapest: totals[4][member] }
+    prove member_costs(cohort, member, cheap)
+      == ExactCosts { without: low.without, cheapest: low.cheapest }
+    prove member_costs(cohort, member, dear)
+      == ExactCosts { without: high.without, cheapest: high.cheapest }
+    Bounds.of(totals[0][member], low, high, cheap.min_saving(cohort.groups[member]))
   })
 }
 
@@ -72,14 +68,35 @@ fn rule_out_by_rider(
   low: Amount,
   high: Amount,
 ) -> Bool {
-  by_cohort = rider_bounds(month, current, proposed, low, high)
-  var groups = List.filled(month.groups.size, Bounds {}), everyone = Bounds {}
-  for rider in 0..month.rider_count() {
-    own = by_cohort[rider / cohort_size][rider % cohort_size]
-    groups[month.group(rider)].add(own)
-    everyone.add(own)
+  proved require proposed.may_skip_passes()
+  spec study = Study { month, current, proposed }
+  claim every fare: Amount {
+    if result and low <= fare <= high { not study.meets(fare, limit) }
   }
 
+  today = lanes.tariffs(month, current)
+  cheap = lanes.tariffs(month, at_fares(proposed, low, high))
+  dear = lanes.tariffs(month, at_fares(proposed, high, low))
+  by_cohort = parallel.map(month.cohorts, cohort => member_bounds(cohort, today, cheap, dear))
+
+  var groups = List.filled(month.groups.size, Bounds {}), everyone = Bounds {}
+  for rider in 0..month.rider_count() {
+    invariant groups.size == month.groups.size
+    invariant every g, row in groups { row.are_for_row(study, g, rider, low, high) }
+    invariant everyone.are_for_row(study, none, rider, low, high)
+
+    own = by_cohort[rider / cohort_size][rider % cohort_size]
+    proof bounds_hold_for_rider(study, rider, low, high, own, today, cheap, dear)
+    spec (earlier_groups, earlier) = (groups, everyone)
+    groups[month.group(rider)].add(own)
+    everyone.add(own)
+    proof row_takes_rider(study, none, rider, low, high, earlier, own, everyone)
+    prove every g, row in groups { row.are_for_row(study, g, rider + 1, low, high) } by {
+      row_takes_rider(study, g, rider, low, high, earlier_groups[g], own, row)
+    }
+  }
+
+  proof bounds_decide(study, low, high, everyone, groups, limit)
   everyone.most < everyone.today
     or (limit is some(most) and groups.any(group => is_over_limit(group.today, group.least, most)))
 }

@@ -525,7 +525,11 @@ fn Block.choose_passes(
   }
 
   var without = [0; lane_count]
-  for lane, total in totals { without[lane] = total }
+  for lane, total in totals {
+    invariant every k in 0..lane { without[k] == totals[k] }
+
+    without[lane] = total
+  }
 
   var rounds: Size = 0
   for member in members {
@@ -552,15 +556,45 @@ fn Block.choose_passes(
     }
   }
 
+  skip_small_savings(cohort, members, given, without, edit totals, edit held)
+}
+
+// Takes back each pass that saves too little on what its holder would pay `without` one.
+fn skip_small_savings(
+  cohort: Cohort,
+  members: [Size],
+  given: Tariffs,
+  without: [Int; lane_count],
+  edit totals: [Int],
+  edit held: [PassNumber],
+) {
+  require members.size <= lane_count, totals.size == members.size, held.size == members.size
+  proved require every k, member in members {
+    is_best(no_pass, without[k], cohort, member, given, 0)
+      and is_cheapest(held[k], totals[k], cohort, member, given)
+  }
+
+  claim every k, member in members {
+    member_choice(cohort, member, given) == ExactChoice { pass: held[k], total: totals[k] }
+  }
+
   if given.min_savings.is_empty() { return }
   for lane, member in members {
+    invariant every k, each in members {
+      if k < lane {
+        member_choice(cohort, each, given) == ExactChoice { pass: held[k], total: totals[k] }
+      } else {
+        is_cheapest(held[k], totals[k], cohort, each, given)
+      }
+    }
+
     if without[lane] - totals[lane] < given.min_saving(cohort.groups[member]) {
       (held[lane], totals[lane]) = (no_pass, without[lane])
     }
   }
 }
 
-// Does that under each policy that has passes. These members come after `first` others in its
+// Chooses passes under each policy that has any. These members come after `first` others in its
 // lists.
 fn Block.choose_under_each(
   edit self,
@@ -631,7 +665,7 @@ pub data Tariffs {
 
 pub fn Tariffs.has_passes(self) -> Bool { not @offers.is_empty() }
 
-fn Tariffs.offers_to(self, group: Size) -> [Offer] {
+pub fn Tariffs.offers_to(self, group: Size) -> [Offer] {
   if group < @offers.size { @offers[group] } else { [] }
 }
 

@@ -27,6 +27,7 @@ pub spec fn best(
   count: Int,
 ) -> ExactChoice {
   decreases count
+  claim result.total <= owed(trips, tariff, start)
 
   if count <= 0 {
     return ExactChoice { pass: no_pass, total: owed(trips, tariff, start) }

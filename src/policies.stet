@@ -145,6 +145,10 @@ pub spec fn offers_among(all: [Pass], group: Name, count: Size) -> [Offer] {
 
 // The least that a pass has to save one of a group's riders. No discount applies to it.
 pub fn Policy.min_saving(self, group: Name) -> Price {
+  // A group's own replaces the policy's, whether it's higher or lower.
+  spec own = @groups.get(group)?.min_pass_saving
+  claim if own is some(stated) { result == stated.units } else { result == @min_pass_saving.units }
+
   (@groups.get(group)?.min_pass_saving else @min_pass_saving).units
 }
 

@@ -1,12 +1,13 @@
 // Finds the lowest base fare at which a proposal brings in as much as the current policy does,
 // without costing any group too much more.
-part bounds, narrowing, proofs/narrowing, proofs/search
+part bounds, narrowing, proofs/bounds, proofs/narrowing, proofs/search
 
 import parallel
-import ./cohorts { cohort_size }
+import ./cohorts { Cohort, cohort_size }
 import ./fares { Price }
 import ./impact { Cell, Comparison, Figure, Impact }
-import ./lanes { Tariffs }
+import ./lanes { Tariffs, member_owes }
+import ./ledgers
 import ./passes
 import ./policies { Amount, Money, Policy }
 import ./ridership { Ridership }

@@ -311,6 +311,23 @@ spec fn is_best(
   member_best(cohort, member, given, count) == ExactChoice { pass, total }
 }
 
+spec fn is_cheapest(
+  pass: PassNumber,
+  total: Int,
+  cohort: Cohort,
+  member: Int,
+  given: Tariffs,
+) -> Bool {
+  is_best(
+    pass,
+    total,
+    cohort,
+    member,
+    given,
+    given.offers_to(cohort.groups.get(member) else 0).size,
+  )
+}
+
 spec fn is_owed(totals: [Int], cohort: Cohort, members: [Size], given: Tariffs) -> Bool {
   totals.size == members.size
     and every at, member in members { totals[at] == member_owes(cohort, member, given) }

@@ -13,24 +13,30 @@ spec fn shifts_fares_to_month(low: Policy, high: Policy) -> Bool {
     })
 }
 
-proof fn shift_raises_one_total(month: Ridership, low: Policy, high: Policy, rider: Int) {
+// Such a shift lowers neither what a rider would pay with no pass, nor the least that's open to
+// them.
+proof fn shift_raises_costs(month: Ridership, low: Policy, high: Policy, rider: Int) {
   require shifts_fares_to_month(low, high), 0 <= rider < month.rider_count()
-  claim month.owes(rider, low) <= month.owes(rider, high)
 
-  trips = month.cohorts[rider / cohort_size].history(rider % cohort_size)
-  group = month.groups[month.group(rider)]
+  spec (trips, group) = (month.history(rider), month.groups[month.group(rider)])
+  spec (cheap, dear, start) = (low.tariff(group), high.tariff(group), month.month_start)
+  claim ledgers.owed(trips, cheap, start) <= ledgers.owed(trips, dear, start)
+  claim month.cheapest(rider, low).total <= month.cheapest(rider, high).total
+
   offers = low.open_offers(group)
-  passes.shift_never_costs_less(
-    trips,
-    low.tariff(group),
-    high.tariff(group),
-    offers,
-    month.month_start,
-    offers.size,
-  )
+  ledgers.shift_never_costs_less(trips, cheap, dear, start)
+  passes.shift_never_costs_less(trips, cheap, dear, offers, start, offers.size)
 }
 
-// Such a shift never lowers a row's revenue, and leaves today's alone.
+proof fn shift_raises_one_total(month: Ridership, low: Policy, high: Policy, rider: Int) {
+  require shifts_fares_to_month(low, high), 0 <= rider < month.rider_count()
+  require not low.may_skip_passes()
+  claim month.owes(rider, low) <= month.owes(rider, high)
+
+  shift_raises_costs(month, low, high, rider)
+}
+
+// With no minimum saving, it never lowers a row's revenue. It leaves today's alone.
 proof fn shift_raises_revenue(
   month: Ridership,
   current: Policy,
@@ -39,7 +45,9 @@ proof fn shift_raises_revenue(
   group: Size?,
   riders: Int,
 ) {
-  require shifts_fares_to_month(low, high), 0 <= riders <= month.rider_count()
+  require shifts_fares_to_month(low, high),
+    not low.may_skip_passes(),
+    0 <= riders <= month.rider_count()
   decreases riders
 
   spec (before, after) = (Cell { group, figure: :before }, Cell { group, figure: :after })
@@ -58,6 +66,7 @@ proof fn shift_raises_revenue(
 proof fn short_fares_fail(study: Study, low: Amount, high: Amount, most: Comparison) {
   spec (month, bound) = (study.month, at_fares(study.proposed, high, low))
 
+  require not study.proposed.may_skip_passes()
   require most.adds_up(month, study.current, bound), not preserves_revenue(most)
 
   claim every fare: Amount {
@@ -83,6 +92,7 @@ proof fn dear_fares_fail(
 ) {
   spec (month, bound) = (study.month, at_fares(study.proposed, low, high))
 
+  require not study.proposed.may_skip_passes()
   require least.adds_up(month, study.current, bound), group < least.groups.size
   require is_over_limit(least.groups[group].before, least.groups[group].after, limit)
 

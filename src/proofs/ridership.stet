@@ -1,7 +1,7 @@
 // The rules for a rider's total, in terms of the policy as it's written. Nothing here is built.
 part of ridership
 
-spec fn Ridership.history(self, rider: Int) -> [Trip] {
+pub spec fn Ridership.history(self, rider: Int) -> [Trip] {
   require 0 <= rider < @rider_count()
 
   @cohorts[rider / cohort_size].history(rider % cohort_size)
@@ -79,14 +79,51 @@ proof fn best_so_far_is_cheapest(month: Ridership, rider: Int, policy: Policy, c
   }
 }
 
-// A rider's total is the least that a plain replay charges, with no pass or any one that's open to
-// them. A tie goes to no pass, and then to the first listed.
-pub proof fn rider_pays_the_least(month: Ridership, rider: Int, policy: Policy) {
+pub spec fn Ridership.cheapest(self, rider: Int, policy: Policy) -> ExactChoice {
+  require 0 <= rider < @rider_count()
+
+  group = @groups[@group(rider)]
+  offers = policy.open_offers(group)
+  passes.best(@history(rider), policy.tariff(group), offers, @month_start, offers.size)
+}
+
+pub proof fn rider_holds_a_pass_that_saves_enough(month: Ridership, rider: Int, policy: Policy) {
   require 0 <= rider < month.rider_count()
-  claim month.is_cheapest(rider, policy, month.choice(rider, policy), policy.passes.size)
+
+  // The cheapest is the least that a plain replay charges, with no pass or any one that's open to
+  // the rider. A tie goes to no pass, and then to the first listed.
+  spec cheapest = month.cheapest(rider, policy)
+  claim month.is_cheapest(rider, policy, cheapest, policy.passes.size)
+
+  // They hold it exactly when it saves something, and at least their minimum.
+  spec held = month.choice(rider, policy).pass
+  spec saving = month.cost_with(rider, policy, no_pass) - cheapest.total
+  spec minimum = policy.min_saving(month.groups[month.group(rider)])
+  claim (held != no_pass) == (saving > 0 and saving >= minimum)
+  claim held == no_pass or held == cheapest.pass
+
+  // Their total is what a plain replay charges with the pass that they hold, or with none.
+  claim month.owes(rider, policy) == month.cost_with(rider, policy, held)
   claim month.owes(rider, policy) == month.choice(rider, policy).total
 
   best_so_far_is_cheapest(month, rider, policy, policy.passes.size)
+}
+
+// Nobody pays more than with no pass, or passes up as much as their minimum. With no minimum, they
+// pay the least that's open to them.
+pub proof fn skipping_costs_less_than_the_minimum(month: Ridership, rider: Int, policy: Policy) {
+  require 0 <= rider < month.rider_count()
+
+  spec total = month.owes(rider, policy)
+  spec minimum = policy.min_saving(month.groups[month.group(rider)])
+  claim total <= month.cost_with(rider, policy, no_pass)
+  claim every other in 0..policy.passes.size + 1 {
+    if month.may_hold(rider, policy, other) {
+      total - month.cost_with(rider, policy, other) < max(minimum, 1)
+    }
+  }
+
+  rider_holds_a_pass_that_saves_enough(month, rider, policy)
 }
 
 // Offering another pass, anywhere in the list, never makes anyone pay more.
@@ -104,10 +141,11 @@ pub proof fn more_passes_never_cost_more(
 
   claim month.owes(rider, more) <= month.owes(rider, fewer)
 
-  // The rider's old choice is still open to them, at the same cost.
-  rider_pays_the_least(month, rider, fewer)
-  rider_pays_the_least(month, rider, more)
-  prove month.owes(rider, more) <= month.cost_with(rider, more, no_pass)
+  // The rider's old cheapest is still open to them at the same cost, so the saving is no smaller.
+  rider_holds_a_pass_that_saves_enough(month, rider, fewer)
+  rider_holds_a_pass_that_saves_enough(month, rider, more)
+  prove month.cost_with(rider, more, no_pass) == month.cost_with(rider, fewer, no_pass)
+  prove month.cheapest(rider, more).total <= month.cheapest(rider, fewer).total
 }
 
 // Nobody's total, pass included, is above everyone's monthly cap or their group's.
@@ -119,6 +157,5 @@ pub proof fn total_is_within_monthly_caps(month: Ridership, rider: Int, policy: 
   claim if own?.monthly_cap is some(cap) { month.owes(rider, policy) <= cap.units }
 
   // A pass is only held if it's cheaper than none, and that total is capped.
-  rider_pays_the_least(month, rider, policy)
-  prove month.owes(rider, policy) <= month.cost_with(rider, policy, no_pass)
+  skipping_costs_less_than_the_minimum(month, rider, policy)
 }

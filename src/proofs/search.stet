@@ -60,8 +60,13 @@ spec fn Study.is_bracketed(self, range: FareRange, low: Size, high: Size) -> Boo
     and (high == range.last_step() or @keeps_revenue(range.fare(high)))
 }
 
+// Whether there's nothing by which a higher fare could lower a total.
+spec fn Study.only_rises(self) -> Bool {
+  @month.counts_every_trip() and not @proposed.may_skip_passes()
+}
+
 proof fn higher_fare_raises_each_total(study: Study, low: Amount, high: Amount) {
-  require low <= high, study.month.counts_every_trip()
+  require low <= high, study.only_rises()
 
   spec month = study.month
   claim every rider in 0..month.rider_count() {
@@ -99,7 +104,7 @@ proof fn larger_totals_add_up_to_more(
 }
 
 proof fn higher_fare_raises_totals(study: Study, low: Amount, high: Amount, limit: Limit) {
-  require low <= high, study.month.counts_every_trip()
+  require low <= high, study.only_rises()
 
   spec month = study.month
   claim if study.keeps_revenue(low) { study.keeps_revenue(high) }
@@ -136,7 +141,7 @@ spec fn Study.all_fail(self, range: FareRange, limit: Limit?, start: Int, end: I
 }
 
 proof fn bracket_settles_the_range(study: Study, range: FareRange, limit: Limit, step: Size) {
-  require study.is_bracketed(range, step, step), study.month.counts_every_trip()
+  require study.is_bracketed(range, step, step), study.only_rises()
   claim study.is_settled_by(range, limit, step)
 
   prove every lower: Size {
