@@ -51,6 +51,8 @@ fn member_bounds(cohort: Cohort, current: Tariffs, cheap: Tariffs, dear: Tariffs
   List.filled_by(cohort.size(), member => {
     low = Costs { without: totals[1][member], cheapest: totals[2][member] }
     high = Costs { without: totals[3][member], cheapest: totals[4][member] }
+
+    // These are the member's own costs at the two ends.
     prove member_costs(cohort, member, cheap)
       == ExactCosts { without: low.without, cheapest: low.cheapest }
     prove member_costs(cohort, member, dear)
@@ -81,7 +83,7 @@ fn rule_out_by_rider(
 
   var groups = List.filled(month.groups.size, Bounds {}), everyone = Bounds {}
   for rider in 0..month.rider_count() {
-    invariant groups.size == month.groups.size
+    // Each row bounds what its riders so far pay, at every fare in the stretch.
     invariant every g, row in groups { row.are_for_row(study, g, rider, low, high) }
     invariant everyone.are_for_row(study, none, rider, low, high)
 

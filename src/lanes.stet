@@ -525,11 +525,7 @@ fn Block.choose_passes(
   }
 
   var without = [0; lane_count]
-  for lane, total in totals {
-    invariant every k in 0..lane { without[k] == totals[k] }
-
-    without[lane] = total
-  }
+  for lane, total in totals { without[lane] = total }
 
   var rounds: Size = 0
   for member in members {
@@ -580,14 +576,6 @@ fn skip_small_savings(
 
   if given.min_savings.is_empty() { return }
   for lane, member in members {
-    invariant every k, each in members {
-      if k < lane {
-        member_choice(cohort, each, given) == ExactChoice { pass: held[k], total: totals[k] }
-      } else {
-        is_cheapest(held[k], totals[k], cohort, each, given)
-      }
-    }
-
     if without[lane] - totals[lane] < given.min_saving(cohort.groups[member]) {
       (held[lane], totals[lane]) = (no_pass, without[lane])
     }

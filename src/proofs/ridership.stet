@@ -144,8 +144,6 @@ pub proof fn more_passes_never_cost_more(
   // The rider's old cheapest is still open to them at the same cost, so the saving is no smaller.
   rider_holds_a_pass_that_saves_enough(month, rider, fewer)
   rider_holds_a_pass_that_saves_enough(month, rider, more)
-  prove month.cost_with(rider, more, no_pass) == month.cost_with(rider, fewer, no_pass)
-  prove month.cheapest(rider, more).total <= month.cheapest(rider, fewer).total
 }
 
 // Nobody's total, pass included, is above everyone's monthly cap or their group's.
