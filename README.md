@@ -82,7 +82,8 @@ the 1st, and **revenue may be overstated,** by enough to change a search's answe
 | `daily_cap`, `weekly_cap` | The most that a rider pays from midnight to midnight, and from Monday to Sunday. The trip that reaches a cap costs what's left under it. |
 | `monthly_cap` | The same, from 00:00 on the 1st. No total is above it, pass included. |
 | `passes` | A list of monthly passes. |
-| `groups` | For each group, a `discount_percent`, and a `daily_cap`, `weekly_cap` and `monthly_cap` that apply as well as everyone's. The base fare and the zone fare are each discounted, and rounded down to a cent. |
+| `min_pass_saving` | The least that a pass has to save a rider for them to hold it. It's 0.00 by default. |
+| `groups` | For each group, a `discount_percent`, and a `daily_cap`, `weekly_cap` and `monthly_cap` that apply as well as everyone's. Its `min_pass_saving` replaces the policy's. The base fare and the zone fare are each discounted, and rounded down to a cent. |
 
 **A pass** needs a `name` and a `price`.
 
@@ -97,9 +98,17 @@ A holder's trips in the month have no base fare, and have the zone fare, with an
 each boundary beyond those covered. Caps apply to that remainder. Windows, transfers and lead-in
 trips are just as without a pass.
 
-Under each policy, a rider holds one pass or none, whichever makes their total lowest, price
-included. A tie goes to no pass, and then to the first listed. Real riders can't choose with
-hindsight, so **revenue under a policy with passes may be understated.**
+Under each policy, a rider's cheapest pass is the one that makes their total lowest, price included.
+A tie goes to the first listed. Its saving is their total with no pass, after any caps, less their
+total with it. They hold it only if it saves something, and at least their `min_pass_saving`.
+Otherwise they hold none.
+
+Real riders can't choose with hindsight, so **revenue under a policy with passes may be understated.**
+Nor will they pay for a month up front to save a few cents, and `min_pass_saving` lets you try that
+assumption. At 10.00, 1,746 of the example's 4,766 holders pay as they go, and revenue is 7,656.40
+higher. A group's own replaces the policy's, whether it's higher or lower, and no discount applies
+to it. With no passes, it changes nothing. With them, a higher fare can lower a total, as a pass
+starts to save enough. `search` allows for that.
 
 **Patterns** are JSON, like [examples/patterns.json](examples/patterns.json). Each has some riders
 of one group, and their outings. On each of an outing's `days`, a rider makes all of its `trips`
@@ -131,6 +140,11 @@ Each pass that a rider may buy takes another replay. With three, that search tak
 lead-in or not. The riders built to be slow take 3 s from 1.00 to 5.00, and 23 s over the widest
 range. Finding who may buy what takes time in proportion to the groups times the passes.
 
+A `min_pass_saving` in the proposal makes that search take 1 to 4 s with three passes, lead-in or
+not, even over the widest range. It can also hold revenue level, if riders take up passes just as
+fast as the rest pay more, and then each fare in that stretch is tried. A million riders built to do
+that take 11 s where it's level from 1.00 to 5.00, and 75 s where it's level up to 50.00.
+
 ## What's proved, and what's tested
 The proofs start from the trips and policies as they've been read, and stop at the numbers that are
 handed to the reports. They cover every input, for calls that return.
@@ -146,17 +160,20 @@ handed to the reports. They cover every input, for calls that return.
   out.
 - A trip is a free transfer exactly when the latest window is still open and has a transfer left.
   Nobody gets more than `max_transfers` in a row.
-- A higher base fare never lowers the total of a rider with no lead-in trips. For any rider, raising
-  it in the month alone never lowers their total, and raising it in the lead-in alone never raises it.
-  A higher one lowers neither what their lead-in costs, nor what all of their trips do before any
-  monthly cap, with the same pass or none.
+- A higher base fare never lowers the least total that's open to a rider with no lead-in trips. For
+  any rider, raising it in the month alone never lowers that least, and raising it in the lead-in
+  alone never raises it. A higher one lowers neither what their lead-in costs, nor what all of their
+  trips do before any monthly cap, with the same pass or none.
 
 **Proved about totals:**
-- Each rider's total in `compare`, `search`, `riders` and `verify` is, to the cent, the least that
-  the plain replay of all their trips charges for those in the month, with no pass or with any one
-  that's open to them, price included. So the rules above hold for it. That's so in 16-bit and 32-bit
+- Each rider's total in `compare`, `search`, `riders` and `verify` is, to the cent, what the plain
+  replay of all their trips charges for those in the month, with the pass that they hold, price
+  included, or with none. So the rules above hold for its trips. That's so in 16-bit and 32-bit
   lanes, and with any number of policies at once.
-- The pass that's found for them gives that total. A tie goes to no pass, and then to the first listed.
+- A rider holds their cheapest pass exactly when it saves them something, and at least their
+  `min_pass_saving`, which is their group's if it has one. A tie goes to the first listed.
+- Nobody pays more than they would with no pass. Someone who pays more than the least that's open to
+  them does so by less than their `min_pass_saving`.
 - Offering another pass never makes anyone pay more.
 - Nobody's total, pass included, is above everyone's monthly cap or their group's.
 - Each rider's trips reach the lanes in order of time.
