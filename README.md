@@ -147,7 +147,8 @@ that take 11 s where it's level from 1.00 to 5.00, and 75 s where it's level up 
 
 ## What's proved, and what's tested
 The proofs start from the trips and policies as they've been read, and stop at the numbers that are
-handed to the reports. They cover every input, for calls that return.
+handed to the reports. They hold for every input on which the program gives an answer. The *plain
+replay* charges one rider's trips one at a time, and the fast replay charges 32 riders at once.
 
 **Proved about fares:**
 - A group's base fare and zone fare are the policy's, less the group's discount, and rounded down to
@@ -160,32 +161,32 @@ handed to the reports. They cover every input, for calls that return.
   out.
 - A trip is a free transfer exactly when the latest window is still open and has a transfer left.
   Nobody gets more than `max_transfers` in a row.
-- A higher base fare never lowers the least total that's open to a rider with no lead-in trips. For
-  any rider, raising it in the month alone never lowers that least, and raising it in the lead-in
-  alone never raises it. A higher one lowers neither what their lead-in costs, nor what all of their
-  trips do before any monthly cap, with the same pass or none.
+- With no lead-in trips and no `min_pass_saving`, a higher base fare never lowers anyone's total.
+  With either it can, and what's proved about a search still holds.
 
 **Proved about totals:**
-- Each rider's total in `compare`, `search`, `riders` and `verify` is, to the cent, what the plain
-  replay of all their trips charges for those in the month, with the pass that they hold, price
-  included, or with none. So the rules above hold for its trips. That's so in 16-bit and 32-bit
-  lanes, and with any number of policies at once.
-- A rider holds their cheapest pass exactly when it saves them something, and at least their
-  `min_pass_saving`, which is their group's if it has one. A tie goes to the first listed.
+- The totals that `riders` lists, `verify` checks, and `compare` and `search` add up are exact. Each
+  is, to the cent, what the plain replay charges for the rider's trips in the month, plus the price
+  of any pass that they hold. So the rules above hold for those trips. Worked examples, in `explain`
+  and `compare`, are only tested.
+- A rider holds the cheapest pass that they may buy exactly when it saves them something, and at
+  least their `min_pass_saving`, which is their group's if it has one. A tie between passes goes to
+  the first listed.
 - Nobody pays more than they would with no pass. Someone who pays more than the least that's open to
   them does so by less than their `min_pass_saving`.
-- Offering another pass never makes anyone pay more.
+- Offering another pass never makes anyone pay more, if the rest of the policy stays the same.
 - Nobody's total, pass included, is above everyone's monthly cap or their group's.
-- Each rider's trips reach the lanes in order of time.
+- Each rider's trips are charged in order of time.
 - In a comparison, each group's riders, revenue before and after, and counts of who pays more and
   less take in each of its riders once, and nobody else. The row for all riders takes in everyone.
 
-**Proved about a search,** going by each rider's own total:
-- A recommended fare is one of the range's steps, brings in at least the current revenue, and raises
-  no group's average cost beyond the limit. Every lower fare in the range loses revenue or breaks
-  the limit.
-- It refuses only if no fare in the range would do. It then names the lowest fare that preserves
-  revenue, and just the groups that would pay too much there, or else the range's last fare.
+**Proved about a search.** Its fares are `--from` and each `--step` above that, up to `--to`. Nothing
+is proved about a fare between two steps, and one of those may do even when the search refuses.
+- A recommended fare brings in at least the current revenue, and raises no group's average cost
+  beyond the limit. It's the lowest of the search's fares that does both. The limit is only on
+  groups, so one rider's cost, or that of a pass's holders, may rise by more.
+- It refuses only if none of its fares would do. It then names the lowest that preserves revenue, and
+  just the groups that would pay too much there. If none preserves revenue, it names the highest.
 - The comparison that comes with its answer is for the fare that it names.
 
 The rules for each trip are claims on the plain replay, in src/fares.stet. Both replays are proved
@@ -202,11 +203,12 @@ claims in src/proofs/ridership.stet, and the rest of src/proofs/ has lemmas.
   trips in the same minute keep their order. The fast reader is compared with a plain one.
 - Turning a date into its day and its week from Monday, and finding the month and where it starts,
   which the proofs take as given.
-- Leaving out those who have only lead-in trips, counting trips, the totals, passes and notes in
-  worked examples, and when to warn.
+- Leaving out those who have only lead-in trips, counting trips, and when to warn.
+- The charges, totals, passes and notes in worked examples.
 - A comparison's largest rises, its table of passes, and its choice of worked examples. These are
   compared with a plain version too, as are inventing trips and writing the list of riders.
-- Passing on the command line's options, and printing: names, amounts, averages and percentages.
+- Passing on the command line's options, and printing: names, amounts, averages and percentages, and
+  that each is in the right row and column.
 - That a command finishes without a crash.
 - That the built program's vector instructions do what the source says. Its two replays are compared
   on four million trips, and `verify` compares them on yours.
