@@ -1135,3 +1135,72 @@ test "a negative minimum saving is refused" with scenarios {
       == refusal(`Bad: "groups.*.min_pass_saving": must be from 0.00 to 100000.00`)
   })
 }
+
+// Three trips cost 2.02 each under the policy now. The policy new differs only in its base fare.
+fn with_flat_fares(scene: fn()) {
+  lines = `
+    ann,adult,2027-03-01T08:00,1,1
+    ann,adult,2027-03-01T17:00,1,1
+    bo,student,2027-03-02T08:00,1,1
+    `
+  with_trips(lines, () => {
+    write_file("now", `{"name": "Now", "base_fare": 2.02}`)
+    write_file("new", `{"name": "New", "base_fare": 1}`)
+    scene()
+  })
+}
+
+test "with no step, search goes by the cent" with scenarios {
+  expected = `
+    2027-03: 3 trips by 2 riders
+
+    Recommended base fare: 2.02
+    It's the lowest in the range that preserves revenue with no group's average cost rising by more than 1.00%.
+
+    == From Now to New at 2.02 ==
+
+    Revenue
+    Group       Riders  Before  After  Change  Percent
+    adult            1    4.04   4.04    0.00    0.00%
+    student          1    2.02   2.02    0.00    0.00%
+    All riders       2    6.06   6.06    0.00    0.00%
+
+    Cost to riders
+    Group       Average before  Average after  Pay more  Pay less  Largest rise
+    adult                 4.04           4.04         0         0          0.00
+    student               2.02           2.02         0         0          0.00
+    All riders            3.03           3.03         0         0          0.00
+    `
+  with_flat_fares(() => {
+    expect run_command("search t.csv now new --from 1.00 --to 3.00 --max-rise-percent 1")
+      == CommandResult { stdout: "{expected}\n" }
+  })
+}
+
+test "a refusal says that the fares between its steps weren't tried" with scenarios {
+  expected = `
+    2027-03: 3 trips by 2 riders
+
+    No base fare can be recommended.
+    Preserving revenue takes 2.05, which raises the average cost by more than 1.00% for: adult, student
+    Fares between the steps of 0.05 weren't tried.
+
+    == From Now to New at 2.05 ==
+
+    Revenue
+    Group       Riders  Before  After  Change  Percent
+    adult            1    4.04   4.10   +0.06   +1.49%
+    student          1    2.02   2.05   +0.03   +1.49%
+    All riders       2    6.06   6.15   +0.09   +1.49%
+
+    Cost to riders
+    Group       Average before  Average after  Pay more  Pay less  Largest rise
+    adult                 4.04           4.10         1         0          0.06
+    student               2.02           2.05         1         0          0.03
+    All riders            3.03           3.08         2         0          0.06
+    `
+  with_flat_fares(() => {
+    command = "search t.csv now new --from 1.00 --to 3.00 --step 0.05 --max-rise-percent 1"
+    expect run_command(command) == CommandResult { exit_code: 1, stdout: "{expected}\n" }
+  })
+}
