@@ -38,10 +38,10 @@ data Compare {
 }
 
 data Search {
-  from: Amount,              // the lowest base fare to consider
-  to: Amount,                // the highest
-  step: search.Step = 0.05,  // the gap between one fare and the next
-  max_rise: search.Limit,    // how far any group's average cost may rise, in percent
+  from: Amount,                             // the lowest base fare to consider
+  to: Amount,                               // the highest
+  step: search.Step = search.default_step,  // the gap between one fare and the next
+  max_rise: search.Limit,                   // how far any group's average cost may rise, in percent
 } where from <= to, "--from is above --to"
 
 Command is cli.Cli

@@ -1204,3 +1204,20 @@ test "a refusal says that the fares between its steps weren't tried" with scenar
     expect run_command(command) == CommandResult { exit_code: 1, stdout: "{expected}\n" }
   })
 }
+
+// With no rise allowed, 2.02 is the only fare that would do.
+test "a search finds a fare that would do, or else says which it didn't try" (below: u8, above: u8)
+    with scenarios {
+  ends = "--from {Money.units(max(202 - Int(below), 0))} --to {Money.units(202 + Int(above))}"
+  with_flat_fares(() => {
+    command = "search t.csv now new {ends} --max-rise-percent 0"
+    by_default = run_command(command)
+    expect by_default.stdout.lines()[2] == "Recommended base fare: 2.02"
+    expect by_default.stdout.lines()[4] == "" and run_command("{command} --step 0.01") == by_default
+
+    for (step, written) in [("0.02", "0.02"), ("1000", "1,000.00")] {
+      expect run_command("{command} --step {step}").stdout.lines()[4]
+        == "Fares between the steps of {written} weren't tried."
+    }
+  })
+}

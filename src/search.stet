@@ -17,6 +17,7 @@ pub type Limit = Hundredths where 0 <= it, "can't be negative"
 pub type Hundredths = Decimal(2)
 
 pub type Step = Money where 0 < it <= 100_000, "must be from 0.01 to 100000.00"
+pub const default_step: Step = 0.05
 
 // The fares to choose from: `lowest`, and each step above it that isn't past `highest`.
 pub data FareRange { lowest: Amount, highest: Amount, step: Step } where lowest <= highest
@@ -211,6 +212,15 @@ pub fn search(
 
   claim every fare: Amount {
     if range.has(fare) and found.verdict is :short_of_revenue { fare <= found.fare }
+  }
+
+  // With the default step, no amount between the range's ends is missed.
+  claim every fare: Amount {
+    if range.step == default_step
+        and range.lowest <= fare <= range.highest
+        and study.accepts(fare, limit) {
+      found.verdict is :recommended and found.fare <= fare
+    }
   }
 
   (step, comparison) = if proposed.may_skip_passes() or month.has_lead_in_trips() {
