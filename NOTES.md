@@ -14,8 +14,9 @@ None.
    that qualifies as a transfer is free.
 4. Nobody pays more for a trip than its fare, and nobody is paid to ride.
 5. A recommended fare never raises any group's average cost beyond the agency's limit.
-6. A recommended fare brings in at least today's revenue, and is the lowest in the range that does
-   so within the limit. `search` refuses only if no fare in the range would do.
+6. A recommended fare brings in at least today's revenue, and is the lowest of the search's fares
+   that does so within the limit. `search` refuses only if none of them would do. With no `--step`,
+   they're every fare in whole cents from `--from` to `--to`.
 7. No trip is dropped or guessed at: a file with a mistake is refused, and the message says where.
    That goes for a lead-in line too.
 
@@ -58,6 +59,8 @@ None.
   rounding, and a rise of exactly the limit is allowed.
 - If `search` can't recommend a fare, it shows the comparison at the lowest fare that preserves
   revenue, or at the range's last if none does.
+- Any step above 0.01 gets the line about fares that weren't tried, even if the range has just one
+  fare.
 - If riders tie for a worked example, the one who comes first in the file is chosen.
 - `invent` names riders after their pattern, as in commuter-12, so patterns need different names. It
   leaves out a trip that's past the month's end. The same patterns and seed give the same trips, and

@@ -14,21 +14,21 @@ The search begins its answer like this:
 
     2027-03: 414,270 trips by 9,944 riders
 
-    Recommended base fare: 2.25
+    Recommended base fare: 2.24
     It's the lowest in the range that preserves revenue with no group's average cost rising by more than 5.00%.
 
-    == From Today to Capped at 2.25 ==
+    == From Today to Capped at 2.24 ==
 
     Revenue
     Group       Riders      Before       After     Change  Percent
-    adult        6,944  537,191.00  544,440.00  +7,249.00   +1.35%
+    adult        6,944  537,191.00  543,190.08  +5,999.08   +1.12%
     low-income   1,000   43,663.25   45,551.00  +1,887.75   +4.33%
-    student      1,200   67,971.00   70,920.80  +2,949.80   +4.34%
+    student      1,200   67,971.00   70,623.84  +2,652.84   +3.91%
     senior         800   30,467.50   21,675.45  -8,792.05  -28.85%
-    All riders   9,944  679,292.75  682,587.25  +3,294.50   +0.49%
+    All riders   9,944  679,292.75  681,040.37  +1,747.62   +0.26%
 
 [examples/passes.json](examples/passes.json) is the current policy with three monthly passes. If the
-caps were to replace those, 2.25 would cost adults 19% more.
+caps were to replace those, 2.24 would cost adults 19% more.
 
     tmp/farecap search tmp/trips.csv examples/passes.json examples/proposed.json \
       --from 1.50 --to 4.00 --max-rise-percent 5
@@ -46,7 +46,7 @@ That search recommends 1.75. Where either policy has passes, a comparison shows 
 |-|-|
 | `invent PATTERNS [--seed N]` | A month of trips and its lead-in, as CSV. |
 | `compare TRIPS CURRENT PROPOSED... [--examples N]` | Revenue and average cost by group, and then each trip of the N riders who lose most and the N who gain most. N is 1 by default. |
-| `search TRIPS CURRENT PROPOSED --from FARE --to FARE [--step AMOUNT] --max-rise-percent P` | A base fare for the proposal, or why there's none. The step is 0.05 by default. Zone fares, caps and passes' prices stay as they are, and riders choose their pass afresh at each fare. |
+| `search TRIPS CURRENT PROPOSED --from FARE --to FARE [--step AMOUNT] --max-rise-percent P` | A base fare for the proposal, or why there's none. The step is 0.01 by default. With a larger one, the answer says that the fares between steps weren't tried. Zone fares, caps and passes' prices stay as they are, and riders choose their pass afresh at each fare. |
 | `riders TRIPS POLICY...` | Each rider's total under each policy, and their pass if it has any, as CSV. |
 | `explain TRIPS RIDER POLICY...` | What one rider pays for each trip, and why. |
 | `verify TRIPS POLICY...` | Whether every total matches a plain replay, and how long each replay took. |
@@ -187,6 +187,7 @@ is proved about a fare between two steps, and one of those may do even when the 
   groups, so one rider's cost, or that of a pass's holders, may rise by more.
 - It refuses only if none of its fares would do. It then names the lowest that preserves revenue, and
   just the groups that would pay too much there. If none preserves revenue, it names the highest.
+- With the default step, it refuses only if no fare in whole cents from `--from` to `--to` would do.
 - The comparison that comes with its answer is for the fare that it names.
 
 The rules for each trip are claims on the plain replay, in src/fares.stet. Both replays are proved

@@ -151,7 +151,8 @@ fn find_fare(trips: cli.File, policy_files: [cli.File; 2], options: Search) -> u
   range = search.FareRange { lowest: options.from, highest: options.to, step: options.step }
   (found, compared) = search.search(month, current, proposed, range, options.max_rise)
 
-  io.write_stdout("{report.title(month)}\n{report.finding(month, found, options.max_rise)}")
+  answer = report.finding(month, found, options.step, options.max_rise)
+  io.write_stdout("{report.title(month)}\n{answer}")
   io.write_stdout("\n== From {current.name} to {proposed.name} at {found.fare} ==\n\n")
   io.write_stdout(report.comparison(month, current, proposed, compared))
   if found.verdict is :recommended { 0 } else { 1 }

@@ -150,7 +150,7 @@ test "search recommends a fare, or says why it can't" with scenarios {
     )
 
     short = run_command("{command} --to 2.99 --max-rise-percent 100")
-    expect short.exit_code == 1 and short.stdout.contains("Even 2.95, the highest in the range")
+    expect short.exit_code == 1 and short.stdout.contains("Even 2.99, the highest in the range")
   })
 }
 
@@ -495,6 +495,7 @@ test "search goes past a fare that's over the limit to a higher one that isn't" 
 
     Recommended base fare: 2.50
     It's the lowest in the range that preserves revenue with no group's average cost rising by more than 15.00%.
+    Fares between the steps of 0.50 weren't tried.
 
     == From Now to Flat at 2.50 ==
 
@@ -1100,25 +1101,25 @@ test "a search preserves what's paid today by those who skip a pass" with scenar
   expected = `
     2027-03: 12 trips by 3 riders
 
-    Recommended base fare: 1.70
+    Recommended base fare: 1.67
     It's the lowest in the range that preserves revenue with no group's average cost rising by more than 5.00%.
 
-    == From Wary to Flat at 1.70 ==
+    == From Wary to Flat at 1.67 ==
 
     Revenue
     Group       Riders  Before  After  Change  Percent
-    adult            3   20.00  20.40   +0.40   +2.00%
-    All riders       3   20.00  20.40   +0.40   +2.00%
+    adult            3   20.00  20.04   +0.04   +0.20%
+    All riders       3   20.00  20.04   +0.04   +0.20%
 
     Cost to riders
     Group       Average before  Average after  Pay more  Pay less  Largest rise
-    adult                 6.67           6.80         1         2          2.50
-    All riders            6.67           6.80         1         2          2.50
+    adult                 6.67           6.68         1         2          2.35
+    All riders            6.67           6.68         1         2          2.35
 
     Passes
     Pass before  Pass after  Riders  Before  After  Change  Percent  Pay more
-    No pass      No pass          2   14.00  11.90   -2.10  -15.00%         0
-    Local        No pass          1    6.00   8.50   +2.50  +41.67%         1
+    No pass      No pass          2   14.00  11.69   -2.31  -16.50%         0
+    Local        No pass          1    6.00   8.35   +2.35  +39.17%         1
     `
   with_trips(three_adults(), () => {
     write_zoned("Wary", [`"min_pass_saving": 3.00`, local_pass])

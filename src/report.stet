@@ -9,7 +9,7 @@ import ./names { Name }
 import ./passes { Choice, PassNumber, no_pass }
 import ./policies { Money, Policy, no_pass_name }
 import ./ridership { Rider, Ridership }
-import ./search { Finding, Limit }
+import ./search { Finding, Limit, Step }
 
 fn money(cents: Int) -> Text { Money.units(cents).text().with_commas() }
 
@@ -131,9 +131,9 @@ pub fn examples(month: Ridership, pair: [Policy; 2], compared: Comparison) -> Te
 }
 
 // Says what a search found. The comparison at that fare goes below it.
-pub fn finding(month: Ridership, found: Finding, limit: Limit) -> Text {
+pub fn finding(month: Ridership, found: Finding, step: Step, limit: Limit) -> Text {
   fare = money(found.fare.units)
-  match found.verdict {
+  answer = match found.verdict {
     :recommended => """
       Recommended base fare: {fare}
       It's the lowest in the range that preserves revenue with no group's average cost rising by more than {limit}%.
@@ -150,6 +150,9 @@ pub fn finding(month: Ridership, found: Finding, limit: Limit) -> Text {
 
       """
   }
+
+  if step == 0.01 { return answer }
+  "{answer}Fares between the steps of {money(step.units)} weren't tried.\n"
 }
 
 // Describes the first rider whose totals from the two replays differ.

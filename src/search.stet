@@ -17,7 +17,7 @@ pub type Limit = Hundredths where 0 <= it, "can't be negative"
 pub type Hundredths = Decimal(2)
 
 pub type Step = Money where 0 < it <= 100_000, "must be from 0.01 to 100000.00"
-pub const default_step: Step = 0.05
+pub const default_step: Step = 0.01
 
 // The fares to choose from: `lowest`, and each step above it that isn't past `highest`.
 pub data FareRange { lowest: Amount, highest: Amount, step: Step } where lowest <= highest
