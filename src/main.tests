@@ -1222,3 +1222,33 @@ test "a search finds a fare that would do, or else says which it didn't try" (be
     }
   })
 }
+
+test "a week that spans the 1st says how many of its trips aren't counted" with scenarios {
+  lines = `
+    ann,adult,2027-04-26T08:00,1,1
+    bo,student,2027-04-27T08:00,1,1
+    bo,student,2027-04-30T23:59,1,1
+    ann,adult,2027-05-01T00:00,1,1
+    `
+  expected = `
+    2027-05: 1 trip by 1 rider
+    Not counted: 3 lead-in trips
+
+    == From Now to Cap ==
+
+    Revenue
+    Group       Riders  Before  After  Change  Percent
+    adult            1    2.00   1.00   -1.00  -50.00%
+    All riders       1    2.00   1.00   -1.00  -50.00%
+
+    Cost to riders
+    Group       Average before  Average after  Pay more  Pay less  Largest rise
+    adult                 2.00           1.00         0         1          0.00
+    All riders            2.00           1.00         0         1          0.00
+    `
+  with_trips(lines, () => {
+    write_file("cap", `{"name": "Cap", "base_fare": 2, "weekly_cap": 3}`)
+    expect run_command("compare t.csv now cap --examples 0")
+      == CommandResult { stdout: "{expected}\n" }
+  })
+}
