@@ -1252,3 +1252,26 @@ test "a week that spans the 1st says how many of its trips aren't counted" with 
       == CommandResult { stdout: "{expected}\n" }
   })
 }
+
+// With so few trips each, some riders and groups have only lead-in trips.
+test "every trip in a file is reported, as counted or as not" (april: u8, may: u8) with scenarios {
+  (lead_in, counted) = (Int(april % 8), 1 + Int(may % 8))
+  dates = List.filled_by(lead_in, _ => sim.one_of(["04-26T00:00", "04-30T23:59"]))
+    + List.filled_by(counted, _ => sim.one_of(["05-01T00:00", "05-31T23:59"]))
+  var lines = List<Text>()
+  for date in dates {
+    rider = Sim.below(5)
+    lines.insert(Sim.below(lines.size + 1), "r{rider},g{rider % 3},2027-{date},1,1")
+  }
+
+  with_trips(lines.join("\n"), () => {
+    for command in ["compare", "verify", "search --from 1 --to 3 --max-rise-percent 0"] {
+      printed = run_command("{command} t.csv now cap").stdout
+      expect printed.starts_with("2027-05: {counted.with_noun("trip")} by ")
+      expect printed.count("Not counted") == Int(lead_in > 0)
+      if lead_in > 0 {
+        expect printed.lines()[1] == "Not counted: {lead_in.with_noun("lead-in trip")}"
+      }
+    }
+  })
+}

@@ -29,6 +29,13 @@ awk -F, 'NR > 1 { if (!lines[$1]++) name[++riders] = $1; if ($3 >= "2027-04") tr
 tail -n +2 by-time-riders.csv | cut -d, -f1,3 | cmp - counted
 test "$(wc -l < counted)" -lt "$(tail -n +2 trips.csv | cut -d, -f1 | uniq | wc -l)"
 
+# The trips that are counted and those that aren't are all of the file's, in either order.
+for file in trips.csv by-time.csv; do
+  "$PROGRAM" compare $file current.json proposed.json | tr -d , > out
+  grep -q "^2027-04: $(grep -c ',2027-04-' $file) trips by " out
+  grep -qx "Not counted: $(grep -c ',2027-03-' $file) lead-in trips" out
+done
+
 # A trip on March 28 is fine until the first in April.
 sed '2s/03-29/03-28/' by-time.csv > bad.csv
 line=$(grep -n -m 1 ',2027-04-' bad.csv | cut -d: -f1)
