@@ -19,6 +19,7 @@ None.
    they're every fare in whole cents from `--from` to `--to`.
 7. No trip is dropped or guessed at: a file with a mistake is refused, and the message says where.
    That goes for a lead-in line too.
+8. The trips counted and the lead-in trips reported add up to the trips in the file.
 
 ## Other rules
 - A transfer is free however far it goes, so a short hop can open a window for a long ride.
@@ -45,9 +46,9 @@ None.
 - A rider is in one group. Names are compared exactly, and can't be empty, have a space at either
   end or have a control character. No-break and zero-width spaces count as spaces. `Student` and
   `student` are two groups, with a row each and no warning.
-- A rider with only lead-in trips is left out everywhere, so `explain` doesn't know them. So is a
-  group with only such riders. The rest keep the order of their first lines, and a group's first
-  line may be that of a rider who's left out.
+- A rider with only lead-in trips is left out of all but the count of those trips, so `explain`
+  doesn't know them. So is a group with only such riders. The rest keep the order of their first
+  lines, and a group's first line may be that of a rider who's left out.
 - A worked example shows the lead-in trips, and then a `Lead-in total`. `Week total` includes them,
   and `Month total` doesn't.
 - Any lead-in trip, even by a rider who's left out, stops the warning that there are none. Any weekly

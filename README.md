@@ -64,12 +64,22 @@ trip from 1 to 3 crosses two boundaries.
 The month is that of the latest trip. The file may also have **lead-in** trips, from 00:00 on the
 Monday of the 1st's week until the month begins. Any other mix is refused, at the first line that
 can't go with those above it. Lead-in trips are charged as usual, so they use up that week's cap,
-open windows and use transfers. But they count in no total, revenue or number of trips. So a higher
-fare can lower a month's total, as the lead-in takes more of the cap.
+open windows and use transfers. But they count in no total or revenue, and aren't among the month's
+trips. So a higher fare can lower a month's total, as the lead-in takes more of the cap.
 
 Without lead-in trips, a month that doesn't start on a Monday gives everyone a whole weekly cap on
 the 1st, and **revenue may be overstated,** by enough to change a search's answer. `compare` and
-`search` then warn if any policy has a weekly cap. They can't tell if a lead-in is only partly there.
+`search` then warn if any policy has a weekly cap.
+
+`compare`, `search` and `verify` begin with how many trips they count. If the file has lead-in trips,
+the next line says how many, including those of riders who have no others. The two add up to the
+trips in the file. For a sample week from April 26 to May 2, most are in the lead-in:
+
+    2027-05: 11,991 trips by 3,447 riders
+    Not counted: 79,417 lead-in trips
+
+**Check these counts.** The program can't tell if a file is cut short, has its trips twice or has
+only part of its lead-in.
 
 **A policy** is JSON, like [examples/proposed.json](examples/proposed.json). Only `name` and
 `base_fare` are required. Amounts are in whole cents, from 0.00 to 100000.00.

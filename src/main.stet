@@ -94,7 +94,7 @@ fn warn_of_absent_groups(policy: Policy, present: Set<Name>) {
 
 fn warn_of_missing_lead_in(month: Ridership, all: [Policy]) {
   if month.month_start > 0
-      and not month.file_has_lead_in
+      and month.lead_in_count == 0
       and all.any(policy => policy.has_weekly_cap()) {
     io.print_error(
       "farecap: warning: revenue may be overstated, since {month.month} doesn't start on a Monday and there are no lead-in trips to count toward its first week's cap"

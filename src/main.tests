@@ -447,6 +447,7 @@ test "compare counts only the month's trips, riders and groups" with scenarios {
     `
   expected = `
     2027-01: 3 trips by 2 riders
+    Not counted: 4 lead-in trips
 
     == From Now to Cap ==
 
@@ -492,6 +493,7 @@ test "search goes past a fare that's over the limit to a higher one that isn't" 
     `
   expected = `
     2027-04: 5 trips by 2 riders
+    Not counted: 2 lead-in trips
 
     Recommended base fare: 2.50
     It's the lowest in the range that preserves revenue with no group's average cost rising by more than 15.00%.
@@ -897,6 +899,7 @@ test "search finds the lowest fare with a lead-in, a pass before and a monthly c
   new_policy = `{"name": "New", "base_fare": 2.00, "weekly_cap": 12.00, "monthly_cap": 5.50}`
   expected = `
     2027-04: 7 trips by 2 riders
+    Not counted: 3 lead-in trips
 
     Recommended base fare: 1.50
     It's the lowest in the range that preserves revenue with no group's average cost rising by more than 0.00%.

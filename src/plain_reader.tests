@@ -72,6 +72,8 @@ pub fn read_plainly(text: [u8]) -> Ridership {
   }
 
   month = plain.month() else fail NoTrips {}
+  lead_in_count =
+    plain.riders.values().sum(rider => rider.1.count(((date, _)) => date < month.first_day()))
   plain.riders.retain((_, rider) => rider.1.any(((date, _)) => date.year_month() == month))
   groups = plain.groups.filter(group => plain.riders.any((_, rider) => rider.0 == group))
   ridden = samples.ridership_of(month, groups, plain.riders.map((name, rider) => {
@@ -84,7 +86,7 @@ pub fn read_plainly(text: [u8]) -> Ridership {
     Rider { name, group, trips: trips.sorted_by(trip => trip.minute) }
   }))
 
-  Ridership { ..ridden, file_has_lead_in: plain.dates.any(date => date < month.first_day()) }
+  Ridership { ..ridden, lead_in_count }
 }
 
 // Some of these begin with others, and they end on both sides of a slot's size and a hash's stride.

@@ -156,6 +156,6 @@ pub fn Reader.finish(take self) -> Ridership {
     cohorts: take @cohorts,
   }
 
-  month.file_has_lead_in = month.has_lead_in_trips()
-  if month.file_has_lead_in { month.without_absentees() } else { month }
+  month.lead_in_count = month.cohorts.sum(cohort => cohort.trips.size) - month.trip_count()
+  if month.lead_in_count > 0 { month.without_absentees() } else { month }
 }

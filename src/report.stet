@@ -67,7 +67,9 @@ fn labeled(label: Str, cells: [Text]) -> List<Text> {
 }
 
 pub fn title(month: Ridership) -> Text {
-  "{month.month}: {month.trip_count().with_noun("trip")} by {month.rider_count().with_noun("rider")}\n"
+  counted = "{month.month}: {month.trip_count().with_noun("trip")} by {month.rider_count().with_noun("rider")}\n"
+  if month.lead_in_count == 0 { return counted }
+  "{counted}Not counted: {month.lead_in_count.with_noun("lead-in trip")}\n"
 }
 
 const revenue_heading: List<Text> = ["Riders", "Before", "After", "Change", "Percent"]
