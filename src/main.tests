@@ -1278,3 +1278,65 @@ test "every trip in a file is reported, as counted or as not" (april: u8, may: u
     }
   })
 }
+
+test "a refusal names the top of the range, though it's between two steps" with scenarios {
+  expected = `
+    2027-03: 3 trips by 2 riders
+
+    No base fare can be recommended.
+    Even 2.01, the highest in the range, brings in less than the current policy.
+    Fares between the steps of 0.05 weren't tried.
+
+    == From Now to New at 2.01 ==
+
+    Revenue
+    Group       Riders  Before  After  Change  Percent
+    adult            1    4.04   4.02   -0.02   -0.49%
+    student          1    2.02   2.01   -0.01   -0.49%
+    All riders       2    6.06   6.03   -0.03   -0.49%
+
+    Cost to riders
+    Group       Average before  Average after  Pay more  Pay less  Largest rise
+    adult                 4.04           4.02         0         1          0.00
+    student               2.02           2.01         0         1          0.00
+    All riders            3.03           3.02         0         2          0.00
+    `
+  with_flat_fares(() => {
+    command = "search t.csv now new --from 1.00 --to 2.01 --step 0.05 --max-rise-percent 1"
+    expect run_command(command) == CommandResult { exit_code: 1, stdout: "{expected}\n" }
+  })
+}
+
+test "the top of the range is recommended, though it's between two steps" with scenarios {
+  lines = `
+    ann,adult,2027-03-30T08:00,1,1
+    ann,adult,2027-04-01T08:00,1,1
+    bo,adult,2027-04-05T08:00,1,1
+    bo,adult,2027-04-12T08:00,1,1
+    `
+  expected = `
+    2027-04: 3 trips by 2 riders
+    Not counted: 1 lead-in trip
+
+    Recommended base fare: 2.24
+    It's the lowest in the range that preserves revenue with no group's average cost rising by more than 1.00%.
+    Fares between the steps of 0.25 weren't tried.
+
+    == From Now to New at 2.24 ==
+
+    Revenue
+    Group       Riders  Before  After  Change  Percent
+    adult            2    6.00   6.04   +0.04   +0.67%
+    All riders       2    6.00   6.04   +0.04   +0.67%
+
+    Cost to riders
+    Group       Average before  Average after  Pay more  Pay less  Largest rise
+    adult                 3.00           3.02         1         1          0.48
+    All riders            3.00           3.02         1         1          0.48
+    `
+  with_trips(lines, () => {
+    write_file("new", `{"name": "New", "base_fare": 1, "weekly_cap": 3.8}`)
+    command = "search t.csv now new --from 1.00 --to 2.24 --step 0.25 --max-rise-percent 1"
+    expect run_command(command) == CommandResult { stdout: "{expected}\n" }
+  })
+}
