@@ -214,6 +214,13 @@ pub fn search(
     if range.has(fare) and found.verdict is :short_of_revenue { fare <= found.fare }
   }
 
+  // Whatever the step, neither end of the range is missed.
+  claim if study.accepts(range.lowest, limit) or study.accepts(range.highest, limit) {
+    found.verdict is :recommended
+  }
+
+  claim if found.verdict is :short_of_revenue { found.fare == range.highest }
+
   // With the default step, no amount between the range's ends is missed.
   claim every fare: Amount {
     if range.step == default_step
