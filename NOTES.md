@@ -59,7 +59,7 @@ None.
   percentage rise is shown rounded up, and a fall rounded toward zero. The limit is checked without
   rounding, and a rise of exactly the limit is allowed.
 - If `search` can't recommend a fare, it shows the comparison at the lowest fare that preserves
-  revenue, or at the range's last if none does.
+  revenue, or at `--to` if none does.
 - Any step above 0.01 gets the line about fares that weren't tried, even if the range has just one
   fare.
 - If riders tie for a worked example, the one who comes first in the file is chosen.

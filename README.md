@@ -190,13 +190,13 @@ replay* charges one rider's trips one at a time, and the fast replay charges 32 
 - In a comparison, each group's riders, revenue before and after, and counts of who pays more and
   less take in each of its riders once, and nobody else. The row for all riders takes in everyone.
 
-**Proved about a search.** Its fares are `--from` and each `--step` above that, up to `--to`. Nothing
-is proved about a fare between two steps, and one of those may do even when the search refuses.
+**Proved about a search.** Its fares are `--from`, each `--step` above it that's below `--to`, and
+`--to` itself. With a step above 0.01, a fare between two of those may do even when it refuses.
 - A recommended fare brings in at least the current revenue, and raises no group's average cost
   beyond the limit. It's the lowest of the search's fares that does both. The limit is only on
   groups, so one rider's cost, or that of a pass's holders, may rise by more.
 - It refuses only if none of its fares would do. It then names the lowest that preserves revenue, and
-  just the groups that would pay too much there. If none preserves revenue, it names the highest.
+  just the groups that would pay too much there. If none preserves revenue, it names `--to`.
 - With the default step, it refuses only if no fare in whole cents from `--from` to `--to` would do.
 - The comparison that comes with its answer is for the fare that it names.
 

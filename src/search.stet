@@ -19,25 +19,27 @@ pub type Hundredths = Decimal(2)
 pub type Step = Money where 0 < it <= 100_000, "must be from 0.01 to 100000.00"
 pub const default_step: Step = 0.01
 
-// The fares to choose from: `lowest`, and each step above it that isn't past `highest`.
+// The fares to choose from: `lowest`, each step above it that's below `highest`, and `highest`.
 pub data FareRange { lowest: Amount, highest: Amount, step: Step } where lowest <= highest
 
 spec fn FareRange.has(self, fare: Amount) -> Bool {
-  @lowest <= fare <= @highest and (fare.units - @lowest.units) % @step.units == 0
+  fare == @highest
+    or (@lowest <= fare < @highest and (fare.units - @lowest.units) % @step.units == 0)
 }
 
-fn FareRange.last_step(self) -> Size { (@highest - @lowest).units / @step.units }
+// The last step may be a short one.
+fn FareRange.last_step(self) -> Size { (@highest - @lowest).units.ceil_div(@step.units) }
 
 fn FareRange.fare(self, steps: Size) -> Amount {
   require steps <= @last_step()
 
-  @lowest + @step * steps
+  min(@lowest + @step * steps, @highest)
 }
 
 pub type Verdict =
   | recommended
   | over_limit(groups: List<Size>)  // It preserves revenue, but these groups would pay too much.
-  | short_of_revenue                // It's the range's last fare, and still brings in too little.
+  | short_of_revenue                // It's the range's highest, and still brings in too little.
 
 pub data Finding { fare: Amount, verdict: Verdict }
 

@@ -13,8 +13,12 @@ fn plain_finding(
 ) -> Finding {
   before = model_totals(month, current)
   var refusal = Finding { fare: range.lowest, verdict: :short_of_revenue }
-  for cents in range.lowest.units..=range.highest.units by range.step.units {
-    fare = Money.units(cents)
+  var tried = List<Amount>()
+  for cents in range.lowest.units..range.highest.units by range.step.units {
+    tried.push(Money.units(cents))
+  }
+
+  for fare in tried + [range.highest] {
     after = model_totals(month, Policy { ..proposed, base_fare: fare })
     var allowances = [0; 3]
     for at in 0..month.rider_count() {
@@ -125,10 +129,15 @@ test "it does so where riders take up a pass as the fare rises" (riders: RiderCo
   }
 
   current = Policy { ..proposed, base_fare: Money.units(Sim.below(120)), zone_fare: 0.03 }
-  range = FareRange { lowest: Money.units(Sim.below(40)), highest: 1.50, step: 0.01 }
+  fine = FareRange { lowest: Money.units(Sim.below(40)), highest: 1.50, step: 0.01 }
+
+  // This one's answer is often its highest fare, which is seldom a whole number of steps up.
+  coarse = FareRange { lowest: 0, highest: current.base_fare, step: 0.25 }
   limit: Limit = sim.one_of([0, 2.5, 20])
-  expect search(month, current, proposed, range, limit).0
-    == plain_finding(month, current, proposed, range, limit)
+  for range in [fine, coarse] {
+    expect search(month, current, proposed, range, limit).0
+      == plain_finding(month, current, proposed, range, limit)
+  }
 }
 
 // The proofs say nothing of a call that panics, so this tries the ends of every input's range.
@@ -179,7 +188,7 @@ test "a low cap can leave every fare short" {
   current = with_student_discount(0)
   range = FareRange { lowest: 1, highest: 5, step: 0.30 }
   expect search(two_riders(), current, Policy { ..current, daily_cap: 1.99 }, range, 10).0
-    == Finding { fare: 4.90, verdict: :short_of_revenue }
+    == Finding { fare: 5, verdict: :short_of_revenue }
 }
 
 test "a range may have just one fare" {

@@ -164,5 +164,5 @@ spec fn FareRange.step_of(self, fare: Amount) -> Size {
   require @has(fare)
   claim result <= @last_step() and @fare(result) == fare
 
-  (fare.units - @lowest.units) / @step.units
+  if fare == @highest { @last_step() } else { (fare.units - @lowest.units) / @step.units }
 }
