@@ -1340,3 +1340,42 @@ test "the top of the range is recommended, though it's between two steps" with s
     expect run_command(command) == CommandResult { stdout: "{expected}\n" }
   })
 }
+
+test "riders lists a name such as E1001 as it is" with scenarios {
+  lines = `
+    D1001,adult,2027-03-01T08:00,1,1
+    E1001,adult,2027-03-01T08:00,1,1
+    e-1,E2,2027-03-01T08:00,1,1
+    e-1,E2,2027-03-02T08:00,1,1
+    `
+  expected = `
+    rider,group,trips,E1,E1 pass
+    D1001,adult,1,2.00,
+    E1001,adult,1,2.00,
+    e-1,E2,2,3.00,E0
+    `
+  with_trips(lines, () => {
+    write_file("e", `{"name": "E1", "base_fare": 2, "passes": [{"name": "E0", "price": 3}]}`)
+    expect run_command("riders t.csv e") == CommandResult { stdout: "{expected}\n" }
+  })
+}
+
+test "riders marks a number, a formula and TRUE, but not E5" with scenarios {
+  lines = `
+    E5,adult,2027-03-01T08:00,1,1
+    1E5,adult,2027-03-01T08:00,1,1
+    =E5,adult,2027-03-01T08:00,1,1
+    TRUE,adult,2027-03-01T08:00,1,1
+    `
+  expected = `
+    rider,group,trips,Flat
+    E5,adult,1,2.00
+    "'1E5","adult","1","2.00"
+    "'=E5","adult","1","2.00"
+    "'TRUE","adult","1","2.00"
+    `
+  with_trips(lines, () => {
+    write_file("flat", `{"name": "Flat", "base_fare": 2}`)
+    expect run_command("riders t.csv flat") == CommandResult { stdout: "{expected}\n" }
+  })
+}
