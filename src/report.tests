@@ -124,3 +124,42 @@ test "a pass's name is marked for spreadsheets too, and so is its column's" {
   expect heading[3..] == ["'=A", "'=A pass", "'=A", "'=A pass"]
   expect row[3..] == ["1.50", "'{name}", "1.50", "'{name}"]
 }
+
+fn must_be_unmarked(name: Str) -> Bool {
+  name.bytes[0].is_letter()
+    and name.bytes.all(c => c.is_letter() or c.is_digit() or c == '-')
+    and name.lower_ascii() is not "true" | "false"
+}
+
+// Whether a cell could start a formula, whichever separator the spreadsheet is set to.
+fn could_run(cell: Str) -> Bool {
+  cell.replace(";", ",")
+    .split(',')
+    .any(part => part.trim_chars("\"").get(0) is some('=' | '+' | '-' | '@'))
+}
+
+fn any_code() -> Text {
+  rest = List.filled_by(Sim.below(4), _ => Text(sim.one_of(["1", "007", "e", "-", "-"])))
+  sim.one_of(["E", "e", "E", "D", "ID", "tRue", "FALSE"]) + rest.join("")
+}
+
+test "a code is left alone and no name can run, whatever else is in the row" (_round: u8) {
+  given = List.filled_by(5, _ => if Sim.below(3) == 0 { any_name() } else { any_code() })
+  [rider, group, pass, first, second] = given else panic("there are five")
+  trip = Trip { minute: 0, from_zone: 1, to_zone: 1 }
+  month = ridership_of(
+    samples.month_of([]).month,
+    [group],
+    [Rider { name: rider, group: 0, trips: [trip] }],
+  )
+  listed = rider_csv(month, [
+    Policy { name: first, base_fare: 2, passes: [policies.Pass { name: pass, price: 1 }] },
+    Policy { name: second, base_fare: 2 },
+  ])
+
+  [heading, row] = csv.rows(listed, ',') else panic("there's one rider")
+  for at, cell in [row[0], row[1], row[4], heading[3], heading[5]] {
+    expect csv.unescape_formula(cell) == given[at] and not could_run(cell)
+    if must_be_unmarked(given[at]) { expect cell == given[at] }
+  }
+}
