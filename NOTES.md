@@ -20,6 +20,7 @@ None.
 7. No trip is dropped or guessed at: a file with a mistake is refused, and the message says where.
    That goes for a lead-in line too.
 8. The trips counted and the lead-in trips reported add up to the trips in the file.
+9. No name in the list of riders can run as a formula.
 
 ## Other rules
 - A transfer is free however far it goes, so a short hop can open a window for a long ride.
@@ -70,4 +71,9 @@ None.
   file is read as the month before.
 - `riders` puts a ' before a name that a spreadsheet would run as a formula, or change as it would
   007, 1E5, 5-17, TRUE or a number of over 11 digits. A date or time with letters, such as may-12 or
-  5pm, gets none.
+  5pm, gets none. Nor does a name that starts with a letter and has only ASCII letters, digits and
+  hyphens, such as E1001, unless it's TRUE or FALSE in any case. All this goes for riders, groups,
+  passes and policies, whatever else is in the row.
+- It also puts a ' inside a name, where a formula could start after a comma or a semicolon, in case
+  the spreadsheet splits cells there. So `a;-b` is listed as `a;'-b`. A sign with only a number's
+  characters after it, as in `a;-7` or `-%`, is no formula.

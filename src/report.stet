@@ -168,20 +168,31 @@ pub fn first_mismatch(month: Ridership, fast: [Int], plain: [Int]) -> Text? {
   none
 }
 
-// Writes CSV in which names are `:words`, which get a ' if a spreadsheet would run or change them.
+// In either format, a name gets a ' if a spreadsheet would run it. `:words` also marks one that a
+// spreadsheet would change.
+fn name_format(name: [u8]) -> csv.ColumnFormat {
+  if is_mistaken_for_number(name) { :general } else { :words }
+}
+
+// `:words` goes by a name's characters alone, but no number starts with its E, as E1001 does.
+inline fn is_mistaken_for_number(name: [u8]) -> Bool {
+  name.first() is some('e' | 'E') and name.skip(0, number_parts) == name.size
+}
+
 fn sheet_writer(take formats: List<csv.ColumnFormat>) -> csv.Writer {
   csv.Writer.for_people(',', formats, line_ending: :lf)
 }
 
 // The first line of the CSV that lists each rider's total, and any pass, under each policy.
 pub fn rider_heading(columns: [Policy]) -> Text {
-  var out = sheet_writer(List.filled(3 + 2 * columns.size, csv.ColumnFormat.words))
-  for cell in ["rider", "group", "trips"] { out.write_cell(cell) }
+  var titles: List<Text> = ["rider", "group", "trips"]
   for policy in columns {
-    out.write_cell(policy.name)
-    if not policy.passes.is_empty() { out.write_cell("{policy.name} pass") }
+    titles.push(policy.name)
+    if not policy.passes.is_empty() { titles.push("{policy.name} pass") }
   }
 
+  var out = sheet_writer(titles.map(cell => name_format(cell)))
+  for cell in titles { out.write_cell(cell) }
   out.end_row()
   out.take_text()
 }
@@ -190,9 +201,12 @@ const letters_and_digits = ascii_set_where(c => c is 'a'..='z' | 'A'..='Z' | '0'
 const digits = ascii_set("0123456789")
 const number_parts = ascii_set("0123456789eE-")
 
-// If this is true, the CSV library writes the name as it is.
+// If this is true, the CSV library writes the name as it is, given its `name_format`.
 inline fn is_plain_name(name: [u8]) -> Bool {
-  if name.skip(0, number_parts) == name.size { return is_short_integer(name) }
+  if name.skip(0, number_parts) == name.size and not is_mistaken_for_number(name) {
+    return is_short_integer(name)
+  }
+
   is_joined_word(name)
     and not name.starts_with("ID")  // Excel takes that for another format.
     and not name.equals_no_case_ascii("true")
@@ -222,6 +236,17 @@ inline fn pass_cell(policy: Policy, held: PassNumber) -> Str? {
   if policy.pass(held) is some(pass) { pass.name[..] } else { "" }
 }
 
+// A writer for the line of a rider who has the pass `held(at)` under the policy `all[at]`.
+fn line_writer(name: [u8], group: [u8], all: [Policy], held: fn(Int) -> PassNumber) -> csv.Writer {
+  var formats: List<csv.ColumnFormat> = [name_format(name), name_format(group), :general]
+  for at, policy in all {
+    formats.push(:general)
+    if pass_cell(policy, held(at)) is some(cell) { formats.push(name_format(cell)) }
+  }
+
+  sheet_writer(formats)
+}
+
 // That CSV's lines for one of the month's cohorts.
 pub simd fn rider_lines(
   month: Ridership,
@@ -234,14 +259,9 @@ pub simd fn rider_lines(
   cohort = month.cohorts[cohort_number]
   columns = lanes.cohort_columns(month, cohort_number, by_policy, proof_only(all))
 
-  var formats: List<csv.ColumnFormat> = [:words, :words, :general]
-  for policy in all {
-    formats.push(:general)
-    if not policy.passes.is_empty() { formats.push(:words) }
-  }
-
   are_passes_plain = all.all(policy => policy.passes.all(pass => is_plain_name(pass.name)))
-  var out = List<u8>(), careful = sheet_writer(formats)
+  may_mistake_pass = all.any(policy => policy.passes.any(pass => is_mistaken_for_number(pass.name)))
+  var out = List<u8>(), usual = line_writer("", "", all, _ => no_pass)
   for member in 0..cohort.size() {
     rider = cohort_number * cohort_size + member
     (name, group) = month.labels.cells(rider)
@@ -262,6 +282,13 @@ pub simd fn rider_lines(
 
       out.push('\n')
     } else {
+      // A writer's formats are fixed, and it's slower to make one for every line.
+      var own: csv.Writer? = none
+      if may_mistake_pass or is_mistaken_for_number(name) or is_mistaken_for_number(group) {
+        own = line_writer(name, group, all, at => columns[at][member].pass)
+      }
+
+      edit careful = own else usual
       careful.write_cell(month.name(rider))
       careful.write_cell(month.groups[month.group(rider)])
       careful.write_cell("{trips}")

@@ -8,40 +8,49 @@ fn rider_csv(month: Ridership, columns: List<Policy>) -> Text {
   concat([rider_heading(columns), lines]).into_text() else panic("the CSV is text")
 }
 
+fn must_be_unmarked(name: Str) -> Bool {
+  name.bytes[0].is_letter()
+    and name.bytes.all(c => c.is_letter() or c.is_digit() or c == '-')
+    and name.lower_ascii() is not "true" | "false"
+}
+
+fn name_cell(name: Str) -> (Text, csv.ColumnFormat) {
+  (name, if name != "" and must_be_unmarked(name) { :general } else { :words })
+}
+
+fn plain_line(cells: [(Text, csv.ColumnFormat)]) -> Text {
+  var out = csv.Writer.for_people(',', cells.map(cell => cell.1), line_ending: :lf)
+  for cell in cells { out.write_cell(cell.0) }
+  out.take_text()
+}
+
 // The plain version, which gives every cell to the CSV library.
 fn plain_rider_csv(month: Ridership, columns: [Policy]) -> Text {
   choices = columns.map(policy => model_choices(month, policy))
   var titles: List<Text> = ["rider", "group", "trips"]
-  var formats: List<csv.ColumnFormat> = [:words, :words, :general]
   for policy in columns {
     titles.push(policy.name)
-    formats.push(:general)
-    if policy.passes.size > 0 {
-      titles.push("{policy.name} pass")
-      formats.push(:words)
-    }
+    if policy.passes.size > 0 { titles.push("{policy.name} pass") }
   }
 
-  var heading =
-    csv.Writer.for_people(',', formats.map(_ => csv.ColumnFormat.words), line_ending: :lf)
-  for cell in titles { heading.write_cell(cell) }
-
-  var out = csv.Writer.for_people(',', formats, line_ending: :lf)
+  var listed = plain_line(titles.map(cell => name_cell(cell)))
   for at, rider in riders_of(month) {
-    out.write_cell(rider.name)
-    out.write_cell(month.groups[rider.group])
-    out.write_cell("{rider.trips.count(trip => trip.minute >= month.month_start)}")
+    var cells: List<(Text, csv.ColumnFormat)> = [
+      name_cell(rider.name),
+      name_cell(month.groups[rider.group]),
+      ("{rider.trips.count(trip => trip.minute >= month.month_start)}", :general),
+    ]
     for p, policy in columns {
-      out.write_cell(Money.units(choices[p][at].total).text())
+      cells.push((Money.units(choices[p][at].total).text(), :general))
       if policy.passes.size > 0 {
-        out.write_cell(policy.passes.get(choices[p][at].pass - 1)?.name else "")
+        cells.push(name_cell(policy.passes.get(choices[p][at].pass - 1)?.name else ""))
       }
     }
 
-    out.end_row()
+    listed.add(plain_line(cells))
   }
 
-  heading.take_text() + out.take_text()
+  listed
 }
 
 fn any_name() -> Text {
@@ -125,17 +134,14 @@ test "a pass's name is marked for spreadsheets too, and so is its column's" {
   expect row[3..] == ["1.50", "'{name}", "1.50", "'{name}"]
 }
 
-fn must_be_unmarked(name: Str) -> Bool {
-  name.bytes[0].is_letter()
-    and name.bytes.all(c => c.is_letter() or c.is_digit() or c == '-')
-    and name.lower_ascii() is not "true" | "false"
-}
-
-// Whether a cell could start a formula, whichever separator the spreadsheet is set to.
+// Whether a cell could start a formula, whichever separator the spreadsheet is set to. There's
+// nothing to run in a sign that only has a number's characters after it.
 fn could_run(cell: Str) -> Bool {
-  cell.replace(";", ",")
-    .split(',')
-    .any(part => part.trim_chars("\"").get(0) is some('=' | '+' | '-' | '@'))
+  text = cell.trim_chars("\"").bytes
+  first = text.first() else return false
+  first is '=' | '@'
+    or (first is '+' | '-' and not text[1..].all(c => c.is_digit() or c is ',' | 'E'))
+    or (cell.replace(";", ",").cut(',') is (_, some(rest)) and could_run(rest))
 }
 
 fn any_code() -> Text {
