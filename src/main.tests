@@ -1379,3 +1379,11 @@ test "riders marks a number, a formula and TRUE, but not E5" with scenarios {
     expect run_command("riders t.csv flat") == CommandResult { stdout: "{expected}\n" }
   })
 }
+
+test "a mistake in a student's cap names the group" with scenarios {
+  with_tool(() => {
+    write_zoned("P", [`"groups": {"adult": {"daily_cap": 6}, "student": {"daily_cap": 3.001}}`])
+    expect run_command("riders trips P")
+      == refusal(`P: "groups.student.daily_cap": must have at most 2 digits after the point`)
+  })
+}
