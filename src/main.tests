@@ -1387,3 +1387,59 @@ test "a mistake in a student's cap names the group" with scenarios {
       == refusal(`P: "groups.student.daily_cap": must have at most 2 digits after the point`)
   })
 }
+
+// Returns the one line that refuses a policy with these groups.
+fn refusal_of_groups(groups: Str) -> Text {
+  write_zoned("P", [`"groups": {"adult": {}, ` + groups + "}"])
+  ran = run_command("riders trips P")
+  expect ran.exit_code == 2 and ran.stdout == ""
+  expect ran.stderr.char_list().filter(c => c.is_unsafe_to_print()) == ['\n']
+  ran.stderr
+}
+
+test "any mistake in a group's terms names the group, however it's spelled" with scenarios {
+  long = "long".repeat(100)
+  (spelled, name) = each(
+    ("low income", "low income"),
+    ("a.b, *", "a.b, *"),
+    ("aîné", "aîné"),
+    (`a\u00een\u00e9`, "aîné"),
+    (`\"a\\b\"`, `"a\b"`),
+    (long[..], long[..]),
+  )
+
+  with_tool(() => {
+    for terms in [
+      `{"discount_percent": 101}`,
+      `{"daily_cap": 3.001}`,
+      `{"weekly_cap": true}`,
+      `{"monthly_cap": 1, "monthly_cap": 1}`,
+      `{"min_pass_saving": -1}`,
+      `{"dayly\ncap": 3}`,
+      `{"\ud83d": 3}`,
+      `null`,
+      `[]`,
+      `{}, "` + spelled + `": {}`,
+    ] {
+      expect refusal_of_groups("\"{spelled}\": {terms}").starts_with("farecap: P: \"groups.{name}")
+    }
+  })
+}
+
+test "a group's name can't break the message's line" with scenarios {
+  hidden = each(`\n`, `\r`, `\u0000`, `\u001b[2J`, `\u0085`, `\u2028`, "\u{2028}", "\u{202e}")
+  with_tool(() => {
+    message = refusal_of_groups("\"stu{hidden}dent\": \{}")
+    expect message.starts_with(`farecap: P: "groups.stu`) and message.contains(`dent": its name`)
+  })
+}
+
+test "a group's mistake gives its line too, and other mistakes name no group" with scenarios {
+  with_tool(() => {
+    expect refusal_of_groups("\n\n\"a, b\": null")
+      == "farecap: P: \"groups.a, b, line 3\": is null\n"
+    write_zoned("P", ["\n\"dayly_cap\": 3"])
+    expect run_command("riders trips P")
+      == refusal("P: line 2: the name at column 1 isn't allowed here")
+  })
+}
