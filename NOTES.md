@@ -56,6 +56,9 @@ None.
   cap brings it on, even the current policy's or one group's.
 - An unknown field in a policy or a pattern is refused. A group with no riders gets one warning for
   each policy that names it, in its terms or its passes.
+- A mistake in a group's name or terms, or a group that's given twice, is reported with the group's
+  whole name, as in `groups.student.daily_cap`. Control characters are escaped, so the message is one
+  line. A file that isn't JSON is reported by the byte where it goes wrong, and not by a group.
 - Averages are over the riders who made a trip, to the nearest cent, with a half rounded up. A
   percentage rise is shown rounded up, and a fall rounded toward zero. The limit is checked without
   rounding, and a rise of exactly the limit is allowed.

@@ -76,7 +76,16 @@ fn read_trips(file: cli.File) -> Ridership {
 
 fn read_json<T: Owned>(file: cli.File, parse: fn([u8]) -> T fails json.Error) -> T {
   source = io.open(file.path()).read_all() catch e { fail BadInput { message: e.unquoted() } }
-  parse(source) catch e { fail BadInput { message: "{file}: {e}" } }
+  parse(source) catch e {
+    fail BadInput { message: "{file}: {json_mistake(source, e)}" }
+  }
+}
+
+// The library's message is for a log, so its path has a * in place of a group's name.
+fn json_mistake(source: [u8], mistake: json.Error) -> Text {
+  (_, some(rest)) = mistake.logged_path().cut('*') else return "{mistake}"
+  group = policies.group_of_mistake(source, mistake) else return mistake.public_message()
+  "\"groups.{group}{rest}\": {mistake.reason}"
 }
 
 fn read_policy(file: cli.File) -> Policy { read_json(file, policies.parse) }

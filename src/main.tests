@@ -264,7 +264,8 @@ test "a group's name can't hide a space that isn't ASCII" with scenarios {
     expect run_command("riders pasted current") == refusal("pasted:8: a name {rule}")
 
     write_file("pasted", current.replace("student", group))
-    expect run_command("riders trips pasted") == refusal("pasted: \"groups.*\": its name {rule}")
+    expect run_command("riders trips pasted")
+      == refusal("pasted: \"groups.{group}\": its name {rule}")
   })
 }
 
@@ -1136,7 +1137,7 @@ test "a negative minimum saving is refused" with scenarios {
   with_trips(three_adults(), () => {
     write_zoned("Bad", [`"groups": {"adult": {"min_pass_saving": -0.01}}`, local_pass])
     expect run_command("riders t.csv Bad")
-      == refusal(`Bad: "groups.*.min_pass_saving": must be from 0.00 to 100000.00`)
+      == refusal(`Bad: "groups.adult.min_pass_saving": must be from 0.00 to 100000.00`)
   })
 }
 
@@ -1388,9 +1389,10 @@ test "a mistake in a student's cap names the group" with scenarios {
   })
 }
 
-// Returns the one line that refuses a policy with these groups.
+// Returns the one line that refuses a policy with these groups, between two good ones.
 fn refusal_of_groups(groups: Str) -> Text {
-  write_zoned("P", [`"groups": {"adult": {}, ` + groups + "}"])
+  start = "\u{feff}" + `{"name": "P", "base_fare": 2, "groups": {"adult": {}, `
+  write_file("P", start + groups + `, "senior": {}}}`)
   ran = run_command("riders trips P")
   expect ran.exit_code == 2 and ran.stdout == ""
   expect ran.stderr.char_list().filter(c => c.is_unsafe_to_print()) == ['\n']
@@ -1440,6 +1442,6 @@ test "a group's mistake gives its line too, and other mistakes name no group" wi
       == "farecap: P: \"groups.a, b, line 3\": is null\n"
     write_zoned("P", ["\n\"dayly_cap\": 3"])
     expect run_command("riders trips P")
-      == refusal("P: line 2: the name at column 1 isn't allowed here")
+      == refusal("P: line 2: dayly_cap isn't allowed here. Did you mean daily_cap?")
   })
 }

@@ -77,6 +77,19 @@ Policy is Json { skip lead_in_fare }
 // An unknown field is refused, so that a misspelled cap can't pass for no cap.
 pub fn parse(source: [u8]) -> Policy { json.decode_strict<Policy>(source) }
 
+// Returns the group that one of `parse`'s failures is about. Its path won't do, since that keeps a
+// name's escapes and cuts a long one short. So this takes the last group that begins before it.
+pub fn group_of_mistake(source: [u8], mistake: json.Error) -> Text? {
+  if not mistake.path.starts_with("groups.") { return none }
+  before = source[..try mistake.offset].utf8_lossy()
+
+  // The [] stands for the value that's wrong, since a name with no value would be left out.
+  so_far = try json.complete_partial(before.trim_prefix("\u{feff}") + "[]")
+  doc = json.parse_with(so_far, json.Options { allow_duplicates: true }) catch _ { return none }
+  groups = doc.at("groups").entries() catch _ { return none }
+  groups.last()?.name
+}
+
 pub fn Policy.tariff(self, group: Name) -> Tariff {
   spec own = @groups.get(group)
 
