@@ -214,7 +214,9 @@ claims in src/proofs/ridership.stet, and the rest of src/proofs/ has lemmas.
   trips in the same minute keep their order. The fast reader is compared with a plain one.
 - Turning a date into its day and its week from Monday, and finding the month and where it starts,
   which the proofs take as given.
-- Leaving out those who have only lead-in trips, counting trips, and when to warn.
+- Leaving out those who have only lead-in trips, counting the month's trips and the lead-in's, and
+  when to warn.
+- Which names `riders` marks with a `'`, and that none can run as a formula.
 - The charges, totals, passes and notes in worked examples.
 - A comparison's largest rises, its table of passes, and its choice of worked examples. These are
   compared with a plain version too, as are inventing trips and writing the list of riders.
