@@ -7,8 +7,7 @@ import ./fares { Trip }
 import ./policies { Money }
 import ./samples
 
-const trips = `
-  rider,group,time,from_zone,to_zone
+const three_riders = `
   ann,adult,2027-03-05T08:00,1,2
   ann,adult,2027-03-05T08:45,2,2
   ann,adult,2027-03-05T12:00,2,2
@@ -19,21 +18,32 @@ const trips = `
   cy,adult,2027-03-02T09:00,1,1
   `
 
-const current = `
+const today = `
   {"name": "Today", "base_fare": 2, "groups": {"student": {"discount_percent": 50}}}
   `
 
-const proposed = `
+const capped = `
   {
     "name": "Capped", "base_fare": 2, "zone_fare": 0.50, "transfer_minutes": 60,
     "daily_cap": 5, "weekly_cap": 7, "groups": {"student": {"discount_percent": 50}}
   }
   `
 
-fn with_tool(scene: fn()) {
-  files = [("trips", trips), ("current", current), ("proposed", proposed)]
-  scenarios.run(main, autostart: false, files: files.map(x => (x.0, x.1.bytes)), scene)
+const flat = `{"name": "Flat", "base_fare": 2}`
+
+const weekly = `
+  {"name": "Weekly", "base_fare": 2, "transfer_minutes": 60, "max_transfers": 1, "weekly_cap": 7}
+  `
+
+// Runs `scene` on a machine where the file "trips" has a header and these lines, and each policy is
+// in a file of its own name.
+fn with_inputs(lines: Str, sources: [Text], scene: fn()) {
+  var files: List<(Text, Text)> = [("trips", "{rows.header}\n{lines}\n")]
+  for source in sources { files.push((policies.parse(source).name, source)) }
+  scenarios.run(main, autostart: false, files: files.map(x => (x.0[..], x.1.bytes)), scene)
 }
+
+const good_csv = "{rows.header}\n{three_riders}"
 
 fn refusal(message: Str) -> CommandResult {
   CommandResult { exit_code: 2, stderr: "farecap: {message}\n" }
@@ -53,10 +63,10 @@ const ann_worked = `
   `
 
 test "explain works through a rider's trips" with scenarios {
-  with_tool(() => {
-    expect run_command("explain trips ann current proposed")
+  with_inputs(three_riders, [today, capped], () => {
+    expect run_command("explain trips ann Today Capped")
       == CommandResult { stdout: "ann (adult)\n\n{ann_worked}\n" }
-    expect run_command("explain trips al current") == refusal(`trips: no rider is named "al"`)
+    expect run_command("explain trips al Today") == refusal(`trips: no rider is named "al"`)
   })
 }
 
@@ -86,31 +96,31 @@ const bo_worked = `
   `
 
 test "compare shows each group, and the riders who lose and gain most" with scenarios {
-  with_tool(() => {
-    expect run_command("compare trips current proposed --examples 0")
+  with_inputs(three_riders, [today, capped], () => {
+    expect run_command("compare trips Today Capped --examples 0")
       == CommandResult { stdout: "{compared}\n" }
 
     loser = "bo (student) would pay 0.50 more\n{bo_worked}"
     winner = "ann (adult) would pay 3.00 less\n{ann_worked}"
-    expect run_command("compare trips current proposed")
+    expect run_command("compare trips Today Capped")
       == CommandResult { stdout: "{compared}\n\n{loser}\n\n{winner}\n" }
   })
 }
 
 test "compare takes several proposals, and gives no example if nothing changes" with scenarios {
-  with_tool(() => {
-    output = run_command("compare trips current current current").stdout
+  with_inputs(three_riders, [today], () => {
+    output = run_command("compare trips Today Today Today").stdout
     expect output.count("== From Today to Today ==") == 2 and not output.contains("would pay")
-    expect run_command("compare trips current").exit_code == 2
+    expect run_command("compare trips Today").exit_code == 2
   })
 }
 
 test "each of several proposals gets what it would get alone" with scenarios {
-  with_tool(() => {
-    write_file("flat", `{"name": "Flat", "base_fare": 3}`)
-    first = run_command("compare trips current flat").stdout
-    second = run_command("compare trips current proposed").stdout
-    expect run_command("compare trips current flat proposed").stdout
+  dearer = `{"name": "Dearer", "base_fare": 3}`
+  with_inputs(three_riders, [today, dearer, capped], () => {
+    first = run_command("compare trips Today Dearer").stdout
+    second = run_command("compare trips Today Capped").stdout
+    expect run_command("compare trips Today Dearer Capped").stdout
       == first + second.trim_prefix("2027-03: 8 trips by 3 riders\n")
   })
 }
@@ -138,8 +148,8 @@ const recommended = `
   `
 
 test "search recommends a fare, or says why it can't" with scenarios {
-  with_tool(() => {
-    command = "search trips current proposed --from 1"
+  with_inputs(three_riders, [today, capped], () => {
+    command = "search trips Today Capped --from 1"
     expect run_command("{command} --to 5 --max-rise-percent 100")
       == CommandResult { stdout: "{recommended}\n" }
 
@@ -155,43 +165,46 @@ test "search recommends a fare, or says why it can't" with scenarios {
 }
 
 test "search names every group that would pay too much" with scenarios {
-  with_tool(() => {
-    over = run_command("search trips current current --from 3 --to 3 --max-rise-percent 49")
+  with_inputs(three_riders, [today], () => {
+    over = run_command("search trips Today Today --from 3 --to 3 --max-rise-percent 49")
     expect over.exit_code == 1 and over.stdout.contains("49.00% for: adult, student\n")
   })
 }
 
 test "search refuses a range or a limit that makes no sense" with scenarios {
-  with_tool(() => {
+  with_inputs(three_riders, [today, capped], () => {
     for options in [
       "--from 3 --to 2 --max-rise-percent 5",
       "--from 1 --to 2 --step 0 --max-rise-percent 5",
       "--from 1 --to 2 --max-rise-percent -1",
       "--from 1 --to 2",
     ] {
-      result = run_command("search trips current proposed {options}")
+      result = run_command("search trips Today Capped {options}")
       expect result.exit_code == 2 and result.stdout == ""
     }
   })
 }
 
 test "riders lists every total" with scenarios {
-  with_tool(() => {
+  with_inputs(three_riders, [today, capped], () => {
     rows = "ann,adult,6,12.00,9.00\nbo,student,1,1.00,1.50\ncy,adult,1,2.00,2.00\n"
-    expect run_command("riders trips current proposed")
+    expect run_command("riders trips Today Capped")
       == CommandResult { stdout: "rider,group,trips,Today,Capped\n{rows}" }
   })
 }
 
 test "riders marks the names that a spreadsheet would change" with scenarios {
-  with_tool(() => {
-    write_file(
-      "cards",
-      "{rows.header}\n007,5-17,2027-03-05T08:00,1,1\n7,adult,2027-03-05T08:00,1,1",
-    )
-    write_file("flat", `{"name": "2027-04", "base_fare": 2.50}`)
-    expect run_command("riders cards flat").stdout.replace("\"", "")
+  lines = "007,5-17,2027-03-05T08:00,1,1\n7,adult,2027-03-05T08:00,1,1"
+  with_inputs(lines, [`{"name": "2027-04", "base_fare": 2.50}`], () => {
+    expect run_command("riders trips 2027-04").stdout.replace("\"", "")
       == "rider,group,trips,'2027-04\n'007,'5-17,1,2.50\n7,adult,1,2.50\n"
+  })
+}
+
+test "a file's last line needs no line feed" with scenarios {
+  with_inputs(three_riders, [capped], () => {
+    write_file("unended", good_csv)
+    expect run_command("riders unended Capped") == run_command("riders trips Capped")
   })
 }
 
@@ -202,7 +215,7 @@ const plan = `
   `
 
 test "invent gives other trips for each seed" with scenarios {
-  with_tool(() => {
+  with_inputs("", [], () => {
     write_file("plan", plan)
     months = [-1, 0, 1, 2, 3].map(seed => run_command("invent plan --seed {seed}").stdout)
     expect Set.of(months).size == 5 and run_command("invent plan").stdout == months[2]
@@ -210,29 +223,30 @@ test "invent gives other trips for each seed" with scenarios {
 }
 
 test "verify compares the two replays" with scenarios {
-  with_tool(() => {
+  with_inputs(three_riders, [capped], () => {
     verdict = "Capped: every rider's total matches (0 ms in lanes, 0 ms plain)"
-    expect run_command("verify trips proposed")
+    expect run_command("verify trips Capped")
       == CommandResult { stdout: "2027-03: 8 trips by 3 riders\n{verdict}\n" }
   })
 }
 
 test "verify would notice a cent's difference" {
-  expect report.first_mismatch(samples.read_lines(trips.lines()), [900, 150, 201], [900, 150, 200])
+  month = samples.read_lines("{rows.header}\n{three_riders}".lines())
+  expect report.first_mismatch(month, [900, 150, 201], [900, 150, 200])
     == "cy pays 2.01 in lanes, but 2.00 in a plain replay"
 }
 
 test "a mistake in a file is reported with its place" with scenarios {
-  with_tool(() => {
-    expect run_command("explain x ann current") == refusal("x: no such file or folder")
+  with_inputs(three_riders, [today], () => {
+    expect run_command("explain x ann Today") == refusal("x: no such file or folder")
     expect run_command("explain trips ann x") == refusal("x: no such file or folder")
 
-    write_file("bad", "{trips}\ncy,adult,2027-04-01T09:00,1,1")
-    expect run_command("explain bad ann current")
+    write_file("bad", "{good_csv}\ncy,adult,2027-04-01T09:00,1,1")
+    expect run_command("explain bad ann Today")
       == refusal("bad:10: this trip and those above it aren't all in one month and its lead-in")
 
     write_file("bad", "")
-    expect run_command("explain bad ann current") == refusal("bad: there are no trips")
+    expect run_command("explain bad ann Today") == refusal("bad: there are no trips")
 
     write_file("bad", `{"name": "A", "base_fare": -2}`)
     expect run_command("explain trips ann bad")
@@ -241,37 +255,35 @@ test "a mistake in a file is reported with its place" with scenarios {
 }
 
 test "a spreadsheet's byte-order mark and line endings are accepted" with scenarios {
-  with_tool(() => {
-    write_file("exported", "\u{feff}" + trips.replace("\n", "\r\n") + "\r\n")
-    expect run_command("explain exported ann proposed") == run_command("explain trips ann proposed")
+  with_inputs(three_riders, [capped], () => {
+    write_file("exported", "\u{feff}" + good_csv.replace("\n", "\r\n") + "\r\n")
+    expect run_command("explain exported ann Capped") == run_command("explain trips ann Capped")
   })
 }
 
 test "a byte-order mark that starts a line with quotes is refused" with scenarios {
-  with_tool(() => {
-    joined = "\u{feff}ann,\"adult\",2027-03-02T08:00,1,1"
-    write_file("t.csv", "{rows.header}\nann,adult,2027-03-01T08:00,1,1\n{joined}\n")
-    expect run_command("riders t.csv current")
-      == refusal("t.csv:3: {rows.Problem.bad_name.message}")
+  joined = "\u{feff}ann,\"adult\",2027-03-02T08:00,1,1"
+  with_inputs("ann,adult,2027-03-01T08:00,1,1\n{joined}", [today], () => {
+    expect run_command("riders trips Today") == refusal("trips:3: {rows.Problem.bad_name.message}")
   })
 }
 
 test "a group's name can't hide a space that isn't ASCII" with scenarios {
   group = each("student\u{a0}", "\u{3000}student", "student\u{200b}", "\u{2060}student")
   rule = "can't be empty, have a space at either end or have a control character"
-  with_tool(() => {
-    write_file("pasted", trips.replace("student", group))
-    expect run_command("riders pasted current") == refusal("pasted:8: a name {rule}")
+  with_inputs(three_riders, [today], () => {
+    write_file("pasted", good_csv.replace("student", group))
+    expect run_command("riders pasted Today") == refusal("pasted:8: a name {rule}")
 
-    write_file("pasted", current.replace("student", group))
+    write_file("pasted", today.replace("student", group))
     expect run_command("riders trips pasted")
       == refusal("pasted: \"groups.{group}\": its name {rule}")
   })
 }
 
 test "terms for a group with no riders get a warning" with scenarios {
-  with_tool(() => {
-    write_file("typo", current.replace("student", "studnet"))
+  with_inputs(three_riders, [], () => {
+    write_file("typo", today.replace("student", "studnet"))
     result = run_command("explain trips bo typo")
     expect result.exit_code == 0
     expect result.stderr
@@ -299,8 +311,9 @@ const past_every_operation = 20
 
 test "trips that are written over during a read aren't mixed with the new ones" with scenarios {
   operation = each(1..=past_every_operation)
-  with_tool(() => {
-    listed = run_during_write("riders live current", operation, trips, trips.replace("ann", "eve"))
+  with_inputs(three_riders, [today], () => {
+    listed =
+      run_during_write("riders live Today", operation, good_csv, good_csv.replace("ann", "eve"))
     expect not (listed.stdout.contains("ann") and listed.stdout.contains("eve"))
   })
 }
@@ -308,17 +321,17 @@ test "trips that are written over during a read aren't mixed with the new ones" 
 test "a file that changes gives its old answer or its new one, or is refused for that"
     with scenarios {
   (command, before, after) = each(
-    ("riders live current", Text(trips), trips.replace("adult", "child")),
-    ("riders live current", Text(trips), trips.replace("ann", "annabel")),
-    ("riders live current", Text(trips), trips.replace("ann", "a")),
-    ("riders live current", Text(trips), "{trips}0\ndi,adult,2027-03-02T09:00,1,1"),
-    ("riders live current", Text(trips), Text("")),
-    ("riders trips live", Text(current), Text(proposed)),
-    ("riders trips live", Text(proposed), Text(current)),
+    ("riders live Today", Text(good_csv), good_csv.replace("adult", "child")),
+    ("riders live Today", Text(good_csv), good_csv.replace("ann", "annabel")),
+    ("riders live Today", Text(good_csv), good_csv.replace("ann", "a")),
+    ("riders live Today", Text(good_csv), "{good_csv}0\ndi,adult,2027-03-02T09:00,1,1"),
+    ("riders live Today", Text(good_csv), Text("")),
+    ("riders trips live", Text(today), Text(capped)),
+    ("riders trips live", Text(capped), Text(today)),
   )
 
   operation = each(1..=past_every_operation)
-  with_tool(() => {
+  with_inputs(three_riders, [today], () => {
     var answers: List<CommandResult> = [refusal("live: it has changed since it was read")]
     for text in [before, after] {
       write_file("live", text)
@@ -331,23 +344,10 @@ test "a file that changes gives its old answer or its new one, or is refused for
 }
 
 test "a reader that goes away ends the tool with 141" with scenarios {
-  with_tool(() => {
-    process = start_command("explain trips ann current")
+  with_inputs(three_riders, [today], () => {
+    process = start_command("explain trips ann Today")
     process.close_output()
     expect process.wait_for_exit(1m) == 141
-  })
-}
-
-// Writes t.csv with these trips, and two policies to replay them under.
-fn with_trips(lines: Str, scene: fn()) {
-  with_tool(() => {
-    write_file("t.csv", "{rows.header}\n{lines}\n")
-    write_file("now", `{"name": "Now", "base_fare": 2}`)
-    write_file(
-      "cap",
-      `{"name": "Cap", "base_fare": 2, "transfer_minutes": 60, "max_transfers": 1, "weekly_cap": 7}`,
-    )
-    scene()
   })
 }
 
@@ -364,9 +364,9 @@ test "lead-in trips use up the first week's cap and open windows, but aren't cou
     ann,adult,2027-04-30T23:59,1,1
     bo,adult,2027-03-31T23:30,1,1
     `
-  with_trips(april, () => {
-    listed = "rider,group,trips,Now,Cap\nann,adult,3,6.00,3.00\nbo,adult,1,2.00,0.00\n"
-    expect run_command("riders t.csv now cap") == CommandResult { stdout: listed }
+  with_inputs(april, [flat, weekly], () => {
+    listed = "rider,group,trips,Flat,Weekly\nann,adult,3,6.00,3.00\nbo,adult,1,2.00,0.00\n"
+    expect run_command("riders trips Flat Weekly") == CommandResult { stdout: listed }
   })
 }
 
@@ -385,12 +385,12 @@ test "a month's total is what the rider's card was charged in it" (number: u8) w
     }
   }
 
-  policy = policies.parse(proposed)
+  policy = policies.parse(capped)
   charged = samples.model_cost(before + during, policy, "student")
     - samples.model_cost(before, policy, "student")
-  with_trips(lines.join("\n"), () => {
+  with_inputs(lines.join("\n"), [capped], () => {
     listed = "rider,group,trips,Capped\nal,student,{during.size},{Money.units(charged)}\n"
-    expect run_command("riders t.csv proposed") == CommandResult { stdout: listed }
+    expect run_command("riders trips Capped") == CommandResult { stdout: listed }
   })
 }
 
@@ -407,20 +407,20 @@ test "explain shows the lead-in, which is in its week's total and not the month'
     gone,adult,2027-03-31T08:00,1,1
     `
   cy = `
-    Day              Time   Zones     Now     Cap
-    Tue 2027-03-30   08:00  1 to 1   2.00    2.00
-    Wed 2027-03-31   23:30  1 to 2   2.00    2.00
-      Lead-in total                  4.00    4.00
-    Thu 2027-04-01   00:10  2 to 2   2.00    0.00  transfer
-    Thu 2027-04-01   00:20  2 to 3   2.00    2.00
-    Fri 2027-04-02   08:00  1 to 1   2.00    1.00  weekly cap
-      Week total                    10.00    7.00
-    Mon 2027-04-05   08:00  1 to 1   2.00    2.00
-      Week total                     2.00    2.00
-      Month total                    8.00    5.00
+    Day              Time   Zones    Flat    Weekly
+    Tue 2027-03-30   08:00  1 to 1   2.00      2.00
+    Wed 2027-03-31   23:30  1 to 2   2.00      2.00
+      Lead-in total                  4.00      4.00
+    Thu 2027-04-01   00:10  2 to 2   2.00      0.00  transfer
+    Thu 2027-04-01   00:20  2 to 3   2.00      2.00
+    Fri 2027-04-02   08:00  1 to 1   2.00      1.00  weekly cap
+      Week total                    10.00      7.00
+    Mon 2027-04-05   08:00  1 to 1   2.00      2.00
+      Week total                     2.00      2.00
+      Month total                    8.00      5.00
     `
   di = `
-    Day              Time   Zones    Now
+    Day              Time   Zones   Flat
     Wed 2027-03-31   23:59  1 to 1  2.00
       Lead-in total                 2.00
       Week total                    2.00
@@ -428,11 +428,11 @@ test "explain shows the lead-in, which is in its week's total and not the month'
       Week total                    2.00
       Month total                   2.00
     `
-  with_trips(april, () => {
-    expect run_command("explain t.csv cy now cap")
+  with_inputs(april, [flat, weekly], () => {
+    expect run_command("explain trips cy Flat Weekly")
       == CommandResult { stdout: "cy (adult)\n\n{cy}\n" }
-    expect run_command("explain t.csv di now") == CommandResult { stdout: "di (adult)\n\n{di}\n" }
-    expect run_command("explain t.csv gone now") == refusal(`t.csv: no rider is named "gone"`)
+    expect run_command("explain trips di Flat") == CommandResult { stdout: "di (adult)\n\n{di}\n" }
+    expect run_command("explain trips gone Flat") == refusal(`trips: no rider is named "gone"`)
   })
 }
 
@@ -450,7 +450,7 @@ test "compare counts only the month's trips, riders and groups" with scenarios {
     2027-01: 3 trips by 2 riders
     Not counted: 4 lead-in trips
 
-    == From Now to Cap ==
+    == From Flat to Weekly ==
 
     Revenue
     Group       Riders  Before  After  Change  Percent
@@ -465,18 +465,18 @@ test "compare counts only the month's trips, riders and groups" with scenarios {
     All riders            3.00           1.50         0         1          0.00
 
     di (student) would pay 3.00 less
-    Day              Time   Zones     Now     Cap
-    Mon 2026-12-28   08:00  1 to 1   2.00    2.00
-    Tue 2026-12-29   08:00  1 to 1   2.00    2.00
-    Thu 2026-12-31   08:00  1 to 1   2.00    2.00
-      Lead-in total                  6.00    6.00
-    Fri 2027-01-01   08:00  1 to 1   2.00    1.00  weekly cap
-    Sun 2027-01-03   08:00  1 to 1   2.00    0.00  weekly cap
-      Week total                    10.00    7.00
-      Month total                    4.00    1.00
+    Day              Time   Zones    Flat    Weekly
+    Mon 2026-12-28   08:00  1 to 1   2.00      2.00
+    Tue 2026-12-29   08:00  1 to 1   2.00      2.00
+    Thu 2026-12-31   08:00  1 to 1   2.00      2.00
+      Lead-in total                  6.00      6.00
+    Fri 2027-01-01   08:00  1 to 1   2.00      1.00  weekly cap
+    Sun 2027-01-03   08:00  1 to 1   2.00      0.00  weekly cap
+      Week total                    10.00      7.00
+      Month total                    4.00      1.00
     `
-  with_trips(january, () => {
-    expect run_command("compare t.csv now cap") == CommandResult { stdout: "{expected}\n" }
+  with_inputs(january, [flat, weekly], () => {
+    expect run_command("compare trips Flat Weekly") == CommandResult { stdout: "{expected}\n" }
   })
 }
 
@@ -500,7 +500,7 @@ test "search goes past a fare that's over the limit to a higher one that isn't" 
     It's the lowest in the range that preserves revenue with no group's average cost rising by more than 15.00%.
     Fares between the steps of 0.50 weren't tried.
 
-    == From Now to Flat at 2.50 ==
+    == From ByZone to TenAWeek at 2.50 ==
 
     Revenue
     Group       Riders  Before  After  Change  Percent
@@ -514,10 +514,10 @@ test "search goes past a fare that's over the limit to a higher one that isn't" 
     student               5.00           5.00         0         0          0.00
     All riders            4.75           5.00         1         0          0.50
     `
-  with_trips(april, () => {
-    write_file("now", `{"name": "Now", "base_fare": 1.50, "zone_fare": 1}`)
-    write_file("flat", `{"name": "Flat", "base_fare": 2, "weekly_cap": 10}`)
-    command = "search t.csv now flat --from 1.00 --to 4.00 --step 0.50 --max-rise-percent"
+  by_zone = `{"name": "ByZone", "base_fare": 1.50, "zone_fare": 1}`
+  ten_a_week = `{"name": "TenAWeek", "base_fare": 2, "weekly_cap": 10}`
+  with_inputs(april, [by_zone, ten_a_week], () => {
+    command = "search trips ByZone TenAWeek --from 1.00 --to 4.00 --step 0.50 --max-rise-percent"
     expect run_command("{command} 15") == CommandResult { stdout: "{expected}\n" }
 
     over = run_command("{command} 5")
@@ -539,21 +539,21 @@ test "compare and search warn once if a weekly cap needs a lead-in that's missin
     (Text("ann,adult,2027-03-02T08:00,1,1"), false),
   )
 
-  with_trips(lines, () => {
-    write_file("daily", `{"name": "A", "base_fare": 2, "daily_cap": 5}`)
-    write_file("own", `{"name": "A", "base_fare": 2, "groups": {"adult": {"weekly_cap": 7}}}`)
-    for pair in ["now cap", "cap now", "cap cap", "now own", "now daily"] {
-      warning = if lacks_lead_in and pair != "now daily" { no_lead_in } else { "" }
+  daily = `{"name": "Daily", "base_fare": 2, "daily_cap": 5}`
+  adults = `{"name": "Adults", "base_fare": 2, "groups": {"adult": {"weekly_cap": 7}}}`
+  with_inputs(lines, [flat, weekly, daily, adults], () => {
+    for pair in ["Flat Weekly", "Weekly Flat", "Weekly Weekly", "Flat Adults", "Flat Daily"] {
+      warning = if lacks_lead_in and pair != "Flat Daily" { no_lead_in } else { "" }
       for command in [
-        "compare t.csv {pair}",
-        "search t.csv {pair} --from 2 --to 2 --max-rise-percent 0",
+        "compare trips {pair}",
+        "search trips {pair} --from 2 --to 2 --max-rise-percent 0",
       ] {
         ran = run_command(command)
         expect ran.exit_code == 0 and ran.stderr == warning
       }
     }
 
-    for command in ["riders t.csv cap", "explain t.csv ann cap", "verify t.csv cap"] {
+    for command in ["riders trips Weekly", "explain trips ann Weekly", "verify trips Weekly"] {
       expect run_command(command).stderr == ""
     }
   })
@@ -570,15 +570,15 @@ test "the monthly cap starts on the 1st, and is noted where it lowers a fare" wi
     flo,adult,2027-04-06T08:30,1,1
     flo,adult,2027-04-30T23:59,1,1
     `
-  cap_policy = `
-    {"name": "Cap", "base_fare": 2.50, "transfer_minutes": 60,
+  caps = `
+    {"name": "Caps", "base_fare": 2.50, "transfer_minutes": 60,
      "daily_cap": 3.00, "weekly_cap": 6.00, "monthly_cap": 4.00,
      "groups": {"adult": {"monthly_cap": 20.00}}}
     `
   expected = `
     flo (adult)
 
-    Day              Time   Zones    Cap
+    Day              Time   Zones   Caps
     Mon 2027-03-29   08:00  1 to 1  2.50
     Tue 2027-03-30   08:00  1 to 1  2.50
       Lead-in total                 5.00
@@ -593,9 +593,8 @@ test "the monthly cap starts on the 1st, and is noted where it lowers a fare" wi
       Week total                    0.00
       Month total                   4.00
     `
-  with_trips(lines, () => {
-    write_file("cap", cap_policy)
-    expect run_command("explain t.csv flo cap") == CommandResult { stdout: "{expected}\n" }
+  with_inputs(lines, [caps], () => {
+    expect run_command("explain trips flo Caps") == CommandResult { stdout: "{expected}\n" }
   })
 }
 
@@ -605,7 +604,7 @@ test "two passes with one name are refused" with scenarios {
      "passes": [{"name": "Monthly", "price": 60.00},
                 {"name": "Monthly", "price": 30.00, "groups": ["adult"]}]}
     `
-  with_tool(() => {
+  with_inputs(three_riders, [], () => {
     write_file("twice", twice)
     expect run_command("riders trips twice")
       == refusal(`twice: "passes": two passes can't have the same name`)
@@ -614,17 +613,15 @@ test "two passes with one name are refused" with scenarios {
 
 test "a group with no riders gets one warning for each policy that names it" with scenarios {
   typo = `
-    {"name": "A", "base_fare": 2, "groups": {"senoir": {}},
+    {"name": "Typo", "base_fare": 2, "groups": {"senoir": {}},
      "passes": [{"name": "P", "price": 1, "groups": ["senoir", "adult"]},
                 {"name": "Q", "price": 1, "groups": ["senoir"]}]}
     `
-  with_tool(() => {
-    write_file("typo", typo)
-    expect run_command("riders trips typo typo").stderr == no_senoirs.repeat(2)
+  warning = "farecap: warning: Typo has terms for \"senoir\", but no rider is in that group\n"
+  with_inputs(three_riders, [typo], () => {
+    expect run_command("riders trips Typo Typo").stderr == warning.repeat(2)
   })
 }
-
-const no_senoirs = "farecap: warning: A has terms for \"senoir\", but no rider is in that group\n"
 
 test "explain shows a holder's trips, and the pass's price in the month's total" with scenarios {
   lines = `
@@ -640,12 +637,12 @@ test "explain shows a holder's trips, and the pass's price in the month's total"
     gus,adult,2027-04-06T08:00,1,2
     gus,adult,2027-04-12T08:00,2,1
     `
-  pass_policy = `
+  card = `
     {"name": "Card", "base_fare": 3.00, "zone_fare": 1.00, "transfer_minutes": 60, "max_transfers": 1,
      "daily_cap": 4.00, "weekly_cap": 9.00,
      "passes": [{"name": "Two zones", "price": 7.50, "boundaries": 1}]}
     `
-  cash_policy = `
+  cash = `
     {"name": "Cash", "base_fare": 3.00, "zone_fare": 1.00, "transfer_minutes": 60, "max_transfers": 1,
      "daily_cap": 4.00, "weekly_cap": 9.00, "passes": []}
     `
@@ -671,10 +668,8 @@ test "explain shows a holder's trips, and the pass's price in the month's total"
       Pass                           7.50  Two zones
       Month total                   12.50              13.00
     `
-  with_trips(lines, () => {
-    write_file("pass", pass_policy)
-    write_file("cash", cash_policy)
-    expect run_command("explain t.csv gus pass cash") == CommandResult { stdout: "{expected}\n" }
+  with_inputs(lines, [card, cash], () => {
+    expect run_command("explain trips gus Card Cash") == CommandResult { stdout: "{expected}\n" }
   })
 }
 
@@ -703,7 +698,7 @@ const commuters = `
   `
 
 const three_passes = `
-  {"name": "Now", "base_fare": 2.00, "zone_fare": 0.50,
+  {"name": "Passes", "base_fare": 2.00, "zone_fare": 0.50,
    "groups": {"student": {"discount_percent": 50}},
    "passes": [{"name": "Local", "price": 6.00, "boundaries": 0},
               {"name": "All zones", "price": 10.00},
@@ -711,22 +706,20 @@ const three_passes = `
   `
 
 test "riders names each rider's pass, under a policy that has any" with scenarios {
-  cap_policy = `
-    {"name": "Cap", "base_fare": 2.00, "zone_fare": 0.50, "monthly_cap": 9.00,
+  monthly = `
+    {"name": "Monthly", "base_fare": 2.00, "zone_fare": 0.50, "monthly_cap": 9.00,
      "groups": {"student": {"discount_percent": 50, "monthly_cap": 4.50}}}
     `
   expected = `
-    rider,group,trips,Now,Now pass,Cap
+    rider,group,trips,Passes,Passes pass,Monthly
     ann,adult,3,6.00,,6.00
     bo,adult,5,10.00,All zones,9.00
     cy,adult,4,10.00,Local,9.00
     di,student,4,4.00,School,4.50
     ed,adult,5,6.00,Local,9.00
     `
-  with_trips(commuters, () => {
-    write_file("now", three_passes)
-    write_file("cap", cap_policy)
-    expect run_command("riders t.csv now cap") == CommandResult { stdout: "{expected}\n" }
+  with_inputs(commuters, [three_passes, monthly], () => {
+    expect run_command("riders trips Passes Monthly") == CommandResult { stdout: "{expected}\n" }
   })
 }
 
@@ -764,24 +757,23 @@ test "a pass is chosen for the month alone, and not if the monthly cap is cheape
     ida,adult,4,7.00,Local,6.50,
     jo,adult,4,5.00,Local,5.00,Local
     `
-  with_trips(lines, () => {
-    write_file("a", a_policy)
-    write_file("b", b_policy)
-    expect run_command("riders t.csv a b")
-      == CommandResult { stdout: "{expected}\n", stderr: no_senoirs }
+  warning = "farecap: warning: A has terms for \"senoir\", but no rider is in that group\n"
+  with_inputs(lines, [a_policy, b_policy], () => {
+    expect run_command("riders trips A B")
+      == CommandResult { stdout: "{expected}\n", stderr: warning }
   })
 }
 
 test "compare has a row for each pairing of passes that has riders" with scenarios {
-  cap_policy = `
-    {"name": "Cap", "base_fare": 2.00, "zone_fare": 0.50, "monthly_cap": 9.00,
+  mix = `
+    {"name": "Mix", "base_fare": 2.00, "zone_fare": 0.50, "monthly_cap": 9.00,
      "groups": {"student": {"discount_percent": 50, "monthly_cap": 4.50}},
      "passes": [{"name": "Local", "price": 7.00, "boundaries": 0}]}
     `
   expected = `
     2027-03: 21 trips by 5 riders
 
-    == From Now to Cap ==
+    == From Passes to Mix ==
 
     Revenue
     Group       Riders  Before  After  Change  Percent
@@ -804,31 +796,29 @@ test "compare has a row for each pairing of passes that has riders" with scenari
     School       No pass          1    4.00   4.50   +0.50  +12.50%         1
 
     ed (adult) would pay 1.00 more
-    Day             Time   Zones    Now          Cap
-    Mon 2027-03-01  08:00  1 to 1  0.00  pass   0.00  pass
-    Tue 2027-03-02  08:00  1 to 1  0.00  pass   0.00  pass
-    Wed 2027-03-03  08:00  1 to 1  0.00  pass   0.00  pass
-    Thu 2027-03-04  08:00  1 to 1  0.00  pass   0.00  pass
-    Fri 2027-03-05  08:00  1 to 1  0.00  pass   0.00  pass
-      Week total                   0.00         0.00
-      Pass                         6.00  Local  7.00  Local
-      Month total                  6.00         7.00
+    Day             Time   Zones   Passes          Mix
+    Mon 2027-03-01  08:00  1 to 1    0.00  pass   0.00  pass
+    Tue 2027-03-02  08:00  1 to 1    0.00  pass   0.00  pass
+    Wed 2027-03-03  08:00  1 to 1    0.00  pass   0.00  pass
+    Thu 2027-03-04  08:00  1 to 1    0.00  pass   0.00  pass
+    Fri 2027-03-05  08:00  1 to 1    0.00  pass   0.00  pass
+      Week total                     0.00         0.00
+      Pass                           6.00  Local  7.00  Local
+      Month total                    6.00         7.00
 
     bo (adult) would pay 1.00 less
-    Day             Time   Zones     Now              Cap
-    Mon 2027-03-01  08:00  3 to 1   0.00  pass       3.00
-    Tue 2027-03-02  08:00  3 to 1   0.00  pass       3.00
-    Wed 2027-03-03  08:00  3 to 1   0.00  pass       3.00
-    Thu 2027-03-04  08:00  3 to 1   0.00  pass       0.00  monthly cap
-    Fri 2027-03-05  08:00  3 to 1   0.00  pass       0.00  monthly cap
-      Week total                    0.00             9.00
-      Pass                         10.00  All zones
-      Month total                  10.00             9.00
+    Day             Time   Zones   Passes              Mix
+    Mon 2027-03-01  08:00  3 to 1    0.00  pass       3.00
+    Tue 2027-03-02  08:00  3 to 1    0.00  pass       3.00
+    Wed 2027-03-03  08:00  3 to 1    0.00  pass       3.00
+    Thu 2027-03-04  08:00  3 to 1    0.00  pass       0.00  monthly cap
+    Fri 2027-03-05  08:00  3 to 1    0.00  pass       0.00  monthly cap
+      Week total                     0.00             9.00
+      Pass                          10.00  All zones
+      Month total                   10.00             9.00
     `
-  with_trips(commuters, () => {
-    write_file("now", three_passes)
-    write_file("cap", cap_policy)
-    expect run_command("compare t.csv now cap") == CommandResult { stdout: "{expected}\n" }
+  with_inputs(commuters, [three_passes, mix], () => {
+    expect run_command("compare trips Passes Mix") == CommandResult { stdout: "{expected}\n" }
   })
 }
 
@@ -842,9 +832,8 @@ test "in a search, riders choose their pass afresh at each fare" with scenarios 
     lee,adult,2027-03-01T08:00,1,1
     lee,adult,2027-03-02T08:00,1,1
     `
-  now_policy = `{"name": "Now", "base_fare": 2.00}`
-  new_policy = `
-    {"name": "New", "base_fare": 1.00,
+  season = `
+    {"name": "Season", "base_fare": 1.00,
      "passes": [{"name": "Monthly", "price": 9.00}]}
     `
   expected = `
@@ -853,7 +842,7 @@ test "in a search, riders choose their pass afresh at each fare" with scenarios 
     Recommended base fare: 2.50
     It's the lowest in the range that preserves revenue with no group's average cost rising by more than 5.00%.
 
-    == From Now to New at 2.50 ==
+    == From Flat to Season at 2.50 ==
 
     Revenue
     Group       Riders  Before  After  Change  Percent
@@ -870,11 +859,9 @@ test "in a search, riders choose their pass afresh at each fare" with scenarios 
     No pass      No pass          1    4.00   5.00   +1.00  +25.00%         1
     No pass      Monthly          1   10.00   9.00   -1.00  -10.00%         0
     `
-  with_trips(lines, () => {
-    write_file("now", now_policy)
-    write_file("new", new_policy)
+  with_inputs(lines, [flat, season], () => {
     expect run_command(
-      "search t.csv now new --from 1.00 --to 5.00 --step 0.01 --max-rise-percent 5"
+      "search trips Flat Season --from 1.00 --to 5.00 --step 0.01 --max-rise-percent 5"
     ) == CommandResult { stdout: "{expected}\n" }
   })
 }
@@ -893,11 +880,11 @@ test "search finds the lowest fare with a lead-in, a pass before and a monthly c
     ned,adult,2027-04-19T08:00,1,1
     ned,adult,2027-04-26T08:00,1,1
     `
-  now_policy = `
-    {"name": "Now", "base_fare": 2.00,
+  prepaid = `
+    {"name": "Prepaid", "base_fare": 2.00,
      "passes": [{"name": "Monthly", "price": 5.00}]}
     `
-  new_policy = `{"name": "New", "base_fare": 2.00, "weekly_cap": 12.00, "monthly_cap": 5.50}`
+  two_caps = `{"name": "TwoCaps", "base_fare": 2.00, "weekly_cap": 12.00, "monthly_cap": 5.50}`
   expected = `
     2027-04: 7 trips by 2 riders
     Not counted: 3 lead-in trips
@@ -905,7 +892,7 @@ test "search finds the lowest fare with a lead-in, a pass before and a monthly c
     Recommended base fare: 1.50
     It's the lowest in the range that preserves revenue with no group's average cost rising by more than 0.00%.
 
-    == From Now to New at 1.50 ==
+    == From Prepaid to TwoCaps at 1.50 ==
 
     Revenue
     Group       Riders  Before  After  Change  Percent
@@ -921,19 +908,17 @@ test "search finds the lowest fare with a lead-in, a pass before and a monthly c
     Pass before  Pass after  Riders  Before  After  Change  Percent  Pay more
     Monthly      No pass          2   10.00  10.00    0.00    0.00%         1
     `
-  with_trips(lines, () => {
-    write_file("now", now_policy)
-    write_file("new", new_policy)
+  with_inputs(lines, [prepaid, two_caps], () => {
     expect run_command(
-      "search t.csv now new --from 1.00 --to 9.00 --step 0.01 --max-rise-percent 0"
+      "search trips Prepaid TwoCaps --from 1.00 --to 9.00 --step 0.01 --max-rise-percent 0"
     ) == CommandResult { stdout: "{expected}\n" }
   })
 }
 
 test "the table of passes is there even if nobody buys one" with scenarios {
-  with_tool(() => {
-    write_file("dear", `{"name": "Dear", "base_fare": 2, "passes": [{"name": "P", "price": 99}]}`)
-    output = run_command("compare trips current proposed dear --examples 0").stdout
+  unsold = `{"name": "Unsold", "base_fare": 2, "passes": [{"name": "P", "price": 99}]}`
+  with_inputs(three_riders, [today, capped, unsold], () => {
+    output = run_command("compare trips Today Capped Unsold --examples 0").stdout
     expect output.count("\nPasses\n") == 1
     expect output.ends_with(
       "No pass      No pass          3   15.00  16.00   +1.00   +6.67%         1\n"
@@ -956,26 +941,23 @@ fn three_adults() -> Text {
 
 const local_pass = `"passes": [{"name": "Local", "price": 6.00, "boundaries": 0}]`
 
-// Writes a policy to a file of the same name.
-fn write_zoned(name: Str, fields: [Str]) {
-  write_file(
-    name,
-    `{"name": "` + name + `", "base_fare": 2.00, "zone_fare": 0.50, ` + fields.join(", ") + "}",
-  )
+// A policy with a base fare of 2.00, a zone fare of 0.50 and these other fields.
+fn zoned(name: Str, fields: [Str]) -> Text {
+  `{"name": "` + name + `", "base_fare": 2.00, "zone_fare": 0.50, ` + fields.join(", ") + "}"
 }
 
 test "a pass has to save something, and at least the minimum" with scenarios {
   expected = `
-    rider,group,trips,Zero,Zero pass,Two,Two pass,Over,Over pass
+    rider,group,trips,Zero,Zero pass,Exact,Exact pass,Over,Over pass
     ann,adult,3,6.00,,6.00,,6.00,
     bo,adult,4,6.00,Local,6.00,Local,8.00,
     cy,adult,5,6.00,Local,6.00,Local,6.00,Local
     `
-  with_trips(three_adults(), () => {
-    write_zoned("Zero", [`"min_pass_saving": 0.00`, local_pass])
-    write_zoned("Two", [`"min_pass_saving": 2.00`, local_pass])
-    write_zoned("Over", [`"min_pass_saving": 2.01`, local_pass])
-    expect run_command("riders t.csv Zero Two Over") == CommandResult { stdout: "{expected}\n" }
+  zero = zoned("Zero", [`"min_pass_saving": 0.00`, local_pass])
+  exact = zoned("Exact", [`"min_pass_saving": 2.00`, local_pass])
+  over = zoned("Over", [`"min_pass_saving": 2.01`, local_pass])
+  with_inputs(three_adults(), [zero, exact, over], () => {
+    expect run_command("riders trips Zero Exact Over") == CommandResult { stdout: "{expected}\n" }
   })
 }
 
@@ -1002,9 +984,9 @@ test "a group's minimum saving may be lower or higher, and has no discount" with
     ed,senior,8,8.00,
     flo,senior,9,6.00,Local
     `
-  with_trips(lines, () => {
-    write_zoned("Own", [`"min_pass_saving": 3.00`, groups, local_pass])
-    expect run_command("riders t.csv Own") == CommandResult { stdout: "{expected}\n" }
+  own = zoned("Own", [`"min_pass_saving": 3.00`, groups, local_pass])
+  with_inputs(lines, [own], () => {
+    expect run_command("riders trips Own") == CommandResult { stdout: "{expected}\n" }
   })
 }
 
@@ -1020,11 +1002,11 @@ test "the saving is the cheapest pass's, after any caps" with scenarios {
     bo,adult,4,12.00,,12.00,,12.00
     cy,adult,5,6.00,Local,6.00,Local,10.00
     `
-  with_trips(lines, () => {
-    write_zoned("Both", [`"min_pass_saving": 3.00`, two_passes])
-    write_zoned("Cap", [`"min_pass_saving": 3.00`, `"monthly_cap": 12.00`, two_passes])
-    write_zoned("None", [`"min_pass_saving": 3.00`])
-    expect run_command("riders t.csv Both Cap None") == CommandResult { stdout: "{expected}\n" }
+  both = zoned("Both", [`"min_pass_saving": 3.00`, two_passes])
+  cap = zoned("Cap", [`"min_pass_saving": 3.00`, `"monthly_cap": 12.00`, two_passes])
+  no_passes = zoned("None", [`"min_pass_saving": 3.00`])
+  with_inputs(lines, [both, cap, no_passes], () => {
+    expect run_command("riders trips Both Cap None") == CommandResult { stdout: "{expected}\n" }
   })
 }
 
@@ -1055,10 +1037,10 @@ test "explain shows no pass where the month alone saves too little" with scenari
       Pass                          6.00  Local
       Month total                   6.00          8.00
     `
-  with_trips(lines, () => {
-    write_zoned("Two", [`"min_pass_saving": 2.00`, `"weekly_cap": 8.00`, local_pass])
-    write_zoned("Three", [`"min_pass_saving": 3.00`, `"weekly_cap": 8.00`, local_pass])
-    expect run_command("explain t.csv ann Two Three") == CommandResult { stdout: "{expected}\n" }
+  two = zoned("Two", [`"min_pass_saving": 2.00`, `"weekly_cap": 8.00`, local_pass])
+  three = zoned("Three", [`"min_pass_saving": 3.00`, `"weekly_cap": 8.00`, local_pass])
+  with_inputs(lines, [two, three], () => {
+    expect run_command("explain trips ann Two Three") == CommandResult { stdout: "{expected}\n" }
   })
 }
 
@@ -1094,10 +1076,10 @@ test "compare shows who gives up a pass that saves too little" with scenarios {
       Pass                         6.00  Local
       Month total                  6.00         8.00
     `
-  with_trips(three_adults(), () => {
-    write_zoned("Keen", [local_pass])
-    write_zoned("Wary", [`"min_pass_saving": 3.00`, local_pass])
-    expect run_command("compare t.csv Keen Wary") == CommandResult { stdout: "{expected}\n" }
+  keen = zoned("Keen", [local_pass])
+  wary = zoned("Wary", [`"min_pass_saving": 3.00`, local_pass])
+  with_inputs(three_adults(), [keen, wary], () => {
+    expect run_command("compare trips Keen Wary") == CommandResult { stdout: "{expected}\n" }
   })
 }
 
@@ -1125,35 +1107,30 @@ test "a search preserves what's paid today by those who skip a pass" with scenar
     No pass      No pass          2   14.00  11.69   -2.31  -16.50%         0
     Local        No pass          1    6.00   8.35   +2.35  +39.17%         1
     `
-  with_trips(three_adults(), () => {
-    write_zoned("Wary", [`"min_pass_saving": 3.00`, local_pass])
-    write_file("Flat", `{"name": "Flat", "base_fare": 2.00}`)
-    expect run_command("search t.csv Wary Flat --from 1.00 --to 3.00 --max-rise-percent 5")
+  wary = zoned("Wary", [`"min_pass_saving": 3.00`, local_pass])
+  with_inputs(three_adults(), [wary, flat], () => {
+    expect run_command("search trips Wary Flat --from 1.00 --to 3.00 --max-rise-percent 5")
       == CommandResult { stdout: "{expected}\n" }
   })
 }
 
 test "a negative minimum saving is refused" with scenarios {
-  with_trips(three_adults(), () => {
-    write_zoned("Bad", [`"groups": {"adult": {"min_pass_saving": -0.01}}`, local_pass])
-    expect run_command("riders t.csv Bad")
+  with_inputs(three_adults(), [], () => {
+    write_file("Bad", zoned("Bad", [`"groups": {"adult": {"min_pass_saving": -0.01}}`, local_pass]))
+    expect run_command("riders trips Bad")
       == refusal(`Bad: "groups.adult.min_pass_saving": must be from 0.00 to 100000.00`)
   })
 }
 
-// Three trips cost 2.02 each under the policy now. The policy new differs only in its base fare.
-fn with_flat_fares(scene: fn()) {
-  lines = `
-    ann,adult,2027-03-01T08:00,1,1
-    ann,adult,2027-03-01T17:00,1,1
-    bo,student,2027-03-02T08:00,1,1
-    `
-  with_trips(lines, () => {
-    write_file("now", `{"name": "Now", "base_fare": 2.02}`)
-    write_file("new", `{"name": "New", "base_fare": 1}`)
-    scene()
-  })
-}
+const three_trips = `
+  ann,adult,2027-03-01T08:00,1,1
+  ann,adult,2027-03-01T17:00,1,1
+  bo,student,2027-03-02T08:00,1,1
+  `
+
+// These differ only in their base fares, so a search from Odd to Low breaks even at 2.02.
+const odd = `{"name": "Odd", "base_fare": 2.02}`
+const low = `{"name": "Low", "base_fare": 1}`
 
 test "with no step, search goes by the cent" with scenarios {
   expected = `
@@ -1162,7 +1139,7 @@ test "with no step, search goes by the cent" with scenarios {
     Recommended base fare: 2.02
     It's the lowest in the range that preserves revenue with no group's average cost rising by more than 1.00%.
 
-    == From Now to New at 2.02 ==
+    == From Odd to Low at 2.02 ==
 
     Revenue
     Group       Riders  Before  After  Change  Percent
@@ -1176,8 +1153,8 @@ test "with no step, search goes by the cent" with scenarios {
     student               2.02           2.02         0         0          0.00
     All riders            3.03           3.03         0         0          0.00
     `
-  with_flat_fares(() => {
-    expect run_command("search t.csv now new --from 1.00 --to 3.00 --max-rise-percent 1")
+  with_inputs(three_trips, [odd, low], () => {
+    expect run_command("search trips Odd Low --from 1.00 --to 3.00 --max-rise-percent 1")
       == CommandResult { stdout: "{expected}\n" }
   })
 }
@@ -1190,7 +1167,7 @@ test "a refusal says that the fares between its steps weren't tried" with scenar
     Preserving revenue takes 2.05, which raises the average cost by more than 1.00% for: adult, student
     Fares between the steps of 0.05 weren't tried.
 
-    == From Now to New at 2.05 ==
+    == From Odd to Low at 2.05 ==
 
     Revenue
     Group       Riders  Before  After  Change  Percent
@@ -1204,8 +1181,8 @@ test "a refusal says that the fares between its steps weren't tried" with scenar
     student               2.02           2.05         1         0          0.03
     All riders            3.03           3.08         2         0          0.06
     `
-  with_flat_fares(() => {
-    command = "search t.csv now new --from 1.00 --to 3.00 --step 0.05 --max-rise-percent 1"
+  with_inputs(three_trips, [odd, low], () => {
+    command = "search trips Odd Low --from 1.00 --to 3.00 --step 0.05 --max-rise-percent 1"
     expect run_command(command) == CommandResult { exit_code: 1, stdout: "{expected}\n" }
   })
 }
@@ -1214,8 +1191,8 @@ test "a refusal says that the fares between its steps weren't tried" with scenar
 test "a search finds a fare that would do, or else says which it didn't try" (below: u8, above: u8)
     with scenarios {
   ends = "--from {Money.units(max(202 - Int(below), 0))} --to {Money.units(202 + Int(above))}"
-  with_flat_fares(() => {
-    command = "search t.csv now new {ends} --max-rise-percent 0"
+  with_inputs(three_trips, [odd, low], () => {
+    command = "search trips Odd Low {ends} --max-rise-percent 0"
     by_default = run_command(command)
     expect by_default.stdout.lines()[2] == "Recommended base fare: 2.02"
     expect by_default.stdout.lines()[4] == "" and run_command("{command} --step 0.01") == by_default
@@ -1238,7 +1215,7 @@ test "a week that spans the 1st says how many of its trips aren't counted" with 
     2027-05: 1 trip by 1 rider
     Not counted: 3 lead-in trips
 
-    == From Now to Cap ==
+    == From Flat to Tight ==
 
     Revenue
     Group       Riders  Before  After  Change  Percent
@@ -1250,9 +1227,9 @@ test "a week that spans the 1st says how many of its trips aren't counted" with 
     adult                 2.00           1.00         0         1          0.00
     All riders            2.00           1.00         0         1          0.00
     `
-  with_trips(lines, () => {
-    write_file("cap", `{"name": "Cap", "base_fare": 2, "weekly_cap": 3}`)
-    expect run_command("compare t.csv now cap --examples 0")
+  tight = `{"name": "Tight", "base_fare": 2, "weekly_cap": 3}`
+  with_inputs(lines, [flat, tight], () => {
+    expect run_command("compare trips Flat Tight --examples 0")
       == CommandResult { stdout: "{expected}\n" }
   })
 }
@@ -1268,9 +1245,9 @@ test "every trip in a file is reported, as counted or as not" (april: u8, may: u
     lines.insert(Sim.below(lines.size + 1), "r{rider},g{rider % 3},2027-{date},1,1")
   }
 
-  with_trips(lines.join("\n"), () => {
+  with_inputs(lines.join("\n"), [flat, weekly], () => {
     for command in ["compare", "verify", "search --from 1 --to 3 --max-rise-percent 0"] {
-      printed = run_command("{command} t.csv now cap").stdout
+      printed = run_command("{command} trips Flat Weekly").stdout
       expect printed.starts_with("2027-05: {counted.with_noun("trip")} by ")
       expect printed.count("Not counted") == Int(lead_in > 0)
       if lead_in > 0 {
@@ -1288,7 +1265,7 @@ test "a refusal names the top of the range, though it's between two steps" with 
     Even 2.01, the highest in the range, brings in less than the current policy.
     Fares between the steps of 0.05 weren't tried.
 
-    == From Now to New at 2.01 ==
+    == From Odd to Low at 2.01 ==
 
     Revenue
     Group       Riders  Before  After  Change  Percent
@@ -1302,8 +1279,8 @@ test "a refusal names the top of the range, though it's between two steps" with 
     student               2.02           2.01         0         1          0.00
     All riders            3.03           3.02         0         2          0.00
     `
-  with_flat_fares(() => {
-    command = "search t.csv now new --from 1.00 --to 2.01 --step 0.05 --max-rise-percent 1"
+  with_inputs(three_trips, [odd, low], () => {
+    command = "search trips Odd Low --from 1.00 --to 2.01 --step 0.05 --max-rise-percent 1"
     expect run_command(command) == CommandResult { exit_code: 1, stdout: "{expected}\n" }
   })
 }
@@ -1323,7 +1300,7 @@ test "the top of the range is recommended, though it's between two steps" with s
     It's the lowest in the range that preserves revenue with no group's average cost rising by more than 1.00%.
     Fares between the steps of 0.25 weren't tried.
 
-    == From Now to New at 2.24 ==
+    == From Flat to LowCap at 2.24 ==
 
     Revenue
     Group       Riders  Before  After  Change  Percent
@@ -1335,9 +1312,9 @@ test "the top of the range is recommended, though it's between two steps" with s
     adult                 3.00           3.02         1         1          0.48
     All riders            3.00           3.02         1         1          0.48
     `
-  with_trips(lines, () => {
-    write_file("new", `{"name": "New", "base_fare": 1, "weekly_cap": 3.8}`)
-    command = "search t.csv now new --from 1.00 --to 2.24 --step 0.25 --max-rise-percent 1"
+  low_cap = `{"name": "LowCap", "base_fare": 1, "weekly_cap": 3.8}`
+  with_inputs(lines, [flat, low_cap], () => {
+    command = "search trips Flat LowCap --from 1.00 --to 2.24 --step 0.25 --max-rise-percent 1"
     expect run_command(command) == CommandResult { stdout: "{expected}\n" }
   })
 }
@@ -1355,9 +1332,9 @@ test "riders lists a name such as E1001 as it is" with scenarios {
     E1001,adult,1,2.00,
     e-1,E2,2,3.00,E0
     `
-  with_trips(lines, () => {
-    write_file("e", `{"name": "E1", "base_fare": 2, "passes": [{"name": "E0", "price": 3}]}`)
-    expect run_command("riders t.csv e") == CommandResult { stdout: "{expected}\n" }
+  coded = `{"name": "E1", "base_fare": 2, "passes": [{"name": "E0", "price": 3}]}`
+  with_inputs(lines, [coded], () => {
+    expect run_command("riders trips E1") == CommandResult { stdout: "{expected}\n" }
   })
 }
 
@@ -1375,15 +1352,15 @@ test "riders marks a number, a formula and TRUE, but not E5" with scenarios {
     "'=E5","adult","1","2.00"
     "'TRUE","adult","1","2.00"
     `
-  with_trips(lines, () => {
-    write_file("flat", `{"name": "Flat", "base_fare": 2}`)
-    expect run_command("riders t.csv flat") == CommandResult { stdout: "{expected}\n" }
+  with_inputs(lines, [flat], () => {
+    expect run_command("riders trips Flat") == CommandResult { stdout: "{expected}\n" }
   })
 }
 
 test "a mistake in a student's cap names the group" with scenarios {
-  with_tool(() => {
-    write_zoned("P", [`"groups": {"adult": {"daily_cap": 6}, "student": {"daily_cap": 3.001}}`])
+  groups = `"groups": {"adult": {"daily_cap": 6}, "student": {"daily_cap": 3.001}}`
+  with_inputs(three_riders, [], () => {
+    write_file("P", zoned("P", [groups]))
     expect run_command("riders trips P")
       == refusal(`P: "groups.student.daily_cap": must have at most 2 digits after the point`)
   })
@@ -1410,7 +1387,7 @@ test "any mistake in a group's terms names the group, however it's spelled" with
     (long[..], long[..]),
   )
 
-  with_tool(() => {
+  with_inputs(three_riders, [], () => {
     for terms in [
       `{"discount_percent": 101}`,
       `{"daily_cap": 3.001}`,
@@ -1430,17 +1407,17 @@ test "any mistake in a group's terms names the group, however it's spelled" with
 
 test "a group's name can't break the message's line" with scenarios {
   hidden = each(`\n`, `\r`, `\u0000`, `\u001b[2J`, `\u0085`, `\u2028`, "\u{2028}", "\u{202e}")
-  with_tool(() => {
+  with_inputs(three_riders, [], () => {
     message = refusal_of_groups("\"stu{hidden}dent\": \{}")
     expect message.starts_with(`farecap: P: "groups.stu`) and message.contains(`dent": its name`)
   })
 }
 
 test "a group's mistake gives its line too, and other mistakes name no group" with scenarios {
-  with_tool(() => {
+  with_inputs(three_riders, [], () => {
     expect refusal_of_groups("\n\n\"a, b\": null")
       == "farecap: P: \"groups.a, b, line 3\": is null\n"
-    write_zoned("P", ["\n\"dayly_cap\": 3"])
+    write_file("P", zoned("P", ["\n\"dayly_cap\": 3"]))
     expect run_command("riders trips P")
       == refusal("P: line 2: dayly_cap isn't allowed here. Did you mean daily_cap?")
   })
