@@ -673,29 +673,13 @@ test "explain shows a holder's trips, and the pass's price in the month's total"
   })
 }
 
-const commuters = `
-  ann,adult,2027-03-01T08:00,1,1
-  ann,adult,2027-03-02T08:00,1,1
-  ann,adult,2027-03-03T08:00,1,1
-  bo,adult,2027-03-01T08:00,3,1
-  bo,adult,2027-03-02T08:00,3,1
-  bo,adult,2027-03-03T08:00,3,1
-  bo,adult,2027-03-04T08:00,3,1
-  bo,adult,2027-03-05T08:00,3,1
-  cy,adult,2027-03-01T08:00,1,3
-  cy,adult,2027-03-02T08:00,1,3
-  cy,adult,2027-03-03T08:00,1,3
-  cy,adult,2027-03-04T08:00,1,3
-  di,student,2027-03-01T08:00,1,3
-  di,student,2027-03-02T08:00,1,3
-  di,student,2027-03-03T08:00,1,3
-  di,student,2027-03-04T08:00,1,3
-  ed,adult,2027-03-01T08:00,1,1
-  ed,adult,2027-03-02T08:00,1,1
-  ed,adult,2027-03-03T08:00,1,1
-  ed,adult,2027-03-04T08:00,1,1
-  ed,adult,2027-03-05T08:00,1,1
-  `
+const commuters = daily_trips([
+  ("ann,adult", 3, "1,1"),
+  ("bo,adult", 5, "3,1"),
+  ("cy,adult", 4, "1,3"),
+  ("di,student", 4, "1,3"),
+  ("ed,adult", 5, "1,1"),
+])
 
 const three_passes = `
   {"name": "Passes", "base_fare": 2.00, "zone_fare": 0.50,
@@ -926,18 +910,17 @@ test "the table of passes is there even if nobody buys one" with scenarios {
   })
 }
 
-// Each of these riders makes one trip a day, from March 1 for so many days, from zone 1 to another.
-fn daily_trips(riders: [(Str, Size, u8)]) -> Text {
+// Each of these riders makes one trip a day, from March 1 for so many days, between two zones.
+fn daily_trips(riders: [(Str, Size, Str)]) -> Text {
   riders
-    .flat_map(((rider, days, zone)) => {
-      List.filled_by(days, day => "{rider},2027-03-{(day + 1).zero_pad(2)}T08:00,1,{zone}")
+    .flat_map(((rider, days, zones)) => {
+      List.filled_by(days, day => "{rider},2027-03-{(day + 1).zero_pad(2)}T08:00,{zones}")
     })
     .join("\n")
 }
 
-fn three_adults() -> Text {
-  daily_trips([("ann,adult", 3, 1), ("bo,adult", 4, 1), ("cy,adult", 5, 1)])
-}
+const three_adults =
+  daily_trips([("ann,adult", 3, "1,1"), ("bo,adult", 4, "1,1"), ("cy,adult", 5, "1,1")])
 
 const local_pass = `"passes": [{"name": "Local", "price": 6.00, "boundaries": 0}]`
 
@@ -956,19 +939,19 @@ test "a pass has to save something, and at least the minimum" with scenarios {
   zero = zoned("Zero", [`"min_pass_saving": 0.00`, local_pass])
   exact = zoned("Exact", [`"min_pass_saving": 2.00`, local_pass])
   over = zoned("Over", [`"min_pass_saving": 2.01`, local_pass])
-  with_inputs(three_adults(), [zero, exact, over], () => {
+  with_inputs(three_adults, [zero, exact, over], () => {
     expect run_command("riders trips Zero Exact Over") == CommandResult { stdout: "{expected}\n" }
   })
 }
 
 test "a group's minimum saving may be lower or higher, and has no discount" with scenarios {
   lines = daily_trips([
-    ("ann,adult", 4, 1),
-    ("bo,student", 4, 1),
-    ("cy,low-income", 10, 1),
-    ("di,low-income", 11, 1),
-    ("ed,senior", 8, 1),
-    ("flo,senior", 9, 1),
+    ("ann,adult", 4, "1,1"),
+    ("bo,student", 4, "1,1"),
+    ("cy,low-income", 10, "1,1"),
+    ("di,low-income", 11, "1,1"),
+    ("ed,senior", 8, "1,1"),
+    ("flo,senior", 9, "1,1"),
   ])
   groups = `
     "groups": {"student": {"min_pass_saving": 0.00},
@@ -991,7 +974,7 @@ test "a group's minimum saving may be lower or higher, and has no discount" with
 }
 
 test "the saving is the cheapest pass's, after any caps" with scenarios {
-  lines = daily_trips([("ann,adult", 5, 3), ("bo,adult", 4, 3), ("cy,adult", 5, 1)])
+  lines = daily_trips([("ann,adult", 5, "1,3"), ("bo,adult", 4, "1,3"), ("cy,adult", 5, "1,1")])
   two_passes = `
     "passes": [{"name": "Local", "price": 6.00, "boundaries": 0},
                {"name": "All zones", "price": 10.00}]
@@ -1078,7 +1061,7 @@ test "compare shows who gives up a pass that saves too little" with scenarios {
     `
   keen = zoned("Keen", [local_pass])
   wary = zoned("Wary", [`"min_pass_saving": 3.00`, local_pass])
-  with_inputs(three_adults(), [keen, wary], () => {
+  with_inputs(three_adults, [keen, wary], () => {
     expect run_command("compare trips Keen Wary") == CommandResult { stdout: "{expected}\n" }
   })
 }
@@ -1108,14 +1091,14 @@ test "a search preserves what's paid today by those who skip a pass" with scenar
     Local        No pass          1    6.00   8.35   +2.35  +39.17%         1
     `
   wary = zoned("Wary", [`"min_pass_saving": 3.00`, local_pass])
-  with_inputs(three_adults(), [wary, flat], () => {
+  with_inputs(three_adults, [wary, flat], () => {
     expect run_command("search trips Wary Flat --from 1.00 --to 3.00 --max-rise-percent 5")
       == CommandResult { stdout: "{expected}\n" }
   })
 }
 
 test "a negative minimum saving is refused" with scenarios {
-  with_inputs(three_adults(), [], () => {
+  with_inputs(three_adults, [], () => {
     write_file("Bad", zoned("Bad", [`"groups": {"adult": {"min_pass_saving": -0.01}}`, local_pass]))
     expect run_command("riders trips Bad")
       == refusal(`Bad: "groups.adult.min_pass_saving": must be from 0.00 to 100000.00`)
