@@ -60,6 +60,66 @@ test "each of several proposals gets what it would get alone" with scenarios {
   })
 }
 
+test "a tie for an example goes to the rider who comes first in the file" with scenarios {
+  lines = `
+    zoe,adult,2027-03-01T08:00,1,3
+    ann,adult,2027-03-01T07:00,3,1
+    bo,adult,2027-03-02T08:00,1,4
+    cy,adult,2027-03-02T09:00,1,1
+    `
+  zones = `{"name": "Zones", "base_fare": 1.50, "zone_fare": 0.50}`
+  same = `{"name": "Same", "base_fare": 2, "daily_cap": 2}`
+  expected = `
+    2027-03: 4 trips by 4 riders
+
+    == From Flat to Zones ==
+
+    Revenue
+    Group       Riders  Before  After  Change  Percent
+    adult            4    8.00   9.50   +1.50  +18.75%
+    All riders       4    8.00   9.50   +1.50  +18.75%
+
+    Cost to riders
+    Group       Average before  Average after  Pay more  Pay less  Largest rise
+    adult                 2.00           2.38         3         1          1.00
+    All riders            2.00           2.38         3         1          1.00
+
+    bo (adult) would pay 1.00 more
+    Day             Time   Zones   Flat    Zones
+    Tue 2027-03-02  08:00  1 to 4  2.00     3.00
+      Week total                   2.00     3.00
+      Month total                  2.00     3.00
+
+    zoe (adult) would pay 0.50 more
+    Day             Time   Zones   Flat    Zones
+    Mon 2027-03-01  08:00  1 to 3  2.00     2.50
+      Week total                   2.00     2.50
+      Month total                  2.00     2.50
+
+    cy (adult) would pay 0.50 less
+    Day             Time   Zones   Flat    Zones
+    Tue 2027-03-02  09:00  1 to 1  2.00     1.50
+      Week total                   2.00     1.50
+      Month total                  2.00     1.50
+
+    == From Flat to Same ==
+
+    Revenue
+    Group       Riders  Before  After  Change  Percent
+    adult            4    8.00   8.00    0.00    0.00%
+    All riders       4    8.00   8.00    0.00    0.00%
+
+    Cost to riders
+    Group       Average before  Average after  Pay more  Pay less  Largest rise
+    adult                 2.00           2.00         0         0          0.00
+    All riders            2.00           2.00         0         0          0.00
+    `
+  with_inputs(lines, [flat, zones, same], () => {
+    expect run_command("compare trips Flat Zones Same --examples 2")
+      == CommandResult { stdout: "{expected}\n" }
+  })
+}
+
 test "compare counts only the month's trips, riders and groups" with scenarios {
   january = `
     di,student,2026-12-28T08:00,1,1

@@ -12,6 +12,34 @@ test "explain works through a rider's trips" with scenarios {
   })
 }
 
+test "explain puts trips in order, and a window doesn't include its end" with scenarios {
+  lines = `
+    di,student,2027-03-01 09:30,1,1
+    di,student,2027-03-01T08:00,3,1
+
+    di,student,2027-03-01T08:00,1,1
+    di,student,2027-03-01T09:29,1,9
+    `
+  half = `
+    {"name": "Half", "base_fare": 2.75, "zone_fare": 0.55, "transfer_minutes": 90,
+     "groups": {"student": {"discount_percent": 50}}}
+    `
+  expected = `
+    di (student)
+
+    Day             Time   Zones   Half
+    Mon 2027-03-01  08:00  3 to 1  1.91
+    Mon 2027-03-01  08:00  1 to 1  0.00  transfer
+    Mon 2027-03-01  09:29  1 to 9  0.00  transfer
+    Mon 2027-03-01  09:30  1 to 1  1.37
+      Week total                   3.28
+      Month total                  3.28
+    `
+  with_inputs(lines.replace("\n", "\r\n"), [half], () => {
+    expect run_command("explain trips di Half") == CommandResult { stdout: "{expected}\n" }
+  })
+}
+
 test "explain shows the lead-in, which is in its week's total and not the month's" with scenarios {
   april = `
     cy,adult,2027-03-30T08:00,1,1

@@ -5,7 +5,7 @@ import tasks
 import server/scenarios { CommandResult, run_command, write_file }
 import ../rows
 import ./fixtures {
-  capped, local_pass, refusal, three_adults, three_riders, today, with_inputs, zoned,
+  capped, flat, local_pass, refusal, three_adults, three_riders, today, with_inputs, zoned,
 }
 
 const good_csv = "{rows.header}\n{three_riders}"
@@ -39,6 +39,20 @@ test "a mistake in a file is reported with its place" with scenarios {
     write_file("bad", `{"name": "A", "base_fare": -2}`)
     expect run_command("explain trips ann bad")
       == refusal(`bad: "base_fare": must be from 0.00 to 100000.00`)
+  })
+}
+
+test "a rider can't be in two groups, and a blank line counts toward the line's number"
+    with scenarios {
+  lines = `
+    ann,adult,2027-03-01T08:00,1,1
+    bo,student,2027-03-01T08:00,1,1
+
+    ann,Adult,2027-03-02T08:00,1,1
+    `
+  with_inputs(lines, [flat], () => {
+    expect run_command("riders trips Flat")
+      == refusal("trips:5: an earlier line puts this rider in another group")
   })
 }
 

@@ -18,6 +18,27 @@ test "riders lists every total" with scenarios {
   })
 }
 
+test "the largest amounts are listed in full" with scenarios {
+  lines = `
+    ann,adult,2027-03-01T08:00,0,255
+    ann,adult,2027-03-31T23:59,255,0
+    bo,adult,2027-03-01T08:00,7,7
+    `
+  dear = `{"name": "Dear", "base_fare": 100000, "zone_fare": 100000}`
+  far = `
+    {"name": "Far", "base_fare": 100000, "zone_fare": 100000,
+     "passes": [{"name": "Most", "price": 100000, "boundaries": 254}]}
+    `
+  expected = `
+    rider,group,trips,Dear,Far,Far pass
+    ann,adult,2,51200000.00,300000.00,Most
+    bo,adult,1,100000.00,100000.00,
+    `
+  with_inputs(lines, [dear, far], () => {
+    expect run_command("riders trips Dear Far") == CommandResult { stdout: "{expected}\n" }
+  })
+}
+
 test "lead-in trips use up the first week's cap and open windows, but aren't counted"
     with scenarios {
   april = `
@@ -227,5 +248,34 @@ test "riders lists a name such as E1001 as it is" with scenarios {
   coded = `{"name": "E1", "base_fare": 2, "passes": [{"name": "E0", "price": 3}]}`
   with_inputs(lines, [coded], () => {
     expect run_command("riders trips E1") == CommandResult { stdout: "{expected}\n" }
+  })
+}
+
+test "riders marks inside a name too, and a number of over 11 digits" with scenarios {
+  lines = `
+    007,E2,2027-03-01T08:00,1,1
+    a;-b,adult,2027-03-01T08:00,1,1
+    a;-7,adult,2027-03-01T08:00,1,1
+    may-12,adult,2027-03-01T08:00,1,1
+    12345678901,adult,2027-03-01T08:00,1,1
+    123456789012,adult,2027-03-01T08:00,1,1
+    "Lee, Al",E2,2027-03-01T08:00,1,1
+    `
+  coded = `
+    {"name": "P", "base_fare": 2,
+     "passes": [{"name": "E-1", "price": 1.50, "groups": ["E2"]}]}
+    `
+  expected = `
+    rider,group,trips,P,P pass
+    "'007","E2","1","1.50","E-1"
+    "a;'-b","adult","1","2.00",""
+    "a;-7","adult","1","2.00",""
+    may-12,adult,1,2.00,
+    12345678901,adult,1,2.00,
+    "'123456789012","adult","1","2.00",""
+    "Lee, Al",E2,1,1.50,E-1
+    `
+  with_inputs(lines, [coded], () => {
+    expect run_command("riders trips P") == CommandResult { stdout: "{expected}\n" }
   })
 }

@@ -51,6 +51,39 @@ test "search names every group that would pay too much" with scenarios {
   })
 }
 
+test "a group that rides free today is over any limit" with scenarios {
+  lines = `
+    ann,adult,2027-03-01T08:00,1,1
+    bo,student,2027-03-01T08:00,1,1
+    `
+  free = `{"name": "Free", "base_fare": 2, "groups": {"student": {"discount_percent": 100}}}`
+  expected = `
+    2027-03: 2 trips by 2 riders
+
+    No base fare can be recommended.
+    Preserving revenue takes 1.00, which raises the average cost by more than 500.00% for: student
+    Fares between the steps of 0.05 weren't tried.
+
+    == From Free to Flat at 1.00 ==
+
+    Revenue
+    Group       Riders  Before  After  Change   Percent
+    adult            1    2.00   1.00   -1.00   -50.00%
+    student          1    0.00   1.00   +1.00  was free
+    All riders       2    2.00   2.00    0.00     0.00%
+
+    Cost to riders
+    Group       Average before  Average after  Pay more  Pay less  Largest rise
+    adult                 2.00           1.00         0         1          0.00
+    student               0.00           1.00         1         0          1.00
+    All riders            1.00           1.00         1         1          1.00
+    `
+  with_inputs(lines, [free, flat], () => {
+    command = "search trips Free Flat --from 1 --to 1 --step 0.05 --max-rise-percent 500"
+    expect run_command(command) == CommandResult { exit_code: 1, stdout: "{expected}\n" }
+  })
+}
+
 test "search refuses a range or a limit that makes no sense" with scenarios {
   with_inputs(three_riders, [today, capped], () => {
     for options in [
@@ -257,6 +290,43 @@ test "search goes past a fare that's over the limit to a higher one that isn't" 
   })
 }
 
+test "a rider who's left out is in the lead-in's count, and sets their group's place"
+    with scenarios {
+  lines = `
+    gone,student,2027-03-29T08:00,1,1
+    ed,visitor,2027-03-31T08:00,1,1
+    ann,adult,2027-04-01T08:00,1,1
+    ann,adult,2027-04-02T08:00,1,1
+    bo,student,2027-04-05T08:00,1,1
+    `
+  tight_week = `{"name": "TightWeek", "base_fare": 2, "weekly_cap": 3.80}`
+  expected = `
+    2027-04: 3 trips by 2 riders
+    Not counted: 2 lead-in trips
+
+    Recommended base fare: 2.20
+    It's the lowest in the range that preserves revenue with no group's average cost rising by more than 10.00%.
+
+    == From Flat to TightWeek at 2.20 ==
+
+    Revenue
+    Group       Riders  Before  After  Change  Percent
+    student          1    2.00   2.20   +0.20  +10.00%
+    adult            1    4.00   3.80   -0.20   -5.00%
+    All riders       2    6.00   6.00    0.00    0.00%
+
+    Cost to riders
+    Group       Average before  Average after  Pay more  Pay less  Largest rise
+    student               2.00           2.20         1         0          0.20
+    adult                 4.00           3.80         0         1          0.00
+    All riders            3.00           3.00         1         1          0.20
+    `
+  with_inputs(lines, [flat, tight_week], () => {
+    command = "search trips Flat TightWeek --from 1 --to 3 --max-rise-percent 10"
+    expect run_command(command) == CommandResult { stdout: "{expected}\n" }
+  })
+}
+
 test "in a search, riders choose their pass afresh at each fare" with scenarios {
   lines = `
     kim,adult,2027-03-01T08:00,1,1
@@ -378,5 +448,47 @@ test "a search preserves what's paid today by those who skip a pass" with scenar
   with_inputs(three_adults, [wary, flat], () => {
     expect run_command("search trips Wary Flat --from 1.00 --to 3.00 --max-rise-percent 5")
       == CommandResult { stdout: "{expected}\n" }
+  })
+}
+
+test "search goes on to the fare at which a group takes up a pass" with scenarios {
+  lines = `
+    ann,adult,2027-03-01T08:00,1,1
+    bo,student,2027-03-01T08:00,1,1
+    `
+  ten = `{"name": "Ten", "base_fare": 10, "groups": {"student": {"discount_percent": 50}}}`
+  choosy = `
+    {"name": "Choosy", "base_fare": 2, "min_pass_saving": 3,
+     "groups": {"adult": {"min_pass_saving": 99}, "student": {"min_pass_saving": null}},
+     "passes": [{"name": "All", "price": 5}]}
+    `
+  expected = `
+    2027-03: 2 trips by 2 riders
+
+    Recommended base fare: 10.00
+    It's the lowest in the range that preserves revenue with no group's average cost rising by more than 0.00%.
+
+    == From Ten to Choosy at 10.00 ==
+
+    Revenue
+    Group       Riders  Before  After  Change  Percent
+    adult            1   10.00  10.00    0.00    0.00%
+    student          1    5.00   5.00    0.00    0.00%
+    All riders       2   15.00  15.00    0.00    0.00%
+
+    Cost to riders
+    Group       Average before  Average after  Pay more  Pay less  Largest rise
+    adult                10.00          10.00         0         0          0.00
+    student               5.00           5.00         0         0          0.00
+    All riders            7.50           7.50         0         0          0.00
+
+    Passes
+    Pass before  Pass after  Riders  Before  After  Change  Percent  Pay more
+    No pass      No pass          1   10.00  10.00    0.00    0.00%         0
+    No pass      All              1    5.00   5.00    0.00    0.00%         0
+    `
+  with_inputs(lines, [ten, choosy], () => {
+    command = "search trips Ten Choosy --from 1 --to 12 --max-rise-percent 0"
+    expect run_command(command) == CommandResult { stdout: "{expected}\n" }
   })
 }
