@@ -11,6 +11,7 @@ import ./patterns
 import ./policies { Amount, Policy }
 import ./reader
 import ./report
+import ./rider_list
 import ./ridership { Ridership }
 import ./rows
 import ./search
@@ -169,7 +170,7 @@ fn find_fare(trips: cli.File, policy_files: [cli.File; 2], options: Search) -> u
 
 fn list_riders(trips: cli.File, policy_files: [cli.File]) -> u8 {
   (month, columns) = read_inputs(trips, policy_files)
-  io.write_stdout(report.rider_heading(columns))
+  io.write_stdout(rider_list.heading(columns))
   print_rider_lines(month, columns)
   0
 }
@@ -180,7 +181,7 @@ fn print_rider_lines(month: Ridership, columns: List<Policy>) {
     List.filled_by(month.cohorts.size, at => at),
     :in_order,
     (),
-    cohort => report.rider_lines(month, cohort, by_policy, columns),
+    cohort => rider_list.cohort_lines(month, cohort, by_policy, columns),
     (edit _, take lines) => io.write_stdout(lines),
   )
 }
