@@ -68,11 +68,11 @@ pub fn Cohort.trips_of(self, member: Int) -> Trips {
   @packed_trips(member).map(unpack)
 }
 
-// How many of a member's trips are at the minute `start` or later.
-pub inline fn Cohort.count_from(self, member: Int, start: Minute) -> Size {
+// How many of a member's trips are at the minute `month_start` or later.
+pub inline fn Cohort.count_from(self, member: Int, month_start: Minute) -> Size {
   trips = @packed_trips(member)
-  if start == 0 { return trips.size }
-  trips.size - (trips.find_where(trip => minute(trip) >= start) else trips.size)
+  if month_start == 0 { return trips.size }
+  trips.size - (trips.find_where(trip => minute(trip) >= month_start) else trips.size)
 }
 
 pub fn Cohort.has_trip_before(self, start: Int) -> Bool {

@@ -299,11 +299,11 @@ pub fn replay(trips: Trips, tariff: Tariff, month_start: Minute) -> List<Charge>
   charges
 }
 
-// Returns what the trips from the minute `counted_from` on cost, in cents. Earlier ones are charged
+// Returns what the trips from the minute `month_start` on cost, in cents. Earlier ones are charged
 // too, so they use up caps and open windows.
-pub fn total(trips: Trips, tariff: Tariff, counted_from: Minute) -> Int {
-  claim result == owed(trips, tariff, counted_from)
+pub fn total(trips: Trips, tariff: Tariff, month_start: Minute) -> Int {
+  claim result == owed(trips, tariff, month_start)
 
-  replay(trips, tariff, counted_from)
-    .sum(charge => if charge.trip.minute >= counted_from { Int(charge.paid) } else { 0 })
+  replay(trips, tariff, month_start)
+    .sum(charge => if charge.trip.minute >= month_start { Int(charge.paid) } else { 0 })
 }

@@ -129,9 +129,9 @@ simd fn Block.load(edit self, cohort: Cohort, members: [Size], first: Size, size
 const unlimited = 0xffff_ffff
 
 // Each lane's tariff. Where there's no cap, the largest one stands in, and its mask starts it again
-// on every trip. A trip before the minute `counted_from` is charged, but left out of the total.
+// on every trip. A trip before the minute `month_start` is charged, but left out of the total.
 type LaneTariffs {
-  counted_from: Minute,
+  month_start: Minute,
   base_fare: Row = [0; lane_count],
   lead_in_fare: Row = [0; lane_count],
   zone_fare: Row = [0; lane_count],
@@ -224,7 +224,7 @@ simd fn Meters.replay_wide(
 
       invariant every j in 0..min(k, histories.size) {
         Meter { ..now[j], total: totals[j] + charges[j] }
-          == meters[j].next(step, j, tariffs.given[j], tariffs.counted_from, unlimited)
+          == meters[j].next(step, j, tariffs.given[j], tariffs.month_start, unlimited)
       }
 
       prove tariffs.has(k, tariffs.given[k]) and now[k] == meters[k]
@@ -248,7 +248,7 @@ simd fn Meters.replay_wide(
       today = if keeps_day { left_today[k] } else { tariffs.daily_cap[k] }
       this_week = if keeps_week { left_this_week[k] } else { tariffs.weekly_cap[k] }
 
-      is_in_month = minute >= u32(tariffs.counted_from)
+      is_in_month = minute >= u32(tariffs.month_start)
       base = if is_in_month { tariffs.base_fare[k] } else { tariffs.lead_in_fare[k] }
       covered = if is_in_month { u32(tariffs.covered[k]) } else { 0 }
       zones = u32(step.zones_crossed[k]).saturating_sub(covered)
@@ -268,8 +268,8 @@ simd fn Meters.replay_wide(
 
     // Each lane has taken an exact step, and that's what its rider's ledger does.
     prove every k, trips in histories {
-      meters[k].next(step, k, tariffs.given[k], tariffs.counted_from, unlimited)
-        .follows(trips, tariffs.given[k], tariffs.counted_from, first + at + 1, unlimited)
+      meters[k].next(step, k, tariffs.given[k], tariffs.month_start, unlimited)
+        .follows(trips, tariffs.given[k], tariffs.month_start, first + at + 1, unlimited)
     } by {
       meter_follows_step(
         meters[k],
@@ -277,7 +277,7 @@ simd fn Meters.replay_wide(
         k,
         trips,
         tariffs.given[k],
-        tariffs.counted_from,
+        tariffs.month_start,
         first + at,
         unlimited,
       )
@@ -318,7 +318,7 @@ simd fn replay_narrow(
   }
 
   claim every k, trips in histories {
-    result[k] == owed_for(trips, tariffs.given[k], tariffs.counted_from, steps.size)
+    result[k] == owed_for(trips, tariffs.given[k], tariffs.month_start, steps.size)
   }
 
   (base_fare, zone_fare) = (narrowed(tariffs.base_fare), narrowed(tariffs.zone_fare))
@@ -339,7 +339,7 @@ simd fn replay_narrow(
       spec now = narrow_meters(window_closes, transfers_left, left_today, left_this_week, low, high)
 
       invariant every j in 0..min(k, histories.size) {
-        now[j] == meters[j].next(step, j, tariffs.given[j], tariffs.counted_from, narrow_max)
+        now[j] == meters[j].next(step, j, tariffs.given[j], tariffs.month_start, narrow_max)
       }
 
       prove tariffs.has(k, tariffs.given[k]) and now[k] == meters[k]
@@ -359,7 +359,7 @@ simd fn replay_narrow(
       today = (left_today[k] & keeps_day) | (daily_cap[k] & ~keeps_day)
       this_week = (left_this_week[k] & keeps_week) | (weekly_cap[k] & ~keeps_week)
 
-      is_in_month = minute >= tariffs.counted_from
+      is_in_month = minute >= tariffs.month_start
       base = if is_in_month { base_fare[k] } else { lead_in_fare[k] }
       zones = step.zones_crossed[k].saturating_sub(if is_in_month { tariffs.covered[k] } else { 0 })
       fare = (base +% (zone_fare[k] *% zones)) & step.is_trip[k]
@@ -392,8 +392,8 @@ simd fn replay_narrow(
 
     // Each lane has taken an exact step, and that's what its rider's ledger does.
     prove every k, trips in histories {
-      meters[k].next(step, k, tariffs.given[k], tariffs.counted_from, narrow_max)
-        .follows(trips, tariffs.given[k], tariffs.counted_from, at + 1, narrow_max)
+      meters[k].next(step, k, tariffs.given[k], tariffs.month_start, narrow_max)
+        .follows(trips, tariffs.given[k], tariffs.month_start, at + 1, narrow_max)
     } by {
       meter_follows_step(
         meters[k],
@@ -401,7 +401,7 @@ simd fn replay_narrow(
         k,
         trips,
         tariffs.given[k],
-        tariffs.counted_from,
+        tariffs.month_start,
         at,
         narrow_max,
       )
@@ -448,8 +448,8 @@ fn Block.replay(
   longest = @longest
   prove every each in by_policy {
     every k, trips in histories {
-      owed_for(trips, each.given[k], each.counted_from, longest)
-        == owed(trips, each.given[k], each.counted_from)
+      owed_for(trips, each.given[k], each.month_start, longest)
+        == owed(trips, each.given[k], each.month_start)
     }
   }
 
@@ -490,7 +490,7 @@ fn Block.replay(
     spec (earlier, due) = (column, lanes_owe(histories, by_policy[at]))
     prove every k in 0..members.size {
       meters[at].totals[k]
-        == counted(histories[k], by_policy[at].given[k], by_policy[at].counted_from, longest)
+        == counted(histories[k], by_policy[at].given[k], by_policy[at].month_start, longest)
     }
 
     for k, total in meters[at].totals[..members.size] {
@@ -532,7 +532,7 @@ fn Block.choose_passes(
     rounds = max(rounds, given.offers_to(cohort.groups[member]).size)
   }
 
-  var holding = [LaneTariffs { counted_from: given.counted_from }], replayed = [List<Int>()]
+  var holding = [LaneTariffs { month_start: given.month_start }], replayed = [List<Int>()]
   for round in 0..rounds {
     invariant every k, member in members {
       is_best(held[k], totals[k], cohort, member, given, round)
@@ -631,7 +631,7 @@ fn LaneTariffs.give_passes(
   round: Size,
 ) {
   require members.size <= lane_count
-  claim @counted_from == old @counted_from
+  claim @month_start == old @month_start
   claim every k, member in members { has_pass(@given[k], cohort, member, given, round) }
 
   for lane, member in members {
@@ -648,7 +648,7 @@ pub data Tariffs {
   by_group: List<Tariff>,
   offers: List<List<Offer>> = [],
   min_savings: List<Price> = [],
-  counted_from: Minute,
+  month_start: Minute,
 }
 
 pub fn Tariffs.has_passes(self) -> Bool { not @offers.is_empty() }
@@ -676,12 +676,12 @@ pub fn tariffs(month: Ridership, policy: Policy) -> Tariffs {
     } else {
       []
     },
-    counted_from: month.month_start,
+    month_start: month.month_start,
   }
 }
 
 pub spec fn are_tariffs_of(given: Tariffs, month: Ridership, policy: Policy) -> Bool {
-  given.counted_from == month.month_start
+  given.month_start == month.month_start
     and given.by_group.size == month.groups.size
     and every g, name in month.groups {
       given.by_group[g] == policy.tariff(name)
@@ -742,7 +742,7 @@ pub spec fn member_choice(cohort: Cohort, member: Int, given: Tariffs) -> ExactC
   group = cohort.groups.get(member) else return nothing
   tariff = given.by_group.get(group) else return nothing
   offers = given.offers_to(group)
-  passes.held(cohort.history(member), tariff, offers, given.counted_from, given.min_saving(group))
+  passes.held(cohort.history(member), tariff, offers, given.month_start, given.min_saving(group))
 }
 
 pub spec fn member_owes(cohort: Cohort, member: Int, given: Tariffs) -> Int {
@@ -799,7 +799,7 @@ pub fn cohort_totals(cohort: Cohort, by_policy: [Tariffs]) -> Totals {
   for edit column in totals { column.reserve_exact(order.size) }
   var held = by_policy.map(_ => List<PassNumber>())
   for edit column in held { column.reserve_exact(order.size) }
-  var lane_tariffs = by_policy.map(given => LaneTariffs { counted_from: given.counted_from })
+  var lane_tariffs = by_policy.map(given => LaneTariffs { month_start: given.month_start })
   var lane_groups: [u32?; lane_count] = [none; lane_count], block = Block {}
   for first in 0..order.size by lane_count {
     invariant are_owed(totals, cohort, order[..min(first, order.size)], by_policy)
@@ -820,7 +820,7 @@ pub fn cohort_totals(cohort: Cohort, by_policy: [Tariffs]) -> Totals {
       spec earlier = lane_tariffs
       for at, given in by_policy {
         invariant lane_tariffs.size == earlier.size and every p, each in lane_tariffs {
-          each.counted_from == earlier[p].counted_from
+          each.month_start == earlier[p].month_start
             and if p < at {
               group < by_policy[p].by_group.size
                 and each.given == earlier[p].given.with_item_at(lane, by_policy[p].by_group[group])

@@ -99,7 +99,7 @@ test "a window may give more transfers than 16 bits can count" {
   var cohort = Cohort()
   cohort.add_member(0, trips)
   tariff = fares.Tariff { base_fare: 200, transfer_minutes: 1 }
-  expect cohort_totals(cohort, [Tariffs { by_group: [tariff], counted_from: 0 }]).in_order(0)
+  expect cohort_totals(cohort, [Tariffs { by_group: [tariff], month_start: 0 }]).in_order(0)
     == [200]
 }
 

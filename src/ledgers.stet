@@ -45,8 +45,8 @@ pub spec fn Ledger.next(
 }
 
 // The ledger after the first `count` trips, or after them all if there are fewer. The month begins
-// at the minute `start`.
-pub spec fn ledger(trips: [Trip], tariff: Tariff, start: Minute, count: Int) -> Ledger {
+// at the minute `month_start`.
+pub spec fn ledger(trips: [Trip], tariff: Tariff, month_start: Minute, count: Int) -> Ledger {
   decreases count
   claim 0 <= result.transfers <= max(count, 0)
 
@@ -54,49 +54,49 @@ pub spec fn ledger(trips: [Trip], tariff: Tariff, start: Minute, count: Int) -> 
     return Ledger { closes: 0, transfers: 0, today: 0, this_week: 0, total: 0 }
   }
 
-  if count > trips.size { return ledger(trips, tariff, start, trips.size) }
+  if count > trips.size { return ledger(trips, tariff, month_start, trips.size) }
   at = count - 1
   trip = trips[at]
-  ledger(trips, tariff, start, at).next(
+  ledger(trips, tariff, month_start, at).next(
     tariff,
     trip.minute,
-    tariff.fare(trip, start),
+    tariff.fare(trip, month_start),
     is_same_day(trips, at),
     is_same_week(trips, at),
   )
 }
 
 // What the trip at `at` adds to the ledger.
-spec fn entry(trips: [Trip], tariff: Tariff, start: Minute, at: Int) -> Int {
-  ledger(trips, tariff, start, at + 1).total - ledger(trips, tariff, start, at).total
+spec fn entry(trips: [Trip], tariff: Tariff, month_start: Minute, at: Int) -> Int {
+  ledger(trips, tariff, month_start, at + 1).total - ledger(trips, tariff, month_start, at).total
 }
 
 // What the first `count` trips add to the ledger, leaving out the lead-in.
-pub spec fn counted(trips: [Trip], tariff: Tariff, start: Minute, count: Int) -> Int {
+pub spec fn counted(trips: [Trip], tariff: Tariff, month_start: Minute, count: Int) -> Int {
   decreases count
 
   if count <= 0 { return 0 }
-  if count > trips.size { return counted(trips, tariff, start, trips.size) }
+  if count > trips.size { return counted(trips, tariff, month_start, trips.size) }
   at = count - 1
-  counted(trips, tariff, start, at)
-    + if trips[at].minute >= start { entry(trips, tariff, start, at) } else { 0 }
+  counted(trips, tariff, month_start, at)
+    + if trips[at].minute >= month_start { entry(trips, tariff, month_start, at) } else { 0 }
 }
 
 // The monthly cap never starts again, so it can be left out of the ledger and applied to the sum.
-pub spec fn owed_for(trips: [Trip], tariff: Tariff, start: Minute, count: Int) -> Int {
-  under_cap(counted(trips, tariff, start, count), tariff.monthly_cap, 0)
+pub spec fn owed_for(trips: [Trip], tariff: Tariff, month_start: Minute, count: Int) -> Int {
+  under_cap(counted(trips, tariff, month_start, count), tariff.monthly_cap, 0)
 }
 
-pub spec fn owed(trips: [Trip], tariff: Tariff, start: Minute) -> Int {
-  owed_for(trips, tariff, start, trips.size)
+pub spec fn owed(trips: [Trip], tariff: Tariff, month_start: Minute) -> Int {
+  owed_for(trips, tariff, month_start, trips.size)
 }
 
 // What the trip at `at` costs.
-pub spec fn due(trips: [Trip], tariff: Tariff, start: Minute, at: Int) -> Int {
+pub spec fn due(trips: [Trip], tariff: Tariff, month_start: Minute, at: Int) -> Int {
   require 0 <= at < trips.size
 
-  if trips[at].minute < start { return entry(trips, tariff, start, at) }
-  owed_for(trips, tariff, start, at + 1) - owed_for(trips, tariff, start, at)
+  if trips[at].minute < month_start { return entry(trips, tariff, month_start, at) }
+  owed_for(trips, tariff, month_start, at + 1) - owed_for(trips, tariff, month_start, at)
 }
 
 // Nothing is paid back, and nothing is paid above a cap.
@@ -131,66 +131,75 @@ proof fn higher_fare_keeps_ahead(
   trips: [Trip],
   low: Tariff,
   high: Tariff,
-  start: Minute,
+  month_start: Minute,
   count: Int,
 ) {
   require is_fare_rise(low, high)
   decreases count
-  claim ledger(trips, low, start, count).is_within(low)
-    and ledger(trips, high, start, count).is_within(high)
+  claim ledger(trips, low, month_start, count).is_within(low)
+    and ledger(trips, high, month_start, count).is_within(high)
   claim keeps_ahead(
-    ledger(trips, low, start, count),
-    ledger(trips, high, start, count),
+    ledger(trips, low, month_start, count),
+    ledger(trips, high, month_start, count),
     low.weekly_cap,
   )
 
-  if count > 0 { higher_fare_keeps_ahead(trips, low, high, start, count - 1) }
+  if count > 0 {
+    higher_fare_keeps_ahead(trips, low, high, month_start, count - 1)
+  }
 }
 
-proof fn all_are_counted(trips: [Trip], tariff: Tariff, start: Minute, count: Int) {
-  require every trip in trips { trip.minute >= start }
+proof fn all_are_counted(trips: [Trip], tariff: Tariff, month_start: Minute, count: Int) {
+  require every trip in trips { trip.minute >= month_start }
   decreases count
-  claim counted(trips, tariff, start, count) == ledger(trips, tariff, start, count).total
+  claim counted(trips, tariff, month_start, count)
+    == ledger(trips, tariff, month_start, count).total
 
-  if count > 0 { all_are_counted(trips, tariff, start, count - 1) }
+  if count > 0 { all_are_counted(trips, tariff, month_start, count - 1) }
 }
 
 // A higher base fare never lowers a total that counts all of a rider's trips.
-pub proof fn higher_fare_never_costs_less(trips: [Trip], low: Tariff, high: Tariff, start: Minute) {
-  require is_fare_rise(low, high), every trip in trips { trip.minute >= start }
-  claim 0 <= owed(trips, low, start) <= owed(trips, high, start)
+pub proof fn higher_fare_never_costs_less(
+  trips: [Trip],
+  low: Tariff,
+  high: Tariff,
+  month_start: Minute,
+) {
+  require is_fare_rise(low, high), every trip in trips { trip.minute >= month_start }
+  claim 0 <= owed(trips, low, month_start) <= owed(trips, high, month_start)
 
   // The higher fare's ledger keeps ahead, and each total is its ledger's.
-  higher_fare_keeps_ahead(trips, low, high, start, trips.size)
-  all_are_counted(trips, low, start, trips.size)
-  all_are_counted(trips, high, start, trips.size)
+  higher_fare_keeps_ahead(trips, low, high, month_start, trips.size)
+  all_are_counted(trips, low, month_start, trips.size)
+  all_are_counted(trips, high, month_start, trips.size)
 }
 
-// Nor does it lower what the trips before `start` cost, which is the part that isn't counted, or
-// what all the trips do before any monthly cap.
+// Nor does it lower what the trips before `month_start` cost, which is the part that isn't counted,
+// or what all the trips do before any monthly cap.
 pub proof fn higher_fare_never_lowers_lead_in(
   trips: [Trip],
   low: Tariff,
   high: Tariff,
-  start: Minute,
+  month_start: Minute,
   count: Int,
 ) {
   require is_fare_rise(low, high), 0 <= count <= trips.size
   require every i in 1..trips.size { trips[i - 1].minute <= trips[i].minute }
   decreases count
-  claim ledger(trips, low, start, count).total - counted(trips, low, start, count)
-    <= ledger(trips, high, start, count).total - counted(trips, high, start, count)
-  claim ledger(trips, low, start, count).total <= ledger(trips, high, start, count).total
-  claim if count == 0 or trips[count - 1].minute < start {
-    counted(trips, low, start, count) == 0 and counted(trips, high, start, count) == 0
+  claim ledger(trips, low, month_start, count).total - counted(trips, low, month_start, count)
+    <= ledger(trips, high, month_start, count).total - counted(trips, high, month_start, count)
+  claim ledger(trips, low, month_start, count).total
+    <= ledger(trips, high, month_start, count).total
+  claim if count == 0 or trips[count - 1].minute < month_start {
+    counted(trips, low, month_start, count) == 0 and counted(trips, high, month_start, count) == 0
   }
 
   if count > 0 {
-    higher_fare_never_lowers_lead_in(trips, low, high, start, count - 1)
+    higher_fare_never_lowers_lead_in(trips, low, high, month_start, count - 1)
   }
 
   // The lead-in comes first, so until it ends, its cost is the ledger's total under either fare.
-  higher_fare_keeps_ahead(trips, low, high, start, count)
+  higher_fare_keeps_ahead(trips, low, high, month_start, count)
 }
 
 // Whether two tariffs are the same, except that `high` may have a dearer month and a cheaper
@@ -233,17 +242,24 @@ proof fn trip_keeps_lead(
   claim keeps_lead(next_behind, next_ahead, lead + gain, low)
 }
 
-proof fn shift_keeps_lead(trips: [Trip], low: Tariff, high: Tariff, start: Minute, count: Int) {
+proof fn shift_keeps_lead(
+  trips: [Trip],
+  low: Tariff,
+  high: Tariff,
+  month_start: Minute,
+  count: Int,
+) {
   require is_shift_to_month(low, high), 0 <= count <= trips.size
   require every i in 1..trips.size { trips[i - 1].minute <= trips[i].minute }
   decreases count
 
-  spec lead = counted(trips, high, start, count) - counted(trips, low, start, count)
-  spec (behind, ahead) = (ledger(trips, low, start, count), ledger(trips, high, start, count))
+  spec lead = counted(trips, high, month_start, count) - counted(trips, low, month_start, count)
+  spec (behind, ahead) =
+    (ledger(trips, low, month_start, count), ledger(trips, high, month_start, count))
   claim behind.is_within(low) and ahead.is_within(high)
 
   // Until the lead-in ends, it's `low` that has the higher fare.
-  claim if count == 0 or trips[count - 1].minute < start {
+  claim if count == 0 or trips[count - 1].minute < month_start {
     lead == 0 and keeps_ahead(ahead, behind, low.weekly_cap)
   }
 
@@ -252,16 +268,16 @@ proof fn shift_keeps_lead(trips: [Trip], low: Tariff, high: Tariff, start: Minut
   if count > 0 {
     at = count - 1
     trip = trips[at]
-    shift_keeps_lead(trips, low, high, start, at)
-    if trip.minute >= start {
+    shift_keeps_lead(trips, low, high, month_start, at)
+    if trip.minute >= month_start {
       trip_keeps_lead(
-        ledger(trips, low, start, at),
-        ledger(trips, high, start, at),
-        counted(trips, high, start, at) - counted(trips, low, start, at),
+        ledger(trips, low, month_start, at),
+        ledger(trips, high, month_start, at),
+        counted(trips, high, month_start, at) - counted(trips, low, month_start, at),
         low,
         high,
         trip.minute,
-        (low.fare(trip, start), high.fare(trip, start)),
+        (low.fare(trip, month_start), high.fare(trip, month_start)),
         is_same_day(trips, at),
         is_same_week(trips, at),
       )
@@ -270,10 +286,10 @@ proof fn shift_keeps_lead(trips: [Trip], low: Tariff, high: Tariff, start: Minut
 }
 
 // Neither a dearer month nor a cheaper lead-in ever lowers a total.
-pub proof fn shift_never_costs_less(trips: [Trip], low: Tariff, high: Tariff, start: Minute) {
+pub proof fn shift_never_costs_less(trips: [Trip], low: Tariff, high: Tariff, month_start: Minute) {
   require is_shift_to_month(low, high)
   require every i in 1..trips.size { trips[i - 1].minute <= trips[i].minute }
-  claim owed(trips, low, start) <= owed(trips, high, start)
+  claim owed(trips, low, month_start) <= owed(trips, high, month_start)
 
-  shift_keeps_lead(trips, low, high, start, trips.size)
+  shift_keeps_lead(trips, low, high, month_start, trips.size)
 }

@@ -9,8 +9,8 @@ spec fn member_costs(cohort: Cohort, member: Int, given: Tariffs) -> ExactCosts 
   tariff = given.by_group.get(group) else return nothing
   (trips, offers) = (cohort.history(member), given.offers_to(group))
   ExactCosts {
-    without: ledgers.owed(trips, tariff, given.counted_from),
-    cheapest: passes.best(trips, tariff, offers, given.counted_from, offers.size).total,
+    without: ledgers.owed(trips, tariff, given.month_start),
+    cheapest: passes.best(trips, tariff, offers, given.month_start, offers.size).total,
   }
 }
 

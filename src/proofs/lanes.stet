@@ -140,12 +140,12 @@ spec fn Meter.follows(
   self,
   trips: [Trip],
   tariff: Tariff,
-  counted_from: Minute,
+  month_start: Minute,
   count: Int,
   top: Int,
 ) -> Bool {
-  so_far = ledger(trips, tariff, counted_from, count)
-  @total == counted(trips, tariff, counted_from, count)
+  so_far = ledger(trips, tariff, month_start, count)
+  @total == counted(trips, tariff, month_start, count)
     and @total <= count * top
     and if count < trips.size {
       min(@closes, 0xffff) == min(so_far.closes, 0xffff)
@@ -163,7 +163,7 @@ spec fn follow(
   top: Int,
 ) -> Bool {
   histories.size <= meters.size and meters.size == lane_count and every k, trips in histories {
-    meters[k].follows(trips, tariffs.given[k], tariffs.counted_from, count, top)
+    meters[k].follows(trips, tariffs.given[k], tariffs.month_start, count, top)
   }
 }
 
@@ -212,7 +212,7 @@ spec fn Meter.next(
   step: Step,
   k: Int,
   tariff: Tariff,
-  counted_from: Minute,
+  month_start: Minute,
   top: Int,
 ) -> Meter {
   require 0 <= k < lane_count
@@ -224,14 +224,14 @@ spec fn Meter.next(
     return Meter { ..self, transfers: @transfers - 1, today, this_week }
   }
 
-  fare = tariff.fare_across(step.zones_crossed[k], step.minute[k] >= counted_from)
+  fare = tariff.fare_across(step.zones_crossed[k], step.minute[k] >= month_start)
   charge = if step.is_trip[k] == 0 { 0 } else { min(fare, min(today, this_week)) }
   Meter {
     closes: min(step.minute[k] + min(tariff.transfer_minutes, 0x1_0000), top),
     transfers: min(tariff.max_transfers else top, top),
     today: today - charge,
     this_week: this_week - charge,
-    total: @total + if step.minute[k] >= counted_from { charge } else { 0 },
+    total: @total + if step.minute[k] >= month_start { charge } else { 0 },
   }
 }
 
@@ -247,22 +247,22 @@ proof fn meter_follows_step(
   k: Int,
   trips: [Trip],
   tariff: Tariff,
-  counted_from: Minute,
+  month_start: Minute,
   at: Int,
   top: Int,
 ) {
   require 0 <= k < lane_count, 0 <= at < top, top == narrow_max or top == unlimited
   require step.shows(k, trips, at), fits(tariff, step.zones_crossed[k], top)
-  require meter.follows(trips, tariff, counted_from, at, top)
-  claim meter.next(step, k, tariff, counted_from, top)
-    .follows(trips, tariff, counted_from, at + 1, top)
+  require meter.follows(trips, tariff, month_start, at, top)
+  claim meter.next(step, k, tariff, month_start, top)
+    .follows(trips, tariff, month_start, at + 1, top)
 }
 
 // What each lane's rider owes.
 spec fn lanes_owe(histories: [[Trip]], tariffs: LaneTariffs) -> [Int] {
   require histories.size <= lane_count
 
-  range_list(0, histories.size).map(k => owed(histories[k], tariffs.given[k], tariffs.counted_from))
+  range_list(0, histories.size).map(k => owed(histories[k], tariffs.given[k], tariffs.month_start))
 }
 
 // Whether just the first `done` policies' lists have been given what the lanes' riders owe.
@@ -297,7 +297,7 @@ spec fn member_best(cohort: Cohort, member: Int, given: Tariffs, count: Int) -> 
   nothing = ExactChoice { pass: no_pass, total: 0 }
   group = cohort.groups.get(member) else return nothing
   tariff = given.by_group.get(group) else return nothing
-  passes.best(cohort.history(member), tariff, given.offers_to(group), given.counted_from, count)
+  passes.best(cohort.history(member), tariff, given.offers_to(group), given.month_start, count)
 }
 
 spec fn is_best(
@@ -369,7 +369,7 @@ spec fn are_set(
   by_policy: [Tariffs],
 ) -> Bool {
   lane_tariffs.size == by_policy.size and every p, each in lane_tariffs {
-    each.counted_from == by_policy[p].counted_from and every k in 0..lane_count {
+    each.month_start == by_policy[p].month_start and every k in 0..lane_count {
       if groups[k] is some(group) { by_policy[p].by_group.get(group) == each.given[k] }
     }
   }

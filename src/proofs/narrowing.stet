@@ -19,13 +19,13 @@ proof fn shift_raises_costs(month: Ridership, low: Policy, high: Policy, rider: 
   require shifts_fares_to_month(low, high), 0 <= rider < month.rider_count()
 
   spec (trips, group) = (month.history(rider), month.groups[month.group(rider)])
-  spec (cheap, dear, start) = (low.tariff(group), high.tariff(group), month.month_start)
-  claim ledgers.owed(trips, cheap, start) <= ledgers.owed(trips, dear, start)
+  spec (cheap, dear, month_start) = (low.tariff(group), high.tariff(group), month.month_start)
+  claim ledgers.owed(trips, cheap, month_start) <= ledgers.owed(trips, dear, month_start)
   claim month.cheapest(rider, low).total <= month.cheapest(rider, high).total
 
   offers = low.open_offers(group)
-  ledgers.shift_never_costs_less(trips, cheap, dear, start)
-  passes.shift_never_costs_less(trips, cheap, dear, offers, start, offers.size)
+  ledgers.shift_never_costs_less(trips, cheap, dear, month_start)
+  passes.shift_never_costs_less(trips, cheap, dear, offers, month_start, offers.size)
 }
 
 proof fn shift_raises_one_total(month: Ridership, low: Policy, high: Policy, rider: Int) {

@@ -49,16 +49,16 @@ proof fn later_offers_are_ignored(
   tariff: Tariff,
   offers: [Offer],
   longer: [Offer],
-  start: Minute,
+  month_start: Minute,
   count: Int,
 ) {
   require offers.is_prefix_of(longer), 0 <= count <= offers.size
   decreases count
-  claim passes.best(trips, tariff, longer, start, count)
-    == passes.best(trips, tariff, offers, start, count)
+  claim passes.best(trips, tariff, longer, month_start, count)
+    == passes.best(trips, tariff, offers, month_start, count)
 
   if count > 0 {
-    later_offers_are_ignored(trips, tariff, offers, longer, start, count - 1)
+    later_offers_are_ignored(trips, tariff, offers, longer, month_start, count - 1)
   }
 }
 
