@@ -76,9 +76,9 @@ fn rule_out_by_rider(
     if result and low <= fare <= high { not study.meets(fare, limit) }
   }
 
-  today = lanes.tariffs(month, current)
-  cheap = lanes.tariffs(month, at_fares(proposed, low, high))
-  dear = lanes.tariffs(month, at_fares(proposed, high, low))
+  today = Tariffs(month, current)
+  cheap = Tariffs(month, at_fares(proposed, low, high))
+  dear = Tariffs(month, at_fares(proposed, high, low))
   by_cohort = parallel.map(month.cohorts, cohort => member_bounds(cohort, today, cheap, dear))
 
   var groups = List.filled(month.groups.size, Bounds {}), everyone = Bounds {}

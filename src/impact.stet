@@ -3,7 +3,8 @@ part proofs/impact
 
 import parallel
 import ./cohorts { Cohort, cohort_size }
-import ./lanes { Tariffs, Totals, member_owes }
+import ./lanes { Totals, member_owes }
+import ./month_tariffs { Tariffs, are_tariffs_of }
 import ./passes { PassNumber }
 import ./policies { Policy }
 import ./ridership { Ridership }
@@ -302,8 +303,8 @@ pub fn compare(
   claim result.size == proposals.size
   claim every at, compared in result { compared.adds_up(month, current, proposals[at]) }
 
-  var by_policy: List<Tariffs> = [lanes.tariffs(month, current)]
-  for policy in proposals { by_policy.push(lanes.tariffs(month, policy)) }
+  var by_policy: List<Tariffs> = [Tariffs(month, current)]
+  for policy in proposals { by_policy.push(Tariffs(month, policy)) }
   by_cohort = parallel.filled_by(month.cohorts.size, at => {
     shares(month.cohorts[at], at * cohort_size, by_policy, examples)
   })

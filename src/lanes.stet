@@ -6,6 +6,7 @@ import parallel
 import ./cohorts { Cohort, PackedTrip, cohort_size }
 import ./fares { Minute, Price, Tariff, Trip, minutes_per_day }
 import ./ledgers { counted, is_same_day, is_same_week, ledger, owed, owed_for }
+import ./month_tariffs { Tariffs, are_tariffs_of_each }
 import ./passes { Choice, ExactChoice, Offer, PassNumber, no_pass }
 import ./policies { Policy }
 import ./ridership { Ridership }
@@ -641,60 +642,6 @@ fn LaneTariffs.give_passes(
   }
 }
 
-// A policy's tariff, offers and minimum saving for each of the month's groups, and the minute from
-// which trips count. `offers` is empty if the policy has no passes, and `min_savings` if any saving
-// will do.
-pub data Tariffs {
-  by_group: List<Tariff>,
-  offers: List<List<Offer>> = [],
-  min_savings: List<Price> = [],
-  month_start: Minute,
-}
-
-pub fn Tariffs.has_passes(self) -> Bool { not @offers.is_empty() }
-
-pub fn Tariffs.offers_to(self, group: Size) -> [Offer] {
-  if group < @offers.size { @offers[group] } else { [] }
-}
-
-pub fn Tariffs.min_saving(self, group: Size) -> Price {
-  if group < @min_savings.size { @min_savings[group] } else { 0 }
-}
-
-pub fn tariffs(month: Ridership, policy: Policy) -> Tariffs {
-  claim are_tariffs_of(result, month, policy)
-
-  Tariffs {
-    by_group: month.groups.map(group => policy.tariff(group)),
-    offers: if policy.passes.is_empty() {
-      []
-    } else {
-      month.groups.map(group => policy.offers(group))
-    },
-    min_savings: if policy.may_skip_passes() {
-      month.groups.map(group => policy.min_saving(group))
-    } else {
-      []
-    },
-    month_start: month.month_start,
-  }
-}
-
-pub spec fn are_tariffs_of(given: Tariffs, month: Ridership, policy: Policy) -> Bool {
-  given.month_start == month.month_start
-    and given.by_group.size == month.groups.size
-    and every g, name in month.groups {
-      given.by_group[g] == policy.tariff(name)
-        and given.offers_to(g) == policy.open_offers(name)
-        and (policy.passes.is_empty() or given.min_saving(g) == policy.min_saving(name))
-    }
-}
-
-pub spec fn are_tariffs_of_each(by_policy: [Tariffs], month: Ridership, all: [Policy]) -> Bool {
-  by_policy.size == all.size
-    and every p, policy in all { are_tariffs_of(by_policy[p], month, policy) }
-}
-
 // What a cohort's members pay under each policy, in cents, and the passes that they hold. Each
 // policy's lists are in the order of `members`, in which a group's members are together.
 pub type Totals {
@@ -874,7 +821,7 @@ pub fn rider_totals(month: Ridership, policy: Policy) -> List<Int> {
   claim result == month.all_owe(policy)
   claim if plain_totals(month, policy) returns plain { result == plain }
 
-  by_policy = [tariffs(month, policy)]
+  by_policy = [Tariffs(month, policy)]
   parts = parallel.map(month.cohorts, cohort => cohort_totals(cohort, by_policy).in_order(0))
   proof cohorts_join_up(month, policy, parts, parts.size)
   parts.flatten()

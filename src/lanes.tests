@@ -49,7 +49,7 @@ test "with no cap, a day of the dearest trips costs more than 32 bits hold" {
 test "policies that are replayed together don't affect each other" (riders: RiderCount) {
   month = any_month(riders + 1)
   all = List.filled_by(3, _ => any_policy())
-  totals = cohort_totals(month.cohorts[0], all.map(policy => tariffs(month, policy)))
+  totals = cohort_totals(month.cohorts[0], all.map(policy => Tariffs(month, policy)))
   for at, policy in all { expect totals.in_order(at) == model_totals(month, policy) }
 }
 
@@ -106,7 +106,7 @@ test "a window may give more transfers than 16 bits can count" {
 test "each rider holds the pass that the plain replay and the model choose" (riders: RiderCount) {
   month = any_month(riders + 1)
   all = List.filled_by(3, _ => any_policy())
-  totals = cohort_totals(month.cohorts[0], all.map(policy => tariffs(month, policy)))
+  totals = cohort_totals(month.cohorts[0], all.map(policy => Tariffs(month, policy)))
   for at, policy in all {
     expected = model_choices(month, policy)
     expect totals.choices(at) == expected

@@ -1,7 +1,8 @@
 // The CSV that `riders` prints, with each rider's total, and any pass, under each policy.
 import csv
 import ./cohorts { cohort_size }
-import ./lanes { Tariffs }
+import ./lanes
+import ./month_tariffs { Tariffs, are_tariffs_of_each }
 import ./name_marks { is_surely_bare }
 import ./passes { Choice, PassNumber }
 import ./policies { Money, Policy }
@@ -26,7 +27,7 @@ pub simd fn cohort_lines(
   by_policy: [Tariffs],
   all: List<Policy>,
 ) -> List<u8> {
-  proved require lanes.are_tariffs_of_each(by_policy, month, all)
+  proved require are_tariffs_of_each(by_policy, month, all)
 
   cohort = month.cohorts[cohort_number]
   columns = lanes.cohort_columns(month, cohort_number, by_policy, proof_only(all))

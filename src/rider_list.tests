@@ -5,7 +5,7 @@ import ./samples { any_month, any_policy, model_choices, riders_of, ridership_of
 
 // What `riders` prints for a month of one cohort.
 fn rider_csv(month: Ridership, columns: List<Policy>) -> Text {
-  by_policy = columns.map(policy => lanes.tariffs(month, policy))
+  by_policy = columns.map(policy => Tariffs(month, policy))
   lines = cohort_lines(month, 0, by_policy, columns)
   concat([heading(columns), lines]).into_text() else panic("the CSV is text")
 }

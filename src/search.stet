@@ -6,8 +6,9 @@ import parallel
 import ./cohorts { Cohort, cohort_size }
 import ./fares { Price }
 import ./impact { Cell, Comparison, Figure, Impact }
-import ./lanes { Tariffs, member_owes }
+import ./lanes { member_owes }
 import ./ledgers
+import ./month_tariffs { Tariffs, are_tariffs_of }
 import ./passes
 import ./policies { Amount, Money, Policy }
 import ./ridership { Ridership }

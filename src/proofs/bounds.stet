@@ -48,8 +48,8 @@ proof fn bounds_hold_at_fare(
   spec month = study.month
 
   require 0 <= rider < month.rider_count(), low <= fare <= high, study.proposed.may_skip_passes()
-  require lanes.are_tariffs_of(cheap, month, at_fares(study.proposed, low, high))
-  require lanes.are_tariffs_of(dear, month, at_fares(study.proposed, high, low))
+  require are_tariffs_of(cheap, month, at_fares(study.proposed, low, high))
+  require are_tariffs_of(dear, month, at_fares(study.proposed, high, low))
   require own.are_for_member(
     month.cohorts[rider / cohort_size],
     rider % cohort_size,
@@ -102,9 +102,9 @@ proof fn bounds_hold_for_rider(
   spec month = study.month
 
   require 0 <= rider < month.rider_count(), study.proposed.may_skip_passes()
-  require lanes.are_tariffs_of(today, month, study.current)
-  require lanes.are_tariffs_of(cheap, month, at_fares(study.proposed, low, high))
-  require lanes.are_tariffs_of(dear, month, at_fares(study.proposed, high, low))
+  require are_tariffs_of(today, month, study.current)
+  require are_tariffs_of(cheap, month, at_fares(study.proposed, low, high))
+  require are_tariffs_of(dear, month, at_fares(study.proposed, high, low))
   require own.are_for_member(
     month.cohorts[rider / cohort_size],
     rider % cohort_size,

@@ -143,7 +143,7 @@ proof fn shares_add_up(
   before: Tariffs,
   after: Tariffs,
 ) {
-  require lanes.are_tariffs_of(before, month, current), lanes.are_tariffs_of(after, month, proposed)
+  require are_tariffs_of(before, month, current), are_tariffs_of(after, month, proposed)
   require by_cohort.size <= month.cohorts.size and every at, each in by_cohort {
     each.get(proposal) is some(share) and share.is_of(month.cohorts[at], before, after)
   }
