@@ -1,6 +1,6 @@
 // The fast replay. Each vector lane follows one rider's trips in order, with its own transfer clock
 // and what's left under each cap, so that 32 riders are charged by the same instructions.
-part proofs/lanes
+part lanes/blocks, lanes/lane_tariffs, proofs/lanes
 
 import parallel
 import ./cohorts { Cohort, PackedTrip, cohort_size }
@@ -16,172 +16,6 @@ const lane_count = 32
 // A number for each lane.
 type Row = [u32; lane_count]
 type NarrowRow = [u16; lane_count]
-
-// One trip of each lane's, with all that doesn't depend on the policy worked out. The masks are
-// 0xffff for yes and 0 for no. A lane that has run out of trips has no `is_trip`, and no zones.
-type Step {
-  minute: NarrowRow = [0; lane_count],
-  zones_crossed: NarrowRow = [0; lane_count],
-  is_trip: NarrowRow = [0; lane_count],
-  is_same_day: NarrowRow = [0; lane_count],
-  is_same_week: NarrowRow = [0; lane_count],
-}
-
-inline fn mask(is_set: Bool) -> u16 {
-  if is_set { 0xffff } else { 0 }
-}
-
-// The most steps that are loaded at once. Only a rider with dozens of trips a day has more.
-const max_steps = 1024
-
-// Up to 32 riders' trips, in the first `size` steps. Each step has the next trip of each. `packed`
-// is room to turn them around in, and `days` and `weeks` are those of the last step. `longest` is
-// the most trips that any of them has.
-type Block {
-  steps: List<Step> = [],
-  size: Size = 0,
-  longest: Size = 0,
-  most_zones: u16 = 0,
-  packed: List<Row> = [],
-  days: NarrowRow = [0; lane_count],
-  weeks: NarrowRow = [0; lane_count],
-}
-  claim every row in @packed { is_blank(row) }
-
-// No trip has this minute.
-const no_trip: u32 = 0xffff_0000
-
-// Gives each member's lane their trips from `first` on, one in each row.
-inline fn turn_around(edit packed: [Row], cohort: Cohort, members: [Size], first: Size) {
-  require members.size <= lane_count
-  proved require every row in packed { is_blank(row) }
-  claim every at, row in packed { has_trips(row, cohort, members, first + at) }
-
-  for lane, member in members {
-    all = cohort.packed_trips(member)
-    trips = all[min(first, all.size)..].first_items(packed.size)
-    edit rows = packed[..trips.size]
-    for step, trip in trips { rows[step][lane] = trip }
-  }
-}
-
-// Fills in a step from a row of packed trips, which it leaves blank.
-inline fn Step.decode(edit self, edit row: Row, edit days: NarrowRow, edit weeks: NarrowRow) {
-  claim is_blank(row)
-  claim every k in 0..lane_count { @decodes(k, (old row)[k], (old days)[k], (old weeks)[k]) }
-  claim every k in 0..lane_count { is_dated(@minute[k], days[k], weeks[k]) }
-
-  var minutes = [u16(0); lane_count], zones = [u16(0); lane_count]
-  for k in 0..lane_count { minutes[k] = u16(row[k] >> 16) }
-  for k in 0..lane_count { zones[k] = u16.wrap(row[k]) }
-  row = [no_trip; lane_count]
-  for k in 0..lane_count {
-    (from, to) = (zones[k] >> 8, zones[k] & 0xff)
-    (day, week) = (minutes[k] / minutes_per_day, minutes[k] / (7 * minutes_per_day))
-    @minute[k] = minutes[k]
-    @zones_crossed[k] = max(from, to) -% min(from, to)
-    @is_trip[k] = mask(minutes[k] != u16(no_trip >> 16))
-    @is_same_day[k] = mask(day == days[k])
-    @is_same_week[k] = mask(week == weeks[k])
-    (days[k], weeks[k]) = (day, week)
-  }
-}
-
-// Loads `size` steps from step `first` on. Unless that's 0, the steps before it were loaded last.
-simd fn Block.load(edit self, cohort: Cohort, members: [Size], first: Size, size: Size) {
-  require members.size <= lane_count, size <= max_steps
-  spec histories = members.map(member => cohort.history(member))
-  proved require remembers(@days, @weeks, histories, first)
-  claim @size == size and size <= @steps.size and @longest == old @longest
-  claim remembers(@days, @weeks, histories, first + size)
-  claim show(@steps[..size], histories, first) and cross_at_most(@steps[..size], @most_zones)
-
-  @size = size
-  @steps.grow_to(size, Step {})
-  @packed.grow_to(size, [no_trip; lane_count])
-
-  edit packed = @packed[..size]
-  turn_around(edit packed, cohort, members, first)
-
-  var days = @days, weeks = @weeks, most_zones = [u16(0); lane_count]
-  for at, edit step in @steps[..packed.size] {
-    // Each row is left blank as its trips move into a step.
-    invariant every i, row in packed {
-      if i < at { is_blank(row) } else { has_trips(row, cohort, members, first + i) }
-    }
-
-    // The steps so far have each lane's trips, and the lanes know the date of the last.
-    invariant remembers(days, weeks, histories, first + at) and show(@steps[..at], histories, first)
-    invariant every i in 0..at {
-      every k in 0..lane_count { @steps[i].zones_crossed[k] <= most_zones[k] }
-    }
-
-    spec (row, last_days, last_weeks) = (packed[at], days, weeks)
-    step.decode(edit packed[at], edit days, edit weeks)
-    proof decoded_step_shows_trips(step, row, last_days, last_weeks, cohort, members, first + at)
-    for k in 0..lane_count { most_zones[k] = max(most_zones[k], step.zones_crossed[k]) }
-  }
-
-  var most: u16 = 0
-  for k in 0..lane_count { most = max(most, most_zones[k]) }
-  (@most_zones, @days, @weeks) = (most, days, weeks)
-}
-
-const unlimited = 0xffff_ffff
-
-// Each lane's tariff. Where there's no cap, the largest one stands in, and its mask starts it again
-// on every trip. A trip before the minute `month_start` is charged, but left out of the total.
-type LaneTariffs {
-  month_start: Minute,
-  base_fare: Row = [0; lane_count],
-  lead_in_fare: Row = [0; lane_count],
-  zone_fare: Row = [0; lane_count],
-  covered: NarrowRow = [0; lane_count],
-  transfer_minutes: Row = [0; lane_count],
-  max_transfers: Row = [0; lane_count],
-  daily_cap: Row = [unlimited; lane_count],
-  weekly_cap: Row = [unlimited; lane_count],
-  monthly_cap: Row = [unlimited; lane_count],
-  has_daily_cap: NarrowRow = [0; lane_count],
-  has_weekly_cap: NarrowRow = [0; lane_count],
-
-  // These are the most of any tariff that a lane has had.
-  top_base_fare: Int = 0,
-  top_zone_fare: Int = 0,
-  top_cap: Int = 0,
-
-  given: ProofOnly<List<Tariff>> = proof_only(idle_tariffs()),
-}
-  claim @given.size == lane_count and every k, tariff in @given { @has(k, tariff) }
-
-fn LaneTariffs.set(edit self, lane: Int, tariff: Tariff) {
-  claim @given == (old @given).with_item_at(lane, tariff)
-
-  @base_fare[lane] = u32(tariff.base_fare)
-  @lead_in_fare[lane] = u32(tariff.lead_in_base())
-  @zone_fare[lane] = u32(tariff.zone_fare)
-  @covered[lane] = tariff.covered
-  @daily_cap[lane] = u32(tariff.daily_cap else unlimited)
-  @weekly_cap[lane] = u32(tariff.weekly_cap else unlimited)
-  @monthly_cap[lane] = u32(tariff.monthly_cap else unlimited)
-  @has_daily_cap[lane] = mask(tariff.daily_cap is not none)
-  @has_weekly_cap[lane] = mask(tariff.weekly_cap is not none)
-
-  // No two trips are 2^16 minutes apart, and a rider has fewer than 2^32 of them, so any
-  // larger limit acts as these do.
-  @transfer_minutes[lane] = u32(min(tariff.transfer_minutes, 1 << 16))
-  @max_transfers[lane] = u32(min(tariff.max_transfers else unlimited, unlimited))
-
-  @top_base_fare = max(@top_base_fare, max(tariff.base_fare, tariff.lead_in_base()))
-  @top_zone_fare = max(@top_zone_fare, tariff.zone_fare)
-  @top_cap = max(@top_cap, max(tariff.daily_cap else 0, tariff.weekly_cap else 0))
-  @given = proof_only(@given.with_item_at(lane, tariff))
-}
-
-// Every trip after the monthly cap is reached is free, so the lanes only apply it to the total.
-inline fn LaneTariffs.cap_month(self, lane: Int, total: Int) -> Int {
-  if @monthly_cap[lane] == unlimited { total } else { min(total, @monthly_cap[lane]) }
-}
 
 // Each lane's transfer clock, what's left under its caps, and its total in cents.
 type Meters {
@@ -415,19 +249,6 @@ simd fn replay_narrow(
   }
 
   totals
-}
-
-// Gives the block to up to 32 members. If all their trips fit, they're loaded once, for every
-// replay.
-fn Block.start(edit self, cohort: Cohort, members: [Size]) {
-  require members.size <= lane_count
-  claim @is_started_with(members.map(member => cohort.history(member)))
-
-  var longest: Size = 0
-  for member in members { longest = max(longest, cohort.packed_trips(member).size) }
-  if longest >= 1 << 32 { panic("a total might not fit in its lane") }
-  @longest = longest
-  if longest <= max_steps { @load(cohort, members, 0, longest) }
 }
 
 // Replays those members under each policy, and adds their totals to that policy's list.
