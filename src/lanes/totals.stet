@@ -18,35 +18,27 @@ pub fn Totals.pass(self, policy: Int, at: Int) -> PassNumber {
 
 // Returns one policy's totals in the cohort's own order.
 pub fn Totals.in_order(self, policy: Int) -> List<Int> {
-  claim result.size == @members.size
-  claim every member in 0..result.size {
-    any at in 0..@members.size {
-      @members[at] == member and result[member] == @by_policy[policy][at]
-    }
-  }
-
-  var totals = List.filled(@members.size, 0)
-  for at, member in @members { totals[member] = @by_policy[policy][at] }
-
-  totals
+  @by_member(0, at => @by_policy[policy][at])
 }
 
 // The same, with each member's pass.
 fn Totals.choices(self, policy: Int) -> List<Choice> {
+  @by_member(Choice { pass: no_pass, total: 0 }, at => Choice {
+    pass: @pass(policy, at),
+    total: @by_policy[policy][at],
+  })
+}
+
+// Returns a value for each member, where `listed(at)` is that of the one who's listed at `at`.
+inline fn Totals.by_member<T: Plain + Equal>(self, blank: T, listed: fn(Int) -> T) -> List<T> {
   claim result.size == @members.size
   claim every member in 0..result.size {
-    any at in 0..@members.size {
-      @members[at] == member
-        and result[member] == Choice { pass: @pass(policy, at), total: @by_policy[policy][at] }
-    }
+    any at in 0..@members.size { @members[at] == member and result[member] == listed(at) }
   }
 
-  var choices = List.filled(@members.size, Choice { pass: no_pass, total: 0 })
-  for at, member in @members {
-    choices[member] = Choice { pass: @pass(policy, at), total: @by_policy[policy][at] }
-  }
-
-  choices
+  var values = List.filled(@members.size, blank)
+  for at, member in @members { values[member] = listed(at) }
+  values
 }
 
 // Whether these are what the cohort's members owe and hold under each policy.
