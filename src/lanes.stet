@@ -80,35 +80,11 @@ pub fn cohort_totals(cohort: Cohort, by_policy: [Tariffs]) -> Totals {
   for first in 0..order.size by lane_count {
     invariant are_owed(totals, cohort, order[..min(first, order.size)], by_policy)
     invariant are_held(held, cohort, order[..min(first, order.size)], by_policy)
-
-    // A lane keeps its tariffs from block to block, while its group stays the same.
     invariant are_set(lane_tariffs, lane_groups, by_policy)
 
     members = order[first..].first_items(lane_count)
     for next in order[first + members.size..].first_items(lane_count) { cohort.prefetch(next) }
-    for lane, member in members {
-      invariant are_set(lane_tariffs, lane_groups, by_policy)
-      invariant every k in 0..lane { lane_groups[k] == cohort.groups[members[k]] }
-
-      group = cohort.groups[member]
-      if lane_groups[lane] == group { continue }
-      lane_groups[lane] = group
-      spec earlier = lane_tariffs
-      for at, given in by_policy {
-        invariant lane_tariffs.size == earlier.size and every p, each in lane_tariffs {
-          each.month_start == earlier[p].month_start
-            and if p < at {
-              group < by_policy[p].by_group.size
-                and each.given == earlier[p].given.with_item_at(lane, by_policy[p].by_group[group])
-            } else {
-              each.given == earlier[p].given
-            }
-        }
-
-        lane_tariffs[at].set(lane, given.by_group[group])
-      }
-    }
-
+    give_tariffs(edit lane_tariffs, edit lane_groups, cohort, members, by_policy)
     block.start(cohort, members)
     block.replay(cohort, members, lane_tariffs, edit totals)
     block.choose_under_each(

@@ -16,7 +16,7 @@ import ./ridership { Ridership }
 import ./rows
 import ./search
 import ./trip_files
-import ./month_tariffs
+import ./month_tariffs { Tariffs }
 
 // Replays a month of riders' trips under fare policies, to show who would pay more.
 type Command =
@@ -177,7 +177,7 @@ fn list_riders(trips: cli.File, policy_files: [cli.File]) -> u8 {
 }
 
 fn print_rider_lines(month: Ridership, columns: List<Policy>) {
-  by_policy = columns.map(policy => month_tariffs.Tariffs(month, policy))
+  by_policy = columns.map(policy => Tariffs(month, policy))
   cores.fold(
     List.filled_by(month.cohorts.size, at => at),
     :in_order,

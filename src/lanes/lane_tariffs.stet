@@ -56,3 +56,40 @@ fn LaneTariffs.set(edit self, lane: Int, tariff: Tariff) {
 inline fn LaneTariffs.cap_month(self, lane: Int, total: Int) -> Int {
   if @monthly_cap[lane] == unlimited { total } else { min(total, @monthly_cap[lane]) }
 }
+
+// Gives each member's lane their group's tariff under each policy. A lane keeps its tariffs from
+// block to block, while its group in `lane_groups` stays the same.
+inline fn give_tariffs(
+  edit lane_tariffs: [LaneTariffs],
+  edit lane_groups: [u32?; lane_count],
+  cohort: Cohort,
+  members: [Size],
+  by_policy: [Tariffs],
+) {
+  proved require are_set(lane_tariffs, lane_groups, by_policy), members.size <= lane_count
+  claim are_set(lane_tariffs, lane_groups, by_policy)
+  claim every k, member in members { lane_groups[k] == cohort.groups[member] }
+
+  for lane, member in members {
+    invariant are_set(lane_tariffs, lane_groups, by_policy)
+    invariant every k in 0..lane { lane_groups[k] == cohort.groups[members[k]] }
+
+    group = cohort.groups[member]
+    if lane_groups[lane] == group { continue }
+    lane_groups[lane] = group
+    spec earlier = lane_tariffs
+    for at, given in by_policy {
+      invariant lane_tariffs.size == earlier.size and every p, each in lane_tariffs {
+        each.month_start == earlier[p].month_start
+          and if p < at {
+            group < by_policy[p].by_group.size
+              and each.given == earlier[p].given.with_item_at(lane, by_policy[p].by_group[group])
+          } else {
+            each.given == earlier[p].given
+          }
+      }
+
+      lane_tariffs[at].set(lane, given.by_group[group])
+    }
+  }
+}
