@@ -1,6 +1,11 @@
 // Finds the lowest base fare at which a proposal brings in as much as the current policy does,
 // without costing any group too much more.
-part bounds, narrowing, proofs/bounds, proofs/narrowing, proofs/search
+//
+// `search` chooses one of two methods. With no lead-in trips and no minimum saving, a higher fare
+// never lowers a total, and search/homing.stet goes almost straight to the answer. Otherwise
+// search/narrowing.stet rules out stretches of fares, and tries those that are left.
+part search/homing, search/narrowing, search/rider_bounds
+part proofs/narrowing, proofs/rider_bounds, proofs/search
 
 import parallel
 import ./cohorts { Cohort, cohort_size }
@@ -44,8 +49,6 @@ pub type Verdict =
 
 pub data Finding { fare: Amount, verdict: Verdict }
 
-fn at_fare(policy: Policy, base_fare: Amount) -> Policy { Policy { ..policy, base_fare } }
-
 spec fn group_total(month: Ridership, totals: [Int], group: Int, riders: Int) -> Int {
   if riders <= 0 or riders > month.rider_count() or riders > totals.size { return 0 }
   last = riders - 1
@@ -76,98 +79,6 @@ spec fn Study.accepts(self, fare: Amount, limit: Limit) -> Bool {
 spec fn Study.is_shown_by(self, fare: Amount, compared: Comparison) -> Bool {
   compared.adds_up(@month, @current, @policy(fare))
 }
-
-// Nothing is rounded.
-fn is_over_limit(before: Int, after: Int, limit: Limit) -> Bool {
-  claim result == ((after - before) * 10_000 > before * limit.units)
-
-  (i128(after) - before) * 10_000 > i128(before) * limit.units
-}
-
-fn groups_over_limit(groups: [Impact], limit: Limit) -> List<Size> {
-  claim every g in 0..groups.size {
-    result.has(g)
-      == ((groups[g].after - groups[g].before) * 10_000 > groups[g].before * limit.units)
-  }
-
-  claim every g in result { g < groups.size }
-
-  var over = List<Size>()
-  for at, group in groups {
-    invariant every g in over { g < at }
-
-    if is_over_limit(group.before, group.after, limit) { over.push(at) }
-  }
-
-  over
-}
-
-fn preserves_revenue(compared: Comparison) -> Bool {
-  compared.everyone.after >= compared.everyone.before
-}
-
-// With no lead-in trips and no minimum saving, a higher base fare never lowers a rider's total. So
-// a binary search finds the lowest fare that preserves revenue, and if that one is over the limit,
-// so is every other that does.
-fn bisect(month: Ridership, current: Policy, proposed: Policy, range: FareRange) -> Size {
-  claim result <= range.last_step()
-
-  target = lanes.rider_totals(month, current).sum()
-  var low: Size = 0, high = range.last_step()
-  while low < high {
-    middle = (low + high) / 2
-    revenue = lanes.rider_totals(month, at_fare(proposed, range.fare(middle))).sum()
-    if revenue >= target { high = middle } else { low = middle + 1 }
-  }
-
-  low
-}
-
-// Finds the same step as `bisect`, with the comparison there. Each pass over the month tries a step
-// and the one below it, so one pass is enough if `guess` is right.
-fn home_in(
-  month: Ridership,
-  current: Policy,
-  proposed: Policy,
-  range: FareRange,
-  guess: Size,
-) -> (Size, Comparison) {
-  require guess <= range.last_step()
-  spec study = Study { month, current, proposed }
-  claim result.0 <= range.last_step() and study.is_shown_by(range.fare(result.0), result.1)
-  claim study.is_bracketed(range, result.0, result.0)
-
-  var low: Size = 0, high = range.last_step(), step = guess, reach: Size = 1
-  loop {
-    invariant low <= step <= high and reach > 0 and study.is_bracketed(range, low, high)
-    decreases high - low
-
-    var tried: List<Policy> = [at_fare(proposed, range.fare(step))]
-    if step > low { tried.push(at_fare(proposed, range.fare(step - 1))) }
-    compared = impact.compare(month, current, tried, 0)
-    proof {
-      comparison_has_totals(study, range.fare(step), compared[0])
-      if step > low {
-        comparison_has_totals(study, range.fare(step - 1), compared[1])
-      }
-    }
-
-    if step > low and preserves_revenue(compared[1]) {
-      high = step - 1
-      step = max(step - reach, (low + high) / 2)
-    } else if step < high and not preserves_revenue(compared[0]) {
-      low = step + 1
-      step = min(step + reach, (low + high) / 2)
-    } else {
-      return (step, compared[0])
-    }
-
-    reach = min(reach * 4, high - low + 1)
-  }
-}
-
-// With this many riders, a sample's fare is usually within a cent of the whole month's.
-const sample_size = 12_000
 
 // Returns a finding, and the comparison at its fare.
 pub fn search(
@@ -236,7 +147,7 @@ pub fn search(
   (step, comparison) = if proposed.may_skip_passes() or month.has_lead_in_trips() {
     narrow_down(month, current, proposed, range, limit)
   } else {
-    guess = bisect(month.sample(sample_size), current, proposed, range)
+    guess = guess_step(month, current, proposed, range)
     found_step = home_in(month, current, proposed, range, guess)
     proof bracket_settles_the_range(study, range, limit, found_step.0)
     found_step
@@ -262,4 +173,35 @@ pub fn search(
   }
 
   (Finding { fare: range.fare(step), verdict }, comparison)
+}
+
+fn at_fare(policy: Policy, base_fare: Amount) -> Policy { Policy { ..policy, base_fare } }
+
+fn preserves_revenue(compared: Comparison) -> Bool {
+  compared.everyone.after >= compared.everyone.before
+}
+
+// Nothing is rounded.
+fn is_over_limit(before: Int, after: Int, limit: Limit) -> Bool {
+  claim result == ((after - before) * 10_000 > before * limit.units)
+
+  (i128(after) - before) * 10_000 > i128(before) * limit.units
+}
+
+fn groups_over_limit(groups: [Impact], limit: Limit) -> List<Size> {
+  claim every g in 0..groups.size {
+    result.has(g)
+      == ((groups[g].after - groups[g].before) * 10_000 > groups[g].before * limit.units)
+  }
+
+  claim every g in result { g < groups.size }
+
+  var over = List<Size>()
+  for at, group in groups {
+    invariant every g in over { g < at }
+
+    if is_over_limit(group.before, group.after, limit) { over.push(at) }
+  }
+
+  over
 }

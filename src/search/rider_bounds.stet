@@ -1,6 +1,6 @@
-// The search where riders may skip a pass. A higher fare may then lower a total, as the pass starts
-// to save enough. But the ends of a stretch of fares still bound what a rider would pay with no
-// pass, and with their cheapest. Those two say whether they hold it all through, or never, or may.
+// Bounds each rider's total in a stretch of fares, for `rule_out`. The stretch's ends bound what
+// they'd pay with no pass, and with their cheapest. Those two say whether the pass saves enough all
+// through, or never does, or may.
 part of search
 
 // What a rider would pay with no pass, and the least that's open to them.

@@ -1,124 +1,0 @@
-// The search where there are lead-in trips, or riders may skip a pass. A higher fare may then lower
-// a total, as the lead-in takes more of the week's cap. But a dearer month never lowers the least
-// that's open to a rider, and a dearer lead-in never raises it. So charging the month at one end of
-// a stretch of fares, and the lead-in at the other, bounds it in between. That rules out most of
-// the range without trying it.
-part of search
-
-// The month as it's charged at one fare, with the lead-in as it's charged at another.
-fn at_fares(policy: Policy, in_month: Amount, in_lead_in: Amount) -> Policy {
-  Policy { ..policy, base_fare: in_month, lead_in_fare: policy.lead_in_fare else in_lead_in }
-}
-
-// Whether a fare preserves revenue, and keeps every group within the limit if there is one.
-fn would_do(compared: Comparison, limit: Limit?) -> Bool {
-  claim result == passes(compared, limit)
-
-  preserves_revenue(compared)
-    and not (limit is some(most) and not groups_over_limit(compared.groups, most).is_empty())
-}
-
-// If this is true, no fare from `low` to `high` would do.
-fn rule_out(
-  month: Ridership,
-  current: Policy,
-  proposed: Policy,
-  limit: Limit?,
-  low: Amount,
-  high: Amount,
-) -> Bool {
-  spec study = Study { month, current, proposed }
-  claim every fare: Amount {
-    if result and low <= fare <= high { not study.meets(fare, limit) }
-  }
-
-  if proposed.may_skip_passes() {
-    return rule_out_by_rider(month, current, proposed, limit, low, high)
-  }
-
-  var bounds: List<Policy> = [at_fares(proposed, high, low)]
-  if limit is not none { bounds.push(at_fares(proposed, low, high)) }
-  compared = impact.compare(month, current, bounds, 0)
-  if not preserves_revenue(compared[0]) {
-    proof short_fares_fail(study, low, high, compared[0])
-    return true
-  }
-
-  most = limit else return false
-  for at, group in compared[1].groups {
-    if is_over_limit(group.before, group.after, most) {
-      proof dear_fares_fail(study, low, high, compared[1], at, most)
-      return true
-    }
-  }
-
-  false
-}
-
-// This many fares can be tried in one pass, for about the cost of halving their range twice.
-const steps_per_pass = 32
-
-// Returns the lowest step from `low` to `high` whose fare would do.
-fn lowest_between(
-  month: Ridership,
-  current: Policy,
-  proposed: Policy,
-  range: FareRange,
-  limit: Limit?,
-  low: Size,
-  high: Size,
-) -> Size? {
-  require low <= high <= range.last_step()
-  spec study = Study { month, current, proposed }
-  claim if result is some(found) {
-    low <= found <= high and study.meets(range.fare(found), limit)
-  }
-
-  claim study.all_fail(range, limit, low, result else (high + 1))
-
-  if rule_out(month, current, proposed, limit, range.fare(low), range.fare(high)) { return none }
-
-  if high - low < steps_per_pass {
-    tried = List.filled_by(high - low + 1, at => at_fare(proposed, range.fare(low + at)))
-    compared = impact.compare(month, current, tried, 0)
-    prove every each: Size {
-      if low <= each <= high {
-        passes(compared[each - low], limit) == study.meets(range.fare(each), limit)
-      }
-    } by {
-      comparison_decides(study, range.fare(each), compared[each - low], limit)
-    }
-
-    return low + try compared.find_where(each => would_do(each, limit))
-  }
-
-  // In a very wide range, the fares that matter are near the start.
-  middle = min((low + high) / 2, 8 * (low + steps_per_pass))
-  lowest_between(month, current, proposed, range, limit, low, middle)
-    else lowest_between(month, current, proposed, range, limit, middle, high)
-}
-
-// Returns the lowest step that's acceptable, or else the lowest that preserves revenue, or else the
-// last, with the comparison there.
-fn narrow_down(
-  month: Ridership,
-  current: Policy,
-  proposed: Policy,
-  range: FareRange,
-  limit: Limit,
-) -> (Size, Comparison) {
-  spec study = Study { month, current, proposed }
-  claim study.is_settled_by(range, limit, result.0)
-    and study.is_shown_by(range.fare(result.0), result.1)
-
-  last = range.last_step()
-  enough = lowest_between(month, current, proposed, range, none, 0, last)
-  step = enough else last
-  compared = impact.compare(month, current, [at_fare(proposed, range.fare(step))], 0)[0]
-  proof comparison_decides(study, range.fare(step), compared, limit)
-  if enough is none or would_do(compared, limit) { return (step, compared) }
-
-  fair =
-    lowest_between(month, current, proposed, range, limit, step, last) else return (step, compared)
-  (fair, impact.compare(month, current, [at_fare(proposed, range.fare(fair))], 0)[0])
-}
