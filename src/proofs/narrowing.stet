@@ -64,7 +64,7 @@ proof fn shift_raises_revenue(
 
 // The most that a stretch of fares can bring in is too little.
 proof fn short_fares_fail(study: Study, low: Amount, high: Amount, most: Comparison) {
-  spec (month, bound) = (study.month, at_fares(study.proposed, high, low))
+  spec (month, bound) = (study.month, upper_bound(study.proposed, low, high))
 
   require not study.proposed.may_skip_passes()
   require most.adds_up(month, study.current, bound), not preserves_revenue(most)
@@ -90,7 +90,7 @@ proof fn dear_fares_fail(
   group: Size,
   limit: Limit,
 ) {
-  spec (month, bound) = (study.month, at_fares(study.proposed, low, high))
+  spec (month, bound) = (study.month, lower_bound(study.proposed, low, high))
 
   require not study.proposed.may_skip_passes()
   require least.adds_up(month, study.current, bound), group < least.groups.size
@@ -113,7 +113,7 @@ proof fn dear_fares_fail(
 }
 
 // Whether a comparison preserves revenue, and keeps every group within the limit if there is one.
-spec fn passes(compared: Comparison, limit: Limit?) -> Bool {
+spec fn comparison_meets(compared: Comparison, limit: Limit?) -> Bool {
   compared.everyone.after >= compared.everyone.before
     and if limit is some(most) {
       every group in compared.groups {
@@ -124,7 +124,7 @@ spec fn passes(compared: Comparison, limit: Limit?) -> Bool {
 
 proof fn comparison_decides(study: Study, fare: Amount, compared: Comparison, limit: Limit?) {
   require study.is_shown_by(fare, compared)
-  claim passes(compared, limit) == study.meets(fare, limit)
+  claim comparison_meets(compared, limit) == study.meets(fare, limit)
 
   comparison_has_totals(study, fare, compared)
 }

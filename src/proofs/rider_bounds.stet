@@ -48,8 +48,8 @@ proof fn bounds_hold_at_fare(
   spec month = study.month
 
   require 0 <= rider < month.rider_count(), low <= fare <= high, study.proposed.may_skip_passes()
-  require are_tariffs_of(cheap, month, at_fares(study.proposed, low, high))
-  require are_tariffs_of(dear, month, at_fares(study.proposed, high, low))
+  require are_tariffs_of(cheap, month, lower_bound(study.proposed, low, high))
+  require are_tariffs_of(dear, month, upper_bound(study.proposed, low, high))
   require own.are_for_member(
     month.cohorts[rider / cohort_size],
     rider % cohort_size,
@@ -60,8 +60,8 @@ proof fn bounds_hold_at_fare(
 
   claim own.least <= month.owes(rider, study.policy(fare)) <= own.most
 
-  shift_raises_costs(month, at_fares(study.proposed, low, high), study.policy(fare), rider)
-  shift_raises_costs(month, study.policy(fare), at_fares(study.proposed, high, low), rider)
+  shift_raises_costs(month, lower_bound(study.proposed, low, high), study.policy(fare), rider)
+  shift_raises_costs(month, study.policy(fare), upper_bound(study.proposed, low, high), rider)
 }
 
 // Whether these bound what a row's first riders pay at every fare from `low` to `high`.
@@ -103,8 +103,8 @@ proof fn bounds_hold_for_rider(
 
   require 0 <= rider < month.rider_count(), study.proposed.may_skip_passes()
   require are_tariffs_of(today, month, study.current)
-  require are_tariffs_of(cheap, month, at_fares(study.proposed, low, high))
-  require are_tariffs_of(dear, month, at_fares(study.proposed, high, low))
+  require are_tariffs_of(cheap, month, lower_bound(study.proposed, low, high))
+  require are_tariffs_of(dear, month, upper_bound(study.proposed, low, high))
   require own.are_for_member(
     month.cohorts[rider / cohort_size],
     rider % cohort_size,

@@ -28,8 +28,8 @@ fn narrow_down(
   (fair, impact.compare(month, current, [at_fare(proposed, range.fare(fair))], 0)[0])
 }
 
-// This many fares can be tried in one pass, for about the cost of halving their range twice.
-const steps_per_pass = 32
+// This many fares can be tried in one replay, for about the cost of halving their range twice.
+const steps_per_replay = 32
 
 // Returns the lowest step from `low` to `high` whose fare would do.
 fn lowest_between(
@@ -51,12 +51,12 @@ fn lowest_between(
 
   if rule_out(month, current, proposed, limit, range.fare(low), range.fare(high)) { return none }
 
-  if high - low < steps_per_pass {
+  if high - low < steps_per_replay {
     tried = List.filled_by(high - low + 1, at => at_fare(proposed, range.fare(low + at)))
     compared = impact.compare(month, current, tried, 0)
     prove every each: Size {
       if low <= each <= high {
-        passes(compared[each - low], limit) == study.meets(range.fare(each), limit)
+        comparison_meets(compared[each - low], limit) == study.meets(range.fare(each), limit)
       }
     } by {
       comparison_decides(study, range.fare(each), compared[each - low], limit)
@@ -66,20 +66,24 @@ fn lowest_between(
   }
 
   // In a very wide range, the fares that matter are near the start.
-  middle = min((low + high) / 2, 8 * (low + steps_per_pass))
+  middle = min((low + high) / 2, 8 * (low + steps_per_replay))
   lowest_between(month, current, proposed, range, limit, low, middle)
     else lowest_between(month, current, proposed, range, limit, middle, high)
 }
 
 // Whether a fare preserves revenue, and keeps every group within the limit if there is one.
 fn would_do(compared: Comparison, limit: Limit?) -> Bool {
-  claim result == passes(compared, limit)
+  claim result == comparison_meets(compared, limit)
 
   preserves_revenue(compared)
     and not (limit is some(most) and not groups_over_limit(compared.groups, most).is_empty())
 }
 
 // If this is true, no fare from `low` to `high` would do.
+//
+// Where riders may skip a pass, a rider's total under a bounding policy isn't itself a bound, since
+// they may choose otherwise in between. Bounding each rider allows for that. But it replays five
+// policies and keeps figures for every rider, so the cheaper comparison is used wherever it can be.
 fn rule_out(
   month: Ridership,
   current: Policy,
@@ -94,11 +98,29 @@ fn rule_out(
   }
 
   if proposed.may_skip_passes() {
-    return rule_out_by_rider(month, current, proposed, limit, low, high)
+    rule_out_by_rider(month, current, proposed, limit, low, high)
+  } else {
+    rule_out_by_comparison(month, current, proposed, limit, low, high)
+  }
+}
+
+// Whether even the upper bound loses revenue, or even the lower bound puts a group over the limit.
+fn rule_out_by_comparison(
+  month: Ridership,
+  current: Policy,
+  proposed: Policy,
+  limit: Limit?,
+  low: Amount,
+  high: Amount,
+) -> Bool {
+  proved require not proposed.may_skip_passes()
+  spec study = Study { month, current, proposed }
+  claim every fare: Amount {
+    if result and low <= fare <= high { not study.meets(fare, limit) }
   }
 
-  var bounds: List<Policy> = [at_fares(proposed, high, low)]
-  if limit is not none { bounds.push(at_fares(proposed, low, high)) }
+  var bounds: List<Policy> = [upper_bound(proposed, low, high)]
+  if limit is not none { bounds.push(lower_bound(proposed, low, high)) }
   compared = impact.compare(month, current, bounds, 0)
   if not preserves_revenue(compared[0]) {
     proof short_fares_fail(study, low, high, compared[0])
@@ -116,7 +138,14 @@ fn rule_out(
   false
 }
 
-// The month as it's charged at one fare, with the lead-in as it's charged at another.
-fn at_fares(policy: Policy, in_month: Amount, in_lead_in: Amount) -> Policy {
-  Policy { ..policy, base_fare: in_month, lead_in_fare: policy.lead_in_fare else in_lead_in }
+// A dearer month never lowers what a rider pays with a given pass or with none, and a dearer
+// lead-in never raises it. So no fare from `low` to `high` costs them more than this policy, which
+// charges the month at `high` and the lead-in at `low`.
+fn upper_bound(policy: Policy, low: Amount, high: Amount) -> Policy {
+  Policy { ..policy, base_fare: high, lead_in_fare: policy.lead_in_fare else low }
+}
+
+// Likewise, no fare from `low` to `high` costs them less than this policy.
+fn lower_bound(policy: Policy, low: Amount, high: Amount) -> Policy {
+  Policy { ..policy, base_fare: low, lead_in_fare: policy.lead_in_fare else high }
 }

@@ -61,7 +61,8 @@ fn member_bounds(cohort: Cohort, current: Tariffs, cheap: Tariffs, dear: Tariffs
   })
 }
 
-// If this is true, no fare from `low` to `high` would do.
+// Whether even the most that riders could pay loses revenue, or even the least puts a group over
+// the limit.
 fn rule_out_by_rider(
   month: Ridership,
   current: Policy,
@@ -77,8 +78,8 @@ fn rule_out_by_rider(
   }
 
   today = Tariffs(month, current)
-  cheap = Tariffs(month, at_fares(proposed, low, high))
-  dear = Tariffs(month, at_fares(proposed, high, low))
+  cheap = Tariffs(month, lower_bound(proposed, low, high))
+  dear = Tariffs(month, upper_bound(proposed, low, high))
   by_cohort = parallel.map(month.cohorts, cohort => member_bounds(cohort, today, cheap, dear))
 
   var groups = List.filled(month.groups.size, Bounds {}), everyone = Bounds {}
