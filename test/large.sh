@@ -2,17 +2,11 @@
 # Runs the example study with ten times its riders, about four million trips, through the built
 # program. This is what tests the real vector instructions, since other tests run a lane at a time.
 set -eu
+. "$(dirname "$0")/study_helpers.sh"
 
-examples=$(dirname "$0")/../examples
-sed 's/"riders": [0-9]*/&0/' "$examples/patterns.json" > patterns.json
-cp "$examples/current.json" "$examples/proposed.json" .
-echo '{"name": "Dearest", "base_fare": 100000, "zone_fare": 100000}' > dearest.json
-
-"$PROGRAM" invent patterns.json > trips.csv
+invent_tenfold 2027-03
 test "$(wc -l < trips.csv)" -gt 4000000
-
-"$PROGRAM" verify trips.csv current.json proposed.json dearest.json > out
-test "$(grep -c "every rider's total matches" out)" = 3
+expect_replays_match current.json proposed.json dearest.json
 
 # The revenue that compare reports is the sum of the riders' totals.
 "$PROGRAM" riders trips.csv proposed.json > riders.csv
@@ -21,35 +15,21 @@ listed=$(tr -d . < riders.csv | awk -F, 'NR > 1 { cents += $4 } END { printf "%.
 reported=$(tr -d ,. < out | awk '/^All riders/ { print $5; exit }')
 test "$listed" = "$reported"
 
-# The widest range has ten million fares.
-"$PROGRAM" search trips.csv current.json proposed.json \
-  --from 0 --to 100000 --step 0.01 --max-rise-percent 5 > out
+expect_recommendation current.json proposed.json $widest_range --max-rise-percent 5
 grep -q '^Recommended base fare: 2\.2[0-9]$' out
+expect_break_even current.json proposed.json "$(cent_below "$fare")" "$fare"
 
-# By the totals that riders prints, the fare that search printed preserves revenue and keeps each
-# group within the limit, and a cent less loses revenue.
-fare=$(sed -n 's/^Recommended base fare: //p' out)
-below=$(awk -v fare="$fare" 'BEGIN { printf "%.2f", fare - 0.01 }')
-sed "s/\"base_fare\": [0-9.]*/\"base_fare\": $fare/" proposed.json > at-fare.json
-sed "s/\"base_fare\": [0-9.]*/\"base_fare\": $below/" proposed.json > below.json
-"$PROGRAM" riders trips.csv current.json at-fare.json below.json > narrow.csv
-tr -d . < narrow.csv | awk -F, '
-  NR > 1 { before[$2] += $4; after[$2] += $5; today += $4; at_fare += $5; below += $6 }
-  END {
-    for (group in before) if (after[group] * 100 > before[group] * 105) exit 1
-    exit !(below < today && today <= at_fare)
-  }'
+# By the same list, that fare keeps each group within the limit.
+tr -d . < break-even.csv | awk -F, '
+  NR > 1 { before[$2] += $4; after[$2] += $5 }
+  END { for (group in before) if (after[group] * 100 > before[group] * 105) exit 1 }'
 
 # One dear policy moves them all to 32-bit lanes, which changes no total.
 "$PROGRAM" riders trips.csv current.json at-fare.json below.json dearest.json |
-  cut -d, -f1-6 | cmp - narrow.csv
+  cut -d, -f1-6 | cmp - break-even.csv
 
-# The same trips give the same totals in order of time, where every line's rider is looked up, and
-# through a pipe.
-{ head -n 1 trips.csv; tail -n +2 trips.csv | LC_ALL=C sort -s -t, -k3,3; } > by-time.csv
-"$PROGRAM" riders by-time.csv proposed.json > by-time-riders.csv
-test "$(sort riders.csv | cksum)" = "$(sort by-time-riders.csv | cksum)"
-cat by-time.csv | "$PROGRAM" riders /dev/stdin proposed.json | cmp - by-time-riders.csv
+# In order of time, every line's rider is looked up.
+expect_same_totals_by_time proposed.json
 
 # Every rider is listed with the number of their lines, in the order in which they first appear.
 awk -F, 'NR > 1 { if (!trips[$1]++) label[++riders] = $1 "," $2; }

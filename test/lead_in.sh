@@ -2,25 +2,16 @@
 # Runs the example study through the built program in April 2027, whose lead-in is March 29 to 31,
 # with ten times its riders.
 set -eu
+. "$(dirname "$0")/study_helpers.sh"
 
-examples=$(dirname "$0")/../examples
-sed -e 's/"riders": [0-9]*/&0/' -e 's/2027-03/2027-04/' "$examples/patterns.json" > patterns.json
-cp "$examples/current.json" "$examples/proposed.json" .
-echo '{"name": "Dearest", "base_fare": 100000, "zone_fare": 100000}' > dearest.json
-
-"$PROGRAM" invent patterns.json > trips.csv
+invent_tenfold 2027-04
 test "$(grep -c ',2027-03-' trips.csv)" -gt 400000
 
 # Both widths of lanes leave out the lead-in as the plain replay does.
-"$PROGRAM" verify trips.csv proposed.json dearest.json > out
-test "$(grep -c "every rider's total matches" out)" = 2
+expect_replays_match proposed.json dearest.json
 
 # In order of time, the month is March until some way into the file.
-{ head -n 1 trips.csv; tail -n +2 trips.csv | LC_ALL=C sort -s -t, -k3,3; } > by-time.csv
-"$PROGRAM" riders trips.csv proposed.json > riders.csv
-"$PROGRAM" riders by-time.csv proposed.json > by-time-riders.csv
-test "$(sort riders.csv | cksum)" = "$(sort by-time-riders.csv | cksum)"
-cat by-time.csv | "$PROGRAM" riders /dev/stdin proposed.json | cmp - by-time-riders.csv
+expect_same_totals_by_time proposed.json
 
 # Those who ride in April are listed with their April trips, in the order of their first lines.
 awk -F, 'NR > 1 { if (!lines[$1]++) name[++riders] = $1; if ($3 >= "2027-04") trips[$1]++ }
@@ -41,26 +32,15 @@ sed '2s/03-29/03-28/' by-time.csv > bad.csv
 line=$(grep -n -m 1 ',2027-04-' bad.csv | cut -d: -f1)
 "$PROGRAM" riders bad.csv proposed.json 2>&1 | grep -q "^farecap: bad.csv:$line: this trip and those"
 
-# The widest range has ten million fares, which would take many minutes to try.
-search() {
-  timeout 60 "$PROGRAM" search "$@" --from 0 --to 100000 --step 0.01 > out || test $? = 1
-}
+# A search can reach each of its three verdicts.
+expect_recommendation current.json proposed.json $widest_range --max-rise-percent 10
+expect_refusal "Preserving revenue takes $fare, " \
+  current.json proposed.json $widest_range --max-rise-percent 1
+expect_refusal 'Even 100,000.00, ' dearest.json proposed.json $widest_range --max-rise-percent 10
 
-search trips.csv current.json proposed.json --max-rise-percent 10
-fare=$(sed -n 's/^Recommended base fare: //p' out)
-search trips.csv current.json proposed.json --max-rise-percent 1
-grep -q "^Preserving revenue takes $fare, " out
-search trips.csv dearest.json proposed.json --max-rise-percent 10
-grep -q '^Even 100,000.00, ' out
-
-# By the totals that riders prints, that fare preserves revenue, and 2.25 doesn't. It only seems to
-# without the lead-in, which gets a warning.
-sed "s/\"base_fare\": [0-9.]*/\"base_fare\": $fare/" proposed.json > at-fare.json
-sed 's/"base_fare": [0-9.]*/"base_fare": 2.25/' proposed.json > below.json
-"$PROGRAM" riders trips.csv current.json at-fare.json below.json | tr -d . | awk -F, '
-  NR > 1 { today += $4; at_fare += $5; below += $6 }
-  END { exit !(below < today && today <= at_fare) }'
-
+# That fare preserves revenue, and 2.25 doesn't. It only seems to without the lead-in, which gets a
+# warning.
+expect_break_even current.json proposed.json 2.25 "$fare"
 grep -v ',2027-03-' trips.csv > april.csv
 "$PROGRAM" compare april.csv current.json below.json > out 2> err
 grep -q '^All riders .* +1\.[0-9]*%$' out
