@@ -1,4 +1,4 @@
-// The name of a rider, a group or a policy.
+// The name of a rider, a group, a policy, a pass or a pattern.
 import unicode
 
 // A stray space is refused, since "student " would be a group of its own, with no discount.

@@ -3,7 +3,7 @@ part proofs/ridership
 
 import parallel
 import time { YearMonth }
-import ./cohorts { Cohort, cohort_size }
+import ./cohorts { Cohort, PackedTrip, cohort_size }
 import ./fares { Minute, Tariff, Trip, Trips }
 import ./labels { Labels }
 import ./ledgers { owed }
@@ -115,7 +115,8 @@ pub fn Ridership.find_rider(self, name: Str) -> Rider? {
 // Returns the date of a day that's counted as `Trip.day` counts it.
 pub fn Ridership.date(self, day: Int) -> time.Date {
   first = @month.first_day()
-  first.plus_days(day - (first.weekday() - 1)) else panic("a trip's day is in its month")
+  first.plus_days(day - (first.weekday() - 1))
+    else panic("a trip's day is in its month or the lead-in")
 }
 
 // Returns the time of day, such as 08:30, that's so many minutes after some midnight.
@@ -142,13 +143,11 @@ pub fn Ridership.without_absentees(take self) -> Ridership {
   }
 
   // Each cohort is dropped once it's been copied, so that the trips aren't held twice.
-  var labels = Labels(), kept = List<Cohort>()
+  var kept = Selection()
   for at, cohort in take @cohorts {
     for member, group in cohort.groups {
       if not are_present[at][member] { continue }
-      if labels.size() % cohort_size == 0 { cohorts.add_cohort(edit kept) }
-      kept[kept.size - 1].add_member(positions[group], cohort.packed_trips(member))
-      labels.add_from(@labels, at * cohort_size + member)
+      kept.add(@labels, at * cohort_size + member, positions[group], cohort.packed_trips(member))
     }
   }
 
@@ -157,8 +156,8 @@ pub fn Ridership.without_absentees(take self) -> Ridership {
     month_start: @month_start,
     lead_in_count: @lead_in_count,
     groups,
-    labels,
-    cohorts: kept,
+    labels: take kept.labels,
+    cohorts: take kept.cohorts,
   }
 }
 
@@ -166,13 +165,25 @@ pub fn Ridership.without_absentees(take self) -> Ridership {
 pub fn Ridership.sample(self, size: Size) -> Ridership {
   require size > 0
 
-  var labels = Labels(), chosen = List<Cohort>()
+  var chosen = Selection()
   for rider in 0..@rider_count() by max(@rider_count().ceil_div(size), 1) {
-    if labels.size() % cohort_size == 0 { chosen.push(Cohort()) }
     (cohort, member) = (@cohorts[rider / cohort_size], rider % cohort_size)
-    chosen[chosen.size - 1].add_member(cohort.groups[member], cohort.packed_trips(member))
-    labels.add_from(@labels, rider)
+    chosen.add(@labels, rider, cohort.groups[member], cohort.packed_trips(member))
   }
 
-  Ridership { ..self, labels, cohorts: chosen }
+  Ridership { ..self, labels: take chosen.labels, cohorts: take chosen.cohorts }
+}
+
+// Some of a month's riders, numbered afresh as they're added.
+type Selection { labels: Labels, cohorts: List<Cohort> = [] }
+
+fn Selection.new() -> Selection { Selection { labels: Labels() } }
+
+// Adds the rider who's at `rider` in `source`.
+inline fn Selection.add(edit self, source: Labels, rider: Int, group: u32, trips: [PackedTrip]) {
+  proved require cohorts.is_chronological(trips)
+
+  if @labels.size() % cohort_size == 0 { cohorts.add_cohort(edit @cohorts) }
+  @cohorts[@cohorts.size - 1].add_member(group, trips)
+  @labels.add_from(source, rider)
 }
