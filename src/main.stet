@@ -9,7 +9,7 @@ import ./lanes
 import ./names { Name }
 import ./patterns
 import ./policies { Amount, Policy }
-import ./reader
+import ./reader { TripFile }
 import ./report
 import ./rider_list
 import ./ridership { Ridership }
@@ -61,7 +61,7 @@ Compare is cli.Cli { examples as "--examples N" }
 // A mistake in what the user gave us.
 data BadInput { message: Text }
 
-fn read_trips(file: cli.File) -> Ridership {
+fn read_trips(file: cli.File) -> TripFile {
   random = Random.bytes(32)
   var salt = [u64(0); 4]
   for k in 0..4 { salt[k] = random.load_le64(8 * k) }
@@ -103,10 +103,9 @@ fn warn_of_absent_groups(policy: Policy, present: Set<Name>) {
   }
 }
 
-fn warn_of_missing_lead_in(month: Ridership, all: [Policy]) {
-  if month.month_start > 0
-      and month.lead_in_count == 0
-      and all.any(policy => policy.has_weekly_cap()) {
+fn warn_of_missing_lead_in(file: TripFile, all: [Policy]) {
+  TripFile { month, uncounted_trips } = file
+  if month.month_start > 0 and uncounted_trips == 0 and all.any(policy => policy.has_weekly_cap()) {
     io.print_error(
       "farecap: warning: revenue may be overstated, since {month.month} doesn't start on a Monday and there are no lead-in trips to count toward its first week's cap"
     )
@@ -114,12 +113,12 @@ fn warn_of_missing_lead_in(month: Ridership, all: [Policy]) {
 }
 
 // The policies are read first, so that a mistake in one is reported without a wait.
-fn read_inputs(trips: cli.File, policy_files: [cli.File]) -> (Ridership, List<Policy>) {
+fn read_inputs(trips: cli.File, policy_files: [cli.File]) -> (TripFile, List<Policy>) {
   all = policy_files.map(file => read_policy(file))
-  month = read_trips(trips)
-  present = Set.of(month.groups)
+  trip_file = read_trips(trips)
+  present = Set.of(trip_file.month.groups)
   for policy in all { warn_of_absent_groups(policy, present) }
-  (month, all)
+  (trip_file, all)
 }
 
 // A batch's CSV should still be in its core's cache when it's printed.
@@ -141,10 +140,11 @@ fn invent(file: cli.File, options: Invent) -> u8 {
 }
 
 fn compare(trips: cli.File, policy_files: [cli.File], options: Compare) -> u8 {
-  (month, all) = read_inputs(trips, policy_files)
-  warn_of_missing_lead_in(month, all)
+  (file, all) = read_inputs(trips, policy_files)
+  month = file.month
+  warn_of_missing_lead_in(file, all)
   (current, proposals) = (all[0], all[1..])
-  io.write_stdout(report.title(month))
+  io.write_stdout(report.title(file))
   for at, compared in impact.compare(month, current, proposals, options.examples) {
     io.write_stdout("\n== From {current.name} to {proposals[at].name} ==\n\n")
     io.write_stdout(report.comparison(month, current, proposals[at], compared))
@@ -156,23 +156,24 @@ fn compare(trips: cli.File, policy_files: [cli.File], options: Compare) -> u8 {
 
 // Returns 1 if no fare can be recommended.
 fn find_fare(trips: cli.File, policy_files: [cli.File; 2], options: Search) -> u8 {
-  (month, all) = read_inputs(trips, policy_files)
-  warn_of_missing_lead_in(month, all)
+  (file, all) = read_inputs(trips, policy_files)
+  month = file.month
+  warn_of_missing_lead_in(file, all)
   (current, proposed) = (all[0], all[1])
   range = search.FareRange { lowest: options.from, highest: options.to, step: options.step }
   (found, compared) = search.search(month, current, proposed, range, options.max_rise)
 
   answer = report.finding(month, found, options.step, options.max_rise)
-  io.write_stdout("{report.title(month)}\n{answer}")
+  io.write_stdout("{report.title(file)}\n{answer}")
   io.write_stdout("\n== From {current.name} to {proposed.name} at {found.fare} ==\n\n")
   io.write_stdout(report.comparison(month, current, proposed, compared))
   if found.verdict is :recommended { 0 } else { 1 }
 }
 
 fn list_riders(trips: cli.File, policy_files: [cli.File]) -> u8 {
-  (month, columns) = read_inputs(trips, policy_files)
+  (file, columns) = read_inputs(trips, policy_files)
   io.write_stdout(rider_list.heading(columns))
-  print_rider_lines(month, columns)
+  print_rider_lines(file.month, columns)
   0
 }
 
@@ -188,7 +189,8 @@ fn print_rider_lines(month: Ridership, columns: List<Policy>) {
 }
 
 fn explain(trips: cli.File, name: Str, policy_files: [cli.File]) -> u8 {
-  (month, columns) = read_inputs(trips, policy_files)
+  (file, columns) = read_inputs(trips, policy_files)
+  month = file.month
   rider = month.find_rider(name)
     else fail BadInput { message: "{trips}: no rider is named \"{name}\"" }
   io.write_stdout("{rider.name} ({month.groups[rider.group]})\n\n")
@@ -198,8 +200,9 @@ fn explain(trips: cli.File, name: Str, policy_files: [cli.File]) -> u8 {
 
 // Returns 1 if the two replays disagree, which would be a bug in this program.
 fn verify(trips: cli.File, policy_files: [cli.File]) -> u8 {
-  (month, all) = read_inputs(trips, policy_files)
-  io.write_stdout(report.title(month))
+  (file, all) = read_inputs(trips, policy_files)
+  month = file.month
+  io.write_stdout(report.title(file))
   for policy in all {
     start = Clock.monotonic()
     fast = lanes.rider_totals(month, policy)

@@ -4,14 +4,14 @@ import sim
 import time { Date, YearMonth }
 import ./fares { Trip }
 import ./names { Name }
-import ./reader { BadLine, NoTrips }
-import ./ridership { Rider, Ridership }
+import ./reader { BadLine, NoTrips, TripFile }
+import ./ridership { Rider }
 import ./rows { Calendar, Problem }
 import ./samples
 
-pub type Outcome = read(Ridership) | bad_line(BadLine) | no_trips
+pub type Outcome = read(TripFile) | bad_line(BadLine) | no_trips
 
-pub fn outcome(read_file: fn() -> Ridership fails BadLine | NoTrips) -> Outcome {
+pub fn outcome(read_file: fn() -> TripFile fails BadLine | NoTrips) -> Outcome {
   Outcome.read(read_file()) catch e {
     match e {
       BadLine(line) => :bad_line(line)
@@ -54,7 +54,7 @@ fn PlainReader.add(edit self, cells: rows.Cells) {
   rider.1.push((date, trip))
 }
 
-pub fn read_plainly(text: [u8]) -> Ridership {
+pub fn read_plainly(text: [u8]) -> TripFile {
   var plain = PlainReader {}, has_header = false
   for at, line in text.lines() {
     if line.is_empty() { continue }
@@ -72,7 +72,7 @@ pub fn read_plainly(text: [u8]) -> Ridership {
   }
 
   month = plain.month() else fail NoTrips {}
-  lead_in_count =
+  uncounted_trips =
     plain.riders.values().sum(rider => rider.1.count(((date, _)) => date < month.first_day()))
   plain.riders.retain((_, rider) => rider.1.any(((date, _)) => date.year_month() == month))
   groups = plain.groups.filter(group => plain.riders.any((_, rider) => rider.0 == group))
@@ -86,7 +86,7 @@ pub fn read_plainly(text: [u8]) -> Ridership {
     Rider { name, group, trips: trips.sorted_by(trip => trip.minute) }
   }))
 
-  Ridership { ..ridden, lead_in_count }
+  TripFile { month: ridden, uncounted_trips }
 }
 
 // Some of these begin with others, and they end on both sides of a slot's size and a hash's stride.

@@ -9,6 +9,11 @@ import ./ridership { Ridership }
 import ./rows { Calendar, Cells, Problem }
 import ./scanner { Batch, Known, Stranger, Strangers }
 
+// What a trips file holds. `uncounted_trips` is how many of its trips come before the month. A
+// rider who has no others is left out of `month`, so it may have fewer lead-in trips than that, or
+// none.
+pub data TripFile { month: Ridership, uncounted_trips: Size }
+
 pub data BadLine { line_number: Int, problem: Problem }
 pub data NoTrips {}
 
@@ -144,11 +149,11 @@ fn Reader.merge_logs(edit self) {
   })
 }
 
-pub fn Reader.finish(take self) -> Ridership {
+pub fn Reader.finish(take self) -> TripFile {
   calendar = @calendar else fail NoTrips {}
   all_labels = replace(edit @riders, Directory(@riders.salt)).into_labels()
   @merge_logs()
-  var month = Ridership {
+  everyone = Ridership {
     month: calendar.month,
     month_start: calendar.month_start(),
     groups: take @groups,
@@ -156,6 +161,7 @@ pub fn Reader.finish(take self) -> Ridership {
     cohorts: take @cohorts,
   }
 
-  month.lead_in_count = month.cohorts.sum(cohort => cohort.trips.size) - month.trip_count()
-  if month.lead_in_count > 0 { month.without_absentees() } else { month }
+  uncounted_trips = everyone.cohorts.sum(cohort => cohort.trips.size) - everyone.trip_count()
+  month = if uncounted_trips > 0 { everyone.without_absentees() } else { everyone }
+  TripFile { month, uncounted_trips }
 }

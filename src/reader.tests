@@ -92,7 +92,7 @@ fn month_or_line(dates: [Str]) -> Text {
     reader.add_line("al,a,{date}T00:00,1,1") catch e { return "line {e.line_number}" }
   }
 
-  "{reader.finish().month}"
+  "{reader.finish().month.month}"
 }
 
 test "the month is the latest trip's, and the first line that can't go with the rest is refused" {
@@ -131,7 +131,7 @@ test "a damaged first trip is read or refused, and never panics" (position: u8, 
   var reader = Reader(salt)
   reader.add_line(header)
   reader.add_line(line) catch _ { return }
-  expect reader.finish().trip_count() == 1
+  expect reader.finish().month.trip_count() == 1
 }
 
 test "the calendar's first and last months can be read" {
@@ -144,7 +144,7 @@ type Traveler = al | bo | ali
 type SmallZone = Int where 0 <= it <= 12
 data Line { rider: Traveler, minute: u8, from: SmallZone, to: SmallZone, is_quoted: Bool }
 
-fn read_generated(lines: [Line], quotes_all: Bool) -> Ridership {
+fn read_generated(lines: [Line], quotes_all: Bool) -> TripFile {
   var reader = Reader(salt)
   reader.add_line(header)
   reader.add_line("al,adult,2027-03-01T00:00,1,1")

@@ -5,6 +5,7 @@ import ./impact { Comparison, Impact, Pairings }
 import ./names { Name }
 import ./passes { PassNumber, no_pass }
 import ./policies { Money, Policy, no_pass_name }
+import ./reader { TripFile }
 import ./ridership { Rider, Ridership }
 import ./search { Finding, Limit, Step }
 
@@ -63,10 +64,11 @@ fn labeled(label: Str, cells: [Text]) -> List<Text> {
   row
 }
 
-pub fn title(month: Ridership) -> Text {
+pub fn title(file: TripFile) -> Text {
+  TripFile { month, uncounted_trips } = file
   counted = "{month.month}: {month.trip_count().with_noun("trip")} by {month.rider_count().with_noun("rider")}\n"
-  if month.lead_in_count == 0 { return counted }
-  "{counted}Not counted: {month.lead_in_count.with_noun("lead-in trip")}\n"
+  if uncounted_trips == 0 { return counted }
+  "{counted}Not counted: {uncounted_trips.with_noun("lead-in trip")}\n"
 }
 
 const revenue_heading: List<Text> = ["Riders", "Before", "After", "Change", "Percent"]

@@ -16,11 +16,9 @@ pub data Rider { name: Name, group: Size, trips: Trips }
 
 // Riders and groups are in the order in which the file first names them. Trips before the minute
 // `month_start` are the lead-in, which is charged as usual but counts in no total.
-// `lead_in_count` is how many of those the file has, including any by riders who were left out.
 pub data Ridership {
   month: YearMonth,
   month_start: Minute,
-  lead_in_count: Size = 0,
   groups: List<Name>,
   labels: Labels,
   cohorts: List<Cohort>,
@@ -154,7 +152,6 @@ pub fn Ridership.without_absentees(take self) -> Ridership {
   Ridership {
     month: @month,
     month_start: @month_start,
-    lead_in_count: @lead_in_count,
     groups,
     labels: take kept.labels,
     cohorts: take kept.cohorts,

@@ -50,9 +50,9 @@ pub fn ridership_of(month: time.YearMonth, take groups: List<Name>, riders: [Rid
 pub const salt: Salt = [0x243f_6a88_85a3_08d3, 0x1319_8a2e_0370_7344, 0xa409_3822, 0x082e_fa98]
 
 pub fn read_lines(lines: [Str]) -> Ridership {
-  var month = Reader(salt)
-  for line in lines { month.add_line(line) }
-  month.finish()
+  var input = Reader(salt)
+  for line in lines { input.add_line(line) }
+  input.finish().month
 }
 
 pub fn any_riders(count: Size) -> List<Rider> {

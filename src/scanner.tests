@@ -1,12 +1,11 @@
 import time
 import ./plain_reader { any_file, outcome, read_plainly }
-import ./reader { Reader }
-import ./ridership { Ridership }
+import ./reader { Reader, TripFile }
 import ./samples { salt }
 
 // Reads `lines` lines one at a time, so that their riders are known, and scans the rest. Returns
 // none if the scan finds a mistake.
-fn scanned(text: [u8], lines: Size) -> Ridership? {
+fn scanned(text: [u8], lines: Size) -> TripFile? {
   var month = Reader(salt), at: Size = 0
   for _ in 0..lines {
     (line, next) = rows.line_at(text, at)
@@ -22,8 +21,8 @@ fn scanned(text: [u8], lines: Size) -> Ridership? {
   month.finish() catch _ { none }
 }
 
-fn plainly(text: [u8]) -> Ridership? {
-  if outcome(() => read_plainly(text)) is :read(month) { month } else { none }
+fn plainly(text: [u8]) -> TripFile? {
+  if outcome(() => read_plainly(text)) is :read(file) { file } else { none }
 }
 
 test "a scan accepts just what the plain reader does, and finds the same trips" (lines: u8) {
@@ -31,9 +30,9 @@ test "a scan accepts just what the plain reader does, and finds the same trips" 
   known = 2 + lines % 40
 
   // A scan leaves a later month to the reader.
-  month_so_far = plainly(text.lines().first_items(known).join("\n"))?.month
+  month_so_far = plainly(text.lines().first_items(known).join("\n"))?.month.month
   whole = plainly(text)
-  expect scanned(text, known) == if whole?.month == month_so_far { whole } else { none }
+  expect scanned(text, known) == if whole?.month.month == month_so_far { whole } else { none }
 }
 
 test "no change to one byte of a usual line gets past a scan" {
@@ -63,7 +62,7 @@ test "a scanned trip keeps its date and its week, and a day that the month lacks
     // A piece's last line is read the plain way, so another follows this one.
     found = scanned("{start}bo,a,{written}T23:59,1,1\nal,a,{month}-01T00:00,1,1\n", 2)
     if time.Date.parse(written) is some(date) {
-      ridden = found else panic("{date} was refused")
+      ridden = found?.month else panic("{date} was refused")
       trip = ridden.rider(1).trips[0]
       expect ridden.date(trip.day()) == date and ridden.date(trip.week() * 7) == date.monday()
     } else {
@@ -80,7 +79,7 @@ test "of the month before, a scan takes just the days from the first week's Mond
     written = "{previous}-{day.zero_pad(2)}"
     found = scanned("{rows.header}\n{own}al,a,{written}T00:00,1,1\n{own}", 2)
     if time.Date.parse(written) is some(date) and date >= month.first_day().monday() {
-      ridden = found else panic("{date} was refused")
+      ridden = found?.month else panic("{date} was refused")
       expect ridden.date(ridden.rider(0).trips[0].day()) == date and ridden.trip_count() == 2
     } else {
       expect found is none

@@ -4,8 +4,7 @@ import cores
 import io
 import ./cohorts { Log }
 import ./directory { Directory, Salt }
-import ./reader { Reader }
-import ./ridership { Ridership }
+import ./reader { Reader, TripFile }
 import ./rows { Calendar }
 import ./scanner { Batch, Scanner }
 
@@ -159,7 +158,7 @@ fn next_lines(edit input: io.Reader, size: Size) -> List<u8> {
 
 // Pieces are read at different times. If the file changes meanwhile, they could make up a month or
 // a mistake that it never had, so it's refused.
-pub fn read(path: Path, salt: Salt, sizes: Sizes = Sizes {}) -> Ridership {
+pub fn read(path: Path, salt: Salt, sizes: Sizes = Sizes {}) -> TripFile {
   file = io.open(path)
   opened = file.stat()
   month = read_pieces(file, salt, sizes) catch e {
@@ -177,7 +176,7 @@ fn check_unchanged(file: io.File, opened: io.Stat) {
   if now.size != opened.size or now.modified != opened.modified { fail file.error(:changed) }
 }
 
-fn read_pieces(file: io.File, salt: Salt, sizes: Sizes) -> Ridership {
+fn read_pieces(file: io.File, salt: Salt, sizes: Sizes) -> TripFile {
   var input = file.reader(), month = Reader(salt)
 
   // A scan needs to know the month so far.

@@ -43,7 +43,7 @@ test "only a file's first line may start with a byte-order mark, whatever is in 
         changed[marked].insert(0, "\u{feff}")
         found = read_text(changed[first..].join("\n"), Sizes {})
         if marked == first {
-          expect found is :read(month) and month.trip_count() == 3
+          expect found is :read(file) and file.month.trip_count() == 3
         } else {
           expect found is :bad_line(bad) and bad.line_number == marked - first + 1
         }
