@@ -119,7 +119,7 @@ pub fn Cohort.extend_last(edit self, trips: [PackedTrip]) -> Bool {
 // Gives up the last cohort's spare room, and adds an empty one. Neighboring cohorts tend to have
 // about as many trips.
 pub fn add_cohort(edit all: List<Cohort>) {
-  var next = Cohort {}
+  var next = Cohort()
   if edit all.last() is some(last) {
     last.trips.shrink_to_fit()
     next.trips.reserve_exact(last.trips.size + last.trips.size / 32)

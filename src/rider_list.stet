@@ -52,7 +52,8 @@ pub simd fn cohort_lines(
 // to make, so this keeps one for each list of formats that a line has needed.
 type LineWriter {
   sheets: List<Sheet> = [],
-  formats: List<csv.ColumnFormat> = [],  // room for the next line's
+  formats: List<csv.ColumnFormat> = [],  // room for the next line's formats
+  count: Text = "",                      // and for its count of trips
 }
 
 type Sheet { formats: List<csv.ColumnFormat>, writer: csv.Writer }
@@ -74,11 +75,14 @@ inline fn LineWriter.line(
     if pass_cell(policy, choice(at).pass) is some(cell) { @formats.push(name_marks.format(cell)) }
   }
 
+  @count.clear()
+  @count.add_int(trips)
+
   position = @find_or_add_sheet()
   edit out = @sheets[position].writer
   out.write_cell(name)
   out.write_cell(group)
-  out.write_cell("{trips}")
+  out.write_cell(@count)
   for at, policy in all {
     Choice { pass, total } = choice(at)
     out.write_cell(Money.units(total).text())
