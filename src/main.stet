@@ -6,6 +6,7 @@ import json
 import system
 import ./impact
 import ./lanes
+import ./month_tariffs { Tariffs }
 import ./names { Name }
 import ./patterns
 import ./policies { Amount, Policy }
@@ -16,7 +17,6 @@ import ./ridership { Ridership }
 import ./rows
 import ./search
 import ./trip_files
-import ./month_tariffs { Tariffs }
 
 // Replays a month of riders' trips under fare policies, to show who would pay more.
 type Command =

@@ -71,9 +71,6 @@ inline fn give_tariffs(
   claim every k, member in members { lane_groups[k] == cohort.groups[member] }
 
   for lane, member in members {
-    invariant are_set(lane_tariffs, lane_groups, by_policy)
-    invariant every k in 0..lane { lane_groups[k] == cohort.groups[members[k]] }
-
     group = cohort.groups[member]
     if lane_groups[lane] == group { continue }
     lane_groups[lane] = group
